@@ -1,0 +1,116 @@
+// A plain stroke as an apprentice sees it: a row of stations, an equal step apart, each of which
+// knows which way the stroke is heading and how it bends.
+import ./line { Line }
+import ./point { Point }
+
+pub const step_length = 4.0
+pub const shortest_stroke = 40.0
+
+// A stroke that comes back this near to its start is closed, if it went round something.
+pub const closing_distance = 24.0
+const shortest_ring = 120.0
+
+// How many steps a hand may run on past the start of a ring.
+const longest_overshoot = 20
+
+// How far a stroke turns around a station, in degrees, where right is positive. A corner shows in
+// `sharp`, which looks only a few steps each way, and a gentle bend shows in `broad`.
+pub data Bend { sharp: F64, broad: F64 }
+
+const sharp_steps = 4
+const broad_steps = 10
+
+pub table Terrain | label: Str {
+  straight        | "a straight"
+  bend            | "a bend"
+  corner          | "a corner"
+}
+
+pub fn Bend.terrain(self) -> Terrain {
+  if @sharp.abs() >= 45.0 { :corner } else if @broad.abs() >= 9.0 { :bend } else { :straight }
+}
+
+pub fn Bend.difference(self, other: Bend) -> F64 {
+  (@sharp - other.sharp).abs() + (@broad - other.broad).abs()
+}
+
+pub data Station { point: Point, heading: Point, bend: Bend }
+
+// The last station of a closed track is in the same place as its first.
+pub type Track { pub readonly stations: List<Station>, pub readonly is_closed: Bool }
+  claim @stations.size >= 2
+
+// Returns none for a stroke that's too short to decorate. It doesn't matter which way the stroke
+// was drawn: an open track runs from left to right and a closed one clockwise, so what sits on top
+// of a line sits outside a ring.
+pub fn Track.of(stroke: [Point]) -> Track? {
+  if stroke.size < 2 or line.length(stroke) < shortest_stroke { return none }
+  open = in_steps(stroke)
+  ring = closed_up(open)
+  is_closed = ring is not none
+  var points = in_steps(line.steadied(ring else open))
+  is_forward = if is_closed { line.is_clockwise(points) } else { runs_rightward(points) }
+  if not is_forward { points.reverse() }
+  if points.size < 2 { return none }
+  Track { stations: List.filled_by(points.size, i => survey(points, i, is_closed)), is_closed }
+}
+
+pub fn Track.steps(self) -> Int { @stations.size - 1 }
+
+pub fn Track.line(self) -> Line { @stations.map(station => station.point) }
+
+// The place and the heading at a position that's counted in steps, and may lie between stations.
+pub fn Track.pose(self, position: F64) -> (Point, Point) {
+  step = position.floor().to_int_clamped(0, @steps() - 1)
+  (before, after) = (@stations[step], @stations[step + 1])
+  share = position - F64(step)
+  (before.point.toward(after.point, share), before.heading.toward(after.heading, share).unit())
+}
+
+// Whether the stroke would count as closed if the pen were lifted now.
+pub fn would_close(stroke: [Point]) -> Bool { Track.of(stroke)?.is_closed else false }
+
+fn in_steps(stroke: [Point]) -> Line {
+  line.resampled(stroke, (line.length(stroke) / step_length).round().to_int_clamped(1, 1_000_000))
+}
+
+fn runs_rightward(points: [Point]) -> Bool { points[0].x <= points[points.size - 1].x }
+
+// If the stroke ends near its start, this trims any overshoot and draws the two ends together.
+fn closed_up(points: Line) -> Line? {
+  start = points[0]
+  earliest = max(points.size - longest_overshoot, points.size * 3 / 4)
+  var end = points.size - 1
+  for i in earliest..points.size {
+    if points[i].distance(start) < points[end].distance(start) { end = i }
+  }
+
+  var ring: Line = points[..end + 1]
+  if points[end].distance(start) > closing_distance { return none }
+  if line.length(ring) < shortest_ring { return none }
+  line.pull_tail(edit ring, start.minus(points[end]), 80.0)
+  ring[end] = start
+  ring
+}
+
+fn survey(points: [Point], i: Int, is_closed: Bool) -> Station {
+  ahead = neighbor(points, i + sharp_steps, is_closed)
+  behind = neighbor(points, i - sharp_steps, is_closed)
+  bend = Bend {
+    sharp: turn(points, i, sharp_steps, is_closed),
+    broad: turn(points, i, broad_steps, is_closed),
+  }
+
+  Station { point: points[i], heading: ahead.minus(behind).unit(), bend }
+}
+
+fn turn(points: [Point], i: Int, reach: Int, is_closed: Bool) -> F64 {
+  if not is_closed and (i == 0 or i == points.size - 1) { return 0.0 }
+  arriving = points[i].minus(neighbor(points, i - reach, is_closed))
+  arriving.turn_to(neighbor(points, i + reach, is_closed).minus(points[i]))
+}
+
+// Counting goes on round a ring, and stops at the ends of an open stroke.
+fn neighbor(points: [Point], i: Int, is_closed: Bool) -> Point {
+  points[if is_closed { i.floor_mod(points.size - 1) } else { i.clamp(0, points.size - 1) }]
+}
