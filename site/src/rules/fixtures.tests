@@ -1,7 +1,8 @@
-// Strokes for the tests to share.
+// Strokes and examples for the tests to share.
 import math { tau }
 import ./line { Line }
 import ./point { Point }
+import ./study { Drawing }
 import ./track { Track }
 
 pub fn through(corners: [(Int, Int)]) -> Line { corners.map(((x, y)) => Point(F64(x), F64(y))) }
@@ -18,3 +19,22 @@ pub fn track_of(stroke: [Point]) -> Track { Track.of(stroke) else panic("the str
 
 // A straight track of 100 steps, from (100, 200) to (500, 200).
 pub fn ruler() -> Track { track_of(through([(100, 200), (500, 200)])) }
+
+// A wave along the ruler from x = `from` to x = `to`, which repeats every 40 units.
+pub fn wave(from: Int, to: Int, height: F64) -> Line {
+  List.filled_by((to - from) / 2 + 1, i => {
+    x = F64(from + 2 * i)
+    Point(x, 200.0 - height * (tau * (x - 100.0) / 40.0).sin())
+  })
+}
+
+pub fn waves() -> Drawing { Drawing { guide: ruler(), ink: [wave(100, 500, 10.0)] } }
+
+// A diamond, 12 units wide, whose middle is 30 above the ruler at x = 300.
+pub fn diamond() -> Line {
+  through([(294, 170), (300, 164), (306, 170), (300, 176), (294, 170)])
+}
+
+pub fn waves_with_a_blot() -> Drawing {
+  Drawing { guide: ruler(), ink: [wave(100, 500, 10.0), diamond()] }
+}

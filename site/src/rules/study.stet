@@ -1,0 +1,139 @@
+// How an apprentice reads his example: he works out which part of the guide each point of ink
+// belongs to, and how it sits there.
+import ./line { Line }
+import ./point { Point }
+import ./ribbon { Mark, Ribbon, Step, Strand }
+import ./track { Track }
+
+// A plain line, and the ink that was drawn over it. This is all that an apprentice is ever shown.
+pub data Drawing { guide: Track, ink: List<Line> }
+
+// The ink is read at about this many points at most, however much of it there is.
+const most_marks = 5000.0
+const finest_spacing = 1.5
+
+// A point's place on the guide may be this many steps from the last point's. Any further, and the
+// pen has leapt to another part of the guide, or past the start of a ring.
+const longest_stride = 24
+
+// What a leap has to gain in distance to be believed.
+const leap_penalty = 14.0
+
+// A strand that spans no more steps than this is a blot or a leaf, and is never cut or bent.
+const widest_blot = 11
+
+// A strand that spans at least this many steps is a running line.
+const shortest_running_line = 20
+
+// A mark's place on the guide is averaged with this many on each side, so that a curl rides along
+// in one piece.
+const steadying_marks = 12
+
+pub fn study(example: Drawing) -> Ribbon {
+  spacing = max(finest_spacing, example.ink.sum(stroke => line.length(stroke)) / most_marks)
+  var strands = List<Strand>()
+  for stroke in example.ink {
+    points = evened(stroke, spacing)
+    nearest = nearest_stations(points, example.guide)
+    var start = 0
+    for end in 1..points.size + 1 {
+      if end < points.size and (nearest[end] - nearest[end - 1]).abs() <= longest_stride {
+        continue
+      }
+
+      // The point after a leap goes in both strands, so that none of the ink is lost.
+      var anchors: List<Int> = copy nearest[start..end]
+      if end < points.size { anchors.push(nearest[end - 1]) }
+      strands.push(hang(points[start..start + anchors.size], anchors, example.guide))
+      start = end
+    }
+  }
+
+  cropped(strands, example.guide)
+}
+
+// Drops points that crowd each other and splits long segments, but rounds off no corner.
+fn evened(stroke: [Point], spacing: F64) -> Line {
+  var points: Line = []
+  for i, point in stroke {
+    if points.last() is some(last) {
+      gap = last.distance(point)
+      if gap < spacing * 0.7 and i < stroke.size - 1 { continue }
+      parts = (gap / (spacing * 2.0)).ceil().to_int_clamped(1, 10_000)
+      for part in 1..parts { points.push(last.toward(point, F64(part) / F64(parts))) }
+    }
+
+    points.push(point)
+  }
+
+  points
+}
+
+// The station that each point is nearest to, with a reluctance to leap.
+fn nearest_stations(points: [Point], guide: Track) -> List<Int> {
+  places = guide.line()
+  var found = List<Int>()
+  for point in points {
+    var best = 0, least = F64.infinity()
+    last = found.last() else -1
+    for i, place in places {
+      stride = (i - last).abs()
+      is_round_the_ring = guide.is_closed and places.size - stride <= longest_stride
+      is_leap = last >= 0 and stride > longest_stride and not is_round_the_ring
+      distance = point.distance(place) + (if is_leap { leap_penalty } else { 0.0 })
+      if distance < least { (best, least) = (i, distance) }
+    }
+
+    found.push(best)
+  }
+
+  found
+}
+
+fn hang(points: [Point], anchors: [Int], guide: Track) -> Strand {
+  (first, last) = (anchors.min() else 0, anchors.max() else 0)
+  marks = List.filled_by(points.size, i => {
+    at = if last - first <= widest_blot { F64(first + last) / 2.0 } else { steadied(anchors, i) }
+    (place, heading) = guide.pose(at)
+    offset = points[i].minus(place)
+    Mark { at, along: offset.dot(heading), across: offset.dot(heading.left()), origin: points[i] }
+  })
+
+  ribbon.filled_in(marks)
+}
+
+fn steadied(anchors: [Int], i: Int) -> F64 {
+  reach = min(steadying_marks, min(i, anchors.size - 1 - i))
+  F64(anchors[i - reach..i + reach + 1].sum()) / F64(2 * reach + 1)
+}
+
+// Leaves off the ends of the guide, where the running lines haven't all begun or have already
+// stopped. Copying those would leave gaps in the middle of a stroke.
+fn cropped(take strands: List<Strand>, guide: Track) -> Ribbon {
+  (first, last) = decorated_part(strands, guide.steps())
+  for edit strand in strands {
+    for edit mark in strand { mark.at -= F64(first) }
+  }
+
+  steps = List.filled_by(last - first, i => {
+    Step { bend: guide.stations[first + i].bend, origin: first + i }
+  })
+
+  Ribbon { steps, strands }
+}
+
+// The first and last cuts that are crossed by the usual number of running lines.
+fn decorated_part(strands: [Strand], steps: Int) -> (Int, Int) {
+  counts =
+    ribbon.crossings(strands.filter(strand => is_running(strand)), steps).map(cut => cut.size)
+  crossed = counts.filter(count => count > 0).sorted()
+  usual = crossed.get(crossed.size / 4) else return (0, steps)
+  first = counts.find_where(count => count >= usual) else 0
+  last = counts.find_last_where(count => count >= usual) else steps
+  (first, last)
+}
+
+fn is_running(strand: [Mark]) -> Bool {
+  steps = strand.map(mark => mark.step())
+  (steps.max() else 0) - (steps.min() else 0) >= shortest_running_line
+}

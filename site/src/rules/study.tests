@@ -1,0 +1,46 @@
+import ./fixtures { arc, diamond, ruler, through, track_of, wave, waves, waves_with_a_blot }
+
+test "a line above the guide is learned as that far to the left" {
+  learned = study(Drawing { guide: ruler(), ink: [through([(100, 188), (500, 188)])] })
+  expect learned.strands.size == 1
+  expect learned.strands[0].all(mark => mark.across.is_near(12.0, 0.001))
+}
+
+test "marks that are hung back on their own guide land where they were drawn" {
+  guide = track_of(arc(120.0, 0.6))
+  learned = study(Drawing { guide, ink: [arc(140.0, each(0.6, 0.3)), diamond()] })
+  first = F64(learned.steps[0].origin)
+  for mark in learned.strands.flat_map(strand => strand) {
+    expect mark.hung_on(guide, first + mark.at).distance(mark.origin) < 0.2
+  }
+}
+
+test "a wave crosses every cut once, whichever end it was drawn from" {
+  ink = if each(true, false) { wave(100, 500, 10.0) } else { wave(100, 500, 10.0).reversed() }
+  learned = study(Drawing { ..waves(), ink: [ink] })
+  expect learned.steps.size >= 98
+  expect ribbon.crossings(learned.strands, learned.steps.size).all(cut => cut.size == 1)
+}
+
+test "the undecorated ends of the guide are left off" {
+  learned = study(Drawing { guide: ruler(), ink: [wave(200, 400, 10.0)] })
+  expect learned.steps.first()?.origin == 26 and learned.steps.last()?.origin == 74
+}
+
+test "a blot hangs from one place" {
+  learned = study(waves_with_a_blot())
+  blot = learned.strands[1]
+  expect blot.all(mark => mark.at == blot[0].at)
+  expect (blot[0].at + F64(learned.steps[0].origin)).is_near(50.0, 0.5)
+}
+
+test "with only blots, the whole guide is the pattern" {
+  expect study(Drawing { guide: ruler(), ink: [diamond()] }).steps.size == 100
+}
+
+test "ink that goes round a ring is cut where the ring starts" {
+  ink = arc(120.0, 1.0)
+  learned = study(Drawing { guide: track_of(arc(100.0, 1.0)), ink: [ink[60..] + ink[1..61]] })
+  expect learned.strands.size == 2 and learned.steps.size >= 150
+  expect learned.strands.all(strand => strand.all(mark => mark.across.is_near(20.0, 2.0)))
+}
