@@ -1,0 +1,31 @@
+import ./fixtures { through }
+import ./plan { Stretch }
+
+// A patch of level lines from x = `left` to 100 further on, one at each height.
+fn rails(left: Int, heights: [Int]) -> Patch {
+  pieces = heights.map(y => {
+    points = through([(left, y), (left + 50, y), (left + 100, y)])
+    (head, tail) = (Snip { edge: :back, across: F64(y) }, Snip { edge: :front, across: F64(y) })
+    Piece { points, origins: points, head, tail }
+  })
+
+  Patch { stretch: Stretch { at: 0, from: 0, length: 25 }, pieces }
+}
+
+test "lines are drawn together at a seam without crossing, and stay put away from it" {
+  var patches: List<Patch> = [rails(0, [0, 20]), rails(100, [26, 6])]
+  draw_together(edit patches, false)
+  [seam, after_the_end] = sew(patches, false) else panic("there are two patches")
+  expect seam.map(it => it.from.toward(it.to, 0.5).y.round()) == [3.0, 23.0]
+  expect seam.all(it => it.from.distance(it.to) < 1.7) and after_the_end.is_empty()
+  expect patches[0].pieces[1].points[..2] == through([(0, 20), (50, 20)])
+}
+
+test "a spare line is tied to its neighbor" {
+  seam = sew([rails(0, [0, 20]), rails(100, [5])], false)[0]
+  expect seam.map(it => (it.from.y, it.to.y)) == [(0.0, 5.0), (20.0, 5.0)]
+}
+
+test "a ring of one patch is sewn to itself" {
+  expect sew([rails(0, [7])], true) == [[Stitch { from: Point(100.0, 7.0), to: Point(0.0, 7.0) }]]
+}
