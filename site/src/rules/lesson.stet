@@ -1,0 +1,64 @@
+// What an apprentice has learned from his example, and how he weighs one stretch against another.
+import ./ribbon { Crossing, Ribbon }
+import ./search { Joins }
+import ./texture
+import ./track { Track }
+
+pub type Lesson { pub readonly ribbon: Ribbon, joins: Joins }
+  claim @joins.steps() == @ribbon.steps.size
+
+// Every join costs this much, so he copies long stretches where he can.
+const cost_of_cutting = 160.0
+
+// Going back only a few steps would stutter, and never get as far as the next curl.
+const shortest_repeat = 7
+const cost_of_stuttering = 500.0
+
+// A line that arrives at a seam with no partner spoils it more than anything else does.
+const cost_of_a_spare_line = 20_000.0
+
+const cost_per_unit_apart = 25.0
+const cost_of_a_kink = 90.0
+const cost_of_unlike_ink = 22.0
+const cost_per_degree_of_bend = 0.6
+
+pub fn Lesson.new(take source: Ribbon) -> Lesson {
+  steps = source.steps.size
+  cuts = ribbon.crossings(source.strands, steps)
+  unlike = texture.unlikeness(texture.grains(source))
+  joins = Joins(steps, (before, after) => {
+    if after == before + 1 { return 0 }
+    stutter = if 0 <= before - after < shortest_repeat { cost_of_stuttering } else { 0.0 }
+    surroundings = unlike[min(before + 1, steps - 1)][after] * cost_of_unlike_ink
+    whole(cost_of_cutting + stutter + surroundings + roughness(cuts[before + 1], cuts[after]))
+  })
+
+  Lesson { ribbon: source, joins }
+}
+
+// Chooses a step of the ribbon for each step of a stroke, for a similar bend and smooth joins.
+pub fn Lesson.choose(self, stroke: Track) -> List<Size> {
+  claim result.size == stroke.steps()
+  claim every step in result { step < @ribbon.steps.size }
+
+  misfits = List.filled_by(stroke.steps(), t => {
+    bend = stroke.stations[t].bend
+    @ribbon.steps.map(step => whole(step.bend.difference(bend) * cost_per_degree_of_bend))
+  })
+
+  search.cheapest(misfits, @joins, stroke.is_closed)
+}
+
+// How badly the lines that reach one cut would meet those that leave another.
+fn roughness(leaving: [Crossing], arriving: [Crossing]) -> F64 {
+  if leaving.size != arriving.size { return cost_of_a_spare_line }
+  var total = 0.0
+  for i, line in leaving {
+    total += line.offset.distance(arriving[i].offset) * cost_per_unit_apart
+    total += line.direction.distance(arriving[i].direction) * cost_of_a_kink
+  }
+
+  min(total, cost_of_a_spare_line / 2.0)
+}
+
+fn whole(cost: F64) -> Int { cost.round().to_int_clamped(0, 1_000_000) }

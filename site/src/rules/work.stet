@@ -1,0 +1,69 @@
+// An apprentice's work on one stroke, which remembers where each part of it came from.
+import ./lesson { Lesson }
+import ./line { Line }
+import ./patch { Patch }
+import ./plan
+import ./seams { Stitch }
+import ./study { Drawing }
+import ./track { Track }
+import ./weld
+
+// Seam i comes after patch i. `origins` has, for each step of the guide, the step of the example's
+// guide that it was copied from.
+pub type Work {
+  pub readonly guide: Track,
+  pub readonly patches: List<Patch>,
+  pub readonly origins: List<Int>,
+  seams: List<List<Stitch>>,
+}
+  // The patches cover the guide from end to end, with no gap or overlap.
+  claim @patches.size >= 1 and @patches[0].stretch.at == 0
+  claim every i in 1..@patches.size { @patches[i].stretch.at == end_of(@patches[i - 1]) }
+  claim end_of(@patches[@patches.size - 1]) == @guide.steps() == @origins.size
+  // Each is sewn to the next, and on a closed stroke the last is sewn to the first.
+  claim @seams.size == @patches.size
+  claim every i in 1..@patches.size { seams.is_sewn(@patches[i - 1], @patches[i], @seams[i - 1]) }
+  claim if @guide.is_closed {
+    seams.is_sewn(@patches[@patches.size - 1], @patches[0], @seams[@patches.size - 1])
+  }
+
+spec fn end_of(part: Patch) -> Int { part.stretch.at + part.stretch.length }
+
+pub fn decorate(learned: Lesson, stroke: Track) -> Work {
+  claim identical(result.guide, stroke)
+
+  // Every patch is an unbroken stretch of the lesson's ribbon, and `origins` tells the truth.
+  claim every part in result.patches {
+    part.stretch.from + part.stretch.length <= learned.ribbon.steps.size
+      and every step in part.stretch.at..end_of(part) {
+        result.origins[step]
+          == learned.ribbon.steps[part.stretch.from + step - part.stretch.at].origin
+      }
+  }
+
+  sources = learned.choose(stroke)
+  stretches = plan.stretches_of(sources)
+  prove every stretch in stretches {
+    sources[stretch.at + stretch.length - 1] == stretch.from + stretch.length - 1
+  }
+
+  var patches = stretches.map(stretch => patch.cut_out(learned.ribbon, stretch, stroke))
+  seams.draw_together(edit patches, stroke.is_closed)
+  stitches = seams.sew(patches, stroke.is_closed)
+  origins = sources.map(step => learned.ribbon.steps[step].origin)
+  Work { guide: stroke, patches, origins, seams: stitches }
+}
+
+// The decoration as whole lines, with no sign of the seams.
+pub fn Work.ink(self) -> List<Line> {
+  var lines = List<Line>()
+  for i, part in @patches {
+    for piece in part.pieces { lines.push(piece.points) }
+    for stitch in @seams[i] { lines.push([stitch.from, stitch.to]) }
+  }
+
+  weld.welded(lines)
+}
+
+// The finished picture, with nothing about how it was made.
+pub fn Work.drawing(self) -> Drawing { Drawing { guide: @guide, ink: @ink() } }

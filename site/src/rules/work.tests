@@ -1,0 +1,88 @@
+import ./fixtures { arc, ruler, through, track_of, wave, waves }
+import ./point { Point }
+
+fn copy_of(example: Drawing, stroke: Track) -> Work {
+  decorate(Lesson(study.study(example)), stroke)
+}
+
+fn is_loop(ink: Line) -> Bool { ink.size > 2 and ink.first() == ink.last() }
+
+fn longest_segment(ink: Line) -> F64 {
+  List.filled_by(ink.size - 1, i => ink[i].distance(ink[i + 1])).max() else 0.0
+}
+
+test "a short example covers a long stroke with one smooth wave, in the same rhythm" {
+  example = Drawing {
+    guide: track_of(through([(100, 200), (260, 200)])),
+    ink: [wave(100, 260, 10.0)],
+  }
+
+  [ink] = copy_of(example, track_of(through([(0, 50), (600, 50)]))).ink() else panic("one line")
+  expect longest_segment(ink) < 4.5
+  expect ink.all(point => (point.y - 50.0).abs() <= 10.1)
+
+  var crests = 0
+  for i in 1..ink.size {
+    if ink[i - 1].y > 42.0 and ink[i].y <= 42.0 { crests += 1 }
+  }
+
+  expect 14 <= crests <= 15
+}
+
+test "a ring of any size gets one closed loop, with no jump in it" (size: u8) {
+  ring = track_of(arc(22.0 + F64(size) * 0.7, 1.0))
+  [ink] = copy_of(waves(), ring).ink() else panic("one line")
+  expect is_loop(ink) and longest_segment(ink) < 7.0
+}
+
+test "two running lines make two loops" {
+  example = Drawing {
+    guide: ruler(),
+    ink: [wave(100, 500, 6.0), through([(480, 180), (120, 180)])],
+  }
+
+  ink = copy_of(example, track_of(arc(90.0, 1.0))).ink()
+  expect ink.size == 2 and ink.all(it => is_loop(it))
+}
+
+test "an open stroke's decoration stays open" {
+  [ink] = copy_of(waves(), track_of(arc(100.0, 0.9))).ink() else panic("one line")
+  expect ink[0].distance(ink[ink.size - 1]) > 40.0
+}
+
+test "corners are copied from the corner, and the straights between them from straights" {
+  guide = track_of(through([(0, 50), (300, 50), (300, 350)]))
+  example = Drawing { guide, ink: [through([(0, 40), (310, 40), (310, 350)])] }
+  square =
+    track_of(through([(200, 100), (300, 100), (300, 300), (100, 300), (100, 100), (200, 100)]))
+  done = copy_of(example, square)
+  for t, origin in done.origins {
+    here = square.stations[t].bend
+    if here.sharp > 70.0 { expect guide.stations[origin].bend.terrain() == :corner }
+    if here.broad.abs() < 1.0 { expect guide.stations[origin].bend.terrain() == :straight }
+  }
+}
+
+test "a bend to the left is copied from a bend to the left" {
+  // The guide goes over a hill, which bends to the right, and then through a valley.
+  hill = arc(80.0, 0.5).map(point => Point(380.0 - point.y, 520.0 - point.x))
+  valley = hill.map(point => Point(point.x - 160.0, 440.0 - point.y))
+  guide = track_of(hill + valley)
+  example = Drawing { guide, ink: [guide.line()] }
+  stroke = track_of(each(hill, valley))
+  done = copy_of(example, stroke)
+  expect guide.stations[done.origins[30]].bend.difference(stroke.stations[30].bend) < 5.0
+}
+
+test "all the ink is a copy of ink in the example" {
+  example = waves()
+  for part in copy_of(example, track_of(arc(130.0, 1.0))).patches {
+    for piece in part.pieces {
+      for i, origin in piece.origins {
+        expect example.ink[0].any(point => point.distance(origin) < 2.0)
+        height = piece.points[i].distance(Point(300.0, 220.0)) - 130.0
+        expect height.is_near(200.0 - origin.y, 3.0)
+      }
+    }
+  }
+}
