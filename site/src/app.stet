@@ -10,7 +10,7 @@ view Page() {
   <main>
     for sample in Sample.all {
       guide = Track.of(samples.guide()) else continue
-      learned = Lesson(study.study(Drawing { guide, ink: sample.ink() }))
+      learned = Lesson(Drawing { guide, ink: sample.ink() })
       <div class="specimens">
         <svg viewBox="0 0 640 440" role="img" aria-label={sample.label}>
           <path class="ink" d={svg.path(sample.ink())}/>

@@ -1,10 +1,19 @@
 // What an apprentice has learned from his example, and how he weighs one stretch against another.
 import ./ribbon { Crossing, Ribbon }
 import ./search { Joins }
+import ./slips { Slip }
+import ./study { Drawing }
 import ./texture
 import ./track { Track }
+import ./wishes
 
-pub type Lesson { pub readonly ribbon: Ribbon, joins: Joins }
+// `slips_per_step` is how often he means to repeat the slips.
+pub type Lesson {
+  pub readonly ribbon: Ribbon,
+  pub readonly slips: List<Slip>,
+  slips_per_step: F64,
+  joins: Joins,
+}
   claim @joins.steps() == @ribbon.steps.size
 
 // Every join costs this much, so he copies long stretches where he can.
@@ -22,18 +31,27 @@ const cost_of_a_kink = 90.0
 const cost_of_unlike_ink = 22.0
 const cost_per_degree_of_bend = 0.6
 
-pub fn Lesson.new(take source: Ribbon) -> Lesson {
+// These keep the slips whole, and where he wished for them, unless the bend there is all wrong.
+const cost_of_a_lost_wish = 130.0
+const cost_of_an_unwished_slip = 70.0
+
+pub fn Lesson.new(example: Drawing) -> Lesson {
+  source = study.study(example)
+  found = slips.find(source)
+  slips_per_step = F64(found.size) / F64(example.guide.steps())
+  Lesson { joins: joins_of(source), ribbon: source, slips: found, slips_per_step }
+}
+
+fn joins_of(source: Ribbon) -> Joins {
   steps = source.steps.size
   cuts = ribbon.crossings(source.strands, steps)
   unlike = texture.unlikeness(texture.grains(source))
-  joins = Joins(steps, (before, after) => {
+  Joins(steps, (before, after) => {
     if after == before + 1 { return 0 }
     stutter = if 0 <= before - after < shortest_repeat { cost_of_stuttering } else { 0.0 }
     surroundings = unlike[min(before + 1, steps - 1)][after] * cost_of_unlike_ink
     whole(cost_of_cutting + stutter + surroundings + roughness(cuts[before + 1], cuts[after]))
   })
-
-  Lesson { ribbon: source, joins }
 }
 
 // Chooses a step of the ribbon for each step of a stroke, for a similar bend and smooth joins.
@@ -41,12 +59,28 @@ pub fn Lesson.choose(self, stroke: Track) -> List<Size> {
   claim result.size == stroke.steps()
   claim every step in result { step < @ribbon.steps.size }
 
+  count = (@slips_per_step * F64(stroke.steps())).round().to_int_clamped(1, 1000)
+  wished = wishes.spread(@ribbon, @slips, count, stroke)
+
+  // A flourish that the example has at a corner is welcome at every corner, wished for or not.
+  rationed = @slips.filter(slip => not slip.turns_a_corner(@ribbon))
+  is_rationed = List.filled_by(@ribbon.steps.size, s => rationed.any(slip => slip.has(s)))
   misfits = List.filled_by(stroke.steps(), t => {
     bend = stroke.stations[t].bend
-    @ribbon.steps.map(step => whole(step.bend.difference(bend) * cost_per_degree_of_bend))
+    List.filled_by(@ribbon.steps.size, s => {
+      misfit = @ribbon.steps[s].bend.difference(bend) * cost_per_degree_of_bend
+      whole(misfit + disappointment(s, is_rationed[s], wished[t]))
+    })
   })
 
   search.cheapest(misfits, @joins, stroke.is_closed)
+}
+
+fn disappointment(step: Int, is_rationed: Bool, wish: Int?) -> F64 {
+  match wish {
+    some(wanted) => if step == wanted { 0.0 } else { cost_of_a_lost_wish }
+    none => if is_rationed { cost_of_an_unwished_slip } else { 0.0 }
+  }
 }
 
 // How badly the lines that reach one cut would meet those that leave another.

@@ -14,7 +14,7 @@ test "every sample and shape fits on the sheet" {
 
 test "every sample's running lines close on every closed shape" {
   example = Drawing { guide: track_of(guide()), ink: each(Sample.all).ink() }
-  learned = Lesson(study.study(example))
+  learned = Lesson(example)
   for shape in [Shape.ring, Shape.frame, Shape.heart] {
     ink = work.decorate(learned, track_of(shape.stroke())).ink()
 

@@ -1,9 +1,7 @@
 import ./fixtures { arc, ruler, through, track_of, wave, waves }
 import ./point { Point }
 
-fn copy_of(example: Drawing, stroke: Track) -> Work {
-  decorate(Lesson(study.study(example)), stroke)
-}
+fn copy_of(example: Drawing, stroke: Track) -> Work { decorate(Lesson(example), stroke) }
 
 fn is_loop(ink: Line) -> Bool { ink.size > 2 and ink.first() == ink.last() }
 
@@ -85,4 +83,11 @@ test "all the ink is a copy of ink in the example" {
       }
     }
   }
+}
+
+test "a slip is copied whole, about as often as the example has it" {
+  (radius, blots) = each((40.0, 1), (64.0, 1), (127.0, 2), (191.0, 3))
+  ink = copy_of(fixtures.waves_with_a_blot(), track_of(arc(radius, 1.0))).ink()
+  expect ink.size == 1 + blots
+  expect ink.count(it => line.length(it).is_near(33.9, 0.5)) == blots
 }

@@ -1,0 +1,31 @@
+import ./fixtures { ruler, wave, waves, waves_with_a_blot }
+import ./study { Drawing }
+
+// The slips of an example on the ruler, as the values of x where each starts and ends.
+fn slips_in(example: Drawing) -> List<(Int, Int)> {
+  source = study.study(example)
+  find(source).map(slip => {
+    (100 + 4 * source.steps[slip.from].origin, 104 + 4 * source.steps[slip.to - 1].origin)
+  })
+}
+
+test "a steady pattern has no slips" {
+  expect slips_in(waves()).is_empty()
+  expect slips_in(Drawing { guide: ruler(), ink: [ruler().line()] }).is_empty()
+}
+
+test "a blot is a slip" {
+  [(from, to)] = slips_in(waves_with_a_blot()) else panic("there's one slip")
+  expect 276 <= from <= 294 and 306 <= to <= 324
+}
+
+test "a missed wave is a slip too" {
+  ink = wave(100, 260, 10.0) + wave(262, 298, 0.0) + wave(300, 500, 10.0)
+  [(from, to)] = slips_in(Drawing { guide: ruler(), ink: [ink] }) else panic("there's one slip")
+  expect 240 <= from <= 270 and 290 <= to <= 320
+}
+
+test "a change from one steady pattern to another is no slip, beside a blot" {
+  ink = wave(100, 380, 10.0) + wave(382, 500, 5.0)
+  expect slips_in(Drawing { guide: ruler(), ink: [ink, fixtures.diamond()] }).size == 1
+}
