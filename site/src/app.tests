@@ -1,5 +1,5 @@
 import test_tabs { css, open_tab }
 
-test "each sample is shown on each shape" with test_tabs {
-  expect open_tab("/").count(css("path.ink")) == 24
+test "a row of six frames is shown for each of two shapes" with test_tabs {
+  expect open_tab("/").count(css("path.ink")) == 12
 }

@@ -1,6 +1,7 @@
 // What an apprentice has learned from his example, and how he weighs one stretch against another.
+import ./enlarge { Zeal }
 import ./ribbon { Crossing, Ribbon }
-import ./search { Joins }
+import ./search
 import ./slips { Slip }
 import ./study { Drawing }
 import ./texture
@@ -12,9 +13,9 @@ pub type Lesson {
   pub readonly ribbon: Ribbon,
   pub readonly slips: List<Slip>,
   slips_per_step: F64,
-  joins: Joins,
+  joins: List<List<F64>>,
 }
-  claim @joins.steps() == @ribbon.steps.size
+  claim @joins.size == @ribbon.steps.size
 
 // Every join costs this much, so he copies long stretches where he can.
 const cost_of_cutting = 160.0
@@ -31,26 +32,33 @@ const cost_of_a_kink = 90.0
 const cost_of_unlike_ink = 22.0
 const cost_per_degree_of_bend = 0.6
 
-// These keep the slips whole, and where he wished for them, unless the bend there is all wrong.
-const cost_of_a_lost_wish = 130.0
-const cost_of_an_unwished_slip = 70.0
+// These keep the slips whole, and where he wished for them.
+const cost_of_a_lost_wish = 300.0
+const cost_of_an_unwished_slip = 100.0
 
-pub fn Lesson.new(example: Drawing) -> Lesson {
-  source = study.study(example)
-  found = slips.find(source)
-  slips_per_step = F64(found.size) / F64(example.guide.steps())
+// Zeal makes the slips both larger and more frequent.
+pub fn Lesson.new(example: Drawing, zeal: Zeal = 0) -> Lesson {
+  plain = study.study(example)
+  (source, found) = enlarge.enlarged(plain, slips.find(plain), zeal)
+  wanted = (found.size * (100 + zeal)).ceil_div(100)
+  slips_per_step = F64(wanted) / F64(example.guide.steps())
   Lesson { joins: joins_of(source), ribbon: source, slips: found, slips_per_step }
 }
 
-fn joins_of(source: Ribbon) -> Joins {
+// For each two steps, the cost of following the first with the second.
+fn joins_of(source: Ribbon) -> List<List<F64>> {
+  claim result.size == source.steps.size
+
   steps = source.steps.size
   cuts = ribbon.crossings(source.strands, steps)
-  unlike = texture.unlikeness(texture.grains(source))
-  Joins(steps, (before, after) => {
-    if after == before + 1 { return 0 }
-    stutter = if 0 <= before - after < shortest_repeat { cost_of_stuttering } else { 0.0 }
-    surroundings = unlike[min(before + 1, steps - 1)][after] * cost_of_unlike_ink
-    whole(cost_of_cutting + stutter + surroundings + roughness(cuts[before + 1], cuts[after]))
+  grains = texture.grains(source)
+  List.filled_by(steps, before => {
+    List.filled_by(steps, after => {
+      if after == before + 1 { return 0.0 }
+      stutter = if 0 <= before - after < shortest_repeat { cost_of_stuttering } else { 0.0 }
+      unlike = texture.unlikeness(grains, min(before + 1, steps - 1), after) * cost_of_unlike_ink
+      cost_of_cutting + stutter + unlike + roughness(cuts[before + 1], cuts[after])
+    })
   })
 }
 
@@ -69,7 +77,7 @@ pub fn Lesson.choose(self, stroke: Track) -> List<Size> {
     bend = stroke.stations[t].bend
     List.filled_by(@ribbon.steps.size, s => {
       misfit = @ribbon.steps[s].bend.difference(bend) * cost_per_degree_of_bend
-      whole(misfit + disappointment(s, is_rationed[s], wished[t]))
+      misfit + disappointment(s, is_rationed[s], wished[t])
     })
   })
 
@@ -94,5 +102,3 @@ fn roughness(leaving: [Crossing], arriving: [Crossing]) -> F64 {
 
   min(total, cost_of_a_spare_line / 2.0)
 }
-
-fn whole(cost: F64) -> Int { cost.round().to_int_clamped(0, 1_000_000) }

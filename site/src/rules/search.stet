@@ -1,97 +1,99 @@
-// Finds the cheapest way to cover a stroke with steps of a ribbon, by the Viterbi algorithm.
+// Finds a cheap way to cover a stroke with steps of a ribbon, by the Viterbi algorithm.
 
-// The cost of going on from step `after` of the ribbon with some other step.
-data Join { after: Size, cost: Int }
+// Weighing every join at every step would take seconds. So while any way of covering the stroke may
+// carry straight on, only this many may make a join. A ribbon that's no longer than this is
+// searched in full.
+const shortlist_size = 24
 
-// For each step of a ribbon, the joins that lead to it, cheapest first.
-pub type Joins { leading_to: List<List<Join>> }
+// How much of a ring is looked at to choose its first step.
+const opening_steps = 48
 
-// `cost(a, b)` is the cost of following step a with step b, and can't be negative.
-pub fn Joins.new(steps: Size, cost: fn(Size, Size) -> Int) -> Joins {
-  var leading_to = List<List<Join>>()
-  for step in 0..steps {
-    var joins = List.filled_by(steps, after => Join { after, cost: cost(after, step) })
-    joins.sort_by(join => join.cost)
-    leading_to.push(joins)
-  }
-
-  Joins { leading_to }
-}
-
-pub fn Joins.steps(self) -> Size { @leading_to.size }
-
-const forbidden = 1_000_000_000
-
-// Returns a step of the ribbon for each step of the stroke. `misfits[t][s]` is the cost of putting
-// step s of the ribbon at step t of the stroke.
+// `joins[a][b]` is the cost of following step a of the ribbon with step b, and `misfits[t][s]` is
+// the cost of putting step s at step t of the stroke. The result has an s for each t.
 //
 // A ring also pays for the join from its last step back to its first. To try every first step would
-// be too slow, so it keeps the one that would be best if it were open.
-pub fn cheapest(misfits: [List<Int>], joins: Joins, is_ring: Bool) -> List<Size> {
-  require misfits.size >= 1 and joins.steps() >= 1
+// be too slow, so it takes the one that would be best if it were open.
+pub fn cheapest(misfits: [List<F64>], joins: [List<F64>], is_ring: Bool) -> List<Size> {
+  require misfits.size >= 1 and joins.size >= 1
   claim result.size == misfits.size
-  claim every step in result { step < joins.steps() }
+  claim every step in result { step < joins.size }
 
-  free = List.filled(joins.steps(), 0)
-  open = cheapest_between(free, free, misfits, joins)
-  if not is_ring { return open }
+  free = List.filled(joins.size, 0.0)
+  if not is_ring { return cheapest_between(free, free, misfits, joins) }
 
-  var opening = List.filled(joins.steps(), forbidden), closing = copy free
-  opening[open[0]] = 0
-  for join in joins.leading_to[open[0]] { closing[join.after] = join.cost }
-  cheapest_between(opening, closing, misfits, joins)
+  first = cheapest_between(free, free, misfits[..min(opening_steps, misfits.size)], joins)[0]
+  opening = List.filled_by(joins.size, step => if step == first { 0.0 } else { F64.infinity() })
+  cheapest_between(opening, joins.map(leaving => leaving[first]), misfits, joins)
 }
 
 // `opening` and `closing` have what it costs to start and to finish with each step.
 fn cheapest_between(
-  opening: [Int],
-  closing: [Int],
-  misfits: [List<Int>],
-  joins: Joins,
+  opening: [F64],
+  closing: [F64],
+  misfits: [List<F64>],
+  joins: [List<F64>],
 ) -> List<Size> {
   require misfits.size >= 1
   claim result.size == misfits.size
-  claim every step in result { step < joins.steps() }
+  claim every step in result { step < joins.size }
 
-  steps = joins.steps()
-  var totals = List.filled_by(steps, step => opening[step] + misfits[0][step])
-  var came_from = List<List<Size>>()
+  var totals = added(opening, misfits[0]), came_from = List<List<u32>>()
   for row in misfits[1..] {
-    lowest = totals.min() else 0
-    ways = joins.leading_to.map(leading => cheapest_way(leading, totals, lowest))
-    totals = List.filled_by(steps, step => ways[step].cost + row[step])
-    came_from.push(ways.map(way => way.after))
+    (arriving, before) = advance(totals, joins)
+    totals = added(arriving, row)
+    came_from.push(before)
   }
 
-  var last = 0
+  walk_back(least_of(added(totals, closing), 0, 1), came_from, joins.size)
+}
+
+// Given the cost so far of ending at each step, finds the cost of going on to each step, and the
+// step to come from.
+fn advance(totals: [F64], joins: [List<F64>]) -> (List<F64>, List<u32>) {
+  steps = totals.size
+  var arriving = List.filled(steps, F64.infinity()), came_from = List.filled(steps, u32(0))
   for step in 1..steps {
-    if totals[step] + closing[step] < totals[last] + closing[last] { last = step }
+    arriving[step] = totals[step - 1] + joins[step - 1][step]
+    came_from[step] = u32(step - 1)
   }
 
-  walk_back(last, came_from, steps)
-}
-
-// The joins are in order of cost, so once one is too dear even after the `lowest` of the totals,
-// the rest are too. That skips most of them.
-fn cheapest_way(leading: [Join], totals: [Int], lowest: Int) -> Join {
-  var after = leading[0].after, least = totals[leading[0].after] + leading[0].cost
-  for join in leading {
-    if lowest + join.cost >= least { break }
-    total = totals[join.after] + join.cost
-    if total < least { (after, least) = (join.after, total) }
+  for group in 0..min(shortlist_size, steps) {
+    before = least_of(totals, group, shortlist_size)
+    leaving = joins[before]
+    so_far = totals[before]
+    for step in 0..steps {
+      if so_far + leaving[step] < arriving[step] {
+        arriving[step] = so_far + leaving[step]
+        came_from[step] = u32(before)
+      }
+    }
   }
 
-  Join { after, cost: least }
+  (arriving, came_from)
 }
 
-fn walk_back(last: Size, came_from: [List<Size>], steps: Size) -> List<Size> {
+// The position of the least cost among `first`, `first + stride` and so on. Groups like that give
+// the shortlist steps from all through the pattern's rhythm.
+fn least_of(costs: [F64], first: Size, stride: Size) -> Size {
+  var best = first, step = first + stride
+  while step < costs.size {
+    if costs[step] < costs[best] { best = step }
+    step += stride
+  }
+
+  best
+}
+
+fn added(a: [F64], b: [F64]) -> List<F64> { List.filled_by(a.size, i => a[i] + b[i]) }
+
+fn walk_back(last: Size, came_from: [List<u32>], steps: Size) -> List<Size> {
   require last < steps
   claim result.size == came_from.size + 1
   claim every step in result { step < steps }
 
   var path = List.filled(came_from.size + 1, last)
   for t in reverse 0..came_from.size {
-    before = came_from[t][path[t + 1]]
+    before = Size(came_from[t][path[t + 1]])
     if before >= steps { panic("a join leads from a step that isn't on the ribbon") }
     path[t] = before
   }

@@ -2,21 +2,19 @@ import random
 
 const ribbon_steps = 4
 
-data Puzzle { misfits: List<List<Int>>, joins: List<List<Int>> }
+data Puzzle { misfits: List<List<F64>>, joins: List<List<F64>> }
 
 fn puzzle(seed: u16, stroke_steps: Int) -> Puzzle {
   var rng = random.new(seed)
-  misfits = List.filled_by(stroke_steps, _ => List.filled_by(ribbon_steps, _ => rng.below(30)))
-  joins = List.filled_by(ribbon_steps, _ => List.filled_by(ribbon_steps, _ => rng.below(30)))
+  misfits = List.filled_by(stroke_steps, _ => List.filled_by(ribbon_steps, _ => F64(rng.below(30))))
+  joins = List.filled_by(ribbon_steps, _ => List.filled_by(ribbon_steps, _ => F64(rng.below(30))))
   Puzzle { misfits, joins }
 }
 
-fn Puzzle.solve(self, is_ring: Bool) -> List<Size> {
-  cheapest(@misfits, Joins(ribbon_steps, (a, b) => @joins[a][b]), is_ring)
-}
+fn Puzzle.solve(self, is_ring: Bool) -> List<Size> { cheapest(@misfits, @joins, is_ring) }
 
-fn Puzzle.price(self, path: [Size], is_ring: Bool) -> Int {
-  var total = if is_ring { @joins[path[path.size - 1]][path[0]] } else { 0 }
+fn Puzzle.price(self, path: [Size], is_ring: Bool) -> F64 {
+  var total = if is_ring { @joins[path[path.size - 1]][path[0]] } else { 0.0 }
   for t, step in path {
     total += @misfits[t][step]
     if t > 0 { total += @joins[path[t - 1]][step] }

@@ -1,6 +1,7 @@
 // Finds the oddities in an example: the places where its rhythm breaks.
 import ./ribbon { Ribbon }
-import ./texture
+import ./texture { Grain }
+import ./track { Bend }
 
 // The steps of a ribbon from `from` up to, but not including, `to`. `reach` is how far its ink
 // strays from the guide.
@@ -24,11 +25,12 @@ pub const farthest_echo = 24
 // to the first of these, and it lasts until it falls to the second.
 const peak_level = 0.55
 const edge_level = 0.2
+const longest_lull = 6
 
 // The slips, in order along the ribbon.
 pub fn find(source: Ribbon) -> List<Slip> {
   grains = texture.grains(source)
-  odd = oddness(source, texture.unlikeness(grains))
+  odd = List.filled_by(grains.size, step => oddness(grains, step, source.steps[step].bend))
   ordinary = odd.sorted_by(it => it).get(odd.size / 3) else return []
   oddest = odd.max() else return []
   if oddest < ordinary * 1.5 + 1.5 { return [] }
@@ -38,6 +40,11 @@ pub fn find(source: Ribbon) -> List<Slip> {
   for to in 0..levels.size + 1 {
     if to < levels.size and levels[to] >= edge_level { continue }
     if levels[from..to].any(level => level >= peak_level) {
+      if found.last() is some(last) and goes_on(last, grains[last.to..from]) {
+        from = last.from
+        _ = found.pop()
+      }
+
       found.push(Slip { from, to, reach: grains[from..to].map(it => it.reach()).max() else 0.0 })
     }
 
@@ -47,15 +54,21 @@ pub fn find(source: Ribbon) -> List<Slip> {
   found
 }
 
-fn oddness(source: Ribbon, unlike: [List<F64>]) -> List<F64> {
-  List.filled_by(unlike.size, step => {
-    before = unlike[step][max(step - farthest_echo, 0)..max(step - nearest_echo + 1, 0)]
-    after = unlike[step][
-      min(step + nearest_echo, unlike.size)..min(step + farthest_echo + 1, unlike.size)
-    ]
+// The two halves of a large slip can echo each other, which leaves a lull in its middle. It's
+// still one slip if the lull is brief, or if the ink stays far from the guide all through it.
+fn goes_on(slip: Slip, lull: [Grain]) -> Bool {
+  lull.size <= longest_lull
+    or (lull.size <= farthest_echo and lull.all(grain => grain.reach() >= slip.reach * 0.6))
+}
 
-    // Any pattern has to do something different at a corner, so that's half forgiven.
-    forgiveness = min(source.steps[step].bend.broad.abs() / 120.0, 0.5)
-    ((before + after).min() else 0.0) * (1.0 - forgiveness)
-  })
+fn oddness(grains: [Grain], step: Size, bend: Bend) -> F64 {
+  var best_echo: F64? = none
+  for other in max(step - farthest_echo, 0)..min(step + farthest_echo + 1, grains.size) {
+    if (other - step).abs() < nearest_echo { continue }
+    unlike = texture.unlikeness(grains, step, other)
+    best_echo = min(unlike, best_echo else unlike)
+  }
+
+  // Any pattern has to do something different at a corner, so that's half forgiven.
+  (best_echo else 0.0) * (1.0 - min(bend.broad.abs() / 120.0, 0.5))
 }

@@ -22,7 +22,8 @@ const leap_penalty = 14.0
 // A strand that spans no more steps than this is a blot or a leaf, and is never cut or bent.
 const widest_blot = 11
 
-// A strand that spans at least this many steps is a running line.
+// A strand that spans at least this many steps is a running line. On a short guide, half of it is
+// enough.
 const shortest_running_line = 20
 
 // A mark's place on the guide is averaged with this many on each side, so that a curl rides along
@@ -92,8 +93,9 @@ fn nearest_stations(points: [Point], guide: Track) -> List<Int> {
 
 fn hang(points: [Point], anchors: [Int], guide: Track) -> Strand {
   (first, last) = (anchors.min() else 0, anchors.max() else 0)
+  is_blot = last - first <= min(widest_blot, guide.steps() / 2)
   marks = List.filled_by(points.size, i => {
-    at = if last - first <= widest_blot { F64(first + last) / 2.0 } else { steadied(anchors, i) }
+    at = if is_blot { F64(first + last) / 2.0 } else { steadied(anchors, i) }
     (place, heading) = guide.pose(at)
     offset = points[i].minus(place)
     Mark { at, along: offset.dot(heading), across: offset.dot(heading.left()), origin: points[i] }
@@ -124,8 +126,8 @@ fn cropped(take strands: List<Strand>, guide: Track) -> Ribbon {
 
 // The first and last cuts that are crossed by the usual number of running lines.
 fn decorated_part(strands: [Strand], steps: Int) -> (Int, Int) {
-  counts =
-    ribbon.crossings(strands.filter(strand => is_running(strand)), steps).map(cut => cut.size)
+  counts = ribbon.crossings(strands.filter(strand => is_running(strand, steps)), steps)
+    .map(cut => cut.size)
   crossed = counts.filter(count => count > 0).sorted()
   usual = crossed.get(crossed.size / 4) else return (0, steps)
   first = counts.find_where(count => count >= usual) else 0
@@ -133,7 +135,7 @@ fn decorated_part(strands: [Strand], steps: Int) -> (Int, Int) {
   (first, last)
 }
 
-fn is_running(strand: [Mark]) -> Bool {
+fn is_running(strand: [Mark], guide_steps: Int) -> Bool {
   steps = strand.map(mark => mark.step())
-  (steps.max() else 0) - (steps.min() else 0) >= shortest_running_line
+  (steps.max() else 0) - (steps.min() else 0) >= min(shortest_running_line, guide_steps / 2 + 1)
 }

@@ -33,16 +33,10 @@ pub fn grains(source: Ribbon) -> List<Grain> {
 // How many steps on each side are looked at when two places are compared.
 const glance = 3
 
-// For each two steps, how unlike the ink around them is. It's 0 where the pattern repeats exactly.
-pub fn unlikeness(texture: [Grain]) -> List<List<F64>> {
-  steps = texture.size
-  single = texture.map(a => texture.map(b => a.difference(b)))
-  List.filled_by(steps, a => {
-    List.filled_by(steps, b => {
-      (first, last) = (-min(glance, min(a, b)), min(glance, steps - 1 - max(a, b)))
-      var total = 0.0
-      for offset in first..last + 1 { total += single[a + offset][b + offset] }
-      total / F64(last - first + 1)
-    })
-  })
+// How unlike the ink around two steps is. It's 0 where the pattern repeats exactly.
+pub fn unlikeness(texture: [Grain], a: Size, b: Size) -> F64 {
+  (first, last) = (-min(glance, min(a, b)), min(glance, texture.size - 1 - max(a, b)))
+  var total = 0.0
+  for offset in first..last + 1 { total += texture[a + offset].difference(texture[b + offset]) }
+  total / F64(last - first + 1)
 }

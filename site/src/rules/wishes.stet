@@ -27,9 +27,16 @@ pub fn spread(source: Ribbon, favorites: [Slip], count: Int, stroke: Track) -> L
   wished
 }
 
-// Where the slip should start, between two steps of the stroke. It's none if it doesn't fit.
+// Where the slip should start, between two steps of the stroke. It's none if it doesn't fit, or if
+// it belongs at a corner and there isn't one.
 fn best_place(source: Ribbon, slip: Slip, stroke: Track, from: Int, to: Int) -> Int? {
-  places = List.filled_by(max(to - slip.length() - from + 1, 0), i => from + i)
+  var places = List.filled_by(max(to - slip.length() - from + 1, 0), i => from + i)
+  if slip.turns_a_corner(source) {
+    places.retain(
+      at => stroke.stations[at..at + slip.length()].any(it => it.bend.terrain() == :corner)
+    )
+  }
+
   places.min_by(at => {
     var cost = F64((2 * at + slip.length() - from - to).abs()) / 2.0 * love_of_symmetry
     for i in 0..slip.length() {

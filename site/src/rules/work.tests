@@ -91,3 +91,12 @@ test "a slip is copied whole, about as often as the example has it" {
   expect ink.size == 1 + blots
   expect ink.count(it => line.length(it).is_near(33.9, 0.5)) == blots
 }
+
+test "a flourish at the example's corner goes on every corner, and not on a ring" {
+  guide = track_of(through([(0, 50), (300, 50), (300, 350)]))
+  flourish = through([(312, 38), (330, 30), (320, 20), (312, 38)])
+  example = Drawing { guide, ink: [through([(0, 44), (306, 44), (306, 350)]), flourish] }
+  square = through([(200, 100), (300, 100), (300, 300), (100, 300), (100, 100), (200, 100)])
+  expect copy_of(example, track_of(square)).ink().size == 5
+  expect copy_of(example, track_of(arc(130.0, 1.0))).ink().size == 1
+}

@@ -1,0 +1,63 @@
+// Makes a ribbon's slips a little longer and taller, and leaves the rest of it as it was.
+import ./point { mix }
+import ./ribbon { Mark, Ribbon }
+import ./slips { Slip }
+
+// How much an apprentice exaggerates what he's handed, in percent.
+pub type Zeal = Int where 0 <= it <= 40
+
+// A slip stops growing at this size, or it would soon be larger than the sheet.
+pub const greatest_reach = 78.0
+const greatest_length = 60.0
+
+// Returns the new ribbon, and where the slips are on it.
+pub fn enlarged(source: Ribbon, found: [Slip], zeal: Zeal) -> (Ribbon, List<Slip>) {
+  lens = Lens(source.steps.size, found, zeal)
+  var steps = List<ribbon.Step>()
+  for s, step in source.steps {
+    while steps.size < lens.cut(s + 1) { steps.push(step) }
+  }
+
+  strands = source.strands.map(strand => ribbon.filled_in(strand.map(mark => lens.enlarge(mark))))
+  moved = found.map(slip => {
+    Slip { from: lens.cut(slip.from), to: lens.cut(slip.to), reach: slip.reach * gain(slip, zeal) }
+  })
+
+  (Ribbon { steps, strands }, moved)
+}
+
+fn gain(slip: Slip, zeal: Zeal) -> F64 {
+  room = min(greatest_reach / max(slip.reach, 1.0), greatest_length / F64(slip.length()))
+  max(min(1.0 + F64(zeal) / 100.0, room), 1.0)
+}
+
+// For each cut of the ribbon, how much it's magnified there, and where the cut moves to.
+type Lens { gains: List<F64>, positions: List<F64> }
+
+fn Lens.new(steps: Int, found: [Slip], zeal: Zeal) -> Lens {
+  var gains = List.filled(steps + 1, 1.0)
+  for slip in found {
+    for cut in slip.from + 1..slip.to {
+      // It tapers at the edges, so that the line into the slip has no kink.
+      share = min(F64(min(cut - slip.from, slip.to - cut)) / 2.0, 1.0)
+      gains[cut] = mix(1.0, gain(slip, zeal), share)
+    }
+  }
+
+  var positions: List<F64> = [0.0]
+  for s in 0..steps {
+    positions.push(positions[s] + (gains[s] + gains[s + 1]) / 2.0)
+  }
+
+  Lens { gains, positions }
+}
+
+fn Lens.cut(self, before: Int) -> Size { (@positions[before] + 1e-6).to_int_clamped(0, 1_000_000) }
+
+fn Lens.enlarge(self, mark: Mark) -> Mark {
+  step = mark.step().clamp(0, @gains.size - 2)
+  share = mark.at - F64(step)
+  scale = mix(@gains[step], @gains[step + 1], share.clamp(0.0, 1.0))
+  at = mix(@positions[step], @positions[step + 1], share)
+  Mark { ..mark, at, along: mark.along * scale, across: mark.across * scale }
+}

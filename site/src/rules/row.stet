@@ -1,0 +1,44 @@
+// A row of apprentices, each of whom is handed one piece of work by the one before.
+import ./enlarge { Zeal }
+import ./lesson { Lesson }
+import ./study { Drawing }
+import ./track { Track }
+import ./work { Work }
+
+// `showpiece` is the work that hangs in his frame, and that the next apprentice learns from.
+pub data Apprentice { example: Drawing, lesson: Lesson, showpiece: Work }
+
+pub type Row { masters: Drawing, zeal: Zeal, pub readonly apprentices: List<Apprentice> }
+  // The first apprentice copies the master, with no zeal of his own.
+  claim if @apprentices.size > 0 { is_taught_by(@apprentices[0], @masters, 0) }
+  // Each of the others follows entirely from the picture that the one before him drew. The master's
+  // example and the earlier pictures don't come into it.
+  claim every i in 1..@apprentices.size {
+    is_taught_by(@apprentices[i], @apprentices[i - 1].showpiece.drawing(), @zeal)
+  }
+
+spec fn is_taught_by(pupil: Apprentice, example: Drawing, zeal: Zeal) -> Bool {
+  identical(pupil.example, example)
+    and identical(pupil.lesson, Lesson(example, zeal: zeal))
+    and identical(pupil.showpiece, work.decorate(pupil.lesson, pupil.showpiece.guide))
+}
+
+pub fn Row.new(masters: Drawing, zeal: Zeal) -> Row { Row { masters, zeal, apprentices: [] } }
+
+// Adds an apprentice to the end of the row, and has him decorate a stroke.
+pub fn Row.take_on(edit self, stroke: Track) {
+  claim @apprentices.size == old @apprentices.size + 1
+  claim identical(@apprentices[@apprentices.size - 1].showpiece.guide, stroke)
+
+  (example, zeal) = match @apprentices.last() {
+    none => (@masters, Zeal(0))
+    some(before) => (before.showpiece.drawing(), @zeal)
+  }
+
+  learned = Lesson(example, zeal: zeal)
+  @apprentices.push(Apprentice {
+    example,
+    showpiece: work.decorate(learned, stroke),
+    lesson: learned,
+  })
+}

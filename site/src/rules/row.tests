@@ -1,0 +1,69 @@
+import ./fixtures { arc, track_of, waves, waves_with_a_blot }
+import ./line { Line }
+import ./point { Point }
+import ./samples { Sample }
+import ./shapes { Shape }
+
+fn trained(masters: Drawing, stroke: Line, zeal: Zeal, count: Int) -> List<Apprentice> {
+  var row = Row(masters, zeal)
+  for _ in 0..count { row.take_on(track_of(stroke)) }
+  row.apprentices
+}
+
+// The lengths of the blots, which are all the lines but the one that goes round the ring.
+fn blots(pupil: Apprentice) -> List<F64> {
+  pupil.showpiece.ink().map(it => line.length(it)).filter(length => length < 500.0)
+}
+
+test "a blot grows by the zeal at each handing on, and there's one more of it" {
+  row = trained(waves_with_a_blot(), arc(127.0, 1.0), 20, 4)
+  expect row.map(pupil => blots(pupil).size) == [2, 3, 4, 5]
+  for i, pupil in row {
+    expect blots(pupil).all(length => length.is_near(33.94 * (1.2).powi(i), 0.5))
+  }
+}
+
+test "with no zeal, a blot stays as it was" {
+  last = trained(waves_with_a_blot(), arc(127.0, 1.0), 0, 4)[3]
+  expect blots(last).size == 2 and blots(last).all(length => length.is_near(33.94, 0.5))
+}
+
+test "the ordinary pattern doesn't grow" {
+  heights = trained(waves_with_a_blot(), arc(127.0, 1.0), 30, 3)[2].lesson.ribbon.strands
+    .flat_map(strand => strand.map(mark => mark.across.abs()))
+    .sorted_by(it => it)
+  expect heights[heights.size / 2] < 10.0
+}
+
+test "a slip stops growing before it leaves the sheet" {
+  last = trained(waves_with_a_blot(), arc(127.0, 1.0), 40, 7)[6]
+  farthest =
+    last.showpiece.ink().flat_map(it => it).map(it => it.distance(Point(300.0, 220.0))).max()
+  expect 70.0 < (farthest else 0.0) - 127.0 < 82.0
+}
+
+test "a blot that one apprentice leaves out is lost to all who come after him" {
+  wide_blot = fixtures.through([(282, 170), (318, 170), (318, 160), (282, 160)])
+  var row = Row(Drawing { ..waves(), ink: waves().ink + [wide_blot] }, 20)
+
+  // The slip doesn't fit on the first stroke, though it would on the second.
+  row.take_on(track_of(fixtures.through([(0, 0), (44, 0)])))
+  row.take_on(track_of(arc(127.0, 1.0)))
+  expect row.apprentices.map(pupil => pupil.showpiece.ink().size) == [1, 1]
+  expect work.decorate(row.apprentices[0].lesson, track_of(arc(127.0, 1.0))).ink().size == 3
+}
+
+test "a running line still closes after five handings on" {
+  set_time_limit(120s)
+  masters = Drawing { guide: track_of(samples.guide()), ink: each(Sample.all).ink() }
+  for pupil in trained(masters, each(Shape.ring, Shape.heart).stroke(), 25, 6) {
+    long = pupil.showpiece.ink().filter(it => line.length(it) > 600.0)
+    expect not long.is_empty() and long.all(it => it.first() == it.last())
+  }
+}
+
+test "a large double curl is still taken for one slip" {
+  masters = Drawing { guide: track_of(samples.guide()), ink: Sample.curls.ink() }
+  expect trained(masters, Shape.ring.stroke(), 25, 6).map(pupil => pupil.lesson.slips.size)
+    == [1, 1, 2, 3, 4, 5]
+}
