@@ -1,0 +1,113 @@
+// Everything that the master has drawn and decided. The apprentices' work all follows from this.
+import ./enlarge { Zeal }
+import ./line { Line }
+import ./point { Point }
+import ./samples { Sample }
+import ./shapes { Shape }
+import ./sheet
+import ./study { Drawing }
+import ./track { Track }
+
+// These limits keep the page quick. The longest stroke would go right round the sheet.
+pub const longest_stroke = 2400.0
+pub const most_ink = 16_000.0
+pub const most_strokes = 16
+pub const most_apprentices = 12
+
+const first_apprentices = 6
+
+pub type Refusal = too_short | no_guide | out_of_ink | sheet_is_full | row_is_full
+
+// The example is `guide` and `ink`, and `strokes` are on the apprentice's sheet. `handed` has, for
+// each apprentice, the stroke that he decorates for his frame and hands to the next.
+pub data Workshop {
+  guide: Line,
+  ink: List<Line>,
+  strokes: List<Line>,
+  handed: List<Line>,
+  zeal: Zeal,
+}
+
+pub fn Workshop.new() -> Workshop {
+  ring = Shape.ring.stroke()
+  Workshop {
+    guide: samples.guide(),
+    ink: Sample.curls.ink(),
+    strokes: [ring],
+    handed: List.filled(first_apprentices, ring),
+    zeal: 25,
+  }
+}
+
+// There's nothing to learn from until there's both a guide and some ink.
+pub fn example_of(guide: [Point], ink: [Line]) -> Drawing? {
+  if ink.is_empty() { return none }
+  Drawing { guide: try Track.of(guide), ink }
+}
+
+pub fn Workshop.ink_left(self) -> F64 { most_ink - @ink.sum(stroke => line.length(stroke)) }
+
+// The first stroke on a blank example is its guide, and the rest are ink.
+pub fn Workshop.draw_on_example(edit self, stroke: Line) {
+  claim if fails { identical(self, old self) }
+
+  if @guide.is_empty() {
+    if Track.of(stroke) is none { fail Refusal.too_short }
+    @guide = stroke
+  } else {
+    if line.length(stroke) > @ink_left() { fail Refusal.out_of_ink }
+    @ink.push(stroke)
+  }
+}
+
+pub fn Workshop.blot(edit self, place: Point) {
+  claim if fails { identical(self, old self) }
+
+  if @guide.is_empty() { fail Refusal.no_guide }
+  @draw_on_example(samples.blot(place).map(point => sheet.kept_on(point)))
+}
+
+pub fn Workshop.use_sample(edit self, sample: Sample) {
+  @guide = samples.guide()
+  @ink = sample.ink()
+}
+
+pub fn Workshop.clear_example(edit self) {
+  @guide = []
+  @ink = []
+}
+
+pub fn Workshop.add_stroke(edit self, stroke: Line) {
+  claim if fails { identical(self, old self) }
+
+  if Track.of(stroke) is none { fail Refusal.too_short }
+  if @strokes.size >= most_strokes { fail Refusal.sheet_is_full }
+  @strokes.push(stroke)
+}
+
+// The shapes all go in the middle of the sheet, so each takes the place of the last.
+pub fn Workshop.add_shape(edit self, shape: Shape) {
+  ready_made = Shape.all.map(other => other.stroke())
+  @strokes.retain(stroke => not ready_made.has(stroke))
+  @add_stroke(shape.stroke())
+}
+
+// Hangs an apprentice's work on `stroke` in his frame, and sends that stroke on down the row. If
+// he's the last, another is taken on to receive it.
+pub fn Workshop.hand_on(edit self, giver: Size, stroke: Line) {
+  require giver < @handed.size
+  claim fails == (giver + 1 >= most_apprentices)
+  claim if fails { identical(self, old self) }
+  claim if succeeds { @handed.size == max(old @handed.size, giver + 2) }
+
+  // Those before him aren't affected.
+  claim every i in 0..giver { identical(@handed[i], old @handed[i]) }
+  claim if succeeds {
+    every i in giver..@handed.size { identical(@handed[i], stroke) }
+  }
+
+  if giver + 1 >= most_apprentices { fail Refusal.row_is_full }
+  count = max(@handed.size, giver + 2)
+  @handed.truncate(giver)
+  @handed.grow_by(count - giver, stroke)
+}

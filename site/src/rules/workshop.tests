@@ -1,0 +1,46 @@
+import ./fixtures { through }
+
+const dash = through([(10, 10), (110, 10)])
+const flick = through([(10, 10), (20, 10)])
+
+test "a blank example takes a guide first, and then ink of any length" {
+  var shop = Workshop()
+  shop.clear_example()
+  expect shop.draw_on_example(flick) fails Refusal.too_short
+  expect shop.blot(Point(50.0, 50.0)) fails Refusal.no_guide
+  shop.draw_on_example(dash)
+  expect example_of(shop.guide, shop.ink) is none
+  shop.draw_on_example(flick)
+  shop.blot(Point(0.0, 0.0))
+  expect shop.guide == dash and shop.ink.size == 2 and shop.ink[1].all(it => sheet.has(it))
+  expect example_of(shop.guide, shop.ink) is not none
+}
+
+test "the ink runs out" {
+  var shop = Workshop { ..Workshop(), ink: [] }
+  for _ in 0..160 { shop.draw_on_example(dash) }
+  expect shop.draw_on_example(flick) fails Refusal.out_of_ink
+}
+
+test "the sheet fills up" {
+  var shop = Workshop { ..Workshop(), strokes: [] }
+  for _ in 0..16 { shop.add_stroke(dash) }
+  expect shop.add_stroke(dash) fails Refusal.sheet_is_full
+  expect shop.add_shape(:heart) fails Refusal.sheet_is_full
+}
+
+test "a shape replaces the last shape, and leaves what was drawn by hand" {
+  var shop = Workshop()
+  shop.add_stroke(dash)
+  shop.add_shape(:heart)
+  expect shop.strokes == [dash, Shape.heart.stroke()]
+}
+
+test "the row grows only when its last apprentice hands something on" {
+  var shop = Workshop()
+  shop.hand_on(4, dash)
+  expect shop.handed.map(stroke => stroke == dash) == [false, false, false, false, true, true]
+  for giver in 5..11 { shop.hand_on(giver, dash) }
+  expect shop.handed.size == 12
+  expect shop.hand_on(11, dash) fails Refusal.row_is_full
+}
