@@ -1,7 +1,92 @@
 @import "stet/look";
 
-/* The build works out the page's colors from this one. `stet doc PAGE-PARTS.look` has the other settings, and the classes. */
-@palette { color: #2a5bd7 }
+@palette { color: #a8381f; gray: warm }
 
-.specimens { display: grid; grid-template-columns: repeat(6, 1fr) }
-.ink { fill: none; stroke: currentColor; stroke-width: 2.2; stroke-linecap: round; stroke-linejoin: round }
+:root {
+  --font-heading: "Iowan Old Style", "Palatino Linotype", Palatino, Georgia, "Liberation Serif", serif;
+  --radius: 6px;
+  --table: #ece2cf;
+  --paper: #fffaf0;
+  --ink: #23283f;
+  --pencil: #a79c88;
+  --vermilion: #d3401e;
+  --gold: #d9b45f;
+  --wall: #22392f;
+
+  /* The page is kept narrow enough for the frames to show under the sheets. */
+  --page-width: clamp(62rem, (100vh - 25rem) * 2.9, 92rem);
+  --margin: max(1rem, (100% - var(--page-width)) / 2);
+}
+
+body { background: var(--table) }
+
+main { display: flex; flex-direction: column; min-height: 100vh }
+
+h1, h2 { margin: 0; color: var(--ink); font-family: var(--font-heading); font-weight: 600 }
+
+hgroup p { margin: 0; color: #62584a }
+
+.masthead {
+  display: flex;
+  flex-wrap: wrap;
+  gap: 0.5rem 1rem;
+  align-items: center;
+  justify-content: space-between;
+  padding: 0.8rem var(--margin) 0.6rem;
+}
+
+.masthead hgroup { display: flex; flex-wrap: wrap; gap: 0 1rem; align-items: baseline }
+.masthead h1 { font-size: 1.75rem }
+.masthead p { font: italic 1.02rem var(--font-heading) }
+
+/* The two sheets */
+
+.desks {
+  display: grid;
+  grid-template-columns: 1fr 1fr;
+  gap: 0.5rem 1.5rem;
+  padding: 0 var(--margin) 0.8rem;
+}
+
+.desk { display: grid; grid-row: span 3; grid-template-rows: subgrid; min-width: 0 }
+.desk > header { display: flex; gap: 0.65rem; align-items: center }
+.desk hgroup { display: block; flex: 1; min-width: 0 }
+.desk h2 { font-size: 1.15rem; line-height: 1.2 }
+.desk hgroup p { font-size: 0.85rem; line-height: 1.3 }
+.desk > footer { display: flex; flex-wrap: wrap; gap: 0.3rem; align-items: center; align-self: start }
+.choices { display: flex; flex-wrap: wrap; margin-right: auto }
+
+.portrait {
+  display: grid;
+  flex: none;
+  place-items: center;
+  width: 2.6rem;
+  height: 2.6rem;
+  border-radius: 50%;
+  background: var(--paper);
+  color: var(--ink);
+}
+
+.paper {
+  display: block;
+  width: 100%;
+  border-radius: 3px;
+  background: var(--paper);
+  box-shadow: 0 1px 2px #4a341540, 0 6px 18px -6px #4a341555;
+  user-select: none;
+}
+
+.paper.drawable { cursor: crosshair; touch-action: none }
+.paper * { pointer-events: none }
+
+.ink, .pencil { fill: none; stroke-linecap: round; stroke-linejoin: round }
+.ink { stroke: var(--ink); stroke-width: 2.1 }
+.pencil { stroke: var(--pencil); stroke-width: 1.3; stroke-dasharray: 1 4 }
+.example .pencil, .wet.pencil { stroke-width: 1.8; stroke-dasharray: none }
+.closing { fill: #d9b45f40; stroke: var(--gold) }
+.prompt { fill: #857a66; font: italic 21px var(--font-heading); text-anchor: middle }
+
+@media (max-width: 50rem) {
+  .desks { grid-template-columns: 1fr }
+  .desk + .desk > header { margin-top: 0.8rem }
+}

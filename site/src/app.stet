@@ -1,35 +1,19 @@
-import ./rules/row { Apprentice, Row }
-import ./rules/samples { Sample }
-import ./rules/shapes { Shape }
-import ./rules/study { Drawing }
-import ./rules/track { Track }
-import ./svg
+import widgets/toasts
+import ./views/example_sheet { MastersExample }
 
 view Page() {
-  <main>
-    for sample in [Sample.curls] {
-      <Frames sample={sample} shape={:ring}/>
-      <Frames sample={sample} shape={:frame}/>
-    }
+  <main class="light">
+    <header class="masthead">
+      <hgroup>
+        <h1>"The Overeager Apprentice"</h1>
+        <p>
+          "Show him one decorated line, and he'll decorate everything that way, slips included."
+        </p>
+      </hgroup>
+    </header>
+    <div class="desks">
+      <MastersExample/>
+    </div>
+    <toasts.ToastList/>
   </main>
-}
-
-view Frames(sample: Sample, shape: Shape) {
-  guide = Track.of(samples.guide()) else return
-  stroke = Track.of(shape.stroke()) else return
-  example = Drawing { guide, ink: sample.ink() }
-
-  <div class="specimens">
-    for i, apprentice in trained(example, stroke) key i {
-      <svg viewBox="0 0 640 440" role="img" aria-label="Apprentice {i + 1}">
-        <path class="ink" d={svg.path(apprentice.showpiece.ink())}/>
-      </svg>
-    }
-  </div>
-}
-
-fn trained(example: Drawing, stroke: Track) -> List<Apprentice> {
-  var pupils = Row(example, 25)
-  for _ in 0..6 { pupils.take_on(stroke) }
-  pupils.apprentices
 }

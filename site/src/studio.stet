@@ -1,0 +1,44 @@
+// The workshop as it stands, and every change that the page can make to it.
+import widgets/toasts
+import ./rules/line { Line }
+import ./rules/point { Point }
+import ./rules/samples { Sample }
+import ./rules/track { Track }
+import ./rules/workshop { Refusal, Workshop }
+
+var shop = Workshop()
+
+// Each part has a live value of its own, so that a change to one doesn't redo the work of the rest.
+live guide_stroke = @shop.guide
+pub live guide = Track.of(@guide_stroke)
+pub live ink = @shop.ink
+
+pub fn draw_on_example(stroke: Line) { _ = change(it => it.draw_on_example(stroke)) }
+
+pub fn blot(place: Point) { _ = change(it => it.blot(place)) }
+
+pub fn use_sample(sample: Sample) { _ = change(it => it.use_sample(sample)) }
+
+pub fn wipe_ink() { _ = change(it => it.ink.clear()) }
+
+pub fn clear_example() { _ = change(it => it.clear_example()) }
+
+// Returns false, and says why, if the change is refused.
+fn change(make_change: fn(edit Workshop) fails Refusal) -> Bool {
+  var changed = @shop
+  make_change(edit changed) catch refusal {
+    toasts.show(explanation(refusal))
+    return false
+  }
+
+  @shop = changed
+  true
+}
+
+table explanation(refusal: Refusal) -> Str {
+  :too_short     => "That line is too short to decorate. Try a longer one."
+  :no_guide      => "Draw a plain line first, by dragging across the sheet."
+  :out_of_ink    => "The inkwell is dry. Wipe the ink to start again."
+  :sheet_is_full => "The sheet is full. Clear it to draw more."
+  :row_is_full   => "The workshop has no room for another apprentice."
+}

@@ -1,0 +1,51 @@
+// The left-hand sheet, where the master draws the example.
+import icons { Icon }
+import ../rules/samples { Sample }
+import ../studio
+import ../svg
+import ./paper { Paper, Prompt }
+
+pub view MastersExample() {
+  <section class="desk example">
+    <header>
+      <span class="portrait"><Icon name={icons.feather}/></span>
+      <hgroup>
+        <h2>"Your example"</h2>
+        <p>
+          if studio.guide is none {
+            "First draw one plain line, with a bend or a corner if you like."
+          } else {
+            "Draw over the pencil line in ink. Tap to drop a blot."
+          }
+        </p>
+      </hgroup>
+    </header>
+    <Paper
+      id="example"
+      label="Your example"
+      tool={if studio.guide is none { :pencil } else { :pen }}
+      on.stroke={studio.draw_on_example(value)}
+      on.tap={studio.blot(value)}
+    >
+      if studio.guide is some(guide) {
+        <path class="pencil" d={svg.path([guide.line()])}/>
+        <path class="ink" d={svg.path(studio.ink)}/>
+      } else {
+        <Prompt text="Draw a plain line here"/>
+      }
+    </Paper>
+    <footer>
+      <div class="choices" role="group" aria-label="Ready-made examples">
+        for sample in Sample.all {
+          <button class="ghost small" on.click={studio.use_sample(sample)}>{sample.label}</button>
+        }
+      </div>
+      <button class="ghost small" disabled={studio.ink.is_empty()} on.click={studio.wipe_ink()}>
+        <Icon name={icons.eraser}/>"Wipe the ink"
+      </button>
+      <button class="small" disabled={studio.guide is none} on.click={studio.clear_example()}>
+        <Icon name={icons.pencil}/>"Draw your own"
+      </button>
+    </footer>
+  </section>
+}

@@ -1,0 +1,102 @@
+// A sheet to draw on with a mouse, a pen or a finger.
+import ../rules/line { Line }
+import ../rules/point { Point }
+import ../rules/sheet
+import ../rules/track
+import ../rules/workshop
+import ../svg
+
+pub type Tool = pencil | pen
+
+// A stroke that's still being drawn.
+data Gesture { pointer: Int, points: Line, length: F64 = 0.0 }
+
+// A press that travels no further than this is a tap.
+const longest_tap = 5.0
+
+// With no `tool`, the sheet is only for looking at.
+pub view Paper(label: Str, tool: Tool?, children: view(), on.stroke: Line, on.tap: Point, ...svg) {
+  var gesture: Gesture? = none
+
+  fn press(event: PointerEvent) {
+    if tool is none or event.button != 0 or @gesture is not none { return }
+    @gesture = Gesture { pointer: event.id, points: [place_of(event)] }
+  }
+
+  fn drag(event: PointerEvent) {
+    if edit @gesture is some(held) and held.pointer == event.id {
+      held.extend(
+        place_of(event),
+        if tool == :pen { workshop.most_ink } else { workshop.longest_stroke },
+      )
+    }
+  }
+
+  fn lift(event: PointerEvent) {
+    drag(event)
+    held = @gesture else return
+    if held.pointer != event.id { return }
+    @gesture = none
+    if held.length <= longest_tap { on.tap(held.points[0]) } else { on.stroke(held.points) }
+  }
+
+  // Escape drops the stroke, and so does leaving the window, where the release would be missed.
+  task drop_on_escape {
+    run while @gesture is not none
+
+    await Window.wait_for_key("Escape")
+    @gesture = none
+  }
+
+  task drop_on_leaving {
+    run while @gesture is not none
+
+    await Window.wait_for(["blur"])
+    @gesture = none
+  }
+
+  <svg
+    class="paper"
+    class.drawable={tool is not none}
+    viewBox="0 0 {sheet.width} {sheet.height}"
+    role="img"
+    aria-label={label}
+    on.pointerdown={press(event)}
+    on.pointermove={drag(event)}
+    on.pointerup={lift(event)}
+    on.pointercancel={if @gesture?.pointer == event.id { @gesture = none }}
+    ...
+  >
+    children()
+    if @gesture is some(held) {
+      <path
+        class={if tool == :pen { "wet ink" } else { "wet pencil" }}
+        d={svg.path([held.points])}
+      />
+      if tool == :pencil and track.would_close(held.points) {
+        <circle
+          class="closing"
+          cx={held.points[0].x}
+          cy={held.points[0].y}
+          r={track.closing_distance}
+        />
+      }
+    }
+  </svg>
+}
+
+// A line of advice across the middle of a sheet.
+pub view Prompt(text: Str) {
+  <text class="prompt" x={sheet.middle.x} y={sheet.middle.y}>{text}</text>
+}
+
+fn place_of(event: PointerEvent) -> Point {
+  sheet.kept_on(Point(event.x, event.y).times(sheet.width / max(event.width, 1.0)))
+}
+
+fn Gesture.extend(edit self, place: Point, longest: F64) {
+  step = place.distance(@points[@points.size - 1])
+  if step < 1.0 or @length >= longest { return }
+  @points.push(place)
+  @length += step
+}
