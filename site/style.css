@@ -18,9 +18,7 @@
   --margin: max(1rem, (100% - var(--page-width)) / 2);
 }
 
-body { background: var(--table) }
-
-main { display: flex; flex-direction: column; min-height: 100vh }
+main { display: flex; flex-direction: column; min-height: 100vh; background: var(--table) }
 
 h1, h2 { margin: 0; color: var(--ink); font-family: var(--font-heading); font-weight: 600 }
 
@@ -85,6 +83,16 @@ hgroup p { margin: 0; color: #62584a }
 .example .pencil, .wet.pencil { stroke-width: 1.8; stroke-dasharray: none }
 .closing { fill: #d9b45f40; stroke: var(--gold) }
 .prompt { fill: #857a66; font: italic 21px var(--font-heading); text-anchor: middle }
+
+@media (prefers-reduced-motion: no-preference) {
+  .fresh { animation: write 250ms ease-out backwards }
+  .fresh.long { animation-duration: 1s; animation-timing-function: linear }
+}
+
+@keyframes write {
+  from { stroke-dasharray: 1 2; stroke-dashoffset: 1.01 }
+  to { stroke-dasharray: 1 2; stroke-dashoffset: 0 }
+}
 
 @media (max-width: 50rem) {
   .desks { grid-template-columns: 1fr }

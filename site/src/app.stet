@@ -1,4 +1,5 @@
 import widgets/toasts
+import ./views/apprentice_sheet { ApprenticeSheet }
 import ./views/example_sheet { MastersExample }
 
 view Page() {
@@ -13,6 +14,7 @@ view Page() {
     </header>
     <div class="desks">
       <MastersExample/>
+      <ApprenticeSheet/>
     </div>
     <toasts.ToastList/>
   </main>

@@ -1,5 +1,5 @@
-import test_tabs { css, open_tab }
-import ./hands { draw, is_near, lines_of, start_drawing }
+import test_tabs { css, open_tab, wait }
+import ./hands { draw, ink_in, is_near, lines_of, start_drawing, teach_a_rail }
 import ./rules/fixtures { through }
 
 with test_tabs
@@ -56,4 +56,45 @@ test "a second finger doesn't disturb the first one's stroke" {
   tab.finger_up()
   [stroke] = lines_of(tab, "#example .ink") else panic("one stroke")
   expect stroke.size > 2 and stroke.all(point => point.y == stroke[0].y)
+}
+
+test "a new stroke is decorated like the example, whichever way it's drawn" {
+  tab = teach_a_rail()
+  tab.click("Clear")
+  stroke = through([(150, 300), (450, 300)])
+  draw(tab, "#sheet", if each(true, false) { stroke } else { stroke.reversed() })
+  [rail] = ink_in(tab, "#sheet") else panic("one line")
+  expect rail.all(point => point.y.is_near(285.0, 1.0))
+  expect rail[0].x.is_near(150.0, 5.0) and rail[rail.size - 1].x.is_near(450.0, 5.0)
+  expect tab.texts(css(".remark")) == ["“Not a flaw in it! I'll keep it just so.”"]
+}
+
+test "a stroke that comes back near its start shows that it will close, and its decoration closes" {
+  tab = teach_a_rail()
+  tab.click("Clear")
+  start_drawing(tab, "#sheet", through([
+    (300, 100), (400, 100), (400, 300), (200, 300), (200, 100),
+  ]))
+  expect tab.count(css(".closing")) == 0
+  tab.point_at(css("#sheet"), 285.0, 104.0)
+  expect tab.count(css(".closing")) == 1
+  tab.pointer_up()
+  [loop_of_ink] = ink_in(tab, "#sheet") else panic("one line")
+  expect loop_of_ink.first() == loop_of_ink.last()
+  expect (loop_of_ink.map(point => point.y).max() else 0.0).is_near(315.0, 1.5)
+}
+
+test "the apprentice waits for ink, and then decorates what's already on his sheet" {
+  tab = open_tab("/")
+  tab.click("Wipe the ink")
+  tab.click("Heart")
+  wait(1s)
+  expect tab.is_visible("“I can't start until you've inked an example.”")
+  expect ink_in(tab, "#sheet").is_empty() and tab.count(css("#sheet .stroke")) == 1
+  tab.click("Zigzag")
+  wait(1s)
+  expect tab.is_visible("“That one odd bit is my favorite. I'll be sure to keep it in.”")
+
+  // There's the zigzag, and one blot.
+  expect ink_in(tab, "#sheet").size == 2
 }

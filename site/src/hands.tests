@@ -1,5 +1,6 @@
 // What the page tests do with the pointer, and how they read a drawing back.
-import test_tabs { BrowserTab, css }
+import test_tabs { BrowserTab, css, open_tab, wait }
+import ./rules/fixtures { through }
 import ./rules/line { Line }
 import ./rules/point { Point }
 
@@ -34,3 +35,23 @@ fn point_from(pair: Str) -> Point {
 }
 
 pub fn is_near(a: Point, x: Int, y: Int) -> Bool { a.distance(Point(F64(x), F64(y))) < 2.0 }
+
+// The lines of ink that an apprentice has drawn, on a sheet with one stroke.
+pub fn ink_in(tab: BrowserTab, sheet: Str) -> List<Line> {
+  var lines = List<Line>()
+  for n in 1..=tab.count(css("{sheet} .fresh")) {
+    lines.append(lines_of(tab, "{sheet} path:nth-child({n} of .fresh)"))
+  }
+
+  lines
+}
+
+// Opens the page, and draws an example whose ink is a level line 15 above its guide.
+pub fn teach_a_rail() -> BrowserTab {
+  tab = open_tab("/")
+  tab.click("Draw your own")
+  draw(tab, "#example", through([(100, 200), (500, 200)]))
+  draw(tab, "#example", through([(100, 185), (500, 185)]))
+  wait(1s)
+  tab
+}

@@ -3,6 +3,7 @@ import widgets/toasts
 import ./rules/line { Line }
 import ./rules/point { Point }
 import ./rules/samples { Sample }
+import ./rules/shapes { Shape }
 import ./rules/track { Track }
 import ./rules/workshop { Refusal, Workshop }
 
@@ -12,6 +13,17 @@ var shop = Workshop()
 live guide_stroke = @shop.guide
 pub live guide = Track.of(@guide_stroke)
 pub live ink = @shop.ink
+pub live example = workshop.example_of(@guide_stroke, @ink)
+live plain_strokes = @shop.strokes
+pub live strokes = tracks_of(@plain_strokes)
+live handed_strokes = @shop.handed
+pub live handed = tracks_of(@handed_strokes)
+pub live zeal = @shop.zeal
+
+// Whether anything on the apprentice's sheet was drawn by hand.
+pub live has_drawn = @plain_strokes.any(stroke => not shapes.is_ready_made(stroke))
+
+fn tracks_of(lines: [Line]) -> List<Track> { lines.filter_map(stroke => Track.of(stroke)) }
 
 pub fn draw_on_example(stroke: Line) { _ = change(it => it.draw_on_example(stroke)) }
 
@@ -22,6 +34,12 @@ pub fn use_sample(sample: Sample) { _ = change(it => it.use_sample(sample)) }
 pub fn wipe_ink() { _ = change(it => it.ink.clear()) }
 
 pub fn clear_example() { _ = change(it => it.clear_example()) }
+
+pub fn add_stroke(stroke: Line) { _ = change(it => it.add_stroke(stroke)) }
+
+pub fn add_shape(shape: Shape) { _ = change(it => it.add_shape(shape)) }
+
+pub fn clear_strokes() { _ = change(it => it.strokes.clear()) }
 
 // Returns false, and says why, if the change is refused.
 fn change(make_change: fn(edit Workshop) fails Refusal) -> Bool {

@@ -24,6 +24,8 @@ pub fn Shape.stroke(self) -> Line {
   around_the_middle.map(point => point.plus(sheet.middle))
 }
 
+pub fn is_ready_made(stroke: Line) -> Bool { Shape.all.any(shape => shape.stroke() == stroke) }
+
 // Follows a curve as `share` goes from 0 to 1.
 pub fn traced(curve: fn(F64) -> Point) -> Line { List.filled_by(161, i => curve(F64(i) / 160.0)) }
 

@@ -87,8 +87,7 @@ pub fn Workshop.add_stroke(edit self, stroke: Line) {
 
 // The shapes all go in the middle of the sheet, so each takes the place of the last.
 pub fn Workshop.add_shape(edit self, shape: Shape) {
-  ready_made = Shape.all.map(other => other.stroke())
-  @strokes.retain(stroke => not ready_made.has(stroke))
+  @strokes.retain(stroke => not shapes.is_ready_made(stroke))
   @add_stroke(shape.stroke())
 }
 
