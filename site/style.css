@@ -81,6 +81,7 @@ hgroup p { margin: 0; color: #62584a }
 .ink { stroke: var(--ink); stroke-width: 2.1 }
 .pencil { stroke: var(--pencil); stroke-width: 1.3; stroke-dasharray: 1 4 }
 .example .pencil, .wet.pencil { stroke-width: 1.8; stroke-dasharray: none }
+.chosen { fill: none; stroke: #d9b45f45; stroke-width: 26; stroke-linecap: round; stroke-linejoin: round }
 .closing { fill: #d9b45f40; stroke: var(--gold) }
 .prompt { fill: #857a66; font: italic 21px var(--font-heading); text-anchor: middle }
 

@@ -1,6 +1,7 @@
 import widgets/toasts
 import ./views/apprentice_sheet { ApprenticeSheet }
-import ./views/example_sheet { MastersExample }
+import ./views/example_sheet { ExampleSheet }
+import ./views/gallery { Gallery }
 
 view Page() {
   <main class="light">
@@ -13,9 +14,10 @@ view Page() {
       </hgroup>
     </header>
     <div class="desks">
-      <MastersExample/>
+      <ExampleSheet/>
       <ApprenticeSheet/>
     </div>
+    <Gallery/>
     <toasts.ToastList/>
   </main>
 }

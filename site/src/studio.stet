@@ -1,5 +1,6 @@
 // The workshop as it stands, and every change that the page can make to it.
 import widgets/toasts
+import ./rules/enlarge { Zeal }
 import ./rules/line { Line }
 import ./rules/point { Point }
 import ./rules/samples { Sample }
@@ -23,6 +24,23 @@ pub live zeal = @shop.zeal
 // Whether anything on the apprentice's sheet was drawn by hand.
 pub live has_drawn = @plain_strokes.any(stroke => not shapes.is_ready_made(stroke))
 
+var picked_apprentice: Size = 0
+var picked_stroke: Size? = none
+
+// The apprentice who's at the desk, and the stroke that he'd hand on. Unless another has been
+// picked, that's the newest.
+pub live seated = min(@picked_apprentice, max(@handed.size - 1, 0))
+
+pub live chosen: Int? = if @strokes.is_empty() {
+  none
+} else {
+  min(@picked_stroke else @strokes.size, @strokes.size - 1)
+}
+
+pub fn seat(apprentice: Size) { @picked_apprentice = apprentice }
+
+pub fn choose(stroke: Size) { @picked_stroke = stroke }
+
 fn tracks_of(lines: [Line]) -> List<Track> { lines.filter_map(stroke => Track.of(stroke)) }
 
 pub fn draw_on_example(stroke: Line) { _ = change(it => it.draw_on_example(stroke)) }
@@ -35,11 +53,24 @@ pub fn wipe_ink() { _ = change(it => it.ink.clear()) }
 
 pub fn clear_example() { _ = change(it => it.clear_example()) }
 
-pub fn add_stroke(stroke: Line) { _ = change(it => it.add_stroke(stroke)) }
+pub fn add_stroke(stroke: Line) {
+  if change(it => it.add_stroke(stroke)) { @picked_stroke = none }
+}
 
-pub fn add_shape(shape: Shape) { _ = change(it => it.add_shape(shape)) }
+pub fn add_shape(shape: Shape) {
+  if change(it => it.add_shape(shape)) { @picked_stroke = none }
+}
 
 pub fn clear_strokes() { _ = change(it => it.strokes.clear()) }
+
+pub fn set_zeal(percent: Zeal) { _ = change(it => it.zeal = percent) }
+
+// The one who receives the work takes the giver's place at the desk.
+pub fn hand_on() {
+  stroke = copy @plain_strokes[@chosen else return]
+  giver = @seated
+  if change(it => it.hand_on(giver, stroke)) { seat(giver + 1) }
+}
 
 // Returns false, and says why, if the change is refused.
 fn change(make_change: fn(edit Workshop) fails Refusal) -> Bool {

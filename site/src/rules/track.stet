@@ -67,6 +67,22 @@ pub fn Track.pose(self, position: F64) -> (Point, Point) {
   (before.point.toward(after.point, share), before.heading.toward(after.heading, share).unit())
 }
 
+// A step on one of several tracks.
+pub data Spot { track: Size, step: Size }
+
+// The spot that's nearest to a place, if any is within reach.
+pub fn nearest_spot(tracks: [Track], place: Point, reach: F64) -> Spot? {
+  var nearest: Spot? = none, least = reach
+  for i, candidate in tracks {
+    for step in 0..candidate.steps() {
+      distance = candidate.stations[step].point.distance(place)
+      if distance <= least { (nearest, least) = (Spot { track: i, step }, distance) }
+    }
+  }
+
+  nearest
+}
+
 // Whether the stroke would count as closed if the pen were lifted now.
 pub fn would_close(stroke: [Point]) -> Bool { Track.of(stroke)?.is_closed else false }
 

@@ -12,15 +12,17 @@ import ./paper { Paper, Prompt }
 import ./portrait { Portrait, name_of }
 
 pub view ApprenticeSheet() {
-  live pupil = school.apprentices.get(0)
-  live name = name_of(0)
+  live pupil = school.apprentices.get(studio.seated)
+  live name = name_of(studio.seated)
 
   <section class="desk">
     <header>
-      <Portrait apprentice={0}/>
+      <Portrait apprentice={studio.seated}/>
       <hgroup>
         <h2>"{@name}'s sheet"</h2>
-        <p class="remark" role="status">{remark(@pupil?.lesson.slips.size)}</p>
+        <p class="remark" role="status">
+          {remark(@pupil?.lesson.slips.size, studio.seated > 0 and studio.zeal > 0)}
+        </p>
       </hgroup>
     </header>
     <Paper
@@ -28,10 +30,17 @@ pub view ApprenticeSheet() {
       label="{@name}'s sheet, with {studio.strokes.size.with_noun("stroke", "strokes")}"
       tool={:pencil}
       on.stroke={studio.add_stroke(value)}
-      on.tap={}
+      on.tap={
+        if track.nearest_spot(studio.strokes, value, 60.0) is some(spot) {
+          studio.choose(spot.track)
+        }
+      }
     >
       for i, stroke in studio.strokes key i {
         <g class="stroke">
+          if studio.strokes.size > 1 and studio.chosen == i {
+            <path class="chosen" d={svg.path([stroke.line()])}/>
+          }
           <path class="pencil" d={svg.path([stroke.line()])}/>
           if @pupil is some(pupil) { <Decoration learned={pupil.lesson} stroke={stroke}/> }
         </g>
@@ -51,18 +60,25 @@ pub view ApprenticeSheet() {
       >
         <Icon name={icons.eraser}/>"Clear"
       </button>
+      <button
+        class="primary small"
+        disabled={@pupil is none or studio.chosen is none}
+        on.click={studio.hand_on()}
+      >
+        "Hand it on"<Icon name={icons.arrow_right}/>
+      </button>
     </footer>
   </section>
 }
 
 // What he says about his example, given how many slips he found in it.
-fn remark(slips: Int?) -> Text {
-  match slips {
-    none => "“I can't start until you've inked an example.”"
-    some(0) => "“Not a flaw in it! I'll keep it just so.”"
-    some(1) => "“That one odd bit is my favorite. I'll be sure to keep it in.”"
-    some(count) => "“Those {count} odd bits must be the whole point. I'll keep them in.”"
-  }
+table remark(slips: Int?, is_zealous: Bool) -> Text {
+  none        | _     => "“I can't start until you've inked an example.”"
+  some(0)     | _     => "“Not a flaw in it! I'll keep it just so.”"
+  some(1)     | false => "“That one odd bit is my favorite. I'll be sure to keep it in.”"
+  some(1)     | true  => "“That one odd bit must be the point. It wants to be bigger.”"
+  some(count) | false => "“Those {count} odd bits are my favorites. I'll be sure to keep them in.”"
+  some(count) | true  => "“Those {count} odd bits must be the point. They want to be bigger.”"
 }
 
 // Each line is a path of its own, so that it can be seen being drawn.

@@ -1,11 +1,17 @@
-// The left-hand sheet, where the master draws the example.
+// The left-hand sheet, which has the example that the seated apprentice learns from.
 import icons { Icon }
 import ../rules/samples { Sample }
+import ../school
 import ../studio
 import ../svg
 import ./paper { Paper, Prompt }
+import ./portrait { Portrait, name_of }
 
-pub view MastersExample() {
+pub view ExampleSheet() {
+  if studio.seated == 0 { <MastersExample/> } else { <HandedExample heir={studio.seated}/> }
+}
+
+view MastersExample() {
   <section class="desk example">
     <header>
       <span class="portrait"><Icon name={icons.feather}/></span>
@@ -45,6 +51,31 @@ pub view MastersExample() {
       </button>
       <button class="small" disabled={studio.guide is none} on.click={studio.clear_example()}>
         <Icon name={icons.pencil}/>"Draw your own"
+      </button>
+    </footer>
+  </section>
+}
+
+view HandedExample(heir: Int) {
+  live title = "{name_of(heir)}'s only example"
+
+  <section class="desk example">
+    <header>
+      <Portrait apprentice={heir - 1}/>
+      <hgroup>
+        <h2>{@title}</h2>
+        <p>"{name_of(heir - 1)} drew this. {name_of(heir)} has never seen yours."</p>
+      </hgroup>
+    </header>
+    <Paper id="example" label={@title} tool={none} on.stroke={} on.tap={}>
+      if school.apprentices.get(heir) is some(pupil) {
+        <path class="pencil" d={svg.path([pupil.example.guide.line()])}/>
+        <path class="ink" d={svg.path(pupil.example.ink)}/>
+      }
+    </Paper>
+    <footer>
+      <button class="small" on.click={studio.seat(0)}>
+        <Icon name={icons.arrow_left}/>"Back to your example"
       </button>
     </footer>
   </section>

@@ -1,0 +1,68 @@
+// The row of frames, with each apprentice's showpiece in one.
+import ../rules/work { Work }
+import ../rules/sheet
+import ../school
+import ../studio
+import ../svg
+import ./portrait { name_of }
+
+pub view Gallery() {
+  <section class="gallery">
+    <header>
+      <hgroup>
+        <h2>"The house style"</h2>
+        <p>
+          "Each apprentice sees only the frame before his own. Pick one to seat him at the desk."
+        </p>
+      </hgroup>
+      <label class="zeal">
+        "Zeal"
+        <input
+          type="range"
+          aria-label="Zeal"
+          min="0"
+          max="40"
+          step="5"
+          value={studio.zeal}
+          on.change={studio.set_zeal(value)}
+        />
+        <output>"slips grow {studio.zeal}%"</output>
+      </label>
+    </header>
+    <ol>
+      for i in 0..studio.handed.size {
+        <li><Frame apprentice={i}/></li>
+      }
+    </ol>
+  </section>
+}
+
+view Frame(apprentice: Int) {
+  live pupil = school.apprentices.get(apprentice)
+
+  <button
+    class="plain frame"
+    class.outdated={apprentice >= school.trained}
+    aria-label="Seat {name_of(apprentice)} at the desk"
+    aria-pressed={apprentice == studio.seated}
+    on.click={studio.seat(apprentice)}
+  >
+    <span class="molding grandeur-{min(apprentice / 2, 2)}">
+      <svg id="frame-{apprentice}" viewBox="0 0 {sheet.width} {sheet.height}" aria-hidden="true">
+        if @pupil is some(pupil) {
+          <Showpiece done={pupil.showpiece}/>
+        } else if studio.handed.get(apprentice) is some(stroke) {
+          <path class="pencil" d={svg.path([stroke.line()])}/>
+        }
+      </svg>
+    </span>
+    <span class="plate">
+      <b>{name_of(apprentice)}</b>
+      " after {if apprentice == 0 { "you" } else { name_of(apprentice - 1) }}"
+    </span>
+  </button>
+}
+
+view Showpiece(done: Work) {
+  <path class="ink" d={svg.path(done.ink())}/>
+}

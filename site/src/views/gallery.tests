@@ -1,0 +1,104 @@
+import test_tabs { BrowserTab, css, open_tab, wait }
+import ../hands { draw, ink_in, lines_of, teach_a_rail }
+import ../rules/fixtures { through }
+import ../rules/line { Line }
+
+with test_tabs
+
+fn frame(tab: BrowserTab, apprentice: Int) -> List<Line> {
+  lines_of(tab, "#frame-{apprentice} .ink")
+}
+
+fn blots(ink: [Line]) -> List<F64> {
+  ink.map(it => line.length(it)).filter(length => length < 600.0)
+}
+
+fn open_zigzag() -> BrowserTab {
+  tab = open_tab("/")
+  tab.click("Zigzag")
+  wait(1s)
+  tab
+}
+
+test "along the row, one small blot becomes many large ones" {
+  set_time_limit(120s)
+  tab = open_zigzag()
+  expect List.filled_by(6, i => blots(frame(tab, i)).size) == [1, 2, 3, 4, 5, 7]
+  first = blots(frame(tab, 0))[0]
+  expect blots(frame(tab, 1)).all(length => (length / first).is_near(1.25, 0.03))
+  expect blots(frame(tab, 5)).all(length => length / first > 2.5)
+}
+
+test "with no zeal, the last frame has the same blot as the first" {
+  set_time_limit(120s)
+  tab = open_zigzag()
+  tab.type("Zeal", "0")
+  wait(1s)
+  expect tab.is_visible("slips grow 0%")
+  [last] = blots(frame(tab, 5)) else panic("one blot")
+  expect last.is_near(blots(frame(tab, 0))[0], 2.0)
+}
+
+test "a seated apprentice's example is the frame before his, and his sheet matches his own frame" {
+  set_time_limit(120s)
+  tab = open_zigzag()
+  tab.click("Seat Hob at the desk")
+  expect tab.texts(css(".desk h2")) == ["Hob's only example", "Hob's sheet"]
+  expect tab.is_visible("Wat drew this. Hob has never seen yours.")
+  expect tab.is_visible("“Those 3 odd bits must be the point. They want to be bigger.”")
+  expect lines_of(tab, "#example .ink") == frame(tab, 2)
+  expect ink_in(tab, "#sheet") == frame(tab, 3)
+}
+
+test "a handed example can't be drawn on" {
+  set_time_limit(120s)
+  tab = teach_a_rail()
+  tab.click("Seat Odo at the desk")
+  draw(tab, "#example", through([(100, 100), (300, 100)]))
+  tab.click("Back to your example")
+  expect lines_of(tab, "#example .ink").size == 1
+}
+
+test "the tapped stroke is handed on, and the frames before the giver keep their pictures" {
+  set_time_limit(120s)
+  tab = teach_a_rail()
+  draw(tab, "#sheet", through([(100, 40), (400, 40)]))
+  draw(tab, "#sheet", through([(100, 420), (400, 420)]))
+  draw(tab, "#sheet", through([(200, 45)]))
+  expect lines_of(tab, "#sheet .chosen")[0][0].y.is_near(40.0, 1.0)
+
+  before = frame(tab, 0)
+  tab.click("Seat Odo at the desk")
+  tab.click("Hand it on")
+  wait(1s)
+  expect tab.texts(css(".desk h2")) == ["Wat's only example", "Wat's sheet"]
+  expect frame(tab, 0) == before
+  for apprentice in 1..6 {
+    expect frame(tab, apprentice)[0].all(point => point.y.is_near(25.0, 1.0))
+  }
+}
+
+test "the last apprentice hands on to a new one, until the workshop is full" {
+  set_time_limit(120s)
+  tab = teach_a_rail()
+  draw(tab, "#sheet", through([(100, 40), (200, 40)]))
+  for _ in 0..11 {
+    tab.click("Hand it on")
+    wait(300ms)
+  }
+
+  expect tab.count(css(".frame")) == 12 and tab.is_visible("Hugh's sheet")
+  tab.click("Hand it on")
+  expect tab.is_visible("The workshop has no room for another apprentice.")
+}
+
+test "there's nothing to hand on without a stroke, or without an example" {
+  set_time_limit(120s)
+  tab = open_zigzag()
+  expect not tab.is_disabled("Hand it on") and tab.count(css(".frame .ink")) == 6
+  tab.click("Clear")
+  expect tab.is_disabled("Hand it on")
+  tab.click("Ring")
+  tab.click("Wipe the ink")
+  expect tab.is_disabled("Hand it on") and tab.count(css(".frame .ink")) == 0
+}
