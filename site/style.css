@@ -43,7 +43,7 @@ hgroup p { margin: 0; color: #62584a }
   display: grid;
   grid-template-columns: 1fr 1fr;
   gap: 0.5rem 1.5rem;
-  padding: 0 var(--margin) 0.8rem;
+  padding: 0 var(--margin) 0.5rem;
 }
 
 .desk { display: grid; grid-row: span 3; grid-template-rows: subgrid; min-width: 0 }
@@ -85,6 +85,27 @@ hgroup p { margin: 0; color: #62584a }
 .closing { fill: #d9b45f40; stroke: var(--gold) }
 .prompt { fill: #857a66; font: italic 21px var(--font-heading); text-anchor: middle }
 
+/* Tracing */
+
+.traced { stroke: var(--vermilion); stroke-width: 3 }
+.marker { fill: #d3401e1f; stroke: var(--vermilion); stroke-width: 1.5; vector-effect: non-scaling-stroke }
+.band { fill: none; stroke-width: 30; stroke-linejoin: round; mix-blend-mode: multiply; opacity: 0.7 }
+
+.tracer {
+  display: flex;
+  flex-wrap: wrap;
+  gap: 0.2rem 1rem;
+  align-items: center;
+  padding: 0.25rem var(--margin);
+  background: #e0d3ba;
+  font-size: 0.85rem;
+}
+
+.tracer label { display: flex; gap: 0.5rem; align-items: center; font-size: inherit }
+.tracer input[type="range"] { width: 9rem }
+.tracer p { flex: 1; margin: 0; color: #54493b }
+.tracer b { color: #9c2c12 }
+
 @media (prefers-reduced-motion: no-preference) {
   .fresh { animation: write 250ms ease-out backwards }
   .fresh.long { animation-duration: 1s; animation-timing-function: linear }
@@ -97,5 +118,7 @@ hgroup p { margin: 0; color: #62584a }
 
 @media (max-width: 50rem) {
   .desks { grid-template-columns: 1fr }
+  .tracer { justify-content: space-between }
+  .tracer p { flex: 100%; order: 1; min-height: 2.6rem }
   .desk + .desk > header { margin-top: 0.8rem }
 }

@@ -2,6 +2,7 @@ import widgets/toasts
 import ./views/apprentice_sheet { ApprenticeSheet }
 import ./views/example_sheet { ExampleSheet }
 import ./views/gallery { Gallery }
+import ./views/tracer { Tracer }
 
 view Page() {
   <main class="light">
@@ -17,6 +18,7 @@ view Page() {
       <ExampleSheet/>
       <ApprenticeSheet/>
     </div>
+    <Tracer/>
     <Gallery/>
     <toasts.ToastList/>
   </main>

@@ -7,6 +7,8 @@ import ./studio
 pub var apprentices: List<Frozen<Apprentice>> = []
 pub var trained = 0
 
+pub live seated = @apprentices.get(studio.seated)
+
 // A whole row takes too long for one frame, so there's a frame for each apprentice.
 task train {
   restart on studio.example, studio.zeal, studio.handed

@@ -1,18 +1,22 @@
 // The right-hand sheet, where an apprentice decorates whatever is drawn.
 import icons { Icon }
-import ../rules/lesson { Lesson }
 import ../rules/line
+import ../rules/point { Point }
+import ../rules/row { Apprentice }
 import ../rules/shapes { Shape }
+import ../rules/trace
 import ../rules/track { Track }
 import ../rules/work
 import ../school
 import ../studio
 import ../svg
+import ../tracing
 import ./paper { Paper, Prompt }
 import ./portrait { Portrait, name_of }
+import ./tracer { Bands, Highlight }
 
 pub view ApprenticeSheet() {
-  live pupil = school.apprentices.get(studio.seated)
+  live pupil = school.seated
   live name = name_of(studio.seated)
 
   <section class="desk">
@@ -30,11 +34,8 @@ pub view ApprenticeSheet() {
       label="{@name}'s sheet, with {studio.strokes.size.with_noun("stroke", "strokes")}"
       tool={:pencil}
       on.stroke={studio.add_stroke(value)}
-      on.tap={
-        if track.nearest_spot(studio.strokes, value, 60.0) is some(spot) {
-          studio.choose(spot.track)
-        }
-      }
+      on.tap={pick(value)}
+      on.hover={tracing.point_at(value)}
     >
       for i, stroke in studio.strokes key i {
         <g class="stroke">
@@ -42,9 +43,10 @@ pub view ApprenticeSheet() {
             <path class="chosen" d={svg.path([stroke.line()])}/>
           }
           <path class="pencil" d={svg.path([stroke.line()])}/>
-          if @pupil is some(pupil) { <Decoration learned={pupil.lesson} stroke={stroke}/> }
+          if @pupil is some(pupil) { <Decoration pupil={pupil} stroke={stroke}/> }
         </g>
       }
+      if tracing.found is some(found) { <Highlight ink={found.copied} place={found.here.point}/> }
       if not studio.has_drawn { <Prompt text="Draw any stroke here"/> }
     </Paper>
     <footer>
@@ -71,6 +73,11 @@ pub view ApprenticeSheet() {
   </section>
 }
 
+fn pick(place: Point) {
+  tracing.point_at(place)
+  if tracing.spot is some(spot) { studio.choose(spot.track) }
+}
+
 // What he says about his example, given how many slips he found in it.
 table remark(slips: Int?, is_zealous: Bool) -> Text {
   none        | _     => "“I can't start until you've inked an example.”"
@@ -82,9 +89,13 @@ table remark(slips: Int?, is_zealous: Bool) -> Text {
 }
 
 // Each line is a path of its own, so that it can be seen being drawn.
-view Decoration(learned: Lesson, stroke: Track) {
-  live paths = work.decorate(learned, stroke).ink().map(ink => (svg.path([ink]), line.length(ink)))
+view Decoration(pupil: Frozen<Apprentice>, stroke: Track) {
+  live done = work.decorate(pupil.lesson, stroke)
+  live paths = @done.ink().map(ink => (svg.path([ink]), line.length(ink)))
 
+  if tracing.shows_colors {
+    <Bands bands={trace.work_bands(@done, pupil.example.guide)}/>
+  }
   for i, (path, length) in @paths key (i, path) {
     is_long = length > 200.0
     delay = if is_long { 0 } else { 900 * i / @paths.size }

@@ -1,11 +1,14 @@
 // The left-hand sheet, which has the example that the seated apprentice learns from.
 import icons { Icon }
+import ../rules/line { Line }
 import ../rules/samples { Sample }
+import ../rules/track { Track }
 import ../school
 import ../studio
 import ../svg
 import ./paper { Paper, Prompt }
 import ./portrait { Portrait, name_of }
+import ./tracer { ExampleColors, TracedSource }
 
 pub view ExampleSheet() {
   if studio.seated == 0 { <MastersExample/> } else { <HandedExample heir={studio.seated}/> }
@@ -34,8 +37,7 @@ view MastersExample() {
       on.tap={studio.blot(value)}
     >
       if studio.guide is some(guide) {
-        <path class="pencil" d={svg.path([guide.line()])}/>
-        <path class="ink" d={svg.path(studio.ink)}/>
+        <Example guide={guide} ink={studio.ink}/>
       } else {
         <Prompt text="Draw a plain line here"/>
       }
@@ -56,6 +58,13 @@ view MastersExample() {
   </section>
 }
 
+view Example(guide: Track, ink: [Line]) {
+  <ExampleColors guide={guide}/>
+  <path class="pencil" d={svg.path([guide.line()])}/>
+  <path class="ink" d={svg.path(ink)}/>
+  <TracedSource/>
+}
+
 view HandedExample(heir: Int) {
   live title = "{name_of(heir)}'s only example"
 
@@ -67,10 +76,9 @@ view HandedExample(heir: Int) {
         <p>"{name_of(heir - 1)} drew this. {name_of(heir)} has never seen yours."</p>
       </hgroup>
     </header>
-    <Paper id="example" label={@title} tool={none} on.stroke={} on.tap={}>
-      if school.apprentices.get(heir) is some(pupil) {
-        <path class="pencil" d={svg.path([pupil.example.guide.line()])}/>
-        <path class="ink" d={svg.path(pupil.example.ink)}/>
+    <Paper id="example" label={@title} tool={none}>
+      if school.seated is some(pupil) {
+        <Example guide={pupil.example.guide} ink={pupil.example.ink}/>
       }
     </Paper>
     <footer>

@@ -4,7 +4,9 @@ import ../rules/sheet
 import ../school
 import ../studio
 import ../svg
+import ../tracing
 import ./portrait { name_of }
+import ./tracer { Marker }
 
 pub view Gallery() {
   <section class="gallery">
@@ -54,6 +56,7 @@ view Frame(apprentice: Int) {
         } else if studio.handed.get(apprentice) is some(stroke) {
           <path class="pencil" d={svg.path([stroke.line()])}/>
         }
+        if tracing.ancestors.get(apprentice) is some(place) { <Marker place={place}/> }
       </svg>
     </span>
     <span class="plate">

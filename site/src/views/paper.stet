@@ -15,11 +15,20 @@ data Gesture { pointer: Int, points: Line, length: F64 = 0.0 }
 const longest_tap = 5.0
 
 // With no `tool`, the sheet is only for looking at.
-pub view Paper(label: Str, tool: Tool?, children: view(), on.stroke: Line, on.tap: Point, ...svg) {
+pub view Paper(
+  label: Str,
+  tool: Tool?,
+  children: view(),
+  on.stroke: Line,
+  on.tap: Point,
+  on.hover: Point?,
+  ...svg,
+) {
   var gesture: Gesture? = none
 
   fn press(event: PointerEvent) {
     if tool is none or event.button != 0 or @gesture is not none { return }
+    on.hover(none)
     @gesture = Gesture { pointer: event.id, points: [place_of(event)] }
   }
 
@@ -62,7 +71,8 @@ pub view Paper(label: Str, tool: Tool?, children: view(), on.stroke: Line, on.ta
     role="img"
     aria-label={label}
     on.pointerdown={press(event)}
-    on.pointermove={drag(event)}
+    on.pointermove={if @gesture is none { on.hover(place_of(event)) } else { drag(event) }}
+    on.pointerleave={if not event.touch { on.hover(none) }}
     on.pointerup={lift(event)}
     on.pointercancel={if @gesture?.pointer == event.id { @gesture = none }}
     ...

@@ -1,0 +1,60 @@
+// Follows a piece of decoration back to where it came from.
+import ./line { Line }
+import ./track { Station, Track }
+import ./work { Work }
+
+// One step of a work, and the stretch that it's part of. `here` and `copied` are on the work, and
+// `there` and `source` are on its example, at step `origin`.
+pub data Trace {
+  stretch: Int,
+  stretches: Int,
+  copied: List<Line>,
+  source: List<Line>,
+  here: Station,
+  there: Station,
+  origin: Int,
+}
+
+pub fn follow(done: Work, step: Size, example: Track) -> Trace? {
+  stretch = try done.patches.find_where(part => part.stretch.covers(step))
+  pieces = done.patches[stretch].pieces
+  origin = done.origins[step]
+  Trace {
+    stretch,
+    stretches: done.patches.size,
+    copied: pieces.map(piece => piece.points),
+    source: pieces.map(piece => piece.origins),
+    here: done.guide.stations[step],
+    there: try example.stations.get(origin),
+    origin,
+  }
+}
+
+// An example's guide is divided into this many parts, each of which has a color.
+const colors = 8
+
+// A part of a guide that's all one color.
+pub data Band { color: Int, line: Line }
+
+pub fn example_bands(example: Track) -> List<Band> {
+  bands(example, List.filled_by(example.steps(), step => step), example.steps())
+}
+
+// Each part of a work takes the color of the part of the example that it came from.
+pub fn work_bands(done: Work, example: Track) -> List<Band> {
+  bands(done.guide, done.origins, example.steps())
+}
+
+fn bands(guide: Track, origins: [Int], example_steps: Int) -> List<Band> {
+  var found = List<Band>()
+  for step, origin in origins {
+    color = origin * colors / example_steps
+    if found.last()?.color != color {
+      found.push(Band { color, line: [guide.stations[step].point] })
+    }
+
+    found[found.size - 1].line.push(guide.stations[step + 1].point)
+  }
+
+  found
+}

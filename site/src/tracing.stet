@@ -1,0 +1,52 @@
+// Which part of the decoration is being traced, and where it leads.
+import ./rules/point { Point }
+import ./rules/trace
+import ./rules/track { Spot }
+import ./rules/work
+import ./school
+import ./studio
+
+// How near to a stroke the pointer has to be.
+const reach = 60.0
+
+pub var spot: Spot? = none
+pub var shows_colors = false
+
+// The work is only done again when the pointer moves to another stroke.
+live stroke = studio.strokes.get(@spot?.track else -1)
+live done = decorated()
+
+pub live found = followed()
+
+// Where the traced step came from in each frame, up to the seated apprentice's.
+pub live ancestors = lineage()
+
+pub fn point_at(place: Point?) {
+  @spot = match place {
+    some(near) => track.nearest_spot(studio.strokes, near, reach)
+    none => none
+  }
+}
+
+pub fn go_to_step(step: Size) { @spot = Spot { track: studio.chosen else return, step } }
+
+pub fn show_colors(is_on: Bool) { @shows_colors = is_on }
+
+fn decorated() -> work.Work? { work.decorate((try school.seated).lesson, try @stroke) }
+
+fn followed() -> trace.Trace? {
+  trace.follow(try @done, (try @spot).step, (try school.seated).example.guide)
+}
+
+fn lineage() -> List<Point> {
+  var step = @found?.origin else return []
+  if school.trained <= studio.seated { return [] }
+  var places = List<Point>()
+  for earlier in reverse 0..studio.seated {
+    showpiece = school.apprentices[earlier].showpiece
+    places.insert(0, (showpiece.guide.stations.get(step) else return []).point)
+    step = showpiece.origins.get(step) else return []
+  }
+
+  places
+}
