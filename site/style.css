@@ -34,6 +34,7 @@ hgroup p { margin: 0; color: #62584a }
 }
 
 .masthead hgroup { display: flex; flex-wrap: wrap; gap: 0 1rem; align-items: baseline }
+.tools { display: flex; gap: 0.2rem }
 .masthead h1 { font-size: 1.75rem }
 .masthead p { font: italic 1.02rem var(--font-heading) }
 

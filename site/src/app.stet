@@ -1,11 +1,31 @@
+import icons { Icon }
+import widgets/shortcuts { Command }
 import widgets/toasts
+import ./studio
 import ./views/apprentice_sheet { ApprenticeSheet }
 import ./views/example_sheet { ExampleSheet }
 import ./views/gallery { Gallery }
 import ./views/tracer { Tracer }
 
+type Shortcut = undo | redo
+
+const commands: List<Command<Shortcut>> = [
+  Command { id: Shortcut.undo, label: "Undo", keys: "mod+z" },
+  Command { id: Shortcut.redo, label: "Redo", keys: "mod+shift+z" },
+]
+
 view Page() {
-  <main class="light">
+  var listener = shortcuts.Listener()
+
+  fn press(event: KeyEvent) {
+    shortcut = @listener.press(event, commands) else return
+    match shortcut {
+      :undo => studio.step_back()
+      :redo => studio.step_forward()
+    }
+  }
+
+  <main class="light" on.keydown={press(event)}>
     <header class="masthead">
       <hgroup>
         <h1>"The Overeager Apprentice"</h1>
@@ -13,6 +33,7 @@ view Page() {
           "Show him one decorated line, and he'll decorate everything that way, slips included."
         </p>
       </hgroup>
+      <Tools/>
     </header>
     <div class="desks">
       <ExampleSheet/>
@@ -22,4 +43,28 @@ view Page() {
     <Gallery/>
     <toasts.ToastList/>
   </main>
+}
+
+view Tools() {
+  <div class="tools">
+    <button
+      class="ghost icon small"
+      aria-label="Undo"
+      title="Undo"
+      disabled={not studio.can_undo}
+      on.click={studio.step_back()}
+    >
+      <Icon name={icons.undo_2}/>
+    </button>
+    <button
+      class="ghost icon small"
+      aria-label="Redo"
+      title="Redo"
+      disabled={not studio.can_redo}
+      on.click={studio.step_forward()}
+    >
+      <Icon name={icons.redo_2}/>
+    </button>
+    <button class="ghost small" on.click={studio.start_over()}>"Start over"</button>
+  </div>
 }

@@ -1,4 +1,6 @@
 // The workshop as it stands, and every change that the page can make to it.
+import storage
+import extra/undo
 import widgets/toasts
 import ./rules/enlarge { Zeal }
 import ./rules/line { Line }
@@ -8,7 +10,20 @@ import ./rules/shapes { Shape }
 import ./rules/track { Track }
 import ./rules/workshop { Refusal, Workshop }
 
-var shop = Workshop()
+var history = undo.History<Workshop>.new(max_steps: 100)
+
+// After a change in another tab, Undo here would erase that tab's work.
+live saved = storage.slot(
+  "workshop",
+  Workshop(),
+  from_text: workshop.read,
+  on.outside_change: @history.clear(),
+)
+
+live shop = @saved.value
+
+pub live can_undo = @history.can_undo()
+pub live can_redo = @history.can_redo()
 
 // Each part has a live value of its own, so that a change to one doesn't redo the work of the rest.
 live guide_stroke = @shop.guide
@@ -72,15 +87,34 @@ pub fn hand_on() {
   if change(it => it.hand_on(giver, stroke)) { seat(giver + 1) }
 }
 
+pub fn start_over() {
+  _ = change(it => it = Workshop())
+  seat(0)
+}
+
+pub fn step_back() {
+  var earlier = copy @shop
+  if @history.undo(edit earlier) { @saved.set(earlier) }
+}
+
+pub fn step_forward() {
+  var later = copy @shop
+  if @history.redo(edit later) { @saved.set(later) }
+}
+
 // Returns false, and says why, if the change is refused.
 fn change(make_change: fn(edit Workshop) fails Refusal) -> Bool {
-  var changed = @shop
+  var changed = copy @shop
   make_change(edit changed) catch refusal {
     toasts.show(explanation(refusal))
     return false
   }
 
-  @shop = changed
+  if changed != @shop {
+    @history.record(@shop)
+    @saved.set(changed)
+  }
+
   true
 }
 

@@ -1,5 +1,8 @@
+import json { Json }
+
 // A place on a sheet, or the way from one place to another. As in SVG, y grows downward.
 pub data Point { x: F64, y: F64 }
+Point is Json
 
 pub fn Point.new(x: F64, y: F64) -> Point { Point { x, y } }
 

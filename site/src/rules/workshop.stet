@@ -1,4 +1,5 @@
 // Everything that the master has drawn and decided. The apprentices' work all follows from this.
+import json { Json }
 import ./enlarge { Zeal }
 import ./line { Line }
 import ./point { Point }
@@ -28,6 +29,8 @@ pub data Workshop {
   zeal: Zeal,
 }
 
+Workshop is Json
+
 pub fn Workshop.new() -> Workshop {
   ring = Shape.ring.stroke()
   Workshop {
@@ -37,6 +40,24 @@ pub fn Workshop.new() -> Workshop {
     handed: List.filled(first_apprentices, ring),
     zeal: 25,
   }
+}
+
+// Reads a saved workshop. It's none if the page couldn't have made it, as when it's been edited.
+pub fn read(text: Str) -> Workshop? {
+  shop = try json.try_decode<Workshop>(text)
+  is_sound = (if shop.guide.is_empty() { shop.ink.is_empty() } else { is_stroke(shop.guide) })
+    and shop.ink.all(it => is_on_sheet(it))
+    and shop.ink_left() >= -1.0
+    and shop.strokes.size <= most_strokes
+    and 1 <= shop.handed.size <= most_apprentices
+    and (shop.strokes + shop.handed).all(it => is_stroke(it))
+  if is_sound { shop } else { none }
+}
+
+fn is_on_sheet(points: [Point]) -> Bool { points.all(point => sheet.has(point)) }
+
+fn is_stroke(points: [Point]) -> Bool {
+  is_on_sheet(points) and track.shortest_stroke <= line.length(points) <= longest_stroke
 }
 
 // There's nothing to learn from until there's both a guide and some ink.

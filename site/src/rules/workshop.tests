@@ -44,3 +44,23 @@ test "the row grows only when its last apprentice hands something on" {
   expect shop.handed.size == 12
   expect shop.hand_on(11, dash) fails Refusal.row_is_full
 }
+
+test "a saved workshop reads back the same" {
+  var shop = Workshop()
+  shop.use_sample(each(Sample.all))
+  shop.add_shape(each(Shape.all))
+  shop.hand_on(5, dash)
+  expect read(json.encode(shop)) == shop
+}
+
+test "a workshop that the page couldn't have made isn't read" {
+  shop = Workshop()
+  damaged = each(
+    Workshop { ..shop, guide: [] },
+    Workshop { ..shop, handed: [] },
+    Workshop { ..shop, handed: [flick] },
+    Workshop { ..shop, ink: [[Point(0.0, 0.0), Point(1e9, 0.0)]] },
+    Workshop { ..shop, strokes: [List.filled(30, dash).flat_map(it => it)] },
+  )
+  expect read(json.encode(damaged)) is none
+}

@@ -106,7 +106,7 @@ fn place_of(event: PointerEvent) -> Point {
 
 fn Gesture.extend(edit self, place: Point, longest: F64) {
   step = place.distance(@points[@points.size - 1])
-  if step < 1.0 or @length >= longest { return }
+  if step < 1.0 or @length + step > longest { return }
   @points.push(place)
   @length += step
 }

@@ -1,0 +1,69 @@
+import test_tabs { BrowserTab, css, open_blank_tab, open_tab, wait }
+
+with test_tabs
+
+fn blank_tab() -> BrowserTab {
+  tab = open_tab("/")
+  tab.click("Draw your own")
+  tab
+}
+
+test "each change can be undone and redone, by button or by key" {
+  tab = blank_tab()
+  tab.click("Clear")
+  tab.click("Undo")
+  expect tab.count(css("#sheet .stroke")) == 1 and tab.is_visible("Draw a plain line here")
+  tab.press("control+z")
+  expect tab.count(css("#example .ink")) == 1 and tab.is_disabled("Undo")
+  tab.press("control+shift+z")
+  tab.click("Redo")
+  expect tab.count(css("#sheet .stroke")) == 0 and tab.is_disabled("Redo")
+}
+
+test "a press that changes nothing leaves nothing to undo" {
+  tab = open_tab("/")
+  tab.click("Curls")
+  tab.click("Ring")
+  expect tab.is_disabled("Undo")
+}
+
+test "undoing a new apprentice gives the desk to the last one who's left" {
+  set_time_limit(120s)
+  tab = open_tab("/")
+  wait(1s)
+  tab.click("Seat Giles at the desk")
+  tab.click("Hand it on")
+  expect tab.is_visible("Col's sheet")
+  tab.click("Undo")
+  expect tab.is_visible("Giles's sheet") and tab.count(css(".frame")) == 6
+}
+
+test "the workshop is still there after a reload, until you start over" {
+  tab = blank_tab()
+  tab.type("Zeal", "40")
+  tab.reload()
+  expect tab.is_visible("Draw a plain line here") and tab.is_visible("slips grow 40%")
+  tab.click("Start over")
+  expect tab.count(css("#example .ink")) == 1 and tab.is_visible("slips grow 25%")
+}
+
+test "another tab's change shows here, and can't be undone from here" {
+  tab = blank_tab()
+  open_tab("/").click("Clear")
+  wait(100ms)
+  expect tab.count(css("#sheet .stroke")) == 0 and tab.is_disabled("Undo")
+}
+
+test "the page opens even if what was saved is damaged" {
+  tab = open_blank_tab()
+  tab.store(:local, "workshop", `{"guide":[],"ink":[],"strokes":[],"handed":[],"zeal":10}`)
+  tab.visit("/")
+  expect tab.count(css(".frame")) == 6 and tab.is_visible("slips grow 25%")
+}
+
+test "the page goes on working when the browser's storage is full" {
+  tab = blank_tab()
+  tab.set_storage_full(true)
+  tab.click("Zigzag")
+  expect tab.count(css("#example .ink")) == 1
+}
