@@ -1,10 +1,15 @@
+import browser
 import icons { Icon }
 import widgets/shortcuts { Command }
 import widgets/toasts
+import ./rules/work
+import ./school
 import ./studio
+import ./svg
 import ./views/apprentice_sheet { ApprenticeSheet }
 import ./views/example_sheet { ExampleSheet }
 import ./views/gallery { Gallery }
+import ./views/portrait { name_of }
 import ./views/tracer { Tracer }
 
 type Shortcut = undo | redo
@@ -66,5 +71,19 @@ view Tools() {
       <Icon name={icons.redo_2}/>
     </button>
     <button class="ghost small" on.click={studio.start_over()}>"Start over"</button>
+    <button
+      class="small"
+      disabled={school.seated is none or studio.strokes.is_empty()}
+      on.click={save_sheet()}
+    >
+      <Icon name={icons.download}/>"Save his sheet"
+    </button>
   </div>
+}
+
+fn save_sheet() {
+  pupil = school.seated else return
+  ink = studio.strokes.flat_map(stroke => work.decorate(pupil.lesson, stroke).ink())
+  name = "ornament-by-{name_of(studio.seated).lower_ascii()}.svg"
+  Files.download(File([svg.document(ink)], name, type: "image/svg+xml"))
 }

@@ -98,3 +98,15 @@ test "the apprentice waits for ink, and then decorates what's already on his she
   // There's the zigzag, and one blot.
   expect ink_in(tab, "#sheet").size == 2
 }
+
+test "the saved file has the ink that's on the seated apprentice's sheet" {
+  tab = open_tab("/")
+  wait(1s)
+  tab.click("Seat Odo at the desk")
+  tab.click("Save his sheet")
+  [file] = tab.downloads() else panic("one file")
+  shown = tab.attribute(css("#sheet .fresh"), "d") else panic("no ink")
+  expect file.name == "ornament-by-odo.svg" and file.body.contains(`d="` + shown + `"`)
+  tab.click("Clear")
+  expect tab.is_disabled("Save his sheet")
+}
