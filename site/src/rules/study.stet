@@ -1,6 +1,7 @@
 // How an apprentice reads his example: he works out which part of the guide each point of ink
 // belongs to, and how it sits there.
 import ./line { Line }
+import ./mend
 import ./point { Point }
 import ./ribbon { Mark, Ribbon, Step, Strand }
 import ./track { Track }
@@ -50,7 +51,7 @@ pub fn study(example: Drawing) -> Ribbon {
     }
   }
 
-  cropped(strands, example.guide)
+  cropped(mend.mended(strands, widest_blot + 1), example.guide)
 }
 
 // Drops points that crowd each other and splits long segments, but rounds off no corner.

@@ -41,6 +41,7 @@ test "with only blots, the whole guide is the pattern" {
 test "ink that goes round a ring is cut where the ring starts" {
   ink = arc(120.0, 1.0)
   learned = study(Drawing { guide: track_of(arc(100.0, 1.0)), ink: [ink[60..] + ink[1..61]] })
-  expect learned.strands.size == 2 and learned.steps.size >= 150
+  expect learned.strands.size == 1 and learned.steps.size >= 150
+  expect ribbon.crossings(learned.strands, learned.steps.size).all(cut => cut.size == 1)
   expect learned.strands.all(strand => strand.all(mark => mark.across.is_near(20.0, 2.0)))
 }

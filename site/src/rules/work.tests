@@ -100,3 +100,11 @@ test "a flourish at the example's corner goes on every corner, and not on a ring
   expect copy_of(example, track_of(square)).ink().size == 5
   expect copy_of(example, track_of(arc(130.0, 1.0))).ink().size == 1
 }
+
+test "a ring closes even if the pen was lifted in the middle of the example" {
+  second = wave(each(290, 300, 316), 500, 10.0)
+  ink = [wave(100, 300, 10.0), if each(true, false) { second } else { second.reversed() }]
+  [round] =
+    copy_of(Drawing { guide: ruler(), ink }, track_of(arc(130.0, 1.0))).ink() else panic("one line")
+  expect is_loop(round)
+}
