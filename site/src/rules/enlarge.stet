@@ -7,8 +7,7 @@ import ./slips { Slip }
 pub type Zeal = Int where 0 <= it <= 40
 
 // A slip stops growing at this size, or it would soon be larger than the sheet.
-pub const greatest_reach = 78.0
-const greatest_length = 60.0
+const greatest_reach = 78.0
 
 // Returns the new ribbon, and where the slips are on it.
 pub fn enlarged(source: Ribbon, found: [Slip], zeal: Zeal) -> (Ribbon, List<Slip>) {
@@ -20,14 +19,19 @@ pub fn enlarged(source: Ribbon, found: [Slip], zeal: Zeal) -> (Ribbon, List<Slip
 
   strands = source.strands.map(strand => ribbon.filled_in(strand.map(mark => lens.enlarge(mark))))
   moved = found.map(slip => {
-    Slip { from: lens.cut(slip.from), to: lens.cut(slip.to), reach: slip.reach * gain(slip, zeal) }
+    Slip {
+      ..slip,
+      from: lens.cut(slip.from),
+      to: lens.cut(slip.to),
+      reach: slip.reach * gain(slip, zeal),
+    }
   })
 
   (Ribbon { steps, strands }, moved)
 }
 
 fn gain(slip: Slip, zeal: Zeal) -> F64 {
-  room = min(greatest_reach / max(slip.reach, 1.0), greatest_length / F64(slip.length()))
+  room = min(greatest_reach / max(slip.reach, 1.0), F64(slips.longest_slip) / F64(slip.length()))
   max(min(1.0 + F64(zeal) / 100.0, room), 1.0)
 }
 

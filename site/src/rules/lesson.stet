@@ -8,10 +8,11 @@ import ./texture
 import ./track { Track }
 import ./wishes
 
-// `slips_per_step` is how often he means to repeat the slips.
+// `slips_per_step` is how often he means to repeat his favorites among the slips.
 pub type Lesson {
   pub readonly ribbon: Ribbon,
   pub readonly slips: List<Slip>,
+  favorites: List<Slip>,
   slips_per_step: F64,
   joins: List<List<F64>>,
 }
@@ -25,24 +26,30 @@ const shortest_repeat = 7
 const cost_of_stuttering = 500.0
 
 // A line that arrives at a seam with no partner spoils it more than anything else does.
-const cost_of_a_spare_line = 20_000.0
+const cost_of_a_spare_line = 1_000_000.0
 
 const cost_per_unit_apart = 25.0
 const cost_of_a_kink = 90.0
 const cost_of_unlike_ink = 22.0
 const cost_per_degree_of_bend = 0.6
 
+// A flaw of this size counts double, and larger ones count more still, since one bad join shows
+// more than several slight ones do.
+const glaring_flaw = 150.0
+const worst_flaw = 900.0
+
 // These keep the slips whole, and where he wished for them.
-const cost_of_a_lost_wish = 300.0
-const cost_of_an_unwished_slip = 100.0
+const cost_of_a_lost_wish = 1500.0
+const cost_of_an_unwished_slip = 70.0
 
 // Zeal makes the slips both larger and more frequent.
 pub fn Lesson.new(example: Drawing, zeal: Zeal = 0) -> Lesson {
   plain = study.study(example)
   (source, found) = enlarge.enlarged(plain, slips.find(plain), zeal)
+  favorites = if zeal > 0 { wishes.favorites_among(found) } else { found }
   wanted = (found.size * (100 + zeal)).ceil_div(100)
   slips_per_step = F64(wanted) / F64(example.guide.steps())
-  Lesson { joins: joins_of(source), ribbon: source, slips: found, slips_per_step }
+  Lesson { joins: joins_of(source), ribbon: source, slips: found, favorites, slips_per_step }
 }
 
 // For each two steps, the cost of following the first with the second.
@@ -57,7 +64,8 @@ fn joins_of(source: Ribbon) -> List<List<F64>> {
       if after == before + 1 { return 0.0 }
       stutter = if 0 <= before - after < shortest_repeat { cost_of_stuttering } else { 0.0 }
       unlike = texture.unlikeness(grains, min(before + 1, steps - 1), after) * cost_of_unlike_ink
-      cost_of_cutting + stutter + unlike + roughness(cuts[before + 1], cuts[after])
+      flaw = unlike + roughness(cuts[before + 1], cuts[after])
+      cost_of_cutting + stutter + flaw + min(flaw, worst_flaw).powi(2) / glaring_flaw
     })
   })
 }
@@ -68,10 +76,10 @@ pub fn Lesson.choose(self, stroke: Track) -> List<Size> {
   claim every step in result { step < @ribbon.steps.size }
 
   count = (@slips_per_step * F64(stroke.steps())).round().to_int_clamped(1, 1000)
-  wished = wishes.spread(@ribbon, @slips, count, stroke)
+  wished = wishes.spread(@ribbon, @favorites, count, stroke)
 
   // A flourish that the example has at a corner is welcome at every corner, wished for or not.
-  rationed = @slips.filter(slip => not slip.turns_a_corner(@ribbon))
+  rationed = @favorites.filter(slip => not slip.turns_a_corner(@ribbon))
   is_rationed = List.filled_by(@ribbon.steps.size, s => rationed.any(slip => slip.has(s)))
   misfits = List.filled_by(stroke.steps(), t => {
     bend = stroke.stations[t].bend

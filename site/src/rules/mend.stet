@@ -17,14 +17,17 @@ pub fn mended(strands: [Strand], shortest: Int) -> List<Strand> {
   for strand in lines {
     gaps = joined.map(before => before[before.size - 1].flat().distance(strand[0].flat()))
     if gaps.min() is some(gap) and gap <= widest_break and gaps.find(gap) is some(i) {
-      joined[i] = ribbon.filled_in(joined[i] + strand)
+      joined[i].extend(strand)
     } else {
       joined.push(strand)
     }
   }
 
-  joined + strands.filter(strand => travel(strand).abs() < shortest)
+  joined.map(strand => ribbon.filled_in(strand))
+    + strands.filter(strand => travel(strand).abs() < shortest)
 }
 
 // How many steps ahead of its start a strand ends.
-fn travel(strand: [Mark]) -> Int { (strand.last()?.step() else 0) - (strand.first()?.step() else 0) }
+fn travel(strand: [Mark]) -> Int {
+  (strand.last()?.step() else 0) - (strand.first()?.step() else 0)
+}

@@ -67,3 +67,18 @@ test "a large double curl is still taken for one slip" {
   expect trained(masters, Shape.ring.stroke(), 25, 6).map(pupil => pupil.lesson.slips.size)
     == [1, 1, 2, 3, 4, 5]
 }
+
+// How far the ink strays from the stroke.
+fn reach_of(pupil: Apprentice) -> F64 {
+  guide = pupil.showpiece.guide.line()
+  ink = pupil.showpiece.ink().flat_map(it => it)
+  ink.map(point => guide.map(it => it.distance(point)).min() else 0.0).max() else 0.0
+}
+
+test "every sample's slip is copied, and is larger in each frame than in the last" {
+  set_time_limit(120s)
+  masters = Drawing { guide: track_of(samples.guide()), ink: each(Sample.all).ink() }
+  reaches = trained(masters, Shape.ring.stroke(), 25, 5).map(pupil => reach_of(pupil))
+  expect 22.0 < reaches[0] < 40.0
+  for i in 1..5 { expect 1.1 < reaches[i] / reaches[i - 1] < 1.3 }
+}

@@ -5,10 +5,17 @@ import ./slips { Slip }
 import ./track { Track }
 
 // He leaves at least this many ordinary steps between two slips.
-const breathing_room = 10
+const breathing_room = 7
 
 // How much worse a bend he'll put up with, for each step nearer that a slip is to its even place.
 const love_of_symmetry = 12.0
+
+// A zealous apprentice only has eyes for the slips that are nearly as striking as the most
+// striking. That's how a row of them settles on one style.
+pub fn favorites_among(found: [Slip]) -> List<Slip> {
+  most = found.map(slip => slip.oddness * slip.reach).max() else return []
+  found.filter(slip => slip.oddness * slip.reach >= most * 0.8)
+}
 
 // For each step of the stroke, the step of a slip that he'd like there, if any. The slips take
 // turns, and are spread evenly, about `count` in all.
