@@ -110,3 +110,14 @@ test "the saved file has the ink that's on the seated apprentice's sheet" {
   tab.click("Clear")
   expect tab.is_disabled("Save his sheet")
 }
+
+test "an Undo that takes the guide away drops the ink that's being drawn over it" {
+  set_time_limit(120s)
+  tab = open_tab("/")
+  tab.click("Draw your own")
+  draw(tab, "#example", level)
+  start_drawing(tab, "#example", level)
+  tab.press("control+z")
+  tab.pointer_up()
+  expect tab.is_visible("Draw a plain line here")
+}

@@ -120,6 +120,7 @@ fn change(make_change: fn(edit Workshop) fails Refusal) -> Bool {
 
 table explanation(refusal: Refusal) -> Str {
   :too_short     => "That line is too short to decorate. Try a longer one."
+  :too_long      => "That line is too long to decorate. Try a shorter one."
   :no_guide      => "Draw a plain line first, by dragging across the sheet."
   :out_of_ink    => "The inkwell is dry. Wipe the ink to start again."
   :sheet_is_full => "The sheet is full. Clear it to draw more."

@@ -39,8 +39,8 @@ const glaring_flaw = 150.0
 const worst_flaw = 900.0
 
 // These keep the slips whole, and where he wished for them.
-const cost_of_a_lost_wish = 1500.0
-const cost_of_an_unwished_slip = 70.0
+const cost_per_step_of_a_lost_wish = 1500.0
+const cost_of_an_unwished_slip = 1800.0
 
 // Zeal makes the slips both larger and more frequent.
 pub fn Lesson.new(example: Drawing, zeal: Zeal = 0) -> Lesson {
@@ -80,22 +80,26 @@ pub fn Lesson.choose(self, stroke: Track) -> List<Size> {
 
   // A flourish that the example has at a corner is welcome at every corner, wished for or not.
   rationed = @favorites.filter(slip => not slip.turns_a_corner(@ribbon))
-  is_rationed = List.filled_by(@ribbon.steps.size, s => rationed.any(slip => slip.has(s)))
+  tolls = List.filled_by(@ribbon.steps.size, s => {
+    slip = rationed.first_where(it => it.has(s)) else return 0.0
+    cost_of_an_unwished_slip / F64(slip.length())
+  })
+
   misfits = List.filled_by(stroke.steps(), t => {
     bend = stroke.stations[t].bend
     List.filled_by(@ribbon.steps.size, s => {
       misfit = @ribbon.steps[s].bend.difference(bend) * cost_per_degree_of_bend
-      misfit + disappointment(s, is_rationed[s], wished[t])
+      misfit + disappointment(s, tolls[s], wished[t])
     })
   })
 
   search.cheapest(misfits, @joins, stroke.is_closed)
 }
 
-fn disappointment(step: Int, is_rationed: Bool, wish: Int?) -> F64 {
+fn disappointment(step: Int, toll: F64, wish: Int?) -> F64 {
   match wish {
-    some(wanted) => if step == wanted { 0.0 } else { cost_of_a_lost_wish }
-    none => if is_rationed { cost_of_an_unwished_slip } else { 0.0 }
+    some(wanted) => if step == wanted { 0.0 } else { cost_per_step_of_a_lost_wish }
+    none => toll
   }
 }
 

@@ -42,10 +42,12 @@ pub fn steadied(line: [Point]) -> Line {
 }
 
 // Moves the line's last point by `shift`. The points within `reach` of it follow, less and less.
+// The first point never moves, so a line of no length is left alone.
 pub fn pull_tail(edit line: Line, shift: Point, reach: F64) {
   reached = distances(line)
   total = reached.last() else return
-  span = max(min(reach, total), 1e-9)
+  if total <= 0.0 { return }
+  span = min(reach, total)
   for i in 0..line.size {
     line[i] = line[i].plus(shift.times(ease(1.0 - (total - reached[i]) / span)))
   }

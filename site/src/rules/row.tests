@@ -1,3 +1,4 @@
+import random
 import ./fixtures { arc, track_of, waves, waves_with_a_blot }
 import ./line { Line }
 import ./point { Point }
@@ -81,4 +82,57 @@ test "every sample's slip is copied, and is larger in each frame than in the las
   reaches = trained(masters, Shape.ring.stroke(), 25, 5).map(pupil => reach_of(pupil))
   expect 22.0 < reaches[0] < 40.0
   for i in 1..5 { expect 1.1 < reaches[i] / reaches[i - 1] < 1.3 }
+}
+
+type Corners = List<(u8, u8)> where it.size <= 6
+
+fn scrawl(corners: Corners) -> Line { corners.map(((x, y)) => Point(F64(x) / 2.0, F64(y) / 2.0)) }
+
+test "any scrawl can be learned from and handed on" (
+  guide: Corners,
+  ink: Corners,
+  more: Corners,
+  stroke: Corners,
+) {
+  set_time_limit(120s)
+  masters = Drawing { guide: Track.of(scrawl(guide)) else return, ink: [scrawl(ink), scrawl(more)] }
+  if Track.of(scrawl(stroke)) is none { return }
+  for pupil in trained(masters, scrawl(stroke), 40, 3) {
+    for point in pupil.showpiece.ink().flat_map(it => it) {
+      expect point.distance(Point(64.0, 64.0)) < 600.0
+    }
+  }
+}
+
+// Curls of uneven size and spacing, from one end of the ruler to the other.
+fn unsteady_curls(seed: u16) -> Line {
+  var rng = random.new(seed), curls: Line = [], x = 100.0, angle = 0.0
+  (usual_size, pace) = (4.0 + 22.0 * rng.float(), 1.0 + 3.0 * rng.float())
+  var size = usual_size
+  while x < 500.0 {
+    curls.push(Point(x + size * angle.sin(), 200.0 + size * angle.cos()))
+    size += (usual_size - size) * 0.05 + rng.normal() * 0.8
+    x += pace * (0.5 + rng.float())
+    angle += 0.35
+  }
+
+  curls
+}
+
+fn closes_three_times(seed: u16, size: u8) -> Bool {
+  masters = Drawing { guide: fixtures.ruler(), ink: [unsteady_curls(seed)] }
+  trained(masters, arc(30.0 + F64(size) / 3.0, 1.0), 25, 3).all(pupil => {
+    ink = pupil.showpiece.ink()
+    not ink.is_empty() and ink.all(it => it.first() == it.last())
+  })
+}
+
+test "an unsteady hand's line closes on a ring, for the heirs too" (seed: u16, size: u8) {
+  set_time_limit(120s)
+  expect closes_three_times(seed, size)
+}
+
+test "a ring closes when curls lie across the start of the one it was learned from" {
+  expect closes_three_times(0, 0)
+  expect closes_three_times(16, 41)
 }

@@ -14,17 +14,17 @@ const most_marks = 5000.0
 const finest_spacing = 1.5
 
 // A point's place on the guide may be this many steps from the last point's. Any further, and the
-// pen has leapt to another part of the guide, or past the start of a ring.
+// pen has leapt to another part of the guide.
 const longest_stride = 24
 
 // What a leap has to gain in distance to be believed.
-const leap_penalty = 14.0
+const leap_penalty = 40.0
 
 // A strand that spans no more steps than this is a blot or a leaf, and is never cut or bent.
 const widest_blot = 11
 
-// A strand that spans at least this many steps is a running line. On a short guide, half of it is
-// enough.
+// A strand whose ends are at least this many steps apart is a running line. On a short guide, half
+// of it is enough.
 const shortest_running_line = 20
 
 // A mark's place on the guide is averaged with this many on each side, so that a curl rides along
@@ -32,26 +32,17 @@ const shortest_running_line = 20
 const steadying_marks = 12
 
 pub fn study(example: Drawing) -> Ribbon {
+  guide = example.guide
   spacing = max(finest_spacing, example.ink.sum(stroke => line.length(stroke)) / most_marks)
   var strands = List<Strand>()
   for stroke in example.ink {
     points = evened(stroke, spacing)
-    nearest = nearest_stations(points, example.guide)
-    var start = 0
-    for end in 1..points.size + 1 {
-      if end < points.size and (nearest[end] - nearest[end - 1]).abs() <= longest_stride {
-        continue
-      }
-
-      // The point after a leap goes in both strands, so that none of the ink is lost.
-      var anchors: List<Int> = copy nearest[start..end]
-      if end < points.size { anchors.push(nearest[end - 1]) }
-      strands.push(hang(points[start..start + anchors.size], anchors, example.guide))
-      start = end
-    }
+    if points.is_empty() { continue }
+    strand = hang(points, anchors_of(points, guide), guide)
+    if guide.is_closed { strands.append(laps(strand, guide.steps())) } else { strands.push(strand) }
   }
 
-  cropped(mend.mended(strands, widest_blot + 1), example.guide)
+  cropped(mend.mended(strands, widest_blot + 1), guide)
 }
 
 // Drops points that crowd each other and splits long segments, but rounds off no corner.
@@ -71,25 +62,42 @@ fn evened(stroke: [Point], spacing: F64) -> Line {
   points
 }
 
-// The station that each point is nearest to, with a reluctance to leap.
-fn nearest_stations(points: [Point], guide: Track) -> List<Int> {
+// The station that each point is nearest to, with a reluctance to leap. On a ring the count runs on
+// past the start, in either direction, so that a line has no break there.
+fn anchors_of(points: [Point], guide: Track) -> List<Int> {
   places = guide.line()
-  var found = List<Int>()
+  var anchors = List<Int>()
   for point in points {
     var best = 0, least = F64.infinity()
-    last = found.last() else -1
+    last = anchors.last()
     for i, place in places {
-      stride = (i - last).abs()
-      is_round_the_ring = guide.is_closed and places.size - stride <= longest_stride
-      is_leap = last >= 0 and stride > longest_stride and not is_round_the_ring
-      distance = point.distance(place) + (if is_leap { leap_penalty } else { 0.0 })
-      if distance < least { (best, least) = (i, distance) }
+      distance = point.distance(place)
+      if distance >= least { continue }
+      anchor = if guide.is_closed { on_the_same_lap(i, last else i, guide.steps()) } else { i }
+      is_leap = (anchor - (last else anchor)).abs() > longest_stride
+      cost = distance + (if is_leap { leap_penalty } else { 0.0 })
+      if cost < least { (best, least) = (anchor, cost) }
     }
 
-    found.push(best)
+    anchors.push(best)
   }
 
-  found
+  anchors
+}
+
+fn on_the_same_lap(station: Int, near: Int, lap: Int) -> Int {
+  near + (station - near + lap / 2).floor_mod(lap) - lap / 2
+}
+
+// Unrolls a ring, by repeating a strand once for each lap in which it comes near the ribbon.
+fn laps(strand: [Mark], lap: Int) -> List<Strand> {
+  steps = strand.map(mark => mark.step())
+  first = (-widest_blot - (steps.max() else 0)).ceil_div(lap)
+  last = (lap + widest_blot - (steps.min() else 0)).floor_div(lap)
+  List.filled_by(last - first + 1, i => strand.map(mark => Mark {
+    ..mark,
+    at: mark.at + F64((first + i) * lap),
+  }))
 }
 
 fn hang(points: [Point], anchors: [Int], guide: Track) -> Strand {
@@ -125,18 +133,18 @@ fn cropped(take strands: List<Strand>, guide: Track) -> Ribbon {
   Ribbon { steps, strands }
 }
 
-// The first and last cuts that are crossed by the usual number of running lines.
+// The first and last cuts that have the usual number of running lines on their way through.
 fn decorated_part(strands: [Strand], steps: Int) -> (Int, Int) {
-  counts = ribbon.crossings(strands.filter(strand => is_running(strand, steps)), steps)
-    .map(cut => cut.size)
+  var counts = List.filled(steps + 1, 0)
+  for strand in strands {
+    (head, tail) = (strand[0].step(), strand[strand.size - 1].step())
+    if (tail - head).abs() < min(shortest_running_line, steps / 2 + 1) { continue }
+    for cut in max(min(head, tail) + 1, 0)..min(max(head, tail), steps) + 1 { counts[cut] += 1 }
+  }
+
   crossed = counts.filter(count => count > 0).sorted()
   usual = crossed.get(crossed.size / 4) else return (0, steps)
   first = counts.find_where(count => count >= usual) else 0
   last = counts.find_last_where(count => count >= usual) else steps
-  (first, last)
-}
-
-fn is_running(strand: [Mark], guide_steps: Int) -> Bool {
-  steps = strand.map(mark => mark.step())
-  (steps.max() else 0) - (steps.min() else 0) >= min(shortest_running_line, guide_steps / 2 + 1)
+  if first < last { (first, last) } else { (0, steps) }
 }

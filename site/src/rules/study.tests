@@ -38,7 +38,7 @@ test "with only blots, the whole guide is the pattern" {
   expect study(Drawing { guide: ruler(), ink: [diamond()] }).steps.size == 100
 }
 
-test "ink that goes round a ring is cut where the ring starts" {
+test "ink that goes round a ring is unrolled into one line" {
   ink = arc(120.0, 1.0)
   learned = study(Drawing { guide: track_of(arc(100.0, 1.0)), ink: [ink[60..] + ink[1..61]] })
   expect learned.strands.size == 1 and learned.steps.size >= 150

@@ -61,9 +61,10 @@ pub fn Track.line(self) -> Line { @stations.map(station => station.point) }
 
 // The place and the heading at a position that's counted in steps, and may lie between stations.
 pub fn Track.pose(self, position: F64) -> (Point, Point) {
-  step = position.floor().to_int_clamped(0, @steps() - 1)
+  within = if @is_closed { position.floor_mod(F64(@steps())) } else { position }
+  step = within.floor().to_int_clamped(0, @steps() - 1)
   (before, after) = (@stations[step], @stations[step + 1])
-  share = position - F64(step)
+  share = within - F64(step)
   (before.point.toward(after.point, share), before.heading.toward(after.heading, share).unit())
 }
 

@@ -17,7 +17,7 @@ pub const most_apprentices = 12
 
 const first_apprentices = 6
 
-pub type Refusal = too_short | no_guide | out_of_ink | sheet_is_full | row_is_full
+pub type Refusal = too_short | too_long | no_guide | out_of_ink | sheet_is_full | row_is_full
 
 // The example is `guide` and `ink`, and `strokes` are on the apprentice's sheet. `handed` has, for
 // each apprentice, the stroke that he decorates for his frame and hands to the next.
@@ -68,12 +68,18 @@ pub fn example_of(guide: [Point], ink: [Line]) -> Drawing? {
 
 pub fn Workshop.ink_left(self) -> F64 { most_ink - @ink.sum(stroke => line.length(stroke)) }
 
+fn check_length(stroke: [Point]) {
+  length = line.length(stroke)
+  if length < track.shortest_stroke { fail Refusal.too_short }
+  if length > longest_stroke { fail Refusal.too_long }
+}
+
 // The first stroke on a blank example is its guide, and the rest are ink.
 pub fn Workshop.draw_on_example(edit self, stroke: Line) {
   claim if fails { identical(self, old self) }
 
   if @guide.is_empty() {
-    if Track.of(stroke) is none { fail Refusal.too_short }
+    check_length(stroke)
     @guide = stroke
   } else {
     if line.length(stroke) > @ink_left() { fail Refusal.out_of_ink }
@@ -101,7 +107,7 @@ pub fn Workshop.clear_example(edit self) {
 pub fn Workshop.add_stroke(edit self, stroke: Line) {
   claim if fails { identical(self, old self) }
 
-  if Track.of(stroke) is none { fail Refusal.too_short }
+  check_length(stroke)
   if @strokes.size >= most_strokes { fail Refusal.sheet_is_full }
   @strokes.push(stroke)
 }

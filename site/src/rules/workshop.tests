@@ -64,3 +64,32 @@ test "a workshop that the page couldn't have made isn't read" {
   )
   expect read(json.encode(damaged)) is none
 }
+
+type Scrawl = List<(u8, u8)>
+
+type Change = example(Scrawl) | blot(u8, u8) | stroke(Scrawl) | shape(Shape) | blank | hand_on(u8)
+
+fn on_sheet(scrawl: Scrawl) -> Line { scrawl.map(((x, y)) => Point(F64(x) * 2.5, F64(y) * 1.7)) }
+
+fn apply(edit shop: Workshop, change: Change) {
+  match change {
+    :example(scrawl) => shop.draw_on_example(on_sheet(scrawl))
+    :blot(x, y) => shop.blot(on_sheet([(x, y)])[0])
+    :stroke(scrawl) => shop.add_stroke(on_sheet(scrawl))
+    :shape(shape) => shop.add_shape(shape)
+    :blank => shop.clear_example()
+    :hand_on(n) => if shop.strokes.last() is some(stroke) {
+      shop.hand_on(Int(n) % shop.handed.size, copy stroke)
+    }
+  }
+}
+
+test "whatever is done, the workshop can be read back" (changes: List<Change>) {
+  set_time_limit(120s)
+  var shop = Workshop { guide: [], ink: [], strokes: [], handed: [dash], zeal: 0 }
+  for change in changes {
+    apply(edit shop, change) catch _ { continue }
+  }
+
+  expect read(json.encode(shop)) == shop
+}

@@ -57,6 +57,13 @@ pub view Paper(
     @gesture = none
   }
 
+  // An Undo can swap the pen for the pencil in the middle of a stroke.
+  task drop_with_the_tool {
+    restart on tool
+
+    @gesture = none
+  }
+
   task drop_on_leaving {
     run while @gesture is not none
 
