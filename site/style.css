@@ -14,7 +14,7 @@
   --wall: #22392f;
 
   /* The page is kept narrow enough for the frames to show under the sheets. */
-  --page-width: clamp(62rem, (100vh - 25rem) * 2.9, 92rem);
+  --page-width: clamp(66rem, (100vh - 18rem) * 2.1, 92rem);
   --margin: max(1rem, (100% - var(--page-width)) / 2);
 }
 
@@ -30,7 +30,7 @@ hgroup p { margin: 0; color: #62584a }
   gap: 0.5rem 1rem;
   align-items: center;
   justify-content: space-between;
-  padding: 0.8rem var(--margin) 0.6rem;
+  padding: 0.8rem var(--margin);
 }
 
 .masthead hgroup { display: flex; flex-wrap: wrap; gap: 0 1rem; align-items: baseline }
@@ -53,6 +53,8 @@ hgroup p { margin: 0; color: #62584a }
 .desk h2 { font-size: 1.15rem; line-height: 1.2 }
 .desk hgroup p { font-size: 0.85rem; line-height: 1.3 }
 .desk > footer { display: flex; flex-wrap: wrap; gap: 0.3rem; align-items: center; align-self: start }
+button.small:not(.ghost, .primary) { background: var(--paper); box-shadow: 0 1px 2px #4a341540 }
+button.ghost:hover:enabled { background: #fffaf0a0 }
 .choices { display: flex; flex-wrap: wrap; margin-right: auto }
 
 .portrait {
@@ -119,6 +121,8 @@ hgroup p { margin: 0; color: #62584a }
 
 @media (max-width: 50rem) {
   .desks { grid-template-columns: 1fr }
+  .choices { flex: 100%; justify-content: space-between }
+  .desk > footer { justify-content: end }
   .tracer { justify-content: space-between }
   .tracer p { flex: 100%; order: 1; min-height: 2.6rem }
   .desk + .desk > header { margin-top: 0.8rem }

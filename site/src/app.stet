@@ -34,9 +34,7 @@ view Page() {
     <header class="masthead">
       <hgroup>
         <h1>"The Overeager Apprentice"</h1>
-        <p>
-          "Show him one decorated line, and he'll decorate everything that way, slips included."
-        </p>
+        <p>"He decorates every line the way you did, slips included."</p>
       </hgroup>
       <Tools/>
     </header>

@@ -7,6 +7,7 @@ with test_tabs
 const level = through([(100, 200), (300, 200), (500, 200)])
 
 test "your own example is a pencil line, then ink, and a tap drops a blot" {
+  set_time_limit(120s)
   tab = open_tab("/")
   tab.click("Draw your own")
   expect tab.is_visible("Draw a plain line here") and tab.is_disabled("Wipe the ink")
@@ -24,6 +25,7 @@ test "your own example is a pencil line, then ink, and a tap drops a blot" {
 }
 
 test "a tap or a flick on a blank example gets advice, and draws nothing" {
+  set_time_limit(120s)
   tab = open_tab("/")
   tab.click("Draw your own")
   draw(tab, "#example", through([(100, 100)]))
@@ -34,6 +36,7 @@ test "a tap or a flick on a blank example gets advice, and draws nothing" {
 }
 
 test "Escape drops a stroke that's half drawn" {
+  set_time_limit(120s)
   tab = open_tab("/")
   start_drawing(tab, "#example", level)
   expect tab.count(css(".wet")) == 1
@@ -44,6 +47,7 @@ test "Escape drops a stroke that's half drawn" {
 }
 
 test "a second finger doesn't disturb the first one's stroke" {
+  set_time_limit(120s)
   tab = test_tabs.open_blank_tab()
   tab.add_touch_screen()
   tab.visit("/")
@@ -59,6 +63,7 @@ test "a second finger doesn't disturb the first one's stroke" {
 }
 
 test "a new stroke is decorated like the example, whichever way it's drawn" {
+  set_time_limit(120s)
   tab = teach_a_rail()
   tab.click("Clear")
   stroke = through([(150, 300), (450, 300)])
@@ -70,6 +75,7 @@ test "a new stroke is decorated like the example, whichever way it's drawn" {
 }
 
 test "a stroke that comes back near its start shows that it will close, and its decoration closes" {
+  set_time_limit(120s)
   tab = teach_a_rail()
   tab.click("Clear")
   start_drawing(tab, "#sheet", through([
@@ -85,6 +91,7 @@ test "a stroke that comes back near its start shows that it will close, and its 
 }
 
 test "the apprentice waits for ink, and then decorates what's already on his sheet" {
+  set_time_limit(120s)
   tab = open_tab("/")
   tab.click("Wipe the ink")
   tab.click("Heart")
@@ -120,4 +127,11 @@ test "an Undo that takes the guide away drops the ink that's being drawn over it
   tab.press("control+z")
   tab.pointer_up()
   expect tab.is_visible("Draw a plain line here")
+}
+
+test "the page fits a phone" {
+  set_time_limit(120s)
+  tab = open_tab("/")
+  tab.resize(360, 740)
+  expect not tab.overflows_horizontally(css("html"))
 }

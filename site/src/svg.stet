@@ -1,7 +1,7 @@
 // Lines as SVG text.
 import markup
 import ./rules/line { Line }
-import ./rules/sheet
+import ./rules/point { Point }
 
 // A line that ends where it starts is drawn as a closed loop.
 pub fn path(lines: [Line]) -> Text {
@@ -20,12 +20,23 @@ pub fn path(lines: [Line]) -> Text {
   text
 }
 
-// A whole file, of ink on a clear ground. It has a margin, since flourishes can run off the sheet.
+// A viewBox that holds the points, with a margin on every side.
+pub fn box_around(points: [Point], margin: F64) -> Text {
+  (low, high) = line.bounds(points)
+  box = [
+    low.x - margin,
+    low.y - margin,
+    high.x - low.x + 2.0 * margin,
+    high.y - low.y + 2.0 * margin,
+  ]
+  box.map(number => number.to_fixed(0)).join(" ")
+}
+
+// A whole file, of ink on a clear ground.
 pub fn document(ink: [Line]) -> Text {
-  margin = 80.0
   picture: Html = """
     <svg xmlns="http://www.w3.org/2000/svg"
-      viewBox="{-margin} {-margin} {sheet.width + 2.0 * margin} {sheet.height + 2.0 * margin}">
+      viewBox="{box_around(ink.flat_map(it => it), 20.0)}">
       <path fill="none" stroke="#23283f" stroke-width="2.1" stroke-linecap="round"
         stroke-linejoin="round" d="{path(ink)}"/>
     </svg>

@@ -7,7 +7,7 @@ import ./slips { Slip }
 pub type Zeal = Int where 0 <= it <= 40
 
 // A slip stops growing at this size, or it would soon be larger than the sheet.
-const greatest_reach = 78.0
+pub const greatest_reach = 78.0
 
 // Returns the new ribbon, and where the slips are on it.
 pub fn enlarged(source: Ribbon, found: [Slip], zeal: Zeal) -> (Ribbon, List<Slip>) {

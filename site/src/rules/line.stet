@@ -53,6 +53,12 @@ pub fn pull_tail(edit line: Line, shift: Point, reach: F64) {
   }
 }
 
+// The top left and bottom right corners of the smallest box round the line.
+pub fn bounds(line: [Point]) -> (Point, Point) {
+  (xs, ys) = (line.map(point => point.x), line.map(point => point.y))
+  (Point(xs.min() else 0.0, ys.min() else 0.0), Point(xs.max() else 0.0, ys.max() else 0.0))
+}
+
 pub fn is_clockwise(ring: [Point]) -> Bool {
   var area = 0.0
   for i in 1..ring.size { area += ring[i - 1].cross(ring[i]) }

@@ -39,7 +39,7 @@ pub view ApprenticeSheet() {
     >
       for i, stroke in studio.strokes key i {
         <g class="stroke">
-          if studio.strokes.size > 1 and studio.chosen == i {
+          if studio.strokes.size > 1 and studio.chosen == i and not tracing.shows_colors {
             <path class="chosen" d={svg.path([stroke.line()])}/>
           }
           <path class="pencil" d={svg.path([stroke.line()])}/>

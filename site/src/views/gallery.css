@@ -55,10 +55,11 @@ li { margin: 0; min-width: 0 }
 .frame:hover .molding { translate: 0 -2px }
 .frame[aria-pressed="true"] .molding { box-shadow: 0 0 0 2px #fff4d0, 0 0 22px #ffdf8a99 }
 
-svg { display: block; width: 100%; background: var(--paper) }
-.ink { stroke-width: 3.6; transition: opacity 200ms }
+svg { display: block; width: 100%; aspect-ratio: 8 / 7; background: var(--paper) }
+path { vector-effect: non-scaling-stroke }
+.ink { stroke-width: 1.15; transition: opacity 200ms }
 .outdated .ink { opacity: 0.25 }
-.pencil { stroke-width: 4; stroke-dasharray: 1 10 }
+.pencil { stroke-width: 1.3 }
 
 .plate {
   padding: 0.05rem 0.6rem;

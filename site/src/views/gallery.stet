@@ -1,6 +1,6 @@
 // The row of frames, with each apprentice's showpiece in one.
+import ../rules/enlarge
 import ../rules/work { Work }
-import ../rules/sheet
 import ../school
 import ../studio
 import ../svg
@@ -41,6 +41,10 @@ pub view Gallery() {
 
 view Frame(apprentice: Int) {
   live pupil = school.apprentices.get(apprentice)
+  live guide = (@pupil?.showpiece.guide.line() else studio.handed.get(apprentice)?.line()) else []
+
+  // The margin has room for the largest slip, so that frames of one stroke are all to one scale.
+  live box = svg.box_around(@guide, enlarge.greatest_reach + 10.0)
 
   <button
     class="plain frame"
@@ -50,11 +54,11 @@ view Frame(apprentice: Int) {
     on.click={studio.seat(apprentice)}
   >
     <span class="molding grandeur-{min(apprentice / 2, 2)}">
-      <svg id="frame-{apprentice}" viewBox="0 0 {sheet.width} {sheet.height}" aria-hidden="true">
+      <svg id="frame-{apprentice}" viewBox={@box} aria-hidden="true">
         if @pupil is some(pupil) {
           <Showpiece done={pupil.showpiece}/>
-        } else if studio.handed.get(apprentice) is some(stroke) {
-          <path class="pencil" d={svg.path([stroke.line()])}/>
+        } else {
+          <path class="pencil" d={svg.path([@guide])}/>
         }
         if tracing.ancestors.get(apprentice) is some(place) { <Marker place={place}/> }
       </svg>
