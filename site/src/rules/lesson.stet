@@ -31,7 +31,7 @@ const cost_of_a_spare_line = 1_000_000.0
 const cost_per_unit_apart = 25.0
 const cost_of_a_kink = 90.0
 const cost_of_unlike_ink = 22.0
-const cost_per_degree_of_bend = 0.6
+const cost_per_degree_of_bend = 3.0
 
 // A flaw of this size counts double, and larger ones count more still, since one bad join shows
 // more than several slight ones do.

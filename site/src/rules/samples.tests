@@ -24,3 +24,17 @@ test "every sample's running lines close on every closed shape" {
     expect long.all(stroke => stroke.first() == stroke.last())
   }
 }
+
+test "every sample's corner goes on all four corners of the frame, and its bends on the ring" {
+  example = Drawing { guide: track_of(guide()), ink: each(Sample.all).ink() }
+  framed = work.decorate(Lesson(example), track_of(Shape.frame.stroke()))
+  for step, origin in framed.origins {
+    if framed.guide.stations[step].bend.sharp > 70.0 {
+      expect example.guide.stations[origin].bend.terrain() == :corner
+    }
+  }
+
+  ring = work.decorate(Lesson(example), track_of(Shape.ring.stroke()))
+  bends = ring.origins.count(origin => example.guide.stations[origin].bend.broad > 5.0)
+  expect bends * 4 > ring.origins.size * 3
+}
