@@ -136,3 +136,9 @@ test "a ring closes when curls lie across the start of the one it was learned fr
   expect closes_three_times(0, 0)
   expect closes_three_times(16, 41)
 }
+
+test "a slip that touches the next turn of a spiral isn't taken for part of that turn" {
+  masters = Drawing { guide: track_of(samples.guide()), ink: Sample.braid.ink() }
+  last = trained(masters, Shape.spiral.stroke(), 25, 6)[5]
+  expect last.lesson.ribbon.strands.all(strand => strand.all(mark => mark.along.abs() < 40.0))
+}

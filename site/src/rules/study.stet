@@ -17,8 +17,9 @@ const finest_spacing = 1.5
 // pen has leapt to another part of the guide.
 const longest_stride = 24
 
-// What a leap has to gain in distance to be believed.
-const leap_penalty = 40.0
+// What a leap has to gain in distance to be believed. It's more than the largest slip's reach,
+// since on a spiral a slip can touch the next turn and still belong to its own.
+const leap_penalty = 90.0
 
 // A strand that spans no more steps than this is a blot or a leaf, and is never cut or bent.
 const widest_blot = 11
