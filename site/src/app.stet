@@ -2,6 +2,7 @@ import browser
 import icons { Icon }
 import widgets/shortcuts { Command }
 import widgets/toasts
+import widgets/tooltips
 import ./rules/work
 import ./school
 import ./studio
@@ -45,6 +46,7 @@ view Page() {
     <Tracer/>
     <Gallery/>
     <toasts.ToastList/>
+    <tooltips.Tooltips/>
   </main>
 }
 
@@ -53,7 +55,7 @@ view Tools() {
     <button
       class="ghost icon small"
       aria-label="Undo"
-      title="Undo"
+      data-tip="Undo"
       disabled={not studio.can_undo}
       on.click={studio.step_back()}
     >
@@ -62,7 +64,7 @@ view Tools() {
     <button
       class="ghost icon small"
       aria-label="Redo"
-      title="Redo"
+      data-tip="Redo"
       disabled={not studio.can_redo}
       on.click={studio.step_forward()}
     >

@@ -67,3 +67,10 @@ test "the page goes on working when the browser's storage is full" {
   tab.click("Zigzag")
   expect tab.count(css("#example .ink")) == 1
 }
+
+test "pressing things at random breaks nothing" {
+  set_time_limit(120s)
+  tab = open_tab("/")
+  tab.run_random_steps(40)
+  expect tab.count(css(".frame")) >= 6
+}

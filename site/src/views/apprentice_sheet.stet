@@ -64,6 +64,7 @@ pub view ApprenticeSheet() {
       </button>
       <button
         class="primary small"
+        data-tip="Give the newest stroke, or the one you tapped, to the next apprentice as his only example"
         disabled={@pupil is none or studio.chosen is none}
         on.click={studio.hand_on()}
       >
