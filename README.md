@@ -38,7 +38,7 @@ The proofs are about calls that return. That the rules don't panic is only teste
 **Every stretch of decoration can be traced to a stretch of the example.**
 - Proved: the stretches cover a stroke from end to end, with no gap or overlap. Each is an unbroken run of the ribbon, and the source that's recorded for each step is the one that was used. The points that are picked out for a stretch all lie within it, and none is left out.
 - Only tested: that the ribbon is a true copy of the example's ink, that those points land in the right place, and that tracing lights up the right ink.
-- The only ink he adds is a short stitch at each join, and a bridge where you lifted the pen.
+- He bends lines a little to meet at a join. The only ink he adds is a stitch there, and a bridge where you lifted the pen.
 
 **Each stretch is chosen for a similar bend and a smooth join.**
 - Only tested. Corners come from corners, straights from straights and left bends from left bends. On short ribbons the search is compared with every possible choice. On long ones it keeps a shortlist, so its choice is good but may not be the best.

@@ -102,3 +102,14 @@ test "there's nothing to hand on without a stroke, or without an example" {
   tab.click("Wipe the ink")
   expect tab.is_disabled("Hand it on") and tab.count(css(".frame .ink")) == 0
 }
+
+test "each plate names the maker and his teacher, and frames are dimmed until they're redone" {
+  set_time_limit(120s)
+  tab = open_zigzag()
+  expect tab.texts(css(".plate"))[..3] == ["Pip after you", "Odo after Pip", "Wat after Odo"]
+  expect tab.count(css(".outdated")) == 0
+  tab.click("Braid")
+  expect tab.count(css(".outdated")) > 0
+  wait(1s)
+  expect tab.count(css(".outdated")) == 0
+}

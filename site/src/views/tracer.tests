@@ -77,3 +77,11 @@ test "each part of the work has the color of its source" {
     }
   }
 }
+
+test "the caption owns up when the example had no bend to copy" {
+  set_time_limit(120s)
+  tab = hands.teach_a_rail()
+  tab.point_at(css("#sheet"), 485.0, 220.0)
+  expect caption(tab).ends_with("For a bend here, Pip copied a straight in your example.")
+  expect marker(tab, "#example").y.is_near(200.0, 1.0)
+}
