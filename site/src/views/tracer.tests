@@ -12,6 +12,11 @@ fn marker(tab: BrowserTab, within: Str) -> Point {
 
 fn caption(tab: BrowserTab) -> Text { tab.texts(css(".tracer p")).join("") }
 
+// The corners of the ready-made frame are 215 across and 130 down from the middle of the sheet.
+fn is_at_a_corner(point: Point) -> Bool {
+  Point((point.x - 320.0).abs(), (point.y - 220.0).abs()).distance(Point(215.0, 130.0)) < 5.0
+}
+
 fn open_with(sample: Str, shape: Str) -> BrowserTab {
   tab = open_tab("/")
   tab.click(sample)
@@ -27,6 +32,12 @@ test "pointing at a frame's corner lights up the example's corner, until the poi
   expect caption(tab).ends_with("For a corner here, Pip copied a corner in your example.")
   expect marker(tab, "#sheet").distance(Point(535.0, 350.0)) < 5.0
   expect marker(tab, "#example").distance(Point(80.0, 110.0)) < 10.0
+
+  for sheet in ["#sheet", "#example"] {
+    lit = lines_of(tab, "{sheet} .traced").flat_map(it => it)
+    place = marker(tab, sheet)
+    expect lit.any(point => point.distance(place) < 12.0)
+  }
 
   // What's lit in the example is as much ink as what's lit on the sheet.
   source = lines_of(tab, "#example .traced").sum(it => line.length(it))
@@ -72,7 +83,7 @@ test "each part of the work has the color of its source" {
   corner_colors = [2, 3].map(n => tab.attribute(css("#example :nth-child({n} of .band)"), "stroke"))
   for n in 1..=tab.count(css("#sheet .band")) {
     band = "#sheet :nth-child({n} of .band)"
-    if lines_of(tab, band)[0].any(point => point.distance(Point(535.0, 350.0)) < 5.0) {
+    if lines_of(tab, band)[0].any(point => is_at_a_corner(point)) {
       expect corner_colors.has(tab.attribute(css(band), "stroke"))
     }
   }
