@@ -42,10 +42,14 @@ pub live has_drawn = @plain_strokes.any(stroke => not shapes.is_ready_made(strok
 var picked_apprentice: Size = 0
 var picked_stroke: Size? = none
 
-// The apprentice who's at the desk, and the stroke that he'd hand on. Unless another has been
-// picked, that's the newest.
-pub live seated = min(@picked_apprentice, max(@handed.size - 1, 0))
+// The apprentice who's at the desk. Until there's an example, it can only be the first.
+pub live seated = if @example is none {
+  0
+} else {
+  min(@picked_apprentice, max(@handed.size - 1, 0))
+}
 
+// The stroke that he'd hand on, which is the newest unless another has been picked.
 pub live chosen: Int? = if @strokes.is_empty() {
   none
 } else {
@@ -58,15 +62,15 @@ pub fn choose(stroke: Size) { @picked_stroke = stroke }
 
 fn tracks_of(lines: [Line]) -> List<Track> { lines.filter_map(stroke => Track.of(stroke)) }
 
-pub fn draw_on_example(stroke: Line) { _ = change(it => it.draw_on_example(stroke)) }
+pub fn draw_on_example(stroke: Line) { change_example(it => it.draw_on_example(stroke)) }
 
-pub fn blot(place: Point) { _ = change(it => it.blot(place)) }
+pub fn blot(place: Point) { change_example(it => it.blot(place)) }
 
-pub fn use_sample(sample: Sample) { _ = change(it => it.use_sample(sample)) }
+pub fn use_sample(sample: Sample) { change_example(it => it.use_sample(sample)) }
 
-pub fn wipe_ink() { _ = change(it => it.ink.clear()) }
+pub fn wipe_ink() { change_example(it => it.ink.clear()) }
 
-pub fn clear_example() { _ = change(it => it.clear_example()) }
+pub fn clear_example() { change_example(it => it.clear_example()) }
 
 pub fn add_stroke(stroke: Line) {
   if change(it => it.add_stroke(stroke)) { @picked_stroke = none }
@@ -87,10 +91,7 @@ pub fn hand_on() {
   if change(it => it.hand_on(giver, stroke)) { seat(giver + 1) }
 }
 
-pub fn start_over() {
-  _ = change(it => it = Workshop())
-  seat(0)
-}
+pub fn start_over() { change_example(it => it = Workshop()) }
 
 pub fn step_back() {
   var earlier = copy @shop
@@ -100,6 +101,11 @@ pub fn step_back() {
 pub fn step_forward() {
   var later = copy @shop
   if @history.redo(edit later) { @saved.set(later) }
+}
+
+// The master's example is only on show while the first apprentice is at the desk.
+fn change_example(make_change: fn(edit Workshop) fails Refusal) {
+  if change(make_change) { seat(0) }
 }
 
 // Returns false, and says why, if the change is refused.

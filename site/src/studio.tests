@@ -74,3 +74,15 @@ test "pressing things at random breaks nothing" {
   tab.run_random_steps(40)
   expect tab.count(css(".frame")) >= 6
 }
+
+test "undoing the example brings you back to its sheet, and you stay there as you make another" {
+  set_time_limit(120s)
+  tab = blank_tab()
+  expect tab.is_disabled("Seat Wat at the desk")
+  tab.click("Braid")
+  tab.click("Seat Wat at the desk")
+  tab.click("Undo")
+  expect tab.texts(css(".desk h2")) == ["Your example", "Pip's sheet"]
+  tab.click("Vine")
+  expect tab.texts(css(".desk h2")) == ["Your example", "Pip's sheet"]
+}

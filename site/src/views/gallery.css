@@ -27,6 +27,7 @@ ol {
 li { margin: 0; min-width: 0 }
 
 .frame { display: grid; gap: 0.45rem; justify-items: center; width: 100%; padding: 0; background: none }
+.frame:disabled { opacity: 1 }
 .frame:focus-visible { outline: 2px solid #fff; outline-offset: 4px }
 
 .molding {
@@ -52,7 +53,7 @@ li { margin: 0; min-width: 0 }
   outline-offset: -5px;
 }
 
-.frame:hover .molding { translate: 0 -2px }
+.frame:hover:enabled .molding { translate: 0 -2px }
 .frame[aria-pressed="true"] .molding { box-shadow: 0 0 0 2px #fff4d0, 0 0 22px #ffdf8a99 }
 
 svg { display: block; width: 100%; aspect-ratio: 8 / 7; background: var(--paper) }

@@ -50,6 +50,7 @@ view Frame(apprentice: Int) {
     class="plain frame"
     class.outdated={apprentice >= school.trained}
     aria-label="Seat {name_of(apprentice)} at the desk"
+    disabled={studio.example is none}
     aria-pressed={apprentice == studio.seated}
     on.click={studio.seat(apprentice)}
   >
