@@ -1,7 +1,6 @@
 // A patch is one stretch of a ribbon, cut out and laid on a stroke.
 import ./line { Line }
 import ./plan { Stretch }
-import ./point { Point }
 import ./ribbon { Mark, Ribbon }
 import ./track { Track }
 

@@ -1,5 +1,6 @@
 import ./fixtures { ruler, through, track_of, waves_with_a_blot }
 import ./study
+import ./point
 
 test "a stretch is carried to its place, and turned to follow the stroke" {
   source = study.study(waves_with_a_blot())
@@ -11,7 +12,7 @@ test "a stretch is carried to its place, and turned to follow the stroke" {
   expect cutting.pieces.size == 2
   for piece in cutting.pieces {
     for i, origin in piece.origins {
-      expect piece.points[i].distance(Point(250.0 - origin.y, origin.x - 220.0)) < 0.01
+      expect piece.points[i].distance(point.Point(250.0 - origin.y, origin.x - 220.0)) < 0.01
     }
   }
 
