@@ -46,6 +46,10 @@ pub fn ink_in(tab: BrowserTab, sheet: Str) -> List<Line> {
   lines
 }
 
+pub fn frame(tab: BrowserTab, apprentice: Int) -> List<Line> {
+  lines_of(tab, "#frame-{apprentice} .ink")
+}
+
 // Opens the page, and draws an example whose ink is a level line 15 above its guide.
 pub fn teach_a_rail() -> BrowserTab {
   tab = open_tab("/")

@@ -4,6 +4,7 @@ import ./line { Line }
 import ./point { Point }
 import ./study { Drawing }
 import ./track { Track }
+import ./workshop { Workshop }
 
 pub fn through(corners: [(Int, Int)]) -> Line { corners.map(((x, y)) => Point(F64(x), F64(y))) }
 
@@ -37,4 +38,33 @@ pub fn diamond() -> Line {
 
 pub fn waves_with_a_blot() -> Drawing {
   Drawing { guide: ruler(), ink: [wave(100, 500, 10.0), diamond()] }
+}
+
+// The ink that a tap leaves on the example.
+pub fn tap_at(place: Point) -> Line {
+  var shop = Workshop()
+  shop.blot(place) catch _ { panic("there's room for a blot") }
+  shop.ink[shop.ink.size - 1]
+}
+
+const fresh_blot = tap_at(Point(300.0, 200.0))
+
+// How many times larger a line is than a fresh blot.
+pub fn blot_scale(ink: [Point]) -> F64 { line.length(ink) / line.length(fresh_blot) }
+
+// Whether a line is a fresh blot that's only been moved, turned and enlarged. Then all the
+// distances within it have grown alike.
+pub fn is_whole_blot(ink: [Point]) -> Bool {
+  scale = blot_scale(ink)
+  if scale < 0.9 { return false }
+  (here, there) = (line.resampled(ink, 20), line.resampled(fresh_blot, 20))
+  for i in 0..=20 {
+    for j in 0..i {
+      if not (here[i].distance(here[j]) / scale).is_near(there[i].distance(there[j]), 0.8) {
+        return false
+      }
+    }
+  }
+
+  true
 }

@@ -1,13 +1,9 @@
 import test_tabs { BrowserTab, css, open_tab, wait }
-import ../hands { draw, ink_in, lines_of, teach_a_rail }
+import ../hands { draw, frame, ink_in, lines_of, teach_a_rail }
 import ../rules/fixtures { through }
 import ../rules/line { Line }
 
 with test_tabs
-
-fn frame(tab: BrowserTab, apprentice: Int) -> List<Line> {
-  lines_of(tab, "#frame-{apprentice} .ink")
-}
 
 fn blots(ink: [Line]) -> List<F64> {
   ink.map(it => line.length(it)).filter(length => length < 600.0)
