@@ -1,9 +1,11 @@
 import random
-import ./fixtures { arc, track_of, waves, waves_with_a_blot }
+import ./fixtures { arc, is_whole_blot, tap_at, track_of, waves, waves_with_a_blot }
 import ./line { Line }
 import ./point { Point }
 import ./samples { Sample }
 import ./shapes { Shape }
+import ./sheet
+import ./trace
 
 fn trained(masters: Drawing, stroke: Line, zeal: Zeal, count: Int) -> List<Apprentice> {
   var row = Row(masters, zeal)
@@ -141,4 +143,81 @@ test "a slip that touches the next turn of a spiral isn't taken for part of that
   masters = Drawing { guide: track_of(samples.guide()), ink: Sample.braid.ink() }
   last = trained(masters, Shape.spiral.stroke(), 25, 6)[5]
   expect last.lesson.ribbon.strands.all(strand => strand.all(mark => mark.along.abs() < 40.0))
+}
+
+// A tap beside the samples' guide: how far along it is, and how far to the left.
+data Tap { along: u8, across: Across }
+type Across = Int where -40 <= it <= 40
+type Taps = List<Tap> where 1 <= it.size <= 3
+
+fn Tap.place(self) -> Point {
+  guide = track_of(samples.guide())
+  (place, heading) = guide.pose(F64(@along) / 255.0 * F64(guide.steps()))
+  place.plus(heading.left().times(F64(@across)))
+}
+
+fn tapped(sample: Sample, places: [Point]) -> Drawing {
+  Drawing { guide: track_of(samples.guide()), ink: sample.ink() + places.map(it => tap_at(it)) }
+}
+
+// Every line that came from a blot is a whole blot, which is traced to a whole blot in the picture
+// before. On a closed stroke, the running lines are loops.
+fn keeps_blots_whole(pupil: Apprentice) -> Bool {
+  (ink, guide) = (pupil.showpiece.ink(), pupil.showpiece.guide)
+  given = pupil.example.ink.filter(it => is_whole_blot(it)).flat_map(it => it)
+  var copies = 0
+  for part in pupil.showpiece.patches {
+    found = trace.follow(pupil.showpiece, part.stretch.at, pupil.example.guide) else return false
+    for i, source in found.source {
+      if not source.any(point => given.has(point)) { continue }
+      if not (is_whole_blot(source) and is_whole_blot(found.copied[i])) { return false }
+      if not ink.has(found.copied[i]) { return false }
+      copies += 1
+    }
+  }
+
+  others = ink.filter(it => not is_whole_blot(it))
+  running = others.filter(it => line.length(it) > line.length(guide.line()) / 2.0)
+  copies == ink.size - others.size
+    and not running.is_empty()
+    and (not guide.is_closed or running.all(it => it.first() == it.last()))
+}
+
+test "blots stay whole and lines close, wherever the taps fall" (
+  sample: Sample,
+  taps: Taps,
+  shape: Shape,
+  zeal: Zeal,
+) {
+  set_time_limit(120s)
+  masters = tapped(sample, taps.map(it => it.place()))
+  for pupil in trained(masters, shape.stroke(), zeal, 6) { expect keeps_blots_whole(pupil) }
+}
+
+test "two blots in the same place stay two blots" {
+  set_time_limit(120s)
+  masters = tapped(Sample.zigzag, [Point(60.0, 220.0), Point(60.0, 220.0)])
+  for pupil in trained(masters, Shape.ring.stroke(), 25, 2) { expect keeps_blots_whole(pupil) }
+}
+
+test "a tap at the edge of the sheet drops a whole blot" {
+  dropped = tap_at(Point(each(0.0, 3.0, 320.0, 640.0), each(0.0, 220.0, 440.0)))
+  expect is_whole_blot(dropped) and dropped.all(point => sheet.has(point))
+}
+
+test "a small mark that's drawn by hand isn't torn inside a corner either" {
+  set_time_limit(120s)
+  inside = fixtures.diamond().map(point => point.plus(Point(F64(each(0, 30)), 60.0)))
+  masters = Drawing { ..waves(), ink: waves().ink + [inside] }
+  for pupil in trained(masters, each(Shape.frame, Shape.heart).stroke(), 25, 6) {
+    marks = pupil.showpiece.ink().filter(it => line.length(it) < 600.0)
+    expect pupil.showpiece.ink().all(it => it.first() == it.last())
+    expect not marks.is_empty() and marks.all(it => is_diamond(it))
+  }
+}
+
+fn is_diamond(ink: Line) -> Bool {
+  corners = line.resampled(ink, 4)
+  diagonal = line.length(ink) / 4.0 * (2.0).sqrt()
+  [0, 1].all(i => corners[i].distance(corners[i + 2]).is_near(diagonal, 1.0))
 }
