@@ -25,7 +25,7 @@ The rules are in site/src/rules, which has no vars or views.
 | Step | Files |
 |-|-|
 | Survey a stroke in even steps, noting how it bends at each | track |
-| Peel the example's ink off its guide, as a flat ribbon | study, mend, ribbon |
+| Peel the example's ink off its guide, as a flat ribbon | study, mend, blot, ribbon |
 | Find where the ribbon's rhythm breaks, and enlarge those slips if it was handed down | texture, slips, enlarge |
 | Spread the slips along the new stroke, and fill in the rest with the stretches that bend most alike and join most smoothly | wishes, lesson, search, plan |
 | Cut those out, lay them on the stroke and sew them together | patch, seams, weld, work |
@@ -52,6 +52,10 @@ The proofs are about calls that return. That the rules don't panic is only teste
 - Proved: every stretch is sewn to the next, and on a closed stroke the last is sewn to the first. Wherever lines reach a seam from both sides, each of their ends gets a stitch to the other side.
 - Only tested: which strokes count as closed, that the cut ends are the right ones, and that an unbroken line in the example comes out as closed loops, for the heirs too. That's tried on generated unsteady curls and on every ready-made example.
 - Separate marks stay separate, so a dotted example makes a dotted ring, and a wide gap in your line is copied like any other slip.
+
+**A blot comes out whole.**
+- Proved: every blot on a stroke has all the points of one blot in its stretch of the ribbon, and is traced to a whole stroke of the example. It's drawn as a line of its own, with nothing joined to it.
+- Only tested: knowing a blot by its shape, and that the copy has the same shape. That's tried with generated taps on every ready-made example and shape.
 
 ## Stet's parts
 

@@ -1,4 +1,5 @@
 // Makes a ribbon's slips a little longer and taller, and leaves the rest of it as it was.
+import ./blot { Blot }
 import ./point { mix }
 import ./ribbon { Mark, Ribbon }
 import ./slips { Slip }
@@ -18,6 +19,11 @@ pub fn enlarged(source: Ribbon, found: [Slip], zeal: Zeal) -> (Ribbon, List<Slip
   }
 
   strands = source.strands.map(strand => ribbon.filled_in(strand.map(mark => lens.enlarge(mark))))
+  blots = source.blots.map(dab => {
+    outline = dab.outline.map(point => point.times(lens.gains[dab.step]))
+    Blot { ..dab, step: lens.cut(dab.step), outline }
+  })
+
   moved = found.map(slip => {
     Slip {
       ..slip,
@@ -27,7 +33,7 @@ pub fn enlarged(source: Ribbon, found: [Slip], zeal: Zeal) -> (Ribbon, List<Slip
     }
   })
 
-  (Ribbon { steps, strands }, moved)
+  (Ribbon { steps, strands, blots }, moved)
 }
 
 fn gain(slip: Slip, zeal: Zeal) -> F64 {

@@ -44,6 +44,8 @@ const cost_of_an_unwished_slip = 1800.0
 
 // Zeal makes the slips both larger and more frequent.
 pub fn Lesson.new(example: Drawing, zeal: Zeal = 0) -> Lesson {
+  claim every dab in result.ribbon.blots { example.has(dab.origins) }
+
   plain = study.study(example)
   (source, found) = enlarge.enlarged(plain, slips.find(plain), zeal)
   favorites = if zeal > 0 { wishes.favorites_among(found) } else { found }

@@ -14,13 +14,19 @@ pub data Snip { edge: Edge, across: F64 }
 // with no snip is one where the example's own pen went down or came up.
 pub data Piece { points: Line, origins: Line, head: Snip?, tail: Snip? } where points.size >= 1
 
-pub data Patch { stretch: Stretch, pieces: List<Piece> }
+// A blot on the stroke, and the same blot in the example.
+pub data LaidBlot { points: Line, origins: Line }
+
+// The blots are kept apart from the pieces, which are all that gets pulled and sewn.
+pub data Patch { stretch: Stretch, pieces: List<Piece>, blots: List<LaidBlot> = [] }
 
 // The marks of a strand from `from` up to, but not including, `to`.
 data Run { from: Size, to: Size } where from < to
 
 pub fn cut_out(source: Ribbon, stretch: Stretch, onto: Track) -> Patch {
   claim result.stretch == stretch
+  claim every laid in result.blots { is_copy_within(laid, source, stretch) }
+  claim result.blots.size == source.blots.count(dab => is_within(dab.step, stretch))
 
   shift = F64(stretch.at) - F64(stretch.from)
   var pieces = List<Piece>()
@@ -34,7 +40,23 @@ pub fn cut_out(source: Ribbon, stretch: Stretch, onto: Track) -> Patch {
     }
   }
 
-  Patch { stretch, pieces }
+  var blots = List<LaidBlot>()
+  for dab in source.blots {
+    if not is_within(dab.step, stretch) { continue }
+    station = onto.stations[stretch.at + dab.step - stretch.from]
+    blots.push(LaidBlot { points: dab.hung_on(station), origins: dab.origins })
+  }
+
+  Patch { stretch, pieces, blots }
+}
+
+// It has all the points of a blot that hangs in the stretch, and it's traced to that blot.
+pub spec fn is_copy_within(laid: LaidBlot, source: Ribbon, stretch: Stretch) -> Bool {
+  any dab in source.blots {
+    is_within(dab.step, stretch)
+      and laid.points.size == dab.outline.size
+      and identical(laid.origins, dab.origins)
+  }
 }
 
 // `steps` has the step that each mark of a strand hangs from.

@@ -1,5 +1,6 @@
 // A ribbon is an example's decoration, peeled off its guide and laid out flat. It can be cut
 // between any two steps, and the cuttings laid along another track.
+import ./blot { Blot }
 import ./point { Point, mix }
 import ./track { Bend, Track }
 
@@ -14,7 +15,7 @@ pub type Strand = List<Mark>
 pub data Step { bend: Bend, origin: Int }
 
 // Cut number n lies just before step n. Strands may run on past either end of the steps.
-pub data Ribbon { steps: List<Step>, strands: List<Strand> }
+pub data Ribbon { steps: List<Step>, strands: List<Strand>, blots: List<Blot> = [] }
 
 // Marks are at most this far apart, so that a strand can follow a bend.
 const widest_gap = 4.0

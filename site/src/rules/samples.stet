@@ -1,5 +1,6 @@
 // Ready-made examples. Each has a steady pattern, and one slip.
 import math { pi, tau }
+import ./blot
 import ./line { Line }
 import ./point { Point, ease }
 import ./shapes { polar }
@@ -28,17 +29,12 @@ pub fn Sample.ink(self) -> List<Line> {
   length = F64(under.steps()) * track.step_length
   flat = match self {
     :curls => [curls(length)]
-    :zigzag => [zigzag(length), blot(Point(slip_at, 19.0))]
+    :zigzag => [zigzag(length), blot.dropped_at(Point(slip_at, 19.0))]
     :vine => vine(length)
     :braid => [plait(length, 1.0), plait(length, -1.0)]
   }
 
   flat.map(stroke => stroke.map(point => laid_on(under, point)))
-}
-
-// A dab of the pen. It's a spiral so tight that it looks solid, until someone enlarges it.
-pub fn blot(middle: Point) -> Line {
-  List.filled_by(81, i => middle.plus(polar(0.5 + 0.075 * F64(i), tau * F64(i) / 24.0)))
 }
 
 // The patterns below are drawn flat, with x along the guide and y to the left of it.

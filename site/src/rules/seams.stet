@@ -24,6 +24,7 @@ fn following(i: Size, count: Size, is_ring: Bool) -> Size? {
 pub fn draw_together(edit patches: List<Patch>, is_ring: Bool) {
   claim patches.size == old patches.size
   claim every i in 0..patches.size { patches[i].stretch == old patches[i].stretch }
+  claim every i in 0..patches.size { identical(patches[i].blots, old patches[i].blots) }
 
   for i in 0..patches.size {
     next = following(i, patches.size, is_ring) else continue

@@ -1,5 +1,6 @@
 // How an apprentice reads his example: he works out which part of the guide each point of ink
 // belongs to, and how it sits there.
+import ./blot { Blot }
 import ./line { Line }
 import ./mend
 import ./point { Point }
@@ -8,6 +9,10 @@ import ./track { Track }
 
 // A plain line, and the ink that was drawn over it. This is all that an apprentice is ever shown.
 pub data Drawing { guide: Track, ink: List<Line> }
+
+pub spec fn Drawing.has(self, stroke: Line) -> Bool {
+  any drawn in @ink { identical(drawn, stroke) }
+}
 
 // The ink is read at about this many points at most, however much of it there is.
 const most_marks = 5000.0
@@ -33,17 +38,36 @@ const shortest_running_line = 20
 const steadying_marks = 12
 
 pub fn study(example: Drawing) -> Ribbon {
+  claim every dab in result.blots { example.has(dab.origins) }
+
   guide = example.guide
-  spacing = max(finest_spacing, example.ink.sum(stroke => line.length(stroke)) / most_marks)
+  lines = example.ink.filter(stroke => not blot.is_blot(stroke))
+  spacing = max(finest_spacing, lines.sum(stroke => line.length(stroke)) / most_marks)
   var strands = List<Strand>()
-  for stroke in example.ink {
+  for stroke in lines {
     points = evened(stroke, spacing)
     if points.is_empty() { continue }
     strand = hang(points, anchors_of(points, guide), guide)
     if guide.is_closed { strands.append(laps(strand, guide.steps())) } else { strands.push(strand) }
   }
 
-  cropped(mend.mended(strands, widest_blot + 1), guide)
+  bare = cropped(mend.mended(strands, widest_blot + 1), guide)
+  Ribbon { ..bare, blots: blots_beside(bare, example) }
+}
+
+// Each blot hangs from the step that's nearest to its middle.
+fn blots_beside(bare: Ribbon, example: Drawing) -> List<Blot> {
+  claim every dab in result { example.has(dab.origins) }
+
+  var blots = List<Blot>()
+  for stroke in example.ink {
+    if not blot.is_blot(stroke) { continue }
+    nearest = example.guide.nearest_step(stroke[0])
+    step = bare.steps.find_where(it => it.origin == nearest) else continue
+    blots.push(Blot(stroke, example.guide.stations[nearest], step))
+  }
+
+  blots
 }
 
 // Drops points that crowd each other and splits long segments, but rounds off no corner.

@@ -13,9 +13,10 @@ fn Grain.difference(self, other: Grain) -> F64 {
 
 pub fn grains(source: Ribbon) -> List<Grain> {
   var found: List<Grain?> = List.filled(source.steps.size, none)
-  for strand in source.strands {
-    for i in 1..strand.size {
-      (from, to) = (strand[i - 1].flat(), strand[i].flat())
+  lines = source.strands.map(strand => strand.map(mark => mark.flat()))
+  for points in lines + source.blots.map(dab => dab.flat()) {
+    for i in 1..points.size {
+      (from, to) = (points[i - 1], points[i])
       middle = from.toward(to, 0.5)
       step = (middle.x / track.step_length).floor().to_int(0, found.size - 1) else continue
       grain = found[step] else Grain { high: middle.y, low: middle.y }

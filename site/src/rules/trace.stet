@@ -17,13 +17,13 @@ pub data Trace {
 
 pub fn follow(done: Work, step: Size, example: Track) -> Trace? {
   stretch = try done.patches.find_where(part => part.stretch.covers(step))
-  pieces = done.patches[stretch].pieces
+  (pieces, blots) = (done.patches[stretch].pieces, done.patches[stretch].blots)
   origin = done.origins[step]
   Trace {
     stretch,
     stretches: done.patches.size,
-    copied: pieces.map(piece => piece.points),
-    source: pieces.map(piece => piece.origins),
+    copied: pieces.map(piece => piece.points) + blots.map(laid => laid.points),
+    source: pieces.map(piece => piece.origins) + blots.map(laid => laid.origins),
     here: done.guide.stations[step],
     there: try example.stations.get(origin),
     origin,

@@ -68,6 +68,17 @@ pub fn Track.pose(self, position: F64) -> (Point, Point) {
   (before.point.toward(after.point, share), before.heading.toward(after.heading, share).unit())
 }
 
+pub fn Track.nearest_step(self, place: Point) -> Size {
+  var nearest: Size = 0
+  for step in 1..@steps() {
+    if @stations[step].point.distance(place) < @stations[nearest].point.distance(place) {
+      nearest = step
+    }
+  }
+
+  nearest
+}
+
 // A step on one of several tracks.
 pub data Spot { track: Size, step: Size }
 

@@ -41,6 +41,11 @@ pub fn decorate(learned: Lesson, stroke: Track) -> Work {
       }
   }
 
+  // Every blot is a whole copy of one that hangs in its stretch of the ribbon.
+  claim every part in result.patches {
+    every laid in part.blots { patch.is_copy_within(laid, learned.ribbon, part.stretch) }
+  }
+
   sources = learned.choose(stroke)
   stretches = plan.stretches_of(sources)
   prove every stretch in stretches {
@@ -56,13 +61,20 @@ pub fn decorate(learned: Lesson, stroke: Track) -> Work {
 
 // The decoration as whole lines, with no sign of the seams.
 pub fn Work.ink(self) -> List<Line> {
+  // Each blot is a line of its own, with nothing joined to it.
+  claim every part in @patches {
+    every laid in part.blots {
+      any drawn in result { identical(drawn, laid.points) }
+    }
+  }
+
   var lines = List<Line>()
   for i, part in @patches {
     for piece in part.pieces { lines.push(piece.points) }
     for stitch in @seams[i] { lines.push([stitch.from, stitch.to]) }
   }
 
-  weld.welded(lines)
+  weld.welded(lines) + @patches.flat_map(part => part.blots.map(laid => laid.points))
 }
 
 // The finished picture, with nothing about how it was made.

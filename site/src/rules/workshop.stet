@@ -1,5 +1,6 @@
 // Everything that the master has drawn and decided. The apprentices' work all follows from this.
 import json { Json }
+import ./blot
 import ./enlarge { Zeal }
 import ./line { Line }
 import ./point { Point }
@@ -91,7 +92,8 @@ pub fn Workshop.blot(edit self, place: Point) {
   claim if fails { identical(self, old self) }
 
   if @guide.is_empty() { fail Refusal.no_guide }
-  @draw_on_example(samples.blot(place).map(point => sheet.kept_on(point)))
+  middle = sheet.kept_on(place, margin: blot.radius)
+  @draw_on_example(blot.dropped_at(middle).map(point => sheet.kept_on(point)))
 }
 
 pub fn Workshop.use_sample(edit self, sample: Sample) {
