@@ -56,6 +56,7 @@ The proofs are about calls that return. That the rules don't panic is only teste
 **A blot comes out whole.**
 - Proved: every blot on a stroke has all the points of one blot in its stretch of the ribbon, and is traced to a whole stroke of the example. It's drawn as a line of its own, with nothing joined to it.
 - Only tested: knowing a blot by its shape, and that the copy has the same shape. That's tried with generated taps on every ready-made example and shape.
+- A leaf, or any small stroke that ends near where it began, is carried in one piece too. That's only tested.
 
 ## Stet's parts
 

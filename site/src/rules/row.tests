@@ -207,7 +207,8 @@ test "a tap at the edge of the sheet drops a whole blot" {
 
 test "a small mark that's drawn by hand isn't torn inside a corner either" {
   set_time_limit(120s)
-  inside = fixtures.diamond().map(point => point.plus(Point(F64(each(0, 30)), 60.0)))
+  shift = Point(each(0.0, 30.0), 60.0)
+  inside = fixtures.diamond().map(point => point.plus(shift))
   masters = Drawing { ..waves(), ink: waves().ink + [inside] }
   for pupil in trained(masters, each(Shape.frame, Shape.heart).stroke(), 25, 6) {
     marks = pupil.showpiece.ink().filter(it => line.length(it) < 600.0)

@@ -26,8 +26,11 @@ const longest_stride = 24
 // since on a spiral a slip can touch the next turn and still belong to its own.
 const leap_penalty = 90.0
 
-// A strand that spans no more steps than this is a blot or a leaf, and is never cut or bent.
-const widest_blot = 11
+// A strand that spans no more steps than this is a leaf or a speck, and is never cut or bent.
+const widest_leaf = 11
+
+// So is one that ends about where it began, up to this size. That's a tendril at its full growth.
+const largest_leaf = 125.0
 
 // A strand whose ends are at least this many steps apart is a running line. On a short guide, half
 // of it is enough.
@@ -51,7 +54,7 @@ pub fn study(example: Drawing) -> Ribbon {
     if guide.is_closed { strands.append(laps(strand, guide.steps())) } else { strands.push(strand) }
   }
 
-  bare = cropped(mend.mended(strands, widest_blot + 1), guide)
+  bare = cropped(mend.mended(strands, widest_leaf + 1), guide)
   Ribbon { ..bare, blots: blots_beside(bare, example) }
 }
 
@@ -117,8 +120,8 @@ fn on_the_same_lap(station: Int, near: Int, lap: Int) -> Int {
 // Unrolls a ring, by repeating a strand once for each lap in which it comes near the ribbon.
 fn laps(strand: [Mark], lap: Int) -> List<Strand> {
   steps = strand.map(mark => mark.step())
-  first = (-widest_blot - (steps.max() else 0)).ceil_div(lap)
-  last = (lap + widest_blot - (steps.min() else 0)).floor_div(lap)
+  first = (-widest_leaf - (steps.max() else 0)).ceil_div(lap)
+  last = (lap + widest_leaf - (steps.min() else 0)).floor_div(lap)
   List.filled_by(last - first + 1, i => strand.map(mark => Mark {
     ..mark,
     at: mark.at + F64((first + i) * lap),
@@ -126,16 +129,29 @@ fn laps(strand: [Mark], lap: Int) -> List<Strand> {
 }
 
 fn hang(points: [Point], anchors: [Int], guide: Track) -> Strand {
-  (first, last) = (anchors.min() else 0, anchors.max() else 0)
-  is_blot = last - first <= min(widest_blot, guide.steps() / 2)
+  peg = peg_for(points, anchors, guide)
   marks = List.filled_by(points.size, i => {
-    at = if is_blot { F64(first + last) / 2.0 } else { steadied(anchors, i) }
+    at = peg else steadied(anchors, i)
     (place, heading) = guide.pose(at)
     offset = points[i].minus(place)
     Mark { at, along: offset.dot(heading), across: offset.dot(heading.left()), origin: points[i] }
   })
 
   ribbon.filled_in(marks)
+}
+
+// The one place that a leaf hangs from. It's none for a line, which follows the guide. The anchors
+// alone can't tell them apart, since inside a corner a leaf is near to both of its sides.
+fn peg_for(points: [Point], anchors: [Int], guide: Track) -> F64? {
+  (first, last) = (anchors.min() else 0, anchors.max() else 0)
+  if last - first <= min(widest_leaf, guide.steps() / 2) { return F64(first + last) / 2.0 }
+
+  (low, high) = line.bounds(points)
+  (guide_low, guide_high) = line.bounds(guide.line())
+  is_small = low.distance(high) <= min(largest_leaf, guide_low.distance(guide_high) / 2.0)
+  travel = points[0].distance(points[points.size - 1]) / track.step_length
+  if not is_small or travel > F64(widest_leaf) { return none }
+  F64(guide.nearest_step(low.toward(high, 0.5)))
 }
 
 fn steadied(anchors: [Int], i: Int) -> F64 {
