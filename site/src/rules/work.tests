@@ -108,3 +108,22 @@ test "a ring closes even if the pen was lifted in the middle of the example" {
     copy_of(Drawing { guide: ruler(), ink }, track_of(arc(130.0, 1.0))).ink() else panic("one line")
   expect is_loop(round)
 }
+
+// Two zigzags that meet on the guide every `half` units.
+fn braid(half: Int) -> Drawing {
+  strands = [8, -8].map(height => {
+    through(
+      List.filled_by(
+        800 / half + 1,
+        i => (100 + i * half / 2, 200 + [0, height, 0, -height][i % 4]),
+      )
+    )
+  })
+
+  Drawing { guide: ruler(), ink: strands }
+}
+
+test "a braid that ends just where its strands cross still closes for the next apprentice" {
+  handed = copy_of(braid(16), track_of(through([(0, 50), (108, 50)]))).drawing()
+  expect copy_of(handed, track_of(arc(130.0, 1.0))).ink().all(it => is_loop(it))
+}
