@@ -127,3 +127,10 @@ test "a braid that ends just where its strands cross still closes for the next a
   handed = copy_of(braid(16), track_of(through([(0, 50), (108, 50)]))).drawing()
   expect copy_of(handed, track_of(arc(130.0, 1.0))).ink().all(it => is_loop(it))
 }
+
+test "each strand of a braid runs from end to end, wherever it's cut" (extra: u8) {
+  end = 100 + 2 * Int(extra)
+  ink = copy_of(braid(each(16, 24)), track_of(through([(0, 50), (end, 50)]))).ink()
+  expect ink.size == 2
+  expect ink.all(it => (it[0].x - it[it.size - 1].x).abs().is_near(F64(end), 8.0))
+}
