@@ -68,13 +68,9 @@ pub fn Work.ink(self) -> List<Line> {
     }
   }
 
-  var lines = List<Line>()
-  for i, part in @patches {
-    for piece in part.pieces { lines.push(piece.points) }
-    for stitch in @seams[i] { lines.push([stitch.from, stitch.to]) }
-  }
-
-  weld.welded(lines) + @patches.flat_map(part => part.blots.map(laid => laid.points))
+  stitches: List<Line> = @seams.flat_map(seam => seam.map(stitch => [stitch.from, stitch.to]))
+  lines = weld.welded(@patches.flat_map(part => part.pieces), stitches)
+  lines + @patches.flat_map(part => part.blots.map(laid => laid.points))
 }
 
 // The finished picture, with nothing about how it was made.
