@@ -1,7 +1,7 @@
 // What becomes of a blot that's tapped onto the example.
 import test_tabs { BrowserTab, css, open_tab, wait }
-import ./hands { draw, frame, lines_of }
-import ./rules/fixtures { is_whole_blot, through }
+import ./hands { draw, frame, ink_in, lines_of }
+import ./rules/fixtures { blot_scale, is_whole_blot, through, wave }
 import ./rules/line { Line }
 
 with test_tabs
@@ -59,4 +59,82 @@ test "each of Hob's blots is traced to a whole blot in Wat's picture" {
   }
 
   expect unlit.is_empty()
+}
+
+fn remark(tab: BrowserTab) -> Text { tab.texts(css(".remark")).join("") }
+
+fn blots_in(ink: [Line]) -> List<Line> { ink.filter(it => is_whole_blot(it)) }
+
+test "a blot on the pencil line is counted and copied, beside the larger double curl" {
+  set_time_limit(120s)
+  tab = open_tab("/")
+  tap(tab, 486, 330)
+  wait(1s)
+  expect remark(tab) == "“Those 2 odd bits are my favorites. I'll be sure to keep them in.”"
+  ink = ink_in(tab, "#sheet")
+  expect is_one_loop_and_whole_blots(ink)
+
+  // Only the double curl gets this far from the ring.
+  ring = lines_of(tab, "#sheet .pencil")[0]
+  curls = ink.filter(it => not is_whole_blot(it))[0]
+  expect curls.any(point => ring.all(it => it.distance(point) > 25.0))
+
+  for apprentice in 0..6 { expect is_one_loop_and_whole_blots(frame(tab, apprentice)) }
+  pips = blot_scale(blots_in(frame(tab, 0))[0])
+  expect blots_in(frame(tab, 1)).all(it => (blot_scale(it) / pips).is_near(1.25, 0.02))
+}
+
+test "the heirs keep a blot that's less striking than the double curl" {
+  set_time_limit(120s)
+  tab = open_tab("/")
+  tap(tab, 60, 220)
+  wait(1s)
+  for apprentice in 0..6 { expect is_one_loop_and_whole_blots(frame(tab, apprentice)) }
+}
+
+test "with no zeal, every frame has a blot of the size that was dropped" {
+  set_time_limit(120s)
+  tab = open_tab("/")
+  tap(tab, 80, 270)
+  tab.type("Zeal", "0")
+  wait(1s)
+  for apprentice in 0..6 {
+    blots = blots_in(frame(tab, apprentice))
+    expect not blots.is_empty() and blots.all(it => blot_scale(it).is_near(1.0, 0.02))
+  }
+}
+
+fn open_with_a_level_guide() -> BrowserTab {
+  tab = open_tab("/")
+  tab.click("Draw your own")
+  draw(tab, "#example", through([(100, 200), (500, 200)]))
+  tab
+}
+
+test "Pip says that he's leaving out a blot beyond the line's end, and his advice works" {
+  set_time_limit(120s)
+  tab = open_with_a_level_guide()
+  draw(tab, "#example", wave(100, 250, 10.0))
+  tap(tab, 420, 180)
+  wait(1s)
+  expect remark(tab)
+    == "“I'm leaving out the blot beyond the end of your line. Ink on past it, and I'll take it in.”"
+  [outline] = ink_in(tab, "#sheet") else panic("one line")
+  expect outline.first() == outline.last()
+
+  draw(tab, "#example", wave(250, 460, 10.0))
+  wait(1s)
+  expect remark(tab) == "“That one odd bit is my favorite. I'll be sure to keep it in.”"
+  expect is_one_loop_and_whole_blots(ink_in(tab, "#sheet"))
+}
+
+test "a dotted example makes a dotted ring" {
+  set_time_limit(120s)
+  tab = open_with_a_level_guide()
+  for x in 120..=480 by 40 { tap(tab, x, 180) }
+  wait(1s)
+  expect remark(tab) == "“Not a flaw in it! I'll keep it just so.”"
+  dots = ink_in(tab, "#sheet")
+  expect 22 <= dots.size <= 26 and dots.all(it => is_whole_blot(it))
+  for i, dot in dots { expect dot[0].distance(dots[(i + 1) % dots.size][0]) <= 50.0 }
 }
