@@ -1,5 +1,5 @@
 import random
-import ./fixtures { arc, is_whole_blot, tap_at, track_of, waves, waves_with_a_blot }
+import ./fixtures { arc, blot_scale, is_whole_blot, tap_at, track_of, waves, waves_with_a_blot }
 import ./line { Line }
 import ./point { Point }
 import ./samples { Sample }
@@ -221,4 +221,55 @@ fn is_diamond(ink: Line) -> Bool {
   corners = line.resampled(ink, 4)
   diagonal = line.length(ink) / 4.0 * (2.0).sqrt()
   [0, 1].all(i => corners[i].distance(corners[i + 2]).is_near(diagonal, 1.0))
+}
+
+// Each blot that he drew, with the blot in his example that it's traced to.
+fn traced_blots(pupil: Apprentice) -> List<(Line, Line)> {
+  var pairs = List<(Line, Line)>()
+  for part in pupil.showpiece.patches {
+    found = trace.follow(pupil.showpiece, part.stretch.at, pupil.example.guide) else continue
+    for i, ink in found.copied {
+      if is_whole_blot(ink) { pairs.push((ink, found.source[i])) }
+    }
+  }
+
+  pairs
+}
+
+// A blot grows by the zeal, but only until its far side is 78 from the guide.
+fn due_growth(source: Line, guide: Track, zeal: Zeal) -> F64 {
+  foot = guide.line()[..guide.steps()].min_by(it => it.distance(source[0])) else panic("no guide")
+  reach = source.map(point => point.distance(foot)).max() else 0.0
+  (78.0 / reach).clamp(1.0, 1.0 + F64(zeal) / 100.0)
+}
+
+fn hands_blots_down(row: [Apprentice], zeal: Zeal) -> Bool {
+  for i, pupil in row {
+    pairs = traced_blots(pupil)
+    if pairs.is_empty() { return false }
+    for (ink, source) in pairs {
+      due = due_growth(source, pupil.example.guide, if i == 0 { 0 } else { zeal })
+      if not (blot_scale(ink) / blot_scale(source)).is_near(due, 0.01) { return false }
+    }
+  }
+
+  true
+}
+
+test "Pip copies every lone blot, and each frame has one that's grown by the zeal" (
+  sample: Sample,
+  taps: Taps,
+  shapes: (Shape, Shape),
+  zeal: Zeal,
+) {
+  set_time_limit(120s)
+  masters = tapped(sample, taps.map(it => it.place()))
+  var row = Row(masters, zeal)
+  for i in 0..6 {
+    row.take_on(track_of((if i < 3 { shapes.0 } else { shapes.1 }).stroke()))
+  }
+
+  sources = traced_blots(row.apprentices[0]).map(pair => pair.1)
+  expect masters.ink.all(it => sources.has(it) or not is_whole_blot(it))
+  expect hands_blots_down(row.apprentices, zeal)
 }
