@@ -59,3 +59,25 @@ pub fn Blot.hung_on(self, station: Station) -> Line {
 pub fn Blot.flat(self) -> Line {
   @outline.map(it => Point(F64(@step) * track.step_length + it.x, it.y))
 }
+
+// How far the blot's far side is from the guide.
+pub fn Blot.reach(self) -> F64 {
+  @outline.map(it => it.distance(Point(0.0, 0.0))).max() else 0.0
+}
+
+pub fn Blot.width(self) -> F64 {
+  (low, high) = line.bounds(@outline)
+  high.x - low.x
+}
+
+// Blots are a dotted pattern, and not slips, if there are at least three, and at least one for
+// every 25 steps. It goes by their number, since that's the same however a picture is read.
+pub fn are_a_pattern(blots: Size, steps: Size) -> Bool { blots >= 3 and blots * 25 >= steps }
+
+// How many lone blots an apprentice allows himself on a stroke.
+pub fn most_on(steps: Size) -> Size {
+  // The next apprentice will still take them for slips.
+  claim every blots in 0..=result { not are_a_pattern(blots, steps) }
+
+  steps / 30
+}

@@ -20,7 +20,14 @@ pub fn enlarged(source: Ribbon, found: [Slip], zeal: Zeal) -> (Ribbon, List<Slip
 
   strands = source.strands.map(strand => ribbon.filled_in(strand.map(mark => lens.enlarge(mark))))
   blots = source.blots.map(dab => {
-    outline = dab.outline.map(point => point.times(lens.gains[dab.step]))
+    // A lone blot grows until it's at the limit itself, whatever shares its slip.
+    scale = if source.is_dotted {
+      lens.gains[dab.step]
+    } else {
+      gain_within(greatest_reach / dab.reach(), zeal)
+    }
+
+    outline = dab.outline.map(point => point.times(scale))
     Blot { ..dab, step: lens.cut(dab.step), outline }
   })
 
@@ -33,13 +40,15 @@ pub fn enlarged(source: Ribbon, found: [Slip], zeal: Zeal) -> (Ribbon, List<Slip
     }
   })
 
-  (Ribbon { steps, strands, blots }, moved)
+  (Ribbon { ..source, steps, strands, blots }, moved)
 }
 
 fn gain(slip: Slip, zeal: Zeal) -> F64 {
   room = min(greatest_reach / max(slip.reach, 1.0), F64(slips.longest_slip) / F64(slip.length()))
-  max(min(1.0 + F64(zeal) / 100.0, room), 1.0)
+  gain_within(room, zeal)
 }
+
+fn gain_within(room: F64, zeal: Zeal) -> F64 { max(min(1.0 + F64(zeal) / 100.0, room), 1.0) }
 
 // For each cut of the ribbon, how much it's magnified there, and where the cut moves to.
 type Lens { gains: List<F64>, positions: List<F64> }

@@ -12,6 +12,7 @@ import ./wishes
 pub type Lesson {
   pub readonly ribbon: Ribbon,
   pub readonly slips: List<Slip>,
+  pub readonly odd_bits: Int,
   favorites: List<Slip>,
   slips_per_step: F64,
   joins: List<List<F64>>,
@@ -42,16 +43,26 @@ const worst_flaw = 900.0
 const cost_per_step_of_a_lost_wish = 1500.0
 const cost_of_an_unwished_slip = 1800.0
 
+// A lone blot goes just where he wished for it, unless that would leave a line with no partner.
+const cost_of_a_misplaced_blot = 100_000.0
+
 // Zeal makes the slips both larger and more frequent.
-pub fn Lesson.new(example: Drawing, zeal: Zeal = 0) -> Lesson {
+pub fn Lesson.new(example: Drawing, zeal: Zeal = 0, is_heir: Bool = false) -> Lesson {
   claim every dab in result.ribbon.blots { example.has(dab.origins) }
 
-  plain = study.study(example)
-  (source, found) = enlarge.enlarged(plain, slips.find(plain), zeal)
+  plain = study.study(example, is_heir: is_heir)
+  (source, found) = enlarge.enlarged(plain, slips.find(plain, is_heir: is_heir), zeal)
   favorites = if zeal > 0 { wishes.favorites_among(found) } else { found }
   wanted = (found.size * (100 + zeal)).ceil_div(100)
   slips_per_step = F64(wanted) / F64(example.guide.steps())
-  Lesson { joins: joins_of(source), ribbon: source, slips: found, favorites, slips_per_step }
+  Lesson {
+    joins: joins_of(source),
+    ribbon: source,
+    slips: found,
+    odd_bits: slips.odd_bits(found, is_heir),
+    favorites,
+    slips_per_step,
+  }
 }
 
 // For each two steps, the cost of following the first with the second.
@@ -87,21 +98,25 @@ pub fn Lesson.choose(self, stroke: Track) -> List<Size> {
     cost_of_an_unwished_slip / F64(slip.length())
   })
 
+  var stakes = List.filled(@ribbon.steps.size, 0.0)
+  for dab in @ribbon.lone_blots() { stakes[dab.step] = cost_of_a_misplaced_blot }
+
   misfits = List.filled_by(stroke.steps(), t => {
     bend = stroke.stations[t].bend
     List.filled_by(@ribbon.steps.size, s => {
       misfit = @ribbon.steps[s].bend.difference(bend) * cost_per_degree_of_bend
-      misfit + disappointment(s, tolls[s], wished[t])
+      misfit + disappointment(s, tolls[s], stakes, wished[t])
     })
   })
 
   search.cheapest(misfits, @joins, stroke.is_closed)
 }
 
-fn disappointment(step: Int, toll: F64, wish: Int?) -> F64 {
+fn disappointment(step: Int, toll: F64, stakes: [F64], wish: Int?) -> F64 {
   match wish {
-    some(wanted) => if step == wanted { 0.0 } else { cost_per_step_of_a_lost_wish }
-    none => toll
+    some(wanted) if step == wanted => 0.0
+    some(wanted) => cost_per_step_of_a_lost_wish + stakes[wanted] + stakes[step]
+    none => toll + stakes[step]
   }
 }
 

@@ -15,7 +15,17 @@ pub type Strand = List<Mark>
 pub data Step { bend: Bend, origin: Int }
 
 // Cut number n lies just before step n. Strands may run on past either end of the steps.
-pub data Ribbon { steps: List<Step>, strands: List<Strand>, blots: List<Blot> = [] }
+pub data Ribbon {
+  steps: List<Step>,
+  strands: List<Strand>,
+  blots: List<Blot> = [],
+  is_dotted: Bool = false,
+}
+
+// The blots that are slips. That's all of them, unless they're the pattern.
+pub fn Ribbon.lone_blots(self) -> [Blot] {
+  if @is_dotted { @blots[..0] } else { @blots[..] }
+}
 
 // Marks are at most this far apart, so that a strand can follow a bend.
 const widest_gap = 4.0

@@ -10,16 +10,16 @@ pub data Apprentice { example: Drawing, lesson: Lesson, showpiece: Work }
 
 pub type Row { masters: Drawing, zeal: Zeal, pub readonly apprentices: List<Apprentice> }
   // The first apprentice copies the master, with no zeal of his own.
-  claim if @apprentices.size > 0 { is_taught_by(@apprentices[0], @masters, 0) }
+  claim if @apprentices.size > 0 { is_taught_by(@apprentices[0], @masters, 0, false) }
   // Each of the others follows entirely from the picture that the one before him drew. The master's
   // example and the earlier pictures don't come into it.
   claim every i in 1..@apprentices.size {
-    is_taught_by(@apprentices[i], @apprentices[i - 1].showpiece.drawing(), @zeal)
+    is_taught_by(@apprentices[i], @apprentices[i - 1].showpiece.drawing(), @zeal, true)
   }
 
-spec fn is_taught_by(pupil: Apprentice, example: Drawing, zeal: Zeal) -> Bool {
+spec fn is_taught_by(pupil: Apprentice, example: Drawing, zeal: Zeal, is_heir: Bool) -> Bool {
   identical(pupil.example, example)
-    and identical(pupil.lesson, Lesson(example, zeal: zeal))
+    and identical(pupil.lesson, Lesson(example, zeal: zeal, is_heir: is_heir))
     and identical(pupil.showpiece, work.decorate(pupil.lesson, pupil.showpiece.guide))
 }
 
@@ -35,7 +35,7 @@ pub fn Row.take_on(edit self, stroke: Track) {
     some(before) => (before.showpiece.drawing(), @zeal)
   }
 
-  learned = Lesson(example, zeal: zeal)
+  learned = Lesson(example, zeal: zeal, is_heir: not @apprentices.is_empty())
   @apprentices.push(Apprentice {
     example,
     showpiece: work.decorate(learned, stroke),

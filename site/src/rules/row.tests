@@ -273,3 +273,35 @@ test "Pip copies every lone blot, and each frame has one that's grown by the zea
   expect masters.ink.all(it => sources.has(it) or not is_whole_blot(it))
   expect hands_blots_down(row.apprentices, zeal)
 }
+
+test "a blot adds one odd bit, even on top of the example's own slip" {
+  set_time_limit(120s)
+  place = each(Point(205.0, 100.0), Point(225.0, 70.0), Point(40.0, 300.0), Point(80.0, 110.0))
+  expect Lesson(tapped(each(Sample.all), [place])).odd_bits == 2
+}
+
+test "a blot on the example's corner goes on all four of a frame's, and on a ring too" {
+  masters = tapped(Sample.curls, [Point(65.0, 95.0)])
+  blots = traced_blots(trained(masters, Shape.frame.stroke(), 25, 1)[0]).map(pair => pair.0[0])
+  for corner in Shape.frame.stroke()[1..5] {
+    expect blots.count(it => it.distance(corner) < 25.0) == 1
+  }
+
+  expect hands_blots_down(trained(masters, Shape.ring.stroke(), 25, 2), 25)
+}
+
+test "blots never become so many that an heir takes them for the pattern" {
+  set_time_limit(120s)
+  masters =
+    tapped(Sample.zigzag, List.filled(each(1, 3), each(Point(60.0, 220.0), Point(65.0, 95.0))))
+  expect hands_blots_down(trained(masters, each(Shape.ring, Shape.frame).stroke(), 20, 12), 20)
+}
+
+test "blots are the pattern if there are three, and one for every 100 of the line" {
+  (length, count, is_dotted) =
+    each((400, 3, false), (400, 4, true), (120, 2, false), (120, 3, true))
+  guide = track_of(fixtures.through([(100, 200), (100 + length, 200)]))
+  ink = List.filled_by(count, i => tap_at(Point(F64(110 + i * length / count), 180.0)))
+  expect Lesson(Drawing { guide, ink }).ribbon.lone_blots().size
+    == if is_dotted { 0 } else { count }
+}

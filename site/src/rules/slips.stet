@@ -1,11 +1,13 @@
-// Finds the oddities in an example: the places where its rhythm breaks.
+// Finds the oddities in an example: the places where its rhythm breaks, and its lone blots.
+import ./blot { Blot }
 import ./ribbon { Ribbon }
 import ./texture { Grain }
 import ./track { Bend }
 
 // The steps of a ribbon from `from` up to, but not including, `to`. `reach` is how far its ink
-// strays from the guide, and `oddness` is 1 for the oddest slip and less for the others.
-pub data Slip { from: Size, to: Size, reach: F64, oddness: F64 } where from < to
+// strays from the guide, and `oddness` is 1 for the oddest slip and less for the others. It's 0 for
+// one that's only there for its `blots`, which counts the lone blots in it.
+pub data Slip { from: Size, to: Size, reach: F64, oddness: F64, blots: Size = 0 } where from < to
 
 pub fn Slip.length(self) -> Int { @to - @from }
 
@@ -29,9 +31,58 @@ const edge_level = 0.2
 const longest_lull = 6
 pub const longest_slip = 50
 
+// A blot's slip has this many steps of the line on each side of the blot.
+const blot_margin = 3
+
 // The slips, in order along the ribbon.
-pub fn find(source: Ribbon) -> List<Slip> {
-  grains = texture.grains(source)
+pub fn find(source: Ribbon, is_heir: Bool = false) -> List<Slip> {
+  // A lone blot is always a slip, however large the others are.
+  claim every dab in source.lone_blots() { has_slip_for(result, dab.step) }
+
+  // The first apprentice looks at the lines without the lone blots, so that a tap hides no other
+  // slip from him. An heir doesn't, or he'd take each of his teacher's joins for one.
+  seen = if is_heir or source.is_dotted { source } else { Ribbon { ..source, blots: [] } }
+  grains = texture.grains(seen)
+  var found = breaks_in_rhythm(source, grains)
+  for dab in source.lone_blots() { take_in(edit found, dab, grains) }
+  found
+}
+
+spec fn has_slip_for(found: [Slip], step: Int) -> Bool {
+  any slip in found { slip.has(step) and slip.blots > 0 }
+}
+
+// Adds a blot to the slip that it lies in, or else gives it a slip between its neighbors.
+fn take_in(edit found: List<Slip>, dab: Blot, grains: [Grain]) {
+  require dab.step < grains.size
+  claim has_slip_for(found, dab.step)
+  claim every step: Int {
+    if has_slip_for(old found, step) { has_slip_for(found, step) }
+  }
+
+  i = found.find_where(slip => slip.to > dab.step) else found.size
+  if i == found.size or found[i].from > dab.step {
+    radius = (dab.width() / 2.0 / track.step_length).ceil()
+    half = radius.to_int_clamped(0, longest_slip / 2 - blot_margin) + blot_margin
+    from = max(dab.step - half, found.get(i - 1)?.to else 0)
+    to = min(dab.step + half, found.get(i)?.from else grains.size)
+    found.insert(i, Slip { from, to, reach: reach_of(grains[from..to]), oddness: 0.0 })
+  }
+
+  slip = found[i]
+  found[i] = Slip { ..slip, reach: max(slip.reach, dab.reach()), blots: slip.blots + 1 }
+}
+
+// How many odd bits he'd speak of. Each lone blot is one, and so is each break in the rhythm,
+// unless he's an heir and saw the blot as part of the break.
+pub fn odd_bits(found: [Slip], is_heir: Bool) -> Int {
+  found.sum(slip => slip.blots)
+    + found.count(slip => slip.oddness > 0.0 and not (is_heir and slip.blots > 0))
+}
+
+fn reach_of(grains: [Grain]) -> F64 { grains.map(it => it.reach()).max() else 0.0 }
+
+fn breaks_in_rhythm(source: Ribbon, grains: [Grain]) -> List<Slip> {
   odd = List.filled_by(grains.size, step => oddness_at(grains, step, source.steps[step].bend))
   ordinary = odd.sorted_by(it => it).get(odd.size / 3) else return []
   oddest = odd.max() else return []
@@ -68,7 +119,7 @@ fn slip_within(start: Size, end: Size, levels: [F64], grains: [Grain]) -> Slip {
     (max(start, peak - 7), min(end, peak + 8))
   }
 
-  Slip { from, to, reach: grains[from..to].map(it => it.reach()).max() else 0.0, oddness }
+  Slip { from, to, reach: reach_of(grains[from..to]), oddness }
 }
 
 // The two halves of a large slip can echo each other, which leaves a lull in its middle. It's

@@ -36,11 +36,15 @@ const largest_leaf = 125.0
 // of it is enough.
 const shortest_running_line = 20
 
+// A blot may be this many steps beyond the end of the running lines, and still be beside them.
+const longest_overhang = 5
+
 // A mark's place on the guide is averaged with this many on each side, so that a curl rides along
 // in one piece.
 const steadying_marks = 12
 
-pub fn study(example: Drawing) -> Ribbon {
+// An heir is an apprentice whose example is the work of another.
+pub fn study(example: Drawing, is_heir: Bool = false) -> Ribbon {
   claim every dab in result.blots { example.has(dab.origins) }
 
   guide = example.guide
@@ -55,22 +59,41 @@ pub fn study(example: Drawing) -> Ribbon {
   }
 
   bare = cropped(mend.mended(strands, widest_leaf + 1), guide)
-  Ribbon { ..bare, blots: blots_beside(bare, example) }
+  var blots = blots_beside(bare, example, is_heir)
+  is_dotted = blot.are_a_pattern(blots.size, if is_heir { guide.steps() } else { bare.steps.size })
+  if not is_dotted and not blots.is_empty() {
+    (first, last) = untangled_part(bare)
+    for edit dab in blots { dab.step = dab.step.clamp(first, last - 1) }
+  }
+
+  Ribbon { ..bare, blots, is_dotted }
 }
 
-// Each blot hangs from the step that's nearest to its middle.
-fn blots_beside(bare: Ribbon, example: Drawing) -> List<Blot> {
+// Each blot hangs from the step that's nearest to its middle. One that's well beyond the ribbon's
+// ends is left out, but not by an heir, since it was put there on purpose.
+fn blots_beside(bare: Ribbon, example: Drawing, is_heir: Bool) -> List<Blot> {
   claim every dab in result { example.has(dab.origins) }
 
   var blots = List<Blot>()
   for stroke in example.ink {
     if not blot.is_blot(stroke) { continue }
     nearest = example.guide.nearest_step(stroke[0])
-    step = bare.steps.find_where(it => it.origin == nearest) else continue
+    step = (nearest - bare.steps[0].origin).clamp(0, bare.steps.size - 1)
+    if not is_heir and (bare.steps[step].origin - nearest).abs() > longest_overhang { continue }
     blots.push(Blot(stroke, example.guide.stations[nearest], step))
   }
 
   blots
+}
+
+// The first and last cuts where the lines are as few as usual. Outside those, a stretch might have
+// no place to start or to stop, and a blot there could never be copied.
+fn untangled_part(bare: Ribbon) -> (Int, Int) {
+  counts = ribbon.crossings(bare.strands, bare.steps.size).map(cut => cut.size)
+  usual = counts.sorted()[counts.size / 4]
+  first = counts.find(usual) else 0
+  last = counts.find_last_where(count => count == usual) else 0
+  if first < last { (first, last) } else { (0, bare.steps.size) }
 }
 
 // Drops points that crowd each other and splits long segments, but rounds off no corner.

@@ -68,6 +68,14 @@ pub fn Track.pose(self, position: F64) -> (Point, Point) {
   (before.point.toward(after.point, share), before.heading.toward(after.heading, share).unit())
 }
 
+// The step at which each corner begins.
+pub fn Track.corners(self) -> List<Int> {
+  is_corner = @stations.map(station => station.bend.terrain() == :corner)
+  List
+    .filled_by(@steps(), step => step)
+    .filter(step => { is_corner[step] and (step == 0 or not is_corner[step - 1]) })
+}
+
 pub fn Track.nearest_step(self, place: Point) -> Size {
   var nearest: Size = 0
   for step in 1..@steps() {

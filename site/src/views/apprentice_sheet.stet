@@ -25,7 +25,7 @@ pub view ApprenticeSheet() {
       <hgroup>
         <h2>"{@name}'s sheet"</h2>
         <p class="remark" role="status">
-          {remark(@pupil?.lesson.slips.size, studio.seated > 0 and studio.zeal > 0)}
+          {remark(@pupil?.lesson.odd_bits, studio.seated > 0 and studio.zeal > 0)}
         </p>
       </hgroup>
     </header>
