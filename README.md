@@ -18,6 +18,16 @@ Escape drops a half-drawn stroke, and Ctrl+Z undoes. The workshop is kept in you
 
 There's room for 16 strokes and 12 apprentices. A pencil stroke stops at a little more than once round the sheet, and a slip stops growing when it reaches about a sixth of the sheet's height.
 
+### Blots
+
+A lone blot is always a slip, however large the other slips are. Pip counts it and copies it. On a stroke at least as long as the Ring, every frame then has at least one, and it grows by the zeal until its far side is 78 from the stroke. (The sheet is 640 by 440.) There are three limits:
+
+- **Dots are a pattern.** If there are three or more blots, and at least one for every 100 of the decorated part of the guide, they're all an ordinary pattern. Otherwise they're all lone.
+- **What sits on the example's corner may go only on corners.** A flourish there does. A blot there goes on the free corners, and elsewhere too if its turn comes where there's no corner.
+- **A blot beyond the ends of your running line is left out,** if it's more than about 20 past them. Pip says so, and takes it in once you've inked on past it.
+
+A stroke has room for one slip or lone blot in every 120 of its length, which is seven on the Ring. If there are more, blots come first and the rest are dropped. Only a tap makes a blot: a mark that you draw is a slip if it breaks the rhythm enough.
+
 ## How he does it
 
 The rules are in site/src/rules, which has no vars or views.
@@ -26,7 +36,7 @@ The rules are in site/src/rules, which has no vars or views.
 |-|-|
 | Survey a stroke in even steps, noting how it bends at each | track |
 | Peel the example's ink off its guide, as a flat ribbon | study, mend, blot, ribbon |
-| Find where the ribbon's rhythm breaks, and enlarge those slips if it was handed down | texture, slips, enlarge |
+| Find the lone blots and where the ribbon's rhythm breaks, and enlarge those slips if it was handed down | texture, slips, enlarge |
 | Spread the slips along the new stroke, and fill in the rest with the stretches that bend most alike and join most smoothly | wishes, lesson, search, plan |
 | Cut those out, lay them on the stroke and sew them together | patch, seams, weld, work |
 | Hand the finished picture to the next apprentice | row |
@@ -45,13 +55,18 @@ The proofs are about calls that return. That the rules don't panic is only teste
 - Slips are placed first, and he'll put up with a worse bend to fit one in.
 
 **Each apprentice learns only from the one immediately before.**
-- Proved: his example is exactly the picture that the one before him drew, and his lesson and his frame follow from that picture, the zeal and his own stroke alone. Handing a stroke on doesn't change which strokes the apprentices before the giver have.
+- Proved: his example is exactly the picture that the one before him drew, and his lesson and his frame follow from that picture, the zeal, his own stroke and whether he's the first, and from nothing else. Handing a stroke on doesn't change which strokes the apprentices before the giver have.
 - Only tested: that slips grow by the zeal while the ordinary pattern doesn't, and that the page seats and shows the right apprentice. While the row is being redone, the frames that are waiting are dimmed.
 
 **Closed strokes get decoration that closes too.**
 - Proved: every stretch is sewn to the next, and on a closed stroke the last is sewn to the first. Wherever lines reach a seam from both sides, each of their ends gets a stitch to the other side.
 - Only tested: which strokes count as closed, that the cut ends are the right ones, and that an unbroken line in the example comes out as closed loops, for the heirs too. That's tried on generated unsteady curls and on every ready-made example.
+- Late in a long row, a line can still come open, with or without blots: if an open stroke ended in the middle of a large curl, or a braid has knotted in a heart's cleft.
 - Separate marks stay separate, so a dotted example makes a dotted ring, and a wide gap in your line is copied like any other slip.
+
+**A lone blot reaches every frame.**
+- Proved: each lone blot on the ribbon is in a slip, no such slip is dropped from the favorites, and one of them gets a turn on every stroke. The number of blots that he allows himself is too few to be a pattern.
+- Only tested: that a tap gets onto the ribbon, that the slip finds a place and the search puts the blot there, that he keeps to his allowance, that it grows by the zeal, and what Pip says. A line that would be left with a loose end outweighs a blot.
 
 **A blot comes out whole.**
 - Proved: every blot on a stroke has all the points of one blot in its stretch of the ribbon, and is traced to a whole stroke of the example. It's drawn as a line of its own, with nothing joined to it.

@@ -132,6 +132,17 @@ test "Pip says that he's leaving out a blot beyond the line's end, and his advic
   expect is_one_loop_and_whole_blots(ink_in(tab, "#sheet"))
 }
 
+test "Pip counts the blot that he's keeping apart from those that he's leaving out" {
+  set_time_limit(120s)
+  tab = open_with_a_level_guide()
+  draw(tab, "#example", wave(220, 380, 10.0))
+  for x in [120, 300, 480] { tap(tab, x, 180) }
+  wait(1s)
+  expect remark(tab).starts_with("“That one odd bit is my favorite. I'll be sure to keep it in.” ")
+  expect remark(tab).contains("“I'm leaving out 2 blots beyond the ends of your line. Ink on past")
+  expect is_one_loop_and_whole_blots(ink_in(tab, "#sheet"))
+}
+
 test "a dotted example makes a dotted ring" {
   set_time_limit(120s)
   tab = open_with_a_level_guide()

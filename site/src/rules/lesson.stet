@@ -1,4 +1,5 @@
 // What an apprentice has learned from his example, and how he weighs one stretch against another.
+import ./blot
 import ./enlarge { Zeal }
 import ./ribbon { Crossing, Ribbon }
 import ./search
@@ -8,11 +9,13 @@ import ./texture
 import ./track { Track }
 import ./wishes
 
-// `slips_per_step` is how often he means to repeat his favorites among the slips.
+// `slips_per_step` is how often he means to repeat his favorites among the slips. The blots that
+// are left out are those beyond the ends of the example's running lines.
 pub type Lesson {
   pub readonly ribbon: Ribbon,
   pub readonly slips: List<Slip>,
   pub readonly odd_bits: Int,
+  pub readonly blots_left_out: Int,
   favorites: List<Slip>,
   slips_per_step: F64,
   joins: List<List<F64>>,
@@ -60,6 +63,7 @@ pub fn Lesson.new(example: Drawing, zeal: Zeal = 0, is_heir: Bool = false) -> Le
     ribbon: source,
     slips: found,
     odd_bits: slips.odd_bits(found, is_heir),
+    blots_left_out: example.ink.count(stroke => blot.is_blot(stroke)) - source.blots.size,
     favorites,
     slips_per_step,
   }

@@ -17,6 +17,7 @@ import ./tracer { Bands, Highlight }
 
 pub view ApprenticeSheet() {
   live pupil = school.seated
+  live left_out = @pupil?.lesson.blots_left_out else 0
   live name = name_of(studio.seated)
 
   <section class="desk">
@@ -25,7 +26,7 @@ pub view ApprenticeSheet() {
       <hgroup>
         <h2>"{@name}'s sheet"</h2>
         <p class="remark" role="status">
-          {remark(@pupil?.lesson.odd_bits, studio.seated > 0 and studio.zeal > 0)}
+          {remarks(@pupil?.lesson.odd_bits, @left_out, studio.seated > 0 and studio.zeal > 0)}
         </p>
       </hgroup>
     </header>
@@ -77,6 +78,17 @@ pub view ApprenticeSheet() {
 fn pick(place: Point) {
   tracing.point_at(place)
   if tracing.spot is some(spot) { studio.choose(spot.track) }
+}
+
+// An example isn't flawless if he's leaving out some of its blots.
+fn remarks(slips: Int?, left_out: Int, is_zealous: Bool) -> Text {
+  if left_out == 0 { return remark(slips, is_zealous) }
+  if slips == 0 { apology(left_out) } else { "{remark(slips, is_zealous)} {apology(left_out)}" }
+}
+
+table apology(left_out: Int) -> Text {
+  1 => "“I'm leaving out the blot beyond the end of your line. Ink on past it, and I'll take it in.”"
+  else => "“I'm leaving out {left_out} blots beyond the ends of your line. Ink on past them, and I'll take them in.”"
 }
 
 // What he says about his example, given how many slips he found in it.
