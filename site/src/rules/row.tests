@@ -305,3 +305,9 @@ test "blots are the pattern if there are three, and one for every 100 of the lin
   expect Lesson(Drawing { guide, ink }).ribbon.lone_blots().size
     == if is_dotted { 0 } else { count }
 }
+
+test "a grown tendril stays with its own turn of a spiral" {
+  set_time_limit(120s)
+  row = trained(tapped(Sample.vine, []), Shape.spiral.stroke(), 25, 6)
+  expect row.map(pupil => pupil.lesson.slips.size) == [1, 1, 2, 3, 4, 5]
+}

@@ -174,7 +174,10 @@ fn peg_for(points: [Point], anchors: [Int], guide: Track) -> F64? {
   is_small = low.distance(high) <= min(largest_leaf, guide_low.distance(guide_high) / 2.0)
   travel = points[0].distance(points[points.size - 1]) / track.step_length
   if not is_small or travel > F64(widest_leaf) { return none }
-  F64(guide.nearest_step(low.toward(high, 0.5)))
+
+  // On a spiral its middle may be nearer to the next turn, so only its own anchors are tried.
+  middle = low.toward(high, 0.5)
+  anchors.map(anchor => F64(anchor)).min_by(at => guide.pose(at).0.distance(middle))
 }
 
 fn steadied(anchors: [Int], i: Int) -> F64 {
