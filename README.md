@@ -65,12 +65,12 @@ The proofs are about calls that return. That the rules don't panic is only teste
 - Separate marks stay separate, so a dotted example makes a dotted ring, and a wide gap in your line is copied like any other slip.
 
 **A lone blot reaches every frame.**
-- Proved: each lone blot on the ribbon is in a slip, no such slip is dropped from the favorites, and one of them gets a turn on every stroke. The number of blots that he allows himself is too few to be a pattern.
-- Only tested: that a tap gets onto the ribbon, that the slip finds a place and the search puts the blot there, that he keeps to his allowance, that it grows by the zeal, and what Pip says. A line that would be left with a loose end outweighs a blot.
+- Proved: each lone blot on the ribbon is put in a slip. Choosing favorites drops no slip that has a blot, and sharing out the turns gives at least one to such a slip. The number of blots that he allows himself is too few to be a pattern.
+- Only tested: that a tap gets onto the ribbon, that enlarging keeps it in its slip, that the slip finds a place and the search puts the blot there, that he keeps to his allowance, that it grows by the zeal, and what Pip says. A line that would be left with a loose end outweighs a blot.
 
 **A blot comes out whole.**
-- Proved: every blot on a stroke has all the points of one blot in its stretch of the ribbon, and is traced to a whole stroke of the example. It's drawn as a line of its own, with nothing joined to it.
-- Only tested: knowing a blot by its shape, and that the copy has the same shape. That's tried with generated taps on every ready-made example and shape.
+- Proved: every blot on a stroke has as many points as a blot in its stretch of the ribbon, and the source that's recorded for it is a whole stroke of the example. It's drawn as a line of its own, with nothing joined to it.
+- Only tested: knowing a blot by its shape, that the copy has the same shape, and that tracing lights up the blot. That's tried with generated taps on every ready-made example and shape.
 - A leaf, or any small stroke that ends near where it began, is carried in one piece too. That's only tested.
 
 ## Stet's parts
