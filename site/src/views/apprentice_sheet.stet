@@ -87,7 +87,7 @@ fn remarks(slips: Int?, left_out: Int, is_zealous: Bool) -> Text {
 }
 
 table apology(left_out: Int) -> Text {
-  1 => "“I'm leaving out the blot beyond the end of your line. Ink on past it, and I'll take it in.”"
+  1    => "“I'm leaving out the blot beyond the end of your line. Ink on past it, and I'll take it in.”"
   else => "“I'm leaving out {left_out} blots beyond the ends of your line. Ink on past them, and I'll take them in.”"
 }
 
