@@ -25,11 +25,7 @@ test "blots inside a heart stay whole, and its outline stays closed" {
   tab = open_tab("/")
   tap(tab, 260, 135)
   hand_on(tab, "Heart")
-  for apprentice in 0..6 {
-    // A join in the heart's cleft can close off one curl as a small loop, with or without blots.
-    ink = frame(tab, apprentice).filter(it => it.first() != it.last() or line.length(it) > 50.0)
-    expect is_one_loop_and_whole_blots(ink)
-  }
+  for apprentice in 0..6 { expect is_one_loop_and_whole_blots(frame(tab, apprentice)) }
 }
 
 test "blots inside a frame's corners grow no tails" {

@@ -1,7 +1,11 @@
 // Strokes and examples for the tests to share.
-import math { tau }
+import math { pi, tau }
+import random
 import ./line { Line }
 import ./point { Point }
+import ./samples { Sample }
+import ./shapes { Shape, polar }
+import ./sheet
 import ./study { Drawing }
 import ./track { Track }
 import ./workshop { Workshop }
@@ -67,4 +71,62 @@ pub fn is_whole_blot(ink: [Point]) -> Bool {
   }
 
   true
+}
+
+// The star that the double curls once turned to scratches on.
+pub fn pentacle() -> Line {
+  through([
+    (320, 80), (361, 173), (463, 184), (387, 252), (408, 351), (320, 300), (232, 351), (253, 252),
+    (177, 184), (279, 173), (320, 80),
+  ])
+}
+
+// A kind of stroke. A seed decides its size and proportions.
+pub type Figure = ready_made(Shape) | star | oval | eight | wiggle
+
+pub fn Figure.stroke(self, seed: u16) -> Line {
+  var rng = random.new(seed)
+  (a, b, c) = (rng.float(), rng.float(), rng.float())
+  corners = 8 + 2 * rng.below(4)
+  around_the_middle = match self {
+    :ready_made(shape) => return shape.stroke()
+    :star => List.filled_by(corners + 1, i => {
+      radius = (110.0 + 90.0 * a) * (if i % 2 == 0 { 1.0 } else { 0.4 + 0.3 * b })
+      polar(radius, tau * (c + F64(i) / F64(corners)))
+    })
+    :oval => shapes.traced(share => {
+      Point((40.0 + 200.0 * a) * (tau * share).cos(), (40.0 + 130.0 * b) * (tau * share).sin())
+    })
+    :eight => shapes.traced(share => {
+      Point((150.0 + 90.0 * a) * (tau * share).cos(), (70.0 + 70.0 * b) * (2.0 * tau * share).sin())
+    })
+    :wiggle => shapes.traced(share => {
+      Point((300.0 + 220.0 * a) * (share - 0.5), 80.0 * b * (3.0 * pi * c * share).sin())
+    })
+  }
+
+  around_the_middle.map(point => point.plus(sheet.middle))
+}
+
+// A kind of example on the samples' guide. All but the ready-made ones are one unbroken line, of
+// uneven size and spacing, and a seed decides the rest.
+pub type Style = ready_made(Sample) | curly | wavy
+
+pub fn Style.example(self, seed: u16) -> Drawing {
+  guide = track_of(samples.guide())
+  if self is :ready_made(sample) { return Drawing { guide, ink: sample.ink() } }
+
+  var rng = random.new(seed), ink: Line = [], position = 0.0, angle = 0.0
+  (usual_size, pace) = (4.0 + 12.0 * rng.float(), 0.25 + 0.4 * rng.float())
+  var size = usual_size
+  while position < F64(guide.steps()) {
+    (place, heading) = guide.pose(position)
+    swing = heading.times(if self == :curly { angle.sin() } else { 0.0 })
+    ink.push(place.plus(swing.minus(heading.left().times(angle.cos())).times(size)))
+    size += (usual_size - size) * 0.05 + rng.normal() * 0.5
+    position += pace * (0.5 + rng.float())
+    angle += 0.35
+  }
+
+  Drawing { guide, ink: [ink] }
 }

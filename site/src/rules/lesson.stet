@@ -6,7 +6,7 @@ import ./search
 import ./slips { Slip }
 import ./study { Drawing }
 import ./texture
-import ./track { Track }
+import ./track { Bend, Track }
 import ./wishes
 
 // `slips_per_step` is how often he means to repeat his favorites among the slips. The blots that
@@ -36,6 +36,9 @@ const cost_per_unit_apart = 25.0
 const cost_of_a_kink = 90.0
 const cost_of_unlike_ink = 22.0
 const cost_per_degree_of_bend = 3.0
+
+// The tip of a corner costs this much more, unless it comes from a corner that turns the same way.
+const cost_of_a_blunted_corner = 1000.0
 
 // A flaw of this size counts double, and larger ones count more still, since one bad join shows
 // more than several slight ones do.
@@ -108,12 +111,17 @@ pub fn Lesson.choose(self, stroke: Track) -> List<Size> {
   misfits = List.filled_by(stroke.steps(), t => {
     bend = stroke.stations[t].bend
     List.filled_by(@ribbon.steps.size, s => {
-      misfit = @ribbon.steps[s].bend.difference(bend) * cost_per_degree_of_bend
-      misfit + disappointment(s, tolls[s], stakes, wished[t])
+      misfit(@ribbon.steps[s].bend, bend) + disappointment(s, tolls[s], stakes, wished[t])
     })
   })
 
   search.cheapest(misfits, @joins, stroke.is_closed)
+}
+
+fn misfit(source: Bend, wanted: Bend) -> F64 {
+  is_alike = source.terrain() == :corner and source.sharp * wanted.sharp > 0.0
+  blunting = if wanted.is_tip() and not is_alike { cost_of_a_blunted_corner } else { 0.0 }
+  source.difference(wanted) * cost_per_degree_of_bend + blunting
 }
 
 fn disappointment(step: Int, toll: F64, stakes: [F64], wish: Int?) -> F64 {

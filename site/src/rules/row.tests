@@ -1,5 +1,7 @@
 import random
-import ./fixtures { arc, blot_scale, is_whole_blot, tap_at, track_of, waves, waves_with_a_blot }
+import ./fixtures {
+  Figure, Style, arc, blot_scale, is_whole_blot, tap_at, track_of, waves, waves_with_a_blot,
+}
 import ./line { Line }
 import ./point { Point }
 import ./samples { Sample }
@@ -125,13 +127,31 @@ fn closes_three_times(seed: u16, size: u8) -> Bool {
   masters = Drawing { guide: fixtures.ruler(), ink: [unsteady_curls(seed)] }
   trained(masters, arc(30.0 + F64(size) / 3.0, 1.0), 25, 3).all(pupil => {
     ink = pupil.showpiece.ink()
-    not ink.is_empty() and ink.all(it => it.first() == it.last())
+    ink.size == 1 and ink[0].first() == ink[0].last()
   })
 }
 
 test "an unsteady hand's line closes on a ring, for the heirs too" (seed: u16, size: u8) {
   set_time_limit(120s)
   expect closes_three_times(seed, size)
+}
+
+// He drew one line and nothing else, and it's a loop if the stroke is.
+fn is_unbroken(pupil: Apprentice) -> Bool {
+  [ink] = pupil.showpiece.ink() else return false
+  (ink.first() == ink.last()) == pupil.showpiece.guide.is_closed
+}
+
+test "an unbroken line stays one line down the row, and sheds no loops" (
+  figure: Figure,
+  seed: u16,
+  zeal: Zeal,
+) {
+  set_time_limit(120s)
+  style = each(Style.ready_made(:curls), :curly, :wavy)
+  for pupil in trained(style.example(seed), figure.stroke(seed), zeal, 6) {
+    expect is_unbroken(pupil)
+  }
 }
 
 test "a ring closes when curls lie across the start of the one it was learned from" {

@@ -1,6 +1,7 @@
 // How an apprentice reads his example: he works out which part of the guide each point of ink
 // belongs to, and how it sits there.
 import ./blot { Blot }
+import ./course
 import ./line { Line }
 import ./mend
 import ./point { Point }
@@ -39,10 +40,6 @@ const shortest_running_line = 20
 // A blot may be this many steps beyond the end of the running lines, and still be beside them.
 const longest_overhang = 5
 
-// A mark's place on the guide is averaged with this many on each side, so that a curl rides along
-// in one piece.
-const steadying_marks = 12
-
 // An heir is an apprentice whose example is the work of another.
 pub fn study(example: Drawing, is_heir: Bool = false) -> Ribbon {
   claim every dab in result.blots { example.has(dab.origins) }
@@ -54,7 +51,7 @@ pub fn study(example: Drawing, is_heir: Bool = false) -> Ribbon {
   for stroke in lines {
     points = evened(stroke, spacing)
     if points.is_empty() { continue }
-    strand = hang(points, anchors_of(points, guide), guide)
+    strand = hang(points, guide)
     if guide.is_closed { strands.append(laps(strand, guide.steps())) } else { strands.push(strand) }
   }
 
@@ -151,10 +148,10 @@ fn laps(strand: [Mark], lap: Int) -> List<Strand> {
   }))
 }
 
-fn hang(points: [Point], anchors: [Int], guide: Track) -> Strand {
-  peg = peg_for(points, anchors, guide)
+fn hang(points: [Point], guide: Track) -> Strand {
+  positions = positions_of(points, guide)
   marks = List.filled_by(points.size, i => {
-    at = peg else steadied(anchors, i)
+    at = positions[i]
     (place, heading) = guide.pose(at)
     offset = points[i].minus(place)
     Mark { at, along: offset.dot(heading), across: offset.dot(heading.left()), origin: points[i] }
@@ -163,26 +160,33 @@ fn hang(points: [Point], anchors: [Int], guide: Track) -> Strand {
   ribbon.filled_in(marks)
 }
 
+// Where each point hangs from. A line follows the guide, and anything else hangs from one place.
+fn positions_of(points: [Point], guide: Track) -> List<F64> {
+  if peg_for(points, guide) is some(peg) { return List.filled(points.size, peg) }
+  positions = course.of(points, guide)
+  (first, last) = (positions.min() else 0.0, positions.max() else 0.0)
+  if last - first > F64(min(widest_leaf, guide.steps() / 4)) { return positions }
+  List.filled(points.size, (first + last) / 2.0)
+}
+
 // The one place that a leaf hangs from. It's none for a line, which follows the guide. The anchors
 // alone can't tell them apart, since inside a corner a leaf is near to both of its sides.
-fn peg_for(points: [Point], anchors: [Int], guide: Track) -> F64? {
+fn peg_for(points: [Point], guide: Track) -> F64? {
+  (low, high) = line.bounds(points)
+  if low.distance(high) > largest_leaf { return none }
+
+  anchors = anchors_of(points, guide)
   (first, last) = (anchors.min() else 0, anchors.max() else 0)
   if last - first <= min(widest_leaf, guide.steps() / 2) { return F64(first + last) / 2.0 }
 
-  (low, high) = line.bounds(points)
   (guide_low, guide_high) = line.bounds(guide.line())
-  is_small = low.distance(high) <= min(largest_leaf, guide_low.distance(guide_high) / 2.0)
+  is_small = low.distance(high) <= guide_low.distance(guide_high) / 2.0
   travel = points[0].distance(points[points.size - 1]) / track.step_length
   if not is_small or travel > F64(widest_leaf) { return none }
 
   // On a spiral its middle may be nearer to the next turn, so only its own anchors are tried.
   middle = low.toward(high, 0.5)
   anchors.map(anchor => F64(anchor)).min_by(at => guide.pose(at).0.distance(middle))
-}
-
-fn steadied(anchors: [Int], i: Int) -> F64 {
-  reach = min(steadying_marks, min(i, anchors.size - 1 - i))
-  F64(anchors[i - reach..i + reach + 1].sum()) / F64(2 * reach + 1)
 }
 
 // Leaves off the ends of the guide, where the running lines haven't all begun or have already

@@ -30,6 +30,9 @@ pub fn Bend.terrain(self) -> Terrain {
   if @sharp.abs() >= 45.0 { :corner } else if @broad.abs() >= 9.0 { :bend } else { :straight }
 }
 
+// The very point of a corner that's about square, or sharper.
+pub fn Bend.is_tip(self) -> Bool { @sharp.abs() > 70.0 }
+
 pub fn Bend.difference(self, other: Bend) -> F64 {
   (@sharp - other.sharp).abs() + (@broad - other.broad).abs()
 }

@@ -1,6 +1,6 @@
 import test_tabs { BrowserTab, css, open_tab, wait }
 import ../hands { draw, frame, ink_in, lines_of, teach_a_rail }
-import ../rules/fixtures { through }
+import ../rules/fixtures { pentacle, through }
 import ../rules/line { Line }
 
 with test_tabs
@@ -108,4 +108,28 @@ test "each plate names the maker and his teacher, and frames are dimmed until th
   expect tab.count(css(".outdated")) > 0
   wait(1s)
   expect tab.count(css(".outdated")) == 0
+}
+
+test "on a star, the curls stay one loop in every frame, and the double curls stay round" {
+  set_time_limit(120s)
+  tab = open_tab("/")
+  draw(tab, "#sheet", pentacle())
+  tab.click("Hand it on")
+  wait(1s)
+  star = line.resampled(pentacle(), 250)
+  for apprentice in 0..6 {
+    [ink] = frame(tab, apprentice) else panic("frame {apprentice} has scraps")
+    expect ink.first() == ink.last()
+
+    // Only the double curls get this far from the star, and they only ever turn gently.
+    points = line.resampled(ink, (line.length(ink) / 3.0).to_int_clamped(1, 10_000))
+    var seen = 0
+    for i in 1..points.size - 1 {
+      if star.any(it => it.distance(points[i]) < 20.0) { continue }
+      expect points[i].minus(points[i - 1]).turn_to(points[i + 1].minus(points[i])).abs() < 30.0
+      seen += 1
+    }
+
+    expect seen >= 10 * (apprentice + 1)
+  }
 }
