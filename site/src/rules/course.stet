@@ -28,29 +28,72 @@ const loose_reach = 16.0
 // A closed line is followed for this many points before its start and after its end.
 const overlap = 120
 
+// A course has turned once it's come back this many steps.
+const least_retreat = 2.0
+
+// A course may start and finish wherever suits the line as a whole, or beside the line's two ends.
+type Ends = anywhere | nearby
+
 // Positions are counted in steps. On a ring the count runs on past the start, in either direction,
-// and a closed line ends a whole number of laps from where it began.
+// and a line that goes round it and closes ends a whole number of laps from where it began.
 pub fn of(points: [Point], guide: Track) -> List<F64> {
   require points.size >= 2
 
-  last = points.size - 1
-  if points[0] != points[last] { return followed(points, guide, weight_of_an_end) }
+  // It may turn back to draw the next of several lines. Any other retreat is part of one line.
+  winding = along(points, guide, true)
+  extent = (winding.max() else 0.0) - (winding.min() else 0.0)
+  places = turns(winding).map(i => winding[i])
+  is_a_mark = line.is_loop(points) and extent < F64(guide.steps()) / 2.0
+  var has_a_retreat = is_a_mark and not places.is_empty()
+  for i in 1..places.size {
+    if (places[i] - places[i - 1]).abs() < extent * 0.875 { has_a_retreat = true }
+  }
 
-  longer = List.filled_by(points.size + 2 * overlap, i => points[(i - overlap).floor_mod(last)])
-  positions = followed(longer, guide, 1.0)[overlap..overlap + points.size]
-  (start, travel, lap) = (positions[0], positions[last] - positions[0], F64(guide.steps()))
-  due = if guide.is_closed { (travel / lap).round() * lap } else { 0.0 }
-  List.filled_by(points.size, i => {
-    share = if due == 0.0 { F64(i) / F64(last) } else { (positions[i] - start) / travel }
-    (positions[i] + (due - travel) * share).round_to(6)
-  })
+  if has_a_retreat { along(points, guide, false) } else { winding }
 }
 
-fn followed(points: [Point], guide: Track, end_weight: F64) -> List<F64> {
+// The points at which a course turns back.
+pub fn turns(positions: [F64]) -> List<Size> {
+  var found = List<Size>(), furthest: Size = 0, way = 0.0
+  for i, position in positions {
+    gain = position - positions[furthest]
+    if way != 0.0 and gain * way >= 0.0 {
+      furthest = i
+    } else if gain.abs() > least_retreat {
+      if way != 0.0 { found.push(furthest) }
+      (furthest, way) = (i, if gain > 0.0 { 1.0 } else { -1.0 })
+    }
+  }
+
+  found
+}
+
+fn along(points: [Point], guide: Track, may_turn: Bool) -> List<F64> {
+  if not line.is_loop(points) { return followed(points, guide, :nearby, may_turn) }
+
+  last = points.size - 1
+  longer = List.filled_by(points.size + 2 * overlap, i => points[(i - overlap).floor_mod(last)])
+  positions = followed(longer, guide, :anywhere, may_turn)[overlap..overlap + points.size]
+  (start, travel, lap) = (positions[0], positions[last] - positions[0], F64(guide.steps()))
+  laps = if guide.is_closed { (travel / lap).round() } else { 0.0 }
+  if laps != 0.0 {
+    return positions.map(at => (start + (at - start) / travel * laps * lap).round_to(6))
+  }
+
+  // A loop that neither goes round nor turns back gets nowhere.
+  if turns(positions).is_empty() {
+    List.filled(points.size, positions[last / 2])
+  } else {
+    positions
+  }
+}
+
+fn followed(points: [Point], guide: Track, ends: Ends, may_turn: Bool) -> List<F64> {
   reached = line.distances(points)
   length = max(reached[points.size - 1], 1e-9)
   gaps = (length / look_spacing).ceil().to_int_clamped(1, 1200)
-  stations = cheapest_course(line.resampled(points, gaps), guide, end_weight, length / F64(gaps))
+  looks = line.resampled(points, gaps)
+  stations = cheapest_course(looks, length / F64(gaps), guide, ends, may_turn)
   rough = reached.map(distance => {
     look = distance / length * F64(gaps)
     before = look.floor().to_int_clamped(0, gaps - 1)
@@ -65,54 +108,81 @@ fn followed(points: [Point], guide: Track, end_weight: F64) -> List<F64> {
 type Move = stay | turn | pass
 
 // A station for each look, by the Viterbi algorithm. Way 0 is forward, and way 1 is backward.
-fn cheapest_course(looks: [Point], guide: Track, end_weight: F64, spacing: F64) -> List<Int> {
-  places = guide.line()[..if guide.is_closed { guide.steps() } else { guide.steps() + 1 }]
-  count = places.size
+fn cheapest_course(
+  looks: [Point],
+  spacing: F64,
+  guide: Track,
+  ends: Ends,
+  may_turn: Bool,
+) -> List<Int> {
+  is_ring = guide.is_closed
+  count = if is_ring { guide.steps() } else { guide.steps() + 1 }
+  places = guide.line()[..count]
   distances = looks.map(look => places.map(place => place.distance(look)))
   reach = distances.map(row => row.min() else 0.0).max() else 0.0
-  cost_of_turning = (reach + reluctance).powi(2)
-  weight = spacing / look_spacing
+  cost_of_turning = if may_turn { (reach + reluctance).powi(2) } else { F64.infinity() }
 
-  var totals = List.filled(2, List.filled(count, 0.0)), moves = List<List<Move>>()
+  var totals = List.filled(2, List.filled(count, 0.0))
+  var moves = List<List<Move>>()
   for n, row in distances {
-    before = copy totals
+    is_end = ends == :nearby and (n == 0 or n == looks.size - 1)
+    weight = if is_end { weight_of_an_end } else { spacing / look_spacing }
+    turned = [1, 0].map(other => totals[other].map(cost => cost + cost_of_turning))
     for way in 0..2 {
       edit costs = totals[way]
-      var came = List.filled(count, Move.stay)
-      for s in 0..count {
-        turned = before[1 - way][s] + cost_of_turning
-        if turned < costs[s] { (costs[s], came[s]) = (turned, :turn) }
+      if n > 0 {
+        moves.push(move_on(edit costs, turned[way], row, 1 - 2 * way, is_ring))
       }
 
-      // Nothing improves on a ring's cheapest station, so once round from there is enough.
-      stride = 1 - 2 * way
-      var s = if guide.is_closed { cheapest_of(costs) } else { way * (count - 1) }
-      for _ in 1..count {
-        passed = costs[s]
-        s += stride
-        if s < 0 { s = count - 1 } else if s == count { s = 0 }
-        if passed + toll * row[s] < costs[s] {
-          (costs[s], came[s]) = (passed + toll * row[s], :pass)
-        }
-      }
-
-      share = if n == 0 or n == looks.size - 1 { end_weight } else { weight }
-      for t in 0..count { costs[t] += share * row[t] }
-      moves.push(came)
+      for s in 0..count { costs[s] += weight * row[s] }
     }
   }
 
-  ends = totals.map(costs => cheapest_of(costs))
-  var way = if totals[0][ends[0]] <= totals[1][ends[1]] { 0 } else { 1 }
-  var station: Int = ends[way], stations = List<Int>()
-  for n in reverse 0..looks.size {
-    stations.push(station)
+  lasts = totals.map(costs => cheapest_of(costs))
+  var way = if totals[0][lasts[0]] <= totals[1][lasts[1]] { 0 } else { 1 }
+  var station: Int = lasts[way]
+  var stations: List<Int> = [station]
+  for n in reverse 0..looks.size - 1 {
     came = moves[2 * n + way]
     while came[station.floor_mod(count)] == :pass { station -= 1 - 2 * way }
     if came[station.floor_mod(count)] == :turn { way = 1 - way }
+    stations.push(station)
   }
 
   stations.reversed()
+}
+
+// Lowers the cost of being at each station, wherever it's cheaper to turn there or to come on from
+// the one before. `distances` says how far each station is from the next look.
+fn move_on(
+  edit costs: List<F64>,
+  turned: [F64],
+  distances: [F64],
+  stride: Int,
+  is_ring: Bool,
+) -> List<Move> {
+  count = costs.size
+  var came = List.filled(count, Move.stay)
+  for s in 0..count {
+    if turned[s] < costs[s] {
+      costs[s] = turned[s]
+      came[s] = :turn
+    }
+  }
+
+  // Nothing improves on a ring's cheapest station, so once round from there is enough.
+  var s: Int = if is_ring { cheapest_of(costs) } else if stride > 0 { 0 } else { count - 1 }
+  for _ in 1..count {
+    so_far = costs[s]
+    s += stride
+    if s < 0 { s = count - 1 } else if s == count { s = 0 }
+    if so_far + toll * distances[s] < costs[s] {
+      costs[s] = so_far + toll * distances[s]
+      came[s] = :pass
+    }
+  }
+
+  came
 }
 
 fn cheapest_of(costs: [F64]) -> Size {

@@ -16,6 +16,9 @@ pub fn distances(line: [Point]) -> List<F64> {
 
 pub fn length(line: [Point]) -> F64 { distances(line).last() else 0.0 }
 
+// Whether the line ends just where it began.
+pub fn is_loop(line: [Point]) -> Bool { line.size > 2 and line[0] == line[line.size - 1] }
+
 // The same line in `steps` equal steps, and so with one more point than that.
 pub fn resampled(line: [Point], steps: Int) -> Line {
   require line.size >= 2 and steps >= 1

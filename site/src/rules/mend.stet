@@ -1,21 +1,18 @@
 // A hand is lifted now and then in the middle of a long line. An apprentice reads the line as
 // unbroken, or else none of his rings would close.
 import ./ribbon { Mark, Strand }
+import ./track
 
 // The pen has to come down again within this distance of where it was lifted.
 const widest_break = 36.0
 
 // Joins each strand that travels at least `shortest` steps to the one that carries on from it.
 pub fn mended(strands: [Strand], shortest: Int) -> List<Strand> {
-  var lines = strands.filter(strand => travel(strand).abs() >= shortest)
-  for edit strand in lines {
-    if travel(strand) < 0 { strand.reverse() }
-  }
-
+  var lines = strands.filter(strand => travel(strand) >= shortest)
   lines.sort_by(strand => strand[0].at)
   var joined = List<Strand>()
   for strand in lines {
-    gaps = joined.map(before => before[before.size - 1].flat().distance(strand[0].flat()))
+    gaps = joined.map(before => break_between(before[before.size - 1], strand[0]))
     if gaps.min() is some(gap) and gap <= widest_break and gaps.find(gap) is some(i) {
       joined[i].extend(strand)
     } else {
@@ -24,7 +21,21 @@ pub fn mended(strands: [Strand], shortest: Int) -> List<Strand> {
   }
 
   joined.map(strand => ribbon.filled_in(strand))
-    + strands.filter(strand => travel(strand).abs() < shortest)
+    + strands.filter(strand => travel(strand) < shortest)
+}
+
+// The end of one line of a braid isn't carried on by the start of the other, however near it is.
+fn break_between(lifted: Mark, resumed: Mark) -> F64 {
+  max(lifted.flat().distance(resumed.flat()), (lifted.at - resumed.at) * track.step_length)
+}
+
+// A hand that goes round a ring may run on past its start. This leaves off what's drawn twice.
+pub fn without_overshoot(strand: [Mark], lap: Int) -> Strand {
+  laps = travel(strand) / lap
+  if laps < 1 or travel(strand) % lap > lap / 2 { return strand }
+  start = Mark { ..strand[0], at: strand[0].at + F64(laps * lap) }
+  gaps = strand.map(mark => break_between(mark, start))
+  strand[..(gaps.find(gaps.min() else 0.0) else strand.size - 1) + 1]
 }
 
 // How many steps ahead of its start a strand ends.

@@ -11,6 +11,13 @@ pub data Mark { at: F64, along: F64, across: F64, origin: Point }
 // What the pen drew without being lifted.
 pub type Strand = List<Mark>
 
+// The strand never comes back to a cut that it's passed, so no join can pinch a loop off it.
+pub spec fn goes_forward(strand: [Mark]) -> Bool {
+  every later in 0..strand.size {
+    every earlier in 0..later { strand[earlier].step() <= strand[later].step() }
+  }
+}
+
 // One step of the ribbon. `origin` says which step of the example's guide it came from.
 pub data Step { bend: Bend, origin: Int }
 
@@ -53,6 +60,8 @@ fn Mark.toward(self, other: Mark, share: F64) -> Mark {
 
 // Adds marks until the strand has one in every step that it passes, so that no cutting misses it.
 pub fn filled_in(strand: [Mark]) -> Strand {
+  claim goes_forward(result)
+
   var filled: Strand = []
   for i, mark in strand {
     if i > 0 {
@@ -65,7 +74,24 @@ pub fn filled_in(strand: [Mark]) -> Strand {
     filled.push(mark)
   }
 
+  hold_forward(edit filled)
   filled
+}
+
+// A mark that hangs from an earlier step than the one before it is hung with that one instead. It
+// stays where it was on the flat ribbon.
+fn hold_forward(edit strand: Strand) {
+  claim goes_forward(strand)
+
+  for i in 1..strand.size {
+    invariant goes_forward(strand[..min(i, strand.size)])
+
+    (before, mark) = (strand[i - 1], strand[i])
+    if mark.step() < before.step() {
+      along = mark.along - (before.at - mark.at) * track.step_length
+      strand[i] = Mark { ..mark, at: before.at, along }
+    }
+  }
 }
 
 // Where a strand passes through a cut, and which way it's going, whichever end it was drawn from.

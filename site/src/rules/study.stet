@@ -51,8 +51,14 @@ pub fn study(example: Drawing, is_heir: Bool = false) -> Ribbon {
   for stroke in lines {
     points = evened(stroke, spacing)
     if points.is_empty() { continue }
-    strand = hang(points, guide)
-    if guide.is_closed { strands.append(laps(strand, guide.steps())) } else { strands.push(strand) }
+    for leg in legs(hang(points, positions_of(points, guide), guide)) {
+      strand = ribbon.filled_in(leg)
+      if guide.is_closed {
+        strands.append(laps(mend.without_overshoot(strand, guide.steps()), guide.steps()))
+      } else {
+        strands.push(strand)
+      }
+    }
   }
 
   bare = cropped(mend.mended(strands, widest_leaf + 1), guide)
@@ -148,16 +154,25 @@ fn laps(strand: [Mark], lap: Int) -> List<Strand> {
   }))
 }
 
-fn hang(points: [Point], guide: Track) -> Strand {
-  positions = positions_of(points, guide)
-  marks = List.filled_by(points.size, i => {
+fn hang(points: [Point], positions: [F64], guide: Track) -> Strand {
+  List.filled_by(points.size, i => {
     at = positions[i]
     (place, heading) = guide.pose(at)
     offset = points[i].minus(place)
     Mark { at, along: offset.dot(heading), across: offset.dot(heading.left()), origin: points[i] }
   })
+}
 
-  ribbon.filled_in(marks)
+// Parts a strand wherever it turns back, and has each part run the same way as the guide.
+fn legs(strand: [Mark]) -> List<Strand> {
+  var found = List<Strand>(), from = 0
+  for to in course.turns(strand.map(mark => mark.at)) + [strand.size - 1] {
+    leg = strand[from..to + 1]
+    found.push(if strand[to].at < strand[from].at { leg.reversed() } else { leg })
+    from = to
+  }
+
+  found
 }
 
 // Where each point hangs from. A line follows the guide, and anything else hangs from one place.
@@ -209,8 +224,8 @@ fn decorated_part(strands: [Strand], steps: Int) -> (Int, Int) {
   var counts = List.filled(steps + 1, 0)
   for strand in strands {
     (head, tail) = (strand[0].step(), strand[strand.size - 1].step())
-    if (tail - head).abs() < min(shortest_running_line, steps / 2 + 1) { continue }
-    for cut in max(min(head, tail) + 1, 0)..min(max(head, tail), steps) + 1 { counts[cut] += 1 }
+    if tail - head < min(shortest_running_line, steps / 2 + 1) { continue }
+    for cut in max(head + 1, 0)..min(tail, steps) + 1 { counts[cut] += 1 }
   }
 
   crossed = counts.filter(count => count > 0).sorted()

@@ -1,5 +1,7 @@
+import math { tau }
 import ./fixtures { arc, ruler, through, track_of, wave, waves }
 import ./point { Point }
+import ./shapes { polar }
 
 fn copy_of(example: Drawing, stroke: Track) -> Work { decorate(Lesson(example), stroke) }
 
@@ -133,4 +135,41 @@ test "each strand of a braid runs from end to end, wherever it's cut" (extra: u8
   ink = copy_of(braid(each(16, 24)), track_of(through([(0, 50), (end, 50)]))).ink()
   expect ink.size == 2
   expect ink.all(it => (it[0].x - it[it.size - 1].x).abs().is_near(F64(end), 8.0))
+}
+
+test "a line that goes out and back without a lift makes two loops" {
+  back = wave(each(100, 110), 498, -10.0).reversed()
+  example = Drawing { guide: ruler(), ink: [wave(100, 500, 10.0) + back] }
+  ink = copy_of(example, track_of(arc(130.0, 1.0))).ink()
+  expect ink.all(it => is_loop(it))
+  expect (ink.sum(it => line.length(it)) / line.length(wave(0, 816, 10.0))).is_near(2.0, 0.1)
+}
+
+test "a line that doubles back part of the way still makes one loop" (back: u8, size: u8) {
+  (turn, height) = (180 + Int(back), 4 + Int(size) % 30)
+  hook = through([(turn, 200 - height), (170, 200 - height), (170, 200 + height), (turn, 200)])
+  example = Drawing { guide: ruler(), ink: [wave(100, turn, 8.0) + hook + wave(turn, 500, 8.0)] }
+  [ink] = copy_of(example, track_of(arc(40.0 + F64(size) / 2.0, 1.0))).ink() else panic("scraps")
+  expect is_loop(ink)
+}
+
+test "a line that runs on past its start, round a closed guide, still makes one loop" (extra: u8) {
+  turns = each(1.0, -1.0) * (0.97 + F64(extra) / 700.0)
+  ink = List.filled_by(600, i => {
+    angle = tau * turns * F64(i) / 599.0
+    Point(300.0, 220.0).plus(polar(100.0 + 9.0 * (15.3 * angle).sin(), angle + 1.0))
+  })
+
+  example = Drawing { guide: track_of(arc(100.0, 1.0)), ink: [ink] }
+  [round] = copy_of(example, track_of(arc(150.0, 1.0))).ink() else panic("one line")
+  expect is_loop(round)
+}
+
+test "a large closed shape beside the line is copied whole" {
+  oval = arc(1.0, 1.0).map(it => Point(300.0 + (it.x - 300.0) * 90.0, 170.0 + (it.y - 220.0) * 9.0))
+  example = Drawing { guide: ruler(), ink: [wave(100, 500, 6.0), oval[..120] + [oval[0]]] }
+  ink = copy_of(example, track_of(through([(0, 50), (600, 50)]))).ink()
+  ovals = ink.filter(it => is_loop(it))
+  expect ink.size == ovals.size + 1 and not ovals.is_empty()
+  expect ovals.all(it => line.length(it).is_near(line.length(oval), 2.0))
 }
