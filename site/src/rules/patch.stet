@@ -1,45 +1,36 @@
 // A patch is one stretch of a ribbon, cut out and laid on a stroke.
 import ./line { Line }
 import ./plan { Stretch }
-import ./ribbon { Mark, Ribbon }
+import ./ribbon { Mark, Ribbon, Strand }
 import ./track { Track }
 
-// The two cuts of a patch. The next patch starts at this one's front.
-pub type Edge = back | front
-
-// Where the scissors went through a strand, and how far it was to the left of the guide there.
-pub data Snip { edge: Edge, across: F64 }
-
-// What's left of a strand between two cuts. `origins` has each point's place in the example. An end
-// with no snip is one where the example's own pen went down or came up.
-pub data Piece { points: Line, origins: Line, head: Snip?, tail: Snip? } where points.size >= 1
+// What's left of a strand between two cuts. `origins` has each point's place in the example. Where
+// the scissors went through it, `head` and `tail` say how far to the left of the guide it was. They
+// are none where the example's own pen went down or came up.
+pub data Piece { points: Line, origins: Line, head: F64?, tail: F64? } where points.size >= 1
 
 // A blot on the stroke, and the same blot in the example.
 pub data LaidBlot { points: Line, origins: Line }
 
-// The blots are kept apart from the pieces, which are all that gets pulled and sewn.
-pub data Patch { stretch: Stretch, pieces: List<Piece>, blots: List<LaidBlot> = [] }
+// `lines` has a piece of each running line, and `marks` has those of the separate marks. The blots
+// are kept apart from the pieces, which are all that gets pulled and sewn.
+pub data Patch {
+  stretch: Stretch,
+  lines: List<Piece> = [],
+  marks: List<Piece> = [],
+  blots: List<LaidBlot> = [],
+}
 
-// The marks of a strand from `from` up to, but not including, `to`.
-data Run { from: Size, to: Size } where from < to
+pub fn Patch.pieces(self) -> List<Piece> { @lines + @marks }
 
 pub fn cut_out(source: Ribbon, stretch: Stretch, onto: Track) -> Patch {
   claim result.stretch == stretch
+  claim is_cut_from(result, source)
   claim every laid in result.blots { is_copy_within(laid, source, stretch) }
   claim result.blots.size == source.blots.count(dab => is_within(dab.step, stretch))
 
-  shift = F64(stretch.at) - F64(stretch.from)
-  var pieces = List<Piece>()
-  for strand in source.strands {
-    for run in runs_within(strand.map(mark => mark.step()), stretch) {
-      marks = strand[run.from..run.to]
-      head = if run.from > 0 { snip(strand[run.from], strand[run.from - 1], stretch) } else { none }
-      tail = strand.get(run.to).map(outside => snip(strand[run.to - 1], outside, stretch))
-      points = marks.map(mark => mark.hung_on(onto, mark.at + shift))
-      pieces.push(Piece { points, origins: marks.map(mark => mark.origin), head, tail })
-    }
-  }
-
+  lines = pieces_of(source.running_lines(), stretch, onto)
+  marks = pieces_of(marks_in(source, stretch), stretch, onto)
   var blots = List<LaidBlot>()
   for dab in source.blots {
     if not is_within(dab.step, stretch) { continue }
@@ -47,7 +38,63 @@ pub fn cut_out(source: Ribbon, stretch: Stretch, onto: Track) -> Patch {
     blots.push(LaidBlot { points: dab.hung_on(station), origins: dab.origins })
   }
 
-  Patch { stretch, pieces, blots }
+  Patch { stretch, lines, marks, blots }
+}
+
+// The patch has one piece of each strand that comes into its stretch, and no other.
+pub spec fn is_cut_from(part: Patch, source: Ribbon) -> Bool {
+  are_cut_from(part.lines, source.running_lines(), part.stretch)
+    and are_cut_from(part.marks, marks_in(source, part.stretch), part.stretch)
+}
+
+pub spec fn are_cut_from(pieces: [Piece], strands: [Strand], stretch: Stretch) -> Bool {
+  pieces.size == strands.size
+    and every i in 0..pieces.size { is_piece_of(pieces[i], strands[i], stretch) }
+}
+
+// It's snipped just where its strand goes through the cuts. Between them, it has a point for each
+// of the strand's marks in the stretch, which is traced to that mark.
+pub spec fn is_piece_of(piece: Piece, strand: [Mark], stretch: Stretch) -> Bool {
+  inside = strand.filter(mark => stretch.from <= mark.step() < stretch.from + stretch.length)
+  first = Int(piece.head is not none)
+  (piece.head is not none) == ribbon.crosses(strand, stretch.from)
+    and (piece.tail is not none) == ribbon.crosses(strand, stretch.from + stretch.length)
+    and piece.points.size == piece.origins.size == first + inside.size + Int(piece.tail is not none)
+    and every i, mark in inside { identical(piece.origins[first + i], mark.origin) }
+}
+
+fn marks_in(source: Ribbon, stretch: Stretch) -> List<Strand> {
+  source.strands.filter(strand => {
+    comes_into(strand, stretch) and not ribbon.is_running(strand, source.steps.size)
+  })
+}
+
+fn comes_into(strand: [Mark], stretch: Stretch) -> Bool {
+  ribbon.crosses(strand, stretch.from) or (strand.size > 0 and is_within(strand[0].step(), stretch))
+}
+
+fn pieces_of(strands: [Strand], stretch: Stretch, onto: Track) -> List<Piece> {
+  claim are_cut_from(result, strands, stretch)
+
+  strands.map(strand => piece_of(strand, stretch, onto))
+}
+
+fn piece_of(strand: [Mark], stretch: Stretch, onto: Track) -> Piece {
+  claim is_piece_of(result, strand, stretch)
+
+  head = ribbon.mark_at(strand, stretch.from)
+  tail = ribbon.mark_at(strand, stretch.from + stretch.length)
+  var marks = strand.filter(mark => is_within(mark.step(), stretch))
+  if head is some(mark) { marks.insert(0, mark) }
+  if tail is some(mark) { marks.push(mark) }
+
+  shift = F64(stretch.at) - F64(stretch.from)
+  Piece {
+    points: marks.map(mark => mark.hung_on(onto, mark.at + shift)),
+    origins: marks.map(mark => mark.origin),
+    head: head?.across,
+    tail: tail?.across,
+  }
 }
 
 // It has all the points of a blot that hangs in the stretch, and it's traced to that blot.
@@ -59,33 +106,6 @@ pub spec fn is_copy_within(laid: LaidBlot, source: Ribbon, stretch: Stretch) -> 
   }
 }
 
-// `steps` has the step that each mark of a strand hangs from.
-fn runs_within(steps: [Int], stretch: Stretch) -> List<Run> {
-  // No ink is taken from outside the stretch, and none inside it is left behind.
-  claim every run in result {
-    run.to <= steps.size and every i in run.from..run.to { is_within(steps[i], stretch) }
-  }
-
-  claim result.sum(run => run.to - run.from) == steps.count(step => is_within(step, stretch))
-  claim every i in 1..result.size { result[i - 1].to < result[i].from }
-
-  var runs = List<Run>()
-  for i, step in steps {
-    if not is_within(step, stretch) { continue }
-    if runs.last() is some(last) and last.to == i {
-      runs[runs.size - 1] = Run { from: last.from, to: i + 1 }
-    } else {
-      runs.push(Run { from: i, to: i + 1 })
-    }
-  }
-
-  runs
-}
-
 fn is_within(step: Int, stretch: Stretch) -> Bool {
   stretch.from <= step < stretch.from + stretch.length
-}
-
-fn snip(inside: Mark, outside: Mark, stretch: Stretch) -> Snip {
-  Snip { edge: if outside.step() < stretch.from { :back } else { :front }, across: inside.across }
 }

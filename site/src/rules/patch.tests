@@ -9,20 +9,20 @@ test "a stretch is carried to its place, and turned to follow the stroke" {
   cutting = cut_out(source, Stretch { at: 10, from, length: 20 }, downward)
 
   // The example's x = 260 goes to y = 40, and what was above the line is now to the east of it.
-  expect cutting.pieces.size == 2
-  for piece in cutting.pieces {
+  expect cutting.pieces().size == 2
+  for piece in cutting.pieces() {
     for i, origin in piece.origins {
       expect piece.points[i].distance(point.Point(250.0 - origin.y, origin.x - 220.0)) < 0.01
     }
   }
 
-  [wave, blot] = cutting.pieces else panic("there are two pieces")
-  expect wave.head?.edge == :back and wave.tail?.edge == :front
+  [wave, blot] = cutting.pieces() else panic("there are two pieces")
+  expect wave.head is not none and wave.tail is not none
   expect blot.head is none and blot.tail is none
 }
 
 test "a stretch beside a blot leaves it behind" {
   cutting =
     cut_out(study.study(waves_with_a_blot()), Stretch { at: 0, from: 5, length: 20 }, ruler())
-  expect cutting.pieces.size == 1
+  expect cutting.pieces().size == 1
 }

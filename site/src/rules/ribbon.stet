@@ -94,24 +94,53 @@ fn hold_forward(edit strand: Strand) {
   }
 }
 
-// Where a strand passes through a cut, and which way it's going, whichever end it was drawn from.
+// Whether the strand starts before the cut, and ends after it.
+pub fn crosses(strand: [Mark], cut: Int) -> Bool {
+  strand.size > 0 and strand[0].step() < cut <= strand[strand.size - 1].step()
+}
+
+// A running line has neither of its ends on the ribbon. Any other strand is a separate mark.
+pub fn is_running(strand: [Mark], steps: Size) -> Bool {
+  claim result == every cut in 0..=steps { crosses(strand, cut) }
+
+  crosses(strand, 0) and crosses(strand, steps)
+}
+
+pub fn Ribbon.running_lines(self) -> List<Strand> {
+  @strands.filter(strand => is_running(strand, @steps.size))
+}
+
+// The very place where the strand goes through the cut.
+pub fn mark_at(strand: [Mark], cut: Int) -> Mark? {
+  claim (result is not none) == crosses(strand, cut)
+
+  if not crosses(strand, cut) { return none }
+  i = strand.partition_point(mark => mark.step() < cut)
+  between(strand[i - 1], strand[i], cut)
+}
+
+fn between(before: Mark, after: Mark, cut: Int) -> Mark {
+  before.toward(after, (F64(cut) - before.at) / (after.at - before.at))
+}
+
+// Where a strand passes through a cut, and which way it's going.
 pub data Crossing { offset: Point, direction: Point }
 
-// The crossings of each cut from 0 to `steps`, in order from right to left.
-pub fn crossings(strands: [Strand], steps: Int) -> List<List<Crossing>> {
-  var cuts = List.filled(steps + 1, List<Crossing>())
+// The crossings of each cut from 0 to `steps`, in the order that they're sewn in. The running lines
+// come first, each in its own place, and then the separate marks from right to left.
+pub fn crossings(strands: [Strand], steps: Size) -> List<List<Crossing>> {
+  var lines = List.filled(steps + 1, List<Crossing>()), marks = copy lines
   for strand in strands {
+    edit cuts = if is_running(strand, steps) { lines } else { marks }
     for i in 1..strand.size {
-      (a, b) = (strand[i - 1], strand[i])
-      (before, after) = if a.at <= b.at { (a, b) } else { (b, a) }
+      (before, after) = (strand[i - 1], strand[i])
       for cut in max(before.step() + 1, 0)..min(after.step(), steps) + 1 {
-        middle = before.toward(after, (F64(cut) - before.at) / (after.at - before.at))
+        middle = between(before, after, cut)
         direction = after.flat().minus(before.flat()).unit()
         cuts[cut].push(Crossing { offset: Point(middle.along, middle.across), direction })
       }
     }
   }
 
-  for edit cut in cuts { cut.sort_by(crossing => crossing.offset.y) }
-  cuts
+  List.filled_by(steps + 1, cut => lines[cut] + marks[cut].sorted_by(it => it.offset.y))
 }

@@ -17,10 +17,8 @@ test "every sample's running lines close on every closed shape" {
   learned = Lesson(example)
   for shape in [Shape.ring, Shape.frame, Shape.heart] {
     ink = work.decorate(learned, track_of(shape.stroke())).ink()
-
-    // A braid that crosses an odd number of times is one loop that goes round twice.
     long = ink.filter(stroke => line.length(stroke) > 400.0)
-    expect 1 <= long.size <= example.ink.count(stroke => line.length(stroke) > 400.0)
+    expect long.size == example.ink.count(stroke => line.length(stroke) > 400.0)
     expect long.all(stroke => stroke.first() == stroke.last())
   }
 }

@@ -1,42 +1,62 @@
 // Sews each patch to the next, so that lines run on through the cuts.
 import ./line
-import ./patch { Edge, Patch, Piece, Snip }
+import ./patch { Patch, Piece }
 import ./point { Point }
 
 // A short segment from a snipped end in one patch to a snipped end in the next.
 pub data Stitch { from: Point, to: Point }
 
-// One end of one of a patch's pieces.
-data Tip { piece: Size, is_head: Bool, across: F64 }
+// The two ends of a piece. The next patch starts at this one's tails.
+type End = head | tail
 
 // How far back along a line the pull toward a seam is felt.
 const easing_length = 36.0
-
-// How far each tip stays from the middle of its seam, which leaves room for the stitch.
-const seam_allowance = 0.8
 
 // The patch that comes after patch i. On a ring, the first comes after the last.
 fn following(i: Size, count: Size, is_ring: Bool) -> Size? {
   if i + 1 < count { i + 1 } else if is_ring { 0 } else { none }
 }
 
-// Bends the snipped ends on the two sides of each seam until they nearly meet.
+// Bends the snipped ends on the two sides of each seam until they meet. Each running line meets
+// itself, and the separate marks are paired from right to left.
 pub fn draw_together(edit patches: List<Patch>, is_ring: Bool) {
   claim patches.size == old patches.size
-  claim every i in 0..patches.size { patches[i].stretch == old patches[i].stretch }
-  claim every i in 0..patches.size { identical(patches[i].blots, old patches[i].blots) }
+  claim every i in 0..patches.size { is_only_bent(patches[i], old patches[i]) }
 
   for i in 0..patches.size {
     next = following(i, patches.size, is_ring) else continue
-    (leaving, arriving) = (tips(patches[i].pieces, :front), tips(patches[next].pieces, :back))
+    for k in 0..min(patches[i].lines.size, patches[next].lines.size) {
+      (onward, back) = pulls(patches[i].lines[k], patches[next].lines[k])
+      pull(edit patches[i].lines[k], :tail, onward)
+      pull(edit patches[next].lines[k], :head, back)
+    }
+
+    (leaving, arriving) = (snipped(patches[i].marks, :tail), snipped(patches[next].marks, :head))
     for k in 0..min(leaving.size, arriving.size) {
-      from = place_of(leaving[k], patches[i].pieces)
-      to = place_of(arriving[k], patches[next].pieces)
-      shift = to.minus(from).unit().times(max(from.distance(to) / 2.0 - seam_allowance, 0.0))
-      pull(edit patches[i].pieces, leaving[k], shift)
-      pull(edit patches[next].pieces, arriving[k], shift.times(-1.0))
+      (onward, back) = pulls(patches[i].marks[leaving[k]], patches[next].marks[arriving[k]])
+      pull(edit patches[i].marks[leaving[k]], :tail, onward)
+      pull(edit patches[next].marks[arriving[k]], :head, back)
     }
   }
+}
+
+// Nothing has changed but where the points of its pieces are.
+pub spec fn is_only_bent(part: Patch, before: Patch) -> Bool {
+  part.stretch == before.stretch
+    and identical(part.blots, before.blots)
+    and are_only_bent(part.lines, before.lines)
+    and are_only_bent(part.marks, before.marks)
+}
+
+spec fn are_only_bent(pieces: [Piece], before: [Piece]) -> Bool {
+  pieces.size == before.size and every i in 0..pieces.size { is_bent_from(pieces[i], before[i]) }
+}
+
+spec fn is_bent_from(piece: Piece, before: Piece) -> Bool {
+  piece.points.size == before.points.size
+    and identical(piece.origins, before.origins)
+    and identical(piece.head, before.head)
+    and identical(piece.tail, before.tail)
 }
 
 // The stitches of each seam in turn. Seam i is the one after patch i.
@@ -52,7 +72,7 @@ pub fn sew(patches: [Patch], is_ring: Bool) -> List<List<Stitch>> {
   var seams = List<List<Stitch>>()
   for i, before in patches {
     seams.push(match following(i, patches.size, is_ring) {
-      some(next) => stitch(snipped_ends(before, :front), snipped_ends(patches[next], :back))
+      some(next) => stitch(snipped_ends(before, :tail), snipped_ends(patches[next], :head))
       none => []
     })
   }
@@ -62,7 +82,7 @@ pub fn sew(patches: [Patch], is_ring: Bool) -> List<List<Stitch>> {
 
 // If lines reach the seam from both sides, then none of them is left dangling.
 pub spec fn is_sewn(before: Patch, after: Patch, stitches: [Stitch]) -> Bool {
-  ties_up(snipped_ends(before, :front), snipped_ends(after, :back), stitches)
+  ties_up(snipped_ends(before, :tail), snipped_ends(after, :head), stitches)
 }
 
 spec fn ties_up(leaving: [Point], arriving: [Point], stitches: [Stitch]) -> Bool {
@@ -83,40 +103,48 @@ fn stitch(leaving: [Point], arriving: [Point]) -> List<Stitch> {
   })
 }
 
-fn snipped_ends(cutting: Patch, edge: Edge) -> List<Point> {
-  tips(cutting.pieces, edge).map(tip => place_of(tip, cutting.pieces))
+fn snipped_ends(cutting: Patch, end: End) -> List<Point> {
+  snipped(cutting.marks, end).map(i => place_of(cutting.marks[i], end))
 }
 
-// The ends that were snipped at an edge, in order from right to left.
-fn tips(pieces: [Piece], edge: Edge) -> List<Tip> {
-  claim result.size
-    == pieces.count(piece => piece.head?.edge == edge)
-      + pieces.count(piece => piece.tail?.edge == edge)
+fn snip(piece: Piece, end: End) -> F64? {
+  if end == :head { piece.head } else { piece.tail }
+}
 
-  var found = List<Tip>()
+// Which pieces were snipped at that end, in order from right to left.
+fn snipped(pieces: [Piece], end: End) -> List<Size> {
+  claim result.size == pieces.count(piece => snip(piece, end) is not none)
+
+  var found = List<Size>()
   for i, piece in pieces {
-    if piece.head is some(snip) and snip.edge == edge {
-      found.push(Tip { piece: i, is_head: true, across: snip.across })
-    }
-
-    if piece.tail is some(snip) and snip.edge == edge {
-      found.push(Tip { piece: i, is_head: false, across: snip.across })
-    }
+    if snip(piece, end) is not none { found.push(i) }
   }
 
-  found.sort_by(tip => tip.across)
+  found.sort_by(i => snip(pieces[i], end) else 0.0)
   found
 }
 
-fn place_of(tip: Tip, pieces: [Piece]) -> Point {
-  points = pieces[tip.piece].points
-  points[if tip.is_head { 0 } else { points.size - 1 }]
+fn place_of(piece: Piece, end: End) -> Point {
+  piece.points[if end == :head { 0 } else { piece.points.size - 1 }]
 }
 
-fn pull(edit pieces: List<Piece>, tip: Tip, shift: Point) {
-  var points = copy pieces[tip.piece].points
-  if tip.is_head { points.reverse() }
+// How far each of two pieces has to move to meet the other. A short one gives less, since it has
+// less room to bend in.
+fn pulls(leaving: Piece, arriving: Piece) -> (Point, Point) {
+  gap = place_of(arriving, :head).minus(place_of(leaving, :tail))
+  (behind, ahead) = (room_in(leaving), room_in(arriving))
+  share = behind / max(behind + ahead, 1e-9)
+  (gap.times(share), gap.times(share - 1.0))
+}
+
+fn room_in(piece: Piece) -> F64 { min(line.length(piece.points), easing_length) }
+
+fn pull(edit piece: Piece, end: End, shift: Point) {
+  claim is_bent_from(piece, old piece)
+
+  var points = copy piece.points
+  if end == :head { points.reverse() }
   line.pull_tail(edit points, shift, easing_length)
-  if tip.is_head { points.reverse() }
-  pieces[tip.piece].points = points
+  if end == :head { points.reverse() }
+  piece.points = points
 }

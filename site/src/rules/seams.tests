@@ -5,11 +5,10 @@ import ./plan { Stretch }
 fn rails(left: Int, heights: [Int]) -> Patch {
   pieces = heights.map(y => {
     points = through([(left, y), (left + 50, y), (left + 100, y)])
-    (head, tail) = (Snip { edge: :back, across: F64(y) }, Snip { edge: :front, across: F64(y) })
-    Piece { points, origins: points, head, tail }
+    Piece { points, origins: points, head: F64(y), tail: F64(y) }
   })
 
-  Patch { stretch: Stretch { at: 0, from: 0, length: 25 }, pieces }
+  Patch { stretch: Stretch { at: 0, from: 0, length: 25 }, marks: pieces }
 }
 
 test "lines are drawn together at a seam without crossing, and stay put away from it" {
@@ -18,7 +17,7 @@ test "lines are drawn together at a seam without crossing, and stay put away fro
   [seam, after_the_end] = sew(patches, false) else panic("there are two patches")
   expect seam.map(it => it.from.toward(it.to, 0.5).y.round()) == [3.0, 23.0]
   expect seam.all(it => it.from.distance(it.to) < 1.7) and after_the_end.is_empty()
-  expect patches[0].pieces[1].points[..2] == through([(0, 20), (50, 20)])
+  expect patches[0].marks[1].points[..2] == through([(0, 20), (50, 20)])
 }
 
 test "a spare line is tied to its neighbor" {
@@ -28,4 +27,14 @@ test "a spare line is tied to its neighbor" {
 
 test "a ring of one patch is sewn to itself" {
   expect sew([rails(0, [7])], true) == [[Stitch { from: Point(100.0, 7.0), to: Point(0.0, 7.0) }]]
+}
+
+test "a running line meets itself at a seam, even where another is nearer" {
+  var patches = [rails(0, [0, 20]), rails(100, [26, 6])].map(it => {
+    Patch { stretch: it.stretch, lines: it.marks }
+  })
+
+  draw_together(edit patches, false)
+  expect patches[0].lines.map(it => it.points[2]) == through([(100, 13), (100, 13)])
+  expect patches[1].lines.map(it => it.points[0]) == through([(100, 13), (100, 13)])
 }

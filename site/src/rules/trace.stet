@@ -17,7 +17,7 @@ pub data Trace {
 
 pub fn follow(done: Work, step: Size, example: Track) -> Trace? {
   stretch = try done.patches.find_where(part => part.stretch.covers(step))
-  (pieces, blots) = (done.patches[stretch].pieces, done.patches[stretch].blots)
+  (pieces, blots) = (done.patches[stretch].pieces(), done.patches[stretch].blots)
   origin = done.origins[step]
   Trace {
     stretch,

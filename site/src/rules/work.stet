@@ -20,7 +20,9 @@ pub type Work {
   claim @patches.size >= 1 and @patches[0].stretch.at == 0
   claim every i in 1..@patches.size { @patches[i].stretch.at == end_of(@patches[i - 1]) }
   claim end_of(@patches[@patches.size - 1]) == @guide.steps() == @origins.size
-  // Each is sewn to the next, and on a closed stroke the last is sewn to the first.
+  // Each has a piece of every running line.
+  claim every part in @patches { part.lines.size == @patches[0].lines.size }
+  // The separate marks of each are sewn to the next, and on a closed stroke the last to the first.
   claim @seams.size == @patches.size
   claim every i in 1..@patches.size { seams.is_sewn(@patches[i - 1], @patches[i], @seams[i - 1]) }
   claim if @guide.is_closed {
@@ -41,6 +43,9 @@ pub fn decorate(learned: Lesson, stroke: Track) -> Work {
       }
   }
 
+  // It has just the ink that the ribbon has in that stretch.
+  claim every part in result.patches { patch.is_cut_from(part, learned.ribbon) }
+
   // Every blot is a whole copy of one that hangs in its stretch of the ribbon.
   claim every part in result.patches {
     every laid in part.blots { patch.is_copy_within(laid, learned.ribbon, part.stretch) }
@@ -59,8 +64,30 @@ pub fn decorate(learned: Lesson, stroke: Track) -> Work {
   Work { guide: stroke, patches, origins, seams: stitches }
 }
 
+pub fn Work.running_count(self) -> Size { @patches[0].lines.size }
+
+// One running line, from the start of the stroke to its end.
+fn Work.running_line(self, k: Size) -> Line {
+  require k < @running_count()
+  claim @runs_right_through(result, k)
+
+  var points = @patches.flat_map(part => part.lines[k].points)
+  if @guide.is_closed { points.push(points[0]) }
+  points
+}
+
+// It's that running line's piece of every patch in turn. On a ring it goes on to where it began.
+pub spec fn Work.runs_right_through(self, drawn: Line, k: Size) -> Bool {
+  points = @patches.flat_map(part => part.lines[k].points)
+  points.size > 0 and identical(drawn, if @guide.is_closed { points + [points[0]] } else { points })
+}
+
 // The decoration as whole lines, with no sign of the seams.
 pub fn Work.ink(self) -> List<Line> {
+  // Each running line is one line, which can neither come open nor shed a loop.
+  claim result.size >= @running_count()
+  claim every k in 0..@running_count() { @runs_right_through(result[k], k) }
+
   // Each blot is a line of its own, with nothing joined to it.
   claim every part in @patches {
     every laid in part.blots {
@@ -69,8 +96,9 @@ pub fn Work.ink(self) -> List<Line> {
   }
 
   stitches: List<Line> = @seams.flat_map(seam => seam.map(stitch => [stitch.from, stitch.to]))
-  lines = weld.welded(@patches.flat_map(part => part.pieces), stitches)
-  lines + @patches.flat_map(part => part.blots.map(laid => laid.points))
+  lines = List.filled_by(@running_count(), k => @running_line(k))
+  marks = weld.welded(@patches.flat_map(part => part.marks), stitches)
+  lines + marks + @patches.flat_map(part => part.blots.map(laid => laid.points))
 }
 
 // The finished picture, with nothing about how it was made.

@@ -77,7 +77,7 @@ test "a bend to the left is copied from a bend to the left" {
 test "all the ink is a copy of ink in the example" {
   example = waves()
   for part in copy_of(example, track_of(arc(130.0, 1.0))).patches {
-    for piece in part.pieces {
+    for piece in part.pieces() {
       for i, origin in piece.origins {
         expect example.ink[0].any(point => point.distance(origin) < 2.0)
         height = piece.points[i].distance(Point(300.0, 220.0)) - 130.0
