@@ -31,8 +31,9 @@ const overlap = 120
 // A course has turned once it's come back this many steps.
 const least_retreat = 2.0
 
-// A course may start and finish wherever suits the line as a whole, or beside the line's two ends.
-type Ends = anywhere | nearby
+// A course may start and finish wherever suits the line as a whole, or beside the line's two ends,
+// or only at the guide's own.
+type Ends = anywhere | nearby | of_the_guide
 
 // Positions are counted in steps. On a ring the count runs on past the start, in either direction,
 // and a line that goes round it and closes ends a whole number of laps from where it began.
@@ -50,6 +51,13 @@ pub fn of(points: [Point], guide: Track) -> List<F64> {
   }
 
   if has_a_retreat { along(points, guide, false) } else { winding }
+}
+
+// The course of a line that's taken to run from the guide's first station to its last.
+pub fn right_through(points: [Point], guide: Track) -> List<F64> {
+  require points.size >= 2
+
+  followed(points, guide, :of_the_guide, false)
 }
 
 // The points at which a course turns back.
@@ -115,14 +123,16 @@ fn cheapest_course(
   ends: Ends,
   may_turn: Bool,
 ) -> List<Int> {
-  is_ring = guide.is_closed
+  is_pinned = ends == :of_the_guide
+  is_ring = guide.is_closed and not is_pinned
   count = if is_ring { guide.steps() } else { guide.steps() + 1 }
   places = guide.line()[..count]
   distances = looks.map(look => places.map(place => place.distance(look)))
   reach = distances.map(row => row.min() else 0.0).max() else 0.0
   cost_of_turning = if may_turn { (reach + reluctance).powi(2) } else { F64.infinity() }
 
-  var totals = List.filled(2, List.filled(count, 0.0))
+  var totals = List.filled(2, List.filled(count, if is_pinned { F64.infinity() } else { 0.0 }))
+  totals[0][0] = 0.0
   var moves = List<List<Move>>()
   for n, row in distances {
     is_end = ends == :nearby and (n == 0 or n == looks.size - 1)
@@ -138,7 +148,7 @@ fn cheapest_course(
     }
   }
 
-  lasts = totals.map(costs => cheapest_of(costs))
+  lasts = totals.map(costs => if is_pinned { count - 1 } else { cheapest_of(costs) })
   var way = if totals[0][lasts[0]] <= totals[1][lasts[1]] { 0 } else { 1 }
   var station: Int = lasts[way]
   var stations: List<Int> = [station]

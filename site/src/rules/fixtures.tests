@@ -108,6 +108,12 @@ pub fn Figure.stroke(self, seed: u16) -> Line {
   around_the_middle.map(point => point.plus(sheet.middle))
 }
 
+// A ring or a dash that's hardly larger than the curls that go on it.
+pub fn tiny_stroke(is_ring: Bool, size: u8) -> Line {
+  if is_ring { return arc(20.0 + F64(size) / 10.0, 1.0) }
+  through([(200, 200), (241 + Int(size) / 3, 200)])
+}
+
 // A kind of example on the samples' guide. All but the ready-made ones are one unbroken line, of
 // uneven size and spacing, and a seed decides the rest.
 pub type Style = ready_made(Sample) | curly | wavy

@@ -1,6 +1,7 @@
 import random
 import ./fixtures {
-  Figure, Style, arc, blot_scale, is_whole_blot, tap_at, track_of, waves, waves_with_a_blot,
+  Figure, Style, arc, blot_scale, is_whole_blot, tap_at, tiny_stroke, track_of, waves,
+  waves_with_a_blot,
 }
 import ./line { Line }
 import ./point { Point }
@@ -152,6 +153,35 @@ test "an unbroken line stays one line down the row, and sheds no loops" (
   for pupil in trained(style.example(seed), figure.stroke(seed), zeal, 6) {
     expect is_unbroken(pupil)
   }
+}
+
+fn survives_a_tiny_stroke(masters: Drawing, tiny: Line) -> Bool {
+  var row = Row(masters, 40)
+  for stroke in [arc(100.0, 1.0), arc(100.0, 1.0), tiny, tiny, tiny, arc(100.0, 1.0)] {
+    row.take_on(track_of(stroke))
+  }
+
+  row.apprentices.all(pupil => is_unbroken(pupil))
+}
+
+test "a line is still a line after it's been drawn on a tiny ring or dash" (seed: u16, size: u8) {
+  set_time_limit(120s)
+  masters = Drawing { guide: fixtures.ruler(), ink: [unsteady_curls(seed)] }
+  expect survives_a_tiny_stroke(masters, tiny_stroke(each(true, false), size))
+}
+
+test "an heir doesn't take large curls on a tiny ring for a line that goes round twice" {
+  masters = Drawing { guide: fixtures.ruler(), ink: [unsteady_curls(25)] }
+  expect survives_a_tiny_stroke(masters, tiny_stroke(true, 0))
+}
+
+test "an heir doesn't take a lone leaf on a tiny stroke for a line" {
+  masters = Drawing { guide: fixtures.ruler(), ink: [fixtures.diamond()] }
+  var row = Row(masters, 0)
+  row.take_on(track_of(tiny_stroke(each(true, false), 100)))
+  row.take_on(track_of(arc(100.0, 1.0)))
+  ink = row.apprentices[1].showpiece.ink()
+  expect ink.size > 1 and ink.all(it => is_diamond(it))
 }
 
 test "a ring closes when curls lie across the start of the one it was learned from" {

@@ -48,10 +48,12 @@ pub fn study(example: Drawing, is_heir: Bool = false) -> Ribbon {
   lines = example.ink.filter(stroke => not blot.is_blot(stroke))
   spacing = max(finest_spacing, lines.sum(stroke => line.length(stroke)) / most_marks)
   var strands = List<Strand>()
-  for stroke in lines {
+  for i, stroke in lines {
     points = evened(stroke, spacing)
     if points.is_empty() { continue }
-    for leg in legs(hang(points, positions_of(points, guide), guide)) {
+    plain = hang(points, positions_of(points, guide), guide)
+    through = if is_heir { as_a_running_line(plain, points, guide, i == 0) } else { none }
+    for leg in legs(through else plain) {
       strand = ribbon.filled_in(leg)
       if guide.is_closed {
         strands.append(laps(mend.without_overshoot(strand, guide.steps()), guide.steps()))
@@ -173,6 +175,28 @@ fn legs(strand: [Mark]) -> List<Strand> {
   }
 
   found
+}
+
+// An apprentice draws his running lines first, each from one end of the stroke to the other. If the
+// stroke is small beside the curls on it, such a line can look like a leaf, or seem to stop short
+// or to turn back. So an heir reads it as running right through, unless that's far-fetched.
+fn as_a_running_line(plain: Strand, points: [Point], guide: Track, is_first: Bool) -> Strand? {
+  if points.size < 2 or line.is_loop(points) != guide.is_closed { return none }
+
+  steps = plain.map(mark => mark.step())
+  shortfall = guide.steps() - ((steps.max() else 0) - (steps.min() else 0))
+  if 0 <= shortfall <= 1 and steps == steps.sorted() { return none }
+
+  // A first line that's about as long as the stroke is seldom a leaf, so he stretches a point.
+  is_likely = is_first and line.length(points) >= 0.75 * line.length(guide.line())
+  if not is_likely and shortfall.abs() >= guide.steps() / 2 { return none }
+  furthest = 1.5 * reach_of(plain) + (if is_likely { 60.0 } else { 10.0 })
+  through = hang(points, course.right_through(points, guide), guide)
+  if reach_of(through) <= furthest { through } else { none }
+}
+
+fn reach_of(strand: [Mark]) -> F64 {
+  strand.map(mark => mark.along.hypot(mark.across)).max() else 0.0
 }
 
 // Where each point hangs from. A line follows the guide, and anything else hangs from one place.
