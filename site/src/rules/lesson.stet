@@ -40,17 +40,27 @@ const cost_per_degree_of_bend = 3.0
 // The tip of a corner costs this much more, unless it comes from a corner that turns the same way.
 const cost_of_a_blunted_corner = 1000.0
 
+// A wrong bend drags ink out of shape, and most of all if it's far from the guide. The cost rises
+// steeply up to this, so he'd sooner leave out part of a slip than let a corner tear it.
+const cost_of_the_worst_drag = 20_000.0
+
 // A flaw of this size counts double, and larger ones count more still, since one bad join shows
 // more than several slight ones do.
 const glaring_flaw = 150.0
 const worst_flaw = 900.0
 
+// Lines this far apart can't be drawn together unnoticed, and nor can lines that meet at an angle
+// of 60 degrees. The cost rises steeply from there, until he'd give up a slip, though not a blot.
+const glaring_gap = 10.0
+const cost_of_a_tear = 3000.0
+const cost_of_the_worst_tear = 80_000.0
+
 // These keep the slips whole, and where he wished for them.
 const cost_per_step_of_a_lost_wish = 1500.0
-const cost_of_an_unwished_slip = 1800.0
+const cost_of_an_unwished_slip = 4000.0
 
 // A lone blot goes just where he wished for it, unless that would leave a line with no partner.
-const cost_of_a_misplaced_blot = 100_000.0
+const cost_of_a_misplaced_blot = 300_000.0
 
 // Zeal makes the slips both larger and more frequent.
 pub fn Lesson.new(example: Drawing, zeal: Zeal = 0, is_heir: Bool = false) -> Lesson {
@@ -84,8 +94,10 @@ fn joins_of(source: Ribbon) -> List<List<F64>> {
       if after == before + 1 { return 0.0 }
       stutter = if 0 <= before - after < shortest_repeat { cost_of_stuttering } else { 0.0 }
       unlike = texture.unlikeness(grains, min(before + 1, steps - 1), after) * cost_of_unlike_ink
-      flaw = unlike + roughness(cuts[before + 1], cuts[after])
-      cost_of_cutting + stutter + flaw + min(flaw, worst_flaw).powi(2) / glaring_flaw
+      (leaving, arriving) = (cuts[before + 1], cuts[after])
+      flaw = unlike + roughness(leaving, arriving)
+      glare = min(flaw, worst_flaw).powi(2) / glaring_flaw
+      cost_of_cutting + stutter + flaw + glare + tearing(leaving, arriving)
     })
   })
 }
@@ -108,20 +120,24 @@ pub fn Lesson.choose(self, stroke: Track) -> List<Size> {
   var stakes = List.filled(@ribbon.steps.size, 0.0)
   for dab in @ribbon.lone_blots() { stakes[dab.step] = cost_of_a_misplaced_blot }
 
+  levers = @ribbon.levers()
   misfits = List.filled_by(stroke.steps(), t => {
     bend = stroke.stations[t].bend
     List.filled_by(@ribbon.steps.size, s => {
-      misfit(@ribbon.steps[s].bend, bend) + disappointment(s, tolls[s], stakes, wished[t])
+      misfit(@ribbon.steps[s].bend, bend, levers[s])
+        + disappointment(s, tolls[s], stakes, wished[t])
     })
   })
 
   search.cheapest(misfits, @joins, stroke.is_closed)
 }
 
-fn misfit(source: Bend, wanted: Bend) -> F64 {
+fn misfit(source: Bend, wanted: Bend, lever: F64) -> F64 {
   is_alike = source.terrain() == :corner and source.sharp * wanted.sharp > 0.0
   blunting = if wanted.is_tip() and not is_alike { cost_of_a_blunted_corner } else { 0.0 }
-  source.difference(wanted) * cost_per_degree_of_bend + blunting
+  drag = source.drag(wanted, lever)
+  dragging = min(drag * drag * drag * drag, cost_of_the_worst_drag)
+  source.difference(wanted) * cost_per_degree_of_bend + blunting + dragging
 }
 
 fn disappointment(step: Int, toll: F64, stakes: [F64], wish: Int?) -> F64 {
@@ -142,4 +158,15 @@ fn roughness(leaving: [Crossing], arriving: [Crossing]) -> F64 {
   }
 
   min(total, cost_of_a_spare_line / 2.0)
+}
+
+fn tearing(leaving: [Crossing], arriving: [Crossing]) -> F64 {
+  var worst = 0.0
+  for i in 0..min(leaving.size, arriving.size) {
+    gap = leaving[i].offset.distance(arriving[i].offset) / glaring_gap
+    worst = max(worst, max(gap, leaving[i].direction.distance(arriving[i].direction)))
+  }
+
+  squared = worst * worst
+  min(squared * squared * squared * cost_of_a_tear, cost_of_the_worst_tear)
 }

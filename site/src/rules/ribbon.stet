@@ -144,3 +144,11 @@ pub fn crossings(strands: [Strand], steps: Size) -> List<List<Crossing>> {
 
   List.filled_by(steps + 1, cut => lines[cut] + marks[cut].sorted_by(it => it.offset.y))
 }
+
+// For each step, how far from the guide the lines are that go on through it.
+pub fn Ribbon.levers(self) -> List<F64> {
+  cuts = crossings(@strands, @steps.size)
+  List.filled_by(@steps.size, s => {
+    (cuts[s] + cuts[s + 1]).map(it => it.offset.distance(Point(0.0, 0.0))).max() else 0.0
+  })
+}

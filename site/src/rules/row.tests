@@ -175,6 +175,11 @@ test "an heir doesn't take large curls on a tiny ring for a line that goes round
   expect survives_a_tiny_stroke(masters, tiny_stroke(true, 0))
 }
 
+test "a line that's shrunk to the middle of a tiny ring is still a line" {
+  masters = Drawing { guide: fixtures.ruler(), ink: [unsteady_curls(21)] }
+  expect survives_a_tiny_stroke(masters, tiny_stroke(true, 1))
+}
+
 test "an heir doesn't take a lone leaf on a tiny stroke for a line" {
   masters = Drawing { guide: fixtures.ruler(), ink: [fixtures.diamond()] }
   var row = Row(masters, 0)

@@ -5,6 +5,10 @@
 // searched in full.
 const shortlist_size = 24
 
+// So may this many others, which take turns. They're dearer for now, but that's how a rhythm gets
+// shifted by two slight joins, where one join would be a tear.
+const guests = 6
+
 // How much of a ring is looked at to choose its first step.
 const opening_steps = 48
 
@@ -38,8 +42,8 @@ fn cheapest_between(
   claim every step in result { step < joins.size }
 
   var totals = added(opening, misfits[0]), came_from = List<List<u32>>()
-  for row in misfits[1..] {
-    (arriving, before) = advance(totals, joins)
+  for t, row in misfits[1..] {
+    (arriving, before) = advance(totals, joins, t)
     totals = added(arriving, row)
     came_from.push(before)
   }
@@ -49,7 +53,7 @@ fn cheapest_between(
 
 // Given the cost so far of ending at each step, finds the cost of going on to each step, and the
 // step to come from.
-fn advance(totals: [F64], joins: [List<F64>]) -> (List<F64>, List<u32>) {
+fn advance(totals: [F64], joins: [List<F64>], turn: Int) -> (List<F64>, List<u32>) {
   steps = totals.size
   var arriving = List.filled(steps, F64.infinity()), came_from = List.filled(steps, u32(0))
   for step in 1..steps {
@@ -57,8 +61,14 @@ fn advance(totals: [F64], joins: [List<F64>]) -> (List<F64>, List<u32>) {
     came_from[step] = u32(step - 1)
   }
 
-  for group in 0..min(shortlist_size, steps) {
-    before = least_of(totals, group, shortlist_size)
+  for group in 0..min(shortlist_size + guests, steps) {
+    is_guest = group >= shortlist_size
+    before = if is_guest {
+      (turn * guests + group) % steps
+    } else {
+      least_of(totals, group, shortlist_size)
+    }
+
     leaving = joins[before]
     so_far = totals[before]
     for step in 0..steps {

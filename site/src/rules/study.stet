@@ -189,7 +189,8 @@ fn as_a_running_line(plain: Strand, points: [Point], guide: Track, is_first: Boo
 
   // A first line that's about as long as the stroke is seldom a leaf, so he stretches a point.
   is_likely = is_first and line.length(points) >= 0.75 * line.length(guide.line())
-  if not is_likely and shortfall.abs() >= guide.steps() / 2 { return none }
+  may_run = is_likely or (is_first and guide.is_closed) or shortfall.abs() < guide.steps() / 2
+  if not may_run { return none }
   furthest = 1.5 * reach_of(plain) + (if is_likely { 60.0 } else { 10.0 })
   through = hang(points, course.right_through(points, guide), guide)
   if reach_of(through) <= furthest { through } else { none }

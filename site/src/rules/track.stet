@@ -37,6 +37,12 @@ pub fn Bend.difference(self, other: Bend) -> F64 {
   (@sharp - other.sharp).abs() + (@broad - other.broad).abs()
 }
 
+// How far ink is dragged out of shape in one step, if it's `lever` from the guide and is moved from
+// this bend to another.
+pub fn Bend.drag(self, other: Bend, lever: F64) -> F64 {
+  lever * (@sharp - other.sharp).abs().to_radians() / F64(sharp_steps)
+}
+
 pub data Station { point: Point, heading: Point, bend: Bend }
 
 // The last station of a closed track is in the same place as its first.

@@ -16,6 +16,9 @@ const love_of_symmetry = 12.0
 // the stroke that isn't its own.
 const love_of_elbow_room = 40.0
 
+// And how much worse, rather than have the slip's ink dragged out of shape.
+const love_of_shape = 10.0
+
 // A zealous apprentice only has eyes for the slips that are nearly as striking as the most
 // striking. That's how a row of them settles on one style. But he never gives up a blot.
 pub fn favorites_among(found: [Slip]) -> List<Slip> {
@@ -31,7 +34,7 @@ fn has_blot(slip: Slip) -> Bool { slip.blots > 0 }
 // turns, and are spread evenly, about `count` in all.
 pub fn spread(source: Ribbon, favorites: [Slip], count: Int, stroke: Track) -> List<Int?> {
   steps = stroke.steps()
-  var layout = Layout { wished: List.filled(steps, none) }
+  var layout = Layout { wished: List.filled(steps, none), levers: source.levers() }
   longest = favorites.map(slip => slip.length()).max() else return layout.wished
   room = max(steps / max(longest + breathing_room, slips.farthest_echo + 6), 1)
 
@@ -56,8 +59,9 @@ pub fn spread(source: Ribbon, favorites: [Slip], count: Int, stroke: Track) -> L
   layout.wished
 }
 
-// The wishes so far, and the middles of the blots that they put on the stroke.
-type Layout { wished: List<Int?>, blots: List<Point> = [] }
+// The wishes so far, and the middles of the blots that they put on the stroke. `levers` is the
+// ribbon's.
+type Layout { wished: List<Int?>, levers: List<F64>, blots: List<Point> = [] }
 
 // Puts the slip in its best place between two steps of the stroke, unless that's taken.
 fn Layout.fit_in(edit self, source: Ribbon, slip: Slip, stroke: Track, from: Int, to: Int) {
@@ -131,7 +135,9 @@ fn Layout.best_place(self, source: Ribbon, slip: Slip, stroke: Track, from: Int,
   places.min_by(at => {
     var cost = F64((2 * at + slip.length() - from - to).abs()) / 2.0 * love_of_symmetry
     for i in 0..slip.length() {
-      cost += source.steps[slip.from + i].bend.difference(stroke.stations[at + i].bend)
+      (own, wanted) = (source.steps[slip.from + i].bend, stroke.stations[at + i].bend)
+      cost += own.difference(wanted)
+        + own.drag(wanted, @levers[slip.from + i]).powi(2) * love_of_shape
     }
 
     for dab in source.lone_blots() {
