@@ -5,6 +5,7 @@ import ./ribbon { Crossing, Ribbon }
 import ./search
 import ./slips { Slip }
 import ./study { Drawing }
+import ./tally { Tally }
 import ./texture
 import ./track { Bend, Track }
 import ./wishes
@@ -19,8 +20,10 @@ pub type Lesson {
   favorites: List<Slip>,
   slips_per_step: F64,
   joins: List<List<F64>>,
+  tally: Tally,
 }
-  claim @joins.size == @ribbon.steps.size
+  claim @joins.size == @ribbon.steps.size and @tally.is_of(@ribbon)
+  claim every strand in @ribbon.strands { ribbon.goes_forward(strand) }
 
 // Every join costs this much, so he copies long stretches where he can.
 const cost_of_cutting = 160.0
@@ -67,12 +70,15 @@ pub fn Lesson.new(example: Drawing, zeal: Zeal = 0, is_heir: Bool = false) -> Le
   claim every dab in result.ribbon.blots { example.has(dab.origins) }
 
   plain = study.study(example, is_heir: is_heir)
-  (source, found) = enlarge.enlarged(plain, slips.find(plain, is_heir: is_heir), zeal)
+  (enlarged, found) = enlarge.enlarged(plain, slips.find(plain, is_heir: is_heir), zeal)
+  var source = enlarged
+  counted = tally.tally_up(edit source)
   favorites = if zeal > 0 { wishes.favorites_among(found) } else { found }
   wanted = (found.size * (100 + zeal)).ceil_div(100)
   slips_per_step = F64(wanted) / F64(example.guide.steps())
   Lesson {
     joins: joins_of(source),
+    tally: counted,
     ribbon: source,
     slips: found,
     odd_bits: slips.odd_bits(found, is_heir),
@@ -107,6 +113,15 @@ pub fn Lesson.choose(self, stroke: Track) -> List<Size> {
   claim result.size == stroke.steps()
   claim every step in result { step < @ribbon.steps.size }
 
+  // As many cut ends leave each step as arrive at the next, all the way round a ring.
+  claim every t in 1..result.size {
+    @ribbon.marks_through(result[t - 1] + 1) == @ribbon.marks_through(result[t])
+  }
+
+  claim if stroke.is_closed {
+    @ribbon.marks_through(result[result.size - 1] + 1) == @ribbon.marks_through(result[0])
+  }
+
   count = (@slips_per_step * F64(stroke.steps())).round().to_int_clamped(1, 1000)
   wished = wishes.spread(@ribbon, @favorites, count, stroke)
 
@@ -129,7 +144,11 @@ pub fn Lesson.choose(self, stroke: Track) -> List<Size> {
     })
   })
 
-  search.cheapest(misfits, @joins, stroke.is_closed)
+  best = search.cheapest(misfits, @joins, stroke.is_closed)
+  if @tally.fits(best, stroke.is_closed) { return best }
+
+  // The search can stray where there's no way back. Among the plain steps it can't.
+  search.cheapest_among(@tally.plain_steps, misfits, @joins, stroke.is_closed)
 }
 
 fn misfit(source: Bend, wanted: Bend, lever: F64) -> F64 {

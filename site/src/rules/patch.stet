@@ -23,6 +23,11 @@ pub data Patch {
 
 pub fn Patch.pieces(self) -> List<Piece> { @lines + @marks }
 
+// How many of its separate marks were snipped at the cut before it, and at the cut after it.
+pub fn Patch.heads(self) -> Size { @marks.count(piece => piece.head is not none) }
+
+pub fn Patch.tails(self) -> Size { @marks.count(piece => piece.tail is not none) }
+
 pub fn cut_out(source: Ribbon, stretch: Stretch, onto: Track) -> Patch {
   claim result.stretch == stretch
   claim is_cut_from(result, source)
@@ -50,6 +55,34 @@ pub spec fn is_cut_from(part: Patch, source: Ribbon) -> Bool {
 pub spec fn are_cut_from(pieces: [Piece], strands: [Strand], stretch: Stretch) -> Bool {
   pieces.size == strands.size
     and every i in 0..pieces.size { is_piece_of(pieces[i], strands[i], stretch) }
+}
+
+pub proof fn count_snips(part: Patch, source: Ribbon) {
+  require is_cut_from(part, source)
+  claim part.heads() == source.marks_through(part.stretch.from)
+  claim part.tails() == source.marks_through(part.stretch.from + part.stretch.length)
+
+  snips_are_crossings(part.marks, marks_in(source, part.stretch), part.stretch)
+  no_crossing_is_missed(source, part.stretch, part.stretch.from)
+  no_crossing_is_missed(source, part.stretch, part.stretch.from + part.stretch.length)
+}
+
+proof fn snips_are_crossings(pieces: [Piece], strands: [Strand], stretch: Stretch) {
+  require are_cut_from(pieces, strands, stretch)
+  claim pieces.count(piece => piece.head is not none)
+    == strands.count(strand => ribbon.crosses(strand, stretch.from))
+  claim pieces.count(piece => piece.tail is not none)
+    == strands.count(strand => ribbon.crosses(strand, stretch.from + stretch.length))
+
+  if pieces.size > 0 {
+    snips_are_crossings(pieces[..pieces.size - 1], strands[..strands.size - 1], stretch)
+  }
+}
+
+proof fn no_crossing_is_missed(source: Ribbon, stretch: Stretch, cut: Int) {
+  require stretch.from <= cut <= stretch.from + stretch.length
+  claim marks_in(source, stretch).count(strand => ribbon.crosses(strand, cut))
+    == source.marks_through(cut)
 }
 
 // It's snipped just where its strand goes through the cuts. Between them, it has a point for each

@@ -110,6 +110,15 @@ pub fn Ribbon.running_lines(self) -> List<Strand> {
   @strands.filter(strand => is_running(strand, @steps.size))
 }
 
+pub fn Ribbon.running_count(self) -> Size {
+  @strands.count(strand => is_running(strand, @steps.size))
+}
+
+// How many of the separate marks a cut goes through. Two cuts can only be sewn if these are equal.
+pub fn Ribbon.marks_through(self, cut: Int) -> Size {
+  @strands.count(strand => crosses(strand, cut) and not is_running(strand, @steps.size))
+}
+
 // The very place where the strand goes through the cut.
 pub fn mark_at(strand: [Mark], cut: Int) -> Mark? {
   claim (result is not none) == crosses(strand, cut)

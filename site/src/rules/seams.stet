@@ -59,8 +59,16 @@ spec fn is_bent_from(piece: Piece, before: Piece) -> Bool {
     and identical(piece.tail, before.tail)
 }
 
+// Every seam has as many snipped ends on one side as on the other.
+pub spec fn are_even(patches: [Patch], is_ring: Bool) -> Bool {
+  patches.size >= 1
+    and (not is_ring or patches[patches.size - 1].tails() == patches[0].heads())
+    and every i in 1..patches.size { patches[i - 1].tails() == patches[i].heads() }
+}
+
 // The stitches of each seam in turn. Seam i is the one after patch i.
 pub fn sew(patches: [Patch], is_ring: Bool) -> List<List<Stitch>> {
+  proved require are_even(patches, is_ring)
   claim result.size == patches.size
   claim every i in 1..patches.size { is_sewn(patches[i - 1], patches[i], result[i - 1]) }
 
@@ -80,27 +88,23 @@ pub fn sew(patches: [Patch], is_ring: Bool) -> List<List<Stitch>> {
   seams
 }
 
-// If lines reach the seam from both sides, then none of them is left dangling.
+// Each snipped end has a partner of its own on the other side, and a stitch to it.
 pub spec fn is_sewn(before: Patch, after: Patch, stitches: [Stitch]) -> Bool {
-  ties_up(snipped_ends(before, :tail), snipped_ends(after, :head), stitches)
+  before.tails() == after.heads()
+    and ties_up(snipped_ends(before, :tail), snipped_ends(after, :head), stitches)
 }
 
 spec fn ties_up(leaving: [Point], arriving: [Point], stitches: [Stitch]) -> Bool {
-  if leaving.is_empty() or arriving.is_empty() { return stitches.is_empty() }
-  stitches.size == max(leaving.size, arriving.size) and every k in 0..stitches.size {
-    identical(stitches[k].from, leaving[min(k, leaving.size - 1)])
-      and identical(stitches[k].to, arriving[min(k, arriving.size - 1)])
+  stitches.size == leaving.size == arriving.size and every k in 0..stitches.size {
+    identical(stitches[k].from, leaving[k]) and identical(stitches[k].to, arriving[k])
   }
 }
 
-// Ends are paired in order. If one side has more, its spare ends all go to the other's last.
 fn stitch(leaving: [Point], arriving: [Point]) -> List<Stitch> {
+  proved require leaving.size == arriving.size
   claim ties_up(leaving, arriving, result)
 
-  if leaving.is_empty() or arriving.is_empty() { return [] }
-  List.filled_by(max(leaving.size, arriving.size), k => {
-    Stitch { from: leaving[min(k, leaving.size - 1)], to: arriving[min(k, arriving.size - 1)] }
-  })
+  List.filled_by(leaving.size, k => Stitch { from: leaving[k], to: arriving[k] })
 }
 
 fn snipped_ends(cutting: Patch, end: End) -> List<Point> {

@@ -20,11 +20,6 @@ test "lines are drawn together at a seam without crossing, and stay put away fro
   expect patches[0].marks[1].points[..2] == through([(0, 20), (50, 20)])
 }
 
-test "a spare line is tied to its neighbor" {
-  seam = sew([rails(0, [0, 20]), rails(100, [5])], false)[0]
-  expect seam.map(it => (it.from.y, it.to.y)) == [(0.0, 5.0), (20.0, 5.0)]
-}
-
 test "a ring of one patch is sewn to itself" {
   expect sew([rails(0, [7])], true) == [[Stitch { from: Point(100.0, 7.0), to: Point(0.0, 7.0) }]]
 }

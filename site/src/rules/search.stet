@@ -30,6 +30,22 @@ pub fn cheapest(misfits: [List<F64>], joins: [List<F64>], is_ring: Bool) -> List
   cheapest_between(opening, joins.map(leaving => leaving[first]), misfits, joins)
 }
 
+// The same, with only some of the ribbon's steps to choose from.
+pub fn cheapest_among(
+  allowed: [Size],
+  misfits: [List<F64>],
+  joins: [List<F64>],
+  is_ring: Bool,
+) -> List<Size> {
+  require misfits.size >= 1 and allowed.size >= 1
+  claim result.size == misfits.size
+  claim every step in result { allowed.has(step) }
+
+  fewer_misfits = misfits.map(row => allowed.map(step => row[step]))
+  fewer_joins = allowed.map(before => allowed.map(after => joins[before][after]))
+  cheapest(fewer_misfits, fewer_joins, is_ring).map(i => allowed[i])
+}
+
 // `opening` and `closing` have what it costs to start and to finish with each step.
 fn cheapest_between(
   opening: [F64],

@@ -2,7 +2,8 @@
 import ./lesson { Lesson }
 import ./line { Line }
 import ./patch { Patch }
-import ./plan
+import ./plan { Stretch }
+import ./ribbon { Ribbon }
 import ./seams { Stitch }
 import ./study { Drawing }
 import ./track { Track }
@@ -57,11 +58,33 @@ pub fn decorate(learned: Lesson, stroke: Track) -> Work {
     sources[stretch.at + stretch.length - 1] == stretch.from + stretch.length - 1
   }
 
-  var patches = stretches.map(stretch => patch.cut_out(learned.ribbon, stretch, stroke))
-  seams.draw_together(edit patches, stroke.is_closed)
+  patches = laid_out(learned.ribbon, stretches, stroke)
+  prove every part in patches {
+    part.heads() == learned.ribbon.marks_through(part.stretch.from)
+      and part.tails() == learned.ribbon.marks_through(part.stretch.from + part.stretch.length)
+  } by {
+    patch.count_snips(part, learned.ribbon)
+  }
+
   stitches = seams.sew(patches, stroke.is_closed)
   origins = sources.map(step => learned.ribbon.steps[step].origin)
   Work { guide: stroke, patches, origins, seams: stitches }
+}
+
+// A patch for each stretch, bent to meet its neighbors.
+fn laid_out(source: Ribbon, stretches: [Stretch], stroke: Track) -> List<Patch> {
+  claim result.size == stretches.size
+  claim every i, part in result {
+    part.stretch == stretches[i] and patch.is_cut_from(part, source)
+  }
+
+  claim every part in result {
+    every laid in part.blots { patch.is_copy_within(laid, source, part.stretch) }
+  }
+
+  var patches = stretches.map(stretch => patch.cut_out(source, stretch, stroke))
+  seams.draw_together(edit patches, stroke.is_closed)
+  patches
 }
 
 pub fn Work.running_count(self) -> Size { @patches[0].lines.size }

@@ -173,3 +173,46 @@ test "a large closed shape beside the line is copied whole" {
   expect ink.size == ovals.size + 1 and not ovals.is_empty()
   expect ovals.all(it => line.length(it).is_near(line.length(oval), 2.0))
 }
+
+// A level dash that starts so far along the ruler, and is so long and so high.
+data Dash { start: u8, length: u8, height: u8 }
+type Dashes = List<Dash> where it.size <= 8
+
+fn Dash.ink(self) -> Line {
+  (from, y) = (100 + Int(@start) * 3 / 2, 160 + Int(@height) / 3)
+  through([(from, y), (min(from + 20 + Int(@length), 500), y)])
+}
+
+// Whether each end of each line was an end in the example too.
+fn ends_only_where_the_pen_did(done: Work, example: Drawing) -> Bool {
+  lifts = example.ink.flat_map(it => [it[0], it[it.size - 1]])
+  var allowed: Line = []
+  for piece in done.patches.flat_map(part => part.pieces()) {
+    for i in [0, piece.points.size - 1] {
+      if lifts.any(it => it.distance(piece.origins[i]) < 0.01) { allowed.push(piece.points[i]) }
+    }
+  }
+
+  done.ink().all(it => is_loop(it) or (allowed.has(it[0]) and allowed.has(it[it.size - 1])))
+}
+
+test "on a ring, long marks end only where the pen was lifted, and a line among them closes" (
+  dashes: Dashes,
+  has_line: Bool,
+  size: u8,
+) {
+  set_time_limit(120s)
+  lines: List<Line> = if has_line { waves().ink } else { [] }
+  example = Drawing { guide: ruler(), ink: lines + dashes.map(it => it.ink()) }
+  done = copy_of(example, track_of(arc(22.0 + F64(size) / 2.0, 1.0)))
+  expect ends_only_where_the_pen_did(done, example)
+  if has_line { expect is_loop(done.ink()[0]) }
+}
+
+test "a ring closes even if more and more lines join the example, and none leaves" {
+  (spacing, count, length) = each((60, 6, 400), (4, 12, 44))
+  ink = List.filled_by(count, i => through([(100 + spacing * i, 200 - 3 * i), (520, 200 - 3 * i)]))
+  guide = track_of(through([(100, 200), (100 + length, 200)]))
+  done = copy_of(Drawing { guide, ink }, track_of(arc(100.0, 1.0)))
+  expect not done.ink().is_empty() and ends_only_where_the_pen_did(done, Drawing { guide, ink })
+}
