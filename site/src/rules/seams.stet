@@ -2,12 +2,7 @@
 import ./line
 import ./patch { Patch, Piece }
 import ./point { Point }
-
-// A short segment from a snipped end in one patch to a snipped end in the next.
-pub data Stitch { from: Point, to: Point }
-
-// The two ends of a piece. The next patch starts at this one's tails.
-type End = head | tail
+import ./weld { End, Knot, Part }
 
 // How far back along a line the pull toward a seam is felt.
 const easing_length = 36.0
@@ -66,49 +61,138 @@ pub spec fn are_even(patches: [Patch], is_ring: Bool) -> Bool {
     and every i in 1..patches.size { patches[i - 1].tails() == patches[i].heads() }
 }
 
-// The stitches of each seam in turn. Seam i is the one after patch i.
-pub fn sew(patches: [Patch], is_ring: Bool) -> List<List<Stitch>> {
+// The separate marks of all the patches, and the stitches that tie their snipped ends together.
+pub fn sew(patches: [Patch], is_ring: Bool) -> List<Part> {
   proved require are_even(patches, is_ring)
-  claim result.size == patches.size
-  claim every i in 1..patches.size { is_sewn(patches[i - 1], patches[i], result[i - 1]) }
 
-  // A ring's decoration closes, since its last patch is sewn to its first like any other two.
-  claim if is_ring and patches.size > 0 {
-    is_sewn(patches[patches.size - 1], patches[0], result[patches.size - 1])
+  // Every end that's snipped at a seam is tied once, and no other is.
+  claim every knot: Knot {
+    result.count(it => it.from == knot) == Int(is_tied(patches, knot, is_ring))
+      and result.count(it => it.to == knot) == Int(is_tied(patches, knot, is_ring))
   }
 
-  var seams = List<List<Stitch>>()
-  for i, before in patches {
-    seams.push(match following(i, patches.size, is_ring) {
-      some(next) => stitch(snipped_ends(before, :tail), snipped_ends(patches[next], :head))
-      none => []
+  claim every part in result {
+    is_mark(part, patches, is_ring) or is_stitch(part, patches, is_ring)
+  }
+
+  claim every i, cutting in patches {
+    every mark in 0..cutting.marks.size {
+      any part in result { identical(part, part_for(patches, i, mark, is_ring)) }
+    }
+  }
+
+  claim result.count(it => it.from?.end != :tail) == patches.sum(it => it.marks.size)
+
+  var parts = List<Part>()
+  for i in 0..patches.size {
+    invariant every knot: Knot {
+      before = if knot.patch == 0 { patches.size - 1 } else { knot.patch - 1 }
+      is_reached = if knot.end == :head { before < i } else { knot.patch < i }
+      parts.count(it => it.from == knot) == Int(knot.patch < i and is_tied(patches, knot, is_ring))
+        and parts.count(it => it.to == knot) == Int(is_reached and is_tied(patches, knot, is_ring))
+    }
+
+    invariant parts.count(it => it.from?.end != :tail) == patches[..i].sum(it => it.marks.size)
+
+    parts.append(marks_of(patches, i, is_ring))
+    parts.append(stitches_after(patches, i, is_ring))
+  }
+
+  parts
+}
+
+// Whether that end of that mark was snipped at a seam. The ends of an open stroke aren't seams.
+pub fn is_tied(patches: [Patch], knot: Knot, is_ring: Bool) -> Bool {
+  piece = patches.get(knot.patch)?.marks.get(knot.mark) else return false
+  outermost = if knot.end == :head { 0 } else { patches.size - 1 }
+  snip(piece, knot.end) is not none and (is_ring or knot.patch != outermost)
+}
+
+pub fn part_for(patches: [Patch], i: Size, mark: Size, is_ring: Bool) -> Part {
+  require i < patches.size and mark < patches[i].marks.size
+
+  (head, tail) = (Knot { patch: i, mark, end: :head }, Knot { patch: i, mark, end: :tail })
+  Part {
+    points: patches[i].marks[mark].points,
+    from: if is_tied(patches, head, is_ring) { head } else { none },
+    to: if is_tied(patches, tail, is_ring) { tail } else { none },
+  }
+}
+
+pub spec fn is_mark(part: Part, patches: [Patch], is_ring: Bool) -> Bool {
+  any i, cutting in patches {
+    any mark in 0..cutting.marks.size { identical(part, part_for(patches, i, mark, is_ring)) }
+  }
+}
+
+// It goes straight from a tail in one patch to a head in the next.
+pub spec fn is_stitch(part: Part, patches: [Patch], is_ring: Bool) -> Bool {
+  from = part.from else return false
+  to = part.to else return false
+  (from.end == :tail and is_tied(patches, from, is_ring))
+    and (to.end == :head and is_tied(patches, to, is_ring))
+    and following(from.patch, patches.size, is_ring) == to.patch
+    and part.points.size == 2
+    and identical(part.points[0], place_of(patches[from.patch].marks[from.mark], :tail))
+    and identical(part.points[1], place_of(patches[to.patch].marks[to.mark], :head))
+}
+
+fn marks_of(patches: [Patch], i: Size, is_ring: Bool) -> List<Part> {
+  require i < patches.size
+  claim result.size == patches[i].marks.size
+  claim every mark, part in result { identical(part, part_for(patches, i, mark, is_ring)) }
+  claim every knot: Knot {
+    is_here = knot.patch == i and is_tied(patches, knot, is_ring)
+    result.count(it => it.from == knot) == Int(is_here and knot.end == :head)
+      and result.count(it => it.to == knot) == Int(is_here and knot.end == :tail)
+  }
+
+  var parts = List<Part>()
+  for mark in 0..patches[i].marks.size {
+    invariant every knot: Knot {
+      is_done = knot.patch == i and knot.mark < mark and is_tied(patches, knot, is_ring)
+      parts.count(it => it.from == knot) == Int(is_done and knot.end == :head)
+        and parts.count(it => it.to == knot) == Int(is_done and knot.end == :tail)
+    }
+
+    parts.push(part_for(patches, i, mark, is_ring))
+  }
+
+  parts
+}
+
+fn stitches_after(patches: [Patch], i: Size, is_ring: Bool) -> List<Part> {
+  proved require i < patches.size and are_even(patches, is_ring)
+  claim every part in result { is_stitch(part, patches, is_ring) }
+  claim every knot: Knot {
+    is_leaving = knot.end == :tail and knot.patch == i
+    is_arriving = knot.end == :head and following(i, patches.size, is_ring) == knot.patch
+    result.count(it => it.from == knot) == Int(is_leaving and is_tied(patches, knot, is_ring))
+      and result.count(it => it.to == knot) == Int(is_arriving and is_tied(patches, knot, is_ring))
+  }
+
+  next = following(i, patches.size, is_ring) else return []
+  (leaving, arriving) = (snipped(patches[i].marks, :tail), snipped(patches[next].marks, :head))
+  var stitches = List<Part>()
+  for k in 0..leaving.size {
+    invariant every knot: Knot {
+      is_leaving = knot.end == :tail and knot.patch == i
+      is_arriving = knot.end == :head and knot.patch == next
+      stitches.count(it => it.from == knot)
+          == (if is_leaving { leaving[..k].count(it => it == knot.mark) } else { 0 })
+        and stitches.count(it => it.to == knot)
+          == (if is_arriving { arriving[..k].count(it => it == knot.mark) } else { 0 })
+    }
+
+    (before, after) = (patches[i].marks[leaving[k]], patches[next].marks[arriving[k]])
+    stitches.push(Part {
+      points: [place_of(before, :tail), place_of(after, :head)],
+      from: Knot { patch: i, mark: leaving[k], end: :tail },
+      to: Knot { patch: next, mark: arriving[k], end: :head },
     })
   }
 
-  seams
-}
-
-// Each snipped end has a partner of its own on the other side, and a stitch to it.
-pub spec fn is_sewn(before: Patch, after: Patch, stitches: [Stitch]) -> Bool {
-  before.tails() == after.heads()
-    and ties_up(snipped_ends(before, :tail), snipped_ends(after, :head), stitches)
-}
-
-spec fn ties_up(leaving: [Point], arriving: [Point], stitches: [Stitch]) -> Bool {
-  stitches.size == leaving.size == arriving.size and every k in 0..stitches.size {
-    identical(stitches[k].from, leaving[k]) and identical(stitches[k].to, arriving[k])
-  }
-}
-
-fn stitch(leaving: [Point], arriving: [Point]) -> List<Stitch> {
-  proved require leaving.size == arriving.size
-  claim ties_up(leaving, arriving, result)
-
-  List.filled_by(leaving.size, k => Stitch { from: leaving[k], to: arriving[k] })
-}
-
-fn snipped_ends(cutting: Patch, end: End) -> List<Point> {
-  snipped(cutting.marks, end).map(i => place_of(cutting.marks[i], end))
+  stitches
 }
 
 fn snip(piece: Piece, end: End) -> F64? {
@@ -118,6 +202,10 @@ fn snip(piece: Piece, end: End) -> F64? {
 // Which pieces were snipped at that end, in order from right to left.
 fn snipped(pieces: [Piece], end: End) -> List<Size> {
   claim result.size == pieces.count(piece => snip(piece, end) is not none)
+  claim every i in result { i < pieces.size and snip(pieces[i], end) is not none }
+  claim every i: Size {
+    result.count(it => it == i) == Int(i < pieces.size and snip(pieces[i], end) is not none)
+  }
 
   var found = List<Size>()
   for i, piece in pieces {

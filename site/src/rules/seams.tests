@@ -1,4 +1,5 @@
 import ./fixtures { through }
+import ./line { Line }
 import ./plan { Stretch }
 
 // A patch of level lines from x = `left` to 100 further on, one at each height.
@@ -11,17 +12,20 @@ fn rails(left: Int, heights: [Int]) -> Patch {
   Patch { stretch: Stretch { at: 0, from: 0, length: 25 }, marks: pieces }
 }
 
+fn stitches_of(patches: [Patch], is_ring: Bool) -> List<Line> {
+  sew(patches, is_ring).filter(it => it.from?.end == :tail).map(it => it.points)
+}
+
 test "lines are drawn together at a seam without crossing, and stay put away from it" {
   var patches: List<Patch> = [rails(0, [0, 20]), rails(100, [26, 6])]
   draw_together(edit patches, false)
-  [seam, after_the_end] = sew(patches, false) else panic("there are two patches")
-  expect seam.map(it => it.from.toward(it.to, 0.5).y.round()) == [3.0, 23.0]
-  expect seam.all(it => it.from.distance(it.to) < 1.7) and after_the_end.is_empty()
+  expect stitches_of(patches, false)
+    == [through([(100, 3), (100, 3)]), through([(100, 23), (100, 23)])]
   expect patches[0].marks[1].points[..2] == through([(0, 20), (50, 20)])
 }
 
 test "a ring of one patch is sewn to itself" {
-  expect sew([rails(0, [7])], true) == [[Stitch { from: Point(100.0, 7.0), to: Point(0.0, 7.0) }]]
+  expect stitches_of([rails(0, [7])], true) == [through([(100, 7), (0, 7)])]
 }
 
 test "a running line meets itself at a seam, even where another is nearer" {

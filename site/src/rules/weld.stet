@@ -1,80 +1,101 @@
-// Joins lines that end where another begins or ends, as if one pen had drawn them all.
+// Joins the parts that are tied together, as if one pen had drawn them all.
 import ./line { Line }
-import ./patch { Piece }
 
-data Part { points: Line, is_head_snipped: Bool = false, is_tail_snipped: Bool = false }
+// The two ends of a piece. The next patch starts at this one's tails.
+pub type End = head | tail
 
-data End { part: Size, is_head: Bool }
+// A snipped end of one of a patch's separate marks.
+pub data Knot { patch: Size, mark: Size, end: End }
 
-type Spot = (u64, u64)
+// A piece or a stitch. It starts at the knot `from` and ends at `to`, or else that end is free.
+pub data Part { points: Line, from: Knot?, to: Knot? } where points.size >= 1
 
-fn End.spot(self, parts: [Part]) -> Spot {
-  points = parts[@part].points
-  point = points[if @is_head { 0 } else { points.size - 1 }]
-  (point.x.bits(), point.y.bits())
-}
-
-fn End.is_snipped(self, parts: [Part]) -> Bool {
-  if @is_head { parts[@part].is_head_snipped } else { parts[@part].is_tail_snipped }
-}
-
-// A line that comes back to its start stays that way, with its last point equal to its first.
-//
-// Where a braid was cut just as its strands crossed, several ends share a spot. So that no line
-// turns back there, a snipped end is only joined to a stitch, and a stitch tries the pieces first.
-pub fn welded(pieces: [Piece], stitches: [Line]) -> List<Line> {
-  var parts = pieces.map(piece => Part {
-    points: piece.points,
-    is_head_snipped: piece.head is not none,
-    is_tail_snipped: piece.tail is not none,
-  })
-
-  parts.append(stitches.map(points => Part { points }))
-  var loose = Loose(parts), joined = List<Line>()
-  for i, first in parts {
-    if not loose.use_up(i) { continue }
-    var whole = copy first.points
-    for is_head in [false, true] {
-      loose.extend(edit whole, End { part: i, is_head }, parts)
-      whole.reverse()
-    }
-
-    joined.push(whole)
+// Parts in the order that they're drawn in. Each starts at the knot where the one before it ends.
+pub type Thread { pub readonly parts: List<Part> }
+  claim @parts.size >= 1
+  claim every i in 1..@parts.size {
+    @parts[i].from is not none and @parts[i].from == @parts[i - 1].to
   }
 
-  joined
+pub fn Thread.from(self) -> Knot? { @parts[0].from }
+
+pub fn Thread.to(self) -> Knot? { @parts[@parts.size - 1].to }
+
+// As many parts start at each knot as end there.
+pub spec fn is_balanced(parts: [Part]) -> Bool {
+  every knot: Knot {
+    parts.count(it => it.from == knot) == parts.count(it => it.to == knot)
+  }
 }
 
-// The parts that haven't been used yet, by where they end.
-type Loose { ending_at: Map<Spot, List<End>>, is_used: List<Bool> }
+pub fn welded(parts: [Part]) -> List<Thread> {
+  // Every part is used once, and nothing else is.
+  claim is_permutation(result.flat_map(thread => thread.parts), parts)
 
-fn Loose.new(parts: [Part]) -> Loose {
-  var ending_at = Map<Spot, List<End>>()
-  for i, part in parts {
-    if part.points.is_empty() { continue }
-    for is_head in [true, false] {
-      end = End { part: i, is_head }
-      ending_at.get_or_insert(end.spot(parts), []).push(end)
-    }
+  // No thread stops at a knot, unless it's come back to where it began.
+  claim if is_balanced(parts) {
+    every thread in result { thread.from() == thread.to() }
   }
 
-  Loose { ending_at, is_used: parts.map(part => part.points.is_empty()) }
+  var loose = parts.reversed(), threads = List<Thread>()
+  while loose.pop() is some(first) {
+    invariant is_permutation(threads.flat_map(thread => thread.parts) + loose, parts)
+    invariant if is_balanced(parts) {
+      is_balanced(loose) and every thread in threads { thread.from() == thread.to() }
+    }
+
+    threads.push(thread_through(first, edit loose))
+  }
+
+  threads
 }
 
-// Returns false if the part has been used already.
-fn Loose.use_up(edit self, i: Int) -> Bool { not replace(edit @is_used[i], true) }
+// Follows the knots both ways from one part, and takes the parts that it finds out of `loose`.
+fn thread_through(first: Part, edit loose: List<Part>) -> Thread {
+  claim is_permutation(result.parts + loose, old loose + [first])
+  claim if is_balanced(old loose + [first]) { is_balanced(loose) and result.from() == result.to() }
 
-fn Loose.extend(edit self, edit whole: Line, from: End, parts: [Part]) {
-  var end = from
+  var parts: List<Part> = [first]
   loop {
-    candidates = @ending_at.get(end.spot(parts)) else return
-    next = candidates.first_where(it => {
-      not @is_used[it.part] and not (it.is_snipped(parts) and end.is_snipped(parts))
-    }) else return
+    // The thread so far counts as one part.
+    invariant if is_balanced(old loose + [first]) {
+      every knot: Knot {
+        loose.count(it => it.from == knot) + Int(parts[0].from == knot)
+          == loose.count(it => it.to == knot) + Int(parts[parts.size - 1].to == knot)
+      }
+    }
 
-    points = parts[next.part].points
-    if next.is_head { whole.extend(points[1..]) } else { whole.extend(points.reversed()[1..]) }
-    end = End { part: next.part, is_head: not next.is_head }
-    @is_used[end.part] = true
+    (from, to) = (parts[0].from, parts[parts.size - 1].to)
+    if to is not none and loose.find_last_where(it => it.from == to) is some(i) {
+      parts.push(loose.remove(i))
+    } else if from is not none and loose.find_last_where(it => it.to == from) is some(i) {
+      parts.insert(0, loose.remove(i))
+    } else {
+      return Thread { parts }
+    }
   }
+}
+
+pub fn Thread.line(self) -> Line {
+  claim @is_drawn_by(result)
+  claim identical(result[0], @parts[0].points[0])
+  claim if @from() is none {
+    last = @parts[@parts.size - 1].points
+    identical(result[result.size - 1], last[last.size - 1])
+  }
+
+  var points = @parts.flat_map(part => part.points)
+  prove identical(points[0], @parts[0].points[0]) by {
+    flat_map_join(@parts[..1], @parts[1..], part => part.points)
+    prove identical(@parts[..1] + @parts[1..], @parts[..])
+  }
+
+  if @from() is not none { points.push(points[0]) }
+  points
+}
+
+// It's the points of each part in turn. If it starts at a knot, it goes on to where it began.
+pub spec fn Thread.is_drawn_by(self, drawn: Line) -> Bool {
+  points = @parts.flat_map(part => part.points)
+  points.size > 0 and identical(drawn, if @from() is none { points } else { points + [points[0]] })
 }

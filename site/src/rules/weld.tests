@@ -1,18 +1,25 @@
 import ./fixtures { through }
 
-test "lines are joined whichever way they run, and a stray one is left alone" {
-  middle = through([(1, 0), (2, 0)])
-  stray = through([(5, 5), (6, 6)])
-  expect welded([], [middle, stray, through([(3, 0), (2, 0)]), through([(0, 0), (1, 0)])])
-    == [through([(0, 0), (1, 0), (2, 0), (3, 0)]), stray]
+fn knot(n: Int?) -> Knot? { Knot { patch: try n, mark: 0, end: :head } }
+
+fn part(corners: [(Int, Int)], from: Int?, to: Int?) -> Part {
+  Part { points: through(corners), from: knot(from), to: knot(to) }
+}
+
+fn lines_of(parts: [Part]) -> List<Line> { welded(parts).map(thread => thread.line()) }
+
+test "parts are joined whatever order they come in, and a stray one is left alone" {
+  (middle, stray) = (part([(1, 0), (2, 0)], 1, 2), part([(2, 0), (6, 6)], none, none))
+  expect lines_of([middle, stray, part([(3, 0)], 2, none), part([(0, 0)], none, 1)])
+    == [through([(0, 0), (1, 0), (2, 0), (3, 0)]), stray.points]
 }
 
 test "the sides of a triangle make one loop" {
-  sides = [through([(0, 0), (4, 0)]), through([(0, 3), (0, 0)]), through([(4, 0), (0, 3)])]
-  expect welded([], sides) == [through([(0, 0), (4, 0), (0, 3), (0, 0)])]
+  sides = [part([(0, 0)], 1, 2), part([(0, 3)], 3, 1), part([(4, 0)], 2, 3)]
+  expect lines_of(sides) == [through([(0, 0), (4, 0), (0, 3), (0, 0)])]
 }
 
-test "no ink is lost or added" (segments: List<(Bool, Bool, Bool, Bool)>) {
-  lines = segments.map(((a, b, c, d)) => through([(Int(a), Int(b)), (Int(c), Int(d))]))
-  expect welded([], lines).sum(whole => whole.size - 1) == segments.size
+test "no ink is lost or added" (ends: List<(Bool, Bool)>) {
+  parts = ends.map(((from, to)) => part([(0, 0), (1, 1)], Int(from), Int(to)))
+  expect lines_of(parts).sum(whole => whole.size - 1) == 2 * parts.size
 }

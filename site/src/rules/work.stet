@@ -3,19 +3,19 @@ import ./lesson { Lesson }
 import ./line { Line }
 import ./patch { Patch }
 import ./plan { Stretch }
+import ./point { Point }
 import ./ribbon { Ribbon }
-import ./seams { Stitch }
+import ./seams
 import ./study { Drawing }
 import ./track { Track }
-import ./weld
+import ./weld { Part, Thread }
 
-// Seam i comes after patch i. `origins` has, for each step of the guide, the step of the example's
-// guide that it was copied from.
+// `origins` has, for each step of the guide, the step of the example's guide that it was copied
+// from.
 pub type Work {
   pub readonly guide: Track,
   pub readonly patches: List<Patch>,
   pub readonly origins: List<Int>,
-  seams: List<List<Stitch>>,
 }
   // The patches cover the guide from end to end, with no gap or overlap.
   claim @patches.size >= 1 and @patches[0].stretch.at == 0
@@ -23,12 +23,8 @@ pub type Work {
   claim end_of(@patches[@patches.size - 1]) == @guide.steps() == @origins.size
   // Each has a piece of every running line.
   claim every part in @patches { part.lines.size == @patches[0].lines.size }
-  // The separate marks of each are sewn to the next, and on a closed stroke the last to the first.
-  claim @seams.size == @patches.size
-  claim every i in 1..@patches.size { seams.is_sewn(@patches[i - 1], @patches[i], @seams[i - 1]) }
-  claim if @guide.is_closed {
-    seams.is_sewn(@patches[@patches.size - 1], @patches[0], @seams[@patches.size - 1])
-  }
+  // No seam has a spare end, and on a closed stroke that goes for the one where it began too.
+  claim seams.are_even(@patches, @guide.is_closed)
 
 spec fn end_of(part: Patch) -> Int { part.stretch.at + part.stretch.length }
 
@@ -46,6 +42,7 @@ pub fn decorate(learned: Lesson, stroke: Track) -> Work {
 
   // It has just the ink that the ribbon has in that stretch.
   claim every part in result.patches { patch.is_cut_from(part, learned.ribbon) }
+  claim result.running_count() == learned.ribbon.running_count()
 
   // Every blot is a whole copy of one that hangs in its stretch of the ribbon.
   claim every part in result.patches {
@@ -66,9 +63,16 @@ pub fn decorate(learned: Lesson, stroke: Track) -> Work {
     patch.count_snips(part, learned.ribbon)
   }
 
-  stitches = seams.sew(patches, stroke.is_closed)
+  // Each patch starts and ends with the steps that were chosen, and those fit.
+  prove every part in patches {
+    sources[part.stretch.at] == part.stretch.from
+      and sources[end_of(part) - 1] + 1 == part.stretch.from + part.stretch.length
+  }
+
+  prove every i in 1..patches.size { patches[i].stretch.at == end_of(patches[i - 1]) }
+  prove every i in 1..patches.size { patches[i - 1].tails() == patches[i].heads() }
   origins = sources.map(step => learned.ribbon.steps[step].origin)
-  Work { guide: stroke, patches, origins, seams: stitches }
+  Work { guide: stroke, patches, origins }
 }
 
 // A patch for each stretch, bent to meet its neighbors.
@@ -105,24 +109,105 @@ pub spec fn Work.runs_right_through(self, drawn: Line, k: Size) -> Bool {
   points.size > 0 and identical(drawn, if @guide.is_closed { points + [points[0]] } else { points })
 }
 
+// The separate marks, each put back together across the seams.
+pub fn Work.threads(self) -> List<Thread> {
+  // They're just the pieces and the stitches, and none stops at a seam.
+  claim is_permutation(result.flat_map(it => it.parts), seams.sew(@patches, @guide.is_closed))
+  claim every thread in result { thread.from() == thread.to() }
+  claim every thread in result {
+    every part in thread.parts { @is_free_only_where_the_pen_was(part) }
+  }
+
+  weld.welded(seams.sew(@patches, @guide.is_closed))
+}
+
+pub fn Work.blots(self) -> List<Line> {
+  @patches.flat_map(part => part.blots.map(laid => laid.points))
+}
+
 // The decoration as whole lines, with no sign of the seams.
 pub fn Work.ink(self) -> List<Line> {
+  // It's the running lines, the separate marks and the blots, and nothing else.
+  spec marks = @threads()
+  claim result.size == @running_count() + marks.size + @blots().size
+
   // Each running line is one line, which can neither come open nor shed a loop.
-  claim result.size >= @running_count()
   claim every k in 0..@running_count() { @runs_right_through(result[k], k) }
+  claim every i, thread in marks { thread.is_drawn_by(result[@running_count() + i]) }
 
   // Each blot is a line of its own, with nothing joined to it.
+  claim identical(result[@running_count() + marks.size..], @blots()[..])
   claim every part in @patches {
     every laid in part.blots {
       any drawn in result { identical(drawn, laid.points) }
     }
   }
 
-  stitches: List<Line> = @seams.flat_map(seam => seam.map(stitch => [stitch.from, stitch.to]))
+  // On a closed stroke, every other line closes too, or else its ends are the example's own.
+  claim if @guide.is_closed {
+    every i in 0..@running_count() + marks.size {
+      closes(result[i]) or (i >= @running_count() and @has_the_pens_ends(result[i]))
+    }
+  }
+
   lines = List.filled_by(@running_count(), k => @running_line(k))
-  marks = weld.welded(@patches.flat_map(part => part.marks), stitches)
-  lines + marks + @patches.flat_map(part => part.blots.map(laid => laid.points))
+  lines + @threads().map(thread => thread.line()) + @blots()
+}
+
+pub spec fn closes(drawn: Line) -> Bool {
+  drawn.size >= 2 and identical(drawn[0], drawn[drawn.size - 1])
+}
+
+// It starts where the pen went down in the example, and ends where the pen came up.
+pub spec fn Work.has_the_pens_ends(self, drawn: Line) -> Bool {
+  drawn.size >= 1 and @has_pen_down_at(drawn[0]) and @has_pen_up_at(drawn[drawn.size - 1])
+}
+
+spec fn Work.is_free_only_where_the_pen_was(self, part: Part) -> Bool {
+  not @guide.is_closed
+    or ((part.from is not none or @has_pen_down_at(part.points[0]))
+      and (part.to is not none or @has_pen_up_at(part.points[part.points.size - 1])))
+}
+
+spec fn Work.has_pen_down_at(self, place: Point) -> Bool {
+  any part in @patches {
+    any piece in part.marks { piece.head is none and identical(piece.points[0], place) }
+  }
+}
+
+spec fn Work.has_pen_up_at(self, place: Point) -> Bool {
+  any part in @patches {
+    any piece in part.marks {
+      piece.tail is none and identical(piece.points[piece.points.size - 1], place)
+    }
+  }
 }
 
 // The finished picture, with nothing about how it was made.
 pub fn Work.drawing(self) -> Drawing { Drawing { guide: @guide, ink: @ink() } }
+
+// What a user is promised. If the example is only unbroken lines, then a closed stroke gets just as
+// many closed lines, and nothing else but blots.
+pub proof fn unbroken_lines_close(learned: Lesson, stroke: Track) {
+  spec strands = learned.ribbon.strands
+
+  require stroke.is_closed
+  require every strand in strands { ribbon.is_running(strand, learned.ribbon.steps.size) }
+
+  claim if decorate(learned, stroke) returns done {
+    if done.ink() returns ink {
+      ink.size == strands.size + done.blots().size and every k in 0..strands.size { closes(ink[k]) }
+    }
+  }
+
+  if decorate(learned, stroke) returns done { has_no_threads(done, learned.ribbon) }
+}
+
+proof fn has_no_threads(done: Work, source: Ribbon) {
+  require every strand in source.strands { ribbon.is_running(strand, source.steps.size) }
+  require every part in done.patches { patch.is_cut_from(part, source) }
+  claim if done.threads() returns threads { threads.size == 0 }
+
+  prove every part in done.patches { part.marks.size == 0 }
+  prove if seams.sew(done.patches, done.guide.is_closed) returns parts { parts.size == 0 }
+}
