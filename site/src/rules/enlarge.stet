@@ -71,12 +71,16 @@ fn Lens.new(steps: Int, found: [Slip], zeal: Zeal) -> Lens {
   Lens { gains, positions }
 }
 
-fn Lens.cut(self, before: Int) -> Size { (@positions[before] + 1e-6).to_int_clamped(0, 1_000_000) }
+fn Lens.cut(self, before: Int) -> Size {
+  @positions[before].round_to(6).to_int_clamped(0, 1_000_000)
+}
 
 fn Lens.enlarge(self, mark: Mark) -> Mark {
   step = mark.step().clamp(0, @gains.size - 2)
   share = mark.at - F64(step)
   scale = mix(@gains[step], @gains[step + 1], share.clamp(0.0, 1.0))
-  at = mix(@positions[step], @positions[step + 1], share)
+
+  // It's rounded just as the cuts are, or a line that ends on the last cut might fall short of it.
+  at = mix(@positions[step], @positions[step + 1], share).round_to(6)
   Mark { ..mark, at, along: mark.along * scale, across: mark.across * scale }
 }

@@ -6,22 +6,27 @@ import ./track
 // The pen has to come down again within this distance of where it was lifted.
 const widest_break = 36.0
 
-// Joins each strand that travels at least `shortest` steps to the one that carries on from it.
+// Joins each strand that travels at least `shortest` steps to the one that carries on from it. The
+// narrowest breaks are mended first, so that a long mark nearby doesn't take a line's place.
 pub fn mended(strands: [Strand], shortest: Int) -> List<Strand> {
   var lines = strands.filter(strand => travel(strand) >= shortest)
   lines.sort_by(strand => strand[0].at)
+  for widest in [0.5, widest_break / 3.0, widest_break] { lines = joined_within(lines, widest) }
+  lines.map(strand => ribbon.filled_in(strand)) + strands.filter(strand => travel(strand) < shortest)
+}
+
+fn joined_within(take lines: List<Strand>, widest: F64) -> List<Strand> {
   var joined = List<Strand>()
-  for strand in lines {
+  for strand in take lines {
     gaps = joined.map(before => break_between(before[before.size - 1], strand[0]))
-    if gaps.min() is some(gap) and gap <= widest_break and gaps.find(gap) is some(i) {
+    if gaps.min() is some(gap) and gap <= widest and gaps.find(gap) is some(i) {
       joined[i].extend(strand)
     } else {
       joined.push(strand)
     }
   }
 
-  joined.map(strand => ribbon.filled_in(strand))
-    + strands.filter(strand => travel(strand) < shortest)
+  joined
 }
 
 // The end of one line of a braid isn't carried on by the start of the other, however near it is.

@@ -155,6 +155,31 @@ test "an unbroken line stays one line down the row, and sheds no loops" (
   }
 }
 
+type Figures = List<Figure> where 1 <= it.size <= 4
+
+test "every running line closes on every closed stroke, all down the longest row" (
+  style: Style,
+  figures: Figures,
+  seed: u16,
+  zeal: Zeal,
+) {
+  set_time_limit(120s)
+  count = if style == :ready_made(:braid) { 2 } else { 1 }
+  var row = Row(style.example(seed), zeal)
+  for i in 0..12 {
+    row.take_on(track_of(figures[i * figures.size / 12].stroke(seed)))
+  }
+
+  for pupil in row.apprentices {
+    (ink, guide) = (pupil.showpiece.ink(), pupil.showpiece.guide)
+    expect pupil.showpiece.running_count() == count
+    for drawn in ink[..count] {
+      expect (drawn.first() == drawn.last()) == guide.is_closed
+      expect line.length(drawn) > 0.6 * line.length(guide.line())
+    }
+  }
+}
+
 fn survives_a_tiny_stroke(masters: Drawing, tiny: Line) -> Bool {
   var row = Row(masters, 40)
   for stroke in [arc(100.0, 1.0), arc(100.0, 1.0), tiny, tiny, tiny, arc(100.0, 1.0)] {

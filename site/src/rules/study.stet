@@ -187,8 +187,8 @@ fn as_a_running_line(plain: Strand, points: [Point], guide: Track, is_first: Boo
   shortfall = guide.steps() - ((steps.max() else 0) - (steps.min() else 0))
   if 0 <= shortfall <= 1 and steps == steps.sorted() { return none }
 
-  // A first line that's about as long as the stroke is seldom a leaf, so he stretches a point.
-  is_likely = is_first and line.length(points) >= 0.75 * line.length(guide.line())
+  // A first line that's half as long as the stroke is seldom a leaf, so he stretches a point.
+  is_likely = is_first and line.length(points) >= 0.5 * line.length(guide.line())
   may_run = is_likely or (is_first and guide.is_closed) or shortfall.abs() < guide.steps() / 2
   if not may_run { return none }
   furthest = 1.5 * reach_of(plain) + (if is_likely { 60.0 } else { 10.0 })

@@ -45,3 +45,11 @@ test "ink that goes round a ring is unrolled into one line" {
   expect ribbon.crossings(learned.strands, learned.steps.size).all(cut => cut.size == 1)
   expect learned.strands.all(strand => strand.all(mark => mark.across.is_near(20.0, 2.0)))
 }
+
+test "a long mark that starts beside a closed line's own start isn't taken for more of that line" {
+  round = arc(104.0, 1.0)[..120] + [arc(104.0, 1.0)[0]]
+  mark = arc(116.0, 1.0)[118..] + arc(116.0, 1.0)[1..15]
+  learned = study(Drawing { guide: track_of(arc(100.0, 1.0)), ink: [round, mark] })
+  [running] = learned.running_lines() else panic("one running line")
+  expect running.all(it => it.across.is_near(4.0, 1.0))
+}
