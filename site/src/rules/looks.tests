@@ -117,6 +117,29 @@ test "what tracing lights up on the example is the example's own ink" (
   }
 }
 
+// For each step of the stroke, how unlike its source's bend is, and how unlike the example's most
+// similar bend is, and a typical one.
+fn bend_gaps(pupil: Apprentice) -> List<(F64, F64, F64)> {
+  offered = pupil.example.guide.stations.map(it => it.bend)
+  List.filled_by(pupil.showpiece.origins.size, step => {
+    wanted = pupil.showpiece.guide.stations[step].bend
+    gaps = offered.map(it => (it.sharp - wanted.sharp).abs() + (it.broad - wanted.broad).abs())
+    (gaps[pupil.showpiece.origins[step]], gaps.min() else 0.0, gaps.sum(it => it) / F64(gaps.size))
+  })
+}
+
+test "on a stroke with corners, the bends that he copies are far more alike than chance" (
+  style: Style,
+  seed: u16,
+  zeal: Zeal,
+) {
+  set_time_limit(120s)
+  figure = if seed % 3 == 0 { Figure.ready_made(:frame) } else { Figure.star }
+  gaps = row_of(style, figure, seed, zeal).flat_map(pupil => bend_gaps(pupil))
+  (chosen, best, chance) = (gaps.sum(it => it.0), gaps.sum(it => it.1), gaps.sum(it => it.2))
+  expect chosen - best < 0.5 * (chance - best)
+}
+
 // How far a running line had to be bent to meet itself at a join, how far apart its two ends were
 // left, and by how many degrees it turns there more than the example does on either side.
 data Join { pull: F64, gap: F64, kink: F64, is_cornered: Bool }

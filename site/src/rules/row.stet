@@ -29,6 +29,8 @@ pub fn Row.new(masters: Drawing, zeal: Zeal) -> Row { Row { masters, zeal, appre
 pub fn Row.take_on(edit self, stroke: Track) {
   claim @apprentices.size == old @apprentices.size + 1
   claim identical(@apprentices[@apprentices.size - 1].showpiece.guide, stroke)
+  claim every i, earlier in old @apprentices { identical(@apprentices[i], earlier) }
+  claim identical(@masters, old @masters) and @zeal == old @zeal
 
   (example, zeal) = match @apprentices.last() {
     none => (@masters, Zeal(0))

@@ -354,6 +354,18 @@ test "Pip copies every lone blot, and each frame has one that's grown by the zea
   expect hands_blots_down(row.apprentices, zeal)
 }
 
+test "a blot reaches every frame of a star or a figure of eight too" (
+  sample: Sample,
+  tap: Tap,
+  seed: u16,
+  zeal: Zeal,
+) {
+  set_time_limit(120s)
+  stroke = (if seed % 4 == 0 { Figure.eight } else { Figure.star }).stroke(seed)
+  row = trained(tapped(sample, [tap.place()]), stroke, zeal, 6)
+  expect hands_blots_down(row, zeal) and row.all(pupil => keeps_blots_whole(pupil))
+}
+
 test "a blot adds one odd bit, even on top of the example's own slip" {
   set_time_limit(120s)
   place = each(Point(205.0, 100.0), Point(225.0, 70.0), Point(40.0, 300.0), Point(80.0, 110.0))

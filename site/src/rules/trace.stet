@@ -1,5 +1,6 @@
 // Follows a piece of decoration back to where it came from.
 import ./line { Line }
+import ./patch { Patch }
 import ./track { Station, Track }
 import ./work { Work }
 
@@ -16,6 +17,20 @@ pub data Trace {
 }
 
 pub fn follow(done: Work, step: Size, example: Track) -> Trace? {
+  // Every step can be traced, as long as this is the example that it came from.
+  claim (result is not none)
+    == (step < done.guide.steps() and 0 <= done.origins[step] < example.stations.size)
+
+  // What's lit up is the step's own stretch, and the sources that were recorded for it.
+  claim if result is some(found) {
+    part = done.patches[found.stretch]
+    part.stretch.covers(step)
+      and found.origin == done.origins[step]
+      and identical(found.here, done.guide.stations[step])
+      and identical(found.there, example.stations[found.origin])
+      and lights_up(found, part)
+  }
+
   stretch = try done.patches.find_where(part => part.stretch.covers(step))
   (pieces, blots) = (done.patches[stretch].pieces(), done.patches[stretch].blots)
   origin = done.origins[step]
@@ -28,6 +43,18 @@ pub fn follow(done: Work, step: Size, example: Track) -> Trace? {
     there: try example.stations.get(origin),
     origin,
   }
+}
+
+spec fn lights_up(found: Trace, part: Patch) -> Bool {
+  pieces = part.lines + part.marks
+  found.copied.size == found.source.size == pieces.size + part.blots.size
+    and (every i, piece in pieces {
+      identical(found.copied[i], piece.points) and identical(found.source[i], piece.origins)
+    })
+    and every i, laid in part.blots {
+      identical(found.copied[pieces.size + i], laid.points)
+        and identical(found.source[pieces.size + i], laid.origins)
+    }
 }
 
 // An example's guide is divided into this many parts, each of which has a color.

@@ -45,3 +45,17 @@ test "every station of any stroke has a heading" (corners: List<(u8, u8)>) {
     expect station.bend.sharp.is_finite() and station.bend.broad.is_finite()
   }
 }
+
+test "a stroke closes if it ends near its start, and not if it ends far from it" (
+  corners: List<(u8, u8)>,
+  miss: u8,
+) {
+  // It sets off eastward and comes back from the north, so it's nearest to its start at its end.
+  way_round = corners.map(((x, y)) => (200 + Int(x), Int(y)))
+  stroke = through([(100, 300), (200, 300)] + way_round + [(100, 0), (100, 300 - Int(miss) / 4)])
+  found = track_of(stroke)
+  expect found.is_closed == (miss / 4 <= 24)
+  if found.is_closed {
+    expect found.stations[0].point == found.stations[found.steps()].point
+  }
+}
