@@ -35,38 +35,48 @@ The rules are in site/src/rules, which has no vars or views.
 | Step | Files |
 |-|-|
 | Survey a stroke in even steps, noting how it bends at each | track |
-| Peel the example's ink off its guide, as a flat ribbon | study, mend, blot, ribbon |
+| Peel the example's ink off its guide, as a flat ribbon | study, course, mend, blot, ribbon |
 | Find the lone blots and where the ribbon's rhythm breaks, and enlarge those slips if it was handed down | texture, slips, enlarge |
-| Spread the slips along the new stroke, and fill in the rest with the stretches that bend most alike and join most smoothly | wishes, lesson, search, plan |
+| Spread the slips along the new stroke, and fill in the rest with the stretches that bend most alike and join most smoothly | wishes, lesson, search, tally, plan |
 | Cut those out, lay them on the stroke and sew them together | patch, seams, weld, work |
 | Hand the finished picture to the next apprentice | row |
 
+A *running line* goes from one end of the ribbon to the other, like the curls, the vine's stem or either strand of the braid. Any other ink but a blot is a *separate mark*. A line that goes out and back without a lift is two running lines.
+
 ## The rules it keeps
 
-The proofs are about calls that return. That the rules don't panic is only tested, on generated scrawls. What the page draws is only tested, by page tests that read the SVG back.
+The proofs are about calls that return. That the rules don't panic is only tested, on generated scrawls. What the page draws is only tested, by page tests that read the SVG back. The proofs begin at the ribbon: reading a picture onto it, and where each point lands, are geometry, and only tested.
+
+The *generated rows* below have a ready-made example or an unsteady curl or wave, on the ready-made shapes and on stars, ovals, figures of eight and wiggles of many sizes, at any zeal. Lengths are in the sheet's units, where an ordinary curl is about 20 wide.
 
 **Every stretch of decoration can be traced to a stretch of the example.**
-- Proved: the stretches cover a stroke from end to end, with no gap or overlap. Each is an unbroken run of the ribbon, and the source that's recorded for each step is the one that was used. The points that are picked out for a stretch all lie within it, and none is left out.
-- Only tested: that the ribbon is a true copy of the example's ink, that those points land in the right place, and that tracing lights up the right ink.
-- He bends lines a little to meet at a join. The only ink he adds is a stitch there, and a bridge where you lifted the pen.
+- Proved: the stretches cover a stroke from end to end, with no gap or overlap. Each is an unbroken run of the ribbon, and the source that's recorded for each step is the one that was used.
+- Proved: a stretch has one piece of each strand that comes into it, and no other. The piece has a point for each of the strand's points there, which is traced to that point, and one at each cut.
+- Proved: what's drawn and handed on is just those pieces, the stitches between them and the blots. Tracing a step gives the ink and the recorded sources of that step's own stretch.
+- Only tested, on generated rows of six: that the sources lie on the example's ink, and that a copy has its source's shape. Once it's been moved, turned and enlarged to fit, 50 units of ink is typically out by less than 2.5. None is out by 8, or by 20 near a corner, where a line has to bend.
+- He bends lines until they meet at a join, so a stitch is too short to see. The only other ink he adds is a bridge where you lifted the pen.
 
 **Each stretch is chosen for a similar bend and a smooth join.**
-- Only tested. Corners come from corners, straights from straights and left bends from left bends. On short ribbons the search is compared with every possible choice. On long ones it keeps a shortlist, so its choice is good but may not be the best.
-- Slips are placed first, and he'll put up with a worse bend to fit one in.
+- Only tested. Corners come from corners, straights from straights and left bends from left bends. On generated stars and frames, the bends are nearer to the best that he had than to chance.
+- On generated rows of six, a running line's two ends meet at every join. They started less than 16 apart, and within 5 on average. Away from corners, a join adds about 15 degrees or less to the line's own turning on average, and seldom more than 60.
+- On short ribbons the search is compared with every possible choice. On long ones it keeps a shortlist, so its choice is good but may not be the best.
+- Slips are placed first, and he'll put up with a worse bend to fit one in, but he'd sooner leave out part of one than tear it. A blot outweighs a rough join.
+- The measures of shape and of joins aren't kept to in every longer row. Now and then there's a rougher join or a bent curl, mostly after a stroke that's tiny or has needle-sharp corners.
 
 **Each apprentice learns only from the one immediately before.**
-- Proved: his example is exactly the picture that the one before him drew, and his lesson and his frame follow from that picture, the zeal, his own stroke and whether he's the first, and from nothing else. Handing a stroke on doesn't change which strokes the apprentices before the giver have.
+- Proved: his example is exactly the picture that the one before him drew, and his lesson and his frame follow from that picture, the zeal, his own stroke and whether he's the first, and from nothing else. Taking him on changes nothing about those before him, and handing a stroke on doesn't change which strokes the apprentices before the giver have.
 - Only tested: that slips grow by the zeal while the ordinary pattern doesn't, and that the page seats and shows the right apprentice. While the row is being redone, the frames that are waiting are dimmed.
 
 **Closed strokes get decoration that closes too.**
-- Proved: every stretch is sewn to the next, and on a closed stroke the last is sewn to the first. Wherever lines reach a seam from both sides, each of their ends gets a stitch to the other side.
-- Only tested: which strokes count as closed, that the cut ends are the right ones, and that an unbroken line in the example comes out as closed loops, for the heirs too. That's tried on generated unsteady curls and on every ready-made example.
-- Late in a long row, a line can still come open, with or without blots: if an open stroke ended in the middle of a large curl, or a braid has knotted in a heart's cleft.
-- Separate marks stay separate, so a dotted example makes a dotted ring, and a wide gap in your line is copied like any other slip.
+- Proved: each running line on the ribbon comes out as exactly one line, made of its piece of every stretch in turn. On a closed stroke, that line is closed. So it can't come open, shed a loop or be sewn to anything else.
+- Proved: every seam has as many cut ends on one side as on the other, including the one where a ring begins. Each end is tied to exactly one on the other side. So on a closed stroke, a separate mark is either closed, or starts and ends where marks do on the ribbon. If the search's choice would leave a spare end, he chooses again among steps that are proved to fit.
+- Only tested: which strokes count as closed, and that an unbroken line in the example is read as a running line, by the heirs too. That's tried on generated rows of twelve that change stroke on the way, on tiny rings and dashes, and on lines that double back or overshoot.
+- An heir has only the picture to go on. After many frames in a row on a ring that's smaller than its curls, the line can shrink to a knot at one side. He then takes it for a small closed mark, and copies it as one.
+- Separate marks stay separate, so a dotted example makes a dotted ring, and a wide gap in your line is copied like any other slip. If long marks begin or end at every single step of your guide, those that do so at its first step are left out.
 
 **A lone blot reaches every frame.**
 - Proved: each lone blot on the ribbon is put in a slip. Choosing favorites drops no slip that has a blot, and sharing out the turns gives at least one to such a slip. The number of blots that he allows himself is too few to be a pattern.
-- Only tested: that a tap gets onto the ribbon, that enlarging keeps it in its slip, that the slip finds a place and the search puts the blot there, that he keeps to his allowance, that it grows by the zeal, and what Pip says. A line that would be left with a loose end outweighs a blot.
+- Only tested: that a tap gets onto the ribbon, that enlarging keeps it in its slip, that the slip finds a place and the search puts the blot there, that he keeps to his allowance, that it grows by the zeal, and what Pip says. That's tried on the ready-made shapes, and on generated stars and figures of eight. A seam that would have a spare end outweighs a blot.
 
 **A blot comes out whole.**
 - Proved: every blot on a stroke has as many points as a blot in its stretch of the ribbon, and the source that's recorded for it is a whole stroke of the example. It's drawn as a line of its own, with nothing joined to it.
