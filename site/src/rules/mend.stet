@@ -12,7 +12,8 @@ pub fn mended(strands: [Strand], shortest: Int) -> List<Strand> {
   var lines = strands.filter(strand => travel(strand) >= shortest)
   lines.sort_by(strand => strand[0].at)
   for widest in [0.5, widest_break / 3.0, widest_break] { lines = joined_within(lines, widest) }
-  lines.map(strand => ribbon.filled_in(strand)) + strands.filter(strand => travel(strand) < shortest)
+  lines.map(strand => ribbon.filled_in(strand))
+    + strands.filter(strand => travel(strand) < shortest)
 }
 
 fn joined_within(take lines: List<Strand>, widest: F64) -> List<Strand> {

@@ -103,6 +103,11 @@ fn marks_in(source: Ribbon, stretch: Stretch) -> List<Strand> {
 }
 
 fn comes_into(strand: [Mark], stretch: Stretch) -> Bool {
+  // No ink in the stretch is left behind.
+  claim if ribbon.goes_forward(strand) {
+    result or every mark in strand { not is_within(mark.step(), stretch) }
+  }
+
   ribbon.crosses(strand, stretch.from) or (strand.size > 0 and is_within(strand[0].step(), stretch))
 }
 
