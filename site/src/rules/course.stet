@@ -35,13 +35,16 @@ const least_retreat = 2.0
 // or only at the guide's own.
 type Ends = anywhere | nearby | of_the_guide
 
+// A course may go either way and turn back, or keep to whichever way it starts, or only go forward.
+type Freedom = may_turn | either_way | forward
+
 // Positions are counted in steps. On a ring the count runs on past the start, in either direction,
 // and a line that goes round it and closes ends a whole number of laps from where it began.
 pub fn of(points: [Point], guide: Track) -> List<F64> {
   require points.size >= 2
 
   // It may turn back to draw the next of several lines. Any other retreat is part of one line.
-  winding = along(points, guide, true)
+  winding = along(points, guide, :may_turn)
   extent = (winding.max() else 0.0) - (winding.min() else 0.0)
   places = turns(winding).map(i => winding[i])
   is_a_mark = line.is_loop(points) and extent < F64(guide.steps()) / 2.0
@@ -50,14 +53,21 @@ pub fn of(points: [Point], guide: Track) -> List<F64> {
     if (places[i] - places[i - 1]).abs() < extent * 0.875 { has_a_retreat = true }
   }
 
-  if has_a_retreat { along(points, guide, false) } else { winding }
+  if has_a_retreat { along(points, guide, :either_way) } else { winding }
+}
+
+// The same for a line that's known to have been drawn forward, which takes half as long.
+pub fn onward(points: [Point], guide: Track) -> List<F64> {
+  require points.size >= 2
+
+  along(points, guide, :forward)
 }
 
 // The course of a line that's taken to run from the guide's first station to its last.
 pub fn right_through(points: [Point], guide: Track) -> List<F64> {
   require points.size >= 2
 
-  followed(points, guide, :of_the_guide, false)
+  followed(points, guide, :of_the_guide, :forward)
 }
 
 // The points at which a course turns back.
@@ -76,12 +86,12 @@ pub fn turns(positions: [F64]) -> List<Size> {
   found
 }
 
-fn along(points: [Point], guide: Track, may_turn: Bool) -> List<F64> {
-  if not line.is_loop(points) { return followed(points, guide, :nearby, may_turn) }
+fn along(points: [Point], guide: Track, freedom: Freedom) -> List<F64> {
+  if not line.is_loop(points) { return followed(points, guide, :nearby, freedom) }
 
   last = points.size - 1
   longer = List.filled_by(points.size + 2 * overlap, i => points[(i - overlap).floor_mod(last)])
-  positions = followed(longer, guide, :anywhere, may_turn)[overlap..overlap + points.size]
+  positions = followed(longer, guide, :anywhere, freedom)[overlap..overlap + points.size]
   (start, travel, lap) = (positions[0], positions[last] - positions[0], F64(guide.steps()))
   laps = if guide.is_closed { (travel / lap).round() } else { 0.0 }
   if laps != 0.0 {
@@ -96,12 +106,12 @@ fn along(points: [Point], guide: Track, may_turn: Bool) -> List<F64> {
   }
 }
 
-fn followed(points: [Point], guide: Track, ends: Ends, may_turn: Bool) -> List<F64> {
+fn followed(points: [Point], guide: Track, ends: Ends, freedom: Freedom) -> List<F64> {
   reached = line.distances(points)
   length = max(reached[points.size - 1], 1e-9)
   gaps = (length / look_spacing).ceil().to_int_clamped(1, 1200)
   looks = line.resampled(points, gaps)
-  stations = cheapest_course(looks, length / F64(gaps), guide, ends, may_turn)
+  stations = cheapest_course(looks, length / F64(gaps), guide, ends, freedom)
   rough = reached.map(distance => {
     look = distance / length * F64(gaps)
     before = look.floor().to_int_clamped(0, gaps - 1)
@@ -121,39 +131,46 @@ fn cheapest_course(
   spacing: F64,
   guide: Track,
   ends: Ends,
-  may_turn: Bool,
+  freedom: Freedom,
 ) -> List<Int> {
   is_pinned = ends == :of_the_guide
   is_ring = guide.is_closed and not is_pinned
   count = if is_ring { guide.steps() } else { guide.steps() + 1 }
   places = guide.line()[..count]
-  distances = looks.map(look => places.map(place => place.distance(look)))
-  reach = distances.map(row => row.min() else 0.0).max() else 0.0
-  cost_of_turning = if may_turn { (reach + reluctance).powi(2) } else { F64.infinity() }
+  ways = if freedom == :forward { 1 } else { 2 }
+  cost_of_turning = if freedom == :may_turn {
+    (reach_of(looks, places) + reluctance).powi(2)
+  } else {
+    0.0
+  }
 
-  var totals = List.filled(2, List.filled(count, if is_pinned { F64.infinity() } else { 0.0 }))
+  var totals = List.filled(ways, List.filled(count, if is_pinned { F64.infinity() } else { 0.0 }))
   totals[0][0] = 0.0
   var moves = List<List<Move>>()
-  for n, row in distances {
+  for n, look in looks {
+    distances = places.map(place => place.distance(look))
     is_end = ends == :nearby and (n == 0 or n == looks.size - 1)
     weight = if is_end { weight_of_an_end } else { spacing / look_spacing }
-    turned = [1, 0].map(other => totals[other].map(cost => cost + cost_of_turning))
-    for way in 0..2 {
+    var came = List.filled(ways, List.filled(count, Move.stay))
+    if freedom == :may_turn { turn_round(edit totals, edit came, cost_of_turning) }
+    for way in 0..ways {
       edit costs = totals[way]
       if n > 0 {
-        moves.push(move_on(edit costs, turned[way], row, 1 - 2 * way, is_ring))
+        move_on(edit costs, edit came[way], distances, 1 - 2 * way, is_ring)
       }
 
-      for s in 0..count { costs[s] += weight * row[s] }
+      for s in 0..count { costs[s] += weight * distances[s] }
     }
+
+    moves.append(came)
   }
 
   lasts = totals.map(costs => if is_pinned { count - 1 } else { cheapest_of(costs) })
-  var way = if totals[0][lasts[0]] <= totals[1][lasts[1]] { 0 } else { 1 }
+  var way = if ways == 1 or totals[0][lasts[0]] <= totals[1][lasts[1]] { 0 } else { 1 }
   var station: Int = lasts[way]
   var stations: List<Int> = [station]
-  for n in reverse 0..looks.size - 1 {
-    came = moves[2 * n + way]
+  for n in reverse 1..looks.size {
+    came = moves[ways * n + way]
     while came[station.floor_mod(count)] == :pass { station -= 1 - 2 * way }
     if came[station.floor_mod(count)] == :turn { way = 1 - way }
     stations.push(station)
@@ -162,23 +179,38 @@ fn cheapest_course(
   stations.reversed()
 }
 
-// Lowers the cost of being at each station, wherever it's cheaper to turn there or to come on from
-// the one before. `distances` says how far each station is from the next look.
+// How far the ink strays from the guide.
+fn reach_of(looks: [Point], places: [Point]) -> F64 {
+  var reach = 0.0
+  for look in looks {
+    if places.any(place => place.distance(look) <= reach) { continue }
+    reach = places.map(place => place.distance(look)).min() else 0.0
+  }
+
+  reach
+}
+
+// Lowers the cost of going each way at each station, wherever it's cheaper to turn there.
+fn turn_round(edit totals: List<List<F64>>, edit came: List<List<Move>>, cost: F64) {
+  for s in 0..totals[0].size {
+    dearer = Int(totals[0][s] < totals[1][s])
+    if totals[1 - dearer][s] + cost < totals[dearer][s] {
+      totals[dearer][s] = totals[1 - dearer][s] + cost
+      came[dearer][s] = :turn
+    }
+  }
+}
+
+// Lowers the cost of being at each station, wherever it's cheaper to come on from the one before.
+// `distances` says how far each station is from the next look.
 fn move_on(
   edit costs: List<F64>,
-  turned: [F64],
+  edit came: List<Move>,
   distances: [F64],
   stride: Int,
   is_ring: Bool,
-) -> List<Move> {
+) {
   count = costs.size
-  var came = List.filled(count, Move.stay)
-  for s in 0..count {
-    if turned[s] < costs[s] {
-      costs[s] = turned[s]
-      came[s] = :turn
-    }
-  }
 
   // Nothing improves on a ring's cheapest station, so once round from there is enough.
   var s: Int = if is_ring { cheapest_of(costs) } else if stride > 0 { 0 } else { count - 1 }
@@ -191,8 +223,6 @@ fn move_on(
       came[s] = :pass
     }
   }
-
-  came
 }
 
 fn cheapest_of(costs: [F64]) -> Size {

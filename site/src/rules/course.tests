@@ -10,6 +10,7 @@ test "a level line hangs from the places beneath it" {
 test "a curl never takes the course backward, whichever end it was drawn from" (seed: u16) {
   example = Style.curly.example(seed)
   expect only_goes_forward(of(example.ink[0], example.guide))
+  expect onward(example.ink[0], example.guide) == of(example.ink[0], example.guide)
   expect only_goes_forward(of(example.ink[0].reversed(), example.guide).reversed())
 }
 

@@ -20,6 +20,7 @@ pub type Lesson {
   favorites: List<Slip>,
   slips_per_step: F64,
   joins: List<List<F64>>,
+  levers: List<F64>,
   tally: Tally,
 }
   claim @joins.size == @ribbon.steps.size and @tally.is_of(@ribbon)
@@ -76,8 +77,10 @@ pub fn Lesson.new(example: Drawing, zeal: Zeal = 0, is_heir: Bool = false) -> Le
   favorites = if zeal > 0 { wishes.favorites_among(found) } else { found }
   wanted = (found.size * (100 + zeal)).ceil_div(100)
   slips_per_step = F64(wanted) / F64(example.guide.steps())
+  cuts = ribbon.crossings(source.strands, source.steps.size)
   Lesson {
-    joins: joins_of(source),
+    joins: joins_of(source, cuts),
+    levers: ribbon.levers(cuts),
     tally: counted,
     ribbon: source,
     slips: found,
@@ -89,11 +92,10 @@ pub fn Lesson.new(example: Drawing, zeal: Zeal = 0, is_heir: Bool = false) -> Le
 }
 
 // For each two steps, the cost of following the first with the second.
-fn joins_of(source: Ribbon) -> List<List<F64>> {
+fn joins_of(source: Ribbon, cuts: [List<Crossing>]) -> List<List<F64>> {
   claim result.size == source.steps.size
 
   steps = source.steps.size
-  cuts = ribbon.crossings(source.strands, steps)
   grains = texture.grains(source)
   List.filled_by(steps, before => {
     List.filled_by(steps, after => {
@@ -123,7 +125,7 @@ pub fn Lesson.choose(self, stroke: Track) -> List<Size> {
   }
 
   count = (@slips_per_step * F64(stroke.steps())).round().to_int_clamped(1, 1000)
-  wished = wishes.spread(@ribbon, @favorites, count, stroke)
+  wished = wishes.spread(@ribbon, @levers, @favorites, count, stroke)
 
   // A flourish that the example has at a corner is welcome at every corner, wished for or not.
   rationed = @favorites.filter(slip => not slip.turns_a_corner(@ribbon))
@@ -135,11 +137,10 @@ pub fn Lesson.choose(self, stroke: Track) -> List<Size> {
   var stakes = List.filled(@ribbon.steps.size, 0.0)
   for dab in @ribbon.lone_blots() { stakes[dab.step] = cost_of_a_misplaced_blot }
 
-  levers = @ribbon.levers()
   misfits = List.filled_by(stroke.steps(), t => {
     bend = stroke.stations[t].bend
     List.filled_by(@ribbon.steps.size, s => {
-      misfit(@ribbon.steps[s].bend, bend, levers[s])
+      misfit(@ribbon.steps[s].bend, bend, @levers[s])
         + disappointment(s, tolls[s], stakes, wished[t])
     })
   })
@@ -152,8 +153,9 @@ pub fn Lesson.choose(self, stroke: Track) -> List<Size> {
 }
 
 fn misfit(source: Bend, wanted: Bend, lever: F64) -> F64 {
-  is_alike = source.terrain() == :corner and source.sharp * wanted.sharp > 0.0
-  blunting = if wanted.is_tip() and not is_alike { cost_of_a_blunted_corner } else { 0.0 }
+  is_blunted =
+    wanted.is_tip() and (source.terrain() != :corner or source.sharp * wanted.sharp < 0.0)
+  blunting = if is_blunted { cost_of_a_blunted_corner } else { 0.0 }
   drag = source.drag(wanted, lever)
   dragging = min(drag * drag * drag * drag, cost_of_the_worst_drag)
   source.difference(wanted) * cost_per_degree_of_bend + blunting + dragging

@@ -155,9 +155,8 @@ pub fn crossings(strands: [Strand], steps: Size) -> List<List<Crossing>> {
 }
 
 // For each step, how far from the guide the lines are that go on through it.
-pub fn Ribbon.levers(self) -> List<F64> {
-  cuts = crossings(@strands, @steps.size)
-  List.filled_by(@steps.size, s => {
+pub fn levers(cuts: [List<Crossing>]) -> List<F64> {
+  List.filled_by(cuts.size - 1, s => {
     (cuts[s] + cuts[s + 1]).map(it => it.offset.distance(Point(0.0, 0.0))).max() else 0.0
   })
 }

@@ -51,7 +51,7 @@ pub fn study(example: Drawing, is_heir: Bool = false) -> Ribbon {
   for i, stroke in lines {
     points = evened(stroke, spacing)
     if points.is_empty() { continue }
-    plain = hang(points, positions_of(points, guide), guide)
+    plain = hang(points, positions_of(points, guide, is_heir), guide)
     through = if is_heir { as_a_running_line(plain, points, guide, i == 0) } else { none }
     for leg in legs(through else plain) {
       strand = ribbon.filled_in(leg)
@@ -201,9 +201,11 @@ fn reach_of(strand: [Mark]) -> F64 {
 }
 
 // Where each point hangs from. A line follows the guide, and anything else hangs from one place.
-fn positions_of(points: [Point], guide: Track) -> List<F64> {
+fn positions_of(points: [Point], guide: Track, is_heir: Bool) -> List<F64> {
   if peg_for(points, guide) is some(peg) { return List.filled(points.size, peg) }
-  positions = course.of(points, guide)
+
+  // An apprentice only ever draws forward.
+  positions = if is_heir { course.onward(points, guide) } else { course.of(points, guide) }
   (first, last) = (positions.min() else 0.0, positions.max() else 0.0)
   if last - first > F64(min(widest_leaf, guide.steps() / 4)) { return positions }
   List.filled(points.size, (first + last) / 2.0)

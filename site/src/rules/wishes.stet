@@ -32,9 +32,15 @@ fn has_blot(slip: Slip) -> Bool { slip.blots > 0 }
 
 // For each step of the stroke, the step of a slip that he'd like there, if any. The slips take
 // turns, and are spread evenly, about `count` in all.
-pub fn spread(source: Ribbon, favorites: [Slip], count: Int, stroke: Track) -> List<Int?> {
+pub fn spread(
+  source: Ribbon,
+  levers: [F64],
+  favorites: [Slip],
+  count: Int,
+  stroke: Track,
+) -> List<Int?> {
   steps = stroke.steps()
-  var layout = Layout { wished: List.filled(steps, none), levers: source.levers() }
+  var layout = Layout { wished: List.filled(steps, none), levers }
   longest = favorites.map(slip => slip.length()).max() else return layout.wished
   room = max(steps / max(longest + breathing_room, slips.farthest_echo + 6), 1)
 
