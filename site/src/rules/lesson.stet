@@ -97,11 +97,16 @@ fn joins_of(source: Ribbon, cuts: [List<Crossing>]) -> List<List<F64>> {
 
   steps = source.steps.size
   grains = texture.grains(source)
+
+  // Two places are as unlike one way round as the other, so each pair is only compared once.
+  unlikenesses =
+    List.filled_by(steps, a => List.filled_by(a + 1, b => texture.unlikeness(grains, a, b)))
   List.filled_by(steps, before => {
     List.filled_by(steps, after => {
       if after == before + 1 { return 0.0 }
       stutter = if 0 <= before - after < shortest_repeat { cost_of_stuttering } else { 0.0 }
-      unlike = texture.unlikeness(grains, min(before + 1, steps - 1), after) * cost_of_unlike_ink
+      due = min(before + 1, steps - 1)
+      unlike = unlikenesses[max(due, after)][min(due, after)] * cost_of_unlike_ink
       (leaving, arriving) = (cuts[before + 1], cuts[after])
       flaw = unlike + roughness(leaving, arriving)
       glare = min(flaw, worst_flaw).powi(2) / glaring_flaw
