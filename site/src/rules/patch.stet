@@ -64,6 +64,8 @@ pub proof fn count_snips(part: Patch, source: Ribbon) {
 
   snips_are_crossings(part.marks, marks_in(source, part.stretch), part.stretch)
   no_crossing_is_missed(source, part.stretch, part.stretch.from)
+
+  // The same goes for the cut after the stretch.
   no_crossing_is_missed(source, part.stretch, part.stretch.from + part.stretch.length)
 }
 

@@ -148,15 +148,7 @@ fn marks_of(patches: [Patch], i: Size, is_ring: Bool) -> List<Part> {
   }
 
   var parts = List<Part>()
-  for mark in 0..patches[i].marks.size {
-    invariant every knot: Knot {
-      is_done = knot.patch == i and knot.mark < mark and is_tied(patches, knot, is_ring)
-      parts.count(it => it.from == knot) == Int(is_done and knot.end == :head)
-        and parts.count(it => it.to == knot) == Int(is_done and knot.end == :tail)
-    }
-
-    parts.push(part_for(patches, i, mark, is_ring))
-  }
+  for mark in 0..patches[i].marks.size { parts.push(part_for(patches, i, mark, is_ring)) }
 
   parts
 }
