@@ -28,3 +28,12 @@ test "a closed line goes a whole number of times round a ring" {
   positions = of(ink, ring)
   expect (positions[ink.size - 1] - positions[0]).is_near(laps * F64(ring.steps()), 1e-5)
 }
+
+test "the far part of a large curl hangs from nearly one place" {
+  curl = arc(35.0, 1.0).map(point => Point(point.x, 385.0 - point.y))
+  ink = wave(100, 298, 0.0) + curl + wave(302, 500, 0.0)
+  positions = of(ink, ruler())
+  for i, point in ink {
+    if point.y < 165.0 { expect positions[i].is_near(50.0, 1.5) }
+  }
+}

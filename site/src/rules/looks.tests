@@ -92,6 +92,11 @@ test "the curls keep their shape in every frame of the star" {
   for pupil in row.apprentices { expect warps(pupil).all(it => it.0 < 6.0) }
 }
 
+test "a large curl isn't laid across a star's point" {
+  set_time_limit(120s)
+  expect row_of(:curly, :star, each(8, 46, 54), 40).all(pupil => keeps_its_shape(pupil))
+}
+
 fn distance_to(ink: [Line], place: Point) -> F64 {
   var least = F64.infinity()
   for points in ink {

@@ -37,3 +37,14 @@ test "a running line meets itself at a seam, even where another is nearer" {
   expect patches[0].lines.map(it => it.points[2]) == through([(100, 13), (100, 13)])
   expect patches[1].lines.map(it => it.points[0]) == through([(100, 13), (100, 13)])
 }
+
+test "a line is eased toward a seam, with no jog in it" {
+  var patches = [rails(0, [0]), rails(100, [10])].map(it => {
+    points = line.resampled(it.marks[0].points, 50)
+    Patch { stretch: it.stretch, lines: [Piece { ..it.marks[0], points, origins: points }] }
+  })
+
+  draw_together(edit patches, false)
+  whole = patches[0].lines[0].points + patches[1].lines[0].points
+  for i in 1..whole.size { expect 0.0 <= whole[i].y - whole[i - 1].y < 0.5 }
+}
