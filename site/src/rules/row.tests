@@ -1,6 +1,6 @@
 import random
 import ./fixtures {
-  Figure, Style, arc, blot_scale, is_whole_blot, tap_at, tiny_stroke, track_of, waves,
+  Figure, Style, arc, blot_scale, is_whole_blot, tap_at, through, tiny_stroke, track_of, waves,
   waves_with_a_blot,
 }
 import ./line { Line }
@@ -212,6 +212,41 @@ test "an heir doesn't take a lone leaf on a tiny stroke for a line" {
   row.take_on(track_of(arc(100.0, 1.0)))
   ink = row.apprentices[1].showpiece.ink()
   expect ink.size > 1 and ink.all(it => is_diamond(it))
+}
+
+test "a line that's shrunk to a knot on a tiny ring is still a line" {
+  var row = Row(Drawing { guide: fixtures.ruler(), ink: [unsteady_curls(280)] }, 40)
+  for _ in 0..4 { row.take_on(track_of(arc(20.0, 1.0))) }
+  row.take_on(track_of(arc(100.0, 1.0)))
+  expect row.apprentices.all(pupil => is_unbroken(pupil))
+}
+
+// A closed round mark that stands on the middle of the ruler.
+fn bead(radius: F64) -> Line {
+  round = arc(radius, 1.0).map(point => Point(point.x, point.y - 20.0 - radius))
+  round[..120] + [round[0]]
+}
+
+test "a bead on a small ring isn't unrolled into a line" {
+  var row = Row(Drawing { guide: fixtures.ruler(), ink: [bead(20.0)] }, 0)
+  for radius in [30.0, 100.0] { row.take_on(track_of(arc(radius, 1.0))) }
+  ink = row.apprentices[1].showpiece.ink()
+  expect ink.size > 1 and ink.all(it => line.length(it).is_near(125.7, 2.0))
+}
+
+// What an heir draws on a ring, if the one before him left these marks on the ruler.
+fn inherited(marks: List<Line>) -> List<Line> {
+  learned = Lesson(Drawing { guide: fixtures.ruler(), ink: marks }, is_heir: true)
+  work.decorate(learned, track_of(arc(127.0, 1.0))).ink()
+}
+
+test "an heir doesn't draw a long mark all the way round, or join dashes up" {
+  ink = inherited(each([through([(250, 188), (350, 188)])], List.filled_by(5, i => through([
+    (110 + 80 * i, 188),
+    (166 + 80 * i, 188),
+  ]))))
+
+  expect not ink.is_empty() and ink.all(it => not line.is_loop(it))
 }
 
 test "a ring closes when curls lie across the start of the one it was learned from" {
