@@ -249,6 +249,32 @@ test "an heir doesn't draw a long mark all the way round, or join dashes up" {
   expect not ink.is_empty() and ink.all(it => not line.is_loop(it))
 }
 
+test "every heir draws just as many running lines as he was shown, on rings of any size" (
+  seed: u16,
+  has_line: Bool,
+  sizes: (u8, u8),
+  zeal: Zeal,
+) {
+  set_time_limit(120s)
+  ink = if has_line { unsteady_curls(seed) } else { bead(5.0 + F64(sizes.0) / 12.0) }
+  var row = Row(Drawing { guide: fixtures.ruler(), ink: [ink] }, zeal)
+  for _ in 0..11 { row.take_on(track_of(tiny_stroke(true, sizes.1))) }
+  row.take_on(track_of(arc(100.0, 1.0)))
+  for pupil in row.apprentices { expect pupil.showpiece.running_count() == Int(has_line) }
+}
+
+test "an heir studies all the marks that he was shown, and no ink between them" (
+  length: u8,
+  gap: u8,
+) {
+  (long, pitch) = (10 + Int(length) / 2, 14 + Int(length) / 2 + Int(gap))
+  starts = List.filled_by((380 - long) / pitch + 1, i => 110 + pitch * i)
+  ink = starts.map(x => through([(x, 188), (x + long, 188)]))
+  studied = Lesson(Drawing { guide: fixtures.ruler(), ink }, is_heir: true).ribbon
+  expect studied.strands.size == ink.size
+  expect studied.strands.all(it => it.all(mark => 0 <= mark.step() < studied.steps.size))
+}
+
 test "a ring closes when curls lie across the start of the one it was learned from" {
   expect closes_three_times(0, 0)
   expect closes_three_times(16, 41)
