@@ -64,14 +64,14 @@ The *generated rows* below have a ready-made example or an unsteady curl or wave
 - The measures of shape and of joins aren't kept to in every longer row. Now and then there's a rougher join or a bent curl, mostly after a stroke that's tiny or has needle-sharp corners.
 
 **Each apprentice learns only from the one immediately before.**
-- Proved: his example is exactly the picture that the one before him drew, and his lesson and his frame follow from that picture, the zeal, his own stroke and whether he's the first, and from nothing else. Taking him on changes nothing about those before him, and handing a stroke on doesn't change which strokes the apprentices before the giver have.
+- Proved: his example is exactly the picture that the one before him drew, with the number of running lines in it, and his lesson and his frame follow from that picture, the zeal, his own stroke and whether he's the first, and from nothing else. Taking him on changes nothing about those before him, and handing a stroke on doesn't change which strokes the apprentices before the giver have.
 - Only tested: that slips grow by the zeal while the ordinary pattern doesn't, and that the page seats and shows the right apprentice. While the row is being redone, the frames that are waiting are dimmed.
 
 **Closed strokes get decoration that closes too.**
 - Proved: each running line on the ribbon comes out as exactly one line, made of its piece of every stretch in turn. On a closed stroke, that line is closed. So it can't come open, shed a loop or be sewn to anything else.
 - Proved: every seam has as many cut ends on one side as on the other, including the one where a ring begins. Each end is tied to exactly one on the other side. So on a closed stroke, a separate mark is either closed, or starts and ends where marks do on the ribbon. If the search's choice would leave a spare end, he chooses again among steps that are proved to fit.
 - Only tested: which strokes count as closed, and that an unbroken line in the example is read as a running line, by the heirs too. That's tried on generated rows of twelve that change stroke on the way, on tiny rings and dashes, and on lines that double back or overshoot.
-- An heir has only the picture to go on. After many frames in a row on a ring that's smaller than its curls, the line can shrink to a knot at one side. He then takes it for a small closed mark, and copies it as one.
+- An heir is told which lines of the picture run right through, since on a tiny ring a line can look just like a leaf. He bridges no gap in it.
 - Separate marks stay separate, so a dotted example makes a dotted ring, and a wide gap in your line is copied like any other slip. If long marks begin or end at every single step of your guide, those that do so at its first step are left out.
 
 **A lone blot reaches every frame.**

@@ -6,12 +6,20 @@ import ./track
 // The pen has to come down again within this distance of where it was lifted.
 const widest_break = 36.0
 
+// Where one lap of a closed line meets the next, there's no more of a break than this.
+const no_break = 0.5
+
 // Joins each strand that travels at least `shortest` steps to the one that carries on from it. The
-// narrowest breaks are mended first, so that a long mark nearby doesn't take a line's place.
-pub fn mended(strands: [Strand], shortest: Int) -> List<Strand> {
+// narrowest breaks are mended first, so that a long mark nearby doesn't take a line's place. An
+// apprentice never lifts his pen by accident, so a break in his work stays.
+pub fn mended(strands: [Strand], shortest: Int, is_by_hand: Bool) -> List<Strand> {
   var lines = strands.filter(strand => travel(strand) >= shortest)
   lines.sort_by(strand => strand[0].at)
-  for widest in [0.5, widest_break / 3.0, widest_break] { lines = joined_within(lines, widest) }
+  lines = joined_within(lines, no_break)
+  if is_by_hand {
+    for widest in [widest_break / 3.0, widest_break] { lines = joined_within(lines, widest) }
+  }
+
   lines.map(strand => ribbon.filled_in(strand))
     + strands.filter(strand => travel(strand) < shortest)
 }

@@ -9,7 +9,9 @@ import ./ribbon { Mark, Ribbon, Step, Strand }
 import ./track { Track }
 
 // A plain line, and the ink that was drawn over it. This is all that an apprentice is ever shown.
-pub data Drawing { guide: Track, ink: List<Line> }
+// In an apprentice's work, the first `running` lines go from one end of the guide to the other. On
+// a small ring, their shape alone wouldn't tell them from leaves.
+pub data Drawing { guide: Track, ink: List<Line>, running: Size = 0 } where running <= ink.size
 
 pub spec fn Drawing.has(self, stroke: Line) -> Bool {
   any drawn in @ink { identical(drawn, stroke) }
@@ -37,6 +39,10 @@ const largest_leaf = 125.0
 // of it is enough.
 const shortest_running_line = 20
 
+// An apprentice's line goes right through his stroke if it comes within this many steps of each
+// end.
+const widest_fringe = 2
+
 // A blot may be this many steps beyond the end of the running lines, and still be beside them.
 const longest_overhang = 5
 
@@ -45,15 +51,14 @@ pub fn study(example: Drawing, is_heir: Bool = false) -> Ribbon {
   claim every dab in result.blots { example.has(dab.origins) }
 
   guide = example.guide
-  lines = example.ink.filter(stroke => not blot.is_blot(stroke))
-  spacing = max(finest_spacing, lines.sum(stroke => line.length(stroke)) / most_marks)
+  running = example.ink[..example.running]
+  others = example.ink[example.running..].filter(stroke => not blot.is_blot(stroke))
+  spacing = max(finest_spacing, (running + others).sum(it => line.length(it)) / most_marks)
   var strands = List<Strand>()
-  for i, stroke in lines {
+  for stroke in others {
     points = evened(stroke, spacing)
     if points.is_empty() { continue }
-    plain = hang(points, positions_of(points, guide, is_heir), guide)
-    through = if is_heir { as_a_running_line(plain, points, guide, i == 0) } else { none }
-    for leg in legs(through else plain) {
+    for leg in legs(hang(points, positions_of(points, guide, is_heir), guide)) {
       strand = ribbon.filled_in(leg)
       if guide.is_closed {
         strands.append(laps(mend.without_overshoot(strand, guide.steps()), guide.steps()))
@@ -63,7 +68,15 @@ pub fn study(example: Drawing, is_heir: Bool = false) -> Ribbon {
     }
   }
 
-  bare = cropped(mend.mended(strands, widest_leaf + 1), guide)
+  strands = running.map(stroke => running_strand(evened(stroke, spacing), guide))
+    + mend.mended(strands, widest_leaf + 1, is_by_hand: not is_heir)
+  part = if is_heir {
+    inherited_part(strands, guide.steps())
+  } else {
+    decorated_part(strands, guide.steps())
+  }
+
+  bare = cropped(strands, guide, part)
   var blots = blots_beside(bare, example, is_heir)
   is_dotted = blot.are_a_pattern(blots.size, if is_heir { guide.steps() } else { bare.steps.size })
   if not is_dotted and not blots.is_empty() {
@@ -177,27 +190,12 @@ fn legs(strand: [Mark]) -> List<Strand> {
   found
 }
 
-// An apprentice draws his running lines first, each from one end of the stroke to the other. If the
-// stroke is small beside the curls on it, such a line can look like a leaf, or seem to stop short
-// or to turn back. So an heir reads it as running right through, unless that's far-fetched.
-fn as_a_running_line(plain: Strand, points: [Point], guide: Track, is_first: Bool) -> Strand? {
-  if points.size < 2 or line.is_loop(points) != guide.is_closed { return none }
-
-  steps = plain.map(mark => mark.step())
-  shortfall = guide.steps() - ((steps.max() else 0) - (steps.min() else 0))
-  if 0 <= shortfall <= 1 and steps == steps.sorted() { return none }
-
-  // A first line that's half as long as the stroke is seldom a leaf, so he stretches a point.
-  is_likely = is_first and line.length(points) >= 0.5 * line.length(guide.line())
-  may_run = is_likely or (is_first and guide.is_closed) or shortfall.abs() < guide.steps() / 2
-  if not may_run { return none }
-  furthest = 1.5 * reach_of(plain) + (if is_likely { 60.0 } else { 10.0 })
-  through = hang(points, course.right_through(points, guide), guide)
-  if reach_of(through) <= furthest { through } else { none }
-}
-
-fn reach_of(strand: [Mark]) -> F64 {
-  strand.map(mark => mark.along.hypot(mark.across)).max() else 0.0
+// A line that's known to run right through. On a ring, it goes on for a lap before and after.
+fn running_strand(points: [Point], guide: Track) -> Strand {
+  strand = hang(points, course.right_through(points, guide), guide)
+  ribbon.filled_in(
+    if guide.is_closed { laps(strand, guide.steps()).flat_map(it => it) } else { strand }
+  )
 }
 
 // Where each point hangs from. A line follows the guide, and anything else hangs from one place.
@@ -231,10 +229,9 @@ fn peg_for(points: [Point], guide: Track) -> F64? {
   anchors.map(anchor => F64(anchor)).min_by(at => guide.pose(at).0.distance(middle))
 }
 
-// Leaves off the ends of the guide, where the running lines haven't all begun or have already
-// stopped. Copying those would leave gaps in the middle of a stroke.
-fn cropped(take strands: List<Strand>, guide: Track) -> Ribbon {
-  (first, last) = decorated_part(strands, guide.steps())
+// The ribbon between two cuts.
+fn cropped(take strands: List<Strand>, guide: Track, part: (Int, Int)) -> Ribbon {
+  (first, last) = part
   for edit strand in strands {
     for edit mark in strand { mark.at -= F64(first) }
   }
@@ -246,7 +243,19 @@ fn cropped(take strands: List<Strand>, guide: Track) -> Ribbon {
   Ribbon { steps, strands }
 }
 
-// The first and last cuts that have the usual number of running lines on their way through.
+// An apprentice decorates all of his stroke, so his heir only leaves off the very ends of lines
+// that run through it.
+fn inherited_part(strands: [Strand], steps: Int) -> (Int, Int) {
+  through = strands.filter(strand => {
+    ribbon.crosses(strand, widest_fringe) and ribbon.crosses(strand, steps - widest_fringe)
+  })
+
+  decorated_part(through, steps)
+}
+
+// The first and last cuts that have the usual number of running lines on their way through. To copy
+// the ends of the guide, where those haven't all begun or have already stopped, would leave gaps in
+// the middle of a stroke.
 fn decorated_part(strands: [Strand], steps: Int) -> (Int, Int) {
   var counts = List.filled(steps + 1, 0)
   for strand in strands {

@@ -183,8 +183,13 @@ spec fn Work.has_pen_up_at(self, place: Point) -> Bool {
   }
 }
 
-// The finished picture, with nothing about how it was made.
-pub fn Work.drawing(self) -> Drawing { Drawing { guide: @guide, ink: @ink() } }
+// The finished picture, with nothing about the example that it came from.
+pub fn Work.drawing(self) -> Drawing {
+  claim identical(result.guide, @guide) and identical(result.ink, @ink())
+  claim result.running == @running_count()
+
+  Drawing { guide: @guide, ink: @ink(), running: @running_count() }
+}
 
 // What a user is promised. If the example is only unbroken lines, then a closed stroke gets just as
 // many closed lines, and nothing else but blots.
