@@ -216,3 +216,8 @@ test "a ring closes even if more and more lines join the example, and none leave
   done = copy_of(Drawing { guide, ink }, track_of(arc(100.0, 1.0)))
   expect not done.ink().is_empty() and ends_only_where_the_pen_did(done, Drawing { guide, ink })
 }
+
+test "a circle that's smaller than a coin gets decoration that closes" {
+  [ink] = copy_of(waves(), track_of(arc(each(8.0, 18.0), 1.0))).ink() else panic("one line")
+  expect is_loop(ink)
+}
