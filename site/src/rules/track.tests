@@ -59,3 +59,18 @@ test "a stroke closes if it ends near its start, and not if it ends far from it"
     expect found.stations[0].point == found.stations[found.steps()].point
   }
 }
+
+test "any stroke that goes round to its start is closed, and its stations face forward" (
+  size: u8,
+  squash: u8,
+  is_square: Bool,
+) {
+  (radius, height) = (5.0 + F64(size) / 8.0, 1.0 - F64(squash) / 512.0)
+  round = if is_square { line.resampled(arc(radius, 1.0), 4) } else { arc(radius, 1.0) }
+  found = Track.of(round.map(point => Point(point.x, point.y * height))) else return
+  expect found.is_closed
+  for step in 0..found.steps() {
+    (here, next) = (found.stations[step], found.stations[step + 1])
+    expect here.heading.dot(next.point.minus(here.point)) > 0.0
+  }
+}
