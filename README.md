@@ -10,7 +10,7 @@ It's a web page of HTML and SVG, written in Stet. Stet's pages are experimental,
 ## Using it
 
 1. **Make an example** on the left. Pick a ready-made one, or press *Draw your own*: the first stroke is the pencil guide, and the rest are ink. A tap drops a blot.
-2. **Draw on the apprentice's sheet,** or pick a shape. End a stroke near its start to close it.
+2. **Draw on the apprentice's sheet,** or pick a shape. End a stroke near its start to close it. A gold circle shows when it will.
 3. **Hand it on.** The newest stroke, or the one you tapped, goes down the row of frames, and the next apprentice takes the desk. Pick any frame to seat its maker. *Zeal* is how much a slip grows at each handing on.
 4. **Trace it.** Point at the decoration, or use the *Trace* slider, to light up the stretch of the example that it came from. *Color by source* shows them all at once.
 

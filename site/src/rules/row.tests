@@ -195,6 +195,12 @@ test "a line is still a line after it's been drawn on a tiny ring or dash" (seed
   expect survives_a_tiny_stroke(masters, tiny_stroke(each(true, false), size))
 }
 
+test "a line closes on the very smallest rings, and is still a line after" (seed: u16, size: u8) {
+  set_time_limit(120s)
+  masters = Drawing { guide: fixtures.ruler(), ink: [unsteady_curls(seed)] }
+  expect survives_a_tiny_stroke(masters, arc(6.5 + F64(size) / 19.0, 1.0))
+}
+
 test "an heir doesn't take large curls on a tiny ring for a line that goes round twice" {
   masters = Drawing { guide: fixtures.ruler(), ink: [unsteady_curls(25)] }
   expect survives_a_tiny_stroke(masters, tiny_stroke(true, 0))

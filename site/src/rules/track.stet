@@ -6,9 +6,13 @@ import ./point { Point }
 pub const step_length = 4.0
 pub const shortest_stroke = 40.0
 
-// A stroke that comes back this near to its start is closed, if it went round something.
+// A stroke that comes back this near to its start is closed. A small one has to come within an
+// eighth of its length, since its ends are never far apart.
 pub const closing_distance = 24.0
-const shortest_ring = 120.0
+const longest_small_ring = 120.0
+
+// The shortest stroke is still this long once its overshoot is trimmed.
+const shortest_ring = 30.0
 
 // How many steps a hand may run on past the start of a ring.
 const longest_overshoot = 20
@@ -131,20 +135,20 @@ fn closed_up(points: Line) -> Line? {
   }
 
   var ring: Line = points[..end + 1]
-  if points[end].distance(start) > closing_distance { return none }
-  if line.length(ring) < shortest_ring { return none }
+  length = line.length(ring)
+  widest_gap = if length < longest_small_ring { length / 8.0 } else { closing_distance }
+  if length < shortest_ring or points[end].distance(start) > widest_gap { return none }
   line.pull_tail(edit ring, start.minus(points[end]), 80.0)
   ring[end] = start
   ring
 }
 
 fn survey(points: [Point], i: Int, is_closed: Bool) -> Station {
-  ahead = neighbor(points, i + sharp_steps, is_closed)
-  behind = neighbor(points, i - sharp_steps, is_closed)
-  bend = Bend {
-    sharp: turn(points, i, sharp_steps, is_closed),
-    broad: turn(points, i, broad_steps, is_closed),
-  }
+  // To look much more than a third of the way round a ring would be to look behind.
+  furthest = if is_closed { points.size / 3 } else { broad_steps }
+  (near, far) = (min(sharp_steps, furthest), min(broad_steps, furthest))
+  (ahead, behind) = (neighbor(points, i + near, is_closed), neighbor(points, i - near, is_closed))
+  bend = Bend { sharp: turn(points, i, near, is_closed), broad: turn(points, i, far, is_closed) }
 
   Station { point: points[i], heading: ahead.minus(behind).unit(), bend }
 }
