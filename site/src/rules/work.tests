@@ -1,7 +1,7 @@
 import math { tau }
 import ./fixtures { arc, ruler, through, track_of, wave, waves }
 import ./point { Point }
-import ./shapes { polar }
+import ./shapes { Shape, polar }
 
 fn copy_of(example: Drawing, stroke: Track) -> Work { decorate(Lesson(example), stroke) }
 
@@ -220,4 +220,17 @@ test "a ring closes even if more and more lines join the example, and none leave
 test "a circle that's smaller than a coin gets decoration that closes" {
   [ink] = copy_of(waves(), track_of(arc(each(8.0, 18.0), 1.0))).ink() else panic("one line")
   expect is_loop(ink)
+}
+
+test "two long marks that are far apart are copied as marks" {
+  marks = [through([(110, 180), (200, 180)]), through([(390, 225), (490, 225)])]
+  stroke = track_of(each(Shape.heart, Shape.ring).stroke())
+  ink = copy_of(Drawing { guide: ruler(), ink: marks }, stroke).ink()
+  expect not ink.is_empty() and ink.all(it => not is_loop(it))
+}
+
+test "a ring closes when a long mark starts before the example's line does" {
+  ink = [wave(each(120, 130, 140), 490, 10.0), through([(100, 155), (200, 155)])]
+  drawn = copy_of(Drawing { guide: ruler(), ink }, track_of(Shape.ring.stroke())).ink()
+  expect drawn.any(it => is_loop(it) and line.length(it) > 900.0)
 }
