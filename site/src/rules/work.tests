@@ -234,3 +234,22 @@ test "a ring closes when a long mark starts before the example's line does" {
   drawn = copy_of(Drawing { guide: ruler(), ink }, track_of(Shape.ring.stroke())).ink()
   expect drawn.any(it => is_loop(it) and line.length(it) > 900.0)
 }
+
+test "an example of long marks never leaves a stroke bare" (dashes: Dashes, shape: Shape) {
+  set_time_limit(120s)
+  if dashes.is_empty() { return }
+  example = Drawing { guide: ruler(), ink: dashes.map(it => it.ink()) }
+  expect not copy_of(example, track_of(shape.stroke())).ink().is_empty()
+}
+
+test "a line along most of the guide closes on a ring, whatever marks lie beside it" (
+  dashes: Dashes,
+  ends: (u8, u8),
+) {
+  set_time_limit(120s)
+  marks =
+    dashes.map(dash => dash.ink().map(point => Point(point.x, 130.0 + F64(dash.height) / 16.0)))
+  ink = [wave(100 + Int(ends.0) / 6, 500 - Int(ends.1) / 6, 10.0)] + marks
+  done = copy_of(Drawing { guide: ruler(), ink }, track_of(arc(130.0, 1.0)))
+  expect done.patches.all(part => part.lines.any(it => it.origins.all(point => point.y > 180.0)))
+}
