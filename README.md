@@ -23,7 +23,7 @@ There's room for 16 strokes and 12 apprentices. A pencil stroke stops at a littl
 A lone blot is always a slip, however large the other slips are. Pip counts it and copies it. On a stroke at least as long as the Ring, every frame then has at least one, and it grows by the zeal until its far side is 78 from the stroke. (The sheet is 640 by 440.) There are three limits:
 
 - **Dots are a pattern.** If there are three or more blots, and at least one for every 100 of the decorated part of the guide, they're all an ordinary pattern. Otherwise they're all lone.
-- **What sits on the example's corner may go only on corners.** A flourish there does. A blot there goes on the free corners, and elsewhere too if its turn comes where there's no corner.
+- **What sits on the example's corner may go only on corners.** A flourish there does, unless that would leave a stroke with no ink at all. A blot there goes on the free corners, and elsewhere too if its turn comes where there's no corner.
 - **A blot beyond the ends of your running line is left out,** if it's more than about 20 past them. Pip says so, and takes it in once you've inked on past it.
 
 A stroke has room for one slip or lone blot in every 120 of its length, which is seven on the Ring. If there are more, blots come first and the rest are dropped. Only a tap makes a blot: a mark that you draw is a slip if it breaks the rhythm enough.
@@ -35,7 +35,7 @@ The rules are in site/src/rules, which has no vars or views.
 | Step | Files |
 |-|-|
 | Survey a stroke in even steps, noting how it bends at each | track |
-| Peel the example's ink off its guide, as a flat ribbon | study, course, mend, blot, ribbon |
+| Peel the example's ink off its guide, as a flat ribbon | study, course, mend, extent, blot, ribbon |
 | Find the lone blots and where the ribbon's rhythm breaks, and enlarge those slips if it was handed down | texture, slips, enlarge |
 | Spread the slips along the new stroke, and fill in the rest with the stretches that bend most alike and join most smoothly | wishes, lesson, search, tally, plan |
 | Cut those out, lay them on the stroke and sew them together | patch, seams, weld, work |
@@ -72,7 +72,7 @@ The *generated rows* below have a ready-made example or an unsteady curl or wave
 - Proved: every seam has as many cut ends on one side as on the other, including the one where a ring begins. Each end is tied to exactly one on the other side. So on a closed stroke, a separate mark is either closed, or starts and ends where marks do on the ribbon. If the search's choice would leave a spare end, he chooses again among steps that are proved to fit.
 - Only tested: which strokes count as closed, and that an unbroken line in the example is read as a running line, by the heirs too. That's tried on generated rows of twelve that change stroke on the way, on tiny rings and dashes, and on lines that double back or overshoot.
 - An heir is told which lines of the picture run right through, since on a tiny ring a line can look just like a leaf. He bridges no gap in it.
-- Separate marks stay separate, so a dotted example makes a dotted ring, and a wide gap in your line is copied like any other slip. If long marks begin or end at every single step of your guide, those that do so at its first step are left out.
+- Separate marks stay separate, so a dotted example makes a dotted ring, and a wide gap in your line is copied like any other slip. If a quarter of the line is gaps, it's read as separate marks. If long marks begin or end at every single step of your guide, those that do so at its first step are left out.
 
 **A lone blot reaches every frame.**
 - Proved: each lone blot on the ribbon is put in a slip. Choosing favorites drops no slip that has a blot, and sharing out the turns gives at least one to such a slip. The number of blots that he allows himself is too few to be a pattern.

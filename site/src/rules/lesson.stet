@@ -66,6 +66,9 @@ const cost_of_an_unwished_slip = 4000.0
 // A lone blot goes just where he wished for it, unless that would leave a line with no partner.
 const cost_of_a_misplaced_blot = 300_000.0
 
+// And he'll put up with any bend rather than leave a stroke with no ink at all.
+const cost_of_a_bare_stroke = 300_000.0
+
 // Zeal makes the slips both larger and more frequent.
 pub fn Lesson.new(example: Drawing, zeal: Zeal = 0, is_heir: Bool = false) -> Lesson {
   claim every dab in result.ribbon.blots { example.has(dab.origins) }
@@ -142,7 +145,7 @@ pub fn Lesson.choose(self, stroke: Track) -> List<Size> {
   var stakes = List.filled(@ribbon.steps.size, 0.0)
   for dab in @ribbon.lone_blots() { stakes[dab.step] = cost_of_a_misplaced_blot }
 
-  misfits = List.filled_by(stroke.steps(), t => {
+  var misfits = List.filled_by(stroke.steps(), t => {
     bend = stroke.stations[t].bend
     List.filled_by(@ribbon.steps.size, s => {
       misfit(@ribbon.steps[s].bend, bend, @levers[s])
@@ -150,11 +153,29 @@ pub fn Lesson.choose(self, stroke: Track) -> List<Size> {
     })
   })
 
-  best = search.cheapest(misfits, @joins, stroke.is_closed)
-  if @tally.fits(best, stroke.is_closed) { return best }
+  best = @cheapest_that_fits(misfits, stroke.is_closed)
+  is_inked = @ribbon.inked_steps()
+  if best.any(step => is_inked[step]) { return best }
+
+  // The example's empty parts suit the stroke best, so he makes room for a mark in its middle.
+  for s, has_ink in is_inked {
+    if not has_ink { misfits[stroke.steps() / 2][s] += cost_of_a_bare_stroke }
+  }
+
+  @cheapest_that_fits(misfits, stroke.is_closed)
+}
+
+fn Lesson.cheapest_that_fits(self, misfits: [List<F64>], is_ring: Bool) -> List<Size> {
+  require misfits.size >= 1
+  claim result.size == misfits.size
+  claim every step in result { step < @ribbon.steps.size }
+  claim @tally.fits(result, is_ring)
+
+  best = search.cheapest(misfits, @joins, is_ring)
+  if @tally.fits(best, is_ring) { return best }
 
   // The search can stray where there's no way back. Among the plain steps it can't.
-  search.cheapest_among(@tally.plain_steps, misfits, @joins, stroke.is_closed)
+  search.cheapest_among(@tally.plain_steps, misfits, @joins, is_ring)
 }
 
 fn misfit(source: Bend, wanted: Bend, lever: F64) -> F64 {

@@ -34,6 +34,19 @@ pub fn Ribbon.lone_blots(self) -> [Blot] {
   if @is_dotted { @blots[..0] } else { @blots[..] }
 }
 
+// For each step, whether any ink hangs from it.
+pub fn Ribbon.inked_steps(self) -> List<Bool> {
+  var is_inked = List.filled(@steps.size, false)
+  for dab in @blots { is_inked[dab.step] = true }
+  for strand in @strands {
+    for mark in strand {
+      if 0 <= mark.step() < @steps.size { is_inked[mark.step()] = true }
+    }
+  }
+
+  is_inked
+}
+
 // Marks are at most this far apart, so that a strand can follow a bend.
 const widest_gap = 4.0
 

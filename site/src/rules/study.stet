@@ -2,6 +2,7 @@
 // belongs to, and how it sits there.
 import ./blot { Blot }
 import ./course
+import ./extent
 import ./line { Line }
 import ./mend
 import ./point { Point }
@@ -35,14 +36,6 @@ const widest_leaf = 11
 // So is one that ends about where it began, up to this size. That's a tendril at its full growth.
 const largest_leaf = 125.0
 
-// A strand whose ends are at least this many steps apart is a running line. On a short guide, half
-// of it is enough.
-const shortest_running_line = 20
-
-// An apprentice's line goes right through his stroke if it comes within this many steps of each
-// end.
-const widest_fringe = 2
-
 // A blot may be this many steps beyond the end of the running lines, and still be beside them.
 const longest_overhang = 5
 
@@ -71,9 +64,9 @@ pub fn study(example: Drawing, is_heir: Bool = false) -> Ribbon {
   strands = running.map(stroke => running_strand(evened(stroke, spacing), guide))
     + mend.mended(strands, widest_leaf + 1, is_by_hand: not is_heir)
   part = if is_heir {
-    inherited_part(strands, guide.steps())
+    extent.inherited(strands, guide.steps())
   } else {
-    decorated_part(strands, guide.steps())
+    extent.decorated(strands, guide.steps())
   }
 
   bare = cropped(strands, guide, part)
@@ -232,8 +225,17 @@ fn peg_for(points: [Point], guide: Track) -> F64? {
 // The ribbon between two cuts.
 fn cropped(take strands: List<Strand>, guide: Track, part: (Int, Int)) -> Ribbon {
   (first, last) = part
+
+  // On the whole of an open guide, a mark that reaches the end has to stop there, or it could only
+  // be copied as an endless line.
+  furthest = if first == 0 and not guide.is_closed {
+    F64(guide.steps()) - 0.001
+  } else {
+    F64.infinity()
+  }
+
   for edit strand in strands {
-    for edit mark in strand { mark.at -= F64(first) }
+    for edit mark in strand { mark.at = min(mark.at, furthest) - F64(first) }
   }
 
   steps = List.filled_by(last - first, i => {
@@ -241,32 +243,4 @@ fn cropped(take strands: List<Strand>, guide: Track, part: (Int, Int)) -> Ribbon
   })
 
   Ribbon { steps, strands }
-}
-
-// An apprentice decorates all of his stroke, so his heir only leaves off the very ends of lines
-// that run through it.
-fn inherited_part(strands: [Strand], steps: Int) -> (Int, Int) {
-  through = strands.filter(strand => {
-    ribbon.crosses(strand, widest_fringe) and ribbon.crosses(strand, steps - widest_fringe)
-  })
-
-  decorated_part(through, steps)
-}
-
-// The first and last cuts that have the usual number of running lines on their way through. To copy
-// the ends of the guide, where those haven't all begun or have already stopped, would leave gaps in
-// the middle of a stroke.
-fn decorated_part(strands: [Strand], steps: Int) -> (Int, Int) {
-  var counts = List.filled(steps + 1, 0)
-  for strand in strands {
-    (head, tail) = (strand[0].step(), strand[strand.size - 1].step())
-    if tail - head < min(shortest_running_line, steps / 2 + 1) { continue }
-    for cut in max(head + 1, 0)..min(tail, steps) + 1 { counts[cut] += 1 }
-  }
-
-  crossed = counts.filter(count => count > 0).sorted()
-  usual = crossed.get(crossed.size / 4) else return (0, steps)
-  first = counts.find_where(count => count >= usual) else 0
-  last = counts.find_last_where(count => count >= usual) else steps
-  if first < last { (first, last) } else { (0, steps) }
 }
