@@ -470,3 +470,22 @@ test "a grown tendril stays with its own turn of a spiral" {
   row = trained(tapped(Sample.vine, []), Shape.spiral.stroke(), 25, 6)
   expect row.map(pupil => pupil.lesson.slips.size) == [1, 1, 2, 3, 4, 5]
 }
+
+// A long level mark on the ruler: where it starts, how long it is and how far from the line.
+data Rule { start: u8, length: u8, height: u8 }
+type Rules = List<Rule> where 1 <= it.size <= 3
+
+fn ruled(rules: [Rule], blot_at: Int) -> Drawing {
+  marks = rules.map(rule => {
+    (from, y) = (100 + Int(rule.start), 220 + Int(rule.height) / 8)
+    through([(from, y), (min(from + 50 + Int(rule.length), 500), y)])
+  })
+
+  Drawing { ..waves(), ink: waves().ink + marks + [tap_at(Point(F64(blot_at), 175.0))] }
+}
+
+test "Pip copies a blot when a long mark runs beside most of the line" {
+  rules = [Rule { start: 29, length: 0, height: 0 }, Rule { start: 138, length: 212, height: 0 }]
+  pip = trained(ruled(rules, 110), each(Shape.arch, Shape.ring).stroke(), 25, 1)[0]
+  expect not pip.showpiece.blots().is_empty()
+}
