@@ -489,3 +489,14 @@ test "Pip copies a blot when a long mark runs beside most of the line" {
   pip = trained(ruled(rules, 110), each(Shape.arch, Shape.ring).stroke(), 25, 1)[0]
   expect not pip.showpiece.blots().is_empty()
 }
+
+test "a blot reaches every frame, whatever long marks lie beside the line" (
+  rules: Rules,
+  place: u8,
+  shape: Shape,
+) {
+  set_time_limit(120s)
+  for pupil in trained(ruled(rules, 110 + Int(place) * 3 / 2), shape.stroke(), 25, 3) {
+    expect not pupil.showpiece.blots().is_empty()
+  }
+}
