@@ -24,7 +24,7 @@ A lone blot is always a slip, however large the other slips are. Pip counts it a
 
 - **Dots are a pattern.** If there are three or more blots, and at least one for every 100 of the decorated part of the guide, they're all an ordinary pattern. Otherwise they're all lone.
 - **What sits on the example's corner may go only on corners.** A flourish there does, unless that would leave a stroke with no ink at all. A blot there goes on the free corners, and elsewhere too if its turn comes where there's no corner.
-- **A blot beyond the ends of your running line is left out,** if it's more than about 20 past them. Pip says so, and takes it in once you've inked on past it.
+- **A blot beyond the ends of your running line is left out,** if it's more than about 20 past them. Any line that goes three quarters of the way counts as one. Pip says so, and takes it in once you've inked on past it.
 
 A stroke has room for one slip or lone blot in every 120 of its length, which is seven on the Ring. If there are more, blots come first and the rest are dropped. Only a tap makes a blot: a mark that you draw is a slip if it breaks the rhythm enough.
 
@@ -76,7 +76,7 @@ The *generated rows* below have a ready-made example or an unsteady curl or wave
 
 **A lone blot reaches every frame.**
 - Proved: each lone blot on the ribbon is put in a slip. Choosing favorites drops no slip that has a blot, and sharing out the turns gives at least one to such a slip. The number of blots that he allows himself is too few to be a pattern.
-- Only tested: that a tap gets onto the ribbon, that enlarging keeps it in its slip, that the slip finds a place and the search puts the blot there, that he keeps to his allowance, that it grows by the zeal, and what Pip says. That's tried on the ready-made shapes, and on generated stars and figures of eight. A seam that would have a spare end outweighs a blot.
+- Only tested: that a tap gets onto the ribbon, that enlarging keeps it in its slip, that the slip finds a place and the search puts the blot there, that he keeps to his allowance, that it grows by the zeal, and what Pip says. That's tried on the ready-made shapes, and on generated stars and figures of eight, and beside generated long marks. He'll leave out long marks to get a blot in. He can still lose one that hangs from the very step where a long mark begins or ends.
 
 **A blot comes out whole.**
 - Proved: every blot on a stroke has as many points as a blot in its stretch of the ribbon, and the source that's recorded for it is a whole stroke of the example. It's drawn as a line of its own, with nothing joined to it.

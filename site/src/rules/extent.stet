@@ -13,25 +13,31 @@ const widest_fringe = 2
 // stopped. Copying those would leave gaps in the middle of a stroke.
 pub fn decorated(strands: [Strand], steps: Size) -> (Int, Int) {
   counts = long_strands_through(strands, steps)
-  crossed = counts.filter(count => count > 0).sorted()
-  usual = crossed.get(crossed.size / 4) else return (0, steps)
-  var first: Int = counts.find_where(count => count >= usual) else 0
-  var last: Int = counts.find_last_where(count => count >= usual) else steps
-  if first >= last { return (0, steps) }
+  (first, last) = part_with(counts, 1) else return (0, steps)
 
   // Long strands with this much room between them are separate marks, and have to stay whole.
   most = (last - first) * 3 / 4
   bare = counts[first..last].count(count => count == 0)
   if last - first - bare < most { return (0, steps) }
-  if bare > 0 { return (first, last) }
 
-  // A strand that goes most of the way is a running line, even if a mark begins before it does.
-  for strand in strands {
-    (from, to) = (max(first, strand[0].step() + 1), min(last, strand[strand.size - 1].step()))
-    if to - from > most { (first, last) = (from, to) }
+  // A strand that goes most of the way is a running line, whatever marks begin before it does.
+  spans = strands
+    .map(it => (max(first, it[0].step() + 1), min(last, it[it.size - 1].step())))
+    .filter(((from, to)) => to - from > most)
+  if bare == 0 and not spans.is_empty() {
+    return (spans.map(it => it.0).max() else first, spans.map(it => it.1).min() else last)
   }
 
-  (first, last)
+  // The lines are broken, so it's the part that has the usual number of them.
+  crossed = counts.filter(count => count > 0).sorted()
+  part_with(counts, crossed[crossed.size / 4]) else (first, last)
+}
+
+// The first and last cuts that have at least this count.
+fn part_with(counts: [Int], least: Int) -> (Int, Int)? {
+  first: Int = try counts.find_where(count => count >= least)
+  last: Int = try counts.find_last_where(count => count >= least)
+  if first < last { (first, last) } else { none }
 }
 
 // An apprentice decorates all of his stroke, so his heir only leaves off the very ends of lines

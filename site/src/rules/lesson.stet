@@ -154,6 +154,16 @@ pub fn Lesson.choose(self, stroke: Track) -> List<Size> {
   })
 
   best = @cheapest_that_fits(misfits, stroke.is_closed)
+
+  // A long mark can lead the search away from every blot, so he keeps to steps that are like one's.
+  if not best.any(step => stakes[step] > 0.0) {
+    for dab in @ribbon.lone_blots() {
+      alike = @tally.steps_with(@tally.counts[dab.step])
+      if not wished.has(dab.step) or not alike.has(dab.step) { continue }
+      return search.cheapest_among(alike, misfits, @joins, stroke.is_closed)
+    }
+  }
+
   is_inked = @ribbon.inked_steps()
   if best.any(step => is_inked[step]) { return best }
 

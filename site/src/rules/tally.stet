@@ -56,6 +56,15 @@ fn even_steps(counts: [Size]) -> List<Size> {
   steps
 }
 
+// The steps with this count at both of their cuts. Any of them can follow any other.
+pub fn Tally.steps_with(self, count: Size) -> List<Size> {
+  claim every step in result {
+    step + 1 < @counts.size and @counts[step] == @counts[step + 1] == count
+  }
+
+  even_steps(@counts).filter(step => @counts[step] == count)
+}
+
 // Whether as many ends leave each of these steps as arrive at the next.
 pub fn Tally.fits(self, steps: [Size], is_ring: Bool) -> Bool {
   require steps.size >= 1 and steps.all(step => step + 1 < @counts.size)
