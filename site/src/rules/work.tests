@@ -253,3 +253,23 @@ test "a line along most of the guide closes on a ring, whatever marks lie beside
   done = copy_of(Drawing { guide: ruler(), ink }, track_of(arc(130.0, 1.0)))
   expect done.patches.all(part => part.lines.any(it => it.origins.all(point => point.y > 180.0)))
 }
+
+// A wavy line round the ring of radius 100, from one share of the way round to another.
+fn wave_round(from: F64, to: F64) -> Line {
+  List.filled_by(400, i => {
+    angle = tau * (from + (to - from) * F64(i) / 399.0)
+    Point(300.0, 220.0).plus(polar(100.0 + 8.0 * (15.0 * angle).sin(), angle - tau / 4.0))
+  })
+}
+
+test "a ring closes when the example's line passes over the start of its closed guide" {
+  example = Drawing { guide: track_of(arc(100.0, 1.0)), ink: [wave_round(-0.25, 0.25)] }
+  [ink] = copy_of(example, track_of(arc(150.0, 1.0))).ink() else panic("scraps")
+  expect is_loop(ink)
+}
+
+test "a mark at the start of a closed guide is one odd bit" {
+  mark = through([(285, 100), (300, 75), (315, 100), (300, 108), (285, 100)])
+  example = Drawing { guide: track_of(arc(100.0, 1.0)), ink: [wave_round(0.5, 1.5), mark] }
+  expect Lesson(example).odd_bits == 1
+}
