@@ -273,3 +273,23 @@ test "a mark at the start of a closed guide is one odd bit" {
   example = Drawing { guide: track_of(arc(100.0, 1.0)), ink: [wave_round(0.5, 1.5), mark] }
   expect Lesson(example).odd_bits == 1
 }
+
+test "it doesn't matter where on a closed guide the pencil went down" (start: u8, share: u8) {
+  set_time_limit(120s)
+  round = arc(100.0, 1.0)
+  from = Int(start) % 120
+  guide = track_of(round[from..] + round[1..from + 1])
+  inked = if share < 192 { 0.4 + F64(share) / 400.0 } else { 1.0 }
+  mark = fixtures.diamond().map(point => point.plus(Point(0.0, -78.0)))
+  learned = Lesson(Drawing { guide, ink: [wave_round(-inked / 2.0, inked / 2.0), mark] })
+  expect learned.odd_bits == 1
+
+  done = decorate(learned, track_of(arc(150.0, 1.0)))
+  expect done.running_count() == 1 and done.ink().size > 1
+
+  // Each stretch is still traced to the right part of the guide.
+  for part in done.patches {
+    expect guide.stations[done.origins[part.stretch.at]].point.distance(part.lines[0].origins[0])
+      < 12.0
+  }
+}
