@@ -41,7 +41,7 @@ The rules are in site/src/rules, which has no vars or views.
 | Cut those out, lay them on the stroke and sew them together | patch, seams, weld, work |
 | Hand the finished picture to the next apprentice | row |
 
-A *running line* goes from one end of the ribbon to the other, like the curls, the vine's stem or either strand of the braid. Any other ink but a blot is a *separate mark*. A line that goes out and back without a lift is two running lines.
+A *running line* goes from one end of the ribbon to the other, like the curls, the vine's stem or either strand of the braid. Any other ink but a blot is a *separate mark*. A line that goes out and back without a lift is two running lines. The ribbon is only the part of the guide where the running lines are, so other ink beyond their ends is left out. A closed guide is cut open at its widest gap, or away from its slips.
 
 ## The rules it keeps
 

@@ -1,5 +1,6 @@
 // Decides which part of an example's guide goes on the ribbon, as its first cut and its last.
-import ./ribbon { Strand }
+import ./ribbon { Ribbon, Strand }
+import ./slips
 
 // A strand whose ends are at least this many steps apart is a long one. On a short guide, half of
 // it is enough.
@@ -48,6 +49,27 @@ pub fn inherited(strands: [Strand], steps: Size) -> (Int, Int) {
   })
 
   decorated(through, steps)
+}
+
+// The step at which to cut a closed guide open, given the ribbon of all of it. That's in the middle
+// of its widest gap, or if it has none, as far as can be from the slips and the long marks.
+pub fn opening(whole: Ribbon) -> Size {
+  steps = whole.steps.size
+  counts = long_strands_through(whole.strands, steps)[..steps]
+  fewest = counts.min() else 0
+  has_gap = fewest == 0 and counts.any(count => count > 0)
+  found: List<slips.Slip> = if has_gap { [] } else { slips.find(whole) }
+  is_quiet = List.filled_by(steps, s => counts[s] == fewest and not found.any(it => it.has(s)))
+  if is_quiet.all(it => it) { return 0 }
+
+  // A quiet run may go on past the start, so this goes round twice.
+  var middle: Size = 0, longest = 0, run = 0
+  for s in 0..2 * steps {
+    run = if is_quiet[s % steps] { run + 1 } else { 0 }
+    if run > longest { (middle, longest) = ((s - run / 2) % steps, run) }
+  }
+
+  middle
 }
 
 // How many long strands go through each cut from 0 to `steps`.

@@ -43,6 +43,38 @@ const longest_overhang = 5
 pub fn study(example: Drawing, is_heir: Bool = false) -> Ribbon {
   claim every dab in result.blots { example.has(dab.origins) }
 
+  // An apprentice keeps his slips away from the start of a ring, but a hand doesn't.
+  if is_heir or not example.guide.is_closed { return peeled(example, is_heir) }
+  start =
+    extent.opening(cropped(strands_of(example, false), example.guide, (0, example.guide.steps())))
+  var found = peeled(Drawing { ..example, guide: example.guide.started_at(start) }, false)
+  for edit step in found.steps { step.origin = (step.origin + start) % example.guide.steps() }
+  found
+}
+
+fn peeled(example: Drawing, is_heir: Bool) -> Ribbon {
+  claim every dab in result.blots { example.has(dab.origins) }
+
+  (guide, strands) = (example.guide, strands_of(example, is_heir))
+  part = if is_heir {
+    extent.inherited(strands, guide.steps())
+  } else {
+    extent.decorated(strands, guide.steps())
+  }
+
+  bare = cropped(strands, guide, part)
+  var blots = blots_beside(bare, example, is_heir)
+  is_dotted = blot.are_a_pattern(blots.size, if is_heir { guide.steps() } else { bare.steps.size })
+  if not is_dotted and not blots.is_empty() {
+    (first, last) = untangled_part(bare)
+    for edit dab in blots { dab.step = dab.step.clamp(first, last - 1) }
+  }
+
+  Ribbon { ..bare, blots, is_dotted }
+}
+
+// All the ink but the blots, hung from the guide.
+fn strands_of(example: Drawing, is_heir: Bool) -> List<Strand> {
   guide = example.guide
   running = example.ink[..example.running]
   others = example.ink[example.running..].filter(stroke => not blot.is_blot(stroke))
@@ -61,23 +93,8 @@ pub fn study(example: Drawing, is_heir: Bool = false) -> Ribbon {
     }
   }
 
-  strands = running.map(stroke => running_strand(evened(stroke, spacing), guide))
+  running.map(stroke => running_strand(evened(stroke, spacing), guide))
     + mend.mended(strands, widest_leaf + 1, is_by_hand: not is_heir)
-  part = if is_heir {
-    extent.inherited(strands, guide.steps())
-  } else {
-    extent.decorated(strands, guide.steps())
-  }
-
-  bare = cropped(strands, guide, part)
-  var blots = blots_beside(bare, example, is_heir)
-  is_dotted = blot.are_a_pattern(blots.size, if is_heir { guide.steps() } else { bare.steps.size })
-  if not is_dotted and not blots.is_empty() {
-    (first, last) = untangled_part(bare)
-    for edit dab in blots { dab.step = dab.step.clamp(first, last - 1) }
-  }
-
-  Ribbon { ..bare, blots, is_dotted }
 }
 
 // Each blot hangs from the step that's nearest to its middle. One that's well beyond the ribbon's

@@ -72,6 +72,13 @@ pub fn Track.steps(self) -> Int { @stations.size - 1 }
 
 pub fn Track.line(self) -> Line { @stations.map(station => station.point) }
 
+// The same ring, as if the pencil had gone down at another step.
+pub fn Track.started_at(self, step: Size) -> Track {
+  require @is_closed and step < @steps()
+
+  Track { stations: @stations[step..@steps()] + @stations[..step + 1], is_closed: true }
+}
+
 // The place and the heading at a position that's counted in steps, and may lie between stations.
 pub fn Track.pose(self, position: F64) -> (Point, Point) {
   within = if @is_closed { position.floor_mod(F64(@steps())) } else { position }
