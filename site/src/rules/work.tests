@@ -293,3 +293,10 @@ test "it doesn't matter where on a closed guide the pencil went down" (start: u8
       < 12.0
   }
 }
+
+test "a ring closes even if the pen was lifted twice, close together" {
+  ink = [wave(100, 280, 10.0), wave(280, 320, 10.0), wave(320, 500, 10.0)]
+  [round] =
+    copy_of(Drawing { guide: ruler(), ink }, track_of(arc(130.0, 1.0))).ink() else panic("scraps")
+  expect is_loop(round)
+}
