@@ -1,5 +1,5 @@
 import math { tau }
-import ./fixtures { arc, ruler, through, track_of, wave, waves }
+import ./fixtures { Style, arc, ruler, through, track_of, wave, waves }
 import ./point { Point }
 import ./shapes { Shape, polar }
 
@@ -299,4 +299,36 @@ test "a ring closes even if the pen was lifted twice, close together" {
   [round] =
     copy_of(Drawing { guide: ruler(), ink }, track_of(arc(130.0, 1.0))).ink() else panic("scraps")
   expect is_loop(round)
+}
+
+// How many points the pen draws before it's lifted, and how far off it is when it comes down again.
+data Lift { after: u8, miss: (i8, i8) }
+
+test "a line closes on a ring however often the pen was lifted from it" (
+  lifts: List<Lift>,
+  seed: u16,
+) {
+  set_time_limit(120s)
+  whole = each(Style.curly, :wavy).example(seed)
+  var rest = if seed % 2 == 0 { copy whole.ink[0] } else { whole.ink[0].reversed() }
+  var ink = List<Line>()
+  for lift in lifts {
+    drawn = 6 + Int(lift.after) / 4
+    if drawn + 6 > rest.size { break }
+    ink.push(rest[..drawn + 1])
+    rest = rest[drawn..]
+    rest[0] = rest[0].plus(Point(F64(lift.miss.0), F64(lift.miss.1)).times(1.0 / 32.0))
+  }
+
+  example = Drawing { guide: whole.guide, ink: ink + [rest] }
+  [round] = copy_of(example, track_of(arc(130.0, 1.0))).ink() else panic("scraps")
+  expect is_loop(round)
+}
+
+test "ticks that are drawn side by side aren't joined up" (gap: u8) {
+  ink = List.filled_by(60, i => through([
+    (110 + i * (3 + Int(gap) % 4), 180),
+    (110 + i * (3 + Int(gap) % 4), 195),
+  ]))
+  expect Lesson(Drawing { guide: ruler(), ink }).ribbon.strands.size == 60
 }
