@@ -62,6 +62,12 @@ pub fn bounds(line: [Point]) -> (Point, Point) {
   (Point(xs.min() else 0.0, ys.min() else 0.0), Point(xs.max() else 0.0, ys.max() else 0.0))
 }
 
+// The distance between those two corners.
+pub fn breadth(line: [Point]) -> F64 {
+  (low, high) = bounds(line)
+  low.distance(high)
+}
+
 pub fn is_clockwise(ring: [Point]) -> Bool {
   var area = 0.0
   for i in 1..ring.size { area += ring[i - 1].cross(ring[i]) }

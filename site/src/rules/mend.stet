@@ -1,5 +1,6 @@
 // A hand is lifted now and then in the middle of a long line. An apprentice reads the line as
 // unbroken, or else none of his rings would close.
+import ./line { Line }
 import ./ribbon { Mark, Strand }
 import ./track
 
@@ -8,6 +9,26 @@ const widest_break = 36.0
 
 // Where one lap of a closed line meets the next, there's no more of a break than this.
 const no_break = 0.5
+
+// A short stroke could be a leaf, so it's only part of a line if the two all but touch.
+const widest_touch = 6.0
+
+// Joins each stroke to an earlier one that it carries straight on from, if either is no more than
+// `largest` across. Longer ones are left for `mended`, which can see which way they run.
+pub fn carried_on(strokes: [Line], largest: F64) -> List<Line> {
+  var joined = List<Line>()
+  for stroke in strokes {
+    start = stroke.first() else continue
+    earlier = joined.find_last_where(before => {
+      before[before.size - 1].distance(start) <= widest_touch
+        and min(line.breadth(before), line.breadth(stroke)) <= largest
+    })
+
+    if earlier is some(i) { joined[i].extend(stroke) } else { joined.push(stroke) }
+  }
+
+  joined
+}
 
 // Joins each strand that travels at least `shortest` steps to the one that carries on from it. The
 // narrowest breaks are mended first, so that a long mark nearby doesn't take a line's place. An

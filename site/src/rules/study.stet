@@ -77,12 +77,12 @@ fn peeled(example: Drawing, is_heir: Bool) -> Ribbon {
 fn strands_of(example: Drawing, is_heir: Bool) -> List<Strand> {
   guide = example.guide
   running = example.ink[..example.running]
-  others = example.ink[example.running..].filter(stroke => not blot.is_blot(stroke))
+  var others = example.ink[example.running..].filter(stroke => not blot.is_blot(stroke))
+  if not is_heir { others = mend.carried_on(others, largest_leaf) }
   spacing = max(finest_spacing, (running + others).sum(it => line.length(it)) / most_marks)
   var strands = List<Strand>()
   for stroke in others {
     points = evened(stroke, spacing)
-    if points.is_empty() { continue }
     for leg in legs(hang(points, positions_of(points, guide, is_heir), guide)) {
       strand = ribbon.filled_in(leg)
       if guide.is_closed {
@@ -229,8 +229,7 @@ fn peg_for(points: [Point], guide: Track) -> F64? {
   (first, last) = (anchors.min() else 0, anchors.max() else 0)
   if last - first <= min(widest_leaf, guide.steps() / 2) { return F64(first + last) / 2.0 }
 
-  (guide_low, guide_high) = line.bounds(guide.line())
-  is_small = low.distance(high) <= guide_low.distance(guide_high) / 2.0
+  is_small = low.distance(high) <= line.breadth(guide.line()) / 2.0
   travel = points[0].distance(points[points.size - 1]) / track.step_length
   if not is_small or travel > F64(widest_leaf) { return none }
 
