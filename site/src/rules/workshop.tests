@@ -16,6 +16,17 @@ test "a blank example takes a guide first, and then ink of any length" {
   expect example_of(shop.guide, shop.ink) is not none
 }
 
+test "a hand that trembles on one spot hasn't drawn a line" {
+  tremor = through(List.filled_by(70, i => (100 + i % 2 * 2, 200)))
+  var shop = Workshop { ..Workshop(), guide: [], ink: [] }
+  expect shop.draw_on_example(tremor) fails Refusal.too_short
+  expect shop.add_stroke(tremor) fails Refusal.too_short
+
+  // One that was saved before mustn't cost anyone the rest of their workshop.
+  shop.strokes.push(tremor)
+  expect read(json.encode(shop)) == shop
+}
+
 test "the ink runs out" {
   var shop = Workshop { ..Workshop(), ink: [] }
   for _ in 0..160 { shop.draw_on_example(dash) }
