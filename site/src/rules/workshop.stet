@@ -18,6 +18,9 @@ pub const most_apprentices = 12
 
 const first_apprentices = 6
 
+// This is half of the shortest stroke.
+const fewest_steps = 5
+
 pub type Refusal = too_short | too_long | no_guide | out_of_ink | sheet_is_full | row_is_full
 
 // The example is `guide` and `ink`, and `strokes` are on the apprentice's sheet. `handed` has, for
@@ -70,6 +73,9 @@ pub fn example_of(guide: [Point], ink: [Line]) -> Drawing? {
 pub fn Workshop.ink_left(self) -> F64 { most_ink - @ink.sum(stroke => line.length(stroke)) }
 
 fn check_length(stroke: [Point]) {
+  // There's still a line to decorate once the tremor has been taken out.
+  claim if succeeds { Track.of(stroke) is some(found) and found.steps() >= fewest_steps }
+
   length = line.length(stroke)
   if length < track.shortest_stroke { fail Refusal.too_short }
   if length > longest_stroke { fail Refusal.too_long }
