@@ -74,11 +74,12 @@ pub fn Workshop.ink_left(self) -> F64 { most_ink - @ink.sum(stroke => line.lengt
 
 fn check_length(stroke: [Point]) {
   // There's still a line to decorate once the tremor has been taken out.
-  claim if succeeds { Track.of(stroke) is some(found) and found.steps() >= fewest_steps }
+  claim if succeeds {
+    Track.of(stroke) is some(found) and found.steps() >= fewest_steps
+  }
 
-  length = line.length(stroke)
-  if length < track.shortest_stroke { fail Refusal.too_short }
-  if length > longest_stroke { fail Refusal.too_long }
+  if line.length(stroke) > longest_stroke { fail Refusal.too_long }
+  if (Track.of(stroke)?.steps() else 0) < fewest_steps { fail Refusal.too_short }
 }
 
 // The first stroke on a blank example is its guide, and the rest are ink.
