@@ -1,5 +1,5 @@
 import test_tabs { BrowserTab, css, open_tab, wait }
-import ../hands { draw, is_near, lines_of }
+import ../hands { draw, ink_in, is_near, lines_of }
 import ../rules/point { Point }
 
 with test_tabs
@@ -59,6 +59,20 @@ test "a late apprentice's blot is traced back through every frame" {
   expect (marker(tab, "#frame-1").x - 320.0).abs() > 155.0
   expect marker(tab, "#frame-0").distance(Point(320.0, 355.0)) < 12.0
   expect tab.count(css(".frame .marker")) == 2
+}
+
+test "pointing at the far side of a grown slip lights up that very ink" {
+  set_time_limit(120s)
+  tab = open_with("Curls", "Ring")
+  tab.click("Seat Giles at the desk")
+  ring = lines_of(tab, "#sheet .pencil")[0]
+  far = ink_in(tab, "#sheet")[0].filter(point => ring.all(it => it.distance(point) > 62.0))
+  expect far.size > 20
+  for i in 0..far.size by far.size / 6 {
+    tab.point_at(css("#sheet"), far[i].x, far[i].y)
+    expect tab.count(css("#sheet .traced")) == 1
+    expect lines_of(tab, "#sheet .traced")[0].any(point => point.distance(far[i]) < 1.0)
+  }
 }
 
 test "the slider traces without a pointer, and a trace ends when its stroke is cleared" {
