@@ -1,6 +1,7 @@
-import ./fixtures { arc, ruler, track_of, waves_with_a_blot }
+import ./fixtures { Figure, Style, arc, ruler, track_of, waves_with_a_blot }
 import ./lesson { Lesson }
 import ./point { Point }
+import ./row { Row }
 
 test "every step of a work leads back to the example, even through an enlargement" {
   example = waves_with_a_blot()
@@ -26,4 +27,17 @@ test "the example's bands divide it evenly" {
   expect found.map(band => band.color) == [0, 1, 2, 3, 4, 5, 6, 7]
   expect found.map(band => band.line[0].x.round())
     == [100.0, 152.0, 200.0, 252.0, 300.0, 352.0, 400.0, 452.0]
+}
+
+test "pointing at any ink lights up that ink" (style: Style, figure: Figure, seed: u16) {
+  set_time_limit(120s)
+  var row = Row(style.example(seed), 40)
+  for _ in 0..4 { row.take_on(track_of(figure.stroke(seed))) }
+  pupil = row.apprentices[3]
+  points = pupil.showpiece.ink().flat_map(it => it)
+  for i in 0..points.size by 23 {
+    spot = track.nearest_spot([pupil.showpiece.guide], points[i], 60.0) else panic("nothing is lit")
+    found = follow(pupil.showpiece, spot.step, pupil.example.guide) else panic("no source")
+    expect found.copied.any(ink => ink.has(points[i]))
+  }
 }
