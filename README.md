@@ -53,6 +53,7 @@ The *generated rows* below have a ready-made example or an unsteady curl or wave
 - Proved: the stretches cover a stroke from end to end, with no gap or overlap. Each is an unbroken run of the ribbon, and the source that's recorded for each step is the one that was used.
 - Proved: a stretch has one piece of each strand that comes into it, and no other. The piece has a point for each of the strand's points there, which is traced to that point, and one at each cut.
 - Proved: what's drawn and handed on is just those pieces, the stitches between them and the blots. Tracing a step gives the ink and the recorded sources of that step's own stretch.
+- Only tested, on generated rows: that pointing at any ink finds the stretch that drew it.
 - Only tested, on generated rows of six: that the sources lie on the example's ink, and that a copy has its source's shape. Once it's been moved, turned and enlarged to fit, 50 units of ink is typically out by less than 2.5. None is out by 8, or by 20 near a corner, where a line has to bend.
 - He bends lines until they meet at a join, so a stitch is too short to see. The only other ink he adds is a bridge where you lifted the pen. That's up to 36 long between strokes that each travel 48 or more, so long dashes with narrow gaps become a solid line. A shorter stroke is only joined on if it starts within 6 of where an earlier one ended.
 

@@ -3,7 +3,6 @@ import icons { Icon }
 import widgets/shortcuts { Command }
 import widgets/toasts
 import widgets/tooltips
-import ./rules/work
 import ./school
 import ./studio
 import ./svg
@@ -71,19 +70,14 @@ view Tools() {
       <Icon name={icons.redo_2}/>
     </button>
     <button class="ghost small" on.click={studio.start_over()}>"Start over"</button>
-    <button
-      class="small"
-      disabled={school.seated is none or studio.strokes.is_empty()}
-      on.click={save_sheet()}
-    >
+    <button class="small" disabled={school.works.is_empty()} on.click={save_sheet()}>
       <Icon name={icons.download}/>"Save his sheet"
     </button>
   </div>
 }
 
 fn save_sheet() {
-  pupil = school.seated else return
-  ink = studio.strokes.flat_map(stroke => work.decorate(pupil.lesson, stroke).ink())
+  ink = school.works.flat_map(done => done.ink())
   name = "ornament-by-{name_of(studio.seated).lower_ascii()}.svg"
   Files.download(File([svg.document(ink)], name, type: "image/svg+xml"))
 }

@@ -1,5 +1,6 @@
 // Trains the apprentices again whenever what they'd learn from has changed.
 import ./rules/row { Apprentice, Row }
+import ./rules/work { Work }
 import ./studio
 
 // Only the first `trained` of these are up to date. The rest stay on show until their turn comes,
@@ -8,6 +9,14 @@ pub var apprentices: List<Frozen<Apprentice>> = []
 pub var trained = 0
 
 pub live seated = @apprentices.get(studio.seated)
+
+// The seated apprentice's work on each stroke of his sheet.
+pub live works = decorated()
+
+fn decorated() -> List<Work> {
+  pupil = @seated else return []
+  studio.strokes.map(stroke => work.decorate(pupil.lesson, stroke))
+}
 
 // A whole row takes too long for one frame, so there's a frame for each apprentice.
 task train {

@@ -2,19 +2,11 @@
 import ./rules/point { Point }
 import ./rules/trace
 import ./rules/track { Spot }
-import ./rules/work
 import ./school
 import ./studio
 
-// How near to a stroke the pointer has to be.
-const reach = 60.0
-
 pub var spot: Spot? = none
 pub var shows_colors = false
-
-// The work is only done again when the pointer moves to another stroke.
-live stroke = studio.strokes.get(@spot?.track else -1)
-live done = decorated()
 
 pub live found = followed()
 
@@ -23,7 +15,7 @@ pub live ancestors = lineage()
 
 pub fn point_at(place: Point?) {
   @spot = match place {
-    some(near) => track.nearest_spot(studio.strokes, near, reach)
+    some(near) => trace.spot_at(near, studio.strokes, school.works)
     none => none
   }
 }
@@ -32,10 +24,9 @@ pub fn go_to_step(step: Size) { @spot = Spot { track: studio.chosen else return,
 
 pub fn show_colors(is_on: Bool) { @shows_colors = is_on }
 
-fn decorated() -> work.Work? { work.decorate((try school.seated).lesson, try @stroke) }
-
 fn followed() -> trace.Trace? {
-  trace.follow(try @done, (try @spot).step, (try school.seated).example.guide)
+  traced = try @spot
+  trace.follow(try school.works.get(traced.track), traced.step, (try school.seated).example.guide)
 }
 
 fn lineage() -> List<Point> {

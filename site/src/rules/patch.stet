@@ -1,6 +1,7 @@
 // A patch is one stretch of a ribbon, cut out and laid on a stroke.
 import ./line { Line }
 import ./plan { Stretch }
+import ./point { Point }
 import ./ribbon { Mark, Ribbon, Strand }
 import ./track { Track }
 
@@ -22,6 +23,18 @@ pub data Patch {
 }
 
 pub fn Patch.pieces(self) -> List<Piece> { @lines + @marks }
+
+// How far a place is from the nearest point of its ink.
+pub fn Patch.distance(self, place: Point) -> F64 {
+  distances = @lines.map(piece => distance_to(piece.points, place))
+    + @marks.map(piece => distance_to(piece.points, place))
+    + @blots.map(laid => distance_to(laid.points, place))
+  distances.min() else F64.infinity()
+}
+
+fn distance_to(points: [Point], place: Point) -> F64 {
+  points.map(point => point.distance(place)).min() else F64.infinity()
+}
 
 // How many of its separate marks were snipped at the cut before it, and at the cut after it.
 pub fn Patch.heads(self) -> Size { @marks.count(piece => piece.head is not none) }

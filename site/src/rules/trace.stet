@@ -1,7 +1,8 @@
 // Follows a piece of decoration back to where it came from.
 import ./line { Line }
 import ./patch { Patch }
-import ./track { Station, Track }
+import ./point { Point }
+import ./track { Spot, Station, Track }
 import ./work { Work }
 
 // One step of a work, and the stretch that it's part of. `here` and `copied` are on the work, and
@@ -55,6 +56,27 @@ spec fn lights_up(found: Trace, part: Patch) -> Bool {
       identical(found.copied[pieces.size + i], laid.points)
         and identical(found.source[pieces.size + i], laid.origins)
     }
+}
+
+// How near to some ink the pointer has to be, or failing that, to a stroke.
+const reach_of_ink = 12.0
+const reach_of_a_stroke = 60.0
+
+// The step that someone means by pointing at a place. A large curl is far from its own step, and
+// may be nearer to another, so the ink comes first. `works` is empty until there's an apprentice.
+pub fn spot_at(place: Point, strokes: [Track], works: [Work]) -> Spot? {
+  var nearest: Spot? = none, least = reach_of_ink
+  for i, done in works {
+    for part in done.patches {
+      distance = part.distance(place)
+      if distance > least { continue }
+      (from, to) = (part.stretch.at, part.stretch.at + part.stretch.length)
+      (nearest, least) =
+        (Spot { track: i, step: done.guide.nearest_between(place, from, to) }, distance)
+    }
+  }
+
+  if nearest is none { track.nearest_spot(strokes, place, reach_of_a_stroke) } else { nearest }
 }
 
 // An example's guide is divided into this many parts, each of which has a color.

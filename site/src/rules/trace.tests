@@ -36,7 +36,8 @@ test "pointing at any ink lights up that ink" (style: Style, figure: Figure, see
   pupil = row.apprentices[3]
   points = pupil.showpiece.ink().flat_map(it => it)
   for i in 0..points.size by 23 {
-    spot = track.nearest_spot([pupil.showpiece.guide], points[i], 60.0) else panic("nothing is lit")
+    spot =
+      spot_at(points[i], [pupil.showpiece.guide], [pupil.showpiece]) else panic("nothing is lit")
     found = follow(pupil.showpiece, spot.step, pupil.example.guide) else panic("no source")
     expect found.copied.any(ink => ink.has(points[i]))
   }

@@ -96,9 +96,12 @@ pub fn Track.corners(self) -> List<Int> {
     .filter(step => { is_corner[step] and (step == 0 or not is_corner[step - 1]) })
 }
 
-pub fn Track.nearest_step(self, place: Point) -> Size {
-  var nearest: Size = 0
-  for step in 1..@steps() {
+pub fn Track.nearest_step(self, place: Point) -> Size { @nearest_between(place, 0, @steps()) }
+
+// The same, among the steps from `from` up to, but not including, `to`.
+pub fn Track.nearest_between(self, place: Point, from: Size, to: Size) -> Size {
+  var nearest = from
+  for step in from + 1..to {
     if @stations[step].point.distance(place) < @stations[nearest].point.distance(place) {
       nearest = step
     }

@@ -2,11 +2,10 @@
 import icons { Icon }
 import ../rules/line
 import ../rules/point { Point }
-import ../rules/row { Apprentice }
 import ../rules/shapes { Shape }
 import ../rules/trace
 import ../rules/track { Track }
-import ../rules/work
+import ../rules/work { Work }
 import ../school
 import ../studio
 import ../svg
@@ -44,7 +43,9 @@ pub view ApprenticeSheet() {
             <path class="chosen" d={svg.path([stroke.line()])}/>
           }
           <path class="pencil" d={svg.path([stroke.line()])}/>
-          if @pupil is some(pupil) { <Decoration pupil={pupil} stroke={stroke}/> }
+          if @pupil is some(pupil) and school.works.get(i) is some(done) {
+            <Decoration done={done} example={pupil.example.guide}/>
+          }
         </g>
       }
       if tracing.found is some(found) { <Highlight ink={found.copied} place={found.here.point}/> }
@@ -102,12 +103,11 @@ table remark(slips: Int?, is_zealous: Bool) -> Text {
 }
 
 // Each line is a path of its own, so that it can be seen being drawn.
-view Decoration(pupil: Frozen<Apprentice>, stroke: Track) {
-  live done = work.decorate(pupil.lesson, stroke)
-  live paths = @done.ink().map(ink => (svg.path([ink]), line.length(ink)))
+view Decoration(done: Work, example: Track) {
+  live paths = done.ink().map(ink => (svg.path([ink]), line.length(ink)))
 
   if tracing.shows_colors {
-    <Bands bands={trace.work_bands(@done, pupil.example.guide)}/>
+    <Bands bands={trace.work_bands(done, example)}/>
   }
   for i, (path, length) in @paths key (i, path) {
     is_long = length > 200.0
