@@ -133,3 +133,23 @@ test "on a star, the curls stay one loop in every frame, and the double curls st
     expect seen >= 10 * (apprentice + 1)
   }
 }
+
+// Whether all of the frame's ink is inside its picture.
+fn shows_all_its_ink(tab: BrowserTab, apprentice: Int) -> Bool {
+  box = tab.attribute(css("#frame-{apprentice}"), "viewBox") else panic("no viewBox")
+  [left, top, width, height] =
+    box.words().list().map(it => it.to_float() else panic("no number")) else panic("four numbers")
+  frame(tab, apprentice).all(ink => {
+    ink.all(point => left < point.x < left + width and top < point.y < top + height)
+  })
+}
+
+test "a blot that's far from the line is inside every frame" {
+  set_time_limit(120s)
+  tab = teach_a_rail()
+  draw(tab, "#example", through([(300, 60)]))
+  wait(1s)
+  for apprentice in 0..6 {
+    expect frame(tab, apprentice).size > 1 and shows_all_its_ink(tab, apprentice)
+  }
+}
