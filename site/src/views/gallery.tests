@@ -1,7 +1,10 @@
-import test_tabs { BrowserTab, css, open_tab, wait }
+import json
+import test_tabs { BrowserTab, css, open_blank_tab, open_tab, wait }
 import ../hands { draw, frame, ink_in, lines_of, teach_a_rail }
 import ../rules/fixtures { pentacle, through }
 import ../rules/line { Line }
+import ../rules/shapes { Shape }
+import ../rules/workshop { Workshop }
 
 with test_tabs
 
@@ -152,4 +155,21 @@ test "a blot that's far from the line is inside every frame" {
   for apprentice in 0..6 {
     expect frame(tab, apprentice).size > 1 and shows_all_its_ink(tab, apprentice)
   }
+}
+
+test "a frame shows all of its ink, however far from the line that was drawn" {
+  set_time_limit(120s)
+  y = each(5, 100, 190, 300, 435)
+  shop = Workshop {
+    ..Workshop(),
+    guide: through([(100, 200), (500, 200)]),
+    ink: [through([(100, y), (500, y)])],
+    handed: List.filled(2, each(Shape.all).stroke()),
+  }
+
+  tab = open_blank_tab()
+  tab.store(:local, "workshop", json.encode(shop))
+  tab.visit("/")
+  wait(1s)
+  expect shows_all_its_ink(tab, 0) and shows_all_its_ink(tab, 1)
 }
