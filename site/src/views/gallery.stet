@@ -1,6 +1,7 @@
 // The row of frames, with each apprentice's showpiece in one.
 import ../rules/enlarge
-import ../rules/work { Work }
+import ../rules/line { Line }
+import ../rules/point { Point }
 import ../school
 import ../studio
 import ../svg
@@ -42,9 +43,7 @@ pub view Gallery() {
 view Frame(apprentice: Int) {
   live pupil = school.apprentices.get(apprentice)
   live guide = (@pupil?.showpiece.guide.line() else studio.handed.get(apprentice)?.line()) else []
-
-  // The margin has room for the largest slip, so that frames of one stroke are all to one scale.
-  live box = svg.box_around(@guide, enlarge.greatest_reach + 10.0)
+  live ink = @pupil?.showpiece.ink() else []
 
   <button
     class="plain frame"
@@ -55,9 +54,9 @@ view Frame(apprentice: Int) {
     on.click={studio.seat(apprentice)}
   >
     <span class="molding grandeur-{min(apprentice / 2, 2)}">
-      <svg id="frame-{apprentice}" viewBox={@box} aria-hidden="true">
-        if @pupil is some(pupil) {
-          <Showpiece done={pupil.showpiece}/>
+      <svg id="frame-{apprentice}" viewBox={box_for(@guide, @ink)} aria-hidden="true">
+        if @pupil is not none {
+          <path class="ink" d={svg.path(@ink)}/>
         } else {
           <path class="pencil" d={svg.path([@guide])}/>
         }
@@ -71,6 +70,10 @@ view Frame(apprentice: Int) {
   </button>
 }
 
-view Showpiece(done: Work) {
-  <path class="ink" d={svg.path(done.ink())}/>
+// There's room for the largest slip, so that frames of one stroke are all to one scale, and for any
+// ink that was drawn further out than that.
+fn box_for(guide: [Point], ink: [Line]) -> Text {
+  (low, high) = line.bounds(guide)
+  room = Point(1.0, 1.0).times(enlarge.greatest_reach + 6.0)
+  svg.box_around(ink.flat_map(it => it) + [low.minus(room), high.plus(room)], 4.0)
 }
