@@ -91,6 +91,13 @@ test "the last apprentice hands on to a new one, until the workshop is full" {
   expect tab.is_visible("The workshop has no room for another apprentice.")
 }
 
+test "a new apprentice doesn't say that there's no example" {
+  tab = open_zigzag()
+  tab.click("Seat Giles at the desk")
+  tab.click("Hand it on")
+  expect tab.is_visible("Col's sheet") and not tab.has_text(css(".remark"), "I can't start")
+}
+
 test "there's nothing to hand on without a stroke, or without an example" {
   set_time_limit(120s)
   tab = open_zigzag()
