@@ -98,6 +98,19 @@ test "a new apprentice doesn't say that there's no example" {
   expect tab.is_visible("Col's sheet") and not tab.has_text(css(".remark"), "I can't start")
 }
 
+test "he only ever asks for an example while there's none" {
+  tab = open_tab("/")
+  always(
+    () => tab.has_text(css(".remark"), "I can't start") == tab.is_visible("Draw a plain line here"),
+    () => {
+      for button in ["Draw your own", "Vine", "Draw your own", "Undo", "Hand it on", "Start over"] {
+        wait(200ms)
+        tab.click(button)
+      }
+    },
+  )
+}
+
 test "there's nothing to hand on without a stroke, or without an example" {
   set_time_limit(120s)
   tab = open_zigzag()
