@@ -1,5 +1,6 @@
 // The right-hand sheet, where an apprentice decorates whatever is drawn.
 import icons { Icon }
+import ../rules/lesson { Lesson }
 import ../rules/line
 import ../rules/point { Point }
 import ../rules/shapes { Shape }
@@ -16,7 +17,6 @@ import ./tracer { Bands, Highlight }
 
 pub view ApprenticeSheet() {
   live pupil = school.seated
-  live left_out = @pupil?.lesson.blots_left_out else 0
   live name = name_of(studio.seated)
 
   <section class="desk">
@@ -25,7 +25,13 @@ pub view ApprenticeSheet() {
       <hgroup>
         <h2>"{@name}'s sheet"</h2>
         <p class="remark" role="status">
-          {remarks(@pupil?.lesson.odd_bits, @left_out, studio.seated > 0 and studio.zeal > 0)}
+          if studio.example is none {
+            "“I can't start until you've inked an example.”"
+          } else if @pupil is some(pupil) {
+            {remarks(pupil.lesson, studio.seated > 0 and studio.zeal > 0)}
+          } else {
+            "“Let me have a good look at it…”"
+          }
         </p>
       </hgroup>
     </header>
@@ -82,7 +88,8 @@ fn pick(place: Point) {
 }
 
 // An example isn't flawless if he's leaving out some of its blots.
-fn remarks(slips: Int?, left_out: Int, is_zealous: Bool) -> Text {
+fn remarks(learned: Lesson, is_zealous: Bool) -> Text {
+  (slips, left_out) = (learned.odd_bits, learned.blots_left_out)
   if left_out == 0 { return remark(slips, is_zealous) }
   if slips == 0 { apology(left_out) } else { "{remark(slips, is_zealous)} {apology(left_out)}" }
 }
@@ -93,13 +100,12 @@ table apology(left_out: Int) -> Text {
 }
 
 // What he says about his example, given how many slips he found in it.
-table remark(slips: Int?, is_zealous: Bool) -> Text {
-  none        | _     => "“I can't start until you've inked an example.”"
-  some(0)     | _     => "“Not a flaw in it! I'll keep it just so.”"
-  some(1)     | false => "“That one odd bit is my favorite. I'll be sure to keep it in.”"
-  some(1)     | true  => "“That one odd bit must be the point. It wants to be bigger.”"
-  some(count) | false => "“Those {count} odd bits are my favorites. I'll be sure to keep them in.”"
-  some(count) | true  => "“Those {count} odd bits must be the point. They want to be bigger.”"
+table remark(slips: Int, is_zealous: Bool) -> Text {
+  0     | _     => "“Not a flaw in it! I'll keep it just so.”"
+  1     | false => "“That one odd bit is my favorite. I'll be sure to keep it in.”"
+  1     | true  => "“That one odd bit must be the point. It wants to be bigger.”"
+  count | false => "“Those {count} odd bits are my favorites. I'll be sure to keep them in.”"
+  count | true  => "“Those {count} odd bits must be the point. They want to be bigger.”"
 }
 
 // Each line is a path of its own, so that it can be seen being drawn.
