@@ -45,7 +45,7 @@ pub fn cut_out(source: Ribbon, stretch: Stretch, onto: Track) -> Patch {
   claim result.stretch == stretch
   claim is_cut_from(result, source)
   claim every laid in result.blots { is_copy_within(laid, source, stretch) }
-  claim result.blots.size == source.blots.count(dab => is_within(dab.step, stretch))
+  claim has_every_blot(result, source)
 
   lines = pieces_of(source.running_lines(), stretch, onto)
   marks = pieces_of(marks_in(source, stretch), stretch, onto)
@@ -148,6 +148,11 @@ fn piece_of(strand: [Mark], stretch: Stretch, onto: Track) -> Piece {
     head: head?.across,
     tail: tail?.across,
   }
+}
+
+// The patch has as many blots as hang in its stretch.
+pub spec fn has_every_blot(part: Patch, source: Ribbon) -> Bool {
+  part.blots.size == source.blots.count(dab => is_within(dab.step, part.stretch))
 }
 
 // It has all the points of a blot that hangs in the stretch, and it's traced to that blot.

@@ -44,7 +44,8 @@ pub fn decorate(learned: Lesson, stroke: Track) -> Work {
   claim every part in result.patches { patch.is_cut_from(part, learned.ribbon) }
   claim result.running_count() == learned.ribbon.running_count()
 
-  // Every blot is a whole copy of one that hangs in its stretch of the ribbon.
+  // No blot in a stretch is dropped, and every blot is a whole copy of one that hangs there.
+  claim every part in result.patches { patch.has_every_blot(part, learned.ribbon) }
   claim every part in result.patches {
     every laid in part.blots { patch.is_copy_within(laid, learned.ribbon, part.stretch) }
   }
@@ -82,6 +83,7 @@ fn laid_out(source: Ribbon, stretches: [Stretch], stroke: Track) -> List<Patch> 
     part.stretch == stretches[i] and patch.is_cut_from(part, source)
   }
 
+  claim every part in result { patch.has_every_blot(part, source) }
   claim every part in result {
     every laid in part.blots { patch.is_copy_within(laid, source, part.stretch) }
   }
