@@ -97,6 +97,13 @@ test "a large curl isn't laid across a star's point" {
   expect row_of(:curly, :star, each(8, 46, 54), 40).all(pupil => keeps_its_shape(pupil))
 }
 
+test "an heir reads the ink where a ring begins as well as the rest" {
+  set_time_limit(120s)
+  expect row_of(:curly, :eight, 52_157, 40).all(pupil => keeps_its_shape(pupil))
+  joins = row_of(:curly, :ready_made(:frame), 55_201, 17).flat_map(pupil => joins_of(pupil))
+  expect joins.all(it => it.pull < 16.0)
+}
+
 fn distance_to(ink: [Line], place: Point) -> F64 {
   var least = F64.infinity()
   for points in ink {
