@@ -63,9 +63,15 @@ pub fn onward(points: [Point], guide: Track) -> List<F64> {
   along(points, guide, :forward)
 }
 
-// The course of a line that's taken to run from the guide's first station to its last.
+// The course of a line that's known to run from one end of the guide to the other.
 pub fn right_through(points: [Point], guide: Track) -> List<F64> {
   require points.size >= 2
+
+  // A closed line needn't be pinned to the start of a ring, if it goes round once by itself.
+  if guide.is_closed {
+    free = onward(points, guide)
+    if (free[free.size - 1] - free[0]).is_near(F64(guide.steps()), 0.001) { return free }
+  }
 
   followed(points, guide, :of_the_guide, :forward)
 }
