@@ -7,6 +7,19 @@ It's a web page of HTML and SVG, written in Stet. Stet's pages are experimental,
     stet run --watch    # serves it at http://127.0.0.1:8080 (needs Node 22.15 or later)
     stet prove --thorough && stet test --thorough --scripts
 
+## Questions for the owner
+
+The spec doesn't settle these. Each says what the page does today.
+
+- **Should a keyboard be able to draw?** It can use the ready-made examples and shapes, and hand on, trace and undo. It can't draw, drop a blot, or pick any stroke but the newest. A nib that the arrow keys move would cover all three.
+- **Should ink beyond the ends of a running line be copied?** It's left out. Pip says so for a blot, but for a mark that you drew he says nothing, and may call the example flawless. To copy it, he'd have to move it beside the line.
+- **Should a slip on the example's corner go on a stroke that has no corner?** It doesn't, though Pip still says that he'll keep it in.
+- **Are long dashes a pattern, or a line with the pen lifted?** Dashes of 48 or more, with gaps of 36 or less, become a solid line. Keeping them would leave rings open for anyone who lifts the pen carelessly.
+- **Should a wide gap in a line keep a ring from closing?** It does, since it's copied as a slip.
+- **Should an heir enlarge his teacher's joins?** Given a flawless example, he may take a join for a slip, so even a perfect wave drifts down the row.
+- **Should a sheet zoom out to show all its ink?** Ink that runs off the edge is cut off there. The frames and the saved file have all of it.
+- **Must work outlast a crash?** A browser that's killed can lose the last minute, and Undo doesn't outlast a reload. A stroke that's refused, as when the ink runs out, is dropped whole.
+
 ## Using it
 
 1. **Make an example** on the left. Pick a ready-made one, or press *Draw your own*: the first stroke is the pencil guide, and the rest are ink. A tap drops a blot.
@@ -16,7 +29,7 @@ It's a web page of HTML and SVG, written in Stet. Stet's pages are experimental,
 
 Escape drops a half-drawn stroke, and Ctrl+Z undoes. The workshop is kept in your browser, and *Save his sheet* downloads an SVG.
 
-There's room for 16 strokes and 12 apprentices. A pencil stroke stops at a little more than once round the sheet, and a slip stops growing when it reaches about a sixth of the sheet's height.
+There's room for 16 strokes and 12 apprentices. A very short guide under a whole inkwell of ink takes several seconds to copy. A pencil stroke stops at a little more than once round the sheet, and a slip stops growing when it reaches about a sixth of the sheet's height.
 
 ### Blots
 
@@ -24,9 +37,9 @@ A lone blot is always a slip, however large the other slips are. Pip counts it a
 
 - **Dots are a pattern.** If there are three or more blots, and at least one for every 100 of the decorated part of the guide, they're all an ordinary pattern. Otherwise they're all lone.
 - **What sits on the example's corner may go only on corners.** A flourish there does, unless that would leave a stroke with no ink at all. A blot there goes on the free corners, and elsewhere too if its turn comes where there's no corner.
-- **A blot beyond the ends of your running line is left out,** if it's more than about 20 past them. Any line that goes three quarters of the way counts as one. Pip says so, and takes it in once you've inked on past it.
+- **A blot beyond the ends of your running line is left out,** if it's more than about 20 past them. Pip says so, and takes it in once you've inked on past it. Any line that goes three quarters of the way counts as a running line.
 
-A stroke has room for one slip or lone blot in every 120 of its length, which is seven on the Ring. If there are more, blots come first and the rest are dropped. Only a tap makes a blot: a mark that you draw is a slip if it breaks the rhythm enough.
+A stroke has room for one slip or lone blot in every 120 of its length, which is seven on the Ring. If there are more, blots come first and the rest are dropped. But blots that share one slip stay together, however many they are, and an heir may then take them for dots. Only a tap makes a blot: a mark that you draw is a slip if it breaks the rhythm enough.
 
 ## How he does it
 
@@ -45,7 +58,7 @@ A *running line* goes from one end of the ribbon to the other, like the curls, t
 
 ## The rules it keeps
 
-The proofs are about calls that return. That the rules don't panic is only tested, on generated scrawls. What the page draws is only tested, by page tests that read the SVG back. The proofs begin at the ribbon: reading a picture onto it, and where each point lands, are geometry, and only tested.
+The proofs are about calls that return. That the rules don't panic is only tested, on generated scrawls. What the page draws is only tested, by page tests that read the SVG back. The proofs begin at the ribbon: reading a picture onto it, and where each point lands, are geometry, and only tested. An empty picture would meet them all, so it's only tested that a stroke gets any ink.
 
 The *generated rows* below have a ready-made example or an unsteady curl or wave, on the ready-made shapes and on stars, ovals, figures of eight and wiggles of many sizes, at any zeal. Lengths are in the sheet's units, where an ordinary curl is about 20 wide.
 
@@ -62,7 +75,7 @@ The *generated rows* below have a ready-made example or an unsteady curl or wave
 - On generated rows of six, a running line's two ends meet at every join. They started less than 16 apart, and within 5 on average. Away from corners, a join adds about 15 degrees or less to the line's own turning on average, and seldom more than 60.
 - On short ribbons the search is compared with every possible choice. On long ones it keeps a shortlist, so its choice is good but may not be the best.
 - Slips are placed first, and he'll put up with a worse bend to fit one in, but he'd sooner leave out part of one than tear it. A blot outweighs a rough join.
-- The measures of shape and of joins aren't kept to in every longer row. Now and then there's a rougher join or a bent curl, mostly after a stroke that's tiny or has needle-sharp corners.
+- The measures of shape and of joins aren't kept to in every longer row. About three in a thousand rows of twelve have a rougher join or a bent curl, and so can a row with a stroke that's tiny or has needle-sharp corners.
 
 **Each apprentice learns only from the one immediately before.**
 - Proved: his example is exactly the picture that the one before him drew, with the number of running lines in it, and his lesson and his frame follow from that picture, the zeal, his own stroke and whether he's the first, and from nothing else. Taking him on changes nothing about those before him, and handing a stroke on doesn't change which strokes the apprentices before the giver have.
@@ -71,16 +84,16 @@ The *generated rows* below have a ready-made example or an unsteady curl or wave
 **Closed strokes get decoration that closes too.**
 - Proved: each running line on the ribbon comes out as exactly one line, made of its piece of every stretch in turn. On a closed stroke, that line is closed. So it can't come open, shed a loop or be sewn to anything else.
 - Proved: every seam has as many cut ends on one side as on the other, including the one where a ring begins. Each end is tied to exactly one on the other side. So on a closed stroke, a separate mark is either closed, or starts and ends where marks do on the ribbon. If the search's choice would leave a spare end, he chooses again among steps that are proved to fit.
-- Only tested: which strokes count as closed, and that an unbroken line in the example is read as a running line, by the heirs too. That's tried on generated rows of twelve that change stroke on the way, on tiny rings and dashes, and on lines that double back or overshoot.
+- Only tested: which strokes count as closed, and that an unbroken line in the example is read as a running line, by the heirs too. That's tried on generated rows of twelve that change stroke on the way, on tiny rings and dashes, on lines that double back, overshoot or were drawn in many strokes, and on closed guides that are only partly inked. A line can still be misread where the guide folds back so tightly that the ink covers both of its sides.
 - An heir is told which lines of the picture run right through, since on a tiny ring a line can look just like a leaf. He bridges no gap in it.
 - Separate marks stay separate, so a dotted example makes a dotted ring, and a wide gap in your line is copied like any other slip. If a quarter of the line is gaps, it's read as separate marks. If long marks begin or end at every single step of your guide, those that do so at its first step are left out.
 
 **A lone blot reaches every frame.**
-- Proved: each lone blot on the ribbon is put in a slip. Choosing favorites drops no slip that has a blot, and sharing out the turns gives at least one to such a slip. The number of blots that he allows himself is too few to be a pattern.
+- Proved: each lone blot on the ribbon is put in a slip. Choosing favorites drops no slip that has a blot, and sharing out the turns gives at least one to such a slip. Unless there's only one turn, the turns have too few blots between them to be a pattern.
 - Only tested: that a tap gets onto the ribbon, that enlarging keeps it in its slip, that the slip finds a place and the search puts the blot there, that he keeps to his allowance, that it grows by the zeal, and what Pip says. That's tried on the ready-made shapes, and on generated stars and figures of eight, and beside generated long marks. He'll leave out long marks to get a blot in. He can still lose one that hangs from the very step where a long mark begins or ends.
 
 **A blot comes out whole.**
-- Proved: every blot on a stroke has as many points as a blot in its stretch of the ribbon, and the source that's recorded for it is a whole stroke of the example. It's drawn as a line of its own, with nothing joined to it.
+- Proved: a stretch has as many blots as hang in that part of the ribbon. Every blot on a stroke has as many points as a blot in its stretch of the ribbon, and the source that's recorded for it is a whole stroke of the example. It's drawn as a line of its own, with nothing joined to it.
 - Only tested: knowing a blot by its shape, that the copy has the same shape, and that tracing lights up the blot. That's tried with generated taps on every ready-made example and shape.
 - A leaf, or any small stroke that ends near where it began, is carried in one piece too. That's only tested.
 
