@@ -242,6 +242,12 @@ test "an example of long marks never leaves a stroke bare" (dashes: Dashes, shap
   expect not copy_of(example, track_of(shape.stroke())).ink().is_empty()
 }
 
+test "a stroke isn't left bare by a line that's single before its gap and double after it" {
+  after = through([(325, 185), (403, 185)])
+  example = Drawing { guide: ruler(), ink: [after, after, through([(100, 216), (248, 216)])] }
+  expect not copy_of(example, track_of(Shape.heart.stroke())).ink().is_empty()
+}
+
 test "a line along most of the guide closes on a ring, whatever marks lie beside it" (
   dashes: Dashes,
   ends: (u8, u8),
