@@ -155,24 +155,43 @@ pub fn Lesson.choose(self, stroke: Track) -> List<Size> {
 
   best = @cheapest_that_fits(misfits, stroke.is_closed)
 
-  // A long mark can lead the search away from every blot, so he keeps to steps that are like one's.
+  // A long mark can lead the search away from every blot.
   if not best.any(step => stakes[step] > 0.0) {
-    for dab in @ribbon.lone_blots() {
-      alike = @tally.steps_with(@tally.counts[dab.step])
-      if not wished.has(dab.step) or not alike.has(dab.step) { continue }
-      return search.cheapest_among(alike, misfits, @joins, stroke.is_closed)
+    blot_steps = @ribbon.lone_blots().map(dab => dab.step).filter(step => wished.has(step))
+    if @cheapest_near(blot_steps, misfits, stroke.is_closed) is some(steps) { return steps }
+  }
+
+  inked = @ribbon.inked_steps()
+  if best.any(step => inked.has(step)) { return best }
+
+  // The example's empty parts suit the stroke best, so he makes room for a mark in its middle.
+  for s in 0..@ribbon.steps.size {
+    if not inked.has(s) { misfits[stroke.steps() / 2][s] += cost_of_a_bare_stroke }
+  }
+
+  marked = @cheapest_that_fits(misfits, stroke.is_closed)
+  if marked.any(step => inked.has(step)) { return marked }
+  @cheapest_near(inked, misfits, stroke.is_closed) else marked
+}
+
+// Keeps to the steps that as many marks go through as one of the `wanted`, so that it can always be
+// reached. It's none if a mark begins or ends in each of those.
+fn Lesson.cheapest_near(self, wanted: [Size], misfits: [List<F64>], is_ring: Bool) -> List<Size>? {
+  require misfits.size >= 1
+  claim if result is some(steps) {
+    steps.size == misfits.size
+      and (every step in steps { step < @ribbon.steps.size })
+      and @tally.fits(steps, is_ring)
+  }
+
+  for step in wanted {
+    alike = @tally.steps_with(@tally.counts[step])
+    if alike.has(step) {
+      return search.cheapest_among(alike, misfits, @joins, is_ring)
     }
   }
 
-  is_inked = @ribbon.inked_steps()
-  if best.any(step => is_inked[step]) { return best }
-
-  // The example's empty parts suit the stroke best, so he makes room for a mark in its middle.
-  for s, has_ink in is_inked {
-    if not has_ink { misfits[stroke.steps() / 2][s] += cost_of_a_bare_stroke }
-  }
-
-  @cheapest_that_fits(misfits, stroke.is_closed)
+  none
 }
 
 fn Lesson.cheapest_that_fits(self, misfits: [List<F64>], is_ring: Bool) -> List<Size> {

@@ -34,8 +34,8 @@ pub fn Ribbon.lone_blots(self) -> [Blot] {
   if @is_dotted { @blots[..0] } else { @blots[..] }
 }
 
-// For each step, whether any ink hangs from it.
-pub fn Ribbon.inked_steps(self) -> List<Bool> {
+// The steps that any ink hangs from.
+pub fn Ribbon.inked_steps(self) -> List<Size> {
   var is_inked = List.filled(@steps.size, false)
   for dab in @blots { is_inked[dab.step] = true }
   for strand in @strands {
@@ -44,7 +44,7 @@ pub fn Ribbon.inked_steps(self) -> List<Bool> {
     }
   }
 
-  is_inked
+  List.filled_by(@steps.size, step => Size(step)).filter(step => is_inked[step])
 }
 
 // Marks are at most this far apart, so that a strand can follow a bend.
