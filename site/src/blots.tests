@@ -1,19 +1,12 @@
 // What becomes of a blot that's tapped onto the example.
 import test_tabs { BrowserTab, css, open_tab, wait }
-import ./hands { draw, frame, ink_in, lines_of }
+import ./hands { draw, frame, hand_on, ink_in, lines_of, remark }
 import ./rules/fixtures { blot_scale, is_whole_blot, through, wave }
 import ./rules/line { Line }
 
 with test_tabs
 
 fn tap(tab: BrowserTab, x: Int, y: Int) { draw(tab, "#example", through([(x, y)])) }
-
-fn hand_on(tab: BrowserTab, shape: Str) {
-  tab.click(shape)
-  wait(1s)
-  tab.click("Hand it on")
-  wait(1s)
-}
 
 fn is_one_loop_and_whole_blots(ink: [Line]) -> Bool {
   others = ink.filter(it => not is_whole_blot(it))
@@ -60,8 +53,6 @@ test "each of Hob's blots is traced to a whole blot in Wat's picture" {
 
   expect unlit.is_empty()
 }
-
-fn remark(tab: BrowserTab) -> Text { tab.texts(css(".remark")).join("") }
 
 fn blots_in(ink: [Line]) -> List<Line> { ink.filter(it => is_whole_blot(it)) }
 

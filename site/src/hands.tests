@@ -50,6 +50,15 @@ pub fn frame(tab: BrowserTab, apprentice: Int) -> List<Line> {
   lines_of(tab, "#frame-{apprentice} .ink")
 }
 
+pub fn hand_on(tab: BrowserTab, shape: Str) {
+  tab.click(shape)
+  wait(1s)
+  tab.click("Hand it on")
+  wait(1s)
+}
+
+pub fn remark(tab: BrowserTab) -> Text { tab.texts(css(".remark")).join("") }
+
 // Opens the page, and draws an example whose ink is a level line 15 above its guide.
 pub fn teach_a_rail() -> BrowserTab {
   tab = open_tab("/")

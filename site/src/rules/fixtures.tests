@@ -44,6 +44,20 @@ pub fn waves_with_a_blot() -> Drawing {
   Drawing { guide: ruler(), ink: [wave(100, 500, 10.0), diamond()] }
 }
 
+// A guide across most of the sheet, and a wave along part of it, which repeats every 45 units.
+pub const long_guide = through([(70, 220), (570, 220)])
+
+pub fn long_wave(from: Int, to: Int) -> Line {
+  List.filled_by((to - from) / 2 + 1, i => {
+    x = F64(from + 2 * i)
+    sheet.kept_on(Point(x, 220.0 - 11.0 * (tau * (x - 70.0) / 45.0).sin()))
+  })
+}
+
+pub fn dash(from: Int, to: Int, y: Int) -> Line {
+  through(List.filled_by((to - from) / 2 + 1, i => (from + 2 * i, y)))
+}
+
 // The ink that a tap leaves on the example.
 pub fn tap_at(place: Point) -> Line {
   var shop = Workshop()
