@@ -1,7 +1,7 @@
 import random
 import ./fixtures {
-  Figure, Style, arc, blot_scale, is_whole_blot, tap_at, through, tiny_stroke, track_of, waves,
-  waves_with_a_blot,
+  Figure, Style, arc, blot_scale, dash, is_whole_blot, long_guide, long_wave, tap_at, through,
+  tiny_stroke, track_of, waves, waves_with_a_blot,
 }
 import ./line { Line }
 import ./point { Point }
@@ -501,4 +501,28 @@ test "a blot reaches every frame, whatever long marks lie beside the line" (
   // A very long mark is a second running line, and Pip says so if the blot is beyond its ends.
   if row[0].showpiece.running_count() > 1 and row[0].lesson.blots_left_out == 1 { return }
   for pupil in row { expect not pupil.showpiece.blots().is_empty() }
+}
+
+// What he drew besides his running lines.
+fn marks_by(pupil: Apprentice) -> List<Line> {
+  pupil.showpiece.ink()[pupil.showpiece.running_count()..]
+}
+
+fn on_the_long_guide(ink: List<Line>) -> Drawing { Drawing { guide: track_of(long_guide), ink } }
+
+test "a lone long mark is in every frame, however it grows" (
+  length: u8,
+  place: u8,
+  height: u8,
+  shape: Shape,
+  zeal: Zeal,
+) {
+  set_time_limit(120s)
+  long = 52 + Int(length) * 248 / 255
+  from = 90 + Int(place) * (460 - long) / 255
+  masters = on_the_long_guide([long_wave(70, 570), dash(from, from + long, 156 + Int(height) / 2)])
+  for pupil in trained(masters, shape.stroke(), zeal, 8) {
+    expect pupil.showpiece.running_count() == 1
+    expect marks_by(pupil).any(it => not line.is_loop(it))
+  }
 }
