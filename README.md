@@ -39,7 +39,15 @@ A lone blot is always a slip, however large the other slips are. Pip counts it a
 - **What sits on the example's corner may go only on corners.** A flourish there does, unless that would leave a stroke with no ink at all. A blot there goes on the free corners, and elsewhere too if its turn comes where there's no corner.
 - **A blot beyond the ends of your running line is left out,** if it's more than about 20 past them. Pip says so, and takes it in once you've inked on past it. Any line that goes three quarters of the way counts as a running line.
 
-A stroke has room for one slip or lone blot in every 120 of its length, which is seven on the Ring. If there are more, blots come first and the rest are dropped. But blots that share one slip stay together, however many they are, and an heir may then take them for dots. Only a tap makes a blot: a mark that you draw is a slip if it breaks the rhythm enough.
+A stroke has room for one slip or lone blot in every 120 of its length, which is seven on the Ring. If there are more, blots come first, then lone marks, and the rest are dropped. But blots that share one slip stay together, however many they are, and an heir may then take them for dots. Only a tap makes a blot.
+
+### Drawn marks
+
+A *lone mark* is one that you draw beside a running line, for between about 48 and 300 of its length. It's always one slip, which is copied whole, and no heir gives it up. So it's in every frame whose stroke is long enough to hold it. It stops growing once it takes up about 200 of the stroke, with its margins. These marks aren't lone, and each is a slip only if it breaks the rhythm enough, so an heir may drop it for something more striking:
+
+- a shorter or a longer one, though a short one that grows to 48 is lone from then on
+- one that touches the example's corner
+- long marks that make a pattern, by the same rule as dots
 
 ## How he does it
 
@@ -48,8 +56,8 @@ The rules are in site/src/rules, which has no vars or views.
 | Step | Files |
 |-|-|
 | Survey a stroke in even steps, noting how it bends at each | track |
-| Peel the example's ink off its guide, as a flat ribbon | study, course, mend, extent, blot, ribbon |
-| Find the lone blots and where the ribbon's rhythm breaks, and enlarge those slips if it was handed down | texture, slips, enlarge |
+| Peel the example's ink off its guide, as a flat ribbon | study, course, mend, extent, fringe, blot, ribbon |
+| Find the lone blots and marks and where the ribbon's rhythm breaks, and enlarge those slips if it was handed down | texture, lone, slips, enlarge |
 | Spread the slips along the new stroke, and fill in the rest with the stretches that bend most alike and join most smoothly | wishes, lesson, search, tally, plan |
 | Cut those out, lay them on the stroke and sew them together | patch, seams, weld, work |
 | Hand the finished picture to the next apprentice | row |
@@ -91,6 +99,10 @@ The *generated rows* below have a ready-made example or an unsteady curl or wave
 **A lone blot reaches every frame.**
 - Proved: each lone blot on the ribbon is put in a slip. Choosing favorites drops no slip that has a blot, and sharing out the turns gives at least one to such a slip. Unless there's only one turn, the turns have too few blots between them to be a pattern.
 - Only tested: that a tap gets onto the ribbon, that enlarging keeps it in its slip, that the slip finds a place and the search puts the blot there, that he keeps to his allowance, that it grows by the zeal, and what Pip says. That's tried on the ready-made shapes, and on generated stars and figures of eight, and beside generated long marks. He'll leave out long marks to get a blot in. He can still lose one that hangs from the very step where a long mark begins or ends.
+
+**A lone mark reaches every frame.**
+- Proved: each lone mark that's found is wholly inside one slip. Choosing favorites drops no such slip, and sharing out the turns gives at least one to a slip with a lone mark or a blot.
+- Only tested: finding the marks, and that the search puts one where he wished for it. That's tried on generated dashes, in rows of eight on the ready-made shapes. About one row of twelve in two thousand still loses its mark in a late frame.
 
 **A blot comes out whole.**
 - Proved: a stretch has as many blots as hang in that part of the ribbon. Every blot on a stroke has as many points as a blot in its stretch of the ribbon, and the source that's recorded for it is a whole stroke of the example. It's drawn as a line of its own, with nothing joined to it.

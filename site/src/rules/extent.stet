@@ -72,6 +72,11 @@ pub fn opening(whole: Ribbon) -> Size {
   middle
 }
 
+// How many lines, broken or not, go along three quarters of the steps. It's never less than one.
+pub fn usual_lines(strands: [Strand], steps: Size) -> Int {
+  max(long_strands_through(strands, steps).sorted()[steps / 4], 1)
+}
+
 // How many long strands go through each cut from 0 to `steps`.
 fn long_strands_through(strands: [Strand], steps: Size) -> List<Int> {
   var counts = List.filled(steps + 1, 0)

@@ -63,6 +63,9 @@ const cost_of_the_worst_tear = 80_000.0
 const cost_per_step_of_a_lost_wish = 1500.0
 const cost_of_an_unwished_slip = 4000.0
 
+// He'd sooner make a rough join than leave out a lone mark that he wished for.
+const cost_of_a_lost_mark = 100_000.0
+
 // A lone blot goes just where he wished for it, unless that would leave a line with no partner.
 const cost_of_a_misplaced_blot = 300_000.0
 
@@ -145,11 +148,18 @@ pub fn Lesson.choose(self, stroke: Track) -> List<Size> {
   var stakes = List.filled(@ribbon.steps.size, 0.0)
   for dab in @ribbon.lone_blots() { stakes[dab.step] = cost_of_a_misplaced_blot }
 
+  // What it costs not to get each step where he wished for it.
+  var losses = stakes.map(stake => cost_per_step_of_a_lost_wish + stake)
+  for head in @ribbon.strands.map(strand => strand[0].step()) {
+    if not rationed.any(it => it.has_mark and it.has(head)) { continue }
+    losses[head] = max(losses[head], cost_of_a_lost_mark)
+  }
+
   var misfits = List.filled_by(stroke.steps(), t => {
     bend = stroke.stations[t].bend
     List.filled_by(@ribbon.steps.size, s => {
       misfit(@ribbon.steps[s].bend, bend, @levers[s])
-        + disappointment(s, tolls[s], stakes, wished[t])
+        + disappointment(s, tolls[s], stakes[s], losses, wished[t])
     })
   })
 
@@ -216,11 +226,11 @@ fn misfit(source: Bend, wanted: Bend, lever: F64) -> F64 {
   source.difference(wanted) * cost_per_degree_of_bend + blunting + dragging
 }
 
-fn disappointment(step: Int, toll: F64, stakes: [F64], wish: Int?) -> F64 {
+fn disappointment(step: Int, toll: F64, stake: F64, losses: [F64], wish: Int?) -> F64 {
   match wish {
     some(wanted) if step == wanted => 0.0
-    some(wanted) => cost_per_step_of_a_lost_wish + stakes[wanted] + stakes[step]
-    none => toll + stakes[step]
+    some(wanted) => losses[wanted] + stake
+    none => toll + stake
   }
 }
 

@@ -34,6 +34,11 @@ pub fn Ribbon.lone_blots(self) -> [Blot] {
   if @is_dotted { @blots[..0] } else { @blots[..] }
 }
 
+// Whether the guide had a corner at any step from `from` up to, but not including, `to`.
+pub fn Ribbon.has_corner(self, from: Size, to: Size) -> Bool {
+  @steps[from..to].any(step => step.bend.terrain() == :corner)
+}
+
 // The steps that any ink hangs from.
 pub fn Ribbon.inked_steps(self) -> List<Size> {
   var is_inked = List.filled(@steps.size, false)
@@ -117,6 +122,11 @@ pub fn is_running(strand: [Mark], steps: Size) -> Bool {
   claim result == every cut in 0..=steps { crosses(strand, cut) }
 
   crosses(strand, 0) and crosses(strand, steps)
+}
+
+// Whether both of the strand's ends are on the ribbon.
+pub fn lies_within(strand: [Mark], steps: Size) -> Bool {
+  strand.size > 0 and 0 <= strand[0].step() and strand[strand.size - 1].step() < steps
 }
 
 pub fn Ribbon.running_lines(self) -> List<Strand> {

@@ -1,21 +1,30 @@
-// Finds the oddities in an example: the places where its rhythm breaks, and its lone blots.
+// Finds the oddities in an example: the places where its rhythm breaks, and its lone blots and
+// marks.
 import ./blot { Blot }
+import ./lone { Span }
 import ./ribbon { Ribbon }
 import ./texture { Grain }
 import ./track { Bend }
 
 // The steps of a ribbon from `from` up to, but not including, `to`. `reach` is how far its ink
 // strays from the guide, and `oddness` is 1 for the oddest slip and less for the others. It's 0 for
-// one that's only there for its `blots`, which counts the lone blots in it.
-pub data Slip { from: Size, to: Size, reach: F64, oddness: F64, blots: Size = 0 } where from < to
+// one that's only there for its `blots`, which counts the lone blots in it, or for a lone mark.
+pub data Slip {
+  from: Size,
+  to: Size,
+  reach: F64,
+  oddness: F64,
+  blots: Size = 0,
+  has_mark: Bool = false,
+} where from < to
 
 pub fn Slip.length(self) -> Int { @to - @from }
 
 pub fn Slip.has(self, step: Int) -> Bool { @from <= step < @to }
 
-pub fn Slip.turns_a_corner(self, source: Ribbon) -> Bool {
-  source.steps[@from..@to].any(step => step.bend.terrain() == :corner)
-}
+fn Slip.meets(self, span: Span) -> Bool { @from < span.to and span.from < @to }
+
+pub fn Slip.turns_a_corner(self, source: Ribbon) -> Bool { source.has_corner(@from, @to) }
 
 // A place is ordinary if something like it comes again between these many steps away. So a slip
 // stays odd even when it's been copied all round a frame, as long as the copies keep their
@@ -39,11 +48,14 @@ pub fn find(source: Ribbon, is_heir: Bool = false) -> List<Slip> {
   // A lone blot is always a slip, however large the others are.
   claim every dab in source.lone_blots() { has_slip_for(result, dab.step) }
 
+  // So is a lone mark, and all of it is in the one slip.
+  claim every span in lone.marks(source, is_heir) { has_slip_round(result, span) }
+
   // The first apprentice looks at the lines without the lone blots, so that a tap hides no other
   // slip from him. An heir doesn't, or he'd take each of his teacher's joins for one.
   seen = if is_heir or source.is_dotted { source } else { Ribbon { ..source, blots: [] } }
   grains = texture.grains(seen)
-  var found = breaks_in_rhythm(source, grains)
+  var found = with_marks(breaks_in_rhythm(source, grains), lone.marks(source, is_heir), grains)
   for dab in source.lone_blots() { take_in(edit found, dab, grains) }
   found
 }
@@ -52,12 +64,42 @@ spec fn has_slip_for(found: [Slip], step: Int) -> Bool {
   any slip in found { slip.has(step) and slip.blots > 0 }
 }
 
+spec fn has_slip_round(found: [Slip], span: Span) -> Bool {
+  any slip in found {
+    slip.has_mark and slip.from <= span.from and span.to <= slip.to
+  }
+}
+
+// Gives each span a slip, in place of the breaks in the rhythm that it meets.
+fn with_marks(breaks: [Slip], spans: [Span], grains: [Grain]) -> List<Slip> {
+  claim every span in spans { has_slip_round(result, span) }
+
+  var found = breaks.filter(slip => not spans.any(span => slip.meets(span)))
+  for span in spans {
+    met = breaks.filter(slip => slip.meets(span))
+
+    // It takes in the breaks that it shares with no other span, if that leaves it room to grow.
+    own = met.filter(slip => spans.count(other => slip.meets(other)) == 1)
+    start = min(span.from, own.first()?.from else span.from)
+    end = max(span.to, own.last()?.to else span.to)
+    (from, to) = if end - start < longest_slip { (start, end) } else { (span.from, span.to) }
+    oddness = met.map(slip => slip.oddness).max() else 0.0
+    found.push(Slip { from, to, reach: reach_of(grains[from..to]), oddness, has_mark: true })
+  }
+
+  found.sorted_by(slip => slip.from)
+}
+
 // Adds a blot to the slip that it lies in, or else gives it a slip between its neighbors.
 fn take_in(edit found: List<Slip>, dab: Blot, grains: [Grain]) {
   require dab.step < grains.size
   claim has_slip_for(found, dab.step)
   claim every step: Int {
     if has_slip_for(old found, step) { has_slip_for(found, step) }
+  }
+
+  claim every span: Span {
+    if has_slip_round(old found, span) { has_slip_round(found, span) }
   }
 
   i = found.find_where(slip => slip.to > dab.step) else found.size
@@ -73,11 +115,12 @@ fn take_in(edit found: List<Slip>, dab: Blot, grains: [Grain]) {
   found[i] = Slip { ..slip, reach: max(slip.reach, dab.reach()), blots: slip.blots + 1 }
 }
 
-// How many odd bits he'd speak of. Each lone blot is one, and so is each break in the rhythm,
-// unless he's an heir and saw the blot as part of the break.
+// How many odd bits he'd speak of. Each lone blot is one, and so is each lone mark or break in
+// the rhythm, unless he's an heir and saw the blot as part of that.
 pub fn odd_bits(found: [Slip], is_heir: Bool) -> Int {
-  found.sum(slip => slip.blots)
-    + found.count(slip => slip.oddness > 0.0 and not (is_heir and slip.blots > 0))
+  found.sum(slip => slip.blots) + found.count(
+    slip => (slip.has_mark or slip.oddness > 0.0) and not (is_heir and slip.blots > 0)
+  )
 }
 
 fn reach_of(grains: [Grain]) -> F64 { grains.map(it => it.reach()).max() else 0.0 }

@@ -3,6 +3,7 @@
 import ./blot { Blot }
 import ./course
 import ./extent
+import ./fringe
 import ./line { Line }
 import ./mend
 import ./point { Point }
@@ -62,7 +63,7 @@ fn peeled(example: Drawing, is_heir: Bool) -> Ribbon {
     extent.decorated(strands, guide.steps())
   }
 
-  bare = cropped(strands, guide, part)
+  bare = fringe.tidied(cropped(strands, guide, part), guide, is_heir)
   var blots = blots_beside(bare, example, is_heir)
   is_dotted = blot.are_a_pattern(blots.size, if is_heir { guide.steps() } else { bare.steps.size })
   if not is_dotted and not blots.is_empty() {

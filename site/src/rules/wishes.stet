@@ -20,15 +20,19 @@ const love_of_elbow_room = 40.0
 const love_of_shape = 10.0
 
 // A zealous apprentice only has eyes for the slips that are nearly as striking as the most
-// striking. That's how a row of them settles on one style. But he never gives up a blot.
+// striking. That's how a row of them settles on one style. But he never gives up a lone blot or
+// mark.
 pub fn favorites_among(found: [Slip]) -> List<Slip> {
   claim result.count(has_blot) == found.count(has_blot)
+  claim result.count(is_keepsake) == found.count(is_keepsake)
 
   most = found.map(slip => slip.oddness * slip.reach).max() else return []
-  found.filter(slip => has_blot(slip) or slip.oddness * slip.reach >= most * 0.8)
+  found.filter(slip => is_keepsake(slip) or slip.oddness * slip.reach >= most * 0.8)
 }
 
 fn has_blot(slip: Slip) -> Bool { slip.blots > 0 }
+
+fn is_keepsake(slip: Slip) -> Bool { has_blot(slip) or slip.has_mark }
 
 // For each step of the stroke, the step of a slip that he'd like there, if any. The slips take
 // turns, and are spread evenly, about `count` in all.
@@ -44,8 +48,8 @@ pub fn spread(
   longest = favorites.map(slip => slip.length()).max() else return layout.wished
   room = max(steps / max(longest + breathing_room, slips.farthest_echo + 6), 1)
 
-  // He's promised to keep each blot, so no favorite has to give up its turn to one.
-  wanted = if favorites.any(has_blot) { max(count, favorites.size) } else { count }
+  // He's promised to keep each lone blot and mark, so no favorite has to give up its turn to one.
+  wanted = if favorites.any(is_keepsake) { max(count, favorites.size) } else { count }
   turns = helpings(favorites, min(wanted, room), blot.most_on(steps))
   for n, slip in turns {
     layout.fit_in(source, slip, stroke, steps * n / turns.size, steps * (n + 1) / turns.size)
@@ -94,6 +98,7 @@ fn Layout.crowding(self, dab: Blot, stroke: Track, step: Int) -> F64 {
 fn helpings(favorites: [Slip], count: Int, most_blots: Int) -> List<Slip> {
   require count >= 1 and favorites.size >= 1
   claim if favorites.any(has_blot) { result.any(has_blot) }
+  claim if favorites.any(is_keepsake) { result.any(is_keepsake) }
   claim result.size == 1 or result.sum(slip => slip.blots) <= most_blots
 
   for places in reverse 2..=count {
@@ -104,17 +109,26 @@ fn helpings(favorites: [Slip], count: Int, most_blots: Int) -> List<Slip> {
   in_turn(favorites, 1)
 }
 
-// A slip for each place. If there isn't a place for every favorite, those with blots come first.
+// A slip for each place. If there isn't a place for every favorite, those with blots come first,
+// and then those with lone marks.
 fn in_turn(favorites: [Slip], places: Int) -> List<Slip> {
   require places >= 1 and favorites.size >= 1
   claim result.size == places
   claim if favorites.any(has_blot) { result.any(has_blot) }
+  claim if favorites.any(is_keepsake) { result.any(is_keepsake) }
 
   var kept: List<Slip> = favorites
-  while kept.size > places and favorites.any(has_blot) {
+  while kept.size > places and favorites.any(is_keepsake) {
     invariant kept.count(has_blot) == favorites.count(has_blot) and kept.size >= 1
+    invariant kept.any(is_keepsake) == favorites.any(is_keepsake)
 
-    _ = kept.remove(kept.find_last_where(slip => not has_blot(slip)) else break)
+    if kept.find_last_where(slip => not is_keepsake(slip)) is some(i) {
+      _ = kept.remove(i)
+    } else if favorites.any(has_blot) {
+      _ = kept.remove(kept.find_last_where(slip => not has_blot(slip)) else break)
+    } else {
+      break
+    }
   }
 
   turns = List.filled_by(places, n => kept[n * kept.size / places])
@@ -123,6 +137,10 @@ fn in_turn(favorites: [Slip], places: Int) -> List<Slip> {
     spec turn = (i * places + kept.size - 1) / kept.size
     prove turn < places and turn * kept.size / places == i
     prove has_blot(turns[turn])
+  } else if kept.find_where(is_keepsake) is some(i) {
+    spec turn = (i * places + kept.size - 1) / kept.size
+    prove turn < places and turn * kept.size / places == i
+    prove is_keepsake(turns[turn])
   }
 
   turns

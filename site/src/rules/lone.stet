@@ -1,0 +1,65 @@
+// Finds the drawn marks that are slips whatever the rhythm says. One part of a long mark echoes
+// another, so only its ends would seem odd, and it would be wished for in halves.
+import ./blot
+import ./ribbon { Mark, Ribbon }
+import ./track
+
+// The steps of a ribbon from `from` up to, but not including, `to`.
+pub data Span { from: Size, to: Size } where from < to
+
+// A long mark lies beside at least this many steps.
+const shortest_long_mark = 12.0
+
+// A span has this many steps of the line on each side of its marks.
+const margin = 2
+
+// A longer span would leave no room for anything else on most strokes.
+const longest_span = 80
+
+// The spans of the lone marks beside a running line, in order. Marks that overlap share a span.
+pub fn marks(source: Ribbon, is_heir: Bool) -> List<Span> {
+  steps = source.steps.size
+  if source.running_count() == 0 or has_a_broken_line(source) { return [] }
+
+  var is_beside = List.filled(steps, false)
+  for strand in source.strands.filter(it => ribbon.lies_within(it, steps)) {
+    (first, last) = ends_of(strand)
+    if last - first < shortest_long_mark { continue }
+    from = (first - F64(margin)).floor().to_int_clamped(0, steps)
+    to = (last + F64(margin)).ceil().to_int_clamped(0, steps)
+    is_beside[from..to].fill(true)
+  }
+
+  spans = runs_of(is_beside)
+  if blot.are_a_pattern(spans.size, steps) { return [] }
+
+  // On the master's corner a mark may be meant, and the rhythm decides. An heir's teacher may only
+  // have had nowhere else to put it.
+  spans.filter(span => {
+    span.to - span.from <= longest_span and (is_heir or not source.has_corner(span.from, span.to))
+  })
+}
+
+// A second line with gaps in it is several long marks, but there it's the gaps that are odd.
+fn has_a_broken_line(source: Ribbon) -> Bool {
+  counts = List.filled_by(source.steps.size, cut => source.marks_through(cut))
+  counts[0] > 0 and counts.count(count => count == 0) * 4 <= counts.size
+}
+
+// How far back and how far on a strand goes, in steps. That's by its ink and by where it hangs
+// from.
+fn ends_of(strand: [Mark]) -> (F64, F64) {
+  places = strand.flat_map(mark => [mark.at, mark.flat().x / track.step_length])
+  (places.min() else 0.0, places.max() else 0.0)
+}
+
+fn runs_of(is_beside: [Bool]) -> List<Span> {
+  var spans = List<Span>(), from: Size = 0
+  for to in 0..=is_beside.size {
+    if to < is_beside.size and is_beside[to] { continue }
+    if from < to { spans.push(Span { from, to }) }
+    from = to + 1
+  }
+
+  spans
+}
