@@ -1,8 +1,8 @@
 // What becomes of a mark that's drawn beside the example's line, and what Pip says of it.
 import json
 import test_tabs { BrowserTab, open_blank_tab, wait }
-import ./hands { frame, hand_on }
-import ./rules/fixtures { dash, long_guide, long_wave }
+import ./hands { draw, frame, hand_on, ink_in, remark }
+import ./rules/fixtures { dash, hoop, is_whole_blot, long_guide, long_wave, through }
 import ./rules/line { Line }
 import ./rules/workshop { Workshop }
 
@@ -24,6 +24,19 @@ fn beside_one_loop(ink: [Line]) -> List<Line> {
   ink[1..]
 }
 
+fn is_hoop(ink: Line) -> Bool {
+  (low, high) = line.bounds(ink)
+  across = high.x - low.x
+  across > 29.0
+    and (high.y - low.y).is_near(across, 1.0)
+    and (line.length(ink) / across).is_near(3.14, 0.1)
+}
+
+const promise = "“That one odd bit is my favorite. I'll be sure to keep it in.”"
+
+const apology =
+  "“I'm leaving out the mark beyond the end of your line. Ink on past it, and I'll take it in.”"
+
 test "a dash is in every frame, and it grows" {
   set_time_limit(120s)
   (from, shape) = each((280, "Ring"), (150, "Frame"))
@@ -33,4 +46,39 @@ test "a dash is in every frame, and it grows" {
   expect frames.map(dashes => dashes.any(it => not line.is_loop(it))) == List.filled(6, true)
   longest = frames.map(dashes => dashes.map(it => line.length(it)).max() else 0.0)
   expect longest[1] > longest[0] * 1.2
+}
+
+test "Pip says that he's leaving out a mark beyond the line's end, and promises nothing" {
+  set_time_limit(120s)
+  tab = open_with(long_guide, [long_wave(70, 420), each(hoop(500, 220), dash(370, 430, 185))])
+  expect remark(tab) == apology
+  expect beside_one_loop(ink_in(tab, "#sheet")).is_empty()
+}
+
+test "a hoop that's level with the line's end is kept, as Pip promises" {
+  set_time_limit(120s)
+  tab = open_with(long_guide, [long_wave(70, 420), hoop(each(380, 420), 185)])
+  expect remark(tab) == promise
+  marks = beside_one_loop(ink_in(tab, "#sheet"))
+  expect not marks.is_empty() and marks.all(it => is_hoop(it))
+  hand_on(tab, "Ring")
+  for apprentice in 0..6 {
+    expect beside_one_loop(frame(tab, apprentice)).any(it => is_hoop(it))
+  }
+}
+
+test "Pip accounts for both a hoop and a blot that he leaves out, and his advice works" {
+  set_time_limit(120s)
+  tab = open_with(long_guide, [long_wave(70, 420), hoop(500, 220)])
+  draw(tab, "#example", through([(550, 220)]))
+  wait(1s)
+  expect remark(tab)
+    == "“I'm leaving out the mark and the blot beyond the ends of your line. Ink on past them, and I'll take them in.”"
+  expect beside_one_loop(ink_in(tab, "#sheet")).is_empty()
+
+  draw(tab, "#example", long_wave(420, 570))
+  wait(1s)
+  expect remark(tab) == "“Those 2 odd bits are my favorites. I'll be sure to keep them in.”"
+  marks = beside_one_loop(ink_in(tab, "#sheet"))
+  expect marks.any(it => is_hoop(it)) and marks.any(it => is_whole_blot(it))
 }
