@@ -9,9 +9,10 @@ import ./rules/workshop { Workshop }
 with test_tabs
 
 // Opens the page with this example already drawn, since a wave takes the test's pointer a while.
-fn open_with(guide: Line, ink: List<Line>) -> BrowserTab {
+fn open_with(guide: Line, ink: List<Line>, apprentices: Size = 6) -> BrowserTab {
+  shop = Workshop { ..Workshop(), guide, ink, handed: Workshop().handed[..apprentices] }
   tab = open_blank_tab()
-  tab.store(:local, "workshop", json.encode(Workshop { ..Workshop(), guide, ink }))
+  tab.store(:local, "workshop", json.encode(shop))
   tab.visit("/")
   wait(1s)
   tab
@@ -81,4 +82,54 @@ test "Pip accounts for both a hoop and a blot that he leaves out, and his advice
   expect remark(tab) == "“Those 2 odd bits are my favorites. I'll be sure to keep them in.”"
   marks = beside_one_loop(ink_in(tab, "#sheet"))
   expect marks.any(it => is_hoop(it)) and marks.any(it => is_whole_blot(it))
+}
+
+type Kind = hoop | tick | short_dash | long_dash
+
+// It's clear of the wave, or it might be read as more of it.
+fn Kind.ink(self, x: Int, is_above: Bool) -> Line {
+  y = if is_above { 170 } else { 270 }
+  match self {
+    :hoop => hoop(x, y)
+    :tick => through([(x, y - 10), (x, y + 10)])
+    :short_dash => dash(x - 12, x + 12, y)
+    :long_dash => dash(max(x - 40, 0), min(x + 40, 640), y)
+  }
+}
+
+// Pip's Ring has the mark just if he doesn't say that he's leaving it out.
+fn is_kept(tab: BrowserTab) -> Bool {
+  is_drawn = not beside_one_loop(ink_in(tab, "#sheet")).is_empty()
+  expect remark(tab).contains("leaving out") == not is_drawn
+  expect not remark(tab).contains("Not a flaw")
+  is_drawn
+}
+
+test "wherever a mark is, Pip draws it or says that he won't, and his advice works" (
+  kind: Kind,
+  ends: (u8, u8),
+  place: u8,
+  is_above: Bool,
+  is_last: Bool,
+) {
+  set_time_limit(120s)
+  (from, to) = (70 + 45 * (Int(ends.0) % 3), 570 - Int(ends.1) / 2)
+  x = (if is_last { to } else { from }) + Int(place) * 100 / 255 - 50
+  mark = kind.ink(x, is_above)
+  tab = open_with(long_guide, [long_wave(from, to), mark], apprentices: 1)
+  if is_kept(tab) { return }
+
+  // It's no odd bit, and it makes none of the line odd either.
+  said = remark(tab)
+  plain = remark(open_with(long_guide, [long_wave(from, to)], apprentices: 1))
+  expect said.contains("odd bit") == plain.contains("odd bit")
+
+  // He only leaves out a mark that goes past an end.
+  expect mark.any(it => not from < it.x.to_int_clamped(0, 640) < to)
+  if said.contains("Ink on past it") {
+    expect is_kept(open_with(long_guide, [long_wave(70, 570), mark], apprentices: 1))
+  } else {
+    expect said.contains("Draw it beside the pencil line")
+      and mark.any(it => not 70.0 < it.x < 570.0)
+  }
 }
