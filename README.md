@@ -12,7 +12,6 @@ It's a web page of HTML and SVG, written in Stet. Stet's pages are experimental,
 The spec doesn't settle these. Each says what the page does today.
 
 - **Should a keyboard be able to draw?** It can use the ready-made examples and shapes, and hand on, trace and undo. It can't draw, drop a blot, or pick any stroke but the newest. A nib that the arrow keys move would cover all three.
-- **Should ink beyond the ends of a running line be copied?** It's left out. Pip says so for a blot, but for a mark that you drew he says nothing, and may call the example flawless. To copy it, he'd have to move it beside the line.
 - **Should a slip on the example's corner go on a stroke that has no corner?** It doesn't, though Pip still says that he'll keep it in.
 - **Are long dashes a pattern, or a line with the pen lifted?** Dashes of 48 or more, with gaps of 36 or less, become a solid line. Keeping them would leave rings open for anyone who lifts the pen carelessly.
 - **Should a wide gap in a line keep a ring from closing?** It does, since it's copied as a slip.
@@ -48,6 +47,8 @@ A *lone mark* is one that you draw beside a running line, for between about 48 a
 - a shorter or a longer one, though a short one that grows to 48 is lone from then on
 - one that touches the example's corner
 - long marks that make a pattern, by the same rule as dots
+
+**A mark that crosses an end of your running line, or lies beyond it, is left out.** Pip says so, and doesn't count it as an odd bit. He takes it in once you've inked on past it, or if it's past the end of the pencil line too, he asks you to draw it further in. But a mark that's about level with the end is moved in by up to 8 and kept, and for a hoop or a leaf that goes by its middle. It's then lone however small it is, unless small marks are the pattern. Running lines may end raggedly, and he just uses the part where they're all there.
 
 ## How he does it
 
@@ -103,6 +104,10 @@ The *generated rows* below have a ready-made example or an unsteady curl or wave
 **A lone mark reaches every frame.**
 - Proved: each lone mark that's found is wholly inside one slip. Choosing favorites drops no such slip, and sharing out the turns gives at least one to a slip with a lone mark or a blot.
 - Only tested: finding the marks, and that the search puts one where he wished for it. That's tried on generated dashes, in rows of eight on the ready-made shapes. About one row of twelve in two thousand still loses its mark in a late frame.
+
+**When Pip leaves out a mark at the end of your line, he says so.**
+- Proved: on an open guide, the step that tidies the ribbon's ends records a stray just if it's dropped some ink. It drops none for an heir.
+- Only tested: which marks it drops, what he says, that a mark which he doesn't apologize for is on his Ring, and that his advice works. That's tried on generated hoops, ticks and dashes at both ends of a wave.
 
 **A blot comes out whole.**
 - Proved: a stretch has as many blots as hang in that part of the ribbon. Every blot on a stroke has as many points as a blot in its stretch of the ribbon, and the source that's recorded for it is a whole stroke of the example. It's drawn as a line of its own, with nothing joined to it.

@@ -2,8 +2,10 @@
 import json
 import test_tabs { BrowserTab, open_blank_tab, wait }
 import ./hands { draw, frame, hand_on, ink_in, remark }
-import ./rules/fixtures { dash, hoop, is_whole_blot, long_guide, long_wave, through }
+import ./rules/fixtures { dash, hoop, is_whole_blot, long_guide, long_wave, through, track_of }
+import ./rules/lesson { Lesson }
 import ./rules/line { Line }
+import ./rules/study { Drawing }
 import ./rules/workshop { Workshop }
 
 with test_tabs
@@ -84,6 +86,13 @@ test "Pip accounts for both a hoop and a blot that he leaves out, and his advice
   expect marks.any(it => is_hoop(it)) and marks.any(it => is_whole_blot(it))
 }
 
+test "Pip doesn't advise inking on where the pencil line has ended" {
+  set_time_limit(120s)
+  tab = open_with(long_guide, [long_wave(70, 570), hoop(300, 185), hoop(610, 220)], apprentices: 1)
+  expect remark(tab)
+    == "{promise} “I'm leaving out the mark that goes off the end of your line. Draw it beside the pencil line, further in, and I'll take it in.”"
+}
+
 type Kind = hoop | tick | short_dash | long_dash
 
 // It's clear of the wave, or it might be read as more of it.
@@ -121,8 +130,9 @@ test "wherever a mark is, Pip draws it or says that he won't, and his advice wor
 
   // It's no odd bit, and it makes none of the line odd either.
   said = remark(tab)
-  plain = remark(open_with(long_guide, [long_wave(from, to)], apprentices: 1))
-  expect said.contains("odd bit") == plain.contains("odd bit")
+  tab.close()
+  plain = Lesson(Drawing { guide: track_of(long_guide), ink: [long_wave(from, to)] })
+  expect said.contains("odd bit") == (plain.odd_bits > 0)
 
   // He only leaves out a mark that goes past an end.
   expect mark.any(it => not from < it.x.to_int_clamped(0, 640) < to)

@@ -60,7 +60,10 @@ pub fn dash(from: Int, to: Int, y: Int) -> Line {
 
 // A drawn circle of radius 15.
 pub fn hoop(x: Int, y: Int) -> Line {
-  List.filled_by(49, i => sheet.kept_on(Point(F64(x), F64(y)).plus(polar(15.0, tau * F64(i) / 48.0))))
+  List.filled_by(
+    49,
+    i => sheet.kept_on(Point(F64(x), F64(y)).plus(polar(15.0, tau * F64(i) / 48.0))),
+  )
 }
 
 // The ink that a tap leaves on the example.

@@ -2,21 +2,72 @@
 // no step to start or to stop in, so it could never be copied.
 import ./extent
 import ./line
-import ./ribbon { Mark, Ribbon }
+import ./ribbon { Mark, Ribbon, Strand, Stray }
 import ./track { Track }
 
-// Moves each such mark onto the ribbon, since an heir's teacher put it there on purpose.
+// A mark that's about level with an end is moved onto the ribbon, by this many steps at most.
+const longest_nudge = 2.0
+
+// Moves each such mark onto the ribbon, or else leaves it out. An heir leaves out none, since his
+// teacher put them there on purpose.
 pub fn tidied(source: Ribbon, guide: Track, is_heir: Bool) -> Ribbon {
+  require source.strays.is_empty()
+
+  // He owns up just if he's left out some ink. Round a ring, that may only be a second lap of it.
+  claim if result.strands.size == source.strands.size { result.strays.is_empty() }
+  claim if result.strays.is_empty() and not guide.is_closed {
+    result.strands.size == source.strands.size
+  }
+
+  claim if is_heir { result.strands.size == source.strands.size }
+
   steps = source.steps.size
-  if not is_heir or steps == guide.steps() { return source }
+  if steps == guide.steps() { return source }
 
-  lines = extent.usual_lines(source.strands, steps)
-  strands = source.strands.map(strand => {
+  (first, lines) = (source.steps[0].origin, extent.usual_lines(source.strands, steps))
+  var strands = List<Strand>(), dropped = List<Strand>()
+  for strand in source.strands {
     shift = if is_line(strand, source, lines) { 0.0 } else { nudge(strand, 0, steps) }
-    strand.map(mark => Mark { ..mark, at: mark.at + shift })
-  })
+    if is_heir or shift.abs() <= longest_nudge {
+      strands.push(strand.map(mark => Mark { ..mark, at: mark.at + shift }))
+    } else {
+      dropped.push(strand)
+    }
+  }
 
-  Ribbon { ..source, strands }
+  if guide.is_closed {
+    dropped.retain(strand => 0 <= first + strand[strand.size / 2].step() < guide.steps())
+  }
+
+  strays = one_for_each_mark(dropped).map(strand => stray_for(strand, guide, first))
+  Ribbon { ..source, strands, strays }
+}
+
+// A mark that goes out and back is two strands, which meet where it turned.
+fn one_for_each_mark(strands: [Strand]) -> List<Strand> {
+  claim result.is_empty() == strands.is_empty()
+
+  var marks = List<Strand>()
+  for strand in strands {
+    is_counted = marks.any(other => {
+      other.first()?.origin == strand.first()?.origin
+        or other.last()?.origin == strand.last()?.origin
+    })
+
+    if not is_counted { marks.push(strand) }
+  }
+
+  marks
+}
+
+// A line along all of an open guide goes through its cuts from 1 to the last. `first` is the
+// guide's cut at which the ribbon starts.
+fn stray_for(strand: [Mark], guide: Track, first: Int) -> Stray {
+  if guide.is_closed or nudge(strand, 1 - first, guide.steps() - first).abs() <= longest_nudge {
+    :past_the_line
+  } else {
+    :past_the_guide
+  }
 }
 
 // How many steps a mark has to move, for its middle and every place that it hangs from to be

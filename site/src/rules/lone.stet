@@ -1,5 +1,6 @@
 // Finds the drawn marks that are slips whatever the rhythm says. One part of a long mark echoes
-// another, so only its ends would seem odd, and it would be wished for in halves.
+// another, so only its ends would seem odd, and it would be wished for in halves. A mark at an
+// end of the ribbon is partly out of sight.
 import ./blot
 import ./ribbon { Mark, Ribbon }
 import ./track
@@ -21,10 +22,13 @@ pub fn marks(source: Ribbon, is_heir: Bool) -> List<Span> {
   steps = source.steps.size
   if source.running_count() == 0 or has_a_broken_line(source) { return [] }
 
+  separate = source.strands.filter(strand => ribbon.lies_within(strand, steps))
+  are_many = blot.are_a_pattern(separate.size, steps)
   var is_beside = List.filled(steps, false)
-  for strand in source.strands.filter(it => ribbon.lies_within(it, steps)) {
+  for strand in separate {
     (first, last) = ends_of(strand)
-    if last - first < shortest_long_mark { continue }
+    is_at_an_end = first < F64(margin) or last > F64(steps - margin)
+    if last - first < shortest_long_mark and (are_many or not is_at_an_end) { continue }
     from = (first - F64(margin)).floor().to_int_clamped(0, steps)
     to = (last + F64(margin)).ceil().to_int_clamped(0, steps)
     is_beside[from..to].fill(true)

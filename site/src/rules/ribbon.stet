@@ -21,12 +21,16 @@ pub spec fn goes_forward(strand: [Mark]) -> Bool {
 // One step of the ribbon. `origin` says which step of the example's guide it came from.
 pub data Step { bend: Bend, origin: Int }
 
-// Cut number n lies just before step n. Strands may run on past either end of the steps.
+// Why a drawn mark was left off the ribbon. More ink would reach one that's only past the line.
+pub type Stray = past_the_line | past_the_guide
+
+// Cut number n lies just before step n. Lines may run on past either end of the steps.
 pub data Ribbon {
   steps: List<Step>,
   strands: List<Strand>,
   blots: List<Blot> = [],
   is_dotted: Bool = false,
+  strays: List<Stray> = [],
 }
 
 // The blots that are slips. That's all of them, unless they're the pattern.

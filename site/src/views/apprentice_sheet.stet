@@ -87,16 +87,34 @@ fn pick(place: Point) {
   if tracing.spot is some(spot) { studio.choose(spot.track) }
 }
 
-// An example isn't flawless if he's leaving out some of its blots.
+// An example isn't flawless if he's leaving some of it out.
 fn remarks(learned: Lesson, is_zealous: Bool) -> Text {
-  (slips, left_out) = (learned.odd_bits, learned.blots_left_out)
-  if left_out == 0 { return remark(slips, is_zealous) }
-  if slips == 0 { apology(left_out) } else { "{remark(slips, is_zealous)} {apology(left_out)}" }
+  (strays, blots) = (learned.ribbon.strays, learned.blots_left_out)
+  (marks, off_the_guide) =
+    (strays.count(it => it == :past_the_line), strays.count(it => it == :past_the_guide))
+  things = [(marks, "mark"), (blots, "blot")]
+    .filter(it => it.0 > 0)
+    .map(((count, noun)) => if count == 1 { "the {noun}" } else { "{count} {noun}s" })
+
+  var said = List<Text>()
+  if marks + blots > 0 { said.push(apology(marks + blots, things.join(" and "))) }
+  if off_the_guide > 0 { said.push(apology_for_the_guide(off_the_guide)) }
+  if learned.odd_bits > 0 or said.is_empty() {
+    said.insert(0, remark(learned.odd_bits, is_zealous))
+  }
+
+  said.join(" ")
 }
 
-table apology(left_out: Int) -> Text {
-  1    => "“I'm leaving out the blot beyond the end of your line. Ink on past it, and I'll take it in.”"
-  else => "“I'm leaving out {left_out} blots beyond the ends of your line. Ink on past them, and I'll take them in.”"
+table apology(left_out: Int, things: Str) -> Text {
+  1 | _ => "“I'm leaving out {things} beyond the end of your line. Ink on past it, and I'll take it in.”"
+  _ | _ => "“I'm leaving out {things} beyond the ends of your line. Ink on past them, and I'll take them in.”"
+}
+
+// Where the pencil line has ended, no more ink would help.
+table apology_for_the_guide(left_out: Int) -> Text {
+  1    => "“I'm leaving out the mark that goes off the end of your line. Draw it beside the pencil line, further in, and I'll take it in.”"
+  else => "“I'm leaving out {left_out} marks that go off the ends of your line. Draw them beside the pencil line, further in, and I'll take them in.”"
 }
 
 // What he says about his example, given how many slips he found in it.
