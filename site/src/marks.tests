@@ -5,6 +5,7 @@ import ./hands { draw, frame, hand_on, ink_in, remark }
 import ./rules/fixtures { dash, hoop, is_whole_blot, long_guide, long_wave, through, track_of }
 import ./rules/lesson { Lesson }
 import ./rules/line { Line }
+import ./rules/shapes { Shape }
 import ./rules/study { Drawing }
 import ./rules/workshop { Workshop }
 
@@ -142,4 +143,26 @@ test "wherever a mark is, Pip draws it or says that he won't, and his advice wor
     expect said.contains("Draw it beside the pencil line")
       and mark.any(it => not 70.0 < it.x < 570.0)
   }
+}
+
+const cornered = through([(100, 380), (100, 110), (540, 110)])
+
+test "Pip says that he's saving a slip on the corner for corners, and counts it apart" {
+  set_time_limit(120s)
+  tab = open_with(cornered, [cornered, hoop(72, 82)])
+  expect remark(tab) == "“I'm saving that one odd bit for corners.”"
+  expect beside_one_loop(ink_in(tab, "#sheet")).is_empty()
+
+  tab.click("Frame")
+  hoops = beside_one_loop(ink_in(tab, "#sheet"))
+  expect hoops.size == 4 and hoops.all(it => is_hoop(it))
+  for corner in Shape.frame.stroke()[1..5] {
+    expect hoops.count(it => it[0].distance(corner) < 60.0) == 1
+  }
+
+  draw(tab, "#example", hoop(320, 75))
+  wait(1s)
+  expect remark(tab) == "{promise} “I'm saving the other for corners.”"
+  tab.click("Ring")
+  expect beside_one_loop(ink_in(tab, "#sheet")).any(it => is_hoop(it))
 }
