@@ -166,3 +166,30 @@ test "Pip says that he's saving a slip on the corner for corners, and counts it 
   tab.click("Ring")
   expect beside_one_loop(ink_in(tab, "#sheet")).any(it => is_hoop(it))
 }
+
+// A guide that has the same corner, and is so long that a Ring has one slip for two of its own.
+const winding = cornered + through([(540, 380), (200, 380), (200, 250), (440, 250)])
+
+// The mark is a hoop, or it goes round the corner with arms of so much. Another may be far from it.
+test "whatever Pip promises to keep is on his Ring, and he says if he's saving any for corners" (
+  place: (u8, u8),
+  arms: u8?,
+  has_another: Bool,
+  is_long: Bool,
+) {
+  set_time_limit(120s)
+  (x, y) = (50 + Int(place.0) / 2, 60 + Int(place.1) / 2)
+  mark = match arms {
+    some(long) =>
+      through([(x / 2, 130 + Int(long) / 3), (x / 2, y / 2), (120 + Int(long) / 3, y / 2)])
+    none => hoop(x, y)
+  }
+
+  guide = if is_long { winding } else { cornered }
+  others: List<Line> = if has_another { [through([(400, 60), (415, 90), (430, 60)])] } else { [] }
+  tab = open_with(guide, [guide, mark] + others, apprentices: 1)
+  (said, drawn) = (remark(tab), beside_one_loop(ink_in(tab, "#sheet")))
+  promised = if said.contains("keep them in") { 2 } else { Int(said.contains("keep it in")) }
+  expect drawn.size >= promised
+  if drawn.is_empty() { expect said.contains("for corners") }
+}
