@@ -12,7 +12,6 @@ It's a web page of HTML and SVG, written in Stet. Stet's pages are experimental,
 The spec doesn't settle these. Each says what the page does today.
 
 - **Should a keyboard be able to draw?** It can use the ready-made examples and shapes, and hand on, trace and undo. It can't draw, drop a blot, or pick any stroke but the newest. A nib that the arrow keys move would cover all three.
-- **Should a slip on the example's corner go on a stroke that has no corner?** It doesn't, though Pip still says that he'll keep it in.
 - **Are long dashes a pattern, or a line with the pen lifted?** Dashes of 48 or more, with gaps of 36 or less, become a solid line. Keeping them would leave rings open for anyone who lifts the pen carelessly.
 - **Should a wide gap in a line keep a ring from closing?** It does, since it's copied as a slip.
 - **Should an heir enlarge his teacher's joins?** Given a flawless example, he may take a join for a slip, so even a perfect wave drifts down the row.
@@ -35,10 +34,10 @@ There's room for 16 strokes and 12 apprentices. A very short guide under a whole
 A lone blot is always a slip, however large the other slips are. Pip counts it and copies it. On a stroke at least as long as the Ring, every frame then has at least one, and it grows by the zeal until its far side is 78 from the stroke. (The sheet is 640 by 440.) There are three limits:
 
 - **Dots are a pattern.** If there are three or more blots, and at least one for every 100 of the decorated part of the guide, they're all an ordinary pattern. Otherwise they're all lone.
-- **What sits on the example's corner may go only on corners.** A flourish there does, unless that would leave a stroke with no ink at all. A blot there goes on the free corners, and elsewhere too if its turn comes where there's no corner.
+- **What sits on the example's corner may go only on corners.** A flourish there does, unless that would leave a stroke with no ink at all, and Pip says that he's saving it for corners. A blot there goes on the free corners, and elsewhere too if its turn comes where there's no corner.
 - **A blot beyond the ends of your running line is left out,** if it's more than about 20 past them. Pip says so, and takes it in once you've inked on past it. Any line that goes three quarters of the way counts as a running line.
 
-A stroke has room for one slip or lone blot in every 120 of its length, which is seven on the Ring. If there are more, blots come first, then lone marks, and the rest are dropped. But blots that share one slip stay together, however many they are, and an heir may then take them for dots. Only a tap makes a blot.
+A stroke has room for one slip or lone blot in every 120 of its length, which is seven on the Ring. Pip gives each of his a turn if there's room. If there are more, blots come first, then lone marks, and the rest are dropped. But blots that share one slip stay together, however many they are, and an heir may then take them for dots. Only a tap makes a blot.
 
 ### Drawn marks
 
@@ -105,9 +104,10 @@ The *generated rows* below have a ready-made example or an unsteady curl or wave
 - Proved: each lone mark that's found is wholly inside one slip. Choosing favorites drops no such slip, and sharing out the turns gives at least one to a slip with a lone mark or a blot.
 - Only tested: finding the marks, and that the search puts one where he wished for it. That's tried on generated dashes, in rows of eight on the ready-made shapes. About one row of twelve in two thousand still loses its mark in a late frame.
 
-**When Pip leaves out a mark at the end of your line, he says so.**
+**When Pip leaves out a mark at the end of your line, or saves a slip for corners, he says so.**
 - Proved: on an open guide, the step that tidies the ribbon's ends records a stray just if it's dropped some ink. It drops none for an heir.
 - Only tested: which marks it drops, what he says, that a mark which he doesn't apologize for is on his Ring, and that his advice works. That's tried on generated hoops, ticks and dashes at both ends of a wave.
+- Only tested, on generated hoops and bent marks around a corner: that his Ring has all that he promised to keep, and that he speaks of corners if it has no mark. A mark that he's saving for corners may turn up elsewhere too, if it happens to suit.
 
 **A blot comes out whole.**
 - Proved: a stretch has as many blots as hang in that part of the ribbon. Every blot on a stroke has as many points as a blot in its stretch of the ribbon, and the source that's recorded for it is a whole stroke of the example. It's drawn as a line of its own, with nothing joined to it.

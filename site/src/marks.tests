@@ -170,6 +170,19 @@ test "Pip says that he's saving a slip on the corner for corners, and counts it 
 // A guide that has the same corner, and is so long that a Ring has one slip for two of its own.
 const winding = cornered + through([(540, 380), (200, 380), (200, 250), (440, 250)])
 
+test "Pip doesn't promise a mark that goes round the corner, though only its ends seem odd" {
+  set_time_limit(120s)
+  tab = open_with(cornered, [cornered, through([(25, 172), (25, 30), (162, 30)])], apprentices: 1)
+  expect remark(tab) == "“I'm saving those 2 odd bits for corners.”"
+}
+
+test "a slip that's saved for corners doesn't take the only turn from one that Pip promises" {
+  set_time_limit(120s)
+  tab = open_with(winding, [winding, hoop(72, 82), hoop(320, 75)], apprentices: 1)
+  expect remark(tab) == "{promise} “I'm saving the other for corners.”"
+  expect beside_one_loop(ink_in(tab, "#sheet")).any(it => is_hoop(it))
+}
+
 // The mark is a hoop, or it goes round the corner with arms of so much. Another may be far from it.
 test "whatever Pip promises to keep is on his Ring, and he says if he's saving any for corners" (
   place: (u8, u8),

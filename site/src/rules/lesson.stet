@@ -11,14 +11,17 @@ import ./track { Bend, Track }
 import ./wishes
 
 // `slips_per_step` is how often he means to repeat his favorites among the slips. The blots that
-// are left out are those beyond the ends of the example's running lines.
+// are left out are those beyond the ends of the example's running lines. Of the odd bits,
+// `corner_bits` are those that he's saving for corners.
 pub type Lesson {
   pub readonly ribbon: Ribbon,
   pub readonly slips: List<Slip>,
   pub readonly odd_bits: Int,
+  pub readonly corner_bits: Int,
   pub readonly blots_left_out: Int,
   favorites: List<Slip>,
   slips_per_step: F64,
+  fewest_slips: Int,
   joins: List<List<F64>>,
   levers: List<F64>,
   tally: Tally,
@@ -91,9 +94,12 @@ pub fn Lesson.new(example: Drawing, zeal: Zeal = 0, is_heir: Bool = false) -> Le
     ribbon: source,
     slips: found,
     odd_bits: slips.odd_bits(found, is_heir),
+    corner_bits: slips.odd_bits(found.filter(slip => slip.is_for_corners(source)), is_heir),
     blots_left_out: example.ink.count(stroke => blot.is_blot(stroke)) - source.blots.size,
     favorites,
     slips_per_step,
+    // With no zeal he promises to keep them all, so each gets a turn if there's room.
+    fewest_slips: if zeal > 0 { 0 } else { found.size },
   }
 }
 
@@ -136,7 +142,7 @@ pub fn Lesson.choose(self, stroke: Track) -> List<Size> {
   }
 
   count = (@slips_per_step * F64(stroke.steps())).round().to_int_clamped(1, 1000)
-  wished = wishes.spread(@ribbon, @levers, @favorites, count, stroke)
+  wished = wishes.spread(@ribbon, @levers, @favorites, max(count, @fewest_slips), stroke)
 
   // A flourish that the example has at a corner is welcome at every corner, wished for or not.
   rationed = @favorites.filter(slip => not slip.turns_a_corner(@ribbon))

@@ -2,11 +2,13 @@
 // another, so only its ends would seem odd, and it would be wished for in halves. A mark at an
 // end of the ribbon is partly out of sight.
 import ./blot
-import ./ribbon { Mark, Ribbon }
+import ./ribbon { Mark, Ribbon, Strand }
 import ./track
 
 // The steps of a ribbon from `from` up to, but not including, `to`.
 pub data Span { from: Size, to: Size } where from < to
+
+pub fn Span.meets(self, other: Span) -> Bool { @from < other.to and other.from < @to }
 
 // A long mark lies beside at least this many steps.
 const shortest_long_mark = 12.0
@@ -19,19 +21,15 @@ const longest_span = 80
 
 // The spans of the lone marks beside a running line, in order. Marks that overlap share a span.
 pub fn marks(source: Ribbon, is_heir: Bool) -> List<Span> {
-  steps = source.steps.size
-  if source.running_count() == 0 or has_a_broken_line(source) { return [] }
-
-  separate = source.strands.filter(strand => ribbon.lies_within(strand, steps))
+  (steps, separate) = (source.steps.size, marks_beside_a_line(source))
   are_many = blot.are_a_pattern(separate.size, steps)
   var is_beside = List.filled(steps, false)
   for strand in separate {
-    (first, last) = ends_of(strand)
-    is_at_an_end = first < F64(margin) or last > F64(steps - margin)
-    if last - first < shortest_long_mark and (are_many or not is_at_an_end) { continue }
-    from = (first - F64(margin)).floor().to_int_clamped(0, steps)
-    to = (last + F64(margin)).ceil().to_int_clamped(0, steps)
-    is_beside[from..to].fill(true)
+    span = span_of(strand, steps)
+    is_at_an_end = span.from == 0 or span.to == steps
+    if is_long(strand) or (is_at_an_end and not are_many) {
+      is_beside[span.from..span.to].fill(true)
+    }
   }
 
   spans = runs_of(is_beside)
@@ -42,6 +40,20 @@ pub fn marks(source: Ribbon, is_heir: Bool) -> List<Span> {
   spans.filter(span => {
     span.to - span.from <= longest_span and (is_heir or not source.has_corner(span.from, span.to))
   })
+}
+
+// Whether these steps have only a part of a long mark that's on a corner.
+pub fn splits_a_corner_mark(source: Ribbon, part: Span) -> Bool {
+  marks_beside_a_line(source).any(strand => {
+    span = span_of(strand, source.steps.size)
+    is_whole = part.from <= strand[0].step() and strand[strand.size - 1].step() < part.to
+    is_long(strand) and source.has_corner(span.from, span.to) and span.meets(part) and not is_whole
+  })
+}
+
+fn marks_beside_a_line(source: Ribbon) -> List<Strand> {
+  if source.running_count() == 0 or has_a_broken_line(source) { return [] }
+  source.strands.filter(strand => ribbon.lies_within(strand, source.steps.size))
 }
 
 // A second line with gaps in it is several long marks, but there it's the gaps that are odd.
@@ -55,6 +67,19 @@ fn has_a_broken_line(source: Ribbon) -> Bool {
 fn ends_of(strand: [Mark]) -> (F64, F64) {
   places = strand.flat_map(mark => [mark.at, mark.flat().x / track.step_length])
   (places.min() else 0.0, places.max() else 0.0)
+}
+
+fn is_long(strand: [Mark]) -> Bool {
+  (first, last) = ends_of(strand)
+  last - first >= shortest_long_mark
+}
+
+fn span_of(strand: [Mark], steps: Size) -> Span {
+  (first, last) = ends_of(strand)
+  Span {
+    from: (first - F64(margin)).floor().to_int_clamped(0, steps),
+    to: (last + F64(margin)).ceil().to_int_clamped(0, steps),
+  }
 }
 
 fn runs_of(is_beside: [Bool]) -> List<Span> {

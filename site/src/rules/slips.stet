@@ -22,9 +22,15 @@ pub fn Slip.length(self) -> Int { @to - @from }
 
 pub fn Slip.has(self, step: Int) -> Bool { @from <= step < @to }
 
-fn Slip.meets(self, span: Span) -> Bool { @from < span.to and span.from < @to }
+fn Slip.span(self) -> Span { Span { from: @from, to: @to } }
 
 pub fn Slip.turns_a_corner(self, source: Ribbon) -> Bool { source.has_corner(@from, @to) }
+
+// Whether he can only count on placing it at a corner. That goes for one end of a mark that goes
+// round a corner, too. A blot can go anywhere.
+pub fn Slip.is_for_corners(self, source: Ribbon) -> Bool {
+  @blots == 0 and (@turns_a_corner(source) or lone.splits_a_corner_mark(source, @span()))
+}
 
 // A place is ordinary if something like it comes again between these many steps away. So a slip
 // stays odd even when it's been copied all round a frame, as long as the copies keep their
@@ -74,12 +80,12 @@ spec fn has_slip_round(found: [Slip], span: Span) -> Bool {
 fn with_marks(breaks: [Slip], spans: [Span], grains: [Grain]) -> List<Slip> {
   claim every span in spans { has_slip_round(result, span) }
 
-  var found = breaks.filter(slip => not spans.any(span => slip.meets(span)))
+  var found = breaks.filter(slip => not spans.any(span => slip.span().meets(span)))
   for span in spans {
-    met = breaks.filter(slip => slip.meets(span))
+    met = breaks.filter(slip => slip.span().meets(span))
 
     // It takes in the breaks that it shares with no other span, if that leaves it room to grow.
-    own = met.filter(slip => spans.count(other => slip.meets(other)) == 1)
+    own = met.filter(slip => spans.count(other => slip.span().meets(other)) == 1)
     start = min(span.from, own.first()?.from else span.from)
     end = max(span.to, own.last()?.to else span.to)
     (from, to) = if end - start < longest_slip { (start, end) } else { (span.from, span.to) }

@@ -87,11 +87,28 @@ fn pick(place: Point) {
   if tracing.spot is some(spot) { studio.choose(spot.track) }
 }
 
-// An example isn't flawless if he's leaving some of it out.
+// An example isn't flawless if he's leaving some of it out, or saving some for corners.
 fn remarks(learned: Lesson, is_zealous: Bool) -> Text {
-  (strays, blots) = (learned.ribbon.strays, learned.blots_left_out)
-  (marks, off_the_guide) =
-    (strays.count(it => it == :past_the_line), strays.count(it => it == :past_the_guide))
+  // A zealous heir makes no promise, so he has none to hold back.
+  saved = if is_zealous { 0 } else { learned.corner_bits }
+  kept = learned.odd_bits - saved
+  var said = apologies(learned)
+  if saved > 0 { said.insert(0, reservation(saved, kept > 0)) }
+  if kept > 0 or said.is_empty() { said.insert(0, remark(kept, is_zealous)) }
+  said.join(" ")
+}
+
+table reservation(saved: Int, keeps_others: Bool) -> Text {
+  1     | false => "“I'm saving that one odd bit for corners.”"
+  1     | true  => "“I'm saving the other for corners.”"
+  count | false => "“I'm saving those {count} odd bits for corners.”"
+  count | true  => "“I'm saving the other {count} for corners.”"
+}
+
+fn apologies(learned: Lesson) -> List<Text> {
+  blots = learned.blots_left_out
+  marks = learned.ribbon.strays.count(it => it == :past_the_line)
+  off_the_guide = learned.ribbon.strays.count(it => it == :past_the_guide)
   things = [(marks, "mark"), (blots, "blot")]
     .filter(it => it.0 > 0)
     .map(((count, noun)) => if count == 1 { "the {noun}" } else { "{count} {noun}s" })
@@ -99,11 +116,7 @@ fn remarks(learned: Lesson, is_zealous: Bool) -> Text {
   var said = List<Text>()
   if marks + blots > 0 { said.push(apology(marks + blots, things.join(" and "))) }
   if off_the_guide > 0 { said.push(apology_for_the_guide(off_the_guide)) }
-  if learned.odd_bits > 0 or said.is_empty() {
-    said.insert(0, remark(learned.odd_bits, is_zealous))
-  }
-
-  said.join(" ")
+  said
 }
 
 table apology(left_out: Int, things: Str) -> Text {
@@ -117,7 +130,7 @@ table apology_for_the_guide(left_out: Int) -> Text {
   else => "“I'm leaving out {left_out} marks that go off the ends of your line. Draw them beside the pencil line, further in, and I'll take them in.”"
 }
 
-// What he says about his example, given how many slips he found in it.
+// What he says about his example, given how many of its slips he means to keep.
 table remark(slips: Int, is_zealous: Bool) -> Text {
   0     | _     => "“Not a flaw in it! I'll keep it just so.”"
   1     | false => "“That one odd bit is my favorite. I'll be sure to keep it in.”"
