@@ -95,6 +95,43 @@ pub fn is_whole_blot(ink: [Point]) -> Bool {
   true
 }
 
+pub fn middle_of(points: [Point]) -> Point {
+  Point(points.sum(it => it.x), points.sum(it => it.y)).times(1.0 / F64(points.size))
+}
+
+// The longest run of a vine's stem that has no other ink within 12 of it, and no corner within 50.
+pub fn longest_bare_run(vine: [Line], corners: [Point]) -> F64 {
+  (stem, growth) = (line.resampled(vine[0], 400)[..400], vine[1..].flat_map(it => it))
+  is_bare = stem.map(place => {
+    growth.all(it => it.distance(place) > 12.0) and corners.all(it => it.distance(place) > 50.0)
+  })
+
+  var run = 0, longest = 0
+  for bare in if line.is_loop(vine[0]) { is_bare + is_bare } else { is_bare } {
+    run = if bare { run + 1 } else { 0 }
+    longest = max(longest, run)
+  }
+
+  F64(longest) * line.length(vine[0]) / 400.0
+}
+
+// A leaf ends where it began, and a tendril doesn't.
+pub fn is_leaf(ink: [Point]) -> Bool { ink[0].distance(ink[ink.size - 1]) < 2.0 }
+
+// The least distance between the middles of two of a vine's leaves, that have no corner within 50.
+pub fn least_leaf_gap(vine: [Line], corners: [Point]) -> F64 {
+  middles = vine[1..]
+    .filter(it => is_leaf(it))
+    .map(it => middle_of(it))
+    .filter(middle => corners.all(it => it.distance(middle) > 50.0))
+  var least = F64.infinity()
+  for i, middle in middles {
+    for other in middles[..i] { least = min(least, middle.distance(other)) }
+  }
+
+  least
+}
+
 // The star that the double curls once turned to scratches on.
 pub fn pentacle() -> Line {
   through([

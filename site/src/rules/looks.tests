@@ -1,7 +1,7 @@
 // Measures what each apprentice draws against the picture that he was shown. The lengths are in the
 // sheet's units, where the pen is about 2 wide and an ordinary curl about 20.
 import ./enlarge { Zeal }
-import ./fixtures { Figure, Style, track_of }
+import ./fixtures { Figure, Style, middle_of, track_of }
 import ./line { Line }
 import ./patch
 import ./point { Point }
@@ -21,10 +21,6 @@ fn traced_lines(pupil: Apprentice) -> List<(Line, Line)> {
     found = trace.follow(pupil.showpiece, part.stretch.at, pupil.example.guide) else panic("lost")
     List.filled_by(found.copied.size, i => (found.copied[i], found.source[i]))
   })
-}
-
-fn middle_of(points: [Point]) -> Point {
-  Point(points.sum(it => it.x), points.sum(it => it.y)).times(1.0 / F64(points.size))
 }
 
 // How far a copy's points typically are from its source's, once that's been moved, turned and

@@ -1,8 +1,9 @@
 import json
 import test_tabs { BrowserTab, css, open_blank_tab, open_tab, wait }
-import ../hands { draw, frame, ink_in, lines_of, teach_a_rail }
-import ../rules/fixtures { pentacle, through }
+import ../hands { draw, frame, hand_on, ink_in, lines_of, remark, teach_a_rail }
+import ../rules/fixtures { is_leaf, least_leaf_gap, longest_bare_run, pentacle, through }
 import ../rules/line { Line }
+import ../rules/samples { Sample }
 import ../rules/shapes { Shape }
 import ../rules/workshop { Workshop }
 
@@ -155,6 +156,28 @@ test "on a star, the curls stay one loop in every frame, and the double curls st
 
     expect seen >= 10 * (apprentice + 1)
   }
+}
+
+test "on the Ring, the vine has no bare stem and no leaf on another, and its tendrils grow" {
+  set_time_limit(120s)
+  tab = open_tab("/")
+  tab.click("Vine")
+  hand_on(tab, "Ring")
+  for apprentice, length in [107.0, 133.0, 167.0, 208.0, 243.0, 243.0] {
+    vine = frame(tab, apprentice)
+    expect longest_bare_run(vine, []) <= 50.0
+    expect least_leaf_gap(vine, []) > 7.0
+    tendrils = vine[1..].filter(it => not is_leaf(it))
+    expect tendrils.size > apprentice and tendrils.all(it => line.length(it).is_near(length, 2.0))
+  }
+}
+
+test "Pip makes no apology for a ready-made example" {
+  set_time_limit(120s)
+  tab = open_tab("/")
+  tab.click(each(Sample.all).label)
+  wait(1s)
+  expect remark(tab) == "“That one odd bit is my favorite. I'll be sure to keep it in.”"
 }
 
 // Whether all of the frame's ink is inside its picture.
