@@ -6,6 +6,8 @@ import ./line { Line }
 import ./patch
 import ./point { Point }
 import ./row { Apprentice, Row }
+import ./shapes { Shape }
+import ./study { Drawing }
 import ./trace
 import ./track { Track }
 
@@ -220,4 +222,45 @@ test "lines meet at every join, with little bending and seldom a kink" (
   kinks = joins.filter(it => not it.is_cornered).map(it => it.kink)
   expect kinks.sum(it => it) <= 15.0 * F64(kinks.size) + 90.0
   expect kinks.count(it => it > 60.0) <= 1 + kinks.size / 8
+}
+
+test "away from corners, a vine has no bare stem and no leaf on another" (
+  shape: Shape,
+  zeal: Zeal,
+) {
+  set_time_limit(120s)
+  for pupil in row_of(:ready_made(:vine), :ready_made(shape), 0, zeal) {
+    (vine, corners) = (pupil.showpiece.ink(), corners_of(pupil.showpiece.guide))
+    expect fixtures.longest_bare_run(vine, corners) <= 50.0
+    expect fixtures.least_leaf_gap(vine, corners) > 7.0
+  }
+}
+
+test "a pattern of small marks or dots has none skipped or doubled at a join" (
+  pitch: u8,
+  are_dots: Bool,
+  size: u8,
+) {
+  set_time_limit(120s)
+  apart = 20 + Int(pitch) % 30
+  marks = List.filled_by(380 / apart + 1, i => {
+    x = 110 + i * apart
+    if are_dots {
+      fixtures.tap_at(Point(F64(x), 185.0))
+    } else {
+      fixtures.through([(x, 180), (x, 190)])
+    }
+  })
+
+  radius = 90.0 + F64(size) / 3.0
+  var row = Row(Drawing { guide: fixtures.ruler(), ink: fixtures.waves().ink + marks }, 0)
+  for _ in 0..3 { row.take_on(track_of(fixtures.arc(radius, 1.0))) }
+  for pupil in row.apprentices {
+    ways = pupil.showpiece.ink()[1..].map(it => middle_of(it).minus(Point(300.0, 220.0)))
+    round = ways.sorted_by(it => it.y.atan2(it.x))
+    for i, way in round {
+      gap = way.turn_to(round[(i + 1) % round.size]).to_radians() * radius
+      expect 0.4 < gap / F64(apart) < 1.75
+    }
+  }
 }
