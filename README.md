@@ -58,7 +58,7 @@ The rules are in site/src/rules, which has no vars or views.
 | Survey a stroke in even steps, noting how it bends at each | track |
 | Peel the example's ink off its guide, as a flat ribbon | study, course, mend, extent, fringe, blot, ribbon |
 | Find the lone blots and marks and where the ribbon's rhythm breaks, and enlarge those slips if it was handed down | texture, lone, slips, enlarge |
-| Spread the slips along the new stroke, and fill in the rest with the stretches that bend most alike and join most smoothly | wishes, lesson, search, tally, plan |
+| Spread the slips along the new stroke, and fill in the rest with the stretches that bend most alike and join most smoothly | wishes, spacing, lesson, search, tally, plan |
 | Cut those out, lay them on the stroke and sew them together | patch, seams, weld, work |
 | Hand the finished picture to the next apprentice | row |
 
@@ -81,6 +81,7 @@ The *generated rows* below have a ready-made example or an unsteady curl or wave
 **Each stretch is chosen for a similar bend and a smooth join.**
 - Only tested. Corners come from corners, straights from straights and left bends from left bends. On generated stars and frames, the bends are nearer to the best that he had than to chance.
 - On generated rows of six, a running line's two ends meet at every join. They started less than 16 apart, and within 5 on average. Away from corners, a join adds about 15 degrees or less to the line's own turning on average, and seldom more than 60.
+- Where leaves, ticks or dots are a pattern, a join keeps their spacing as nearly as it can. In rows of six on the ready-made shapes, the Vine has no bare run of stem over 50 long and no leaf on another, further than 50 from a corner.
 - On short ribbons the search is compared with every possible choice. On long ones it keeps a shortlist, so its choice is good but may not be the best.
 - Slips are placed first, and he'll put up with a worse bend to fit one in, but he'd sooner leave out part of one than tear it. A blot outweighs a rough join.
 - The measures of shape and of joins aren't kept to in every longer row. About three in a thousand rows of twelve have a rougher join or a bent curl, and so can a row with a stroke that's tiny or has needle-sharp corners.

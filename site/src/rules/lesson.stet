@@ -4,6 +4,7 @@ import ./enlarge { Zeal }
 import ./ribbon { Crossing, Ribbon }
 import ./search
 import ./slips { Slip }
+import ./spacing { Room }
 import ./study { Drawing }
 import ./tally { Tally }
 import ./texture
@@ -62,6 +63,11 @@ const glaring_gap = 10.0
 const cost_of_a_tear = 3000.0
 const cost_of_the_worst_tear = 80_000.0
 
+// These are for each step by which a join moves the next leaf or dot away from the last, or toward
+// it. The first rises steeply as the gap gets wider than it was, and the second as it closes.
+const cost_of_spreading = 60.0
+const cost_of_crowding = 30_000.0
+
 // These keep the slips whole, and where he wished for them.
 const cost_per_step_of_a_lost_wish = 1500.0
 const cost_of_an_unwished_slip = 4000.0
@@ -108,7 +114,7 @@ fn joins_of(source: Ribbon, cuts: [List<Crossing>]) -> List<List<F64>> {
   claim result.size == source.steps.size
 
   steps = source.steps.size
-  grains = texture.grains(source)
+  (grains, rooms) = (texture.grains(source), spacing.rooms(source))
 
   // Two places are as unlike one way round as the other, so each pair is only compared once.
   unlikenesses =
@@ -122,7 +128,8 @@ fn joins_of(source: Ribbon, cuts: [List<Crossing>]) -> List<List<F64>> {
       (leaving, arriving) = (cuts[before + 1], cuts[after])
       flaw = unlike + roughness(leaving, arriving)
       glare = min(flaw, worst_flaw).powi(2) / glaring_flaw
-      cost_of_cutting + stutter + flaw + glare + tearing(leaving, arriving)
+      uneven = unevenness(rooms[before + 1], rooms[after])
+      cost_of_cutting + stutter + flaw + glare + tearing(leaving, arriving) + uneven
     })
   })
 }
@@ -261,4 +268,16 @@ fn tearing(leaving: [Crossing], arriving: [Crossing]) -> F64 {
 
   squared = worst * worst
   min(squared * squared * squared * cost_of_a_tear, cost_of_the_worst_tear)
+}
+
+// It's charged by the step, so that many small joins in one gap cost as much as one large one.
+fn unevenness(leaving: Room, arriving: Room) -> F64 {
+  (shift, gap) = (leaving.behind - arriving.behind, leaving.behind + arriving.ahead)
+  rate = if shift > 0.0 {
+    cost_of_spreading * gap * gap / max(arriving.behind + arriving.ahead, 1.0)
+  } else {
+    cost_of_crowding / max(gap * gap, 0.1)
+  }
+
+  min(shift.abs() * rate, cost_of_the_worst_tear)
 }

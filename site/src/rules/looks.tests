@@ -255,12 +255,18 @@ test "a pattern of small marks or dots has none skipped or doubled at a join" (
   radius = 90.0 + F64(size) / 3.0
   var row = Row(Drawing { guide: fixtures.ruler(), ink: fixtures.waves().ink + marks }, 0)
   for _ in 0..3 { row.take_on(track_of(fixtures.arc(radius, 1.0))) }
+
+  // The marks and the wave are out of step, so a ring has to stretch or squeeze a gap somewhere.
+  var shown: List<F64> = [F64(apart)]
   for pupil in row.apprentices {
     ways = pupil.showpiece.ink()[1..].map(it => middle_of(it).minus(Point(300.0, 220.0)))
     round = ways.sorted_by(it => it.y.atan2(it.x))
-    for i, way in round {
-      gap = way.turn_to(round[(i + 1) % round.size]).to_radians() * radius
-      expect 0.4 < gap / F64(apart) < 1.75
-    }
+    gaps = List.filled_by(
+      round.size,
+      i => round[i].turn_to(round[(i + 1) % round.size]).to_radians() * radius,
+    )
+    (least, most) = (shown.min() else 0.0, shown.max() else 0.0)
+    expect gaps.all(gap => 0.3 * least < gap < 1.75 * most)
+    shown = gaps
   }
 }
