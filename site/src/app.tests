@@ -1,6 +1,7 @@
-import test_tabs { css, open_tab, wait }
+import test_tabs { BrowserTab, css, open_tab, wait }
 import ./hands { draw, ink_in, is_near, lines_of, start_drawing, teach_a_rail }
 import ./rules/fixtures { through }
+import ./rules/point { Point }
 
 with test_tabs
 
@@ -134,4 +135,31 @@ test "the page fits a phone" {
   tab = open_tab("/")
   tab.resize(360, 740)
   expect not tab.overflows_horizontally(css("html"))
+}
+
+// Whether the words on the apprentice's sheet, if there are any, lie over his ink.
+fn words_cover_ink(tab: BrowserTab) -> Bool {
+  if tab.count(css("#sheet text")) == 0 { return false }
+  (paper, words) = (tab.bounding_box(css("#sheet")), tab.bounding_box(css("#sheet text")))
+  expect paper.x <= words.x and words.x + words.width <= paper.x + paper.width
+  expect paper.y <= words.y and words.y + words.height <= paper.y + paper.height
+  ink_in(tab, "#sheet").flat_map(it => it).any(point => {
+    place = point.times(paper.width / 640.0).plus(Point(paper.x - words.x, paper.y - words.y))
+    -2.0 < place.x < words.width + 2.0 and -2.0 < place.y < words.height + 2.0
+  })
+}
+
+test "the page invites you to draw, in words that cover no ink" {
+  set_time_limit(120s)
+  tab = open_tab("/")
+  wait(1s)
+  for button in ["Ring", "Spiral", "Hand it on"] {
+    tab.click(button)
+    wait(1s)
+    expect tab.is_visible("Draw any stroke here") and not words_cover_ink(tab)
+  }
+
+  expect tab.is_visible("Odo's sheet")
+  draw(tab, "#sheet", level)
+  expect not tab.is_visible("Draw any stroke here")
 }
