@@ -1,7 +1,10 @@
+import json
 import test_tabs { BrowserTab, css, open_tab, wait }
 import ./hands { draw, ink_in, is_near, lines_of, start_drawing, teach_a_rail }
 import ./rules/fixtures { through }
 import ./rules/point { Point }
+import ./rules/shapes { Shape }
+import ./rules/workshop { Workshop }
 
 with test_tabs
 
@@ -162,4 +165,22 @@ test "the page invites you to draw, in words that cover no ink" {
   expect tab.is_visible("Odo's sheet")
   draw(tab, "#sheet", level)
   expect not tab.is_visible("Draw any stroke here")
+}
+
+test "no words lie over the ink, on any shape and however far from it the ink is" {
+  set_time_limit(120s)
+  y = each(125, 200, 265, 330)
+  shop = Workshop {
+    ..Workshop(),
+    guide: level,
+    ink: [through([(100, y), (500, y)]), through([(100, 160), (500, 160)])],
+    strokes: [each(Shape.all).stroke()],
+    handed: Workshop().handed[..1],
+  }
+
+  tab = test_tabs.open_blank_tab()
+  tab.store(:local, "workshop", json.encode(shop))
+  tab.visit("/")
+  wait(1s)
+  expect not ink_in(tab, "#sheet").is_empty() and not words_cover_ink(tab)
 }
