@@ -86,7 +86,7 @@ button.ghost:hover:enabled { background: #fffaf0a0 }
 .example .pencil, .wet.pencil { stroke-width: 1.8; stroke-dasharray: none }
 .chosen { fill: none; stroke: #d9b45f45; stroke-width: 26; stroke-linecap: round; stroke-linejoin: round }
 .closing { fill: #d9b45f40; stroke: var(--gold) }
-.prompt { fill: #857a66; font: italic 21px var(--font-heading); text-anchor: middle }
+.prompt { fill: #857a66; font: italic 21px var(--font-heading); text-anchor: middle; dominant-baseline: central }
 
 /* Tracing */
 

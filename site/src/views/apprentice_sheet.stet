@@ -55,7 +55,10 @@ pub view ApprenticeSheet() {
         </g>
       }
       if tracing.found is some(found) { <Highlight ink={found.copied} place={found.here.point}/> }
-      if not studio.has_drawn { <Prompt text="Draw any stroke here"/> }
+      if not studio.has_drawn {
+        lines = studio.strokes.map(it => it.line()) + school.works.flat_map(done => done.ink())
+        <Prompt text="Draw any stroke here" lines={lines}/>
+      }
     </Paper>
     <footer>
       <div class="choices" role="group" aria-label="Ready-made strokes">

@@ -39,7 +39,7 @@ view MastersExample() {
       if studio.guide is some(guide) {
         <Example guide={guide} ink={studio.ink}/>
       } else {
-        <Prompt text="Draw a plain line here"/>
+        <Prompt text="Draw a plain line here" lines={[]}/>
       }
     </Paper>
     <footer>

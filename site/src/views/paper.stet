@@ -102,9 +102,14 @@ pub view Paper(
   </svg>
 }
 
-// A line of advice across the middle of a sheet.
-pub view Prompt(text: Str) {
-  <text class="prompt" x={sheet.middle.x} y={sheet.middle.y}>{text}</text>
+// Half the room that a line of advice is given, which allows for the widest of the page's fonts.
+const half_a_prompt = Point(110.0, 18.0)
+
+// A line of advice, on a part of the sheet that's clear of these lines.
+pub view Prompt(text: Str, lines: [Line]) {
+  if sheet.clear_place(lines, half_a_prompt) is some(place) {
+    <text class="prompt" x={place.x} y={place.y}>{text}</text>
+  }
 }
 
 fn place_of(event: PointerEvent) -> Point {
