@@ -92,6 +92,10 @@ pub fn Lesson.new(example: Drawing, zeal: Zeal = 0, is_heir: Bool = false) -> Le
   favorites = if zeal > 0 { wishes.favorites_among(found) } else { found }
   wanted = (found.size * (100 + zeal)).ceil_div(100)
   slips_per_step = F64(wanted) / F64(example.guide.steps())
+
+  // With no zeal he promises to keep every slip, and a drawn mark would be missed if he didn't.
+  has_marks = source.strands.size > source.running_count()
+  fewest_slips = if zeal == 0 and has_marks { found.size } else { 0 }
   cuts = ribbon.crossings(source.strands, source.steps.size)
   Lesson {
     joins: joins_of(source, cuts),
@@ -104,8 +108,7 @@ pub fn Lesson.new(example: Drawing, zeal: Zeal = 0, is_heir: Bool = false) -> Le
     blots_left_out: example.ink.count(stroke => blot.is_blot(stroke)) - source.blots.size,
     favorites,
     slips_per_step,
-    // With no zeal he promises to keep them all, so each gets a turn if there's room.
-    fewest_slips: if zeal > 0 { 0 } else { found.size },
+    fewest_slips,
   }
 }
 

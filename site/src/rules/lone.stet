@@ -57,9 +57,11 @@ fn marks_beside_a_line(source: Ribbon) -> List<Strand> {
 }
 
 // A second line with gaps in it is several long marks, but there it's the gaps that are odd.
+// Unlike lone marks, it runs off the ribbon, and no more than a quarter of it is gaps.
 fn has_a_broken_line(source: Ribbon) -> Bool {
+  if source.marks_through(0) == 0 { return false }
   counts = List.filled_by(source.steps.size, cut => source.marks_through(cut))
-  counts[0] > 0 and counts.count(count => count == 0) * 4 <= counts.size
+  counts.count(count => count == 0) * 4 <= counts.size
 }
 
 // How far back and how far on a strand goes, in steps. That's by its ink and by where it hangs
