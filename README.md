@@ -7,17 +7,6 @@ It's a web page of HTML and SVG, written in Stet. Stet's pages are experimental,
     stet run --watch    # serves it at http://127.0.0.1:8080 (needs Node 22.15 or later)
     stet prove --thorough && stet test --thorough --scripts
 
-## Questions for the owner
-
-The spec doesn't settle these. Each says what the page does today.
-
-- **Should a keyboard be able to draw?** It can use the ready-made examples and shapes, and hand on, trace and undo. It can't draw, drop a blot, or pick any stroke but the newest. A nib that the arrow keys move would cover all three.
-- **Are long dashes a pattern, or a line with the pen lifted?** Dashes of 48 or more, with gaps of 36 or less, become a solid line. Keeping them would leave rings open for anyone who lifts the pen carelessly.
-- **Should a wide gap in a line keep a ring from closing?** It does, since it's copied as a slip.
-- **Should an heir enlarge his teacher's joins?** Given a flawless example, he may take a join for a slip, so even a perfect wave drifts down the row.
-- **Should a sheet zoom out to show all its ink?** Ink that runs off the edge is cut off there. The frames and the saved file have all of it.
-- **Must work outlast a crash?** A browser that's killed can lose the last minute, and Undo doesn't outlast a reload. A stroke that's refused, as when the ink runs out, is dropped whole.
-
 ## Using it
 
 1. **Make an example** on the left. Pick a ready-made one, or press *Draw your own*: the first stroke is the pencil guide, and the rest are ink. A tap drops a blot.
@@ -27,7 +16,26 @@ The spec doesn't settle these. Each says what the page does today.
 
 Escape drops a half-drawn stroke, and Ctrl+Z undoes. The workshop is kept in your browser, and *Save his sheet* downloads an SVG.
 
-There's room for 16 strokes and 12 apprentices. A very short guide under a whole inkwell of ink takes several seconds to copy. A pencil stroke stops at a little more than once round the sheet, and a slip stops growing when it reaches about a sixth of the sheet's height.
+Until you've drawn on the apprentice's sheet, it invites you to, in words that keep clear of the ink. They move from the middle to an edge if they have to, and aren't shown if the sheet is too full.
+
+## Limits
+
+There's room for 16 strokes and 12 apprentices. A pencil stroke stops at a little more than once round the sheet, and a slip stops growing when it reaches about a sixth of the sheet's height.
+
+- **A keyboard doesn't draw.** It can use the ready-made examples and shapes, and hand on, trace and undo. It can't drop a blot, or pick any stroke but the newest.
+- **Long dashes with narrow gaps become a line.** That's dashes of 48 or more, with gaps of 36 or less. Strokes that touch are joined too.
+- **A wide gap in a line is copied as a slip,** so it keeps a ring from closing.
+- **An heir may enlarge his teacher's joins.** He can take one for a slip, so even a perfect wave drifts down the row.
+- **A sheet doesn't zoom out.** Ink that runs off the edge is cut off there. The frames and the saved file have all of it.
+- **A crash may lose the last minute,** and Undo doesn't outlast a reload. A stroke that's refused, as when the ink runs out, is dropped whole.
+
+These are rare:
+
+- A long row can have a rough join or a bent curl.
+- A line can be misread on a guide that folds back like a hairpin.
+- A blot can be lost if it's just where a long mark begins or ends.
+- A full inkwell on a tiny guide takes several seconds to copy.
+- The Vine can still have a bare run of stem, or two leaves that overlap, late in a row of twelve or where a stroke crosses itself. On a star or an oval, about one row of six in a hundred has a bare run of 50 to 60.
 
 ### Blots
 
@@ -43,11 +51,12 @@ Pip repeats slips about as often as your example has them, so a short stroke may
 
 ### Drawn marks
 
-A *lone mark* is one that you draw beside a running line, for between about 48 and 300 of its length. It's always one slip, which is copied whole, and no heir gives it up. So it's in every frame whose stroke is long enough to hold it. It stops growing once it takes up about 200 of the stroke, with its margins. These marks aren't lone, and each is a slip only if it breaks the rhythm enough, so an heir may drop it for something more striking:
+A *lone mark* is one that you draw beside a running line, for between about 48 and 300 of its length. It's always one slip, however large the others are, and no heir gives it up. So it's in every frame whose stroke is long enough to hold it, unless blots take all the room. It stops growing once it takes up about 200 of the stroke, with its margins. These marks aren't lone, and each is a slip only if it breaks the rhythm enough, so an heir may drop it for something more striking:
 
 - a shorter or a longer one, though a short one that grows to 48 is lone from then on
 - one that touches the example's corner
 - long marks that make a pattern, by the same rule as dots
+- the pieces of a second line that has wide gaps, until those are a quarter of it
 
 **A mark that crosses an end of your running line, or lies beyond it, is left out.** Pip says so, and doesn't count it as an odd bit. He takes it in once you've inked on past it, or if it's past the end of the pencil line too, he asks you to draw it further in. But a mark that's about level with the end is moved in by up to 8 and kept, and for a hoop or a leaf that goes by its middle. It's then lone however small it is, unless small marks are the pattern. Running lines may end raggedly, and he just uses the part where they're all there.
 
@@ -116,6 +125,9 @@ The *generated rows* below have a ready-made example or an unsteady curl or wave
 - Proved: a stretch has as many blots as hang in that part of the ribbon. Every blot on a stroke has as many points as a blot in its stretch of the ribbon, and the source that's recorded for it is a whole stroke of the example. It's drawn as a line of its own, with nothing joined to it.
 - Only tested: knowing a blot by its shape, that the copy has the same shape, and that tracing lights up the blot. That's tried with generated taps on every ready-made example and shape.
 - A leaf, or any small stroke that ends near where it began, is carried in one piece too. That's only tested.
+
+**The words on a sheet cover no ink.**
+- Only tested, in Chromium, on every ready-made shape, with ink near the stroke and far from it.
 
 ## Stet's parts
 
