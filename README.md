@@ -35,7 +35,8 @@ These are rare:
 - A line can be misread on a guide that folds back like a hairpin.
 - A blot can be lost if it's just where a long mark begins or ends.
 - A full inkwell on a tiny guide takes several seconds to copy.
-- The Vine can still have a bare run of stem, or two leaves that overlap, late in a row of twelve or where a stroke crosses itself. On a star or an oval, about one row of six in a hundred has a bare run of 50 to 60.
+- The Vine can still have a bare run of stem, or two leaves that overlap, late in a row of twelve or where a stroke crosses itself.
+- Dots or ticks that are out of step with the line beside them can have one gap on a ring that's nearly twice as wide as the rest, or a third as wide.
 
 ### Blots
 

@@ -65,7 +65,7 @@ const cost_of_the_worst_tear = 80_000.0
 
 // These are for each step by which a join moves the next leaf or dot away from the last, or toward
 // it. The first rises steeply as the gap gets wider than it was, and the second as it closes.
-const cost_of_spreading = 60.0
+const cost_of_spreading = 80.0
 const cost_of_crowding = 30_000.0
 
 // These keep the slips whole, and where he wished for them.

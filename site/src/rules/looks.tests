@@ -236,13 +236,7 @@ test "away from corners, a vine has no bare stem and no leaf on another" (
   }
 }
 
-test "a pattern of small marks or dots has none skipped or doubled at a join" (
-  pitch: u8,
-  are_dots: Bool,
-  size: u8,
-) {
-  set_time_limit(120s)
-  apart = 20 + Int(pitch) % 30
+fn check_spacing(apart: Int, are_dots: Bool, size: u8) {
   marks = List.filled_by(380 / apart + 1, i => {
     x = 110 + i * apart
     if are_dots {
@@ -269,4 +263,18 @@ test "a pattern of small marks or dots has none skipped or doubled at a join" (
     expect gaps.all(gap => 0.3 * least < gap < 1.75 * most)
     shown = gaps
   }
+}
+
+test "a pattern of small marks or dots has none skipped or doubled at a join" (
+  pitch: u8,
+  are_dots: Bool,
+  size: u8,
+) {
+  set_time_limit(120s)
+  check_spacing(20 + Int(pitch) % 30, are_dots, size)
+}
+
+test "several small joins in one gap don't skip a dot between them" {
+  set_time_limit(120s)
+  check_spacing(24, true, each(99, 171, 235))
 }
