@@ -13,16 +13,39 @@ It's a web page of HTML and SVG, written in Stet. Stet's pages are experimental,
 2. **Draw on the apprentice's sheet,** or pick a shape. End a stroke near its start to close it. A gold circle shows when it will.
 3. **Hand it on.** The newest stroke, or the one you tapped, goes down the row of frames, and the next apprentice takes the desk. Pick any frame to seat its maker. *Zeal* is how much a slip grows at each handing on.
 4. **Trace it.** Point at the decoration, or use the *Trace* slider, to light up the stretch of the example that it came from. *Color by source* shows them all at once.
+5. **Judge it.** Switch on *Show odd bits*, pick one, and *Praise* it or *Scold* it. See [Verdicts](#verdicts).
 
 Escape drops a half-drawn stroke, and Ctrl+Z undoes. The workshop is kept in your browser, and *Save his sheet* downloads an SVG.
 
 Until you've drawn on the apprentice's sheet, it invites you to, in words that keep clear of the ink. They move from the middle to an edge if they have to, and aren't shown if the sheet is too full.
 
+## Verdicts
+
+While *Show odd bits* is on, each odd bit on the seated apprentice's example is outlined and numbered along the guide, and the example takes no ink. Bits that share a stretch of guide share one outline and one verdict. Tap an outline, or press its number under the sheet, and then *Praise*, *Scold* or *Take back*. An unjudged outline is dashed, a praised one is solid and has a star, and a scolded one is dotted and has a cross. His remark says what he's favoring and what he's leaving out.
+
+**Praise.** He copies a praised bit whole, and marks his copies as praised, so every heir keeps it and enlarges it by the zeal.
+
+- You can also tap ordinary ink, and praise about 40 of the guide there. That stops short of any odd bit beside it, and is an odd bit itself for as long as it's praised.
+- It gets the first turn, and any spare ones. Its further copies never take the turn of the last blot or lone mark.
+- One that you praise on a corner is saved for corners, and he says so. An heir who only inherits it puts it somewhere on any stroke.
+- Each apprentice takes one praise from you. It replaces the last, and any that he inherited, which comes back if you take yours back.
+
+**Scolding.** He copies nothing from a scolded stretch, and no ordinary ink that's inside its outline. It keeps its outline and its number, and its other copies are left alone.
+
+- **A scolding has to leave him 40 of the guide in one piece, with some ink on it that he may copy.** Otherwise it's refused.
+- Ink is never refused for a verdict's sake. If new ink leaves him less than that, he says so, and does what he can, which may be nothing.
+
+**How long they last.** A verdict belongs to its stretch of guide, and redoes that apprentice's frame and those after it. Each is one step of Undo, and they outlast a reload.
+
+- Those on your example stay when you add ink, and cover what's added there. One grows to take in a mark or an odd bit that overlaps it, and if that joins a praise to a scolding, it's all scolded. A blot or a leaf is in or out whole, by its middle.
+- *Wipe the ink*, a ready-made example, *Draw your own* and *Start over* clear them all.
+- An heir's are cleared, with a notice, when you change your example, the zeal, or an earlier apprentice's verdicts or handed stroke. Undo brings them back.
+
 ## Limits
 
 There's room for 16 strokes and 12 apprentices. A pencil stroke stops at a little more than once round the sheet, and a slip stops growing when it reaches about a sixth of the sheet's height.
 
-- **A keyboard doesn't draw.** It can use the ready-made examples and shapes, and hand on, trace and undo. It can't drop a blot, or pick any stroke but the newest.
+- **A keyboard doesn't draw.** It can use the ready-made examples and shapes, and hand on, trace, judge an odd bit and undo. It can't drop a blot, pick ordinary ink to praise, or pick any stroke but the newest.
 - **Long dashes with narrow gaps become a line.** That's dashes of 48 or more, with gaps of 36 or less. Strokes that touch are joined too.
 - **A wide gap in a line is copied as a slip,** so it keeps a ring from closing.
 - **An heir may enlarge his teacher's joins.** He can take one for a slip, so even a perfect wave drifts down the row.
