@@ -195,3 +195,15 @@ pub fn Style.example(self, seed: u16) -> Drawing {
 
   Drawing { guide, ink: [ink] }
 }
+
+// Whether a place is inside a closed line, by how often a ray from it crosses the line.
+pub fn is_inside(place: Point, ring: [Point]) -> Bool {
+  var crossings = 0
+  for i in 1..ring.size {
+    (a, b) = (ring[i - 1], ring[i])
+    if (a.y > place.y) == (b.y > place.y) { continue }
+    if a.toward(b, (place.y - a.y) / (b.y - a.y)).x > place.x { crossings += 1 }
+  }
+
+  crossings % 2 == 1
+}

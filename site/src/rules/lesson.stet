@@ -1,6 +1,7 @@
 // What an apprentice has learned from his example, and how he weighs one stretch against another.
 import ./blot
 import ./enlarge { Zeal }
+import ./reading { Reading }
 import ./ribbon { Crossing, Ribbon }
 import ./search
 import ./slips { Slip }
@@ -15,6 +16,7 @@ import ./wishes
 // are left out are those beyond the ends of the example's running lines. Of the odd bits,
 // `corner_bits` are those that he's saving for corners.
 pub type Lesson {
+  pub readonly reading: Reading,
   pub readonly ribbon: Ribbon,
   pub readonly slips: List<Slip>,
   pub readonly odd_bits: Int,
@@ -85,8 +87,8 @@ const cost_of_a_bare_stroke = 300_000.0
 pub fn Lesson.new(example: Drawing, zeal: Zeal = 0, is_heir: Bool = false) -> Lesson {
   claim every dab in result.ribbon.blots { example.has(dab.origins) }
 
-  plain = study.study(example, is_heir: is_heir)
-  (enlarged, found) = enlarge.enlarged(plain, slips.find(plain, is_heir: is_heir), zeal)
+  plain = Reading(example, is_heir)
+  (enlarged, found) = enlarge.enlarged(plain.ribbon, plain.slips, zeal)
   var source = enlarged
   counted = tally.tally_up(edit source)
   favorites = if zeal > 0 { wishes.favorites_among(found) } else { found }
@@ -98,6 +100,7 @@ pub fn Lesson.new(example: Drawing, zeal: Zeal = 0, is_heir: Bool = false) -> Le
   fewest_slips = if zeal == 0 and has_marks { found.size } else { 0 }
   cuts = ribbon.crossings(source.strands, source.steps.size)
   Lesson {
+    reading: plain,
     joins: joins_of(source, cuts),
     levers: ribbon.levers(cuts),
     tally: counted,

@@ -56,6 +56,19 @@ pub fn Ribbon.inked_steps(self) -> List<Size> {
   List.filled_by(@steps.size, step => Size(step)).filter(step => is_inked[step])
 }
 
+// For each step, where in the example the ink is that hangs from it.
+pub fn Ribbon.ink_by_step(self) -> List<List<Point>> {
+  var ink = List.filled(@steps.size, List<Point>())
+  for dab in @blots { ink[dab.step].extend(dab.origins) }
+  for strand in @strands {
+    for mark in strand {
+      if 0 <= mark.step() < @steps.size { ink[mark.step()].push(mark.origin) }
+    }
+  }
+
+  ink
+}
+
 // Marks are at most this far apart, so that a strand can follow a bend.
 const widest_gap = 4.0
 

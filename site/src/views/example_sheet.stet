@@ -1,11 +1,13 @@
 // The left-hand sheet, which has the example that the seated apprentice learns from.
 import icons { Icon }
+import ../judging
 import ../rules/line { Line }
 import ../rules/samples { Sample }
 import ../rules/track { Track }
 import ../school
 import ../studio
 import ../svg
+import ./odd_bits { OddBitsSwitch, Outlines }
 import ./paper { Paper, Prompt }
 import ./portrait { Portrait, name_of }
 import ./tracer { ExampleColors, TracedSource }
@@ -21,23 +23,28 @@ view MastersExample() {
       <hgroup>
         <h2>"Your example"</h2>
         <p>
-          if studio.guide is none {
+          if judging.is_on {
+            "It takes no ink while the odd bits are on show."
+          } else if studio.guide is none {
             "First draw one plain line, with a bend or a corner if you like."
           } else {
             "Draw over the pencil line in ink. Tap to drop a blot."
           }
         </p>
       </hgroup>
+      <OddBitsSwitch/>
     </header>
     <Paper
       id="example"
       label="Your example"
-      tool={if studio.guide is none { :pencil } else { :pen }}
+      tool={if judging.is_on { none } else if studio.guide is none { :pencil } else { :pen }}
       on.stroke={studio.draw_on_example(value)}
       on.tap={studio.blot(value)}
     >
       if studio.guide is some(guide) {
         <Example guide={guide} ink={studio.ink}/>
+      } else if judging.is_on {
+        <Prompt text="Switch off “Show odd bits” to draw" lines={[]}/>
       } else {
         <Prompt text="Draw a plain line here" lines={[]}/>
       }
@@ -60,6 +67,7 @@ view MastersExample() {
 
 view Example(guide: Track, ink: [Line]) {
   <ExampleColors guide={guide}/>
+  <Outlines/>
   <path class="pencil" d={svg.path([guide.line()])}/>
   <path class="ink" d={svg.path(ink)}/>
   <TracedSource/>
@@ -75,6 +83,7 @@ view HandedExample(heir: Int) {
         <h2>{@title}</h2>
         <p>"{name_of(heir - 1)} drew this. {name_of(heir)} has never seen yours."</p>
       </hgroup>
+      <OddBitsSwitch/>
     </header>
     <Paper id="example" label={@title} tool={none}>
       if school.seated is some(pupil) {

@@ -1,0 +1,32 @@
+import ./fixtures { arc, is_inside, tap_at, track_of, waves }
+import ./point { Point }
+
+fn with_blots(example: Drawing, places: [Point]) -> Drawing {
+  Drawing { ..example, ink: example.ink + places.map(it => tap_at(it)) }
+}
+
+// For each outline in turn, which of these places are inside it.
+fn places_in(bits: [Bit], places: [Point]) -> List<List<Point>> {
+  bits.map(bit => places.filter(place => is_inside(place, bit.outline.line())))
+}
+
+test "the bits are in order along the guide, and blots on one stretch share an outline" {
+  [a, b, c] = [Point(400.0, 170.0), Point(200.0, 170.0), Point(204.0, 235.0)] else panic("three")
+  bits = Reading(with_blots(waves(), [a, b, c]), false).bits
+  expect places_in(bits, [a, b, c]) == [[b, c], [a]]
+}
+
+test "on a ring they're numbered from where the pencil went down, wherever he cuts it open" {
+  ring = Drawing { guide: track_of(arc(120.0, 1.0)), ink: [arc(130.0, 1.0)] }
+  places = [arc(150.0, 1.0)[each(10, 30)], arc(150.0, 1.0)[each(50, 100)]]
+  expect places_in(Reading(with_blots(ring, places), false).bits, places)
+    == [[places[0]], [places[1]]]
+}
+
+test "a tag is on the sheet, and covers no ink" {
+  example = with_blots(waves(), [Point(each(100.0, 300.0), each(7.0, 170.0, 205.0, 433.0))])
+  outlines = Reading(example, false).bits.map(bit => bit.outline)
+  [tag] = outline.tag_places(outlines, example.ink) else panic("one tag")
+  expect 14.0 <= tag.y <= 426.0
+  expect example.ink.flat_map(it => it).all(point => point.distance(tag) > 14.0)
+}
