@@ -38,16 +38,17 @@ pub fn is_blot(stroke: [Point]) -> Bool {
 
 // The whole of a blot hangs from one step of a ribbon, so no cut can go through it. In `outline`,
 // x is ahead of that step and y is to the left. `origins` is the blot as it was in the example.
-pub data Blot { step: Size, outline: Line, origins: Line }
+// `beside` is the step that it was found beside, which may be one that it couldn't hang from.
+pub data Blot { step: Size, beside: Int, outline: Line, origins: Line }
 
 // `station` is the place on the example's guide that the blot lies beside.
-pub fn Blot.new(stroke: Line, station: Station, step: Size) -> Blot {
+pub fn Blot.new(stroke: Line, station: Station, step: Size, beside: Int) -> Blot {
   outline = stroke.map(point => {
     offset = point.minus(station.point)
     Point(offset.dot(station.heading), offset.dot(station.heading.left()))
   })
 
-  Blot { step, outline, origins: stroke }
+  Blot { step, beside, outline, origins: stroke }
 }
 
 pub fn Blot.hung_on(self, station: Station) -> Line {

@@ -44,6 +44,7 @@ pub fn enlarged(source: Ribbon, found: [Slip], zeal: Zeal) -> (Ribbon, List<Slip
 }
 
 fn gain(slip: Slip, zeal: Zeal) -> F64 {
+  if slip.standing == :scolded { return 1.0 }
   room = min(greatest_reach / max(slip.reach, 1.0), F64(slips.longest_slip) / F64(slip.length()))
   gain_within(room, zeal)
 }
@@ -65,7 +66,12 @@ fn Lens.new(steps: Int, found: [Slip], zeal: Zeal) -> Lens {
 
   var positions: List<F64> = [0.0]
   for s in 0..steps {
-    positions.push(positions[s] + (gains[s] + gains[s + 1]) / 2.0)
+    position = positions[s] + (gains[s] + gains[s + 1]) / 2.0
+
+    // A scolded slip keeps to whole steps, so that none of its ink slides into a step that's
+    // copied.
+    is_scolded = found.any(slip => slip.from == s + 1 and slip.standing == :scolded)
+    positions.push(if is_scolded { position.ceil() } else { position })
   }
 
   Lens { gains, positions }

@@ -1,4 +1,5 @@
 // Decides which part of an example's guide goes on the ribbon, as its first cut and its last.
+import ./passage { Passage }
 import ./ribbon { Ribbon, Strand }
 import ./slips
 
@@ -52,14 +53,18 @@ pub fn inherited(strands: [Strand], steps: Size) -> (Int, Int) {
 }
 
 // The step at which to cut a closed guide open, given the ribbon of all of it. That's in the middle
-// of its widest gap, or if it has none, as far as can be from the slips and the long marks.
-pub fn opening(whole: Ribbon) -> Size {
+// of its widest gap, or if it has none, as far as can be from the slips and the long marks. It
+// keeps away from the `avoided` passages too.
+pub fn opening(whole: Ribbon, avoided: [Passage]) -> Size {
   steps = whole.steps.size
   counts = long_strands_through(whole.strands, steps)[..steps]
   fewest = counts.min() else 0
   has_gap = fewest == 0 and counts.any(count => count > 0)
   found: List<slips.Slip> = if has_gap { [] } else { slips.find(whole) }
-  is_quiet = List.filled_by(steps, s => counts[s] == fewest and not found.any(it => it.has(s)))
+  is_quiet = List.filled_by(steps, s => {
+    counts[s] == fewest and not found.any(it => it.has(s)) and not avoided.any(it => it.has(s))
+  })
+
   if is_quiet.all(it => it) { return 0 }
 
   // A quiet run may go on past the start, so this goes round twice.

@@ -10,11 +10,12 @@ import ./study { Drawing }
 import ./tally { Tally }
 import ./texture
 import ./track { Bend, Track }
+import ./verdict { Verdict }
 import ./wishes
 
 // `slips_per_step` is how often he means to repeat his favorites among the slips. The blots that
 // are left out are those beyond the ends of the example's running lines. Of the odd bits,
-// `corner_bits` are those that he's saving for corners.
+// `corner_bits` are those that he's saving for corners. The scolded ones are only in `reading`.
 pub type Lesson {
   pub readonly reading: Reading,
   pub readonly ribbon: Ribbon,
@@ -31,6 +32,9 @@ pub type Lesson {
 }
   claim @joins.size == @ribbon.steps.size and @tally.is_of(@ribbon)
   claim every strand in @ribbon.strands { ribbon.goes_forward(strand) }
+  claim every s, step in @ribbon.steps {
+    not (@tally.may_copy[s] and verdict.is_scolded(@reading.verdicts, step.origin))
+  }
 
 // Every join costs this much, so he copies long stretches where he can.
 const cost_of_cutting = 160.0
@@ -84,13 +88,27 @@ const cost_of_a_misplaced_blot = 300_000.0
 const cost_of_a_bare_stroke = 300_000.0
 
 // Zeal makes the slips both larger and more frequent.
-pub fn Lesson.new(example: Drawing, zeal: Zeal = 0, is_heir: Bool = false) -> Lesson {
+pub fn Lesson.new(
+  example: Drawing,
+  zeal: Zeal = 0,
+  is_heir: Bool = false,
+  verdicts: [Verdict] = [],
+) -> Lesson {
   claim every dab in result.ribbon.blots { example.has(dab.origins) }
+  claim result.reading.verdicts == verdicts
 
-  plain = Reading(example, is_heir)
-  (enlarged, found) = enlarge.enlarged(plain.ribbon, plain.slips, zeal)
-  var source = enlarged
-  counted = tally.tally_up(edit source)
+  plain = Reading(example, is_heir, verdicts: verdicts)
+  (enlarged, all_slips) = enlarge.enlarged(plain.ribbon, plain.slips, zeal)
+  found = all_slips.filter(slip => slip.standing != :scolded)
+
+  // New ink can shorten the ribbon, until there's nothing on it but what was scolded.
+  var source = if enlarged.steps.any(it => plain.allows(it.origin)) {
+    enlarged
+  } else {
+    enlarged.emptied()
+  }
+
+  counted = tally.tally_up(edit source, source.steps.map(it => plain.allows(it.origin)))
   favorites = if zeal > 0 { wishes.favorites_among(found) } else { found }
   wanted = (found.size * (100 + zeal)).ceil_div(100)
   slips_per_step = F64(wanted) / F64(example.guide.steps())
@@ -108,7 +126,7 @@ pub fn Lesson.new(example: Drawing, zeal: Zeal = 0, is_heir: Bool = false) -> Le
     slips: found,
     odd_bits: slips.odd_bits(found, is_heir),
     corner_bits: slips.odd_bits(found.filter(slip => slip.is_for_corners(source)), is_heir),
-    blots_left_out: example.ink.count(stroke => blot.is_blot(stroke)) - source.blots.size,
+    blots_left_out: example.ink.count(stroke => blot.is_blot(stroke)) - enlarged.blots.size,
     favorites,
     slips_per_step,
     fewest_slips,
@@ -144,6 +162,11 @@ fn joins_of(source: Ribbon, cuts: [List<Crossing>]) -> List<List<F64>> {
 pub fn Lesson.choose(self, stroke: Track) -> List<Size> {
   claim result.size == stroke.steps()
   claim every step in result { step < @ribbon.steps.size }
+
+  // None of them came from a stretch that was scolded.
+  claim every step in result {
+    not verdict.is_scolded(@reading.verdicts, @ribbon.steps[step].origin)
+  }
 
   // As many cut ends leave each step as arrive at the next, all the way round a ring.
   claim every t in 1..result.size {
@@ -190,7 +213,7 @@ pub fn Lesson.choose(self, stroke: Track) -> List<Size> {
     if @cheapest_near(blot_steps, misfits, stroke.is_closed) is some(steps) { return steps }
   }
 
-  inked = @ribbon.inked_steps()
+  inked = @ribbon.inked_steps().filter(step => @tally.may_copy[step])
   if best.any(step => inked.has(step)) { return best }
 
   // The example's empty parts suit the stroke best, so he makes room for a mark in its middle.
@@ -209,7 +232,7 @@ fn Lesson.cheapest_near(self, wanted: [Size], misfits: [List<F64>], is_ring: Boo
   require misfits.size >= 1
   claim if result is some(steps) {
     steps.size == misfits.size
-      and (every step in steps { step < @ribbon.steps.size })
+      and (every step in steps { step < @ribbon.steps.size and @tally.may_copy[step] })
       and @tally.fits(steps, is_ring)
   }
 
@@ -226,10 +249,16 @@ fn Lesson.cheapest_near(self, wanted: [Size], misfits: [List<F64>], is_ring: Boo
 fn Lesson.cheapest_that_fits(self, misfits: [List<F64>], is_ring: Bool) -> List<Size> {
   require misfits.size >= 1
   claim result.size == misfits.size
-  claim every step in result { step < @ribbon.steps.size }
+  claim every step in result { step < @ribbon.steps.size and @tally.may_copy[step] }
   claim @tally.fits(result, is_ring)
 
-  best = search.cheapest(misfits, @joins, is_ring)
+  best = if @tally.may_copy.has(false) {
+    allowed = List.filled_by(@joins.size, step => Size(step)).filter(step => @tally.may_copy[step])
+    search.cheapest_among(allowed, misfits, @joins, is_ring)
+  } else {
+    search.cheapest(misfits, @joins, is_ring)
+  }
+
   if @tally.fits(best, is_ring) { return best }
 
   // The search can stray where there's no way back. Among the plain steps it can't.

@@ -84,10 +84,11 @@ fn span_of(strand: [Mark], steps: Size) -> Span {
   }
 }
 
-fn runs_of(is_beside: [Bool]) -> List<Span> {
+// The spans in which every step is true.
+pub fn runs_of(steps: [Bool]) -> List<Span> {
   var spans = List<Span>(), from: Size = 0
-  for to in 0..=is_beside.size {
-    if to < is_beside.size and is_beside[to] { continue }
+  for to in 0..=steps.size {
+    if to < steps.size and steps[to] { continue }
     if from < to { spans.push(Span { from, to }) }
     from = to + 1
   }

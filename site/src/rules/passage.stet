@@ -15,6 +15,8 @@ pub fn Passage.has(self, step: Int) -> Bool {
   if @from < @to { @from <= step < @to } else { step >= @from or 0 <= step < @to }
 }
 
+pub fn Passage.meets(self, other: Passage) -> Bool { @has(other.from) or other.has(@from) }
+
 // The part of the guide's line that it goes along, though not in order.
 pub fn Passage.places_on(self, guide: Track) -> List<Point> {
   List

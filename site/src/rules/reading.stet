@@ -1,37 +1,110 @@
-// What an apprentice makes of his example, before he enlarges any of it.
+// What an apprentice makes of his example and the master's verdicts on it, before he enlarges any
+// of it.
+import ./lone { Span }
 import ./outline { Outline }
 import ./passage { Passage }
+import ./point { Point }
 import ./ribbon { Ribbon }
-import ./slips { Slip }
+import ./slips { Ruling, Slip }
 import ./study { Drawing }
 import ./track { Track }
+import ./verdict { Standing, Verdict }
 
 // A slip as the master sees it on the example.
-pub data Bit { passage: Passage, outline: Outline }
+pub data Bit { passage: Passage, standing: Standing, outline: Outline }
 
-// The bits are in order along the guide.
+// The bits are in order along the guide. `shunned` has the steps of the guide that he leaves out
+// along with those that were scolded.
 pub type Reading {
   pub readonly ribbon: Ribbon,
   pub readonly slips: List<Slip>,
   pub readonly bits: List<Bit>,
+  pub readonly verdicts: List<Verdict>,
+  shunned: Set<Int>,
 }
 
-pub fn Reading.new(example: Drawing, is_heir: Bool) -> Reading {
-  claim every dab in result.ribbon.blots { example.has(dab.origins) }
+// A scolding has to leave this many steps in a row, with some ink on them.
+const fewest_steps_left = 10
 
-  source = study.study(example, is_heir: is_heir)
-  found = slips.find(source, is_heir: is_heir)
-  ink = source.ink_by_step()
-  bits = found.map(slip => {
-    stretch = passage_of(slip, source, example.guide)
-    inside = ink[slip.from..slip.to].flat_map(it => it) + stretch.places_on(example.guide)
-    Bit { passage: stretch, outline: Outline(inside) }
+pub fn Reading.new(example: Drawing, is_heir: Bool, verdicts: [Verdict] = []) -> Reading {
+  claim every dab in result.ribbon.blots { example.has(dab.origins) }
+  claim result.verdicts == verdicts
+
+  guide = example.guide
+  source = study.study(example, is_heir: is_heir, kept_whole: verdicts.map(it => it.passage))
+  rulings = verdicts.flat_map(given => {
+    spans_of(given.passage, source, guide).map(span => Ruling { span, standing: given.standing() })
   })
 
-  Reading { ribbon: source, slips: found, bits: bits.sorted_by(bit => bit.passage.from) }
+  found = slips.find(source, is_heir: is_heir, rulings: rulings)
+  ink = source.ink_by_step()
+  var bits = found.map(slip => {
+    inside = ink[slip.from..slip.to].flat_map(it => it)
+    bit_for(passage_of(slip.span(), source, guide), slip.standing, inside, guide)
+  })
+
+  // New ink can leave a verdict beyond the ends of the ribbon. It's still there to be taken back.
+  for given in verdicts {
+    if bits.any(bit => bit.passage.meets(given.passage)) { continue }
+    bits.push(bit_for(given.passage, given.standing(), [], guide))
+  }
+
+  bits.sort_by(bit => bit.passage.from)
+  shunned = shunned_steps(found, bits, ink).map(step => source.steps[step].origin)
+  Reading { ribbon: source, slips: found, bits, verdicts, shunned: Set.of(shunned) }
 }
 
-fn passage_of(slip: Slip, source: Ribbon, guide: Track) -> Passage {
+// Whether he may copy the ink that hangs from this step of the guide.
+pub fn Reading.allows(self, step: Int) -> Bool {
+  claim if result { not verdict.is_scolded(@verdicts, step) }
+
+  not verdict.is_scolded(@verdicts, step) and not @shunned.has(step)
+}
+
+// Whether the scoldings leave him too little to decorate with.
+pub fn Reading.is_starved(self) -> Bool {
+  if @verdicts.all(it => it.opinion != :scolding) { return false }
+  inked = @ribbon.inked_steps()
+  not lone.runs_of(@ribbon.steps.map(step => @allows(step.origin))).any(run => {
+    run.to - run.from >= fewest_steps_left and inked.any(step => run.from <= step < run.to)
+  })
+}
+
+// The steps of the scolded slips, and the ordinary steps whose ink leans into a scolded outline.
+fn shunned_steps(found: [Slip], bits: [Bit], ink: [List<Point>]) -> List<Int> {
+  scolded = bits.filter(bit => bit.standing == :scolded)
+  List.filled_by(ink.size, step => step).filter(step => {
+    if found.first_where(slip => slip.has(step)) is some(slip) { return slip.standing == :scolded }
+    scolded.any(bit => ink[step].any(point => bit.outline.has(point, slack: track.step_length)))
+  })
+}
+
+fn bit_for(stretch: Passage, standing: Standing, ink: [Point], guide: Track) -> Bit {
+  Bit { passage: stretch, standing, outline: Outline(ink + stretch.places_on(guide)) }
+}
+
+// The stretch of guide that some steps of the ribbon came from, and that their blots lie beside.
+fn passage_of(span: Span, source: Ribbon, guide: Track) -> Passage {
+  var from: Int = span.from, to: Int = span.to
+  for dab in source.blots {
+    if span.from <= dab.step < span.to {
+      (from, to) = (min(from, dab.beside), max(to, dab.beside + 1))
+    }
+  }
+
   first = source.steps[0].origin
-  Passage(guide, first + slip.from, first + slip.to)
+  Passage(guide, first + from, first + to)
+}
+
+// The steps of the ribbon that came from a stretch of guide, or that have a blot which lies beside
+// it.
+fn spans_of(stretch: Passage, source: Ribbon, guide: Track) -> List<Span> {
+  var is_covered = source.steps.map(step => stretch.has(step.origin))
+  for dab in source.blots {
+    if not stretch.has((source.steps[0].origin + dab.beside).floor_mod(guide.steps())) { continue }
+    nearest = dab.beside.clamp(0, source.steps.size - 1)
+    is_covered[min(nearest, dab.step)..max(nearest, dab.step) + 1].fill(true)
+  }
+
+  lone.runs_of(is_covered)
 }

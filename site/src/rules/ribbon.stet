@@ -33,6 +33,12 @@ pub data Ribbon {
   strays: List<Stray> = [],
 }
 
+// The same, with no ink and just one step, which came from no part of the guide.
+pub fn Ribbon.emptied(self) -> Ribbon {
+  step = Step { bend: Bend { sharp: 0.0, broad: 0.0 }, origin: -1 }
+  Ribbon { ..self, steps: [step], strands: [], blots: [] }
+}
+
 // The blots that are slips. That's all of them, unless they're the pattern.
 pub fn Ribbon.lone_blots(self) -> [Blot] {
   if @is_dotted { @blots[..0] } else { @blots[..] }

@@ -3,32 +3,38 @@ import ./enlarge { Zeal }
 import ./lesson { Lesson }
 import ./study { Drawing }
 import ./track { Track }
+import ./verdict { Verdict }
 import ./work { Work }
 
 // `showpiece` is the work that hangs in his frame, and that the next apprentice learns from.
-pub data Apprentice { example: Drawing, lesson: Lesson, showpiece: Work }
+// `verdicts` are the master's, on his example.
+pub data Apprentice { example: Drawing, verdicts: List<Verdict>, lesson: Lesson, showpiece: Work }
 
 pub type Row { masters: Drawing, zeal: Zeal, pub readonly apprentices: List<Apprentice> }
   // The first apprentice copies the master, with no zeal of his own.
   claim if @apprentices.size > 0 { is_taught_by(@apprentices[0], @masters, 0, false) }
-  // Each of the others follows entirely from the picture that the one before him drew. The master's
-  // example and the earlier pictures don't come into it.
+  // Each of the others follows entirely from the picture that the one before him drew, and the
+  // verdicts on it. The master's example and the earlier pictures and verdicts don't come into it.
   claim every i in 1..@apprentices.size {
     is_taught_by(@apprentices[i], @apprentices[i - 1].showpiece.drawing(), @zeal, true)
   }
 
 spec fn is_taught_by(pupil: Apprentice, example: Drawing, zeal: Zeal, is_heir: Bool) -> Bool {
   identical(pupil.example, example)
-    and identical(pupil.lesson, Lesson(example, zeal: zeal, is_heir: is_heir))
+    and identical(
+      pupil.lesson,
+      Lesson(example, zeal: zeal, is_heir: is_heir, verdicts: pupil.verdicts),
+    )
     and identical(pupil.showpiece, work.decorate(pupil.lesson, pupil.showpiece.guide))
 }
 
 pub fn Row.new(masters: Drawing, zeal: Zeal) -> Row { Row { masters, zeal, apprentices: [] } }
 
 // Adds an apprentice to the end of the row, and has him decorate a stroke.
-pub fn Row.take_on(edit self, stroke: Track) {
+pub fn Row.take_on(edit self, stroke: Track, verdicts: [Verdict] = []) {
   claim @apprentices.size == old @apprentices.size + 1
   claim identical(@apprentices[@apprentices.size - 1].showpiece.guide, stroke)
+  claim @apprentices[@apprentices.size - 1].verdicts == verdicts
   claim every i, earlier in old @apprentices { identical(@apprentices[i], earlier) }
   claim identical(@masters, old @masters) and @zeal == old @zeal
 
@@ -37,9 +43,10 @@ pub fn Row.take_on(edit self, stroke: Track) {
     some(before) => (before.showpiece.drawing(), @zeal)
   }
 
-  learned = Lesson(example, zeal: zeal, is_heir: not @apprentices.is_empty())
+  learned = Lesson(example, zeal: zeal, is_heir: not @apprentices.is_empty(), verdicts: verdicts)
   @apprentices.push(Apprentice {
     example,
+    verdicts,
     showpiece: work.decorate(learned, stroke),
     lesson: learned,
   })

@@ -5,10 +5,12 @@ import ./lone { Span }
 import ./ribbon { Ribbon }
 import ./texture { Grain }
 import ./track { Bend }
+import ./verdict { Standing }
 
 // The steps of a ribbon from `from` up to, but not including, `to`. `reach` is how far its ink
 // strays from the guide, and `oddness` is 1 for the oddest slip and less for the others. It's 0 for
-// one that's only there for its `blots`, which counts the lone blots in it, or for a lone mark.
+// one that's only there for its `blots`, which counts the lone blots in it, for a lone mark or for
+// a verdict.
 pub data Slip {
   from: Size,
   to: Size,
@@ -16,13 +18,17 @@ pub data Slip {
   oddness: F64,
   blots: Size = 0,
   has_mark: Bool = false,
+  standing: Standing = :unjudged,
 } where from < to
+
+// A verdict, as it falls on the ribbon.
+pub data Ruling { span: Span, standing: Standing }
 
 pub fn Slip.length(self) -> Int { @to - @from }
 
 pub fn Slip.has(self, step: Int) -> Bool { @from <= step < @to }
 
-fn Slip.span(self) -> Span { Span { from: @from, to: @to } }
+pub fn Slip.span(self) -> Span { Span { from: @from, to: @to } }
 
 pub fn Slip.turns_a_corner(self, source: Ribbon) -> Bool { source.has_corner(@from, @to) }
 
@@ -50,7 +56,7 @@ pub const longest_slip = 50
 const blot_margin = 3
 
 // The slips, in order along the ribbon.
-pub fn find(source: Ribbon, is_heir: Bool = false) -> List<Slip> {
+pub fn find(source: Ribbon, is_heir: Bool = false, rulings: [Ruling] = []) -> List<Slip> {
   // A lone blot is always a slip, however large the others are.
   claim every dab in source.lone_blots() { has_slip_for(result, dab.step) }
 
@@ -62,6 +68,7 @@ pub fn find(source: Ribbon, is_heir: Bool = false) -> List<Slip> {
   seen = if is_heir or source.is_dotted { source } else { Ribbon { ..source, blots: [] } }
   grains = texture.grains(seen)
   var found = with_marks(breaks_in_rhythm(source, grains), lone.marks(source, is_heir), grains)
+  for ruling in rulings { overrule(edit found, ruling, grains, is_heir) }
   for dab in source.lone_blots() { take_in(edit found, dab, grains) }
   found
 }
@@ -96,6 +103,34 @@ fn with_marks(breaks: [Slip], spans: [Span], grains: [Grain]) -> List<Slip> {
   found.sorted_by(slip => slip.from)
 }
 
+// Makes one slip of a ruling's span and the slips that it meets. A break in the rhythm may be ink
+// that the master has added there since. In an heir's example it can't be, so it adds no length.
+fn overrule(edit found: List<Slip>, ruling: Ruling, grains: [Grain], is_heir: Bool) {
+  claim every span: Span {
+    if has_slip_round(old found, span) { has_slip_round(found, span) }
+  }
+
+  var from = ruling.span.from, to = ruling.span.to, standing = ruling.standing
+  met = found.filter(slip => slip.span().meets(ruling.span))
+  for slip in met {
+    if is_heir and not slip.has_mark and slip.standing == :unjudged { continue }
+    (from, to) = (min(from, slip.from), max(to, slip.to))
+    if Int(slip.standing) > Int(standing) { standing = slip.standing }
+  }
+
+  found.retain(slip => not slip.span().meets(ruling.span))
+  found.push(Slip {
+    from,
+    to,
+    reach: reach_of(grains[from..to]),
+    oddness: met.map(slip => slip.oddness).max() else 0.0,
+    has_mark: met.any(slip => slip.has_mark),
+    standing,
+  })
+
+  found.sort_by(slip => slip.from)
+}
+
 // Adds a blot to the slip that it lies in, or else gives it a slip between its neighbors.
 fn take_in(edit found: List<Slip>, dab: Blot, grains: [Grain]) {
   require dab.step < grains.size
@@ -121,11 +156,12 @@ fn take_in(edit found: List<Slip>, dab: Blot, grains: [Grain]) {
   found[i] = Slip { ..slip, reach: max(slip.reach, dab.reach()), blots: slip.blots + 1 }
 }
 
-// How many odd bits he'd speak of. Each lone blot is one, and so is each lone mark or break in
-// the rhythm, unless he's an heir and saw the blot as part of that.
+// How many odd bits he'd speak of. Each lone blot is one, and so is each slip that has none. A
+// lone mark or a break in the rhythm counts beside its blots, unless he's an heir and saw them as
+// one.
 pub fn odd_bits(found: [Slip], is_heir: Bool) -> Int {
   found.sum(slip => slip.blots) + found.count(
-    slip => (slip.has_mark or slip.oddness > 0.0) and not (is_heir and slip.blots > 0)
+    slip => slip.blots == 0 or (not is_heir and (slip.has_mark or slip.oddness > 0.0))
   )
 }
 

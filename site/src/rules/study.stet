@@ -6,6 +6,7 @@ import ./extent
 import ./fringe
 import ./line { Line }
 import ./mend
+import ./passage { Passage }
 import ./point { Point }
 import ./ribbon { Mark, Ribbon, Step, Strand }
 import ./track { Track }
@@ -40,14 +41,19 @@ const largest_leaf = 125.0
 // A blot may be this many steps beyond the end of the running lines, and still be beside them.
 const longest_overhang = 5
 
-// An heir is an apprentice whose example is the work of another.
-pub fn study(example: Drawing, is_heir: Bool = false) -> Ribbon {
+// An heir is an apprentice whose example is the work of another. A ring isn't cut open inside any
+// of the passages that are to be `kept_whole`.
+pub fn study(example: Drawing, is_heir: Bool = false, kept_whole: [Passage] = []) -> Ribbon {
   claim every dab in result.blots { example.has(dab.origins) }
 
   // An apprentice keeps his slips away from the start of a ring, but a hand doesn't.
   if is_heir or not example.guide.is_closed { return peeled(example, is_heir) }
-  start =
-    extent.opening(cropped(strands_of(example, false), example.guide, (0, example.guide.steps())))
+  whole = cropped(strands_of(example, false), example.guide, (0, example.guide.steps()))
+  var start = extent.opening(whole, [])
+  if kept_whole.any(it => it.has(start) and it.from != start) {
+    start = extent.opening(whole, kept_whole)
+  }
+
   var found = peeled(Drawing { ..example, guide: example.guide.started_at(start) }, false)
   for edit step in found.steps { step.origin = (step.origin + start) % example.guide.steps() }
   found
@@ -107,9 +113,10 @@ fn blots_beside(bare: Ribbon, example: Drawing, is_heir: Bool) -> List<Blot> {
   for stroke in example.ink {
     if not blot.is_blot(stroke) { continue }
     nearest = example.guide.nearest_step(stroke[0])
-    step = (nearest - bare.steps[0].origin).clamp(0, bare.steps.size - 1)
+    beside = nearest - bare.steps[0].origin
+    step = beside.clamp(0, bare.steps.size - 1)
     if not is_heir and (bare.steps[step].origin - nearest).abs() > longest_overhang { continue }
-    blots.push(Blot(stroke, example.guide.stations[nearest], step))
+    blots.push(Blot(stroke, example.guide.stations[nearest], step, beside))
   }
 
   blots

@@ -3,10 +3,18 @@
 import ./ribbon { Ribbon }
 
 // The plain steps have the usual count at both of their cuts, so any of them can follow any other.
-pub type Tally { pub readonly counts: List<Size>, pub readonly plain_steps: List<Size> }
+// They're all among the steps that he may copy.
+pub type Tally {
+  pub readonly counts: List<Size>,
+  pub readonly may_copy: List<Bool>,
+  pub readonly plain_steps: List<Size>,
+}
+  claim @may_copy.size + 1 == @counts.size
   claim @plain_steps.size >= 1 and @plain_steps[0] < @counts.size
   claim every step in @plain_steps {
-    step + 1 < @counts.size and @counts[step] == @counts[step + 1] == @counts[@plain_steps[0]]
+    step + 1 < @counts.size
+      and @may_copy[step]
+      and @counts[step] == @counts[step + 1] == @counts[@plain_steps[0]]
   }
 
 pub spec fn Tally.is_of(self, source: Ribbon) -> Bool {
@@ -14,11 +22,11 @@ pub spec fn Tally.is_of(self, source: Ribbon) -> Bool {
     and every cut in 0..@counts.size { @counts[cut] == source.marks_through(cut) }
 }
 
-// Every ribbon needs a step that can follow itself. If marks begin or end in every one of its
-// steps, then those that do so in the first are left out.
-pub fn tally_up(edit source: Ribbon) -> Tally {
-  require source.steps.size >= 1
-  claim result.is_of(source)
+// Every ribbon needs a step that can follow itself. If marks begin or end in every step that he
+// may copy, then those that do so in the first are left out.
+pub fn tally_up(edit source: Ribbon, may_copy: [Bool]) -> Tally {
+  require may_copy.size == source.steps.size and may_copy.has(true)
+  claim result.is_of(source) and result.may_copy == may_copy
   claim identical(source, Ribbon { ..old source, strands: source.strands })
   claim source.running_count() == (old source).running_count()
   claim every strand in source.strands {
@@ -26,15 +34,18 @@ pub fn tally_up(edit source: Ribbon) -> Tally {
   }
 
   var counts = counts_of(source)
-  if even_steps(counts).is_empty() {
-    source.strands.retain(strand => ribbon.crosses(strand, 0) == ribbon.crosses(strand, 1))
+  if even_steps(counts, may_copy).is_empty() {
+    first = may_copy.find(true) else panic("he may copy some step")
+    source.strands.retain(
+      strand => ribbon.crosses(strand, first) == ribbon.crosses(strand, first + 1)
+    )
     counts = counts_of(source)
-    prove counts[0] == counts[1]
+    prove counts[first] == counts[first + 1]
   }
 
-  even = even_steps(counts)
+  even = even_steps(counts, may_copy)
   usual = counts[even.sorted_by(step => counts[step])[(even.size - 1) / 2]]
-  Tally { plain_steps: even.filter(step => counts[step] == usual), counts }
+  Tally { plain_steps: even.filter(step => counts[step] == usual), counts, may_copy }
 }
 
 fn counts_of(source: Ribbon) -> List<Size> {
@@ -44,25 +55,31 @@ fn counts_of(source: Ribbon) -> List<Size> {
   List.filled_by(source.steps.size + 1, cut => source.marks_through(cut))
 }
 
-fn even_steps(counts: [Size]) -> List<Size> {
-  claim every step in result { step + 1 < counts.size and counts[step] == counts[step + 1] }
-  claim if counts.size >= 2 and counts[0] == counts[1] { result.size >= 1 }
+fn even_steps(counts: [Size], may_copy: [Bool]) -> List<Size> {
+  require may_copy.size + 1 == counts.size
+  claim every step in result {
+    step < may_copy.size and may_copy[step] and counts[step] == counts[step + 1]
+  }
+
+  claim every step in 0..may_copy.size {
+    if may_copy[step] and counts[step] == counts[step + 1] { result.size >= 1 }
+  }
 
   var steps = List<Size>()
   for cut in 1..counts.size {
-    if counts[cut - 1] == counts[cut] { steps.push(cut - 1) }
+    if may_copy[cut - 1] and counts[cut - 1] == counts[cut] { steps.push(cut - 1) }
   }
 
   steps
 }
 
-// The steps with this count at both of their cuts. Any of them can follow any other.
+// The steps that he may copy with this count at both of their cuts. Any can follow any other.
 pub fn Tally.steps_with(self, count: Size) -> List<Size> {
   claim every step in result {
-    step + 1 < @counts.size and @counts[step] == @counts[step + 1] == count
+    step + 1 < @counts.size and @may_copy[step] and @counts[step] == @counts[step + 1] == count
   }
 
-  even_steps(@counts).filter(step => @counts[step] == count)
+  even_steps(@counts, @may_copy).filter(step => @counts[step] == count)
 }
 
 // Whether as many ends leave each of these steps as arrive at the next.

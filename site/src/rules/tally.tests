@@ -16,7 +16,7 @@ fn ribbon_with(spans: [(Int, Int)]) -> Ribbon {
 
 test "a running line isn't counted, and nor is a mark that no cut goes through" {
   var source = ribbon_with([(-1, 3), (1, 1), (2, 3)])
-  counted = tally_up(edit source)
+  counted = tally_up(edit source, [true, true, true])
   expect counted.counts == [0, 0, 0, 1] and counted.plain_steps == [0, 1]
   expect source.strands.size == 3
   expect counted.fits([0, 1, 2], false) and not counted.fits([0, 1, 2], true)
@@ -25,7 +25,13 @@ test "a running line isn't counted, and nor is a mark that no cut goes through" 
 
 test "if a mark begins in every step, the first is left out" {
   var source = ribbon_with([(-1, 3), (0, 3), (1, 3), (2, 3)])
-  counted = tally_up(edit source)
+  counted = tally_up(edit source, [true, true, true])
   expect counted.counts == [0, 0, 1, 2] and counted.plain_steps == [0]
   expect source.strands.map(it => it[0].step()) == [-1, 1, 2]
+}
+
+test "the plain steps are among those that he may copy" {
+  var source = ribbon_with([(-1, 3), (1, 3), (2, 3)])
+  counted = tally_up(edit source, [false, true, true])
+  expect counted.plain_steps == [1] and source.strands.map(it => it[0].step()) == [-1, 2]
 }

@@ -8,6 +8,7 @@ import ./ribbon { Ribbon }
 import ./seams
 import ./study { Drawing }
 import ./track { Track }
+import ./verdict
 import ./weld { Part, Thread }
 
 // `origins` has, for each step of the guide, the step of the example's guide that it was copied
@@ -39,6 +40,9 @@ pub fn decorate(learned: Lesson, stroke: Track) -> Work {
           == learned.ribbon.steps[part.stretch.from + step - part.stretch.at].origin
       }
   }
+
+  // None of it came from a stretch that was scolded.
+  claim every origin in result.origins { not verdict.is_scolded(learned.reading.verdicts, origin) }
 
   // It has just the ink that the ribbon has in that stretch.
   claim every part in result.patches { patch.is_cut_from(part, learned.ribbon) }

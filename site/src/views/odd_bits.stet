@@ -5,7 +5,12 @@ import ../svg
 
 pub view OddBitsSwitch() {
   <label class="odd-bits-switch">
-    <input type="checkbox" role="switch" checked={judging.is_on} on.change={judging.switch(checked)}/>
+    <input
+      type="checkbox"
+      role="switch"
+      checked={judging.is_on}
+      on.change={judging.switch(checked)}
+    />
     "Show odd bits"
   </label>
 }

@@ -1,0 +1,19 @@
+// What the master thinks of a stretch of an apprentice's example.
+import ./passage { Passage }
+
+pub type Opinion = praise | scolding
+
+// `apprentice` is the one whose example it's on, where the first is 0.
+pub data Verdict { apprentice: Size, opinion: Opinion, passage: Passage }
+
+// Whether any of them scolds this step of the guide.
+pub fn is_scolded(verdicts: [Verdict], step: Int) -> Bool {
+  verdicts.any(it => it.opinion == :scolding and it.passage.has(step))
+}
+
+// How an odd bit stands. Where two share a stretch, the later of these goes for both.
+pub type Standing = unjudged | praised | scolded
+
+pub fn Verdict.standing(self) -> Standing {
+  if @opinion == :praise { :praised } else { :scolded }
+}

@@ -1,0 +1,171 @@
+// What a row of apprentices draws, once the master has praised and scolded.
+import ./enlarge { Zeal }
+import ./fixtures {
+  Figure, Style, arc, dash, hoop, is_inside, long_guide, long_wave, tap_at, through, track_of,
+}
+import ./lesson { Lesson }
+import ./line { Line }
+import ./point { Point }
+import ./reading { Bit, Reading }
+import ./row { Apprentice, Row }
+import ./shapes { Shape }
+import ./study { Drawing }
+import ./trace
+import ./work { Work }
+
+// A blot or a hoop beside a guide: how far along it is, and how far to the left.
+data Extra { is_blot: Bool, along: u8, across: Across }
+type Across = Int where -40 <= it <= 40
+type Extras = List<Extra> where it.size <= 3
+
+fn with_extras(example: Drawing, extras: [Extra]) -> Drawing {
+  added = extras.map(extra => {
+    (foot, heading) = example.guide.pose(F64(extra.along) / 255.0 * F64(example.guide.steps()))
+    place = foot.plus(heading.left().times(F64(extra.across)))
+    if extra.is_blot {
+      tap_at(place)
+    } else {
+      hoop(place.x.to_int_clamped(0, 640), place.y.to_int_clamped(0, 440))
+    }
+  })
+
+  Drawing { ..example, ink: example.ink + added }
+}
+
+fn on_the_long_guide(ink: List<Line>) -> Drawing { Drawing { guide: track_of(long_guide), ink } }
+
+// The master's verdict on the odd bit that a place is in.
+fn verdict_at(example: Drawing, opinion: Opinion, x: Int, y: Int) -> Verdict {
+  bit = Reading(example, false).bits.first_where(it => it.outline.has(Point(F64(x), F64(y))))
+  Verdict { apprentice: 0, opinion, passage: bit?.passage else panic("there's no odd bit there") }
+}
+
+fn ring_by_pip(example: Drawing, verdicts: [Verdict]) -> Work {
+  work.decorate(Lesson(example, verdicts: verdicts), track_of(Shape.ring.stroke()))
+}
+
+// All the ink that tracing lights up on his example.
+fn sources_of(pupil: Apprentice) -> Line {
+  pupil.showpiece.patches.flat_map(part => {
+    found = trace.follow(pupil.showpiece, part.stretch.at, pupil.example.guide) else panic("lost")
+    found.source.flat_map(it => it)
+  })
+}
+
+// He copied nothing inside a scolded outline, unless another outline has it too.
+fn heeds_his_scoldings(pupil: Apprentice) -> Bool {
+  bits = pupil.lesson.reading.bits
+  scolded = bits.filter(bit => bit.standing == :scolded).map(bit => bit.outline.line())
+  sources_of(pupil).all(point => {
+    not scolded.any(it => is_inside(point, it))
+      or bits.any(bit => bit.standing != :scolded and bit.outline.has(point, slack: 4.0))
+  })
+}
+
+fn closes_his_lines(pupil: Apprentice) -> Bool {
+  done = pupil.showpiece
+  lines = done.ink()[..done.running_count()]
+  not lines.is_empty() and lines.all(it => line.is_loop(it) == done.guide.is_closed)
+}
+
+// The example that the row's next apprentice will get.
+fn next_example(masters: Drawing, row: Row) -> Drawing {
+  row.apprentices.last()?.showpiece.drawing() else masters
+}
+
+test "scolded ink is never copied, the outlines stay as they were, and lines still close" (
+  style: Style,
+  extras: Extras,
+  figure: Figure,
+  seed: u16,
+  zeal: Zeal,
+  choices: (u8, u8, u8),
+) {
+  set_time_limit(120s)
+  masters = with_extras(style.example(seed), extras)
+  var row = Row(masters, zeal)
+
+  // Each bit of a choice says whether to scold one of an apprentice's outlines.
+  for apprentice, choice in [choices.0, choices.1, choices.2] {
+    example = next_example(masters, row)
+    unjudged = Reading(example, apprentice > 0).bits
+    var verdicts = List<Verdict>()
+    for i, bit in unjudged {
+      if (choice >> (i % 8)) & 1 == 1 { continue }
+      verdicts.push(Verdict { apprentice, opinion: :scolding, passage: bit.passage })
+      if Reading(example, apprentice > 0, verdicts: verdicts).is_starved() { _ = verdicts.pop() }
+    }
+
+    row.take_on(track_of(figure.stroke(seed)), verdicts: verdicts)
+    pupil = row.apprentices[apprentice]
+    expect heeds_his_scoldings(pupil) and closes_his_lines(pupil)
+    expect pupil.lesson.reading.bits == unjudged.map(bit => {
+      if verdicts.any(it => it.passage == bit.passage) {
+        Bit { ..bit, standing: :scolded }
+      } else {
+        bit
+      }
+    })
+  }
+}
+
+test "a scolding covers a blot that's added there, but not one that's just beside it" {
+  example = on_the_long_guide([long_wave(70, 570), tap_at(Point(320.0, 190.0))])
+  scolding = verdict_at(example, :scolding, 320, 190)
+  (x, is_copied) = each((305.0, false), (335.0, false), (290.0, true), (350.0, true))
+  more = Drawing { ..example, ink: example.ink + [tap_at(Point(x, 250.0))] }
+  expect ring_by_pip(more, [scolding]).blots().is_empty() != is_copied
+}
+
+test "a scolding takes in the whole of a lone mark that's drawn across its edge" {
+  example = on_the_long_guide([long_wave(70, 570), tap_at(Point(320.0, 190.0))])
+  scolding = verdict_at(example, :scolding, 320, 190)
+  more = Drawing { ..example, ink: example.ink + [dash(330, 450, 255)] }
+  expect ring_by_pip(more, [scolding]).ink().size == 1
+  [bit] = Reading(more, false, verdicts: [scolding]).bits else panic("one outline")
+  expect dash(330, 450, 255).all(point => bit.outline.has(point))
+}
+
+test "a scolded blot just past the line's end stays scolded when the line is inked on" {
+  example = on_the_long_guide([long_wave(70, 430), tap_at(Point(442.0, 190.0))])
+  scolding = verdict_at(example, :scolding, 442, 190)
+  more = Drawing { ..example, ink: example.ink + [long_wave(430, 570)] }
+  expect ring_by_pip(more, [scolding]).blots().is_empty()
+}
+
+test "a verdict on a ring keeps its one outline, wherever new ink would have had it cut open" {
+  round = arc(150.0, 1.0)
+  example = Drawing { guide: track_of(arc(120.0, 1.0)), ink: [arc(130.0, 1.0), tap_at(round[0])] }
+  scolding = Verdict { apprentice: 0, opinion: :scolding, passage: Passage(example.guide, 85, 105) }
+  bits = Reading(example, false, verdicts: [scolding]).bits
+  expect bits.filter(bit => bit.standing == :scolded).map(bit => bit.passage) == [scolding.passage]
+}
+
+test "a scolding has to leave 40 of the guide in one piece, with ink on it" {
+  (ink, from, is_starved) = each(
+    (long_wave(70, 570), 12, false),
+    (long_wave(70, 570), 6, true),
+    (hoop(100, 190), 60, false),
+    (hoop(500, 190), 60, true),
+  )
+  scolding = Verdict {
+    apprentice: 0,
+    opinion: :scolding,
+    passage: Passage { from: from + 2, to: 125 },
+  }
+
+  expect Reading(on_the_long_guide([ink]), false, verdicts: [scolding]).is_starved() == is_starved
+}
+
+test "if new ink leaves nothing but what was scolded, he draws nothing, and nor do his heirs" {
+  example = on_the_long_guide([dash(100, 300, 190), tap_at(Point(500.0, 190.0))])
+  scoldings = [
+    Verdict { apprentice: 0, opinion: :scolding, passage: Passage { from: 0, to: 70 } },
+    Verdict { apprentice: 0, opinion: :scolding, passage: Passage { from: 100, to: 115 } },
+  ]
+  var row = Row(example, 25)
+  row.take_on(track_of(Shape.ring.stroke()), verdicts: scoldings)
+  row.take_on(track_of(Shape.ring.stroke()))
+  expect row.apprentices.all(pupil => pupil.showpiece.ink().is_empty())
+  expect row.apprentices[0].lesson.reading.bits.map(bit => bit.standing) == [:scolded, :scolded]
+}
