@@ -84,6 +84,12 @@ const cost_of_a_lost_mark = 100_000.0
 // A lone blot goes just where he wished for it, unless that would leave a line with no partner.
 const cost_of_a_misplaced_blot = 300_000.0
 
+// The same goes for a praised slip, and he'd no sooner cut one short than leave it out.
+const cost_of_slighting_praise = 400_000.0
+
+// This is more than a tear at every step of the longest stroke.
+const cost_of_disobeying = 1e9
+
 // And he'll put up with any bend rather than leave a stroke with no ink at all.
 const cost_of_a_bare_stroke = 300_000.0
 
@@ -119,7 +125,7 @@ pub fn Lesson.new(
   cuts = ribbon.crossings(source.strands, source.steps.size)
   Lesson {
     reading: plain,
-    joins: joins_of(source, cuts),
+    joins: joins_of(source, cuts, found),
     levers: ribbon.levers(cuts),
     tally: counted,
     ribbon: source,
@@ -134,11 +140,12 @@ pub fn Lesson.new(
 }
 
 // For each two steps, the cost of following the first with the second.
-fn joins_of(source: Ribbon, cuts: [List<Crossing>]) -> List<List<F64>> {
+fn joins_of(source: Ribbon, cuts: [List<Crossing>], found: [Slip]) -> List<List<F64>> {
   claim result.size == source.steps.size
 
   steps = source.steps.size
   (grains, rooms) = (texture.grains(source), spacing.rooms(source))
+  slights = List.filled_by(steps + 1, cut => slight(found, cut))
 
   // Two places are as unlike one way round as the other, so each pair is only compared once.
   unlikenesses =
@@ -153,9 +160,16 @@ fn joins_of(source: Ribbon, cuts: [List<Crossing>]) -> List<List<F64>> {
       flaw = unlike + roughness(leaving, arriving)
       glare = min(flaw, worst_flaw).powi(2) / glaring_flaw
       uneven = unevenness(rooms[before + 1], rooms[after])
-      cost_of_cutting + stutter + flaw + glare + tearing(leaving, arriving) + uneven
+      slighting = slights[before + 1] + slights[after]
+      cost_of_cutting + stutter + flaw + glare + tearing(leaving, arriving) + uneven + slighting
     })
   })
+}
+
+// What it costs to start or stop copying at a cut, for the sake of the praised slips.
+fn slight(found: [Slip], cut: Int) -> F64 {
+  is_inside = found.any(slip => slip.is_praised() and slip.from < cut < slip.to)
+  if is_inside { cost_of_slighting_praise } else { 0.0 }
 }
 
 // Chooses a step of the ribbon for each step of a stroke, for a similar bend and smooth joins.
@@ -197,6 +211,10 @@ pub fn Lesson.choose(self, stroke: Track) -> List<Size> {
     losses[head] = max(losses[head], cost_of_a_lost_mark)
   }
 
+  for slip in @favorites.filter(it => it.is_praised()) {
+    losses[slip.from] += cost_of_slighting_praise
+  }
+
   var misfits = List.filled_by(stroke.steps(), t => {
     bend = stroke.stations[t].bend
     List.filled_by(@ribbon.steps.size, s => {
@@ -205,7 +223,26 @@ pub fn Lesson.choose(self, stroke: Track) -> List<Size> {
     })
   })
 
-  best = @cheapest_that_fits(misfits, stroke.is_closed)
+  // The stroke's ends don't cut a praised slip short either. An heir cuts a ring open there.
+  for s in 0..@ribbon.steps.size {
+    misfits[0][s] += slight(@favorites, s)
+    misfits[stroke.steps() - 1][s] += slight(@favorites, s + 1)
+  }
+
+  var best = @cheapest_that_fits(misfits, stroke.is_closed)
+
+  // Verdicts can leave so little else to copy that the joins would cost more than a wish is worth.
+  if @is_judged() {
+    dearest = [
+      @favorites.filter(it => it.is_praised()).map(it => it.from),
+      @ribbon.lone_blots().map(dab => dab.step),
+    ]
+
+    if dearest.any(steps => steps.any(it => wished.has(it)) and not steps.any(it => best.has(it))) {
+      for steps in dearest { insist(edit misfits, wished, steps) }
+      best = @cheapest_that_fits(misfits, stroke.is_closed)
+    }
+  }
 
   // A long mark can lead the search away from every blot.
   if not best.any(step => stakes[step] > 0.0) {
@@ -224,6 +261,18 @@ pub fn Lesson.choose(self, stroke: Track) -> List<Size> {
   marked = @cheapest_that_fits(misfits, stroke.is_closed)
   if marked.any(step => inked.has(step)) { return marked }
   @cheapest_near(inked, misfits, stroke.is_closed) else marked
+}
+
+fn Lesson.is_judged(self) -> Bool { @reading.bits.any(bit => bit.standing != :unjudged) }
+
+// Has the search grant the first wish for any of these steps, however rough that makes the rest.
+fn insist(edit misfits: List<List<F64>>, wished: [Int?], steps: [Size]) {
+  claim misfits.size == old misfits.size
+
+  t = wished.find_where(wish => steps.any(step => wish == step)) else return
+  for s in 0..misfits[t].size {
+    if wished[t] != s { misfits[t][s] += cost_of_disobeying }
+  }
 }
 
 // Keeps to the steps that as many marks go through as one of the `wanted`, so that it can always be

@@ -30,6 +30,8 @@ pub fn Slip.has(self, step: Int) -> Bool { @from <= step < @to }
 
 pub fn Slip.span(self) -> Span { Span { from: @from, to: @to } }
 
+pub fn Slip.is_praised(self) -> Bool { @standing == :praised }
+
 pub fn Slip.turns_a_corner(self, source: Ribbon) -> Bool { source.has_corner(@from, @to) }
 
 // Whether he can only count on placing it at a corner. That goes for one end of a mark that goes

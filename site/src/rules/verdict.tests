@@ -169,3 +169,79 @@ test "if new ink leaves nothing but what was scolded, he draws nothing, and nor 
   expect row.apprentices.all(pupil => pupil.showpiece.ink().is_empty())
   expect row.apprentices[0].lesson.reading.bits.map(bit => bit.standing) == [:scolded, :scolded]
 }
+
+// Whether one stretch of his work has all of a slip that's praised on his ribbon.
+fn copies_the_praise(pupil: Apprentice) -> Bool {
+  pupil.lesson.slips.any(
+    slip => slip.is_praised() and pupil.showpiece.patches.any(part => {
+      part.stretch.from <= slip.from and slip.to <= part.stretch.from + part.stretch.length
+    })
+  )
+}
+
+// Whether any stretch of his work starts or stops inside one.
+fn cuts_the_praise(pupil: Apprentice) -> Bool {
+  cuts =
+    pupil.showpiece.patches.flat_map(it => [it.stretch.from, it.stretch.from + it.stretch.length])
+  pupil.lesson.slips.any(slip => slip.is_praised() and cuts.any(cut => slip.from < cut < slip.to))
+}
+
+fn pip_with(example: Drawing, verdicts: [Verdict], stroke: Line) -> Apprentice {
+  var row = Row(example, 25)
+  row.take_on(track_of(stroke), verdicts: verdicts)
+  row.apprentices[0]
+}
+
+test "a praised bit is copied whole, and so is a lone blot" (
+  style: Style,
+  extras: Extras,
+  shape: Shape,
+  seed: u16,
+  choice: u8,
+) {
+  set_time_limit(120s)
+  example = with_extras(style.example(seed), extras)
+  bits = Reading(example, false).bits
+  bit = bits.get(Int(choice) % max(bits.size, 1)) else return
+  pip = pip_with(
+    example,
+    [Verdict { apprentice: 0, opinion: :praise, passage: bit.passage }],
+    shape.stroke(),
+  )
+  is_saved = pip.lesson.slips.any(it => it.is_praised() and it.is_for_corners(pip.lesson.ribbon))
+  expect copies_the_praise(pip) or is_saved
+  expect not cuts_the_praise(pip) and closes_his_lines(pip)
+  expect pip.showpiece.blots().is_empty() == pip.lesson.ribbon.blots.is_empty()
+}
+
+test "when room is short, a praised bit comes first, then blots, and then lone marks" {
+  example = on_the_long_guide([
+    long_wave(70, 570), dash(110, 170, 185), tap_at(Point(320.0, 190.0)), hoop(480, 180),
+  ])
+  (length, blots, marks) = each((130, 0, 1), (260, 1, 1), (390, 1, 2))
+  pip = pip_with(example, [verdict_at(example, :praise, 480, 180)], through([
+    (50, 200),
+    (50 + length, 200),
+  ]))
+  drawn = pip.showpiece.threads().map(it => it.line())
+  expect pip.showpiece.blots().size == blots and drawn.size == marks
+  expect drawn.count(it => fixtures.is_leaf(it)) == 1
+}
+
+test "a praised bit that's saved for corners doesn't take a blot's turn where there's no corner" {
+  cornered = through([(100, 380), (100, 110), (540, 110)])
+  example = Drawing {
+    guide: track_of(cornered),
+    ink: [cornered, hoop(72, 82), tap_at(Point(320.0, 80.0))],
+  }
+
+  pip = pip_with(example, [verdict_at(example, :praise, 72, 82)], through([(50, 200), (200, 200)]))
+  expect pip.showpiece.blots().size == 1 and pip.showpiece.threads().is_empty()
+}
+
+test "a very long praised bit leaves a blot its place on the Ring" {
+  example = on_the_long_guide([long_wave(70, 570), tap_at(Point(555.0, 190.0))])
+  praise = Verdict { apprentice: 0, opinion: :praise, passage: Passage { from: 1, to: 115 } }
+  pip = pip_with(example, [praise], Shape.ring.stroke())
+  expect copies_the_praise(pip) and not pip.showpiece.blots().is_empty()
+}

@@ -1,6 +1,7 @@
 // An apprentice takes his master's slips for the best part, and makes room for them before he
 // chooses anything else.
 import ./blot { Blot }
+import ./lone
 import ./point { Point }
 import ./ribbon { Ribbon }
 import ./slips { Slip }
@@ -8,6 +9,9 @@ import ./track { Track }
 
 // He leaves at least this many ordinary steps between two slips.
 const breathing_room = 7
+
+// And he gives each at least this much of a stroke, so that its copies don't echo each other.
+const least_share = slips.farthest_echo + 6
 
 // How much worse a bend he'll put up with, for each step nearer that a slip is to its even place.
 const love_of_symmetry = 12.0
@@ -21,18 +25,26 @@ const love_of_shape = 10.0
 
 // A zealous apprentice only has eyes for the slips that are nearly as striking as the most
 // striking. That's how a row of them settles on one style. But he never gives up a lone blot or
-// mark.
+// mark, or anything that's praised.
 pub fn favorites_among(found: [Slip]) -> List<Slip> {
   claim result.count(has_blot) == found.count(has_blot)
   claim result.count(is_keepsake) == found.count(is_keepsake)
+  claim result.count(is_praised) == found.count(is_praised)
 
   most = found.map(slip => slip.oddness * slip.reach).max() else return []
-  found.filter(slip => is_keepsake(slip) or slip.oddness * slip.reach >= most * 0.8)
+  found.filter(slip => is_keepsake(slip) or is_praised(slip) or slip.oddness * slip.reach >= most * 0.8)
 }
 
 fn has_blot(slip: Slip) -> Bool { slip.blots > 0 }
 
 fn is_keepsake(slip: Slip) -> Bool { has_blot(slip) or slip.has_mark }
+
+fn is_praised(slip: Slip) -> Bool { slip.is_praised() }
+
+// A blot can go anywhere.
+fn belongs_at_a_corner(slip: Slip, source: Ribbon) -> Bool {
+  slip.turns_a_corner(source) and not has_blot(slip)
+}
 
 // For each step of the stroke, the step of a slip that he'd like there, if any. The slips take
 // turns, and are spread evenly, about `count` in all.
@@ -46,13 +58,19 @@ pub fn spread(
   steps = stroke.steps()
   var layout = Layout { wished: List.filled(steps, none), levers }
   longest = favorites.map(slip => slip.length()).max() else return layout.wished
-  room = max(steps / max(longest + breathing_room, slips.farthest_echo + 6), 1)
+  room = max(steps / max(longest + breathing_room, least_share), 1)
 
-  // He's promised to keep each lone blot and mark, so no favorite has to give up its turn to one.
-  wanted = if favorites.any(is_keepsake) { max(count, favorites.size) } else { count }
-  turns = helpings(favorites, min(wanted, room), blot.most_on(steps))
-  for n, slip in turns {
-    layout.fit_in(source, slip, stroke, steps * n / turns.size, steps * (n + 1) / turns.size)
+  if favorites.any(is_praised) {
+    // A long praised slip doesn't take all the room, if it leaves plenty for another.
+    places = if steps >= longest + 2 * least_share { max(room, 2) } else { room }
+    layout.favor(source, favorites, min(max(count, favorites.size), places), stroke)
+  } else {
+    // He's promised to keep each lone blot and mark, so no favorite has to give up its turn to one.
+    wanted = if favorites.any(is_keepsake) { max(count, favorites.size) } else { count }
+    turns = helpings(favorites, min(wanted, room), blot.most_on(steps))
+    for n, slip in turns {
+      layout.fit_in(source, slip, stroke, steps * n / turns.size, steps * (n + 1) / turns.size)
+    }
   }
 
   // A blot on the example's corner also goes on every corner that's still free.
@@ -73,15 +91,54 @@ pub fn spread(
 // ribbon's.
 type Layout { wished: List<Int?>, levers: List<F64>, blots: List<Point> = [] }
 
-// Puts the slip in its best place between two steps of the stroke, unless that's taken.
-fn Layout.fit_in(edit self, source: Ribbon, slip: Slip, stroke: Track, from: Int, to: Int) {
-  at = @best_place(source, slip, stroke, from, to) else return
-  if @wished[at..at + slip.length()].any(wish => wish is not none) { return }
+// Shares out `places` turns among favorites of which some are praised. Those are placed first.
+fn Layout.favor(edit self, source: Ribbon, favorites: [Slip], places: Int, stroke: Track) {
+  steps = stroke.steps()
+  (praised, others) = (favorites.filter(is_praised), favorites.filter(it => not is_praised(it)))
+  movable = praised.filter(slip => not belongs_at_a_corner(slip, source))
+  turns = if not movable.is_empty() {
+    praised_helpings(movable, others, places, blot.most_on(steps))
+  } else {
+    // It takes the corner that suits it best, and the search is welcome to put it on the rest.
+    is_placed = @fit_in(source, praised[0], stroke, 0, steps, symmetry: 0.0)
+    left = min(places - Int(is_placed), max(places - praised.size, others.size))
+    if left == 0 or others.is_empty() { return }
+    helpings(others, left, blot.most_on(steps))
+  }
+
+  // The praised slips have evenly spaced parts of the stroke, and the others have those between.
+  own = turns.count(is_praised)
+  parts = List.filled_by(turns.size, n => n).sorted_by(n => n * own % turns.size >= own)
+  for n, slip in turns {
+    (from, to) = (steps * parts[n] / turns.size, steps * (parts[n] + 1) / turns.size)
+    if @fit_in(source, slip, stroke, from, to) { continue }
+
+    // Its part is too short for it, or a praised slip has spilled into it.
+    gap = lone.runs_of(@wished.map(wish => wish is none)).max_by(it => it.to - it.from) else break
+    @fit_in(source, slip, stroke, gap.from, gap.to)
+  }
+}
+
+// Puts the slip in its best place between two steps of the stroke, unless that's taken. Returns
+// whether it did.
+fn Layout.fit_in(
+  edit self,
+  source: Ribbon,
+  slip: Slip,
+  stroke: Track,
+  from: Int,
+  to: Int,
+  symmetry: F64 = love_of_symmetry,
+) -> ignorable Bool {
+  at = @best_place(source, slip, stroke, from, to, symmetry) else return false
+  if @wished[at..at + slip.length()].any(wish => wish is not none) { return false }
   for i in 0..slip.length() { @wished[at + i] = slip.from + i }
   for dab in source.lone_blots() {
     if not slip.has(dab.step) { continue }
     @blots.push(dab.hung_on(stroke.stations[at + dab.step - slip.from])[0])
   }
+
+  true
 }
 
 // How far a blot at this step would intrude on the other blots, and on the rest of the stroke.
@@ -107,6 +164,37 @@ fn helpings(favorites: [Slip], count: Int, most_blots: Int) -> List<Slip> {
   }
 
   in_turn(favorites, 1)
+}
+
+// The same, where some slips are praised. Their turns come first in the list.
+fn praised_helpings(praised: [Slip], others: [Slip], count: Int, most_blots: Int) -> List<Slip> {
+  require count >= 1 and praised.size >= 1
+  claim result.size >= 1 and identical(result[0], praised[0])
+  claim if count >= 2 and others.any(has_blot) { result.any(has_blot) }
+  claim result.count(has_blot) <= 1 or result.sum(slip => slip.blots) <= most_blots
+
+  for places in reverse 2..=count {
+    turns = praised_first(praised, others, places)
+    if turns.count(has_blot) <= 1 or turns.sum(slip => slip.blots) <= most_blots { return turns }
+  }
+
+  [praised[0]]
+}
+
+// A slip for each place. The praised ones have the first turn and any spare ones. Each of them has
+// a turn before the others do, except for those that it takes to keep a blot and a lone mark.
+fn praised_first(praised: [Slip], others: [Slip], places: Int) -> List<Slip> {
+  require places >= 2 and praised.size >= 1
+  claim result.size == places and identical(result[0], praised[0])
+  claim if others.any(has_blot) { result[1..].any(has_blot) }
+  claim if others.any(is_keepsake) { result[1..].any(is_keepsake) }
+
+  // A lone mark's turn comes after all the blots'.
+  blots = others.count(has_blot)
+  spared = if others.count(is_keepsake) > blots { blots + 1 } else { min(blots, 1) }
+  own = max(min(max(praised.size, places - others.size), places - spared), 1)
+  turns = List.filled_by(own, n => praised[n * praised.size / own])
+  if own == places { turns } else { turns + in_turn(others, places - own) }
 }
 
 // A slip for each place. If there isn't a place for every favorite, those with blots come first,
@@ -147,17 +235,17 @@ fn in_turn(favorites: [Slip], places: Int) -> List<Slip> {
 }
 
 // Where the slip should start, between two steps of the stroke. It's none if it doesn't fit, or if
-// it belongs at a corner and there isn't one. A blot can go anywhere.
-fn Layout.best_place(self, source: Ribbon, slip: Slip, stroke: Track, from: Int, to: Int) -> Int? {
+// it belongs at a corner and there isn't one.
+fn Layout.best_place(self, source: Ribbon, slip: Slip, stroke: Track, from: Int, to: Int, symmetry: F64) -> Int? {
   var places = List.filled_by(max(to - slip.length() - from + 1, 0), i => from + i)
-  if slip.turns_a_corner(source) and not has_blot(slip) {
+  if belongs_at_a_corner(slip, source) {
     places.retain(
       at => stroke.stations[at..at + slip.length()].any(it => it.bend.terrain() == :corner)
     )
   }
 
   places.min_by(at => {
-    var cost = F64((2 * at + slip.length() - from - to).abs()) / 2.0 * love_of_symmetry
+    var cost = F64((2 * at + slip.length() - from - to).abs()) / 2.0 * symmetry
     for i in 0..slip.length() {
       (own, wanted) = (source.steps[slip.from + i].bend, stroke.stations[at + i].bend)
       cost += own.difference(wanted)
