@@ -84,8 +84,9 @@ const cost_of_a_lost_mark = 100_000.0
 // A lone blot goes just where he wished for it, unless that would leave a line with no partner.
 const cost_of_a_misplaced_blot = 300_000.0
 
-// The same goes for a praised slip, and he'd no sooner cut one short than leave it out.
-const cost_of_slighting_praise = 400_000.0
+// The same goes for a praised slip, but he'd far sooner do without one copy than cut it short.
+const cost_of_lost_praise = 400_000.0
+const cost_of_cutting_praise = 10_000_000.0
 
 // This is more than a tear at every step of the longest stroke.
 const cost_of_disobeying = 1e9
@@ -169,7 +170,7 @@ fn joins_of(source: Ribbon, cuts: [List<Crossing>], found: [Slip]) -> List<List<
 // What it costs to start or stop copying at a cut, for the sake of the praised slips.
 fn slight(found: [Slip], cut: Int) -> F64 {
   is_inside = found.any(slip => slip.is_praised() and slip.from < cut < slip.to)
-  if is_inside { cost_of_slighting_praise } else { 0.0 }
+  if is_inside { cost_of_cutting_praise } else { 0.0 }
 }
 
 // Chooses a step of the ribbon for each step of a stroke, for a similar bend and smooth joins.
@@ -211,9 +212,7 @@ pub fn Lesson.choose(self, stroke: Track) -> List<Size> {
     losses[head] = max(losses[head], cost_of_a_lost_mark)
   }
 
-  for slip in @favorites.filter(it => it.is_praised()) {
-    losses[slip.from] += cost_of_slighting_praise
-  }
+  for slip in @favorites.filter(it => it.is_praised()) { losses[slip.from] += cost_of_lost_praise }
 
   var misfits = List.filled_by(stroke.steps(), t => {
     bend = stroke.stations[t].bend

@@ -42,6 +42,16 @@ pub fn marks(source: Ribbon, is_heir: Bool) -> List<Span> {
   })
 }
 
+// Whether every separate mark that hangs in `span` is wholly inside one of the `holders`.
+pub fn is_held(source: Ribbon, span: Span, holders: [Span]) -> Bool {
+  claim if holders.is_empty() { not result }
+
+  not holders.is_empty() and marks_beside_a_line(source).all(strand => {
+    own = Span { from: strand[0].step(), to: strand[strand.size - 1].step() + 1 }
+    not own.meets(span) or holders.any(it => it.from <= own.from and own.to <= it.to)
+  })
+}
+
 // Whether these steps have only a part of a long mark that's on a corner.
 pub fn splits_a_corner_mark(source: Ribbon, part: Span) -> Bool {
   marks_beside_a_line(source).any(strand => {

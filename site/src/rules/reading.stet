@@ -32,8 +32,8 @@ pub fn Reading.new(example: Drawing, is_heir: Bool, verdicts: [Verdict] = []) ->
 
   guide = example.guide
   source = study.study(example, is_heir: is_heir, kept_whole: verdicts.map(it => it.passage))
-  rulings = verdicts.flat_map(given => {
-    spans_of(given.passage, source, guide).map(span => Ruling { span, standing: given.standing() })
+  rulings = standings(example, verdicts).flat_map(((stretch, standing)) => {
+    spans_of(stretch, source, guide).map(span => Ruling { span, standing })
   })
 
   found = slips.find(source, is_heir: is_heir, rulings: rulings)
@@ -52,6 +52,13 @@ pub fn Reading.new(example: Drawing, is_heir: Bool, verdicts: [Verdict] = []) ->
   bits.sort_by(bit => bit.passage.from)
   shunned = shunned_steps(found, bits, ink).map(step => source.steps[step].origin)
   Reading { ribbon: source, slips: found, bits, verdicts, shunned: Set.of(shunned) }
+}
+
+// The master's own praise takes the place of any that came with the picture.
+fn standings(example: Drawing, verdicts: [Verdict]) -> List<(Passage, Standing)> {
+  own = verdicts.map(it => (it.passage, it.standing()))
+  if verdicts.any(it => it.opinion == :praise) { return own }
+  example.praised.map(it => (it.passage, Standing.inherited)) + own
 }
 
 // Whether he may copy the ink that hangs from this step of the guide.

@@ -30,14 +30,16 @@ pub fn Slip.has(self, step: Int) -> Bool { @from <= step < @to }
 
 pub fn Slip.span(self) -> Span { Span { from: @from, to: @to } }
 
-pub fn Slip.is_praised(self) -> Bool { @standing == :praised }
+pub fn Slip.is_praised(self) -> Bool { @standing is :praised | :inherited }
 
 pub fn Slip.turns_a_corner(self, source: Ribbon) -> Bool { source.has_corner(@from, @to) }
 
 // Whether he can only count on placing it at a corner. That goes for one end of a mark that goes
-// round a corner, too. A blot can go anywhere.
+// round a corner, too. A blot can go anywhere, and so can inherited praise.
 pub fn Slip.is_for_corners(self, source: Ribbon) -> Bool {
-  @blots == 0 and (@turns_a_corner(source) or lone.splits_a_corner_mark(source, @span()))
+  @blots == 0
+    and @standing != :inherited
+    and (@turns_a_corner(source) or lone.splits_a_corner_mark(source, @span()))
 }
 
 // A place is ordinary if something like it comes again between these many steps away. So a slip
@@ -62,14 +64,21 @@ pub fn find(source: Ribbon, is_heir: Bool = false, rulings: [Ruling] = []) -> Li
   // A lone blot is always a slip, however large the others are.
   claim every dab in source.lone_blots() { has_slip_for(result, dab.step) }
 
-  // So is a lone mark, and all of it is in the one slip.
-  claim every span in lone.marks(source, is_heir) { has_slip_round(result, span) }
+  // So is a lone mark, and all of it is in the one slip. For an heir, that may be a ruling's.
+  claim every span in lone.marks(source, is_heir) {
+    has_slip_round(result, span)
+      or (is_heir and lone.is_held(source, span, rulings.map(it => it.span)))
+  }
 
   // The first apprentice looks at the lines without the lone blots, so that a tap hides no other
   // slip from him. An heir doesn't, or he'd take each of his teacher's joins for one.
   seen = if is_heir or source.is_dotted { source } else { Ribbon { ..source, blots: [] } }
   grains = texture.grains(seen)
-  var found = with_marks(breaks_in_rhythm(source, grains), lone.marks(source, is_heir), grains)
+
+  // A mark's margins would run one praised copy into the next, and so on down the row.
+  marks = lone.marks(source, is_heir)
+    .filter(span => not (is_heir and lone.is_held(source, span, rulings.map(it => it.span))))
+  var found = with_marks(breaks_in_rhythm(source, grains), marks, grains)
   for ruling in rulings { overrule(edit found, ruling, grains, is_heir) }
   for dab in source.lone_blots() { take_in(edit found, dab, grains) }
   found

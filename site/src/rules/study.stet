@@ -7,14 +7,31 @@ import ./fringe
 import ./line { Line }
 import ./mend
 import ./passage { Passage }
-import ./point { Point }
+import ./point { Point, mix }
 import ./ribbon { Mark, Ribbon, Step, Strand }
 import ./track { Track }
 
 // A plain line, and the ink that was drawn over it. This is all that an apprentice is ever shown.
 // In an apprentice's work, the first `running` lines go from one end of the guide to the other. On
-// a small ring, their shape alone wouldn't tell them from leaves.
-pub data Drawing { guide: Track, ink: List<Line>, running: Size = 0 } where running <= ink.size
+// a small ring, their shape alone wouldn't tell them from leaves. `praised` marks his copies of
+// what was praised.
+pub data Drawing { guide: Track, ink: List<Line>, running: Size = 0, praised: List<Praised> = [] }
+  where running <= ink.size
+
+// One copy of a praised slip. Its marks and blots are pinned to it, since one that's nearer to
+// another part of the stroke, such as a spiral's next turn, would be read as belonging there.
+pub data Praised { passage: Passage, pins: List<Pin> }
+
+// The line of ink that begins at `start` hangs between these two positions on the guide.
+pub data Pin { start: Point, from: F64, to: F64 }
+
+pub fn Pin.first_step(self) -> Int { @from.floor().to_int() else panic("it's on the guide") }
+
+pub fn Pin.last_step(self) -> Int { @to.floor().to_int() else panic("it's on the guide") }
+
+fn Drawing.pin_for(self, stroke: [Point]) -> Pin? {
+  @praised.flat_map(it => it.pins).first_where(pin => pin.start == stroke.first())
+}
 
 pub spec fn Drawing.has(self, stroke: Line) -> Bool {
   any drawn in @ink { identical(drawn, stroke) }
@@ -90,7 +107,12 @@ fn strands_of(example: Drawing, is_heir: Bool) -> List<Strand> {
   var strands = List<Strand>()
   for stroke in others {
     points = evened(stroke, spacing)
-    for leg in legs(hang(points, positions_of(points, guide, is_heir), guide)) {
+    positions = match example.pin_for(stroke) {
+      some(pin) => pinned_positions(points, guide, pin)
+      none => positions_of(points, guide, is_heir)
+    }
+
+    for leg in legs(hang(points, positions, guide)) {
       strand = ribbon.filled_in(leg)
       if guide.is_closed {
         strands.append(laps(mend.without_overshoot(strand, guide.steps()), guide.steps()))
@@ -112,7 +134,7 @@ fn blots_beside(bare: Ribbon, example: Drawing, is_heir: Bool) -> List<Blot> {
   var blots = List<Blot>()
   for stroke in example.ink {
     if not blot.is_blot(stroke) { continue }
-    nearest = example.guide.nearest_step(stroke[0])
+    nearest = example.pin_for(stroke)?.first_step() else example.guide.nearest_step(stroke[0])
     beside = nearest - bare.steps[0].origin
     step = beside.clamp(0, bare.steps.size - 1)
     if not is_heir and (bare.steps[step].origin - nearest).abs() > longest_overhang { continue }
@@ -225,6 +247,12 @@ fn positions_of(points: [Point], guide: Track, is_heir: Bool) -> List<F64> {
   (first, last) = (positions.min() else 0.0, positions.max() else 0.0)
   if last - first > F64(min(widest_leaf, guide.steps() / 4)) { return positions }
   List.filled(points.size, (first + last) / 2.0)
+}
+
+fn pinned_positions(points: [Point], guide: Track, pin: Pin) -> List<F64> {
+  if pin.first_step() == pin.last_step() { return List.filled(points.size, pin.from) }
+  part = guide.between(pin.first_step(), pin.last_step())
+  course.right_through(points, part).map(at => mix(pin.from, pin.to, at / F64(part.steps())))
 }
 
 // The one place that a leaf hangs from. It's none for a line, which follows the guide. The anchors

@@ -79,6 +79,13 @@ pub fn Track.started_at(self, step: Size) -> Track {
   Track { stations: @stations[step..@steps()] + @stations[..step + 1], is_closed: true }
 }
 
+// The open track from one of its stations to a later one.
+pub fn Track.between(self, first: Size, last: Size) -> Track {
+  require first < last <= @steps()
+
+  Track { stations: @stations[first..last + 1], is_closed: false }
+}
+
 // The place and the heading at a position that's counted in steps, and may lie between stations.
 pub fn Track.pose(self, position: F64) -> (Point, Point) {
   within = if @is_closed { position.floor_mod(F64(@steps())) } else { position }

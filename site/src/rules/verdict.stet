@@ -11,8 +11,9 @@ pub fn is_scolded(verdicts: [Verdict], step: Int) -> Bool {
   verdicts.any(it => it.opinion == :scolding and it.passage.has(step))
 }
 
-// How an odd bit stands. Where two share a stretch, the later of these goes for both.
-pub type Standing = unjudged | praised | scolded
+// How an odd bit stands. It's `inherited` if it's a copy of one that was praised. Where two share a
+// stretch, the later of these goes for both.
+pub type Standing = unjudged | inherited | praised | scolded
 
 pub fn Verdict.standing(self) -> Standing {
   if @opinion == :praise { :praised } else { :scolded }

@@ -245,3 +245,91 @@ test "a very long praised bit leaves a blot its place on the Ring" {
   pip = pip_with(example, [praise], Shape.ring.stroke())
   expect copies_the_praise(pip) and not pip.showpiece.blots().is_empty()
 }
+
+type Shapes = List<Shape> where 1 <= it.size <= 3
+
+test "a praised bit and a lone blot both reach every later frame" (
+  style: Style,
+  extras: Extras,
+  shapes: Shapes,
+  seed: u16,
+  zeal: Zeal,
+  choice: u8,
+) {
+  set_time_limit(120s)
+  masters = with_extras(style.example(seed), extras)
+  judged = Int(seed) % 3
+  var row = Row(masters, zeal)
+  for apprentice in 0..8 {
+    var verdicts = List<Verdict>()
+    if apprentice == judged {
+      plain = Reading(next_example(masters, row), apprentice > 0)
+      slip = plain.slips.get(Int(choice) % max(plain.slips.size, 1)) else return
+      if slip.is_for_corners(plain.ribbon) { return }
+      bit = plain.bits[Int(choice) % plain.bits.size]
+      verdicts.push(Verdict { apprentice, opinion: :praise, passage: bit.passage })
+    }
+
+    row.take_on(track_of(shapes[apprentice * shapes.size / 8].stroke()), verdicts: verdicts)
+  }
+
+  for pupil in row.apprentices[judged..] {
+    expect copies_the_praise(pupil) and not cuts_the_praise(pupil) and closes_his_lines(pupil)
+    expect pupil.showpiece.blots().is_empty() == row.apprentices[0].lesson.ribbon.blots.is_empty()
+  }
+}
+
+// How wide the widest of his hoops is.
+fn widest_hoop(pupil: Apprentice) -> F64 {
+  pupil.showpiece.threads().map(it => line.length(it.line()) / 3.14).max() else 0.0
+}
+
+test "a praised hoop grows by the zeal beside a more striking slip, even from the line's very end" {
+  set_time_limit(120s)
+  x = each(70, 200, 570)
+  example = on_the_long_guide([long_wave(70, 570), hoop(x, 195), tap_at(Point(380.0, 290.0))])
+  var row = Row(example, 20)
+  row.take_on(track_of(Shape.ring.stroke()), verdicts: [verdict_at(example, :praise, x, 195)])
+  for _ in 1..4 { row.take_on(track_of(Shape.ring.stroke())) }
+  for i, pupil in row.apprentices { expect widest_hoop(pupil).is_near(30.0 * (1.2).powi(i), 1.5) }
+}
+
+test "an heir keeps a praised bit from a corner, on a stroke that has none" {
+  cornered = through([(100, 380), (100, 110), (540, 110)])
+  example = Drawing { guide: track_of(cornered), ink: [cornered, hoop(72, 82)] }
+  var row = Row(example, 25)
+  row.take_on(track_of(Shape.frame.stroke()), verdicts: [verdict_at(example, :praise, 72, 82)])
+  for shape in [Shape.frame, Shape.ring] { row.take_on(track_of(shape.stroke())) }
+  expect row.apprentices.map(pupil => pupil.showpiece.threads().size) == [4, 4, 1]
+}
+
+test "a new praise replaces what an heir inherited, and a scolding outweighs it" {
+  set_time_limit(120s)
+  example = on_the_long_guide([long_wave(70, 570), hoop(200, 185), tap_at(Point(380.0, 190.0))])
+  var row = Row(example, 25)
+  row.take_on(track_of(Shape.ring.stroke()), verdicts: [verdict_at(example, :praise, 200, 185)])
+  picture = next_example(example, row)
+  bits = Reading(picture, true).bits
+  expect bits.map(bit => bit.standing) == [:inherited, :unjudged, :inherited, :inherited]
+
+  (opinion, i, standings) = each(
+    (Opinion.praise, 1, [Standing.unjudged, :praised, :unjudged, :unjudged]),
+    (Opinion.scolding, 2, [Standing.inherited, :unjudged, :scolded, :inherited]),
+  )
+  given = Verdict { apprentice: 1, opinion, passage: bits[i].passage }
+  expect Reading(picture, true, verdicts: [given]).bits.map(bit => bit.standing) == standings
+}
+
+test "a praised hoop stays praised where it's nearer to another part of the stroke" {
+  set_time_limit(120s)
+  example = on_the_long_guide([long_wave(70, 570), hoop(300, 165)])
+  var row = Row(example, 25)
+  stroke = track_of(each(Shape.spiral.stroke(), Figure.eight.stroke(7), Figure.star.stroke(7)))
+  row.take_on(stroke, verdicts: [verdict_at(example, :praise, 300, 165)])
+  for _ in 1..6 { row.take_on(stroke) }
+  for pupil in row.apprentices[1..] {
+    praised = pupil.lesson.reading.bits.filter(bit => bit.standing == :inherited)
+    expect praised.all(bit => pupil.example.ink[1..].any(ink => ink.all(it => bit.outline.has(it))))
+    expect copies_the_praise(pupil)
+  }
+}

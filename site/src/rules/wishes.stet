@@ -32,7 +32,9 @@ pub fn favorites_among(found: [Slip]) -> List<Slip> {
   claim result.count(is_praised) == found.count(is_praised)
 
   most = found.map(slip => slip.oddness * slip.reach).max() else return []
-  found.filter(slip => is_keepsake(slip) or is_praised(slip) or slip.oddness * slip.reach >= most * 0.8)
+  found.filter(
+    slip => is_keepsake(slip) or is_praised(slip) or slip.oddness * slip.reach >= most * 0.8
+  )
 }
 
 fn has_blot(slip: Slip) -> Bool { slip.blots > 0 }
@@ -169,8 +171,8 @@ fn helpings(favorites: [Slip], count: Int, most_blots: Int) -> List<Slip> {
 // The same, where some slips are praised. Their turns come first in the list.
 fn praised_helpings(praised: [Slip], others: [Slip], count: Int, most_blots: Int) -> List<Slip> {
   require count >= 1 and praised.size >= 1
-  claim result.size >= 1 and identical(result[0], praised[0])
-  claim if count >= 2 and others.any(has_blot) { result.any(has_blot) }
+  claim result.size >= 1 and if praised.all(is_praised) { is_praised(result[0]) }
+  claim if praised.any(has_blot) or (count >= 2 and others.any(has_blot)) { result.any(has_blot) }
   claim result.count(has_blot) <= 1 or result.sum(slip => slip.blots) <= most_blots
 
   for places in reverse 2..=count {
@@ -178,14 +180,15 @@ fn praised_helpings(praised: [Slip], others: [Slip], count: Int, most_blots: Int
     if turns.count(has_blot) <= 1 or turns.sum(slip => slip.blots) <= most_blots { return turns }
   }
 
-  [praised[0]]
+  in_turn(praised, 1)
 }
 
 // A slip for each place. The praised ones have the first turn and any spare ones. Each of them has
 // a turn before the others do, except for those that it takes to keep a blot and a lone mark.
 fn praised_first(praised: [Slip], others: [Slip], places: Int) -> List<Slip> {
   require places >= 2 and praised.size >= 1
-  claim result.size == places and identical(result[0], praised[0])
+  claim result.size == places and if praised.all(is_praised) { is_praised(result[0]) }
+  claim if praised.any(has_blot) { result.any(has_blot) }
   claim if others.any(has_blot) { result[1..].any(has_blot) }
   claim if others.any(is_keepsake) { result[1..].any(is_keepsake) }
 
@@ -193,7 +196,7 @@ fn praised_first(praised: [Slip], others: [Slip], places: Int) -> List<Slip> {
   blots = others.count(has_blot)
   spared = if others.count(is_keepsake) > blots { blots + 1 } else { min(blots, 1) }
   own = max(min(max(praised.size, places - others.size), places - spared), 1)
-  turns = List.filled_by(own, n => praised[n * praised.size / own])
+  turns = in_turn(praised, own)
   if own == places { turns } else { turns + in_turn(others, places - own) }
 }
 
@@ -235,10 +238,19 @@ fn in_turn(favorites: [Slip], places: Int) -> List<Slip> {
 }
 
 // Where the slip should start, between two steps of the stroke. It's none if it doesn't fit, or if
-// it belongs at a corner and there isn't one.
-fn Layout.best_place(self, source: Ribbon, slip: Slip, stroke: Track, from: Int, to: Int, symmetry: F64) -> Int? {
+// it belongs at a corner and there isn't one. Inherited praise may only be on a corner because his
+// teacher had nowhere else to put it.
+fn Layout.best_place(
+  self,
+  source: Ribbon,
+  slip: Slip,
+  stroke: Track,
+  from: Int,
+  to: Int,
+  symmetry: F64,
+) -> Int? {
   var places = List.filled_by(max(to - slip.length() - from + 1, 0), i => from + i)
-  if belongs_at_a_corner(slip, source) {
+  if belongs_at_a_corner(slip, source) and slip.standing != :inherited {
     places.retain(
       at => stroke.stations[at..at + slip.length()].any(it => it.bend.terrain() == :corner)
     )

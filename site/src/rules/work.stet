@@ -4,19 +4,21 @@ import ./line { Line }
 import ./patch { Patch }
 import ./plan { Stretch }
 import ./point { Point }
+import ./praise
 import ./ribbon { Ribbon }
 import ./seams
-import ./study { Drawing }
+import ./study { Drawing, Praised }
 import ./track { Track }
 import ./verdict
 import ./weld { Part, Thread }
 
 // `origins` has, for each step of the guide, the step of the example's guide that it was copied
-// from.
+// from. `praised` has his copies of the praised slips.
 pub type Work {
   pub readonly guide: Track,
   pub readonly patches: List<Patch>,
   pub readonly origins: List<Int>,
+  pub readonly praised: List<Praised>,
 }
   // The patches cover the guide from end to end, with no gap or overlap.
   claim @patches.size >= 1 and @patches[0].stretch.at == 0
@@ -77,7 +79,7 @@ pub fn decorate(learned: Lesson, stroke: Track) -> Work {
   prove every i in 1..patches.size { patches[i].stretch.at == end_of(patches[i - 1]) }
   prove every i in 1..patches.size { patches[i - 1].tails() == patches[i].heads() }
   origins = sources.map(step => learned.ribbon.steps[step].origin)
-  Work { guide: stroke, patches, origins }
+  Work { guide: stroke, patches, origins, praised: praise.copies(learned, stretches, stroke) }
 }
 
 // A patch for each stretch, bent to meet its neighbors.
@@ -192,9 +194,9 @@ spec fn Work.has_pen_up_at(self, place: Point) -> Bool {
 // The finished picture, with nothing about the example that it came from.
 pub fn Work.drawing(self) -> Drawing {
   claim identical(result.guide, @guide) and identical(result.ink, @ink())
-  claim result.running == @running_count()
+  claim result.running == @running_count() and result.praised == @praised
 
-  Drawing { guide: @guide, ink: @ink(), running: @running_count() }
+  Drawing { guide: @guide, ink: @ink(), running: @running_count(), praised: @praised }
 }
 
 // What a user is promised. If the example is only unbroken lines, then a closed stroke gets just as
