@@ -68,7 +68,7 @@ pub fn blot(place: Point) { change_example(it => it.blot(place)) }
 
 pub fn use_sample(sample: Sample) { change_example(it => it.use_sample(sample)) }
 
-pub fn wipe_ink() { change_example(it => it.ink.clear()) }
+pub fn wipe_ink() { change_example(it => it.wipe_ink()) }
 
 pub fn clear_example() { change_example(it => it.clear_example()) }
 
@@ -125,10 +125,11 @@ fn change(make_change: fn(edit Workshop) fails Refusal) -> Bool {
 }
 
 table explanation(refusal: Refusal) -> Str {
-  :too_short     => "That line is too short to decorate. Try a longer one."
-  :too_long      => "That line is too long to decorate. Try a shorter one."
-  :no_guide      => "Draw a plain line first, by dragging across the sheet."
-  :out_of_ink    => "The inkwell is dry. Wipe the ink to start again."
-  :sheet_is_full => "The sheet is full. Clear it to draw more."
-  :row_is_full   => "The workshop has no room for another apprentice."
+  :too_short       => "That line is too short to decorate. Try a longer one."
+  :too_long        => "That line is too long to decorate. Try a shorter one."
+  :no_guide        => "Draw a plain line first, by dragging across the sheet."
+  :out_of_ink      => "The inkwell is dry. Wipe the ink to start again."
+  :sheet_is_full   => "The sheet is full. Clear it to draw more."
+  :row_is_full     => "The workshop has no room for another apprentice."
+  :too_little_left => "That would leave him too little to decorate with. He needs a stretch of inked line that isn't scolded."
 }

@@ -1,10 +1,12 @@
 // A stretch of a guide. It stays where it is, however the ink beside it is read.
+import json { Json }
 import ./point { Point }
 import ./track { Track }
 
 // The steps from `from` up to, but not including, `to`. On a ring it may go on past the start, and
 // then `to` is no more than `from`.
 pub data Passage { from: Size, to: Size }
+Passage is Json
 
 // On a ring, these counts may run on past the start in either direction.
 pub fn Passage.new(guide: Track, from: Int, to: Int) -> Passage {

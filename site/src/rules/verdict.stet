@@ -1,10 +1,18 @@
 // What the master thinks of a stretch of an apprentice's example.
+import json { Json }
 import ./passage { Passage }
 
 pub type Opinion = praise | scolding
+Opinion is Json
 
 // `apprentice` is the one whose example it's on, where the first is 0.
 pub data Verdict { apprentice: Size, opinion: Opinion, passage: Passage }
+Verdict is Json
+
+// Those that are on one apprentice's example.
+pub fn given_to(verdicts: [Verdict], apprentice: Int) -> List<Verdict> {
+  verdicts.filter(it => it.apprentice == apprentice)
+}
 
 // Whether any of them scolds this step of the guide.
 pub fn is_scolded(verdicts: [Verdict], step: Int) -> Bool {

@@ -3,12 +3,15 @@ import json { Json }
 import ./blot
 import ./enlarge { Zeal }
 import ./line { Line }
+import ./passage { Passage }
 import ./point { Point }
+import ./reading { Reading }
 import ./samples { Sample }
 import ./shapes { Shape }
 import ./sheet
 import ./study { Drawing }
 import ./track { Track }
+import ./verdict { Verdict }
 
 // These limits keep the page quick. The longest stroke would go right round the sheet.
 pub const longest_stroke = 2400.0
@@ -21,7 +24,14 @@ const first_apprentices = 6
 // This is half of the shortest stroke.
 const fewest_steps = 5
 
-pub type Refusal = too_short | too_long | no_guide | out_of_ink | sheet_is_full | row_is_full
+pub type Refusal =
+  | too_short
+  | too_long
+  | no_guide
+  | out_of_ink
+  | sheet_is_full
+  | row_is_full
+  | too_little_left
 
 // The example is `guide` and `ink`, and `strokes` are on the apprentice's sheet. `handed` has, for
 // each apprentice, the stroke that he decorates for his frame and hands to the next.
@@ -31,6 +41,7 @@ pub data Workshop {
   strokes: List<Line>,
   handed: List<Line>,
   zeal: Zeal,
+  verdicts: List<Verdict> = [],
 }
 
 Workshop is Json
@@ -55,7 +66,15 @@ pub fn read(text: Str) -> Workshop? {
     and shop.strokes.size <= most_strokes
     and 1 <= shop.handed.size <= most_apprentices
     and (shop.strokes + shop.handed).all(it => is_stroke(it))
+    and shop.verdicts.all(it => shop.has_a_place_for(it))
   if is_sound { shop } else { none }
+}
+
+fn Workshop.has_a_place_for(self, given: Verdict) -> Bool {
+  if given.apprentice >= @handed.size or @ink.is_empty() { return false }
+  guide = Track.of(if given.apprentice == 0 { @guide } else { @handed[given.apprentice - 1] })
+  steps = guide?.steps() else return false
+  given.passage.from < steps and 1 <= given.passage.to <= steps
 }
 
 fn is_on_sheet(points: [Point]) -> Bool { points.all(point => sheet.has(point)) }
@@ -106,11 +125,17 @@ pub fn Workshop.blot(edit self, place: Point) {
 pub fn Workshop.use_sample(edit self, sample: Sample) {
   @guide = samples.guide()
   @ink = sample.ink()
+  @verdicts = []
+}
+
+pub fn Workshop.wipe_ink(edit self) {
+  @ink = []
+  @verdicts = []
 }
 
 pub fn Workshop.clear_example(edit self) {
   @guide = []
-  @ink = []
+  @wipe_ink()
 }
 
 pub fn Workshop.add_stroke(edit self, stroke: Line) {
@@ -145,4 +170,74 @@ pub fn Workshop.hand_on(edit self, giver: Size, stroke: Line) {
   count = max(@handed.size, giver + 2)
   @handed.truncate(giver)
   @handed.grow_by(count - giver, stroke)
+}
+
+// Gives a verdict on `example`, which is the one that its apprentice has. It takes the place of any
+// other on that stretch, and a praise takes the place of his last praise.
+pub fn Workshop.judge(edit self, given: Verdict, example: Drawing) {
+  claim if fails { identical(self, old self) and given.opinion == :scolding }
+  claim if succeeds { @verdicts.has(given) }
+  claim identical(self, Workshop { ..old self, verdicts: @verdicts })
+
+  // Each apprentice takes one praise.
+  claim if succeeds and given.opinion == :praise {
+    every it in @verdicts {
+      it == given or it.apprentice != given.apprentice or it.opinion != :praise
+    }
+  }
+
+  // No other apprentice loses a verdict, and no scolding is lost from another stretch.
+  claim every it in old @verdicts {
+    if it.apprentice != given.apprentice
+        or (it.opinion == :scolding and not it.passage.meets(given.passage)) {
+      @verdicts.has(it)
+    }
+  }
+
+  var verdicts = @verdicts.filter(it => {
+    are_both_praise = it.opinion == :praise and given.opinion == :praise
+    it.apprentice != given.apprentice or not (are_both_praise or it.passage.meets(given.passage))
+  })
+
+  verdicts.push(given)
+  if given.opinion == :scolding {
+    his = verdict.given_to(verdicts, given.apprentice)
+    if Reading(example, given.apprentice > 0, verdicts: his).is_starved() {
+      fail Refusal.too_little_left
+    }
+  }
+
+  @verdicts = verdicts
+}
+
+pub fn Workshop.take_back(edit self, apprentice: Size, stretch: Passage) {
+  @verdicts.retain(it => it.apprentice != apprentice or not it.passage.meets(stretch))
+}
+
+// Clears the verdicts of each heir for whom something upstream has changed since `before`. That's
+// the master's example, the zeal, or an earlier apprentice's stroke or verdicts.
+pub fn Workshop.clear_outdated_verdicts(edit self, before: Workshop) {
+  claim identical(self, Workshop { ..old self, verdicts: @verdicts })
+  claim every it in @verdicts { (old @verdicts).has(it) }
+  claim every it in old @verdicts {
+    is_outdated = it.apprentice > 0
+      and (@guide != before.guide
+        or @ink != before.ink
+        or @zeal != before.zeal
+        or any earlier in 0..it.apprentice { (old self).differs_for(before, earlier) })
+
+    @verdicts.has(it) == not is_outdated
+  }
+
+  is_as_it_was = @guide == before.guide and @ink == before.ink and @zeal == before.zeal
+  last = @verdicts.map(it => it.apprentice).max() else 0
+  var kept = 0
+  while is_as_it_was and kept < last and not @differs_for(before, kept) { kept += 1 }
+  @verdicts.retain(it => it.apprentice <= kept)
+}
+
+// Whether an apprentice has another stroke or other verdicts in the other workshop.
+fn Workshop.differs_for(self, other: Workshop, apprentice: Int) -> Bool {
+  @handed.get(apprentice) != other.handed.get(apprentice)
+    or verdict.given_to(@verdicts, apprentice) != verdict.given_to(other.verdicts, apprentice)
 }

@@ -1,4 +1,5 @@
 import ./fixtures { through }
+import ./verdict { Opinion }
 
 const dash = through([(10, 10), (110, 10)])
 const flick = through([(10, 10), (20, 10)])
@@ -56,11 +57,85 @@ test "the row grows only when its last apprentice hands something on" {
   expect shop.hand_on(11, dash) fails Refusal.row_is_full
 }
 
+fn verdict_on(apprentice: Size, opinion: Opinion, from: Size) -> Verdict {
+  Verdict { apprentice, opinion, passage: Passage { from, to: from + 10 } }
+}
+
+test "a verdict replaces any other on its stretch, and a praise replaces the last praise" {
+  var shop = Workshop { ..Workshop(), verdicts: [verdict_on(1, :praise, 20)] }
+  example = example_of(shop.guide, shop.ink) else panic("there's an example")
+  for (opinion, from) in [
+    (Opinion.praise, 20),
+    (:scolding, 120),
+    (:scolding, 150),
+    (:praise, 155),
+  ] {
+    shop.judge(verdict_on(0, opinion, from), example)
+  }
+
+  expect shop.verdicts
+    == [verdict_on(1, :praise, 20), verdict_on(0, :scolding, 120), verdict_on(0, :praise, 155)]
+  shop.take_back(0, Passage { from: 20, to: 121 })
+  expect shop.verdicts == [verdict_on(1, :praise, 20), verdict_on(0, :praise, 155)]
+}
+
+type Upheaval =
+  | nothing
+  | blot
+  | zeal
+  | shape
+  | same_stroke
+  | other_stroke
+  | verdict
+  | sample
+  | wipe
+  | blank
+
+test "a change clears the verdicts that rested on it, and no others" {
+  before = Workshop { ..Workshop(), verdicts: List.filled_by(4, i => verdict_on(i, :praise, 20)) }
+  (upheaval, left) = each(
+    (Upheaval.nothing, 4),
+    (Upheaval.shape, 4),
+    (Upheaval.same_stroke, 4),
+    (Upheaval.other_stroke, 3),
+    (Upheaval.verdict, 1),
+    (Upheaval.blot, 1),
+    (Upheaval.zeal, 1),
+    (Upheaval.sample, 0),
+    (Upheaval.wipe, 0),
+    (Upheaval.blank, 0),
+  )
+
+  var shop = copy before
+  match upheaval {
+    :nothing => {}
+    :shape => shop.add_shape(:heart)
+    :same_stroke => shop.hand_on(0, Shape.ring.stroke())
+    :other_stroke => shop.hand_on(2, dash)
+    :verdict => shop.take_back(1, Passage { from: 20, to: 30 })
+    :blot => shop.blot(Point(50.0, 50.0))
+    :zeal => shop.zeal = 30
+    :sample => shop.use_sample(:curls)
+    :wipe => shop.wipe_ink()
+    :blank => shop.clear_example()
+  }
+
+  shop.clear_outdated_verdicts(before)
+  expect shop.verdicts == before.verdicts[..left]
+}
+
+test "a workshop that was saved before there were verdicts still opens" {
+  stroke = `[{"x":10,"y":10},{"x":110,"y":10}]`
+  text = `{"guide":S,"ink":[S],"strokes":[],"handed":[S],"zeal":10}`.replace("S", stroke)
+  expect read(text) == Workshop { guide: dash, ink: [dash], strokes: [], handed: [dash], zeal: 10 }
+}
+
 test "a saved workshop reads back the same" {
   var shop = Workshop()
   shop.use_sample(each(Sample.all))
   shop.add_shape(each(Shape.all))
   shop.hand_on(5, dash)
+  shop.verdicts = [verdict_on(0, :praise, 240), verdict_on(6, :scolding, 15)]
   expect read(json.encode(shop)) == shop
 }
 
@@ -70,6 +145,9 @@ test "a workshop that the page couldn't have made isn't read" {
     Workshop { ..shop, guide: [] },
     Workshop { ..shop, handed: [] },
     Workshop { ..shop, handed: [flick] },
+    Workshop { ..shop, verdicts: [verdict_on(6, :praise, 10)] },
+    Workshop { ..shop, verdicts: [verdict_on(1, :praise, 230)] },
+    Workshop { ..shop, ink: [], verdicts: [verdict_on(0, :scolding, 10)] },
     Workshop { ..shop, ink: [[Point(0.0, 0.0), Point(1e9, 0.0)]] },
     Workshop { ..shop, strokes: [List.filled(30, dash).flat_map(it => it)] },
   )
