@@ -78,6 +78,7 @@ button.ghost:hover:enabled { background: #fffaf0a0 }
 }
 
 .paper.drawable { cursor: crosshair; touch-action: none }
+.paper.pickable { cursor: pointer }
 .paper * { pointer-events: none }
 
 .ink, .pencil { fill: none; stroke-linecap: round; stroke-linejoin: round }

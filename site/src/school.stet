@@ -1,5 +1,6 @@
 // Trains the apprentices again whenever what they'd learn from has changed.
 import ./rules/row { Apprentice, Row }
+import ./rules/verdict
 import ./rules/work { Work }
 import ./studio
 
@@ -7,6 +8,9 @@ import ./studio
 // so that the page doesn't flicker.
 pub var apprentices: List<Frozen<Apprentice>> = []
 pub var trained = 0
+
+// It's kept from one training to the next, so that a verdict redoes no frame before its own.
+var row: Row? = none
 
 pub live seated = @apprentices.get(studio.seated)
 
@@ -20,21 +24,29 @@ fn decorated() -> List<Work> {
 
 // A whole row takes too long for one frame, so there's a frame for each apprentice.
 task train {
-  restart on studio.example, studio.zeal, studio.handed
+  restart on studio.example, studio.zeal, studio.handed, studio.verdicts
 
   @trained = 0
   example = studio.example else {
     @apprentices.clear()
+    @row = none
     return
   }
 
-  strokes = copy studio.handed
+  (strokes, verdicts) = (copy studio.handed, copy studio.verdicts)
   @apprentices.truncate(strokes.size)
-  var row = Row(example, studio.zeal)
-  for i, stroke in strokes {
+  if edit @row is some(row) and row.is_for(example, studio.zeal) {
+    row.dismiss_outdated(strokes, verdicts)
+    @trained = row.apprentices.size
+  } else {
+    @row = Row(example, studio.zeal)
+  }
+
+  for i in @trained..strokes.size {
     _ = await Window.next_frame()
-    row.take_on(stroke)
-    pupil = Frozen.of(row.apprentices[i])
+    edit current = @row else panic("there's a row for every example")
+    current.take_on(strokes[i], verdicts: verdict.given_to(verdicts, i))
+    pupil = Frozen.of(current.apprentices[i])
     if i < @apprentices.size { @apprentices[i] = pupil } else { @apprentices.push(pupil) }
     @trained = i + 1
   }

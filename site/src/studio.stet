@@ -4,11 +4,15 @@ import extra/undo
 import widgets/toasts
 import ./rules/enlarge { Zeal }
 import ./rules/line { Line }
+import ./rules/passage { Passage }
 import ./rules/point { Point }
 import ./rules/samples { Sample }
 import ./rules/shapes { Shape }
+import ./rules/study { Drawing }
 import ./rules/track { Track }
+import ./rules/verdict { Verdict }
 import ./rules/workshop { Refusal, Workshop }
+import ./views/portrait { name_of }
 
 var history = undo.History<Workshop>.new(max_steps: 100)
 
@@ -35,6 +39,7 @@ pub live strokes = tracks_of(@plain_strokes)
 live handed_strokes = @shop.handed
 pub live handed = tracks_of(@handed_strokes)
 pub live zeal = @shop.zeal
+pub live verdicts = @shop.verdicts
 
 // Whether anything on the apprentice's sheet was drawn by hand.
 pub live has_drawn = @plain_strokes.any(stroke => not shapes.is_ready_made(stroke))
@@ -91,6 +96,16 @@ pub fn hand_on() {
   if change(it => it.hand_on(giver, stroke)) { seat(giver + 1) }
 }
 
+// `shown` is the example that it's a verdict on.
+pub fn judge(given: Verdict, shown: Drawing) {
+  _ = change(it => it.judge(given, shown), judged: given.apprentice)
+}
+
+pub fn take_back(stretch: Passage) {
+  apprentice = @seated
+  _ = change(it => it.take_back(apprentice, stretch), judged: apprentice)
+}
+
 pub fn start_over() { change_example(it => it = Workshop()) }
 
 pub fn step_back() {
@@ -108,12 +123,24 @@ fn change_example(make_change: fn(edit Workshop) fails Refusal) {
   if change(make_change) { seat(0) }
 }
 
-// Returns false, and says why, if the change is refused.
-fn change(make_change: fn(edit Workshop) fails Refusal) -> Bool {
+// Returns false, and says why, if the change is refused. It tells of any verdicts that are cleared
+// for the heirs after the one who's being `judged`.
+fn change(make_change: fn(edit Workshop) fails Refusal, judged: Int = 0) -> Bool {
   var changed = copy @shop
   make_change(edit changed) catch refusal {
     toasts.show(explanation(refusal))
     return false
+  }
+
+  changed.clear_outdated_verdicts(@shop)
+  cleared = List.filled_by(@shop.handed.size, i => i).filter(heir => {
+    heir > judged
+      and verdict.given_to(changed.verdicts, heir) != verdict.given_to(@shop.verdicts, heir)
+  })
+
+  if not cleared.is_empty() {
+    owners = cleared.map(heir => "{name_of(heir)}'s").join(" and ")
+    toasts.show("{owners} verdicts were cleared. Undo brings them back.", duration: 8s)
   }
 
   if changed != @shop {

@@ -1,9 +1,10 @@
 // Seeing the odd bits on an example, and praising and scolding them.
 import test_tabs { BrowserTab, css, open_tab, wait }
-import ./hands { draw, frame, lines_of, remark }
-import ./rules/fixtures { is_inside, through }
+import ./hands { draw, frame, ink_in, lines_of, remark }
+import ./rules/fixtures { hoop, is_inside, is_whole_blot, long_guide, through }
 import ./rules/line { Line }
 import ./rules/point { Point }
+import ./rules/shapes { Shape }
 
 with test_tabs
 
@@ -62,4 +63,214 @@ test "the switch outlines the odd bits, and meanwhile the example takes no ink" 
   curls = far_ink(lines_of(tab, "#example .ink"), lines_of(tab, "#example .pencil")[0])
   expect curls.all(point => is_inside(point, first) != is_inside(point, second))
   expect [first, second].all(it => curls.any(point => is_inside(point, it)))
+}
+
+// How each outline stands, in the order of their numbers.
+fn standings(tab: BrowserTab) -> List<Text> {
+  List.filled_by(outlines(tab).size, i => {
+    classes = tab.attribute(css("#example g:nth-child({i + 1} of .odd-bit)"), "class") else ""
+    ["unjudged", "praised", "scolded"].filter(it => classes.contains(it)).join(" ")
+  })
+}
+
+fn judge_at(tab: BrowserTab, place: Point, verdict: Str) {
+  draw(tab, "#example", [place])
+  press(tab, verdict)
+}
+
+const blot = Point(160.0, 260.0)
+const double_curl = Point(205.0, 95.0)
+
+fn open_with_a_blot() -> BrowserTab {
+  tab = open_fresh()
+  tap(tab, 160, 260)
+  press(tab, "Show odd bits")
+  tab
+}
+
+fn has_blot(ink: [Line]) -> Bool { ink.any(it => is_whole_blot(it)) }
+
+const ring = line.resampled(Shape.ring.stroke(), 600)
+
+// How far the running line strays from the Ring.
+fn reach(ink: [Line]) -> F64 {
+  ink[0].map(point => ring.map(it => it.distance(point)).min() else 0.0).max() else 0.0
+}
+
+fn expect_a_growing_double_curl_and_a_blot(tab: BrowserTab) {
+  all = frames(tab)
+  for ink in all {
+    expect line.is_loop(ink[0]) and ink.size > 1 and ink[1..].all(it => is_whole_blot(it))
+    expect reach(ink) > 25.0
+  }
+
+  expect reach(all[0]).is_near(27.0, 1.5) and reach(all[5]) >= 65.0
+}
+
+test "a praised double curl reaches every frame beside a blot, and its copies show as praised" {
+  set_time_limit(120s)
+  tab = open_with_a_blot()
+  expect number_at(tab, 160, 260) == 1 and number_at(tab, 205, 95) == 2
+  expect reach(frame(tab, 1)) < 20.0 and tab.is_disabled("Praise")
+  press(tab, "Odd bit 2, unjudged")
+  press(tab, "Praise")
+  expect remark(tab)
+    == "“The praised bit is my favorite. I'll be sure to keep it in.” “I'll keep one more odd bit too.”"
+  expect_a_growing_double_curl_and_a_blot(tab)
+
+  press(tab, "Seat Odo at the desk")
+  (around, stands, ink) = (outlines(tab), standings(tab), lines_of(tab, "#example .ink"))
+  praised = List.filled_by(around.size, i => i).filter(i => stands[i] == "praised")
+  expect far_ink(ink, ring).all(point => praised.any(i => is_inside(point, around[i])))
+  expect ink[1..].all(dab => not praised.any(i => is_inside(dab[0], around[i])))
+  expect remark(tab)
+    == "“The praised bit is my favorite. It wants to be bigger.” “I've noticed one more odd bit too.”"
+}
+
+// Whether tracing any step of the stroke on his sheet lights up ink inside these outlines.
+fn traces_into(tab: BrowserTab, around: [Line]) -> Bool {
+  last = tab.attribute(css(".tracer input[type=range]"), "max")?.to_int() else panic("no slider")
+  for step in 1..=last by 3 {
+    tab.type("Trace", "{step}")
+    lit = lines_of(tab, "#example .traced").flat_map(it => it)
+    if lit.any(point => around.any(it => is_inside(point, it))) { return true }
+  }
+
+  false
+}
+
+test "scolded bits are left out, keep their outlines, and come back when that's taken back" {
+  set_time_limit(180s)
+  tab = open_with_a_blot()
+  (before, around) = (frames(tab), outlines(tab))
+  expect traces_into(tab, around)
+  judge_at(tab, blot, "Scold")
+  expect remark(tab)
+    == "“That one odd bit is my favorite. I'll be sure to keep it in.” “I'm leaving out the one scolded bit.”"
+  expect has_blot(lines_of(tab, "#example .ink"))
+  expect frames(tab).all(ink => not has_blot(ink) and reach(ink) > 25.0)
+
+  judge_at(tab, double_curl, "Scold")
+  expect remark(tab) == "“I'm leaving out the 2 scolded bits.”"
+  expect outlines(tab) == around and standings(tab) == ["scolded", "scolded"]
+  for shape in ["Ring", "Frame", "Heart"] {
+    press(tab, shape)
+    [ink] = ink_in(tab, "#sheet") else panic("one line")
+    expect line.is_loop(ink) and not traces_into(tab, around)
+  }
+
+  for place in [blot, double_curl] { judge_at(tab, place, "Take back") }
+  expect frames(tab) == before and standings(tab) == ["unjudged", "unjudged"]
+}
+
+test "an heir's verdicts change no earlier frame, and a change of zeal clears them until it's undone" {
+  set_time_limit(120s)
+  tab = open_fresh()
+  for label in ["Zigzag", "Seat Wat at the desk", "Show odd bits"] { press(tab, label) }
+  before = frames(tab)
+  [first, second] = lines_of(tab, "#example .ink")[1..] else panic("two blots")
+  judge_at(tab, first[0], "Scold")
+  expect frames(tab).all(ink => has_blot(ink))
+
+  judge_at(tab, second[0], "Scold")
+  expect frames(tab)[..2] == before[..2] and not frames(tab)[2..].any(ink => has_blot(ink))
+  expect not tab.has_text(css("body"), "were cleared")
+
+  tab.type("Zeal", "30")
+  wait(1s)
+  expect tab.is_visible("Wat's verdicts were cleared. Undo brings them back.")
+  expect frames(tab).all(ink => has_blot(ink))
+
+  press(tab, "Undo")
+  expect tab.is_visible("slips grow 25%") and standings(tab) == ["scolded", "scolded"]
+  expect not frames(tab)[2..].any(ink => has_blot(ink))
+}
+
+test "a verdict redoes only the frames from its own on, and clears later heirs' verdicts" {
+  set_time_limit(120s)
+  tab = open_fresh()
+  for label in ["Show odd bits", "Seat Hob at the desk", "Odd bit 1, unjudged"] {
+    press(tab, label)
+  }
+
+  always(() => tab.count(css("li:nth-child(-n+3) .outdated")) == 0, () => press(tab, "Praise"))
+
+  for label in ["Seat Wat at the desk", "Odd bit 2, unjudged", "Scold"] { press(tab, label) }
+  expect tab.is_visible("Hob's verdicts were cleared. Undo brings them back.")
+
+  // Saying it again takes no step.
+  for label in ["Scold", "Undo"] { press(tab, label) }
+  expect standings(tab) == ["unjudged", "unjudged"]
+  press(tab, "Seat Hob at the desk")
+  expect standings(tab) == ["praised", "unjudged", "unjudged"]
+}
+
+test "scolding the only ink is refused, and takes no step" {
+  set_time_limit(120s)
+  tab = open_fresh()
+  press(tab, "Draw your own")
+  draw(tab, "#example", long_guide)
+  tap(tab, 320, 190)
+  press(tab, "Show odd bits")
+  judge_at(tab, Point(320.0, 190.0), "Scold")
+  expect tab.has_text(css(".toast"), "That would leave him too little to decorate with.")
+  expect standings(tab) == ["unjudged"] and frames(tab).all(ink => has_blot(ink))
+  press(tab, "Undo")
+  expect lines_of(tab, "#example .ink").is_empty()
+}
+
+test "a praised hoop on the corner is saved for corners, and his only corner can be scolded" {
+  set_time_limit(120s)
+  tab = open_fresh()
+  press(tab, "Draw your own")
+  cornered = through([(100, 380), (100, 110), (540, 110)])
+  for stroke in [cornered, cornered, hoop(72, 82), hoop(320, 75)] { draw(tab, "#example", stroke) }
+  for label in ["Show odd bits", "Frame"] { press(tab, label) }
+  judge_at(tab, Point(72.0, 82.0), "Praise")
+  judge_at(tab, Point(320.0, 75.0), "Scold")
+  expect remark(tab)
+    == "“I'm saving the praised bit for corners.” “I'm leaving out the one scolded bit.”"
+  hoops = ink_in(tab, "#sheet")[1..]
+  expect hoops.size == 4
+  for corner in Shape.frame.stroke()[1..5] {
+    expect hoops.count(it => it[0].distance(corner) < 60.0) == 1
+  }
+
+  judge_at(tab, Point(72.0, 82.0), "Scold")
+  [ink] = ink_in(tab, "#sheet") else panic("one line")
+  expect line.is_loop(ink)
+}
+
+fn press_by_keyboard(tab: BrowserTab, label: Str, key: Str) {
+  for _ in 0..60 {
+    if not tab.is_focused(label) { tab.press("tab") }
+  }
+
+  expect tab.is_focused(label)
+  tab.press(key)
+  wait(1s)
+}
+
+test "a keyboard can praise, and the verdict outlasts new ink and a reload, until a new example" {
+  set_time_limit(120s)
+  tab = open_fresh()
+  fresh = frames(tab)
+  press_by_keyboard(tab, "Show odd bits", "space")
+  press_by_keyboard(tab, "Odd bit 1, unjudged", "enter")
+  press_by_keyboard(tab, "Praise", "enter")
+  expect tab.is_focused("Praise")
+  press_by_keyboard(tab, "Show odd bits", "space")
+  tap(tab, 160, 260)
+  tab.reload()
+  wait(1s)
+  expect_a_growing_double_curl_and_a_blot(tab)
+
+  press(tab, "Show odd bits")
+  expect standings(tab) == ["unjudged", "praised"] and tab.count(css(".frame .odd-bit")) == 0
+  press(tab, "Save his sheet")
+  [file] = tab.downloads() else panic("one file")
+  expect file.body.count(it => it == '<') == 3
+
+  press(tab, "Curls")
+  expect standings(tab) == ["unjudged"] and frames(tab) == fresh
 }

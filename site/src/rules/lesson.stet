@@ -14,8 +14,9 @@ import ./verdict { Verdict }
 import ./wishes
 
 // `slips_per_step` is how often he means to repeat his favorites among the slips. The blots that
-// are left out are those beyond the ends of the example's running lines. Of the odd bits,
-// `corner_bits` are those that he's saving for corners. The scolded ones are only in `reading`.
+// are left out are those beyond the ends of the example's running lines. `odd_bits` counts those
+// that aren't praised or scolded, and `corner_bits` those of them that he's saving for corners. The
+// scolded slips are only in `reading`.
 pub type Lesson {
   pub readonly reading: Reading,
   pub readonly ribbon: Ribbon,
@@ -124,6 +125,7 @@ pub fn Lesson.new(
   has_marks = source.strands.size > source.running_count()
   fewest_slips = if zeal == 0 and has_marks { found.size } else { 0 }
   cuts = ribbon.crossings(source.strands, source.steps.size)
+  unjudged = found.filter(slip => slip.standing == :unjudged)
   Lesson {
     reading: plain,
     joins: joins_of(source, cuts, found),
@@ -131,8 +133,8 @@ pub fn Lesson.new(
     tally: counted,
     ribbon: source,
     slips: found,
-    odd_bits: slips.odd_bits(found, is_heir),
-    corner_bits: slips.odd_bits(found.filter(slip => slip.is_for_corners(source)), is_heir),
+    odd_bits: slips.odd_bits(unjudged, is_heir),
+    corner_bits: slips.odd_bits(unjudged.filter(slip => slip.is_for_corners(source)), is_heir),
     blots_left_out: example.ink.count(stroke => blot.is_blot(stroke)) - enlarged.blots.size,
     favorites,
     slips_per_step,

@@ -35,7 +35,7 @@ pub fn Outline.has(self, place: Point, slack: F64 = 0.0) -> Bool {
 }
 
 // Half the size of the tag that has an outline's number.
-pub const tag_radius = 14.0
+pub const tag_radius = 17.0
 
 // A place for each outline's tag, just outside it. It's the first from the top that's well clear of
 // the ink and of the other outlines and tags, or else the clearest.

@@ -51,3 +51,31 @@ pub fn Row.take_on(edit self, stroke: Track, verdicts: [Verdict] = []) {
     lesson: learned,
   })
 }
+
+pub fn Row.is_for(self, masters: Drawing, zeal: Zeal) -> Bool {
+  @masters == masters and @zeal == zeal
+}
+
+// Dismisses the first apprentice whose stroke or verdicts aren't these, and all who come after him.
+pub fn Row.dismiss_outdated(edit self, strokes: [Track], verdicts: [Verdict]) {
+  claim @apprentices.size <= min(strokes.size, old @apprentices.size)
+  claim every i, pupil in @apprentices {
+    identical(pupil, old @apprentices[i]) and pupil.is_up_to_date(i, strokes, verdicts)
+  }
+
+  // Nobody before him is dismissed.
+  claim if (old @apprentices).get(@apprentices.size) is some(next) {
+    not next.is_up_to_date(@apprentices.size, strokes, verdicts)
+  }
+
+  var kept = 0
+  while kept < @apprentices.size and @apprentices[kept].is_up_to_date(kept, strokes, verdicts) {
+    kept += 1
+  }
+
+  @apprentices.truncate(kept)
+}
+
+fn Apprentice.is_up_to_date(self, place: Int, strokes: [Track], verdicts: [Verdict]) -> Bool {
+  strokes.get(place) == @showpiece.guide and @verdicts == verdict.given_to(verdicts, place)
+}

@@ -95,10 +95,55 @@ fn remarks(learned: Lesson, is_zealous: Bool) -> Text {
   // A zealous heir makes no promise, so he has none to hold back.
   saved = if is_zealous { 0 } else { learned.corner_bits }
   kept = learned.odd_bits - saved
-  var said = apologies(learned)
-  if saved > 0 { said.insert(0, reservation(saved, kept > 0)) }
-  if kept > 0 or said.is_empty() { said.insert(0, remark(kept, is_zealous)) }
+  favors = favor(learned, is_zealous)
+  var said = favors + obedience(learned) + apologies(learned)
+  if saved > 0 {
+    said.insert(favors.size, reservation(saved, kept > 0 or not favors.is_empty()))
+  }
+
+  if kept > 0 and not favors.is_empty() {
+    said.insert(favors.size, afterthought(kept, is_zealous))
+  } else if kept > 0 or said.is_empty() {
+    said.insert(0, remark(kept, is_zealous))
+  }
+
   said.join(" ")
+}
+
+// What he says of the praised bits, if there are any.
+fn favor(learned: Lesson, is_zealous: Bool) -> List<Text> {
+  praised = learned.slips.filter(slip => slip.is_praised())
+  if praised.is_empty() { return [] }
+  if praised.all(slip => slip.is_for_corners(learned.ribbon)) {
+    return ["“I'm saving the praised bit for corners.”"]
+  }
+
+  [compliment(praised.size, is_zealous)]
+}
+
+table compliment(praised: Int, is_zealous: Bool) -> Text {
+  1     | false => "“The praised bit is my favorite. I'll be sure to keep it in.”"
+  1     | true  => "“The praised bit is my favorite. It wants to be bigger.”"
+  count | false => "“The {count} praised bits are my favorites. I'll be sure to keep them in.”"
+  count | true  => "“The {count} praised bits are my favorites. They want to be bigger.”"
+}
+
+// What he says of the odd bits that come after a praised one.
+table afterthought(others: Int, is_zealous: Bool) -> Text {
+  1     | false => "“I'll keep one more odd bit too.”"
+  1     | true  => "“I've noticed one more odd bit too.”"
+  count | false => "“I'll keep {count} more odd bits too.”"
+  count | true  => "“I've noticed {count} more odd bits too.”"
+}
+
+// What he says of the scolded bits, if there are any.
+fn obedience(learned: Lesson) -> List<Text> {
+  scolded = learned.reading.bits.count(bit => bit.standing == :scolded)
+  if scolded == 0 { return [] }
+  things = if scolded == 1 { "one scolded bit" } else { "{scolded} scolded bits" }
+  var said: List<Text> = ["“I'm leaving out the {things}.”"]
+  if learned.reading.is_starved() { said.push("“That leaves me too little to decorate with.”") }
+  said
 }
 
 table reservation(saved: Int, keeps_others: Bool) -> Text {

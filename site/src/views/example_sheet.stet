@@ -7,7 +7,7 @@ import ../rules/track { Track }
 import ../school
 import ../studio
 import ../svg
-import ./odd_bits { OddBitsSwitch, Outlines }
+import ./odd_bits { Bench, OddBitsSwitch, Outlines }
 import ./paper { Paper, Prompt }
 import ./portrait { Portrait, name_of }
 import ./tracer { ExampleColors, TracedSource }
@@ -37,9 +37,9 @@ view MastersExample() {
     <Paper
       id="example"
       label="Your example"
-      tool={if judging.is_on { none } else if studio.guide is none { :pencil } else { :pen }}
+      tool={if judging.is_on { :finger } else if studio.guide is none { :pencil } else { :pen }}
       on.stroke={studio.draw_on_example(value)}
-      on.tap={studio.blot(value)}
+      on.tap={if judging.is_on { judging.pick_at(value) } else { studio.blot(value) }}
     >
       if studio.guide is some(guide) {
         <Example guide={guide} ink={studio.ink}/>
@@ -50,6 +50,7 @@ view MastersExample() {
       }
     </Paper>
     <footer>
+      <Bench/>
       <div class="choices" role="group" aria-label="Ready-made examples">
         for sample in Sample.all {
           <button class="ghost small" on.click={studio.use_sample(sample)}>{sample.label}</button>
@@ -85,12 +86,18 @@ view HandedExample(heir: Int) {
       </hgroup>
       <OddBitsSwitch/>
     </header>
-    <Paper id="example" label={@title} tool={none}>
+    <Paper
+      id="example"
+      label={@title}
+      tool={if judging.is_on { :finger } else { none }}
+      on.tap={judging.pick_at(value)}
+    >
       if school.seated is some(pupil) {
         <Example guide={pupil.example.guide} ink={pupil.example.ink}/>
       }
     </Paper>
     <footer>
+      <Bench/>
       <button class="small" on.click={studio.seat(0)}>
         <Icon name={icons.arrow_left}/>"Back to your example"
       </button>

@@ -6,13 +6,17 @@ import ../rules/track
 import ../rules/workshop
 import ../svg
 
-pub type Tool = pencil | pen
+// A finger only taps, and leaves no line.
+pub type Tool = pencil | pen | finger
 
 // A stroke that's still being drawn.
 data Gesture { pointer: Int, points: Line, length: F64 = 0.0 }
 
 // A press that travels no further than this is a tap.
 const longest_tap = 5.0
+
+// A finger can't draw, so it's allowed to wander further.
+const longest_finger_tap = 16.0
 
 // With no `tool`, the sheet is only for looking at.
 pub view Paper(
@@ -46,7 +50,11 @@ pub view Paper(
     held = @gesture else return
     if held.pointer != event.id { return }
     @gesture = none
-    if held.length <= longest_tap { on.tap(held.points[0]) } else { on.stroke(held.points) }
+    if held.length <= (if tool == :finger { longest_finger_tap } else { longest_tap }) {
+      on.tap(held.points[0])
+    } else if tool != :finger {
+      on.stroke(held.points)
+    }
   }
 
   // Escape drops the stroke, and so does leaving the window, where the release would be missed.
@@ -73,7 +81,8 @@ pub view Paper(
 
   <svg
     class="paper"
-    class.drawable={tool is not none}
+    class.drawable={tool == :pencil or tool == :pen}
+    class.pickable={tool == :finger}
     viewBox="0 0 {sheet.width} {sheet.height}"
     role="img"
     aria-label={label}
@@ -85,7 +94,7 @@ pub view Paper(
     ...
   >
     children()
-    if @gesture is some(held) {
+    if @gesture is some(held) and tool != :finger {
       <path
         class={if tool == :pen { "wet ink" } else { "wet pencil" }}
         d={svg.path([held.points])}
