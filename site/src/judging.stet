@@ -36,6 +36,13 @@ pub live picked: Size? = match @picked_stretch {
   none => none
 }
 
+// The ordinary ink that's picked, if it isn't an odd bit that is.
+pub live ordinary: Bit? = if @picked is none and @picked_stretch is some(stretch) {
+  @pupil?.lesson.reading.ordinary_bit(stretch)
+} else {
+  none
+}
+
 task drop_the_pick {
   restart on @example, studio.seated
 
@@ -46,17 +53,19 @@ pub fn switch(is_now_on: Bool) { @is_on = is_now_on }
 
 pub fn pick(bit: Bit) { @picked_stretch = bit.passage }
 
-// A tap picks the tag or the outline that it's in. Of outlines that overlap, it picks the smallest.
+// A tap picks the tag or the outline that it's in, or failing that, the ink that it's near. Of
+// outlines that overlap, it picks the smallest.
 pub fn pick_at(place: Point) {
   tagged = @tags.find_where(tag => tag.distance(place) <= outline.tag_radius)
   around = @bits.filter(bit => bit.outline.has(place))
   @picked_stretch = tagged.map(i => @bits[i].passage)
     else around.min_by(bit => line.length(bit.outline.line()))?.passage
+    else @pupil?.lesson.reading.passage_near(place)
 }
 
 pub fn judge(opinion: Opinion) {
-  bit = @bits[@picked else return]
-  given = Verdict { apprentice: studio.seated, opinion, passage: bit.passage }
+  stretch = @picked.map(i => @bits[i].passage) else @ordinary?.passage else return
+  given = Verdict { apprentice: studio.seated, opinion, passage: stretch }
   studio.judge(given, @example else return)
 }
 

@@ -1,7 +1,7 @@
 // Seeing the odd bits on an example, and praising and scolding them.
-import test_tabs { BrowserTab, css, open_tab, wait }
+import test_tabs { BrowserTab, css, open_blank_tab, open_tab, wait }
 import ./hands { draw, frame, ink_in, lines_of, remark }
-import ./rules/fixtures { hoop, is_inside, is_whole_blot, long_guide, through }
+import ./rules/fixtures { hoop, is_inside, is_leaf, is_whole_blot, long_guide, through }
 import ./rules/line { Line }
 import ./rules/point { Point }
 import ./rules/shapes { Shape }
@@ -273,4 +273,49 @@ test "a keyboard can praise, and the verdict outlasts new ink and a reload, unti
 
   press(tab, "Curls")
   expect standings(tab) == ["unjudged"] and frames(tab) == fresh
+}
+
+test "an ordinary leaf can be praised and grows, until another praise replaces it" {
+  set_time_limit(120s)
+  tab = open_fresh()
+  for label in ["Vine", "Show odd bits"] { press(tab, label) }
+  place = Point(69.0, 279.0)
+  leaf = lines_of(tab, "#example .ink")[1..].min_by(it => fixtures.middle_of(it).distance(place))
+    else panic("no leaf")
+  tap(tab, 69, 279)
+  expect outlines(tab).size == 1 and tab.is_disabled("Scold")
+  press(tab, "Praise")
+  expect standings(tab) == ["praised", "unjudged"] and number_at(tab, 205, 90) == 2
+  expect leaf.all(point => is_inside(point, outlines(tab)[0]))
+  expect frames(tab).all(vine => line.is_loop(vine[0]))
+  expect frame(tab, 5)[1..].any(it => {
+    is_leaf(it)
+      and line.length(it) >= 2.0 * line.length(leaf)
+      and not is_inside(fixtures.middle_of(it), ring)
+  })
+
+  // It's only an odd bit while it's praised.
+  press(tab, "Take back")
+  expect standings(tab) == ["unjudged"] and tab.is_focused("Praise")
+  press(tab, "Praise")
+  expect standings(tab) == ["praised", "unjudged"]
+
+  judge_at(tab, Point(205.0, 90.0), "Praise")
+  expect standings(tab) == ["praised"] and number_at(tab, 205, 90) == 1
+}
+
+test "on a phone, a finger picks an outline, and nothing runs off the screen" {
+  set_time_limit(120s)
+  tab = open_blank_tab()
+  tab.add_touch_screen()
+  tab.resize(360, 740)
+  tab.visit("/")
+  wait(1s)
+  tab.tap("Show odd bits")
+  tab.finger_down(css("#example"), 205.0, 95.0)
+  tab.finger_move(css("#example"), 213.0, 95.0)
+  tab.finger_up()
+  tab.tap("Scold")
+  wait(1s)
+  expect standings(tab) == ["scolded"] and not tab.overflows_horizontally(css("html"))
 }

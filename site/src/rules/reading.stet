@@ -20,11 +20,16 @@ pub type Reading {
   pub readonly slips: List<Slip>,
   pub readonly bits: List<Bit>,
   pub readonly verdicts: List<Verdict>,
+  guide: Track,
   shunned: Set<Int>,
 }
 
 // A scolding has to leave this many steps in a row, with some ink on them.
 const fewest_steps_left = 10
+
+// A tap this near to ordinary ink picks so many steps of it.
+const reach_of_a_tap = 16.0
+const steps_for_a_tap = 10
 
 pub fn Reading.new(example: Drawing, is_heir: Bool, verdicts: [Verdict] = []) -> Reading {
   claim every dab in result.ribbon.blots { example.has(dab.origins) }
@@ -51,7 +56,7 @@ pub fn Reading.new(example: Drawing, is_heir: Bool, verdicts: [Verdict] = []) ->
 
   bits.sort_by(bit => bit.passage.from)
   shunned = shunned_steps(found, bits, ink).map(step => source.steps[step].origin)
-  Reading { ribbon: source, slips: found, bits, verdicts, shunned: Set.of(shunned) }
+  Reading { ribbon: source, slips: found, bits, verdicts, guide, shunned: Set.of(shunned) }
 }
 
 // The master's own praise takes the place of any that came with the picture.
@@ -75,6 +80,37 @@ pub fn Reading.is_starved(self) -> Bool {
   not lone.runs_of(@ribbon.steps.map(step => @allows(step.origin))).any(run => {
     run.to - run.from >= fewest_steps_left and inked.any(step => run.from <= step < run.to)
   })
+}
+
+// The stretch of guide that a tap near some ink means. That's all of the slip that the ink is in,
+// or else the ordinary steps around it. It's none if he doesn't copy that ink.
+pub fn Reading.passage_near(self, place: Point) -> Passage? {
+  var nearest: Int? = none, least = reach_of_a_tap
+  for step, ink in @ribbon.ink_by_step() {
+    for point in ink {
+      if point.distance(place) < least { (nearest, least) = (step, point.distance(place)) }
+    }
+  }
+
+  tapped = try nearest
+  if @slips.first_where(slip => slip.has(tapped)) is some(slip) {
+    return passage_of(slip.span(), @ribbon, @guide)
+  }
+
+  is_ordinary = List.filled_by(@ribbon.steps.size, step => {
+    @allows(@ribbon.steps[step].origin) and not @slips.any(slip => slip.has(step))
+  })
+
+  run = try lone.runs_of(is_ordinary).first_where(it => it.from <= tapped < it.to)
+  from = max(min(tapped - steps_for_a_tap / 2, run.to - steps_for_a_tap), run.from)
+  passage_of(Span { from, to: min(from + steps_for_a_tap, run.to) }, @ribbon, @guide)
+}
+
+// The odd bit that an ordinary stretch would be. It's none if that's beyond the ribbon's ends.
+pub fn Reading.ordinary_bit(self, stretch: Passage) -> Bit? {
+  span = try spans_of(stretch, @ribbon, @guide).first()
+  ink = @ribbon.ink_by_step()[span.from..span.to].flat_map(it => it)
+  bit_for(stretch, :unjudged, ink, @guide)
 }
 
 // The steps of the scolded slips, and the ordinary steps whose ink leans into a scolded outline.

@@ -30,3 +30,17 @@ test "a tag is on the sheet, and covers no ink" {
   expect 14.0 <= tag.y <= 426.0
   expect example.ink.flat_map(it => it).all(point => point.distance(tag) > 14.0)
 }
+
+test "a tap on ordinary ink picks 40 of the guide, clear of the odd bits and the ribbon's ends" {
+  plain = Reading(with_blots(waves(), [Point(300.0, 170.0)]), false)
+  expect plain.bits.map(bit => bit.passage) == [Passage { from: 45, to: 55 }]
+  (x, from) = each((201.0, 20), (105.0, 1), (275.0, 35), (301.0, 45), (325.0, 55))
+  expect plain.passage_near(Point(x, 200.0)) == Passage { from, to: from + 10 }
+}
+
+test "a tap picks nothing on bare paper, or on ink that he leaves out" {
+  example =
+    with_blots(Drawing { ..waves(), ink: [fixtures.wave(100, 300, 10.0)] }, [Point(450.0, 180.0)])
+  expect Reading(example, false).passage_near(each(Point(200.0, 240.0), Point(450.0, 180.0)))
+    is none
+}

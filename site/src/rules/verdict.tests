@@ -248,6 +248,7 @@ test "a very long praised bit leaves a blot its place on the Ring" {
 
 type Shapes = List<Shape> where 1 <= it.size <= 3
 
+// The praise goes to an odd bit or to ordinary ink, about as often each.
 test "a praised bit and a lone blot both reach every later frame" (
   style: Style,
   extras: Extras,
@@ -264,15 +265,17 @@ test "a praised bit and a lone blot both reach every later frame" (
     var verdicts = List<Verdict>()
     if apprentice == judged {
       plain = Reading(next_example(masters, row), apprentice > 0)
-      slip = plain.slips.get(Int(choice) % max(plain.slips.size, 1)) else return
-      if slip.is_for_corners(plain.ribbon) { return }
-      bit = plain.bits[Int(choice) % plain.bits.size]
-      verdicts.push(Verdict { apprentice, opinion: :praise, passage: bit.passage })
+      ink = plain.ribbon.ink_by_step().flat_map(it => it)
+      tapped = plain.passage_near(ink[Int(choice) * ink.size / 256]) else panic("he copies it")
+      outlined = plain.bits.get(Int(choice) % (2 * plain.bits.size + 1))?.passage
+      verdicts.push(Verdict { apprentice, opinion: :praise, passage: outlined else tapped })
     }
 
     row.take_on(track_of(shapes[apprentice * shapes.size / 8].stroke()), verdicts: verdicts)
   }
 
+  first = row.apprentices[judged].lesson
+  if first.slips.any(it => it.is_praised() and it.is_for_corners(first.ribbon)) { return }
   for pupil in row.apprentices[judged..] {
     expect copies_the_praise(pupil) and not cuts_the_praise(pupil) and closes_his_lines(pupil)
     expect pupil.showpiece.blots().is_empty() == row.apprentices[0].lesson.ribbon.blots.is_empty()

@@ -31,6 +31,7 @@ view Emblem(standing: Standing, ...svg) {
 
 // These go on the example's sheet, under its ink.
 pub view Outlines() {
+  if judging.ordinary is some(bit) { <path class="halo" d={svg.path([bit.outline.line()])}/> }
   for i, bit in judging.bits key i {
     place = judging.tags[i]
     <g class="odd-bit {look_of(bit.standing)}" class.picked={judging.picked == i}>
@@ -76,13 +77,13 @@ pub view Bench() {
             "{i + 1}"<Emblem class="emblem" standing={bit.standing}/>
           </button>
         }
-        <span>{advice(judging.bits.is_empty(), @standing)}</span>
+        <span>{advice(judging.ordinary is not none, judging.bits.is_empty(), @standing)}</span>
       </div>
       <div class="verdicts" role="group" aria-label="Your verdict">
         <button
           id="praise"
           class="small"
-          disabled={@standing is none}
+          disabled={@standing is none and judging.ordinary is none}
           on.click={if @standing != :praised { judging.judge(:praise) }}
         >
           <Icon name={icons.star}/>"Praise"
@@ -106,11 +107,12 @@ pub view Bench() {
   }
 }
 
-table advice(has_no_bits: Bool, picked: Standing?) -> Str {
-  true  | none             => "No odd bits."
-  false | none             => "Pick one."
-  _     | some(:unjudged)  => "Not judged."
-  _     | some(:inherited) => "Inherited praise."
-  _     | some(:praised)   => "Praised."
-  _     | some(:scolded)   => "Scolded."
+table advice(is_ordinary: Bool, has_no_bits: Bool, picked: Standing?) -> Str {
+  true | _     | _                => "Ordinary ink."
+  _    | true  | none             => "No odd bits. Tap any ink."
+  _    | false | none             => "Pick one, or tap any ink."
+  _    | _     | some(:unjudged)  => "Not judged."
+  _    | _     | some(:inherited) => "Inherited praise."
+  _    | _     | some(:praised)   => "Praised."
+  _    | _     | some(:scolded)   => "Scolded."
 }
