@@ -18,6 +18,10 @@ pub type Row { masters: Drawing, zeal: Zeal, pub readonly apprentices: List<Appr
   claim every i in 1..@apprentices.size {
     is_taught_by(@apprentices[i], @apprentices[i - 1].showpiece.drawing(), @zeal, true)
   }
+  // None of them has copied a step that was scolded on his example.
+  claim every pupil in @apprentices {
+    every origin in pupil.showpiece.origins { not verdict.is_scolded(pupil.verdicts, origin) }
+  }
 
 spec fn is_taught_by(pupil: Apprentice, example: Drawing, zeal: Zeal, is_heir: Bool) -> Bool {
   identical(pupil.example, example)

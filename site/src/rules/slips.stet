@@ -70,6 +70,9 @@ pub fn find(source: Ribbon, is_heir: Bool = false, rulings: [Ruling] = []) -> Li
       or (is_heir and lone.is_held(source, span, rulings.map(it => it.span)))
   }
 
+  // No verdict is split between two slips, or lost.
+  claim every ruling in rulings { is_obeyed(result, ruling) }
+
   // The first apprentice looks at the lines without the lone blots, so that a tap hides no other
   // slip from him. An heir doesn't, or he'd take each of his teacher's joins for one.
   seen = if is_heir or source.is_dotted { source } else { Ribbon { ..source, blots: [] } }
@@ -91,6 +94,15 @@ spec fn has_slip_for(found: [Slip], step: Int) -> Bool {
 spec fn has_slip_round(found: [Slip], span: Span) -> Bool {
   any slip in found {
     slip.has_mark and slip.from <= span.from and span.to <= slip.to
+  }
+}
+
+// One slip has all of its span, and stands as it says, unless another ruling outweighs it.
+spec fn is_obeyed(found: [Slip], ruling: Ruling) -> Bool {
+  ruling.standing == :unjudged or any slip in found {
+    slip.from <= ruling.span.from
+      and ruling.span.to <= slip.to
+      and Int(slip.standing) >= Int(ruling.standing)
   }
 }
 
@@ -117,13 +129,27 @@ fn with_marks(breaks: [Slip], spans: [Span], grains: [Grain]) -> List<Slip> {
 // Makes one slip of a ruling's span and the slips that it meets. A break in the rhythm may be ink
 // that the master has added there since. In an heir's example it can't be, so it adds no length.
 fn overrule(edit found: List<Slip>, ruling: Ruling, grains: [Grain], is_heir: Bool) {
+  claim is_obeyed(found, ruling)
+  claim every other: Ruling {
+    if is_obeyed(old found, other) { is_obeyed(found, other) }
+  }
+
   claim every span: Span {
     if has_slip_round(old found, span) { has_slip_round(found, span) }
   }
 
   var from = ruling.span.from, to = ruling.span.to, standing = ruling.standing
   met = found.filter(slip => slip.span().meets(ruling.span))
-  for slip in met {
+  for i, slip in met {
+    invariant from <= ruling.span.from
+      and ruling.span.to <= to
+      and Int(standing) >= Int(ruling.standing)
+    invariant every taken in met[..i] {
+      if taken.has_mark or taken.standing != :unjudged {
+        from <= taken.from and taken.to <= to and Int(standing) >= Int(taken.standing)
+      }
+    }
+
     if is_heir and not slip.has_mark and slip.standing == :unjudged { continue }
     (from, to) = (min(from, slip.from), max(to, slip.to))
     if Int(slip.standing) > Int(standing) { standing = slip.standing }
@@ -145,6 +171,10 @@ fn overrule(edit found: List<Slip>, ruling: Ruling, grains: [Grain], is_heir: Bo
 // Adds a blot to the slip that it lies in, or else gives it a slip between its neighbors.
 fn take_in(edit found: List<Slip>, dab: Blot, grains: [Grain]) {
   require dab.step < grains.size
+  claim every ruling: Ruling {
+    if is_obeyed(old found, ruling) { is_obeyed(found, ruling) }
+  }
+
   claim has_slip_for(found, dab.step)
   claim every step: Int {
     if has_slip_for(old found, step) { has_slip_for(found, step) }

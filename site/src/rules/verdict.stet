@@ -16,6 +16,10 @@ pub fn given_to(verdicts: [Verdict], apprentice: Int) -> List<Verdict> {
 
 // Whether any of them scolds this step of the guide.
 pub fn is_scolded(verdicts: [Verdict], step: Int) -> Bool {
+  claim every it in verdicts {
+    if it.opinion == :scolding and it.passage.from <= step < it.passage.to { result }
+  }
+
   verdicts.any(it => it.opinion == :scolding and it.passage.has(step))
 }
 

@@ -177,10 +177,15 @@ fn praised_helpings(praised: [Slip], others: [Slip], count: Int, most_blots: Int
 
   for places in reverse 2..=count {
     turns = praised_first(praised, others, places)
-    if turns.count(has_blot) <= 1 or turns.sum(slip => slip.blots) <= most_blots { return turns }
+    if turns.sum(slip => slip.blots) <= most_blots { return turns }
   }
 
-  in_turn(praised, 1)
+  // Blots that share one slip keep their turn, however many they are.
+  if count >= 2 and not praised.any(has_blot) {
+    praised_first(praised, others, 2)
+  } else {
+    in_turn(praised, 1)
+  }
 }
 
 // A slip for each place. The praised ones have the first turn and any spare ones. Each of them has
@@ -189,6 +194,7 @@ fn praised_first(praised: [Slip], others: [Slip], places: Int) -> List<Slip> {
   require places >= 2 and praised.size >= 1
   claim result.size == places and if praised.all(is_praised) { is_praised(result[0]) }
   claim if praised.any(has_blot) { result.any(has_blot) }
+  claim if has_blot(result[0]) { praised.any(has_blot) }
   claim if others.any(has_blot) { result[1..].any(has_blot) }
   claim if others.any(is_keepsake) { result[1..].any(is_keepsake) }
 
@@ -205,13 +211,15 @@ fn praised_first(praised: [Slip], others: [Slip], places: Int) -> List<Slip> {
 fn in_turn(favorites: [Slip], places: Int) -> List<Slip> {
   require places >= 1 and favorites.size >= 1
   claim result.size == places
-  claim if favorites.any(has_blot) { result.any(has_blot) }
+  claim if favorites.all(is_praised) { result.all(is_praised) }
+  claim result.any(has_blot) == favorites.any(has_blot)
   claim if favorites.any(is_keepsake) { result.any(is_keepsake) }
 
   var kept: List<Slip> = favorites
   while kept.size > places and favorites.any(is_keepsake) {
     invariant kept.count(has_blot) == favorites.count(has_blot) and kept.size >= 1
     invariant kept.any(is_keepsake) == favorites.any(is_keepsake)
+    invariant if favorites.all(is_praised) { kept.all(is_praised) }
 
     if kept.find_last_where(slip => not is_keepsake(slip)) is some(i) {
       _ = kept.remove(i)

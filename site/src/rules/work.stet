@@ -194,7 +194,7 @@ spec fn Work.has_pen_up_at(self, place: Point) -> Bool {
 // The finished picture, with nothing about the example that it came from.
 pub fn Work.drawing(self) -> Drawing {
   claim identical(result.guide, @guide) and identical(result.ink, @ink())
-  claim result.running == @running_count() and result.praised == @praised
+  claim result.running == @running_count() and identical(result.praised, @praised)
 
   Drawing { guide: @guide, ink: @ink(), running: @running_count(), praised: @praised }
 }
