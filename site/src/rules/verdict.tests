@@ -11,6 +11,7 @@ import ./row { Apprentice, Row }
 import ./shapes { Shape }
 import ./study { Drawing }
 import ./trace
+import ./track { Track }
 import ./work { Work }
 
 // A blot or a hoop beside a guide: how far along it is, and how far to the left.
@@ -335,4 +336,49 @@ test "a praised hoop stays praised where it's nearer to another part of the stro
     expect praised.all(bit => pupil.example.ink[1..].any(ink => ink.all(it => bit.outline.has(it))))
     expect copies_the_praise(pupil)
   }
+}
+
+type Corners = List<(u8, u8)> where it.size <= 6
+type Anywhere = List<(Opinion, u8, u8)> where it.size <= 3
+
+fn scrawl(corners: Corners) -> Line { corners.map(((x, y)) => Point(F64(x) / 2.0, F64(y) / 2.0)) }
+
+// Ink that's added later can leave a verdict anywhere on the guide, over any ink or none.
+test "any verdicts on any scrawl can be learned from and handed on" (
+  guide: Corners,
+  is_closed: Bool,
+  ink: (Corners, Corners),
+  extras: Extras,
+  stretches: Anywhere,
+  stroke: Corners,
+) {
+  set_time_limit(120s)
+  plain = scrawl(guide)
+  under = Track.of(if is_closed { plain + plain[..min(plain.size, 1)] } else { plain }) else return
+  verdicts = stretches.map(((opinion, start, length)) => {
+    from = Int(start) % under.steps()
+    to = from
+      + 1
+      + Int(length) % (if under.is_closed { under.steps() } else { under.steps() - from })
+    Verdict { apprentice: 0, opinion, passage: Passage(under, from, to) }
+  })
+
+  var row =
+    Row(with_extras(Drawing { guide: under, ink: [scrawl(ink.0), scrawl(ink.1)] }, extras), 40)
+  onto = Track.of(scrawl(stroke)) else track_of(arc(60.0, 1.0))
+  row.take_on(onto, verdicts: verdicts)
+  for _ in 0..2 { row.take_on(onto) }
+  for pupil in row.apprentices {
+    ink_drawn = pupil.showpiece.ink()
+    expect ink_drawn.all(it => it.all(point => point.distance(Point(64.0, 64.0)) < 600.0))
+    expect ink_drawn[..pupil.showpiece.running_count()].all(
+      it => line.is_loop(it) or not onto.is_closed
+    )
+  }
+
+  // Each verdict has an outline, by which it can be taken back.
+  bits = row.apprentices[0].lesson.reading.bits
+  expect verdicts.all(
+    given => bits.any(bit => bit.standing != :unjudged and bit.passage.meets(given.passage))
+  )
 }
