@@ -70,8 +70,16 @@ fn Lens.new(steps: Int, found: [Slip], zeal: Zeal) -> Lens {
 
     // A scolded slip keeps to whole steps, so that none of its ink slides into a step that's
     // copied.
-    is_scolded = found.any(slip => slip.from == s + 1 and slip.standing == :scolded)
-    positions.push(if is_scolded { position.ceil() } else { position })
+    // With praise the last cut does too, or a praised mark might lose the only end that it has.
+    is_whole = found.any(slip => {
+      if slip.standing == :scolded {
+        slip.from == s + 1
+      } else {
+        slip.is_praised() and s + 1 == steps
+      }
+    })
+
+    positions.push(if is_whole { position.ceil() } else { position })
   }
 
   Lens { gains, positions }

@@ -1,6 +1,8 @@
 // What an apprentice has learned from his example, and how he weighs one stretch against another.
 import ./blot
 import ./enlarge { Zeal }
+import ./lone { Span }
+import ./plan
 import ./reading { Reading }
 import ./ribbon { Crossing, Ribbon }
 import ./search
@@ -92,6 +94,9 @@ const cost_of_cutting_praise = 10_000_000.0
 // This is more than a tear at every step of the longest stroke.
 const cost_of_disobeying = 1e9
 
+// With so much at stake, a spare line has to cost more still.
+const cost_of_the_impossible = 1e12
+
 // And he'll put up with any bend rather than leave a stroke with no ink at all.
 const cost_of_a_bare_stroke = 300_000.0
 
@@ -128,7 +133,7 @@ pub fn Lesson.new(
   unjudged = found.filter(slip => slip.standing == :unjudged)
   Lesson {
     reading: plain,
-    joins: joins_of(source, cuts, found),
+    joins: joins_of(source, cuts, all_slips),
     levers: ribbon.levers(cuts),
     tally: counted,
     ribbon: source,
@@ -148,6 +153,7 @@ fn joins_of(source: Ribbon, cuts: [List<Crossing>], found: [Slip]) -> List<List<
 
   steps = source.steps.size
   (grains, rooms) = (texture.grains(source), spacing.rooms(source))
+  is_judged = found.any(slip => slip.standing != :unjudged)
   slights = List.filled_by(steps + 1, cut => slight(found, cut))
 
   // Two places are as unlike one way round as the other, so each pair is only compared once.
@@ -160,6 +166,7 @@ fn joins_of(source: Ribbon, cuts: [List<Crossing>], found: [Slip]) -> List<List<
       due = min(before + 1, steps - 1)
       unlike = unlikenesses[max(due, after)][min(due, after)] * cost_of_unlike_ink
       (leaving, arriving) = (cuts[before + 1], cuts[after])
+      if is_judged and leaving.size != arriving.size { return cost_of_the_impossible }
       flaw = unlike + roughness(leaving, arriving)
       glare = min(flaw, worst_flaw).powi(2) / glaring_flaw
       uneven = unevenness(rooms[before + 1], rooms[after])
@@ -232,16 +239,17 @@ pub fn Lesson.choose(self, stroke: Track) -> List<Size> {
 
   var best = @cheapest_that_fits(misfits, stroke.is_closed)
 
-  // Verdicts can leave so little else to copy that the joins would cost more than a wish is worth.
-  if @is_judged() {
+  // Verdicts can leave so few ways to a praised slip or a blot that the shortlist misses them, or
+  // that the joins cost more than the wish is worth. Then he insists, and weighs every join.
+  if @reading.bits.any(bit => bit.standing != :unjudged) {
     dearest = [
-      @favorites.filter(it => it.is_praised()).map(it => it.from),
-      @ribbon.lone_blots().map(dab => dab.step),
+      @favorites.filter(it => it.is_praised()).map(it => it.span()),
+      @ribbon.lone_blots().map(dab => Span { from: dab.step, to: dab.step + 1 }),
     ]
 
-    if dearest.any(steps => steps.any(it => wished.has(it)) and not steps.any(it => best.has(it))) {
-      for steps in dearest { insist(edit misfits, wished, steps) }
-      best = @cheapest_that_fits(misfits, stroke.is_closed)
+    if dearest.any(spans => is_denied(spans, wished, best)) {
+      for spans in dearest { insist(edit misfits, wished, spans) }
+      best = @cheapest_that_fits(misfits, stroke.is_closed, shortlist_size: @joins.size)
     }
   }
 
@@ -264,13 +272,18 @@ pub fn Lesson.choose(self, stroke: Track) -> List<Size> {
   @cheapest_near(inked, misfits, stroke.is_closed) else marked
 }
 
-fn Lesson.is_judged(self) -> Bool { @reading.bits.any(bit => bit.standing != :unjudged) }
+// Whether he wished for one of these spans, and has no whole copy of any.
+fn is_denied(spans: [Span], wished: [Int?], chosen: [Size]) -> Bool {
+  stretches = plan.stretches_of(chosen)
+  spans.any(span => wished.has(span.from))
+    and not spans.any(span => stretches.any(it => it.holds(span)))
+}
 
-// Has the search grant the first wish for any of these steps, however rough that makes the rest.
-fn insist(edit misfits: List<List<F64>>, wished: [Int?], steps: [Size]) {
+// Has the search grant the first wish for any of these spans, however rough that makes the rest.
+fn insist(edit misfits: List<List<F64>>, wished: [Int?], spans: [Span]) {
   claim misfits.size == old misfits.size
 
-  t = wished.find_where(wish => steps.any(step => wish == step)) else return
+  t = wished.find_where(wish => spans.any(span => wish == span.from)) else return
   for s in 0..misfits[t].size {
     if wished[t] != s { misfits[t][s] += cost_of_disobeying }
   }
@@ -296,7 +309,12 @@ fn Lesson.cheapest_near(self, wanted: [Size], misfits: [List<F64>], is_ring: Boo
   none
 }
 
-fn Lesson.cheapest_that_fits(self, misfits: [List<F64>], is_ring: Bool) -> List<Size> {
+fn Lesson.cheapest_that_fits(
+  self,
+  misfits: [List<F64>],
+  is_ring: Bool,
+  shortlist_size: Size = search.usual_shortlist,
+) -> List<Size> {
   require misfits.size >= 1
   claim result.size == misfits.size
   claim every step in result { step < @ribbon.steps.size and @tally.may_copy[step] }
@@ -304,9 +322,9 @@ fn Lesson.cheapest_that_fits(self, misfits: [List<F64>], is_ring: Bool) -> List<
 
   best = if @tally.may_copy.has(false) {
     allowed = List.filled_by(@joins.size, step => Size(step)).filter(step => @tally.may_copy[step])
-    search.cheapest_among(allowed, misfits, @joins, is_ring)
+    search.cheapest_among(allowed, misfits, @joins, is_ring, shortlist_size: shortlist_size)
   } else {
-    search.cheapest(misfits, @joins, is_ring)
+    search.cheapest(misfits, @joins, is_ring, shortlist_size: shortlist_size)
   }
 
   if @tally.fits(best, is_ring) { return best }

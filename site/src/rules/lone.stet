@@ -42,14 +42,19 @@ pub fn marks(source: Ribbon, is_heir: Bool) -> List<Span> {
   })
 }
 
-// Whether every separate mark that hangs in `span` is wholly inside one of the `holders`.
-pub fn is_held(source: Ribbon, span: Span, holders: [Span]) -> Bool {
-  claim if holders.is_empty() { not result }
+// Whether a span of lone marks meets some `judged` spans, and shouldn't be joined to them. Either
+// they have all of its marks already, or together they'd be too long.
+pub fn gives_way(source: Ribbon, span: Span, judged: [Span]) -> Bool {
+  claim if not judged.any(it => it.meets(span)) { not result }
 
-  not holders.is_empty() and marks_beside_a_line(source).all(strand => {
-    own = Span { from: strand[0].step(), to: strand[strand.size - 1].step() + 1 }
-    not own.meets(span) or holders.any(it => it.from <= own.from and own.to <= it.to)
-  })
+  met = judged.filter(it => it.meets(span))
+  first = met.map(it => it.from).min() else return false
+  last = met.map(it => it.to).max() else return false
+  max(last, span.to) - min(first, span.from) > longest_span
+    or marks_beside_a_line(source).all(strand => {
+      own = Span { from: strand[0].step(), to: strand[strand.size - 1].step() + 1 }
+      not own.meets(span) or met.any(it => it.from <= own.from and own.to <= it.to)
+    })
 }
 
 // Whether these steps have only a part of a long mark that's on a corner.

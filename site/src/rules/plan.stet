@@ -1,9 +1,13 @@
 // A plan says which stretch of the example goes on each part of a stroke.
+import ./lone { Span }
 
 // `length` steps of the ribbon, starting at step `from`, laid on the stroke from step `at`.
 pub data Stretch { at: Size, from: Size, length: Size } where length >= 1
 
 pub fn Stretch.covers(self, step: Int) -> Bool { @at <= step < @at + @length }
+
+// Whether it has all of these steps of the ribbon.
+pub fn Stretch.holds(self, span: Span) -> Bool { @from <= span.from and span.to <= @from + @length }
 
 // Groups `sources`, which has a step of the ribbon for each step of the stroke, into stretches.
 pub fn stretches_of(sources: [Size]) -> List<Stretch> {

@@ -16,7 +16,7 @@ pub fn copies(learned: Lesson, stretches: [Stretch], stroke: Track) -> List<Prai
   var found = List<Praised>()
   for stretch in stretches {
     for slip in praised {
-      if slip.from < stretch.from or slip.to > stretch.from + stretch.length { continue }
+      if not stretch.holds(slip.span()) { continue }
       shift = stretch.at - stretch.from
       pins = pins_of(slip, learned.ribbon, stroke, shift)
       var from = slip.from + shift, to = slip.to + shift

@@ -3,7 +3,7 @@
 // Weighing every join at every step would take seconds. So while any way of covering the stroke may
 // carry straight on, only this many may make a join. A ribbon that's no longer than this is
 // searched in full.
-const shortlist_size = 24
+pub const usual_shortlist = 24
 
 // So may this many others, which take turns. They're dearer for now, but that's how a rhythm gets
 // shifted by two slight joins, where one join would be a tear.
@@ -17,17 +17,30 @@ const opening_steps = 48
 //
 // A ring also pays for the join from its last step back to its first. To try every first step would
 // be too slow, so it takes the one that would be best if it were open.
-pub fn cheapest(misfits: [List<F64>], joins: [List<F64>], is_ring: Bool) -> List<Size> {
+pub fn cheapest(
+  misfits: [List<F64>],
+  joins: [List<F64>],
+  is_ring: Bool,
+  shortlist_size: Size = usual_shortlist,
+) -> List<Size> {
   require misfits.size >= 1 and joins.size >= 1
   claim result.size == misfits.size
   claim every step in result { step < joins.size }
 
   free = List.filled(joins.size, 0.0)
-  if not is_ring { return cheapest_between(free, free, misfits, joins) }
+  if not is_ring {
+    return cheapest_between(free, free, misfits, joins, shortlist_size)
+  }
 
-  first = cheapest_between(free, free, misfits[..min(opening_steps, misfits.size)], joins)[0]
+  first = cheapest_between(
+    free,
+    free,
+    misfits[..min(opening_steps, misfits.size)],
+    joins,
+    shortlist_size,
+  )[0]
   opening = List.filled_by(joins.size, step => if step == first { 0.0 } else { F64.infinity() })
-  cheapest_between(opening, joins.map(leaving => leaving[first]), misfits, joins)
+  cheapest_between(opening, joins.map(leaving => leaving[first]), misfits, joins, shortlist_size)
 }
 
 // The same, with only some of the ribbon's steps to choose from.
@@ -36,6 +49,7 @@ pub fn cheapest_among(
   misfits: [List<F64>],
   joins: [List<F64>],
   is_ring: Bool,
+  shortlist_size: Size = usual_shortlist,
 ) -> List<Size> {
   require misfits.size >= 1 and allowed.size >= 1
   claim result.size == misfits.size
@@ -43,7 +57,7 @@ pub fn cheapest_among(
 
   fewer_misfits = misfits.map(row => allowed.map(step => row[step]))
   fewer_joins = allowed.map(before => allowed.map(after => joins[before][after]))
-  cheapest(fewer_misfits, fewer_joins, is_ring).map(i => allowed[i])
+  cheapest(fewer_misfits, fewer_joins, is_ring, shortlist_size: shortlist_size).map(i => allowed[i])
 }
 
 // `opening` and `closing` have what it costs to start and to finish with each step.
@@ -52,6 +66,7 @@ fn cheapest_between(
   closing: [F64],
   misfits: [List<F64>],
   joins: [List<F64>],
+  shortlist_size: Size,
 ) -> List<Size> {
   require misfits.size >= 1
   claim result.size == misfits.size
@@ -59,7 +74,7 @@ fn cheapest_between(
 
   var totals = added(opening, misfits[0]), came_from = List<List<u32>>()
   for t, row in misfits[1..] {
-    (arriving, before) = advance(totals, joins, t)
+    (arriving, before) = advance(totals, joins, t, shortlist_size)
     totals = added(arriving, row)
     came_from.push(before)
   }
@@ -69,7 +84,12 @@ fn cheapest_between(
 
 // Given the cost so far of ending at each step, finds the cost of going on to each step, and the
 // step to come from.
-fn advance(totals: [F64], joins: [List<F64>], turn: Int) -> (List<F64>, List<u32>) {
+fn advance(
+  totals: [F64],
+  joins: [List<F64>],
+  turn: Int,
+  shortlist_size: Size,
+) -> (List<F64>, List<u32>) {
   steps = totals.size
   var arriving = List.filled(steps, F64.infinity()), came_from = List.filled(steps, u32(0))
   for step in 1..steps {

@@ -64,10 +64,10 @@ pub fn find(source: Ribbon, is_heir: Bool = false, rulings: [Ruling] = []) -> Li
   // A lone blot is always a slip, however large the others are.
   claim every dab in source.lone_blots() { has_slip_for(result, dab.step) }
 
-  // So is a lone mark, and all of it is in the one slip. For an heir, that may be a ruling's.
+  // So is a lone mark, and all of it is in the one slip. For an heir, it may give way to a ruling.
   claim every span in lone.marks(source, is_heir) {
     has_slip_round(result, span)
-      or (is_heir and lone.is_held(source, span, rulings.map(it => it.span)))
+      or (is_heir and lone.gives_way(source, span, rulings.map(it => it.span)))
   }
 
   // No verdict is split between two slips, or lost.
@@ -78,9 +78,9 @@ pub fn find(source: Ribbon, is_heir: Bool = false, rulings: [Ruling] = []) -> Li
   seen = if is_heir or source.is_dotted { source } else { Ribbon { ..source, blots: [] } }
   grains = texture.grains(seen)
 
-  // A mark's margins would run one praised copy into the next, and so on down the row.
+  // If a praised copy took in every mark that it met, it would soon be too long for any stroke.
   marks = lone.marks(source, is_heir)
-    .filter(span => not (is_heir and lone.is_held(source, span, rulings.map(it => it.span))))
+    .filter(span => not (is_heir and lone.gives_way(source, span, rulings.map(it => it.span))))
   var found = with_marks(breaks_in_rhythm(source, grains), marks, grains)
   for ruling in rulings { overrule(edit found, ruling, grains, is_heir) }
   for dab in source.lone_blots() { take_in(edit found, dab, grains) }

@@ -382,3 +382,39 @@ test "any verdicts on any scrawl can be learned from and handed on" (
     given => bits.any(bit => bit.standing != :unjudged and bit.passage.meets(given.passage))
   )
 }
+
+// A second line with a gap, a line with a gap, and dashes beside a line or by themselves.
+type Dashing = second_line | gap | beside | alone
+
+fn Dashing.ink(self) -> List<Line> {
+  match self {
+    :second_line => [long_wave(70, 570), dash(70, 250, 180), dash(300, 570, 180)]
+    :gap => [long_wave(70, 270), long_wave(360, 570)]
+    :beside => [long_wave(70, 570)] + List.filled_by(5, i => dash(80 + 100 * i, 135 + 100 * i, 185))
+    :alone => List.filled_by(4, i => dash(80 + 120 * i, 150 + 120 * i, 200))
+  }
+}
+
+test "praise is handed down among long marks, and never grows too long for the Ring" (
+  dashing: Dashing,
+  extras: Extras,
+  shapes: Shapes,
+  zeal: Zeal,
+  choice: u8,
+) {
+  set_time_limit(120s)
+  example = with_extras(on_the_long_guide(dashing.ink()), extras)
+  plain = Reading(example, false)
+  ink = plain.ribbon.ink_by_step().flat_map(it => it)
+  tapped = plain.passage_near(ink[Int(choice) * ink.size / 256]) else panic("he copies it")
+  var row = Row(example, zeal)
+  for i in 0..8 {
+    verdicts = [Verdict { apprentice: 0, opinion: :praise, passage: tapped }]
+    row.take_on(track_of(shapes[i % shapes.size].stroke()), verdicts: given_to(verdicts, i))
+  }
+
+  for pupil in row.apprentices {
+    expect copies_the_praise(pupil)
+    expect pupil.lesson.slips.all(slip => slip.length() < 176)
+  }
+}
