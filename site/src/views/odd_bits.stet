@@ -2,6 +2,7 @@
 import icons { Icon }
 import ../judging
 import ../rules/verdict { Standing }
+import ../studio
 import ../svg
 
 pub view OddBitsSwitch() {
@@ -64,7 +65,7 @@ pub view Bench() {
     Window.focus("praise")
   }
 
-  if judging.is_on {
+  if judging.is_on and studio.example is not none {
     <div class="bench">
       <div class="numbers" role="group" aria-label="Odd bits">
         for i, bit in judging.bits key i {
@@ -108,7 +109,7 @@ pub view Bench() {
 }
 
 table advice(is_ordinary: Bool, has_no_bits: Bool, picked: Standing?) -> Str {
-  true | _     | _                => "Ordinary ink."
+  true | _     | _                => "You've picked ordinary ink."
   _    | true  | none             => "No odd bits. Tap any ink."
   _    | false | none             => "Pick one, or tap any ink."
   _    | _     | some(:unjudged)  => "Not judged."
