@@ -26,8 +26,9 @@ While *Show odd bits* is on, each odd bit on the seated apprentice's example is 
 **Praise.** He copies a praised bit whole, and marks his copies as praised, so every heir keeps it and enlarges it by the zeal.
 
 - You can also tap ordinary ink, and praise about 40 of the guide there. That stops short of any odd bit beside it, and is an odd bit itself for as long as it's praised.
-- It gets the first turn, and any spare ones. Its further copies never take the turn of the last blot or lone mark.
+- It gets the first turn, and any spare ones. An heir's further copies of it come next, but leave the turns that it takes to keep one blot and one lone mark.
 - One that you praise on a corner is saved for corners, and he says so. An heir who only inherits it puts it somewhere on any stroke.
+- A lone mark that runs into a praised copy becomes part of it, unless the two would be over 320 long. Then the mark is no longer lone.
 - Each apprentice takes one praise from you. It replaces the last, and any that he inherited, which comes back if you take yours back.
 
 **Scolding.** He copies nothing from a scolded stretch, and no ordinary ink that's inside its outline. It keeps its outline and its number, and its other copies are left alone.
@@ -59,23 +60,25 @@ These are rare:
 - A blot can be lost if it's just where a long mark begins or ends.
 - A full inkwell on a tiny guide takes several seconds to copy.
 - The Vine can still have a bare run of stem, or two leaves that overlap, late in a row of twelve or where a stroke crosses itself.
+- A long mark that isn't lone, or a wide gap in a line, may have an outline at each end. If you scold every place where such marks begin, or end, he can't draw any of them whole. He may then run them into one line, or lose a praised bit or a blot that has one of their other ends, and he doesn't say so.
+- If there's almost nothing to copy but a praised bit, he may use part of it to fill a gap, beside the whole copies.
 - Dots or ticks that are out of step with the line beside them can have one gap on a ring that's nearly twice as wide as the rest, or a third as wide.
 
 ### Blots
 
-A lone blot is always a slip, however large the other slips are. Pip counts it and copies it. On a stroke at least as long as the Ring, every frame then has at least one, and it grows by the zeal until its far side is 78 from the stroke. (The sheet is 640 by 440.) There are three limits:
+A lone blot is always a slip, however large the other slips are. Pip counts it and copies it, unless you scold it. On a stroke at least as long as the Ring, every frame then has at least one, and it grows by the zeal until its far side is 78 from the stroke. (The sheet is 640 by 440.) There are three limits:
 
 - **Dots are a pattern.** If there are three or more blots, and at least one for every 100 of the decorated part of the guide, they're all an ordinary pattern. Otherwise they're all lone.
 - **What sits on the example's corner may go only on corners.** A flourish there does, unless that would leave a stroke with no ink at all, and Pip says that he's saving it for corners. A blot there goes on the free corners, and elsewhere too if its turn comes where there's no corner.
 - **A blot beyond the ends of your running line is left out,** if it's more than about 20 past them. Pip says so, and takes it in once you've inked on past it. Any line that goes three quarters of the way counts as a running line.
 
-A stroke has room for one slip or lone blot in every 120 of its length, which is seven on the Ring. If there are more, blots come first, then lone marks, and the rest are dropped. But blots that share one slip stay together, however many they are, and an heir may then take them for dots. Only a tap makes a blot.
+A stroke has room for one slip or lone blot in every 120 of its length, which is seven on the Ring. If there are more, a praised bit comes first, then blots, then lone marks, and the rest are dropped. But blots that share one slip stay together, however many they are, and an heir may then take them for dots. Only a tap makes a blot.
 
 Pip repeats slips about as often as your example has them, so a short stroke may get only some. But if the example has a lone blot or any separate mark, each of its slips gets a turn where there's room.
 
 ### Drawn marks
 
-A *lone mark* is one that you draw beside a running line, for between about 48 and 300 of its length. It's always one slip, however large the others are, and no heir gives it up. So it's in every frame whose stroke is long enough to hold it, unless blots take all the room. It stops growing once it takes up about 200 of the stroke, with its margins. These marks aren't lone, and each is a slip only if it breaks the rhythm enough, so an heir may drop it for something more striking:
+A *lone mark* is one that you draw beside a running line, for between about 48 and 300 of its length. It's always one slip, however large the others are, and no heir gives it up. So it's in every frame whose stroke is long enough to hold it, unless it's scolded, or a praised bit and blots take all the room. It stops growing once it takes up about 200 of the stroke, with its margins. These marks aren't lone, and each is a slip only if it breaks the rhythm enough, so an heir may drop it for something more striking:
 
 - a shorter or a longer one, though a short one that grows to 48 is lone from then on
 - one that touches the example's corner
@@ -93,9 +96,10 @@ The rules are in site/src/rules, which has no vars or views.
 | Survey a stroke in even steps, noting how it bends at each | track |
 | Peel the example's ink off its guide, as a flat ribbon | study, course, mend, extent, fringe, blot, ribbon |
 | Find the lone blots and marks and where the ribbon's rhythm breaks, and enlarge those slips if it was handed down | texture, lone, slips, enlarge |
+| Outline the slips, lay your verdicts over them, and set aside what's scolded | reading, passage, verdict, outline |
 | Spread the slips along the new stroke, and fill in the rest with the stretches that bend most alike and join most smoothly | wishes, spacing, lesson, search, tally, plan |
 | Cut those out, lay them on the stroke and sew them together | patch, seams, weld, work |
-| Hand the finished picture to the next apprentice | row |
+| Mark the praised copies, and hand the finished picture to the next apprentice | praise, row |
 
 A *running line* goes from one end of the ribbon to the other, like the curls, the vine's stem or either strand of the braid. Any other ink but a blot is a *separate mark*. A line that goes out and back without a lift is two running lines. The ribbon is only the part of the guide where the running lines are, so other ink beyond their ends is left out. A closed guide is cut open at its widest gap, or away from its slips.
 
@@ -122,7 +126,7 @@ The *generated rows* below have a ready-made example or an unsteady curl or wave
 - The measures of shape and of joins aren't kept to in every longer row. About three in a thousand rows of twelve have a rougher join or a bent curl, and so can a row with a stroke that's tiny or has needle-sharp corners.
 
 **Each apprentice learns only from the one immediately before.**
-- Proved: his example is exactly the picture that the one before him drew, with the number of running lines in it, and his lesson and his frame follow from that picture, the zeal, his own stroke and whether he's the first, and from nothing else. Taking him on changes nothing about those before him, and handing a stroke on doesn't change which strokes the apprentices before the giver have.
+- Proved: his example is exactly the picture that the one before him drew, with the number of running lines in it and the marks on its praised copies, and his lesson and his frame follow from that picture, your verdicts on it, the zeal, his own stroke and whether he's the first, and from nothing else. Taking him on changes nothing about those before him, and handing a stroke on doesn't change which strokes the apprentices before the giver have.
 - Only tested: that slips grow by the zeal while the ordinary pattern doesn't, and that the page seats and shows the right apprentice. While the row is being redone, the frames that are waiting are dimmed.
 
 **Closed strokes get decoration that closes too.**
@@ -133,11 +137,11 @@ The *generated rows* below have a ready-made example or an unsteady curl or wave
 - Separate marks stay separate, so a dotted example makes a dotted ring, and a wide gap in your line is copied like any other slip. If a quarter of the line is gaps, it's read as separate marks. If long marks begin or end at every single step of your guide, those that do so at its first step are left out.
 
 **A lone blot reaches every frame.**
-- Proved: each lone blot on the ribbon is put in a slip. Choosing favorites drops no slip that has a blot, and sharing out the turns gives at least one to such a slip. Unless there's only one turn, the turns have too few blots between them to be a pattern.
+- Proved: each lone blot on the ribbon is put in a slip. Choosing favorites drops no slip that has a blot, and sharing out the turns gives at least one to such a slip. Unless they're all in one turn, the turns have too few blots between them to be a pattern. If a praised bit has a turn, the blot's needs room for a second.
 - Only tested: that a tap gets onto the ribbon, that enlarging keeps it in its slip, that the slip finds a place and the search puts the blot there, that he keeps to his allowance, that it grows by the zeal, and what Pip says. That's tried on the ready-made shapes, and on generated stars and figures of eight, and beside generated long marks. He'll leave out long marks to get a blot in. He can still lose one that hangs from the very step where a long mark begins or ends.
 
 **A lone mark reaches every frame.**
-- Proved: each lone mark that's found is wholly inside one slip. Choosing favorites drops no such slip, and sharing out the turns gives at least one to a slip with a lone mark or a blot.
+- Proved: each lone mark that's found is wholly inside one slip, unless it's on an heir's example and gives way to a verdict or a praised copy that it meets. Choosing favorites drops no such slip, and with no praise, sharing out the turns gives at least one to a slip with a lone mark or a blot.
 - Only tested: finding the marks, and that the search puts one where he wished for it. That's tried on generated dashes, in rows of eight on the ready-made shapes. About one row of twelve in two thousand still loses its mark in a late frame.
 
 **When Pip leaves out a mark at the end of your line, or saves a slip for corners, he says so.**
@@ -150,9 +154,21 @@ The *generated rows* below have a ready-made example or an unsteady curl or wave
 - Only tested: knowing a blot by its shape, that the copy has the same shape, and that tracing lights up the blot. That's tried with generated taps on every ready-made example and shape.
 - A leaf, or any small stroke that ends near where it began, is carried in one piece too. That's only tested.
 
+**No apprentice draws ink from a stretch that you scolded.**
+- Proved: on any stroke, no step of his work is copied from a step of the ribbon that came from a scolded stretch of his example's guide. All that's proved above about tracing and closing holds with any verdicts.
+- Only tested, on generated rows: that he reads the ink onto the right steps, so that nothing traces into a scolded outline unless another outline has it too, and that scolding changes no outline. Which scoldings are refused is tried on a few examples.
+
+**A praised bit reaches every later frame, and so does a lone blot.**
+- Proved: the steps that a verdict or a praised copy covers on the ribbon are all in one slip, which stands as it was judged unless a weightier verdict shares it. Choosing favorites drops no praised slip. Away from corners, the first turn goes to a praised slip, and if there are two turns and a slip with a blot, a blot gets one.
+- Only tested: that the slip finds a place and the search copies it whole, that the copies are marked and the heir reads the marks, and that it grows by the zeal. That's tried on generated rows of eight on the ready-made shapes, with blots, hoops and long marks.
+
+**A verdict lasts as long as it should.**
+- Proved: a refused verdict changes nothing, and only a scolding is refused. A praise is then its apprentice's only one. A verdict removes no scolding from another stretch. Clearing after a change removes just the verdicts of the heirs for whom your example, the zeal, or an earlier apprentice's stroke or verdicts have changed. When the row is brought up to date, it keeps everyone before the first whose stroke or verdicts differ.
+- Only tested: that the page clears after each change and tells you, the four buttons that clear them all, Undo, reloading, and all that the outlines show.
+
 **The words on a sheet cover no ink.**
 - Only tested, in Chromium, on every ready-made shape, with ink near the stroke and far from it.
 
 ## Stet's parts
 
-The page uses the starter's look, icons, toasts, tooltips, shortcuts and extra/undo. It leaves extra/zoomable, since dragging a sheet has to draw on it. It leaves tabs, since the frames are pictures to compare that wrap onto several lines, and dialog, since everything can be undone and nothing needs confirming.
+The page uses the starter's look, icons, toasts, tooltips, shortcuts and extra/undo. It leaves extra/zoomable, since dragging a sheet has to draw on it. It leaves tabs, since the frames are pictures to compare that wrap onto several lines; menus, since three verdict buttons fit under the sheet and a popup would cover the ink; and dialog, since everything can be undone and nothing needs confirming.
