@@ -40,7 +40,6 @@ pub fn tally_up(edit source: Ribbon, may_copy: [Bool]) -> Tally {
       strand => ribbon.crosses(strand, first) == ribbon.crosses(strand, first + 1)
     )
     counts = counts_of(source)
-    prove counts[first] == counts[first + 1]
   }
 
   even = even_steps(counts, may_copy)

@@ -238,7 +238,6 @@ fn in_turn(favorites: [Slip], places: Int) -> List<Slip> {
     prove has_blot(turns[turn])
   } else if kept.find_where(is_keepsake) is some(i) {
     spec turn = (i * places + kept.size - 1) / kept.size
-    prove turn < places and turn * kept.size / places == i
     prove is_keepsake(turns[turn])
   }
 

@@ -78,6 +78,9 @@ pub fn decorate(learned: Lesson, stroke: Track) -> Work {
 
   prove every i in 1..patches.size { patches[i].stretch.at == end_of(patches[i - 1]) }
   prove every i in 1..patches.size { patches[i - 1].tails() == patches[i].heads() }
+
+  // The first patch has a piece of each running line.
+  prove patches[0].lines.size == learned.ribbon.running_count()
   origins = sources.map(step => learned.ribbon.steps[step].origin)
   Work { guide: stroke, patches, origins, praised: praise.copies(learned, stretches, stroke) }
 }
