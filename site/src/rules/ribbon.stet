@@ -153,6 +153,8 @@ pub fn lies_within(strand: [Mark], steps: Size) -> Bool {
 }
 
 pub fn Ribbon.running_lines(self) -> List<Strand> {
+  claim result.size == @running_count()
+
   @strands.filter(strand => is_running(strand, @steps.size))
 }
 

@@ -78,9 +78,6 @@ pub fn decorate(learned: Lesson, stroke: Track) -> Work {
 
   prove every i in 1..patches.size { patches[i].stretch.at == end_of(patches[i - 1]) }
   prove every i in 1..patches.size { patches[i - 1].tails() == patches[i].heads() }
-
-  // The first patch has a piece of each running line.
-  prove patches[0].lines.size == learned.ribbon.running_count()
   origins = sources.map(step => learned.ribbon.steps[step].origin)
   Work { guide: stroke, patches, origins, praised: praise.copies(learned, stretches, stroke) }
 }
@@ -92,6 +89,7 @@ fn laid_out(source: Ribbon, stretches: [Stretch], stroke: Track) -> List<Patch> 
     part.stretch == stretches[i] and patch.is_cut_from(part, source)
   }
 
+  claim every part in result { part.lines.size == source.running_count() }
   claim every part in result { patch.has_every_blot(part, source) }
   claim every part in result {
     every laid in part.blots { patch.is_copy_within(laid, source, part.stretch) }
