@@ -14,6 +14,7 @@ It's a web page of HTML and SVG, written in Stet. Stet's pages are experimental,
 3. **Hand it on.** The newest stroke, or the one you tapped, goes down the row of frames, and the next apprentice takes the desk. Pick any frame to seat its maker. *Zeal* is how much a slip grows at each handing on.
 4. **Trace it.** Point at the decoration, or use the *Trace* slider, to light up the stretch of the example that it came from. *Color by source* shows them all at once.
 5. **Judge it.** Switch on *Show odd bits*, pick one, and *Praise* it or *Scold* it. See [Verdicts](#verdicts).
+6. **Sign it.** The newest stroke, or the one you tapped, stays the seated apprentice's, whoever takes the desk. See [Signatures](#signatures).
 
 Escape drops a half-drawn stroke, and Ctrl+Z undoes. The workshop is kept in your browser, and *Save his sheet* downloads an SVG.
 
@@ -28,7 +29,7 @@ While *Show odd bits* is on, each odd bit on the seated apprentice's example is 
 - You can also tap ordinary ink, and praise about 40 of the guide there. That stops short of any odd bit beside it, and is an odd bit itself for as long as it's praised.
 - It gets the first turn, and any spare ones. An heir's further copies of it come next, but leave the turns that it takes to keep one blot and one lone mark.
 - One that you praise on a corner is saved for corners, and he says so. An heir who only inherits it puts it somewhere on any stroke.
-- A lone mark that runs into a praised copy becomes part of it, unless the two would be over 320 long. Then the mark is no longer lone.
+- A lone mark that meets a praised copy stays whole, in one odd bit. It becomes part of the copy if the two are no more than 320 long. Otherwise just its margins yield, and it only joins the copy if the mark itself runs into it. The same goes for a verdict on an heir's example.
 - Each apprentice takes one praise from you. It replaces the last, and any that he inherited, which comes back if you take yours back.
 
 **Scolding.** He copies nothing from a scolded stretch, and no ordinary ink that's inside its outline. It keeps its outline and its number, and its other copies are left alone.
@@ -41,6 +42,16 @@ While *Show odd bits* is on, each odd bit on the seated apprentice's example is 
 - Those on your example stay when you add ink, and cover what's added there. One grows to take in a mark or an odd bit that overlaps it, and if that joins a praise to a scolding, it's all scolded. A blot or a leaf is in or out whole, by its middle.
 - *Wipe the ink*, a ready-made example, *Draw your own* and *Start over* clear them all.
 - An heir's are cleared, with a notice, when you change your example, the zeal, or an earlier apprentice's verdicts or handed stroke. Undo brings them back.
+
+## Signatures
+
+*Sign it* gives the chosen stroke to the seated apprentice. While that stroke is chosen, the button reads "Signed by Giles", or whoever it was, and pressing it takes the signature off. It's disabled when there's no stroke or no example.
+
+- A signed stroke looks just as it would with its signer seated, so it follows your example, the zeal and your verdicts. Seating another apprentice never changes its ink. It's in the saved sheet as you see it, with no name.
+- Signing or unsigning changes no other stroke, no frame and no verdict. Each is one step of Undo, and signatures outlast a reload.
+- New strokes are unsigned, and so is a ready-made shape that replaces a signed one, even the same shape. A signature goes when its stroke does, and stays while there's no example.
+- **It's the signer who hands a signed stroke on,** whoever is seated. It hangs in his frame as it stands, and the apprentice after him takes the desk.
+- **A signed stroke is traced to its signer's example.** If he isn't seated, that's laid over the left-hand sheet for as long as you trace, and a tap puts it away. *Color by source* goes by his example too.
 
 ## Limits
 
