@@ -29,7 +29,8 @@ While *Show odd bits* is on, each odd bit on the seated apprentice's example is 
 - You can also tap ordinary ink, and praise about 40 of the guide there. That stops short of any odd bit beside it, and is an odd bit itself for as long as it's praised.
 - It gets the first turn, and any spare ones. An heir's further copies of it come next, but leave the turns that it takes to keep one blot and one lone mark.
 - One that you praise on a corner is saved for corners, and he says so. An heir who only inherits it puts it somewhere on any stroke.
-- A lone mark that meets a praised copy stays whole, in one odd bit. It becomes part of the copy if the two are no more than 320 long. Otherwise just its margins yield, and it only joins the copy if the mark itself runs into it. The same goes for a verdict on an heir's example.
+- On an heir's example, a lone mark that meets a praised copy or a verdict stays whole, in one odd bit. Its margins yield, and it only joins them if the mark itself runs into them. It may still lose its turn to scolding, or for lack of room.
+- If lone marks chain praised copies into an odd bit that's over 700 long, only the first of those copies counts as praised, so that it still fits the Ring beside a blot.
 - Each apprentice takes one praise from you. It replaces the last, and any that he inherited, which comes back if you take yours back.
 
 **Scolding.** He copies nothing from a scolded stretch, and no ordinary ink that's inside its outline. It keeps its outline and its number, and its other copies are left alone.
@@ -94,6 +95,7 @@ A *lone mark* is one that you draw beside a running line, for between about 48 a
 - a shorter or a longer one, though a short one that grows to 48 is lone from then on
 - one that touches the example's corner
 - long marks that make a pattern, by the same rule as dots
+- long marks that overlap or nearly touch, and are over 300 long together, not counting any that are in a praised copy
 - the pieces of a second line that has wide gaps, until those are a quarter of it
 
 **A mark that crosses an end of your running line, or lies beyond it, is left out.** Pip says so, and doesn't count it as an odd bit. He takes it in once you've inked on past it, or if it's past the end of the pencil line too, he asks you to draw it further in. But a mark that's about level with the end is moved in by up to 8 and kept, and for a hoop or a leaf that goes by its middle. It's then lone however small it is, unless small marks are the pattern. Running lines may end raggedly, and he just uses the part where they're all there.

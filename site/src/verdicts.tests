@@ -319,3 +319,20 @@ test "on a phone, a finger picks an outline, and nothing runs off the screen" {
   wait(1s)
   expect standings(tab) == ["scolded"] and not tab.overflows_horizontally(css("html"))
 }
+
+test "a long dash stays whole in every frame, beside a praised wave" {
+  set_time_limit(180s)
+  tab = open_fresh()
+  press(tab, "Draw your own")
+  for stroke in [long_guide, fixtures.long_wave(70, 570), fixtures.dash(200, 400, 185)] {
+    draw(tab, "#example", stroke)
+  }
+
+  press(tab, "Show odd bits")
+  judge_at(tab, Point(435.0, 213.0), "Praise")
+  expect standings(tab) == ["unjudged", "praised"]
+  for ink in frames(tab) {
+    expect line.is_loop(ink[0]) and ink.size >= 2
+    expect ink[1..].all(dash => not line.is_loop(dash) and line.length(dash) >= 200.0)
+  }
+}

@@ -10,6 +10,10 @@ pub data Span { from: Size, to: Size } where from < to
 
 pub fn Span.meets(self, other: Span) -> Bool { @from < other.to and other.from < @to }
 
+pub fn Span.meets_any(self, others: [Span]) -> Bool { others.any(it => it.meets(self)) }
+
+pub fn Span.holds(self, other: Span) -> Bool { @from <= other.from and other.to <= @to }
+
 // A long mark lies beside at least this many steps.
 const shortest_long_mark = 12.0
 
@@ -20,20 +24,18 @@ const margin = 2
 const longest_span = 80
 
 // The spans of the lone marks beside a running line, in order. Marks that overlap share a span.
-pub fn marks(source: Ribbon, is_heir: Bool) -> List<Span> {
-  (steps, separate) = (source.steps.size, marks_beside_a_line(source))
-  are_many = blot.are_a_pattern(separate.size, steps)
-  var is_beside = List.filled(steps, false)
-  for strand in separate {
-    span = span_of(strand, steps)
-    is_at_an_end = span.from == 0 or span.to == steps
-    if is_long(strand) or (is_at_an_end and not are_many) {
-      is_beside[span.from..span.to].fill(true)
-    }
-  }
+// `praised` has the praised stretches of an heir's example.
+pub fn marks(source: Ribbon, is_heir: Bool, praised: [Span] = []) -> List<Span> {
+  (steps, strands) = (source.steps.size, candidates(source))
+  shared = shared_spans(strands, steps)
+  if blot.are_a_pattern(shared.size, steps) { return [] }
 
-  spans = runs_of(is_beside)
-  if blot.are_a_pattern(spans.size, steps) { return [] }
+  // A praised copy's own marks don't make the one beside it too long to be lone.
+  others = strands.filter(strand => not body_of(strand).meets_any(praised))
+  apart = shared_spans(others, steps)
+  spans = shared.flat_map(span => {
+    if span.to - span.from <= longest_span { [span] } else { apart.filter(it => span.holds(it)) }
+  })
 
   // On the master's corner a mark may be meant, and the rhythm decides. An heir's teacher may only
   // have had nowhere else to put it.
@@ -42,19 +44,47 @@ pub fn marks(source: Ribbon, is_heir: Bool) -> List<Span> {
   })
 }
 
-// Whether a span of lone marks meets some `judged` spans, and shouldn't be joined to them. Either
-// they have all of its marks already, or together they'd be too long.
-pub fn gives_way(source: Ribbon, span: Span, judged: [Span]) -> Bool {
-  claim if not judged.any(it => it.meets(span)) { not result }
+fn shared_spans(strands: [Strand], steps: Size) -> List<Span> {
+  var is_beside = List.filled(steps, false)
+  for strand in strands {
+    span = span_of(strand, steps)
+    is_beside[span.from..span.to].fill(true)
+  }
 
-  met = judged.filter(it => it.meets(span))
-  first = met.map(it => it.from).min() else return false
-  last = met.map(it => it.to).max() else return false
-  max(last, span.to) - min(first, span.from) > longest_span
-    or marks_beside_a_line(source).all(strand => {
-      own = Span { from: strand[0].step(), to: strand[strand.size - 1].step() + 1 }
-      not own.meets(span) or met.any(it => it.from <= own.from and own.to <= it.to)
-    })
+  runs_of(is_beside)
+}
+
+// The marks that are lone, unless they make a pattern or their span is ruled out.
+fn candidates(source: Ribbon) -> List<Strand> {
+  (steps, separate) = (source.steps.size, marks_beside_a_line(source))
+  are_many = blot.are_a_pattern(separate.size, steps)
+  separate.filter(strand => {
+    span = span_of(strand, steps)
+    is_at_an_end = span.from == 0 or span.to == steps
+    is_long(strand) or (is_at_an_end and not are_many)
+  })
+}
+
+// A mark's body is the steps that it hangs from, with no margins.
+fn body_of(strand: [Mark]) -> Span {
+  Span { from: strand[0].step(), to: strand[strand.size - 1].step() + 1 }
+}
+
+// The body of each lone mark in a span.
+pub fn bodies_in(source: Ribbon, span: Span) -> List<Span> {
+  candidates(source).map(strand => body_of(strand)).filter(body => span.holds(body))
+}
+
+// A mark's body, with as much of its span on each side as isn't judged. One that's all inside a
+// judged span needs no margins of its own.
+pub fn hemmed_in(body: Span, span: Span, judged: [Span]) -> Span {
+  claim result.holds(body)
+
+  if judged.any(it => it.holds(body)) { return body }
+  var from = body.from, to = body.to
+  while from > span.from and not judged.any(it => it.from < from <= it.to) { from -= 1 }
+  while to < span.to and not judged.any(it => it.from <= to < it.to) { to += 1 }
+  Span { from, to }
 }
 
 // Whether these steps have only a part of a long mark that's on a corner.

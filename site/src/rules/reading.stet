@@ -27,6 +27,9 @@ pub type Reading {
 // A scolding has to leave this many steps in a row, with some ink on them.
 const fewest_steps_left = 10
 
+// A longer praised slip would leave a blot no room on the Ring.
+const longest_chain = 175
+
 // A tap this near to ordinary ink picks so many steps of it.
 const reach_of_a_tap = 16.0
 const steps_for_a_tap = 10
@@ -41,7 +44,7 @@ pub fn Reading.new(example: Drawing, is_heir: Bool, verdicts: [Verdict] = []) ->
     spans_of(stretch, source, guide).map(span => Ruling { span, standing })
   })
 
-  found = slips.find(source, is_heir: is_heir, rulings: rulings)
+  found = slips.find(source, is_heir: is_heir, rulings: unchained(rulings, source))
   ink = source.ink_by_step()
   var bits = found.map(slip => {
     inside = ink[slip.from..slip.to].flat_map(it => it)
@@ -64,6 +67,19 @@ fn standings(example: Drawing, verdicts: [Verdict]) -> List<(Passage, Standing)>
   own = verdicts.map(it => (it.passage, it.standing()))
   if verdicts.any(it => it.opinion == :praise) { return own }
   example.praised.map(it => (it.passage, Standing.inherited)) + own
+}
+
+// Lone marks that run from one praised copy into the next join them all into one slip. If that
+// would be too long, only the first of those copies counts as praised.
+fn unchained(rulings: [Ruling], source: Ribbon) -> List<Ruling> {
+  copies = rulings.filter(it => it.standing == :inherited)
+  if copies.size < 2 { return rulings }
+  chains =
+    slips.find(source, is_heir: true, rulings: copies).filter(it => it.length() > longest_chain)
+  rulings.filter(ruling => {
+    chain = chains.first_where(it => it.span().holds(ruling.span)) else return true
+    ruling.standing != :inherited or copies.first_where(it => chain.span().holds(it.span)) == ruling
+  })
 }
 
 // Whether he may copy the ink that hangs from this step of the guide.

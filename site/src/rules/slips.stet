@@ -64,10 +64,14 @@ pub fn find(source: Ribbon, is_heir: Bool = false, rulings: [Ruling] = []) -> Li
   // A lone blot is always a slip, however large the others are.
   claim every dab in source.lone_blots() { has_slip_for(result, dab.step) }
 
-  // So is a lone mark, and all of it is in the one slip. For an heir, it may give way to a ruling.
-  claim every span in lone.marks(source, is_heir) {
-    has_slip_round(result, span)
-      or (is_heir and lone.gives_way(source, span, rulings.map(it => it.span)))
+  // So is a lone mark, and all of it is in the one slip, whatever the rulings are.
+  claim every span in lone_marks(source, is_heir, rulings) {
+    every body in lone.bodies_in(source, span) { has_slip_round(result, body) }
+  }
+
+  // Its margins are in that slip too, unless they meet a ruling on an heir's example.
+  claim every span in lone_marks(source, is_heir, rulings) {
+    has_slip_round(result, span) or (is_heir and rulings.any(it => it.span.meets(span)))
   }
 
   // No verdict is split between two slips, or lost.
@@ -78,13 +82,29 @@ pub fn find(source: Ribbon, is_heir: Bool = false, rulings: [Ruling] = []) -> Li
   seen = if is_heir or source.is_dotted { source } else { Ribbon { ..source, blots: [] } }
   grains = texture.grains(seen)
 
-  // If a praised copy took in every mark that it met, it would soon be too long for any stroke.
-  marks = lone.marks(source, is_heir)
-    .filter(span => not (is_heir and lone.gives_way(source, span, rulings.map(it => it.span))))
-  var found = with_marks(breaks_in_rhythm(source, grains), marks, grains)
+  // If a praised copy took in every mark whose margin it met, it would soon be too long for any
+  // stroke. So those marks come after the rulings, with what's left of their margins.
+  marks = lone_marks(source, is_heir, rulings)
+  judged: List<Span> = if is_heir { rulings.map(it => it.span) } else { [] }
+  (crowded, clear) =
+    (marks.filter(it => it.meets_any(judged)), marks.filter(it => not it.meets_any(judged)))
+  var found = with_marks(breaks_in_rhythm(source, grains), clear, judged, grains)
   for ruling in rulings { overrule(edit found, ruling, grains, is_heir) }
+  for span in crowded {
+    for body in lone.bodies_in(source, span) {
+      kept = Ruling { span: lone.hemmed_in(body, span, judged), standing: :unjudged }
+      overrule(edit found, kept, grains, is_heir, is_a_mark: true)
+    }
+  }
+
   for dab in source.lone_blots() { take_in(edit found, dab, grains) }
   found
+}
+
+// A scolding doesn't come into this, or it would have him find new odd bits.
+fn lone_marks(source: Ribbon, is_heir: Bool, rulings: [Ruling]) -> List<Span> {
+  praised = rulings.filter(it => is_heir and it.standing is :praised | :inherited)
+  lone.marks(source, is_heir, praised: praised.map(it => it.span))
 }
 
 spec fn has_slip_for(found: [Slip], step: Int) -> Bool {
@@ -107,15 +127,19 @@ spec fn is_obeyed(found: [Slip], ruling: Ruling) -> Bool {
 }
 
 // Gives each span a slip, in place of the breaks in the rhythm that it meets.
-fn with_marks(breaks: [Slip], spans: [Span], grains: [Grain]) -> List<Slip> {
+fn with_marks(breaks: [Slip], spans: [Span], judged: [Span], grains: [Grain]) -> List<Slip> {
   claim every span in spans { has_slip_round(result, span) }
 
   var found = breaks.filter(slip => not spans.any(span => slip.span().meets(span)))
   for span in spans {
     met = breaks.filter(slip => slip.span().meets(span))
 
-    // It takes in the breaks that it shares with no other span, if that leaves it room to grow.
-    own = met.filter(slip => spans.count(other => slip.span().meets(other)) == 1)
+    // It takes in the breaks that it shares with no other span, judged or not, if that leaves it
+    // room to grow.
+    own = met.filter(slip => {
+      spans.count(other => slip.span().meets(other)) == 1 and not slip.span().meets_any(judged)
+    })
+
     start = min(span.from, own.first()?.from else span.from)
     end = max(span.to, own.last()?.to else span.to)
     (from, to) = if end - start < longest_slip { (start, end) } else { (span.from, span.to) }
@@ -128,8 +152,16 @@ fn with_marks(breaks: [Slip], spans: [Span], grains: [Grain]) -> List<Slip> {
 
 // Makes one slip of a ruling's span and the slips that it meets. A break in the rhythm may be ink
 // that the master has added there since. In an heir's example it can't be, so it adds no length.
-fn overrule(edit found: List<Slip>, ruling: Ruling, grains: [Grain], is_heir: Bool) {
+// The span may be a lone mark's, in place of a verdict's.
+fn overrule(
+  edit found: List<Slip>,
+  ruling: Ruling,
+  grains: [Grain],
+  is_heir: Bool,
+  is_a_mark: Bool = false,
+) {
   claim is_obeyed(found, ruling)
+  claim if is_a_mark { has_slip_round(found, ruling.span) }
   claim every other: Ruling {
     if is_obeyed(old found, other) { is_obeyed(found, other) }
   }
@@ -161,7 +193,7 @@ fn overrule(edit found: List<Slip>, ruling: Ruling, grains: [Grain], is_heir: Bo
     to,
     reach: reach_of(grains[from..to]),
     oddness: met.map(slip => slip.oddness).max() else 0.0,
-    has_mark: met.any(slip => slip.has_mark),
+    has_mark: is_a_mark or met.any(slip => slip.has_mark),
     standing,
   })
 

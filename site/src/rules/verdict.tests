@@ -5,10 +5,13 @@ import ./fixtures {
 }
 import ./lesson { Lesson }
 import ./line { Line }
+import ./lone { Span }
 import ./point { Point }
+import ./ribbon
 import ./reading { Bit, Reading }
 import ./row { Apprentice, Row }
 import ./shapes { Shape }
+import ./slips { Slip }
 import ./study { Drawing }
 import ./trace
 import ./track { Track }
@@ -415,6 +418,111 @@ test "praise is handed down among long marks, and never grows too long for the R
 
   for pupil in row.apprentices {
     expect copies_the_praise(pupil)
+    expect pupil.lesson.slips.all(slip => slip.length() < 176)
+  }
+}
+
+// A row in which Pip was praised for a stretch of the long guide. The shapes take turns.
+fn praised_row(ink: List<Line>, praised: Passage, zeal: Zeal, shapes: [Shape], size: Int) -> Row {
+  var row = Row(on_the_long_guide(ink), zeal)
+  verdicts = [Verdict { apprentice: 0, opinion: :praise, passage: praised }]
+  for i in 0..size {
+    row.take_on(track_of(shapes[i % shapes.size].stroke()), verdicts: given_to(verdicts, i))
+  }
+
+  row
+}
+
+// The steps of each long mark, and the odd bits that have any of them.
+fn slips_by_mark(plain: Reading) -> List<(Span, List<Slip>)> {
+  plain.ribbon.strands
+    .filter(strand => ribbon.lies_within(strand, plain.ribbon.steps.size))
+    .map(strand => Span { from: strand[0].step(), to: strand[strand.size - 1].step() + 1 })
+    .filter(mark => 12 <= mark.to - mark.from <= 72)
+    .map(mark => (mark, plain.slips.filter(slip => slip.span().meets(mark))))
+}
+
+fn is_in_one_odd_bit(mark: Span, around: [Slip]) -> Bool {
+  around.size == 1 and around[0].from <= mark.from and mark.to <= around[0].to
+}
+
+test "a lone mark that meets a praised copy stays whole in one odd bit, and is in every frame" {
+  set_time_limit(120s)
+  (mark, from, zeal, shapes) = each(
+    // The two would be over 320 long.
+    (dash(92, 278, 182), 84, 30, [Shape.ring, :heart]),
+    (dash(133, 299, 173), 3, 40, [Shape.ring, :heart]),
+    // It joins one of many copies, which don't all get a turn.
+    (dash(348, 538, 183), 7, 5, [Shape.spiral, :spiral]),
+    // It joins the copy that's on a corner.
+    (dash(185, 279, 178), 99, 5, [Shape.spiral, :heart]),
+  )
+
+  row = praised_row([long_wave(70, 570), mark], Passage { from, to: from + 10 }, zeal, shapes, 12)
+  for pupil in row.apprentices {
+    expect slips_by_mark(pupil.lesson.reading)
+      .all(((own, around)) => is_in_one_odd_bit(own, around))
+    expect copies_the_praise(pupil) and not pupil.showpiece.threads().is_empty()
+  }
+}
+
+test "a lone mark stays lone beside a praised mark, however long the two are" {
+  ink = [long_wave(70, 570), dash(85, 211, 185), dash(358, 554, 260)]
+  row = praised_row(ink, Passage { from: 70, to: 123 }, 15, [Shape.heart], 2)
+  plain = row.apprentices[1].lesson.reading
+  expect plain.slips.map(slip => slip.standing) == [:inherited, :unjudged, :inherited]
+  expect plain.slips[0].to == plain.slips[1].from and plain.slips[1].has_mark
+}
+
+test "no verdict on an heir's example splits a lone mark, or is split by it" (
+  length: u8,
+  place: u8,
+  stretches: Anywhere,
+) {
+  set_time_limit(120s)
+  long = 60 + Int(length) * 220 / 255
+  from = 90 + Int(place) * (460 - long) / 255
+  picture = Drawing {
+    ..on_the_long_guide([long_wave(70, 570), dash(from, from + long, 185)]),
+    running: 1,
+  }
+
+  verdicts = stretches.map(((opinion, start, size)) => {
+    first = Int(start) % 100
+    Verdict {
+      apprentice: 1,
+      opinion,
+      passage: Passage { from: first + 1, to: first + 2 + Int(size) % 20 },
+    }
+  })
+
+  plain = Reading(picture, true, verdicts: verdicts)
+  [(own, around)] = slips_by_mark(plain) else panic("one mark")
+  expect is_in_one_odd_bit(own, around) and around[0].has_mark
+
+  // Only a verdict that has some of the mark itself goes for the mark.
+  is_judged = verdicts.any(
+    it => plain.ribbon.steps[own.from..own.to].any(step => it.passage.has(step.origin))
+  )
+  expect (around[0].standing != :unjudged) == is_judged
+  expect verdicts.all(given => plain.bits.count(bit => bit.passage.meets(given.passage)) == 1)
+}
+
+test "lone marks don't make a praised bit so long that it or a blot is lost" {
+  set_time_limit(120s)
+  (praised, zeal, shapes, has_blot) = each(
+    // Marks run from each copy into the next.
+    (Passage { from: 1, to: 44 }, 5, [Shape.arch, :spiral], false),
+    // A break in the rhythm lies between a copy and a mark.
+    (Passage { from: 94, to: 102 }, 10, [Shape.arch, :ring], false),
+    // The blot is in a copy that takes up half of the Ring.
+    (Passage { from: 49, to: 94 }, 20, [Shape.spiral, :ring], true),
+  )
+
+  var ink = Dashing.beside.ink()
+  if has_blot { ink.push(tap_at(Point(485.0, 255.0))) }
+  for pupil in praised_row(ink, praised, zeal, shapes, 12).apprentices {
+    expect copies_the_praise(pupil) and pupil.showpiece.blots().is_empty() != has_blot
     expect pupil.lesson.slips.all(slip => slip.length() < 176)
   }
 }

@@ -97,7 +97,13 @@ type Layout { wished: List<Int?>, levers: List<F64>, blots: List<Point> = [] }
 fn Layout.favor(edit self, source: Ribbon, favorites: [Slip], places: Int, stroke: Track) {
   steps = stroke.steps()
   (praised, others) = (favorites.filter(is_praised), favorites.filter(it => not is_praised(it)))
-  movable = praised.filter(slip => not belongs_at_a_corner(slip, source))
+  var movable = praised.filter(slip => not belongs_at_a_corner(slip, source))
+
+  // A lone mark mustn't lose its turn just because it's joined a praised copy on a corner.
+  if not movable.is_empty() and not movable.any(slip => slip.has_mark) {
+    movable.append(praised.filter(slip => slip.has_mark and slip.standing == :inherited))
+  }
+
   turns = if not movable.is_empty() {
     praised_helpings(movable, others, places, blot.most_on(steps))
   } else {
@@ -111,7 +117,10 @@ fn Layout.favor(edit self, source: Ribbon, favorites: [Slip], places: Int, strok
   // The praised slips have evenly spaced parts of the stroke, and the others have those between.
   own = turns.count(is_praised)
   parts = List.filled_by(turns.size, n => n).sorted_by(n => n * own % turns.size >= own)
-  for n, slip in turns {
+
+  // A praised copy that has a blot goes before the rest, in case they leave it no room.
+  for n in List.filled_by(turns.size, n => n).sorted_by(n => n >= own or not has_blot(turns[n])) {
+    slip = turns[n]
     (from, to) = (steps * parts[n] / turns.size, steps * (parts[n] + 1) / turns.size)
     if @fit_in(source, slip, stroke, from, to) { continue }
 
