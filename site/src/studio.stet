@@ -85,7 +85,7 @@ pub fn add_shape(shape: Shape) {
   if change(it => it.add_shape(shape)) { @picked_stroke = none }
 }
 
-pub fn clear_strokes() { _ = change(it => it.strokes.clear()) }
+pub fn clear_strokes() { _ = change(it => it.clear_strokes()) }
 
 pub fn set_zeal(percent: Zeal) { _ = change(it => it.zeal = percent) }
 

@@ -34,7 +34,8 @@ pub type Refusal =
   | too_little_left
 
 // The example is `guide` and `ink`, and `strokes` are on the apprentice's sheet. `handed` has, for
-// each apprentice, the stroke that he decorates for his frame and hands to the next.
+// each apprentice, the stroke that he decorates for his frame and hands to the next. `signers` has
+// the apprentice who signed each signed stroke, by its place in `strokes`.
 pub data Workshop {
   guide: Line,
   ink: List<Line>,
@@ -42,6 +43,7 @@ pub data Workshop {
   handed: List<Line>,
   zeal: Zeal,
   verdicts: List<Verdict> = [],
+  signers: Map<Size, Size> = Map(),
 }
 
 Workshop is Json
@@ -67,6 +69,9 @@ pub fn read(text: Str) -> Workshop? {
     and 1 <= shop.handed.size <= most_apprentices
     and (shop.strokes + shop.handed).all(it => is_stroke(it))
     and shop.verdicts.all(it => shop.has_a_place_for(it))
+    and shop.signers.all(
+      (stroke, signer) => stroke < shop.strokes.size and signer < shop.handed.size
+    )
   if is_sound { shop } else { none }
 }
 
@@ -140,6 +145,9 @@ pub fn Workshop.clear_example(edit self) {
 
 pub fn Workshop.add_stroke(edit self, stroke: Line) {
   claim if fails { identical(self, old self) }
+  claim if succeeds {
+    identical(self, Workshop { ..old self, strokes: old @strokes + [stroke] })
+  }
 
   check_length(stroke)
   if @strokes.size >= most_strokes { fail Refusal.sheet_is_full }
@@ -148,8 +156,69 @@ pub fn Workshop.add_stroke(edit self, stroke: Line) {
 
 // The shapes all go in the middle of the sheet, so each takes the place of the last.
 pub fn Workshop.add_shape(edit self, shape: Shape) {
-  @strokes.retain(stroke => not shapes.is_ready_made(stroke))
+  for i in reverse 0..@strokes.size {
+    if shapes.is_ready_made(@strokes[i]) { @remove_stroke(i) }
+  }
+
   @add_stroke(shape.stroke())
+}
+
+// Its signature goes with it, and the later strokes keep theirs.
+fn Workshop.remove_stroke(edit self, stroke: Size) {
+  require stroke < @strokes.size
+  claim @strokes.size == old @strokes.size - 1
+  claim every i in 0..=@strokes.size {
+    was = if i < stroke { i } else { i + 1 }
+    @signers.get(i) == (old @signers).get(was)
+      and if i < @strokes.size { identical(@strokes[i], (old @strokes)[was]) }
+  }
+
+  _ = @strokes.remove(stroke)
+  var signers = Map<Size, Size>()
+  for i, signer in @signers {
+    if i != stroke {
+      signers[if i < stroke { i } else { i - 1 }] = signer
+    }
+  }
+
+  @signers = signers
+}
+
+pub fn Workshop.clear_strokes(edit self) {
+  @strokes.clear()
+  @signers.clear()
+}
+
+// Gives a stroke to an apprentice, or with none, takes its signature off.
+pub fn Workshop.sign(edit self, stroke: Size, signer: Size?) {
+  require stroke < @strokes.size
+  claim @signers.get(stroke) == signer
+
+  // It changes no other stroke, no verdict, and nothing that a frame follows from.
+  claim identical(self, Workshop { ..old self, signers: @signers })
+  claim every other: Size {
+    other == stroke or @signers.get(other) == (old @signers).get(other)
+  }
+
+  match signer {
+    some(apprentice) => @signers[stroke] = apprentice
+    none => _ = @signers.swap_remove(stroke)
+  }
+}
+
+// Who decorates each stroke, while this apprentice is at the desk.
+pub fn Workshop.makers(self, seated: Size) -> List<Size> {
+  claim result.size == @strokes.size
+  claim every stroke, maker in result { maker == (@signers.get(stroke) else seated) }
+
+  List.filled_by(@strokes.size, stroke => @signers.get(stroke) else seated)
+}
+
+// Seating another apprentice never gives a signed stroke to someone else.
+pub proof fn signatures_outlast_seating(shop: Workshop, seated: Size, other: Size) {
+  claim every stroke in 0..shop.strokes.size {
+    if shop.signers.has(stroke) { shop.makers(seated)[stroke] == shop.makers(other)[stroke] }
+  }
 }
 
 // Hangs an apprentice's work on `stroke` in his frame, and sends that stroke on down the row. If

@@ -48,6 +48,22 @@ test "a shape replaces the last shape, and leaves what was drawn by hand" {
   expect shop.strokes == [dash, Shape.heart.stroke()]
 }
 
+test "a signature stays with its own stroke, and goes when that's replaced or cleared" {
+  var shop = Workshop()
+  for _ in 0..3 { shop.add_stroke(dash) }
+  shop.sign(0, 2)
+  shop.sign(1, 3)
+  shop.sign(3, 5)
+  expect shop.makers(1) == [2, 3, 1, 5]
+  shop.add_shape(each(Shape.ring, Shape.heart))
+  expect shop.makers(1) == [3, 1, 5, 1]
+  shop.sign(2, none)
+  expect shop.makers(4) == [3, 4, 4, 4]
+  shop.clear_strokes()
+  shop.add_stroke(dash)
+  expect shop.makers(0) == [0]
+}
+
 test "the row grows only when its last apprentice hands something on" {
   var shop = Workshop()
   shop.hand_on(4, dash)
@@ -84,6 +100,7 @@ type Upheaval =
   | blot
   | zeal
   | shape
+  | signature
   | same_stroke
   | other_stroke
   | verdict
@@ -96,6 +113,7 @@ test "a change clears the verdicts that rested on it, and no others" {
   (upheaval, left) = each(
     (Upheaval.nothing, 4),
     (Upheaval.shape, 4),
+    (Upheaval.signature, 4),
     (Upheaval.same_stroke, 4),
     (Upheaval.other_stroke, 3),
     (Upheaval.verdict, 1),
@@ -110,6 +128,7 @@ test "a change clears the verdicts that rested on it, and no others" {
   match upheaval {
     :nothing => {}
     :shape => shop.add_shape(:heart)
+    :signature => shop.sign(0, 1)
     :same_stroke => shop.hand_on(0, Shape.ring.stroke())
     :other_stroke => shop.hand_on(2, dash)
     :verdict => shop.take_back(1, Passage { from: 20, to: 30 })
@@ -130,11 +149,18 @@ test "a workshop that was saved before there were verdicts still opens" {
   expect read(text) == Workshop { guide: dash, ink: [dash], strokes: [], handed: [dash], zeal: 10 }
 }
 
+test "a workshop that was saved before there were signatures opens with none" {
+  stroke = `[{"x":10,"y":10},{"x":110,"y":10}]`
+  text = `{"guide":S,"ink":[S],"strokes":[S],"handed":[S,S],"zeal":10,"verdicts":[]}`
+  expect read(text.replace("S", stroke))?.makers(1) == [1]
+}
+
 test "a saved workshop reads back the same" {
   var shop = Workshop()
   shop.use_sample(each(Sample.all))
   shop.add_shape(each(Shape.all))
   shop.hand_on(5, dash)
+  shop.sign(0, 6)
   shop.verdicts = [verdict_on(0, :praise, 240), verdict_on(6, :scolding, 15)]
   expect read(json.encode(shop)) == shop
 }
@@ -148,6 +174,8 @@ test "a workshop that the page couldn't have made isn't read" {
     Workshop { ..shop, verdicts: [verdict_on(6, :praise, 10)] },
     Workshop { ..shop, verdicts: [verdict_on(1, :praise, 230)] },
     Workshop { ..shop, ink: [], verdicts: [verdict_on(0, :scolding, 10)] },
+    Workshop { ..shop, signers: Map.of([1], stroke => (Size(stroke), Size(0))) },
+    Workshop { ..shop, signers: Map.of([6], signer => (Size(0), Size(signer))) },
     Workshop { ..shop, ink: [[Point(0.0, 0.0), Point(1e9, 0.0)]] },
     Workshop { ..shop, strokes: [List.filled(30, dash).flat_map(it => it)] },
   )
@@ -156,7 +184,15 @@ test "a workshop that the page couldn't have made isn't read" {
 
 type Scrawl = List<(u8, u8)>
 
-type Change = example(Scrawl) | blot(u8, u8) | stroke(Scrawl) | shape(Shape) | blank | hand_on(u8)
+type Change =
+  | example(Scrawl)
+  | blot(u8, u8)
+  | stroke(Scrawl)
+  | shape(Shape)
+  | blank
+  | hand_on(u8)
+  | sign(u8, u8?)
+  | clear
 
 fn on_sheet(scrawl: Scrawl) -> Line { scrawl.map(((x, y)) => Point(F64(x) * 2.5, F64(y) * 1.7)) }
 
@@ -170,6 +206,10 @@ fn apply(edit shop: Workshop, change: Change) {
     :hand_on(n) => if shop.strokes.last() is some(stroke) {
       shop.hand_on(Int(n) % shop.handed.size, copy stroke)
     }
+    :sign(n, signer) => if not shop.strokes.is_empty() {
+      shop.sign(Int(n) % shop.strokes.size, signer.map(it => Size(Int(it) % shop.handed.size)))
+    }
+    :clear => shop.clear_strokes()
   }
 }
 
@@ -181,4 +221,27 @@ test "whatever is done, the workshop can be read back" (changes: List<Change>) {
   }
 
   expect read(json.encode(shop)) == shop
+}
+
+test "whatever is done, each stroke has the signer that it was last given" (changes: List<Change>) {
+  set_time_limit(120s)
+  var shop = Workshop(), model: List<(Line, Int?)> = [(Shape.ring.stroke(), none)]
+  for change in changes {
+    apply(edit shop, change) catch _ { continue }
+    match change {
+      :stroke(scrawl) => model.push((on_sheet(scrawl), none))
+      :shape(shape) => {
+        model.retain(it => not shapes.is_ready_made(it.0))
+        model.push((shape.stroke(), none))
+      }
+      :sign(n, signer) => if not model.is_empty() {
+        model[Int(n) % model.size].1 = signer.map(it => Int(it) % shop.handed.size)
+      }
+      :clear => model.clear()
+      else => {}
+    }
+
+    expect shop.strokes == model.map(it => it.0)
+    expect shop.makers(99).map(it => Int(it)) == model.map(it => it.1 else 99)
+  }
 }
