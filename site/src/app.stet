@@ -70,14 +70,13 @@ view Tools() {
       <Icon name={icons.redo_2}/>
     </button>
     <button class="ghost small" on.click={studio.start_over()}>"Start over"</button>
-    <button class="small" disabled={school.works.is_empty()} on.click={save_sheet()}>
+    <button class="small" disabled={school.sheet.all(it => it is none)} on.click={save_sheet()}>
       <Icon name={icons.download}/>"Save his sheet"
     </button>
   </div>
 }
 
 fn save_sheet() {
-  ink = school.works.flat_map(done => done.ink())
   name = "ornament-by-{name_of(studio.seated).lower_ascii()}.svg"
-  Files.download(File([svg.document(ink)], name, type: "image/svg+xml"))
+  Files.download(File([svg.document(school.ink)], name, type: "image/svg+xml"))
 }

@@ -68,3 +68,26 @@ pub fn teach_a_rail() -> BrowserTab {
   wait(1s)
   tab
 }
+
+pub fn open_fresh() -> BrowserTab {
+  tab = open_tab("/")
+  wait(1s)
+  tab
+}
+
+pub fn press(tab: BrowserTab, label: Str) {
+  tab.click(label)
+  wait(1s)
+}
+
+pub fn frames(tab: BrowserTab) -> List<List<Line>> { List.filled_by(6, i => frame(tab, i)) }
+
+pub fn press_by_keyboard(tab: BrowserTab, label: Str, key: Str) {
+  for _ in 0..60 {
+    if not tab.is_focused(label) { tab.press("tab") }
+  }
+
+  expect tab.is_focused(label)
+  tab.press(key)
+  wait(1s)
+}

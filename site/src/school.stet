@@ -14,12 +14,31 @@ var row: Row? = none
 
 pub live seated = @apprentices.get(studio.seated)
 
-// The seated apprentice's work on each stroke of his sheet.
-pub live works = decorated()
+// One stroke of the sheet, as its maker decorated it.
+pub data Decorated { maker: Frozen<Apprentice>, done: Work }
 
-fn decorated() -> List<Work> {
-  pupil = @seated else return []
-  studio.strokes.map(stroke => work.decorate(pupil.lesson, stroke))
+// It has a place for each stroke, which is none until that stroke's maker has been trained.
+pub var sheet: List<Decorated?> = []
+
+pub live works: List<Work?> = @sheet.map(stroke => stroke?.done)
+pub live ink = @sheet.flat_map(stroke => stroke?.done.ink() else [])
+
+live makers = studio.makers.map(maker => @apprentices.get(maker))
+
+// The signers are trained one after another, so each mustn't have every stroke redone.
+task decorate {
+  restart on @makers, studio.strokes
+
+  @sheet = List.filled_by(studio.strokes.size, i => {
+    (maker, stroke) = (try @makers[i], studio.strokes[i])
+    if @sheet.get(i) is some(some(before))
+        and before.maker == maker
+        and before.done.guide == stroke {
+      return before
+    }
+
+    Decorated { maker, done: work.decorate(maker.lesson, stroke) }
+  })
 }
 
 // A whole row takes too long for one frame, so there's a frame for each apprentice.

@@ -61,6 +61,10 @@ pub live chosen: Int? = if @strokes.is_empty() {
   min(@picked_stroke else @strokes.size, @strokes.size - 1)
 }
 
+// Who decorates each stroke, and who signed the chosen one.
+pub live makers = @shop.makers(@seated)
+pub live signer: Size? = @shop.signers.get(@chosen else @strokes.size)
+
 pub fn seat(apprentice: Size) { @picked_apprentice = apprentice }
 
 pub fn choose(stroke: Size) { @picked_stroke = stroke }
@@ -89,10 +93,18 @@ pub fn clear_strokes() { _ = change(it => it.clear_strokes()) }
 
 pub fn set_zeal(percent: Zeal) { _ = change(it => it.zeal = percent) }
 
-// The one who receives the work takes the giver's place at the desk.
+// Gives the chosen stroke to the seated apprentice, or takes its signature off.
+pub fn sign_or_unsign() {
+  stroke = @chosen else return
+  given: Size? = if @signer is none { @seated } else { none }
+  _ = change(it => it.sign(stroke, given))
+}
+
+// The work goes as it stands, so its giver is whoever decorated it. The one who receives it takes
+// the desk.
 pub fn hand_on() {
   stroke = copy @plain_strokes[@chosen else return]
-  giver = @seated
+  giver = @signer else @seated
   if change(it => it.hand_on(giver, stroke)) { seat(giver + 1) }
 }
 

@@ -26,7 +26,8 @@ pub fn show_colors(is_on: Bool) { @shows_colors = is_on }
 
 fn followed() -> trace.Trace? {
   traced = try @spot
-  trace.follow(try school.works.get(traced.track), traced.step, (try school.seated).example.guide)
+  stroke = try try school.sheet.get(traced.track)
+  trace.follow(stroke.done, traced.step, stroke.maker.example.guide)
 }
 
 fn lineage() -> List<Point> {

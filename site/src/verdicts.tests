@@ -1,6 +1,8 @@
 // Seeing the odd bits on an example, and praising and scolding them.
 import test_tabs { BrowserTab, css, open_blank_tab, open_tab, wait }
-import ./hands { draw, frame, ink_in, lines_of, remark }
+import ./hands {
+  draw, frame, frames, ink_in, lines_of, open_fresh, press, press_by_keyboard, remark,
+}
 import ./rules/fixtures { hoop, is_inside, is_leaf, is_whole_blot, long_guide, through }
 import ./rules/line { Line }
 import ./rules/point { Point }
@@ -8,23 +10,10 @@ import ./rules/shapes { Shape }
 
 with test_tabs
 
-fn open_fresh() -> BrowserTab {
-  tab = open_tab("/")
-  wait(1s)
-  tab
-}
-
-fn press(tab: BrowserTab, label: Str) {
-  tab.click(label)
-  wait(1s)
-}
-
 fn tap(tab: BrowserTab, x: Int, y: Int) {
   draw(tab, "#example", through([(x, y)]))
   wait(1s)
 }
-
-fn frames(tab: BrowserTab) -> List<List<Line>> { List.filled_by(6, i => frame(tab, i)) }
 
 // The outlines on the example, in the order of their numbers.
 fn outlines(tab: BrowserTab) -> List<Line> {
@@ -239,16 +228,6 @@ test "a praised hoop on the corner is saved for corners, and his only corner can
   judge_at(tab, Point(72.0, 82.0), "Scold")
   [ink] = ink_in(tab, "#sheet") else panic("one line")
   expect line.is_loop(ink)
-}
-
-fn press_by_keyboard(tab: BrowserTab, label: Str, key: Str) {
-  for _ in 0..60 {
-    if not tab.is_focused(label) { tab.press("tab") }
-  }
-
-  expect tab.is_focused(label)
-  tab.press(key)
-  wait(1s)
 }
 
 test "a keyboard can praise, and the verdict outlasts new ink and a reload, until a new example" {

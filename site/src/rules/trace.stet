@@ -63,10 +63,12 @@ const reach_of_ink = 12.0
 const reach_of_a_stroke = 60.0
 
 // The step that someone means by pointing at a place. A large curl is far from its own step, and
-// may be nearer to another, so the ink comes first. `works` is empty until there's an apprentice.
-pub fn spot_at(place: Point, strokes: [Track], works: [Work]) -> Spot? {
+// may be nearer to another, so the ink comes first. A stroke's work is none until there's an
+// apprentice for it.
+pub fn spot_at(place: Point, strokes: [Track], works: [Work?]) -> Spot? {
   var nearest: Spot? = none, least = reach_of_ink
-  for i, done in works {
+  for i, found in works {
+    done = found else continue
     for part in done.patches {
       distance = part.distance(place)
       if distance > least { continue }

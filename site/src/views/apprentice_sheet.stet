@@ -49,14 +49,14 @@ pub view ApprenticeSheet() {
             <path class="chosen" d={svg.path([stroke.line()])}/>
           }
           <path class="pencil" d={svg.path([stroke.line()])}/>
-          if @pupil is some(pupil) and school.works.get(i) is some(done) {
-            <Decoration done={done} example={pupil.example.guide}/>
+          if school.sheet.get(i) is some(some(decorated)) {
+            <Decoration done={decorated.done} example={decorated.maker.example.guide}/>
           }
         </g>
       }
       if tracing.found is some(found) { <Highlight ink={found.copied} place={found.here.point}/> }
       if not studio.has_drawn {
-        lines = studio.strokes.map(it => it.line()) + school.works.flat_map(done => done.ink())
+        lines = studio.strokes.map(it => it.line()) + school.ink
         <Prompt text="Draw any stroke here" lines={lines}/>
       }
     </Paper>
@@ -72,6 +72,21 @@ pub view ApprenticeSheet() {
         on.click={studio.clear_strokes()}
       >
         <Icon name={icons.eraser}/>"Clear"
+      </button>
+      <button
+        class="small"
+        data-tip={
+          if studio.signer is none {
+            "Keep the newest stroke, or the one you tapped, in this apprentice's hands"
+          } else {
+            "Take the signature off"
+          }
+        }
+        disabled={studio.example is none or studio.chosen is none}
+        on.click={studio.sign_or_unsign()}
+      >
+        <Icon name={icons.signature}/>
+        if studio.signer is some(signer) { "Signed by {name_of(signer)}" } else { "Sign it" }
       </button>
       <button
         class="primary small"

@@ -1,0 +1,196 @@
+// Signing a stroke, so that one apprentice decorates it whoever is at the desk.
+import json
+import math { tau }
+import test_tabs { BrowserTab, css, open_blank_tab, wait }
+import ./hands { draw, frame, frames, ink_in, open_fresh, press, press_by_keyboard }
+import ./rules/fixtures { is_whole_blot }
+import ./rules/line { Line }
+import ./rules/point { Point }
+import ./rules/workshop { Workshop }
+import ./svg
+
+with test_tabs
+
+// It's 160 wide and 220 tall, and goes clockwise from the top.
+fn oval(x: F64, points: Int = 60) -> Line {
+  List.filled_by(points + 1, i => {
+    angle = tau * F64(i) / F64(points)
+    Point(x + 80.0 * angle.sin(), 220.0 - 110.0 * angle.cos())
+  })
+}
+
+const left = 165.0
+const right = 475.0
+
+fn ink_on(tab: BrowserTab, x: F64) -> List<Line> {
+  ink_in(tab, "#sheet g:nth-child({if x == left { 1 } else { 2 }} of .stroke)")
+}
+
+// How far the ink gets from its oval. It has to be one closed line.
+fn reach(tab: BrowserTab, x: F64) -> F64 {
+  [ink] = ink_on(tab, x) else panic("one line")
+  expect line.is_loop(ink)
+  stroke = oval(x, points: 300)
+  ink.map(point => stroke.map(it => it.distance(point)).min() else 0.0).max() else 0.0
+}
+
+fn reaches_are(tab: BrowserTab, on_the_left: F64, on_the_right: F64) -> Bool {
+  reach(tab, left).is_near(on_the_left, 3.0) and reach(tab, right).is_near(on_the_right, 3.0)
+}
+
+fn seat(tab: BrowserTab, name: Str) { press(tab, "Seat {name} at the desk") }
+
+// Opens the page with both ovals already drawn, which spares a test the use of Chromium.
+fn open_with_ovals(take tab: BrowserTab) -> BrowserTab {
+  shop = Workshop { ..Workshop(), strokes: [oval(left), oval(right)] }
+  tab.store(:local, "workshop", json.encode(shop))
+  tab.visit("/")
+  wait(1s)
+  tab
+}
+
+// Giles has signed the right oval, and Pip is at the desk.
+fn set_up() -> BrowserTab {
+  tab = open_with_ovals(open_blank_tab())
+  seat(tab, "Giles")
+  press(tab, "Sign it")
+  seat(tab, "Pip")
+  tab
+}
+
+test "signing changes no ink, and the signed stroke keeps its ink whoever is seated" {
+  set_time_limit(180s)
+  tab = open_fresh()
+  press(tab, "Clear")
+  for x in [left, right] { draw(tab, "#sheet", oval(x)) }
+  seat(tab, "Giles")
+  (unsigned, signed, row) = (ink_on(tab, left), ink_on(tab, right), frames(tab))
+  press(tab, "Sign it")
+  expect tab.is_visible("Signed by Giles") and not tab.is_visible("Sign it")
+  expect ink_on(tab, left) == unsigned and ink_on(tab, right) == signed and frames(tab) == row
+
+  for (name, modest) in [("Pip", 27.0), ("Wat", 42.0)] {
+    seat(tab, name)
+    expect reaches_are(tab, modest, 78.0) and ink_on(tab, right) == signed
+  }
+}
+
+test "signing and unsigning are each one step of Undo" {
+  set_time_limit(120s)
+  tab = set_up()
+  by_giles = ink_on(tab, right)
+  press(tab, "Signed by Giles")
+  by_pip = ink_on(tab, right)
+  expect reaches_are(tab, 27.0, 27.0) and tab.is_visible("Sign it")
+  press(tab, "Undo")
+  expect ink_on(tab, right) == by_giles and tab.is_visible("Signed by Giles")
+  press(tab, "Undo")
+  expect ink_on(tab, right) == by_pip and tab.is_disabled("Undo")
+}
+
+test "a signed stroke follows the zeal and the example" {
+  set_time_limit(120s)
+  tab = set_up()
+  tab.type("Zeal", "0")
+  wait(1s)
+  expect reaches_are(tab, 27.0, 27.0)
+  for label in ["Undo", "Zigzag"] { press(tab, label) }
+  expect [left, right].map(x => ink_on(tab, x).count(it => is_whole_blot(it))) == [1, 5]
+  expect tab.is_visible("Signed by Giles")
+}
+
+test "a signed stroke follows the verdicts, and signing clears none" {
+  set_time_limit(120s)
+  tab = set_up()
+  for label in ["Zigzag", "Show odd bits", "Seat Odo at the desk", "Odd bit 1, unjudged", "Scold"] {
+    press(tab, label)
+  }
+
+  expect not ink_on(tab, right).any(it => is_whole_blot(it))
+  row = frames(tab)
+  for label in ["Seat Pip at the desk", "Signed by Giles", "Sign it", "Seat Odo at the desk"] {
+    press(tab, label)
+  }
+
+  expect tab.is_visible("Odd bit 1, scolded") and frames(tab) == row
+  expect ink_on(tab, right).count(it => is_whole_blot(it)) == 1
+}
+
+test "the saved sheet has each stroke as it's seen and no name, and a reload keeps the signature" {
+  set_time_limit(120s)
+  tab = set_up()
+  expect reaches_are(tab, 27.0, 78.0)
+  seen = ink_on(tab, left) + ink_on(tab, right)
+  press(tab, "Save his sheet")
+  [file] = tab.downloads() else panic("one file")
+  expect file.body.contains(` d="` + svg.path(seen) + `"`)
+  expect file.body.count(it => it == '<') == 3 and not file.body.contains("Giles")
+
+  tab.reload()
+  wait(1s)
+  expect ink_on(tab, left) + ink_on(tab, right) == seen and tab.is_visible("Signed by Giles")
+}
+
+test "signing changes nothing about what's handed on, and a shape that replaces it is unsigned" {
+  set_time_limit(180s)
+  tab = open_fresh()
+  for label in ["Heart", "Hand it on"] { press(tab, label) }
+  unsigned = frames(tab)
+  for label in ["Start over", "Heart", "Sign it", "Hand it on"] { press(tab, label) }
+  expect tab.is_visible("Odo's sheet") and frames(tab) == unsigned
+  expect ink_in(tab, "#sheet") == frame(tab, 0) and tab.is_visible("Signed by Pip")
+
+  press(tab, "Frame")
+  expect tab.count(css("#sheet .stroke")) == 1 and tab.is_visible("Sign it")
+  shown = ink_in(tab, "#sheet")
+  press(tab, "Hand it on")
+  expect frame(tab, 1) == shown
+}
+
+test "a signed stroke is handed on as it stands, by its signer" {
+  set_time_limit(120s)
+  tab = set_up()
+  (signed, row) = (ink_on(tab, right), frames(tab))
+  press(tab, "Hand it on")
+  expect tab.is_visible("Col's sheet") and hands.lines_of(tab, "#example .ink") == signed
+  expect frames(tab) == row[..5] + [signed] and ink_on(tab, right) == signed
+}
+
+test "a keyboard can sign, and the signature waits while there's no example" {
+  set_time_limit(180s)
+  tab = open_fresh()
+  by_wat = frame(tab, 2)
+  press_by_keyboard(tab, "Seat Wat at the desk", "enter")
+  press_by_keyboard(tab, "Sign it", "space")
+  expect tab.is_focused("Signed by Wat")
+  press_by_keyboard(tab, "Seat Pip at the desk", "enter")
+  expect tab.is_visible("Pip's sheet") and ink_in(tab, "#sheet") == by_wat
+
+  press_by_keyboard(tab, "Draw your own", "enter")
+  expect ink_in(tab, "#sheet").is_empty() and tab.is_disabled("Signed by Wat")
+  expect tab.is_disabled("Save his sheet")
+  press_by_keyboard(tab, "Curls", "enter")
+  expect ink_in(tab, "#sheet") == by_wat
+  press_by_keyboard(tab, "Clear", "enter")
+  expect tab.is_disabled("Sign it")
+}
+
+test "on a phone, a finger picks a stroke and signs it" {
+  set_time_limit(120s)
+  blank = open_blank_tab()
+  blank.add_touch_screen()
+  blank.resize(360, 740)
+  tab = open_with_ovals(blank)
+  tab.tap("Seat Giles at the desk")
+  tab.finger_down(css("#sheet"), left, 110.0)
+  tab.finger_up()
+  tab.tap("Sign it")
+  tab.tap("Seat Pip at the desk")
+  wait(1s)
+  expect reaches_are(tab, 78.0, 27.0) and tab.is_visible("Signed by Giles")
+  expect not tab.overflows_horizontally(css("html"))
+
+  tab.finger_down(css("#sheet"), right, 110.0)
+  tab.finger_up()
+  expect tab.is_visible("Sign it")
+}
