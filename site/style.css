@@ -79,6 +79,7 @@ button.ghost:hover:enabled { background: #fffaf0a0 }
 
 .paper.drawable { cursor: crosshair; touch-action: none }
 .paper.pickable { cursor: pointer }
+.paper.borrowed { outline: 3px solid var(--gold); rotate: -0.7deg }
 .paper * { pointer-events: none }
 
 .ink, .pencil { fill: none; stroke-linecap: round; stroke-linejoin: round }

@@ -175,22 +175,82 @@ test "a keyboard can sign, and the signature waits while there's no example" {
   expect tab.is_disabled("Sign it")
 }
 
+fn open_on_a_phone() -> BrowserTab {
+  tab = open_blank_tab()
+  tab.add_touch_screen()
+  tab.resize(360, 740)
+  open_with_ovals(tab)
+}
+
+// Taps the top of an oval.
+fn touch(tab: BrowserTab, x: F64) {
+  tab.finger_down(css("#sheet"), x, 110.0)
+  tab.finger_up()
+}
+
 test "on a phone, a finger picks a stroke and signs it" {
   set_time_limit(120s)
-  blank = open_blank_tab()
-  blank.add_touch_screen()
-  blank.resize(360, 740)
-  tab = open_with_ovals(blank)
+  tab = open_on_a_phone()
   tab.tap("Seat Giles at the desk")
-  tab.finger_down(css("#sheet"), left, 110.0)
-  tab.finger_up()
+  touch(tab, left)
   tab.tap("Sign it")
   tab.tap("Seat Pip at the desk")
   wait(1s)
   expect reaches_are(tab, 78.0, 27.0) and tab.is_visible("Signed by Giles")
   expect not tab.overflows_horizontally(css("html"))
 
-  tab.finger_down(css("#sheet"), right, 110.0)
-  tab.finger_up()
+  touch(tab, right)
   expect tab.is_visible("Sign it")
+}
+
+fn caption(tab: BrowserTab) -> Text { tab.texts(css(".tracer p")).join("") }
+
+// All that shows where the traced stretch came from.
+fn trace_shown(tab: BrowserTab) -> (Text, List<List<Line>>, List<Text?>) {
+  paths = ["#sheet .traced", "#example .traced", "#example .ink:not(.traced)"]
+  markers = List.filled_by(tab.count(css(".frame .marker")), i => {
+    tab.attribute(css("#frame-{i} .marker"), "cx")
+  })
+
+  (caption(tab), paths.map(path => hands.lines_of(tab, path)), markers)
+}
+
+test "a signed stroke is traced just as it would be with its signer seated" {
+  set_time_limit(120s)
+  (signer, other, source) =
+    each(("Giles", "Pip", "a bend in Ned's work"), ("Pip", "Wat", "a straight in your example"))
+  tab = open_with_ovals(open_blank_tab())
+  seat(tab, other)
+  own_example = hands.lines_of(tab, "#example .ink")
+  seat(tab, signer)
+  press(tab, "Sign it")
+  tab.type("Trace", "40")
+  seated = trace_shown(tab)
+  expect caption(tab).ends_with("{signer} copied {source}.")
+  expect tab.count(css(".borrowed")) == 0
+
+  seat(tab, other)
+  expect hands.lines_of(tab, "#example .ink") == own_example
+  tab.type("Trace", "40")
+  expect trace_shown(tab) == seated and tab.is_visible("{signer}'s example")
+  tab.focus("Clear")
+  expect hands.lines_of(tab, "#example .ink") == own_example
+}
+
+test "a signer's example moves nothing on a phone, takes no ink, and is easily put away" {
+  set_time_limit(120s)
+  tab = open_on_a_phone()
+  for label in ["Seat Giles at the desk", "Sign it", "Seat Pip at the desk"] { tab.tap(label) }
+  (own_example, size) =
+    (hands.lines_of(tab, "#example .ink"), tab.bounding_box(css(".desks")).height)
+  for target in [css("#example"), css(".odd-bits-switch input"), css("li:nth-child(2) .frame")] {
+    touch(tab, right)
+    expect tab.is_visible("Giles's example") and not tab.overflows_horizontally(css("html"))
+    if tab.count(css(".bench")) == 0 { expect tab.bounding_box(css(".desks")).height == size }
+    tab.tap(target)
+    expect not tab.is_visible("Giles's example")
+  }
+
+  tab.tap("Seat Pip at the desk")
+  expect hands.lines_of(tab, "#example .ink") == own_example
 }

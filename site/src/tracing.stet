@@ -1,5 +1,7 @@
 // Which part of the decoration is being traced, and where it leads.
+import ./judging
 import ./rules/point { Point }
+import ./rules/study { Drawing }
 import ./rules/trace
 import ./rules/track { Spot }
 import ./school
@@ -10,7 +12,25 @@ pub var shows_colors = false
 
 pub live found = followed()
 
-// Where the traced step came from in each frame, up to the seated apprentice's.
+// The apprentice who decorated the traced stroke.
+pub live maker: Size = studio.makers.get(@spot?.track else -1) else studio.seated
+
+// His example, if it isn't the one that's on show already.
+pub live other_example: Drawing? = if @found is not none and @maker != studio.seated {
+  school.apprentices.get(@maker)?.example
+} else {
+  none
+}
+
+// A finger's trace stays until the next touch, and mustn't hide an example that's just been asked
+// for.
+task put_away_other_example {
+  restart on studio.seated, studio.example, judging.is_on
+
+  if @maker != studio.seated { @spot = none }
+}
+
+// Where the traced step came from in each frame, up to its maker's.
 pub live ancestors = lineage()
 
 pub fn point_at(place: Point?) {
@@ -32,9 +52,9 @@ fn followed() -> trace.Trace? {
 
 fn lineage() -> List<Point> {
   var step = @found?.origin else return []
-  if school.trained <= studio.seated { return [] }
+  if school.trained <= @maker { return [] }
   var places = List<Point>()
-  for earlier in reverse 0..studio.seated {
+  for earlier in reverse 0..@maker {
     showpiece = school.apprentices[earlier].showpiece
     places.insert(0, (showpiece.guide.stations.get(step) else return []).point)
     step = showpiece.origins.get(step) else return []

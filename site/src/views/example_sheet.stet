@@ -7,6 +7,7 @@ import ../rules/track { Track }
 import ../school
 import ../studio
 import ../svg
+import ../tracing
 import ./odd_bits { Bench, OddBitsSwitch, Outlines }
 import ./paper { Paper, Prompt }
 import ./portrait { Portrait, name_of }
@@ -34,21 +35,23 @@ view MastersExample() {
       </hgroup>
       <OddBitsSwitch/>
     </header>
-    <Paper
-      id="example"
-      label="Your example"
-      tool={if judging.is_on { :finger } else if studio.guide is none { :pencil } else { :pen }}
-      on.stroke={studio.draw_on_example(value)}
-      on.tap={if judging.is_on { judging.pick_at(value) } else { studio.blot(value) }}
-    >
-      if studio.guide is some(guide) {
-        <Example guide={guide} ink={studio.ink}/>
-      } else if judging.is_on {
-        <Prompt text="Switch off “Show odd bits” to draw" lines={[]}/>
-      } else {
-        <Prompt text="Draw a plain line here" lines={[]}/>
-      }
-    </Paper>
+    <Stand>
+      <Paper
+        id="example"
+        label="Your example"
+        tool={if judging.is_on { :finger } else if studio.guide is none { :pencil } else { :pen }}
+        on.stroke={studio.draw_on_example(value)}
+        on.tap={if judging.is_on { judging.pick_at(value) } else { studio.blot(value) }}
+      >
+        if studio.guide is some(guide) {
+          <Example guide={guide} ink={studio.ink}/>
+        } else if judging.is_on {
+          <Prompt text="Switch off “Show odd bits” to draw" lines={[]}/>
+        } else {
+          <Prompt text="Draw a plain line here" lines={[]}/>
+        }
+      </Paper>
+    </Stand>
     <footer>
       <Bench/>
       <div class="choices" role="group" aria-label="Ready-made examples">
@@ -64,6 +67,29 @@ view MastersExample() {
       </button>
     </footer>
   </section>
+}
+
+// Holds the seated apprentice's example, but for the time that a stroke is traced to another's.
+// Only the paper changes, so that nothing moves under the pointer.
+view Stand(children: view()) {
+  if tracing.other_example is some(example) {
+    title = "{name_of(tracing.maker)}'s example"
+    <Paper
+      id="example"
+      class="borrowed"
+      label={title}
+      tool={:finger}
+      on.tap={tracing.point_at(none)}
+    >
+      <ExampleColors guide={example.guide}/>
+      <path class="pencil" d={svg.path([example.guide.line()])}/>
+      <path class="ink" d={svg.path(example.ink)}/>
+      <TracedSource/>
+      <Prompt text={title} lines={example.ink + [example.guide.line()]}/>
+    </Paper>
+  } else {
+    children()
+  }
 }
 
 view Example(guide: Track, ink: [Line]) {
@@ -86,16 +112,18 @@ view HandedExample(heir: Int) {
       </hgroup>
       <OddBitsSwitch/>
     </header>
-    <Paper
-      id="example"
-      label={@title}
-      tool={if judging.is_on { :finger } else { none }}
-      on.tap={judging.pick_at(value)}
-    >
-      if school.seated is some(pupil) {
-        <Example guide={pupil.example.guide} ink={pupil.example.ink}/>
-      }
-    </Paper>
+    <Stand>
+      <Paper
+        id="example"
+        label={@title}
+        tool={if judging.is_on { :finger } else { none }}
+        on.tap={judging.pick_at(value)}
+      >
+        if school.seated is some(pupil) {
+          <Example guide={pupil.example.guide} ink={pupil.example.ink}/>
+        }
+      </Paper>
+    </Stand>
     <footer>
       <Bench/>
       <button class="small" on.click={studio.seat(0)}>

@@ -24,7 +24,7 @@ pub view Tracer() {
         type="range"
         min="0"
         max={max(@steps - 1, 0)}
-        disabled={@steps == 0 or school.seated is none}
+        disabled={@steps == 0 or school.sheet.get(studio.chosen else -1) is not some(some(_))}
         value={@step}
         on.input={tracing.go_to_step(value)}
         on.blur={tracing.point_at(none)}
@@ -33,7 +33,7 @@ pub view Tracer() {
     <p role="status">
       if tracing.found is some(found) {
         <b>"Stretch {found.stretch + 1} of {found.stretches}. "</b>
-        {account(found, studio.seated)}
+        {account(found, tracing.maker)}
       } else {
         "Point at his decoration to see which stretch of the example it came from."
       }
