@@ -56,6 +56,16 @@ hgroup p { margin: 0; color: #62584a }
 button.small:not(.ghost, .primary) { background: var(--paper); box-shadow: 0 1px 2px #4a341540 }
 button.ghost:hover:enabled { background: #fffaf0a0 }
 .choices { display: flex; flex-wrap: wrap; margin-right: auto }
+.deeds { display: flex; flex-wrap: wrap; gap: inherit; justify-content: end; margin-left: auto }
+
+/* It has room for any name, so that signing moves no button. */
+.sign { min-width: 7.6rem }
+
+/* The shapes close up to keep the buttons on one line, and so the frames on the screen. */
+@media (width > 50rem) {
+  .choices:has(+ .deeds) { flex: auto; max-width: 17rem }
+  .choices:has(+ .deeds) button { flex: auto; padding-inline: 0.25rem }
+}
 
 .portrait {
   display: grid;

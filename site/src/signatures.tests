@@ -254,3 +254,17 @@ test "a signer's example moves nothing on a phone, takes no ink, and is easily p
   tab.tap("Seat Pip at the desk")
   expect hands.lines_of(tab, "#example .ink") == own_example
 }
+
+test "signing moves no button, even for the longest name" {
+  set_time_limit(120s)
+  shop = Workshop { ..Workshop(), handed: List.filled(8, oval(left)) }
+  tab = open_blank_tab()
+  tab.store(:local, "workshop", json.encode(shop))
+  tab.visit("/")
+  tab.resize(each(360, 1100), 740)
+  seat(tab, "Perkin")
+  before = tab.bounding_box("Sign it")
+  press(tab, "Sign it")
+  after = tab.bounding_box("Signed by Perkin")
+  expect (after.x, after.width) == (before.x, before.width)
+}

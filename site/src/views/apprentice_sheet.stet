@@ -66,36 +66,37 @@ pub view ApprenticeSheet() {
           <button class="ghost small" on.click={studio.add_shape(shape)}>{shape.label}</button>
         }
       </div>
-      <button
-        class="ghost small"
-        disabled={studio.strokes.is_empty()}
-        on.click={studio.clear_strokes()}
-      >
-        <Icon name={icons.eraser}/>"Clear"
-      </button>
-      <button
-        class="small"
-        data-tip={
-          if studio.signer is none {
-            "Keep the newest stroke, or the one you tapped, in this apprentice's hands"
-          } else {
-            "Take the signature off"
+      <div class="deeds">
+        <button
+          class="ghost small"
+          disabled={studio.strokes.is_empty()}
+          on.click={studio.clear_strokes()}
+        >
+          <Icon name={icons.eraser}/>"Clear"
+        </button>
+        <button
+          class="small sign"
+          data-tip={
+            if studio.signer is none {
+              "Keep the newest stroke, or the one you tapped, in this apprentice's hands"
+            } else {
+              "Take the signature off"
+            }
           }
-        }
-        disabled={studio.example is none or studio.chosen is none}
-        on.click={studio.sign_or_unsign()}
-      >
-        <Icon name={icons.signature}/>
-        if studio.signer is some(signer) { "Signed by {name_of(signer)}" } else { "Sign it" }
-      </button>
-      <button
-        class="primary small"
-        data-tip="Give the newest stroke, or the one you tapped, to the next apprentice as his only example"
-        disabled={@pupil is none or studio.chosen is none}
-        on.click={studio.hand_on()}
-      >
-        "Hand it on"<Icon name={icons.arrow_right}/>
-      </button>
+          disabled={studio.example is none or studio.chosen is none}
+          on.click={studio.sign_or_unsign()}
+        >
+          if studio.signer is some(signer) { "Signed by {name_of(signer)}" } else { "Sign it" }
+        </button>
+        <button
+          class="primary small"
+          data-tip="Give the newest stroke, or the one you tapped, to the next apprentice as his only example"
+          disabled={@pupil is none or studio.chosen is none}
+          on.click={studio.hand_on()}
+        >
+          "Hand it on"<Icon name={icons.arrow_right}/>
+        </button>
+      </div>
     </footer>
   </section>
 }
