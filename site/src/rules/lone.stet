@@ -24,24 +24,26 @@ const margin = 2
 const longest_span = 80
 
 // The spans of the lone marks beside a running line, in order. Marks that overlap share a span.
-// `praised` has the praised stretches of an heir's example.
-pub fn marks(source: Ribbon, is_heir: Bool, praised: [Span] = []) -> List<Span> {
-  (steps, strands) = (source.steps.size, candidates(source))
-  shared = shared_spans(strands, steps)
-  if blot.are_a_pattern(shared.size, steps) { return [] }
-
-  // A praised copy's own marks don't make the one beside it too long to be lone.
-  others = strands.filter(strand => not body_of(strand).meets_any(praised))
-  apart = shared_spans(others, steps)
-  spans = shared.flat_map(span => {
-    if span.to - span.from <= longest_span { [span] } else { apart.filter(it => span.holds(it)) }
-  })
+pub fn marks(source: Ribbon, is_heir: Bool) -> List<Span> {
+  spans = shared_spans(candidates(source), source.steps.size)
+  if blot.are_a_pattern(spans.size, source.steps.size) { return [] }
 
   // On the master's corner a mark may be meant, and the rhythm decides. An heir's teacher may only
   // have had nowhere else to put it.
   spans.filter(span => {
     span.to - span.from <= longest_span and (is_heir or not source.has_corner(span.from, span.to))
   })
+}
+
+// The further spans that an heir has, since the marks in a `praised` stretch don't make one beside
+// them too long to be lone.
+pub fn marks_beside_praise(source: Ribbon, praised: [Span]) -> List<Span> {
+  (steps, strands) = (source.steps.size, candidates(source))
+  spans = shared_spans(strands, steps)
+  if blot.are_a_pattern(spans.size, steps) { return [] }
+  too_long = spans.filter(span => span.to - span.from > longest_span)
+  shared_spans(strands.filter(strand => not body_of(strand).meets_any(praised)), steps)
+    .filter(span => span.to - span.from <= longest_span and span.meets_any(too_long))
 }
 
 fn shared_spans(strands: [Strand], steps: Size) -> List<Span> {
@@ -72,6 +74,8 @@ fn body_of(strand: [Mark]) -> Span {
 
 // The body of each lone mark in a span.
 pub fn bodies_in(source: Ribbon, span: Span) -> List<Span> {
+  claim every body in result { span.holds(body) }
+
   candidates(source).map(strand => body_of(strand)).filter(body => span.holds(body))
 }
 

@@ -91,10 +91,12 @@ pub fn find(source: Ribbon, is_heir: Bool = false, rulings: [Ruling] = []) -> Li
   var found = with_marks(breaks_in_rhythm(source, grains), clear, judged, grains)
   for ruling in rulings { overrule(edit found, ruling, grains, is_heir) }
   for span in crowded {
-    for body in lone.bodies_in(source, span) {
-      kept = Ruling { span: lone.hemmed_in(body, span, judged), standing: :unjudged }
-      overrule(edit found, kept, grains, is_heir, is_a_mark: true)
-    }
+    squeeze_in(edit found, lone.bodies_in(source, span), span, judged, grains)
+  }
+
+  prove every span in clear { has_slip_round(found, span) }
+  prove every span in marks {
+    every body in lone.bodies_in(source, span) { has_slip_round(found, body) }
   }
 
   for dab in source.lone_blots() { take_in(edit found, dab, grains) }
@@ -103,8 +105,16 @@ pub fn find(source: Ribbon, is_heir: Bool = false, rulings: [Ruling] = []) -> Li
 
 // A scolding doesn't come into this, or it would have him find new odd bits.
 fn lone_marks(source: Ribbon, is_heir: Bool, rulings: [Ruling]) -> List<Span> {
-  praised = rulings.filter(it => is_heir and it.standing is :praised | :inherited)
-  lone.marks(source, is_heir, praised: praised.map(it => it.span))
+  // No ruling stops a mark from being lone.
+  claim every span in lone.marks(source, is_heir) { result.has(span) }
+
+  found = lone.marks(source, is_heir)
+  praised = rulings.filter(it => it.standing is :praised | :inherited).map(it => it.span)
+  if is_heir and not praised.is_empty() {
+    found + lone.marks_beside_praise(source, praised)
+  } else {
+    found
+  }
 }
 
 spec fn has_slip_for(found: [Slip], step: Int) -> Bool {
@@ -198,6 +208,25 @@ fn overrule(
   })
 
   found.sort_by(slip => slip.from)
+}
+
+// Puts each of a span's marks in a slip on an heir's example, with what's left of its margins. It
+// only shares a judged slip if its body runs into that.
+fn squeeze_in(edit found: List<Slip>, bodies: [Span], span: Span, judged: [Span], grains: [Grain]) {
+  claim every body in bodies { has_slip_round(found, body) }
+  claim every ruling: Ruling {
+    if is_obeyed(old found, ruling) { is_obeyed(found, ruling) }
+  }
+
+  claim every other: Span {
+    if has_slip_round(old found, other) { has_slip_round(found, other) }
+  }
+
+  for body in bodies {
+    kept = Ruling { span: lone.hemmed_in(body, span, judged), standing: :unjudged }
+    overrule(edit found, kept, grains, true, is_a_mark: true)
+    prove has_slip_round(found, body)
+  }
 }
 
 // Adds a blot to the slip that it lies in, or else gives it a slip between its neighbors.

@@ -156,26 +156,44 @@ pub fn Workshop.add_stroke(edit self, stroke: Line) {
 
 // The shapes all go in the middle of the sheet, so each takes the place of the last.
 pub fn Workshop.add_shape(edit self, shape: Shape) {
+  // It doesn't take over a signature.
+  claim if succeeds and (old self).signs_only_strokes() {
+    @signs_only_strokes() and not @signers.has(@strokes.size - 1)
+  }
+
   for i in reverse 0..@strokes.size {
+    invariant if (old self).signs_only_strokes() { @signs_only_strokes() }
+
     if shapes.is_ready_made(@strokes[i]) { @remove_stroke(i) }
   }
 
   @add_stroke(shape.stroke())
 }
 
+spec fn Workshop.signs_only_strokes(self) -> Bool {
+  every i: Size { i < @strokes.size or not @signers.has(i) }
+}
+
 // Its signature goes with it, and the later strokes keep theirs.
 fn Workshop.remove_stroke(edit self, stroke: Size) {
   require stroke < @strokes.size
   claim @strokes.size == old @strokes.size - 1
-  claim every i in 0..=@strokes.size {
-    was = if i < stroke { i } else { i + 1 }
-    @signers.get(i) == (old @signers).get(was)
-      and if i < @strokes.size { identical(@strokes[i], (old @strokes)[was]) }
+  claim every i, kept in @strokes {
+    identical(kept, (old @strokes)[if i < stroke { i } else { i + 1 }])
+  }
+
+  claim every i: Size {
+    @signers.get(i) == (old @signers).get(if i < stroke { i } else { i + 1 })
   }
 
   _ = @strokes.remove(stroke)
   var signers = Map<Size, Size>()
   for i, signer in @signers {
+    invariant every place: Size {
+      was = if place < stroke { place } else { place + 1 }
+      signers.get(place) == if _rest.has(was) { none } else { @signers.get(was) }
+    }
+
     if i != stroke {
       signers[if i < stroke { i } else { i - 1 }] = signer
     }
@@ -185,6 +203,8 @@ fn Workshop.remove_stroke(edit self, stroke: Size) {
 }
 
 pub fn Workshop.clear_strokes(edit self) {
+  claim @strokes.is_empty() and @signers.is_empty()
+
   @strokes.clear()
   @signers.clear()
 }
