@@ -88,7 +88,7 @@ pub fn find(source: Ribbon, is_heir: Bool = false, rulings: [Ruling] = []) -> Li
   judged: List<Span> = if is_heir { rulings.map(it => it.span) } else { [] }
   (crowded, clear) =
     (marks.filter(it => it.meets_any(judged)), marks.filter(it => not it.meets_any(judged)))
-  var found = with_marks(breaks_in_rhythm(source, grains), clear, judged, grains)
+  var found = with_marks(breaks_in_rhythm(source, grains), clear, judged + crowded, grains)
   for ruling in rulings { overrule(edit found, ruling, grains, is_heir) }
   for span in crowded {
     squeeze_in(edit found, lone.bodies_in(source, span), span, judged, grains)
@@ -137,17 +137,17 @@ spec fn is_obeyed(found: [Slip], ruling: Ruling) -> Bool {
 }
 
 // Gives each span a slip, in place of the breaks in the rhythm that it meets.
-fn with_marks(breaks: [Slip], spans: [Span], judged: [Span], grains: [Grain]) -> List<Slip> {
+fn with_marks(breaks: [Slip], spans: [Span], taken: [Span], grains: [Grain]) -> List<Slip> {
   claim every span in spans { has_slip_round(result, span) }
 
   var found = breaks.filter(slip => not spans.any(span => slip.span().meets(span)))
   for span in spans {
     met = breaks.filter(slip => slip.span().meets(span))
 
-    // It takes in the breaks that it shares with no other span, judged or not, if that leaves it
-    // room to grow.
+    // It takes in the breaks that it shares with no other span, nor with one that's `taken`, if that
+    // leaves it room to grow.
     own = met.filter(slip => {
-      spans.count(other => slip.span().meets(other)) == 1 and not slip.span().meets_any(judged)
+      spans.count(other => slip.span().meets(other)) == 1 and not slip.span().meets_any(taken)
     })
 
     start = min(span.from, own.first()?.from else span.from)

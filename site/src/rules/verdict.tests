@@ -526,3 +526,17 @@ test "lone marks don't make a praised bit so long that it or a blot is lost" {
     expect pupil.lesson.slips.all(slip => slip.length() < 176)
   }
 }
+
+test "scolding any bit on an heir's example changes no outline, among long marks and praise" {
+  set_time_limit(120s)
+  (dashing, from) = each((Dashing.beside, 1), (Dashing.beside, 49), (Dashing.second_line, 1))
+  row = praised_row(dashing.ink(), Passage { from, to: from + 43 }, 20, [Shape.spiral, :ring], 3)
+  for pupil in row.apprentices[1..] {
+    stretches = pupil.lesson.reading.bits.map(bit => bit.passage)
+    for stretch in stretches {
+      scolding = Verdict { apprentice: 1, opinion: :scolding, passage: stretch }
+      expect Reading(pupil.example, true, verdicts: [scolding]).bits.map(bit => bit.passage)
+        == stretches
+    }
+  }
+}
