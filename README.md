@@ -52,13 +52,13 @@ While *Show odd bits* is on, each odd bit on the seated apprentice's example is 
 - Signing or unsigning changes no other stroke, no frame and no verdict. Each is one step of Undo, and signatures outlast a reload.
 - New strokes are unsigned, and so is a ready-made shape that replaces a signed one, even the same shape. A signature goes when its stroke does, and stays while there's no example.
 - **It's the signer who hands a signed stroke on,** whoever is seated. It hangs in his frame as it stands, and the apprentice after him takes the desk.
-- **A signed stroke is traced to its signer's example.** If he isn't seated, that's laid over the left-hand sheet for as long as you trace, and a tap puts it away. *Color by source* goes by his example too.
+- **A signed stroke is traced to its signer's example.** If he isn't seated, that's laid over the left-hand sheet for as long as you trace. A tap on it puts it away, and so does seating another apprentice, changing the example or using *Show odd bits*. *Color by source* goes by his example too.
 
 ## Limits
 
 There's room for 16 strokes and 12 apprentices. A pencil stroke stops at a little more than once round the sheet, and a slip stops growing when it reaches about a sixth of the sheet's height.
 
-- **A keyboard doesn't draw.** It can use the ready-made examples and shapes, and hand on, trace, judge an odd bit and undo. It can't drop a blot, pick ordinary ink to praise, or pick any stroke but the newest.
+- **A keyboard doesn't draw.** It can use the ready-made examples and shapes, and hand on, sign, trace, judge an odd bit and undo. It can't drop a blot, pick ordinary ink to praise, or pick any stroke but the newest.
 - **Long dashes with narrow gaps become a line.** That's dashes of 48 or more, with gaps of 36 or less. Strokes that touch are joined too.
 - **A wide gap in a line is copied as a slip,** so it keeps a ring from closing.
 - **An heir may enlarge his teacher's joins.** He can take one for a slip, so even a perfect wave drifts down the row.
@@ -73,6 +73,7 @@ These are rare:
 - A full inkwell on a tiny guide takes several seconds to copy.
 - The Vine can still have a bare run of stem, or two leaves that overlap, late in a row of twelve or where a stroke crosses itself.
 - A long mark that isn't lone, or a wide gap in a line, may have an outline at each end. If you scold every place where such marks begin, or end, he can't draw any of them whole. He may then run them into one line, or lose a praised bit or a blot that has one of their other ends, and he doesn't say so.
+- If long marks are most of an example, heirs may run them into one line late in a row, and lose a praised bit or a blot with them. That's about one row of twelve in 400 of such examples.
 - If there's almost nothing to copy but a praised bit, he may use part of it to fill a gap, beside the whole copies.
 - Dots or ticks that are out of step with the line beside them can have one gap on a ring that's nearly twice as wide as the rest, or a third as wide.
 
@@ -154,8 +155,9 @@ The *generated rows* below have a ready-made example or an unsteady curl or wave
 - Only tested: that a tap gets onto the ribbon, that enlarging keeps it in its slip, that the slip finds a place and the search puts the blot there, that he keeps to his allowance, that it grows by the zeal, and what Pip says. That's tried on the ready-made shapes, and on generated stars and figures of eight, and beside generated long marks. He'll leave out long marks to get a blot in. He can still lose one that hangs from the very step where a long mark begins or ends.
 
 **A lone mark reaches every frame.**
-- Proved: each lone mark that's found is wholly inside one slip, unless it's on an heir's example and gives way to a verdict or a praised copy that it meets. Choosing favorites drops no such slip, and with no praise, sharing out the turns gives at least one to a slip with a lone mark or a blot.
-- Only tested: finding the marks, and that the search puts one where he wished for it. That's tried on generated dashes, in rows of eight on the ready-made shapes. About one row of twelve in two thousand still loses its mark in a late frame.
+- Proved: each lone mark that's found is wholly inside one slip, whatever the verdicts and praised copies, and none of those stops a mark on the ribbon from being lone. Its margins are in that slip too, unless they meet one on an heir's example. Choosing favorites drops no such slip, and with no praise, sharing out the turns gives at least one to a slip with a lone mark or a blot.
+- Only tested: finding the marks and the steps that each hangs from, that no second slip has any of one, that it gets a turn beside praise, and that the search puts one where he wished for it. That's tried on generated dashes, in rows of eight on the ready-made shapes, and beside generated verdicts. About one row of twelve in two thousand still loses its mark in a late frame.
+- It's lost more often if the stroke changes along the row, or there's praise, since an heir who finds it on a corner only puts it on a corner. In rows of twelve on one or two shapes, that's about one in sixty, and one in twenty with praise.
 
 **When Pip leaves out a mark at the end of your line, or saves a slip for corners, he says so.**
 - Proved: on an open guide, the step that tidies the ribbon's ends records a stray just if it's dropped some ink. It drops none for an heir.
@@ -172,12 +174,20 @@ The *generated rows* below have a ready-made example or an unsteady curl or wave
 - Only tested, on generated rows: that he reads the ink onto the right steps, so that nothing traces into a scolded outline unless another outline has it too, and that scolding changes no outline. Which scoldings are refused is tried on a few examples.
 
 **A praised bit reaches every later frame, and so does a lone blot.**
-- Proved: the steps that a verdict or a praised copy covers on the ribbon are all in one slip, which stands as it was judged unless a weightier verdict shares it. Choosing favorites drops no praised slip. Away from corners, the first turn goes to a praised slip, and if there are two turns and a slip with a blot, a blot gets one.
+- Proved: the steps that a verdict or a praised copy covers on the ribbon are all in one slip, which stands as it was judged unless a weightier verdict shares it. That leaves out the later copies in a chain that's over 700 long. Choosing favorites drops no praised slip. Away from corners, the first turn goes to a praised slip, and if there are two turns and a slip with a blot, a blot gets one.
 - Only tested: that the slip finds a place and the search copies it whole, that the copies are marked and the heir reads the marks, and that it grows by the zeal. That's tried on generated rows of eight on the ready-made shapes, with blots, hoops and long marks.
 
 **A verdict lasts as long as it should.**
 - Proved: a refused verdict changes nothing, and only a scolding is refused. A praise is then its apprentice's only one. A verdict removes no scolding from another stretch. Clearing after a change removes just the verdicts of the heirs for whom your example, the zeal, or an earlier apprentice's stroke or verdicts have changed. When the row is brought up to date, it keeps everyone before the first whose stroke or verdicts differ.
 - Only tested: that the page clears after each change and tells you, the four buttons that clear them all, Undo, reloading, and all that the outlines show.
+
+**Seating another apprentice never changes a signed stroke's ink.**
+- Proved: a signed stroke's maker is its signer, whoever is seated, and any other stroke's is the seated apprentice.
+- Only tested: that the page has each stroke's maker decorate it, and traces, hands on and saves that work.
+
+**Signing or unsigning changes no other stroke, no frame and no verdict.**
+- Proved: it sets that one stroke's signer, and changes nothing else in the workshop. Removing a stroke leaves the others their signers, Clear leaves none, and a ready-made shape doesn't take one over.
+- Only tested: that the page then shows the same frames and verdicts, which stroke the button signs, Undo, reloading, and opening an older workshop.
 
 **The words on a sheet cover no ink.**
 - Only tested, in Chromium, on every ready-made shape, with ink near the stroke and far from it.
