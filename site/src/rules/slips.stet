@@ -90,12 +90,19 @@ pub fn find(source: Ribbon, is_heir: Bool = false, rulings: [Ruling] = []) -> Li
     (marks.filter(it => it.meets_any(judged)), marks.filter(it => not it.meets_any(judged)))
   var found = with_marks(breaks_in_rhythm(source, grains), clear, judged + crowded, grains)
   for ruling in rulings { overrule(edit found, ruling, grains, is_heir) }
-  for span in crowded {
+  for i, span in crowded {
+    invariant every done in crowded[..i] {
+      every body in lone.bodies_in(source, done) { has_slip_round(found, body) }
+    }
+
     squeeze_in(edit found, lone.bodies_in(source, span), span, judged, grains)
   }
 
+  // Each mark is one or the other.
   prove every span in clear { has_slip_round(found, span) }
-  prove every span in marks {
+  prove every span in crowded { is_heir and rulings.any(it => it.span.meets(span)) }
+  prove every span in marks { clear.has(span) or crowded.has(span) }
+  prove every span in clear {
     every body in lone.bodies_in(source, span) { has_slip_round(found, body) }
   }
 
@@ -144,8 +151,8 @@ fn with_marks(breaks: [Slip], spans: [Span], taken: [Span], grains: [Grain]) -> 
   for span in spans {
     met = breaks.filter(slip => slip.span().meets(span))
 
-    // It takes in the breaks that it shares with no other span, nor with one that's `taken`, if that
-    // leaves it room to grow.
+    // It takes in the breaks that it shares with no other span, nor with one that's `taken`, if
+    // that leaves it room to grow.
     own = met.filter(slip => {
       spans.count(other => slip.span().meets(other)) == 1 and not slip.span().meets_any(taken)
     })
@@ -225,7 +232,6 @@ fn squeeze_in(edit found: List<Slip>, bodies: [Span], span: Span, judged: [Span]
   for body in bodies {
     kept = Ruling { span: lone.hemmed_in(body, span, judged), standing: :unjudged }
     overrule(edit found, kept, grains, true, is_a_mark: true)
-    prove has_slip_round(found, body)
   }
 }
 
