@@ -119,13 +119,20 @@ A *running line* goes from one end of the ribbon to the other, like the curls, t
 
 ## The rules it keeps
 
-The proofs are about calls that return. That the rules don't panic is only tested, on generated scrawls. What the page draws is only tested, by page tests that read the SVG back. The proofs begin at the ribbon: reading a picture onto it, and where each point lands, are geometry, and only tested. An empty picture would meet them all, so it's only tested that a stroke gets any ink.
+Each rule is proved only in part. [REVIEWS.md](REVIEWS.md) has the cases where one is known to fail. These are only tested, for all of them:
+
+- Reading a picture onto the ribbon, and where each point of a copy lands.
+- That a stroke gets any ink, since an empty picture would meet the proofs.
+- That a slip gets all the way into a frame. Finding the slips, choosing favorites and sharing out turns have proofs of their own, but the code that links those jobs, and that places a slip, has none.
+- What the page draws, which page tests read back from the SVG, and that nothing panics.
+
+A *step* is 4 units of a guide or a stroke, and a *stretch* is a run of steps that's copied in one piece. A *slip* is what the page calls an odd bit. An apprentice's *favorites* are the slips that he means to repeat, and a *turn* is a place on the stroke that he sets aside for one.
 
 The *generated rows* below have a ready-made example or an unsteady curl or wave, on the ready-made shapes and on stars, ovals, figures of eight and wiggles of many sizes, at any zeal. Lengths are in the sheet's units, where an ordinary curl is about 20 wide.
 
 **Every stretch of decoration can be traced to a stretch of the example.**
 - Proved: the stretches cover a stroke from end to end, with no gap or overlap. Each is an unbroken run of the ribbon, and the source that's recorded for each step is the one that was used.
-- Proved: a stretch has one piece of each strand that comes into it, and no other. The piece has a point for each of the strand's points there, which is traced to that point, and one at each cut.
+- Proved: a stretch has a piece of each line or mark in that part of the ribbon, and no other. Each point of a piece, but for its cut ends, is traced to the point that it copies.
 - Proved: what's drawn and handed on is just those pieces, the stitches between them and the blots. Tracing a step gives the ink and the recorded sources of that step's own stretch.
 - Only tested, on generated rows: that pointing at any ink finds the stretch that drew it.
 - Only tested, on generated rows of six: that the sources lie on the example's ink, and that a copy has its source's shape. Once it's been moved, turned and enlarged to fit, 50 units of ink is typically out by less than 2.5. None is out by 8, or by 20 near a corner, where a line has to bend.
@@ -140,27 +147,31 @@ The *generated rows* below have a ready-made example or an unsteady curl or wave
 - The measures of shape and of joins aren't kept to in every longer row. About three in a thousand rows of twelve have a rougher join or a bent curl, and so can a row with a stroke that's tiny or has needle-sharp corners.
 
 **Each apprentice learns only from the one immediately before.**
-- Proved: his example is exactly the picture that the one before him drew, with the number of running lines in it and the marks on its praised copies, and his lesson and his frame follow from that picture, your verdicts on it, the zeal, his own stroke and whether he's the first, and from nothing else. Taking him on changes nothing about those before him, and handing a stroke on doesn't change which strokes the apprentices before the giver have.
+- Proved: his example is exactly the picture that the one before him drew. With it, he's told only how many running lines it has, and where its praised copies are.
+- Proved: his frame follows from that example, your verdicts on it, the zeal, his own stroke and whether he's the first, and from nothing else.
+- Proved: taking him on changes nothing about those before him. Handing a stroke on leaves everyone before the giver with the stroke that he had.
 - Only tested: that slips grow by the zeal while the ordinary pattern doesn't, and that the page seats and shows the right apprentice. While the row is being redone, the frames that are waiting are dimmed.
 
 **Closed strokes get decoration that closes too.**
-- Proved: each running line on the ribbon comes out as exactly one line, made of its piece of every stretch in turn. On a closed stroke, that line is closed. So it can't come open, shed a loop or be sewn to anything else.
-- Proved: every seam has as many cut ends on one side as on the other, including the one where a ring begins. Each end is tied to exactly one on the other side. So on a closed stroke, a separate mark is either closed, or starts and ends where marks do on the ribbon. If the search's choice would leave a spare end, he chooses again among steps that are proved to fit.
-- Only tested: which strokes count as closed, and that an unbroken line in the example is read as a running line, by the heirs too. That's tried on generated rows of twelve that change stroke on the way, on tiny rings and dashes, on lines that double back, overshoot or were drawn in many strokes, and on closed guides that are only partly inked. A line can still be misread where the guide folds back so tightly that the ink covers both of its sides.
+- Proved: each running line on the ribbon comes out as exactly one line, made of its piece of every stretch in turn. On a closed stroke, it ends where it began. So it can't come open, shed a loop or be sewn to anything else. That it gets there without a jump is only tested, with the joins above.
+- Proved: no join leaves a cut end loose, even the one where a ring begins. So on a closed stroke, a separate mark is either closed, or starts and ends where marks do on the ribbon.
+- Only tested: which strokes count as closed, and that an unbroken line in the example is read as a running line, by the heirs too. That's tried on generated rows of twelve that change stroke on the way, on tiny rings and dashes, on lines that double back, overshoot or were drawn in many strokes, and on closed guides that are only partly inked. A line can still be misread where the guide folds back so tightly that the ink covers both of its sides, or where a long mark starts beside a lift of the pen. Then the ring may not close.
 - An heir is told which lines of the picture run right through, since on a tiny ring a line can look just like a leaf. He bridges no gap in it.
 - Separate marks stay separate, so a dotted example makes a dotted ring, and a wide gap in your line is copied like any other slip. If a quarter of the line is gaps, it's read as separate marks. If long marks begin or end at every single step of your guide, those that do so at its first step are left out.
 
-**A lone blot reaches every frame.**
-- Proved: each lone blot on the ribbon is put in a slip. Choosing favorites drops no slip that has a blot, and sharing out the turns gives at least one to such a slip. Unless they're all in one turn, the turns have too few blots between them to be a pattern. If a praised bit has a turn, the blot's needs room for a second.
+**A lone blot reaches every frame whose stroke is at least as long as the Ring.**
+- Proved: each lone blot on the ribbon is put in a slip, which is a favorite unless you scold it. At least one such slip gets a turn, though not each. Beside a praised bit, that takes room for two turns.
+- Proved: the turns have too few blots between them to be taken for dots, unless they're all in one slip. That doesn't count the extra blots that he puts on corners.
 - Only tested: that a tap gets onto the ribbon, that enlarging keeps it in its slip, that the slip finds a place and the search puts the blot there, that he keeps to his allowance, that it grows by the zeal, and what Pip says. That's tried on the ready-made shapes, and on generated stars and figures of eight, and beside generated long marks. He'll leave out long marks to get a blot in. He can still lose one that hangs from the very step where a long mark begins or ends.
 
-**A lone mark reaches every frame.**
-- Proved: each lone mark that's found is wholly inside one slip, whatever the verdicts and praised copies, and none of those stops a mark on the ribbon from being lone. Its margins are in that slip too, unless they meet one on an heir's example. Choosing favorites drops no such slip, and with no praise, sharing out the turns gives at least one to a slip with a lone mark or a blot.
-- Only tested: finding the marks and the steps that each hangs from, that no second slip has any of one, that it gets a turn beside praise, and that the search puts one where he wished for it. That's tried on generated dashes, in rows of eight on the ready-made shapes, and beside generated verdicts. About one row of twelve in two thousand still loses its mark in a late frame.
-- It's lost more often if the stroke changes along the row, or there's praise, since an heir who finds it on a corner only puts it on a corner. In rows of twelve on one or two shapes, that's about one in sixty, and one in twenty with praise.
+**A lone mark reaches every frame that has room for it.**
+- Proved: each lone mark that's found is wholly inside one slip, which is a favorite unless you scold it. No verdict or praised copy splits the mark, or stops it from being lone. The slip has its margins too, unless they meet a verdict or a praised copy on an heir's example.
+- Proved: if there's no praise and no blot, at least one lone mark gets a turn. Beside a blot it may get none.
+- Only tested: finding the marks and the steps that each hangs from, that no second slip has any of one, that it gets a turn beside praise, and that the search puts one where he wished for it. That's tried on generated dashes beside a plain wave, in rows of eight on the ready-made shapes, and beside generated verdicts.
+- An heir who finds it on a corner only puts it on a corner, and may drop it even if his stroke has one. In rows of twelve on one or two shapes, about one in sixty loses it, and one in twenty with praise. It can be far worse on a ready-made example: on one shape, about one row in ten loses a dash that's added to Curls, and three in ten to Zigzag.
 
 **When Pip leaves out a mark at the end of your line, or saves a slip for corners, he says so.**
-- Proved: on an open guide, the step that tidies the ribbon's ends records a stray just if it's dropped some ink. It drops none for an heir.
+- Proved: when he tidies the ends of the ribbon on an open guide, he notes that he's left something out if he has, and only then. An heir leaves out nothing there.
 - Only tested: which marks it drops, what he says, that a mark which he doesn't apologize for is on his Ring, and that his advice works. That's tried on generated hoops, ticks and dashes at both ends of a wave.
 - Only tested, on generated hoops and bent marks around a corner: that his Ring has all that he promised to keep, and that he speaks of corners if it has no mark. A mark that he's saving for corners may turn up elsewhere too, if it happens to suit.
 
@@ -171,23 +182,26 @@ The *generated rows* below have a ready-made example or an unsteady curl or wave
 
 **No apprentice draws ink from a stretch that you scolded.**
 - Proved: on any stroke, no step of his work is copied from a step of the ribbon that came from a scolded stretch of his example's guide. All that's proved above about tracing and closing holds with any verdicts.
-- Only tested, on generated rows: that he reads the ink onto the right steps, so that nothing traces into a scolded outline unless another outline has it too, and that scolding changes no outline. Which scoldings are refused is tried on a few examples.
+- Only tested, on generated rows: that he reads the ink onto the right steps, so that nothing traces into a scolded outline unless another outline has it too, and that scolding changes no outline. Which scoldings are refused is tried on a few examples. It isn't proved which steps a scolding covers if it runs across the start of a closed guide.
 
 **A praised bit reaches every later frame, and so does a lone blot.**
-- Proved: the steps that a verdict or a praised copy covers on the ribbon are all in one slip, which stands as it was judged unless a weightier verdict shares it. That leaves out the later copies in a chain that's over 700 long. Choosing favorites drops no praised slip. Away from corners, the first turn goes to a praised slip, and if there are two turns and a slip with a blot, a blot gets one.
-- Only tested: that the slip finds a place and the search copies it whole, that the copies are marked and the heir reads the marks, and that it grows by the zeal. That's tried on generated rows of eight on the ready-made shapes, with blots, hoops and long marks.
+- Proved: a run of steps that's judged, or is a praised copy, is all in one slip. The slip keeps that verdict or a weightier one, and a scolding outweighs praise. This leaves out the later copies in a chain that's over 700 long.
+- Proved: a praised slip is always a favorite. Away from corners it gets the first turn, and a lone blot gets another if there's room for two.
+- A bit that you praise on a corner may be left off a stroke that has none, such as the Ring, and then no heir sees it.
+- Only tested: which steps a verdict covers, that the slip finds a place and the search copies it whole, that the copies are marked and the heir reads the marks, and that it grows by the zeal. That's tried on generated rows of eight on the ready-made shapes, with blots, hoops and long marks.
 
 **A verdict lasts as long as it should.**
-- Proved: a refused verdict changes nothing, and only a scolding is refused. A praise is then its apprentice's only one. A verdict removes no scolding from another stretch. Clearing after a change removes just the verdicts of the heirs for whom your example, the zeal, or an earlier apprentice's stroke or verdicts have changed. When the row is brought up to date, it keeps everyone before the first whose stroke or verdicts differ.
-- Only tested: that the page clears after each change and tells you, the four buttons that clear them all, Undo, reloading, and all that the outlines show.
+- Proved: only a scolding can be refused, and then nothing changes. A new praise is its apprentice's only one. A new verdict removes none of his scoldings on other stretches.
+- Proved: an heir's verdicts are cleared when your example or the zeal changes, or when an earlier apprentice's stroke or verdicts are found to differ, and the clearing removes no others. The row is redone only from the first apprentice who's found to be out of date.
+- Only tested: finding those differences, that the page clears after each change and tells you, the four buttons that clear them all, Undo, reloading, and all that the outlines show.
 
 **Seating another apprentice never changes a signed stroke's ink.**
-- Proved: a signed stroke's maker is its signer, whoever is seated, and any other stroke's is the seated apprentice.
-- Only tested: that the page has each stroke's maker decorate it, and traces, hands on and saves that work.
+- Proved: a signed stroke is assigned to its signer, whoever is seated, and any other stroke to the seated apprentice.
+- Only tested: that the page has that apprentice decorate it, and traces, hands on and saves that work.
 
 **Signing or unsigning changes no other stroke, no frame and no verdict.**
-- Proved: it sets that one stroke's signer, and changes nothing else in the workshop. Removing a stroke leaves the others their signers, Clear leaves none, and a ready-made shape doesn't take one over.
-- Only tested: that the page then shows the same frames and verdicts, which stroke the button signs, Undo, reloading, and opening an older workshop.
+- Proved: it sets that one stroke's signer, and changes nothing else in the workshop. Clear leaves no signature, and a new ready-made shape has none.
+- Only tested: that the page then shows the same frames and verdicts, which stroke the button signs, that the other strokes keep their signers when a shape is replaced, Undo, reloading, and opening an older workshop.
 
 **The words on a sheet cover no ink.**
 - Only tested, in Chromium, on every ready-made shape, with ink near the stroke and far from it.
