@@ -36,3 +36,45 @@ Each case starts from a fresh page, and was seen in Chromium. Places are (x, y) 
 - About 20,000 generated rows with scrawls and verdicts, run through the rules without the page. None panicked, and every workshop could be read back. On strokes as long as the Ring, none lost all of its lone blots without a scolding. Strokes that go out and back along one line were fine too.
 - About 2,000 scoldings. None changed an outline, or let ink be copied from inside one. In 2,000 praised rows of long marks, I didn't meet the loss of praise that README.md admits to.
 - Sixteen long signed strokes with twelve apprentices opened in about 2 seconds. Two hundred blots on a guide 50 long took 23.
+
+## 2027-01-09, of be129a2
+
+The code is as it was in the review above, so its three bugs still stand, and these are numbered on from them. This one looked at patterns of separate marks, round guides, strokes that go over themselves, and tracing. Each input starts from a fresh page, and was drawn by mouse in Chromium. The *straight guide* is Draw your own, and then a line from (70, 220) to (570, 220).
+
+### Bugs, worst first
+
+**4. On a stroke that goes over itself, heirs multiply the marks until the tab crashes, and it crashes again on reopening.**
+- Input: on the apprentice's sheet, draw one stroke from (120, 220) to (520, 220), back, out and back again. Press Hand it on eleven times, and then Back to your example. Press Vine.
+- Right: twelve frames in a second or two, as with Curls, each with about as many leaves as Pip's. The stroke and the row are within README.md's limits, and it says that the ordinary pattern doesn't grow.
+- Seen: the page froze, and the tab crashed after 160 seconds. The workshop had been saved, so a new tab froze and crashed too, and so did a third, each after two or three minutes. Undo doesn't outlast that.
+- Six frames show it too. Press Vine, draw the same stroke, and hand it on. The frames have 65, 250, 994, 3,920, 15,581 and 63,448 lines. Seat Giles and hand on, which takes 23 seconds. Another hadn't finished after six minutes. Going out and back just once doubles the lines in each frame, from 33 to 794.
+- A straight stroke has to be retraced almost exactly, but a round one doesn't. I generated circles that go round two to four times and wander by 2 to 10, in rows of twelve. The lines grew tenfold or more in 5 of 47 with the Vine, 4 of 10 with hoops, and 22 of 30 with a wave and dots, where one more crashed the tab. With dots alone it was none of 35.
+
+**5. A wave round a guide that doesn't quite close comes out as two lines with great spikes.**
+- Input: press Draw your own. Draw a circle of radius 140 round (320, 220), clockwise from the top, and stop 35 short, so that it stays open. Ink one wave clockwise along it that swings 11 to each side and repeats 20 times. Start at the bottom, and stop 9 short of where you began.
+- Right: one wave that reaches about 13 from Pip's Ring, which is what he draws if the same wave starts at the top or at either side. SPEC.md says that every stretch is a stretch of the example. README.md only allows a misreading where the guide folds back like a hairpin.
+- Seen: every frame has two closed lines. Pip's have long smooth arcs and spikes that reach 117, and the example has nothing like either. He calls them "2 odd bits", and gives no warning. Starting about 40 to either side of the bottom does the same.
+- If the wave starts at the top and ends on exactly its first point, Pip draws six copies of the whole circle, reaching 291.
+
+**6. One dash beside a row of dots becomes a solid ring, and most of the example is left out.**
+- Input: draw the straight guide, and tap 16 dots on it, every 30 from x = 95. Draw a dash from (270, 185) to (370, 185).
+- Right: a dotted ring with a few dashes beside it, as when the dash ends at 340. SPEC.md has him copy slips as slips. README.md says that separate marks stay separate, and that a running line goes three quarters of the way. This goes a fifth of the way.
+- Seen: every frame has one unbroken line all round the dots, and no dash. Pip says that he's "leaving out 12 blots beyond the ends of your line". Rows of hoops and of ticks do the same.
+
+**7. Evenly spaced dots are all taken for slips, and all grow.** This is minor.
+- Input: draw the straight guide, and tap 7 dots on it, every 75 from x = 95.
+- Right: the dots keep their size. README.md says that three or more, with at least one for every 100, are "all an ordinary pattern", and that the ordinary pattern doesn't grow.
+- Seen: Pip says "Those 7 odd bits are my favorites", and outlines each. His dots are 11 or 12 wide, and all 14 of Giles's are 26 to 36. Six dots, every 85, are all outlined too.
+
+### For the owner to decide
+
+- **On a phone, a tap that slides 3 pixels isn't a tap.** On an emulated screen 390 wide, it leaves a speck of ink on the example in place of a blot. On the apprentice's sheet it says "That line is too short", in place of picking the stroke to sign. A slide of 2 is fine. Should a finger get more leeway, as it does on odd bits? I had no real phone.
+- **A zigzag of touching strokes can fall apart.** On the straight guide, draw 24 slanting strokes, each 20 wide and 30 tall, end to end and each from the top down. Pip's Ring is 48 loose strokes, and Giles's is scattered ticks. README.md's Limits say "Strokes that touch are joined", but its rules only join a short one that starts where another ended. Which is meant?
+- **A rope pattern becomes one line.** Fifteen separate S-shaped strokes, each 50 wide and 20 tall and set every 30, are joined by lines that you never drew. README.md allows this, as long dashes with narrow gaps. Is it wanted for strokes that lie side by side?
+
+### What else was tried, with nothing found
+
+- About 500 generated rows of twelve on the ready-made shapes, with unsteady hoops, ticks, crosses, dashes and dots, at zeal 0, 25 and 40. None panicked, and the marks never multiplied as in bug 4. Each of about 4,300 numbered buttons picked its own outline.
+- Waves round a closed guide, started at many places, overshot or drawn twice. A wave drawn backward or well past the guide's ends, a Greek key, scallops, a chain and a ladder.
+- Curls and Zigzag on tight spirals, loops, a pentagram and scribbles, in rows of twelve. Each took under 2 seconds.
+- A hundred traces by the slider, with four apprentices. Every source lay on the example's ink, and each saved file matched its sheet. Ctrl+Z worked after drawing, after Clear, and from the zeal slider and a switch.
