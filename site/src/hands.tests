@@ -1,8 +1,10 @@
 // What the page tests do with the pointer, and how they read a drawing back.
-import test_tabs { BrowserTab, css, open_tab, wait }
+import json
+import test_tabs { BrowserTab, css, open_blank_tab, open_tab, wait }
 import ./rules/fixtures { through }
 import ./rules/line { Line }
 import ./rules/point { Point }
+import ./rules/workshop { Workshop }
 
 pub fn start_drawing(tab: BrowserTab, sheet: Str, stroke: [Point]) {
   tab.point_at(css(sheet), stroke[0].x, stroke[0].y)
@@ -75,12 +77,23 @@ pub fn open_fresh() -> BrowserTab {
   tab
 }
 
+// Opens the page with this workshop saved, since a long stroke takes the test's pointer a while.
+pub fn open_saved(shop: Workshop) -> BrowserTab {
+  tab = open_blank_tab()
+  tab.store(:local, "workshop", json.encode(shop))
+  tab.visit("/")
+  wait(1s)
+  tab
+}
+
 pub fn press(tab: BrowserTab, label: Str) {
   tab.click(label)
   wait(1s)
 }
 
-pub fn frames(tab: BrowserTab) -> List<List<Line>> { List.filled_by(6, i => frame(tab, i)) }
+pub fn frames(tab: BrowserTab, count: Size = 6) -> List<List<Line>> {
+  List.filled_by(count, i => frame(tab, i))
+}
 
 pub fn press_by_keyboard(tab: BrowserTab, label: Str, key: Str) {
   for _ in 0..60 {

@@ -1,7 +1,6 @@
 // What becomes of a mark that's drawn beside the example's line, and what Pip says of it.
-import json
-import test_tabs { BrowserTab, open_blank_tab, wait }
-import ./hands { draw, frame, hand_on, ink_in, remark }
+import test_tabs { BrowserTab, wait }
+import ./hands { draw, frame, hand_on, ink_in, open_saved, remark }
 import ./rules/fixtures { dash, hoop, is_whole_blot, long_guide, long_wave, through, track_of }
 import ./rules/lesson { Lesson }
 import ./rules/line { Line }
@@ -11,14 +10,8 @@ import ./rules/workshop { Workshop }
 
 with test_tabs
 
-// Opens the page with this example already drawn, since a wave takes the test's pointer a while.
 fn open_with(guide: Line, ink: List<Line>, apprentices: Size = 6) -> BrowserTab {
-  shop = Workshop { ..Workshop(), guide, ink, handed: Workshop().handed[..apprentices] }
-  tab = open_blank_tab()
-  tab.store(:local, "workshop", json.encode(shop))
-  tab.visit("/")
-  wait(1s)
-  tab
+  open_saved(Workshop { ..Workshop(), guide, ink, handed: Workshop().handed[..apprentices] })
 }
 
 // Expects the first line to be a closed one that goes right round the stroke, and returns the rest.
