@@ -207,3 +207,51 @@ pub fn is_inside(place: Point, ring: [Point]) -> Bool {
 
   crossings % 2 == 1
 }
+
+// A stroke that goes over itself, or close by. A seed decides its size, how many passes it makes
+// and how far apart they are.
+pub type Tangle = shuttle | coil | scribble | hooked
+
+pub fn Tangle.stroke(self, seed: u16) -> Line {
+  var rng = random.new(seed)
+  (size, passes, drift) = (rng.float(), 2 + rng.below(4), 40.0 * rng.float().powi(3))
+  around_the_middle = match self {
+    :shuttle => List.filled_by(passes + 1, i => {
+      Point((F64(i % 2) - 0.5) * (40.0 + 360.0 * size), drift * (F64(i) - 2.5))
+    })
+    :coil => List.filled_by(60 * passes + 1, i => {
+      turns = F64(i) / 60.0
+      polar(15.0 + 45.0 * size + drift * (1.0 + (2.3 * turns).sin()) / 4.0, tau * turns)
+    })
+    :scribble => List.filled_by(2 * passes + 2, _ => {
+      Point(rng.float() - 0.5, rng.float() - 0.5).times(60.0 + 200.0 * size)
+    })
+
+    // Only its end goes back over it.
+    :hooked => [Point(-250.0, 0.0), Point(250.0, 0.0), Point(210.0 - 150.0 * size, drift)]
+  }
+
+  around_the_middle.map(point => point.plus(sheet.middle))
+}
+
+// An example whose ordinary pattern is leaves, dots or other small marks. A seed decides how far
+// apart they are, and how far they reach.
+pub type Pattern = vine | dots | hoops | ticks | thorns
+
+pub fn Pattern.example(self, seed: u16) -> Drawing {
+  if self == :vine { return Style.ready_made(:vine).example(seed) }
+  var rng = random.new(seed)
+  (apart, y) = (20 + rng.below(30), 170 + rng.below(101))
+  stem = long_wave(70, 570)
+  marks = List.filled_by(450 / apart + 1, i => {
+    x = 95 + apart * i
+    match self {
+      :dots => tap_at(Point(F64(x), F64(y)))
+      :hoops => hoop(x, y)
+      :ticks => through([(x, y - 8), (x, y + 8)])
+      else => [stem[(x - 70) / 2], Point(F64(x + 10), F64(y))]
+    }
+  })
+
+  Drawing { guide: track_of(long_guide), ink: [stem] + marks }
+}

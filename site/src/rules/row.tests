@@ -1,7 +1,7 @@
 import random
 import ./fixtures {
-  Figure, Style, arc, blot_scale, dash, is_whole_blot, long_guide, long_wave, tap_at, through,
-  tiny_stroke, track_of, waves, waves_with_a_blot,
+  Figure, Pattern, Style, Tangle, arc, blot_scale, dash, is_whole_blot, long_guide, long_wave,
+  tap_at, through, tiny_stroke, track_of, waves, waves_with_a_blot,
 }
 import ./line { Line }
 import ./point { Point }
@@ -525,4 +525,40 @@ test "a lone long mark is in every frame, however it grows" (
     expect pupil.showpiece.running_count() == 1
     expect marks_by(pupil).any(it => not line.is_loop(it))
   }
+}
+
+// It stops at the first frame that has too many, since the next could take minutes.
+fn keeps_its_number(masters: Drawing, stroke: Line, zeal: Zeal) -> Bool {
+  onto = Track.of(stroke) else return true
+  var row = Row(masters, zeal)
+  for i in 0..12 {
+    row.take_on(onto)
+    if row.apprentices[i].showpiece.ink().size > 2 * row.apprentices[0].showpiece.ink().size {
+      return false
+    }
+  }
+
+  true
+}
+
+test "handing on never multiplies the pattern on a stroke that goes over itself" (
+  pattern: Pattern,
+  tangle: Tangle,
+  seed: u16,
+  zeal: Zeal,
+) {
+  set_time_limit(120s)
+  expect keeps_its_number(pattern.example(seed), tangle.stroke(seed), zeal)
+}
+
+test "nor does it on any other stroke" (pattern: Pattern, figure: Figure, seed: u16, zeal: Zeal) {
+  set_time_limit(120s)
+  expect keeps_its_number(pattern.example(seed), figure.stroke(seed), zeal)
+}
+
+test "hoops don't pile up in the points of a star" {
+  set_time_limit(120s)
+  hoops = List.filled_by(11, i => fixtures.hoop(95 + 45 * i, 255))
+  masters = on_the_long_guide([long_wave(70, 570)] + hoops)
+  expect keeps_its_number(masters, Figure.star.stroke(136), 5)
 }
