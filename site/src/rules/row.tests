@@ -562,3 +562,20 @@ test "hoops don't pile up in the points of a star" {
   masters = on_the_long_guide([long_wave(70, 570)] + hoops)
   expect keeps_its_number(masters, Figure.star.stroke(136), 5)
 }
+
+// These were measured on a page that its owner liked. Almost any change to a frame would move one.
+table ink_in_six_frames(sample: Sample) -> List<Int> {
+  :curls  => [15655, 21726, 15615, 13215, 18398]
+  :zigzag => [13430, 17884, 13388, 11353, 14825]
+  :vine   => [18236, 24694, 18542, 15118, 20664]
+  :braid  => [16365, 22612, 16355, 13379, 19944]
+}
+
+test "the ready-made examples keep their look on the ready-made shapes" {
+  set_time_limit(120s)
+  sample = each(Sample.all)
+  for i, shape in Shape.all {
+    ink = trained(tapped(sample, []), shape.stroke(), 25, 6).flat_map(it => it.showpiece.ink())
+    expect ink.sum(it => line.length(it)).is_near(F64(ink_in_six_frames(sample)[i]), 0.5)
+  }
+}
