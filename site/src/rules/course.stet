@@ -7,6 +7,9 @@ import ./line
 import ./point { Point, mix }
 import ./track { Track }
 
+// For each point of a line, the position on the guide that it hangs from, counted in steps.
+pub type Course = List<F64>
+
 // The line is looked at this often, and its course is filled in between the looks.
 const look_spacing = 6.0
 
@@ -30,6 +33,14 @@ const overlap = 120
 
 // A course has turned once it's come back this many steps.
 const least_retreat = 2.0
+
+// An heir may hang a mark's middle this many steps from where his teacher did.
+const widest_miss = 2.0
+
+// Two places are on different passes of a guide if the way along it is over this many steps, and
+// over this many times as far as the way across.
+const shortest_detour = 4.0
+const detour_ratio = 3.0
 
 // A course may start and finish wherever suits the line as a whole, or beside the line's two ends,
 // or only at the guide's own.
@@ -74,6 +85,44 @@ pub fn right_through(points: [Point], guide: Track) -> List<F64> {
   }
 
   followed(points, guide, :of_the_guide, :forward)
+}
+
+// An heir goes by the course that he's `seen`, unless it strays from the one that his teacher has
+// `told` him. Marks would pile up wherever he misplaced them, and he'd copy the pile. If he's
+// lenient, he only minds straying to another pass of the guide.
+pub fn corrected(seen: Course, told: Course, guide: Track, is_lenient: Bool) -> Course {
+  if not is_lenient and guide.steps_between(middle_of(seen), middle_of(told)) > widest_miss {
+    return told
+  }
+
+  for i, position in seen {
+    across = guide.pose(position).0.distance(guide.pose(told[i]).0) / track.step_length
+    if guide.steps_between(position, told[i]) > max(shortest_detour, detour_ratio * across) {
+      return told
+    }
+  }
+
+  seen
+}
+
+fn middle_of(positions: Course) -> F64 { mix(positions[0], positions[positions.size - 1], 0.5) }
+
+// How far each point of a line is from the place that it hangs from.
+pub fn reaches(points: [Point], positions: Course, guide: Track) -> List<F64> {
+  List.filled_by(points.size, i => guide.pose(positions[i]).0.distance(points[i]))
+}
+
+// The course of a line that's been sewn together, given its pieces' positions in turn. The count
+// runs on past the start of a ring, and a loop goes on to where it began.
+pub fn sewn(positions: [F64], is_loop: Bool, guide: Track) -> Course {
+  var found: Course = [], laps = 0.0
+  for position in positions + positions[..Int(is_loop)] {
+    // Within one step, a line may go back a little.
+    if found.last() is some(last) and position + laps < last - 1.0 { laps += F64(guide.steps()) }
+    found.push(position + laps)
+  }
+
+  found
 }
 
 // The points at which a course turns back.

@@ -1,17 +1,20 @@
 // A patch is one stretch of a ribbon, cut out and laid on a stroke.
+import ./course { Course }
 import ./line { Line }
 import ./plan { Stretch }
 import ./point { Point }
 import ./ribbon { Mark, Ribbon, Strand }
 import ./track { Track }
 
-// What's left of a strand between two cuts. `origins` has each point's place in the example. Where
-// the scissors went through it, `head` and `tail` say how far to the left of the guide it was. They
-// are none where the example's own pen went down or came up.
-pub data Piece { points: Line, origins: Line, head: F64?, tail: F64? } where points.size >= 1
+// What's left of a strand between two cuts. `origins` has each point's place in the example, and
+// `course` the position on the stroke that it hangs from. Where the scissors went through it,
+// `head` and `tail` say how far to the left of the guide it was. They are none where the example's
+// own pen went down or came up.
+pub data Piece { points: Line, origins: Line, course: Course, head: F64?, tail: F64? }
+  where points.size >= 1
 
-// A blot on the stroke, and the same blot in the example.
-pub data LaidBlot { points: Line, origins: Line }
+// A blot that hangs from this step of the stroke, and the same blot in the example.
+pub data LaidBlot { points: Line, origins: Line, step: Int }
 
 // `lines` has a piece of each running line, and `marks` has those of the separate marks. The blots
 // are kept apart from the pieces, which are all that gets pulled and sewn.
@@ -52,8 +55,8 @@ pub fn cut_out(source: Ribbon, stretch: Stretch, onto: Track) -> Patch {
   var blots = List<LaidBlot>()
   for dab in source.blots {
     if not is_within(dab.step, stretch) { continue }
-    station = onto.stations[stretch.at + dab.step - stretch.from]
-    blots.push(LaidBlot { points: dab.hung_on(station), origins: dab.origins })
+    step = stretch.at + dab.step - stretch.from
+    blots.push(LaidBlot { points: dab.hung_on(onto.stations[step]), origins: dab.origins, step })
   }
 
   Patch { stretch, lines, marks, blots }
@@ -145,6 +148,7 @@ fn piece_of(strand: [Mark], stretch: Stretch, onto: Track) -> Piece {
   Piece {
     points: marks.map(mark => mark.hung_on(onto, mark.at + shift)),
     origins: marks.map(mark => mark.origin),
+    course: marks.map(mark => mark.at + shift),
     head: head?.across,
     tail: tail?.across,
   }

@@ -4,50 +4,39 @@ import ./passage { Passage }
 import ./plan { Stretch }
 import ./ribbon { Ribbon }
 import ./slips { Slip }
-import ./study { Pin, Praised }
 import ./track { Track }
 
-// A slip is enlarged less at its edges, so a copy is marked for this many steps past each pin.
+// A slip is enlarged less at its edges, so a copy is marked for this many steps past each of its
+// marks and blots.
 const leeway = 2
 
 // The whole copies of the praised slips, in order along the stroke. No two of them overlap.
-pub fn copies(learned: Lesson, stretches: [Stretch], stroke: Track) -> List<Praised> {
+pub fn copies(learned: Lesson, stretches: [Stretch], stroke: Track) -> List<Passage> {
   praised = learned.slips.filter(slip => slip.is_praised())
-  var found = List<Praised>()
+  var found = List<Passage>()
   for stretch in stretches {
     for slip in praised {
       if not stretch.holds(slip.span()) { continue }
-      shift = stretch.at - stretch.from
-      pins = pins_of(slip, learned.ribbon, stroke, shift)
-      var from = slip.from + shift, to = slip.to + shift
-      for pin in pins {
-        (from, to) = (min(from, pin.first_step() - leeway), max(to, pin.last_step() + 1 + leeway))
+      var from: Int = slip.from, to: Int = slip.to
+      for step in ends_within(slip, learned.ribbon) {
+        (from, to) = (min(from, step - leeway), max(to, step + 1 + leeway))
       }
 
-      after = found.last()?.passage.to else 0
-      passage = Passage { from: max(from, after), to: min(to, stroke.steps()) }
-      found.push(Praised { passage, pins })
+      (shift, after) = (stretch.at - stretch.from, found.last()?.to else 0)
+      found.push(Passage { from: max(from + shift, after), to: min(to + shift, stroke.steps()) })
     }
   }
 
   found
 }
 
-// A pin for each separate mark and blot of a slip, which is laid `shift` steps on along the stroke.
-fn pins_of(slip: Slip, source: Ribbon, stroke: Track, shift: Int) -> List<Pin> {
-  var pins = List<Pin>()
+// The steps at which the slip's separate marks and blots begin and end.
+fn ends_within(slip: Slip, source: Ribbon) -> List<Int> {
+  var steps: List<Int> = source.blots.map(dab => Int(dab.step)).filter(step => slip.has(step))
   for strand in source.strands {
-    (head, tail) = (strand[0], strand[strand.size - 1])
-    if not slip.has(head.step()) or not slip.has(tail.step()) { continue }
-    (from, to) = (head.at + F64(shift), tail.at + F64(shift))
-    pins.push(Pin { start: head.hung_on(stroke, from), from, to })
+    (head, tail) = (strand[0].step(), strand[strand.size - 1].step())
+    if slip.has(head) and slip.has(tail) { steps.extend([head, tail]) }
   }
 
-  for dab in source.blots {
-    if not slip.has(dab.step) { continue }
-    step = dab.step + shift
-    pins.push(Pin { start: dab.hung_on(stroke.stations[step])[0], from: F64(step), to: F64(step) })
-  }
-
-  pins
+  steps
 }

@@ -66,7 +66,7 @@ pub fn Reading.new(example: Drawing, is_heir: Bool, verdicts: [Verdict] = []) ->
 fn standings(example: Drawing, verdicts: [Verdict]) -> List<(Passage, Standing)> {
   own = verdicts.map(it => (it.passage, it.standing()))
   if verdicts.any(it => it.opinion == :praise) { return own }
-  example.praised.map(it => (it.passage, Standing.inherited)) + own
+  example.praised.map(it => (it, Standing.inherited)) + own
 }
 
 // Lone marks that run from one praised copy into the next join them all into one slip. If that

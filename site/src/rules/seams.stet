@@ -114,6 +114,7 @@ pub fn part_for(patches: [Patch], i: Size, mark: Size, is_ring: Bool) -> Part {
   (head, tail) = (Knot { patch: i, mark, end: :head }, Knot { patch: i, mark, end: :tail })
   Part {
     points: patches[i].marks[mark].points,
+    course: patches[i].marks[mark].course,
     from: if is_tied(patches, head, is_ring) { head } else { none },
     to: if is_tied(patches, tail, is_ring) { tail } else { none },
   }
@@ -179,6 +180,7 @@ fn stitches_after(patches: [Patch], i: Size, is_ring: Bool) -> List<Part> {
     (before, after) = (patches[i].marks[leaving[k]], patches[next].marks[arriving[k]])
     stitches.push(Part {
       points: [place_of(before, :tail), place_of(after, :head)],
+      course: [F64(patches[next].stretch.at), F64(patches[next].stretch.at)],
       from: Knot { patch: i, mark: leaving[k], end: :tail },
       to: Knot { patch: next, mark: arriving[k], end: :head },
     })

@@ -6,7 +6,7 @@ import ./plan { Stretch }
 fn rails(left: Int, heights: [Int]) -> Patch {
   pieces = heights.map(y => {
     points = through([(left, y), (left + 50, y), (left + 100, y)])
-    Piece { points, origins: points, head: F64(y), tail: F64(y) }
+    Piece { points, origins: points, course: [], head: F64(y), tail: F64(y) }
   })
 
   Patch { stretch: Stretch { at: 0, from: 0, length: 25 }, marks: pieces }

@@ -1,7 +1,7 @@
 // How an apprentice reads his example: he works out which part of the guide each point of ink
 // belongs to, and how it sits there.
 import ./blot { Blot }
-import ./course
+import ./course { Course }
 import ./extent
 import ./fringe
 import ./line { Line }
@@ -13,24 +13,22 @@ import ./track { Track }
 
 // A plain line, and the ink that was drawn over it. This is all that an apprentice is ever shown.
 // In an apprentice's work, the first `running` lines go from one end of the guide to the other. On
-// a small ring, their shape alone wouldn't tell them from leaves. `praised` marks his copies of
-// what was praised.
-pub data Drawing { guide: Track, ink: List<Line>, running: Size = 0, praised: List<Praised> = [] }
-  where running <= ink.size
+// a small ring, their shape alone wouldn't tell them from leaves. `courses` says where he hung each
+// line, which no picture shows if its guide goes over itself. `praised` has his copies of what was
+// praised.
+pub data Drawing {
+  guide: Track,
+  ink: List<Line>,
+  running: Size = 0,
+  courses: List<Course> = [],
+  praised: List<Passage> = [],
+} where running <= ink.size
 
-// One copy of a praised slip. Its marks and blots are pinned to it, since one that's nearer to
-// another part of the stroke, such as a spiral's next turn, would be read as belonging there.
-pub data Praised { passage: Passage, pins: List<Pin> }
-
-// The line of ink that begins at `start` hangs between these two positions on the guide.
-pub data Pin { start: Point, from: F64, to: F64 }
-
-pub fn Pin.first_step(self) -> Int { @from.floor().to_int() else panic("it's on the guide") }
-
-pub fn Pin.last_step(self) -> Int { @to.floor().to_int() else panic("it's on the guide") }
-
-fn Drawing.pin_for(self, stroke: [Point]) -> Pin? {
-  @praised.flat_map(it => it.pins).first_where(pin => pin.start == stroke.first())
+// Whether a mark or a blot with this course has to be read just where it was hung. One that's
+// praised has to stay in its own copy.
+fn Drawing.is_pinned(self, hung: Course) -> Bool {
+  (first, last) = (hung[0], hung[hung.size - 1])
+  @praised.any(it => F64(it.from) <= first and last < F64(it.to))
 }
 
 pub spec fn Drawing.has(self, stroke: Line) -> Bool {
@@ -54,6 +52,12 @@ const widest_leaf = 11
 
 // So is one that ends about where it began, up to this size. That's a tendril at its full growth.
 const largest_leaf = 125.0
+
+// A small leaf stays this near to the guide, and even a grown one starts this near. Few of those are
+// near enough to a corner's tip to be misplaced, so an heir is lenient with them, as long as the
+// guide has this many steps for each corner.
+const leaf_reach = 24.0
+const steps_for_a_corner = 55
 
 // A blot may be this many steps beyond the end of the running lines, and still be beside them.
 const longest_overhang = 5
@@ -100,16 +104,26 @@ fn peeled(example: Drawing, is_heir: Bool) -> Ribbon {
 // All the ink but the blots, hung from the guide.
 fn strands_of(example: Drawing, is_heir: Bool) -> List<Strand> {
   guide = example.guide
-  running = example.ink[..example.running]
-  var others = example.ink[example.running..].filter(stroke => not blot.is_blot(stroke))
-  if not is_heir { others = mend.carried_on(others, largest_leaf) }
-  spacing = max(finest_spacing, (running + others).sum(it => line.length(it)) / most_marks)
+  lines = List.filled_by(example.ink.size, i => (example.ink[i], example.courses.get(i)))
+  running = lines[..example.running]
+  var others = lines[example.running..].filter(it => not blot.is_blot(it.0))
+  if not is_heir {
+    others = mend.carried_on(others.map(it => it.0), largest_leaf).map(stroke => (stroke, none))
+  }
+
+  spacing = max(finest_spacing, (running + others).sum(it => line.length(it.0)) / most_marks)
+  is_roomy = guide.corners().size * steps_for_a_corner <= guide.steps()
+  has_leaves = is_roomy and has_small_leaves(others, guide)
   var strands = List<Strand>()
-  for stroke in others {
-    points = evened(stroke, spacing)
-    positions = match example.pin_for(stroke) {
-      some(pin) => pinned_positions(points, guide, pin)
+  for (stroke, given) in others {
+    (points, hung) = evened(stroke, given, spacing)
+    positions = match hung {
       none => positions_of(points, guide, is_heir)
+      some(told) if example.is_pinned(told) => told
+      some(told) => {
+        is_leaf = has_leaves and course.reaches(points, told, guide).any(it => it <= leaf_reach)
+        course.corrected(positions_of(points, guide, is_heir), told, guide, is_lenient: is_leaf)
+      }
     }
 
     for leg in legs(hang(points, positions, guide)) {
@@ -122,19 +136,32 @@ fn strands_of(example: Drawing, is_heir: Bool) -> List<Strand> {
     }
   }
 
-  running.map(stroke => running_strand(evened(stroke, spacing), guide))
+  running.map(((stroke, given)) => running_strand(stroke, given, spacing, guide))
     + mend.mended(strands, widest_leaf + 1, is_by_hand: not is_heir)
 }
 
+// It goes by the smallest eighth of the marks, since late in a row the rest may all have grown.
+fn has_small_leaves(marks: [(Line, Course?)], guide: Track) -> Bool {
+  sizes = marks.filter_map(((stroke, hung)) => course.reaches(stroke, try hung, guide).max())
+  sizes.count(size => size <= leaf_reach) * 8 > sizes.size
+}
+
 // Each blot hangs from the step that's nearest to its middle. One that's well beyond the ribbon's
-// ends is left out, but not by an heir, since it was put there on purpose.
+// ends is left out, but not by an heir, since it was put there on purpose. Dots stay where his
+// teacher hung them, so that they can't pile up. Lone blots are rationed anyway.
 fn blots_beside(bare: Ribbon, example: Drawing, is_heir: Bool) -> List<Blot> {
   claim every dab in result { example.has(dab.origins) }
 
+  are_dots = blot.are_a_pattern(example.ink.count(it => blot.is_blot(it)), example.guide.steps())
   var blots = List<Blot>()
-  for stroke in example.ink {
+  for i, stroke in example.ink {
     if not blot.is_blot(stroke) { continue }
-    nearest = example.pin_for(stroke)?.first_step() else example.guide.nearest_step(stroke[0])
+    nearest: Int = match example.courses.get(i) {
+      some(hung) if are_dots or example.is_pinned(hung) =>
+        hung[0].to_int() else panic("it's on the guide")
+      else => example.guide.nearest_step(stroke[0])
+    }
+
     beside = nearest - bare.steps[0].origin
     step = beside.clamp(0, bare.steps.size - 1)
     if not is_heir and (bare.steps[step].origin - nearest).abs() > longest_overhang { continue }
@@ -154,21 +181,24 @@ fn untangled_part(bare: Ribbon) -> (Int, Int) {
   if first < last { (first, last) } else { (0, bare.steps.size) }
 }
 
-// Drops points that crowd each other and splits long segments, but rounds off no corner.
-fn evened(stroke: [Point], spacing: F64) -> Line {
-  var points: Line = []
+// Drops points that crowd each other and splits long segments, but rounds off no corner. If the
+// stroke has a course, that's kept in step with it.
+fn evened(stroke: [Point], hung: Course?, spacing: F64) -> (Line, Course?) {
+  // Each new point is some share of the way from one old point to another.
+  var blends = List<(Size, Size, F64)>()
   for i, point in stroke {
-    if points.last() is some(last) {
-      gap = last.distance(point)
+    if blends.last() is some((last, _, _)) {
+      gap = stroke[last].distance(point)
       if gap < spacing * 0.7 and i < stroke.size - 1 { continue }
       parts = (gap / (spacing * 2.0)).ceil().to_int_clamped(1, 10_000)
-      for part in 1..parts { points.push(last.toward(point, F64(part) / F64(parts))) }
+      for part in 1..parts { blends.push((last, i, F64(part) / F64(parts))) }
     }
 
-    points.push(point)
+    blends.push((i, i, 0.0))
   }
 
-  points
+  points = blends.map(((from, to, share)) => stroke[from].toward(stroke[to], share))
+  (points, hung.map(at => blends.map(((from, to, share)) => mix(at[from], at[to], share))))
 }
 
 // The station that each point is nearest to, with a reluctance to leap. On a ring the count runs on
@@ -231,8 +261,11 @@ fn legs(strand: [Mark]) -> List<Strand> {
 }
 
 // A line that's known to run right through. On a ring, it goes on for a lap before and after.
-fn running_strand(points: [Point], guide: Track) -> Strand {
-  strand = hang(points, course.right_through(points, guide), guide)
+fn running_strand(stroke: [Point], given: Course?, spacing: F64, guide: Track) -> Strand {
+  (points, hung) = evened(stroke, given, spacing)
+  seen = course.right_through(points, guide)
+  positions = hung.map(told => course.corrected(seen, told, guide, is_lenient: true)) else seen
+  strand = hang(points, positions, guide)
   ribbon.filled_in(
     if guide.is_closed { laps(strand, guide.steps()).flat_map(it => it) } else { strand }
   )
@@ -247,12 +280,6 @@ fn positions_of(points: [Point], guide: Track, is_heir: Bool) -> List<F64> {
   (first, last) = (positions.min() else 0.0, positions.max() else 0.0)
   if last - first > F64(min(widest_leaf, guide.steps() / 4)) { return positions }
   List.filled(points.size, (first + last) / 2.0)
-}
-
-fn pinned_positions(points: [Point], guide: Track, pin: Pin) -> List<F64> {
-  if pin.first_step() == pin.last_step() { return List.filled(points.size, pin.from) }
-  part = guide.between(pin.first_step(), pin.last_step())
-  course.right_through(points, part).map(at => mix(pin.from, pin.to, at / F64(part.steps())))
 }
 
 // The one place that a leaf hangs from. It's none for a line, which follows the guide. The anchors

@@ -95,6 +95,12 @@ pub fn Track.pose(self, position: F64) -> (Point, Point) {
   (before.point.toward(after.point, share), before.heading.toward(after.heading, share).unit())
 }
 
+// How far apart two positions are, by the shorter way round a ring.
+pub fn Track.steps_between(self, a: F64, b: F64) -> F64 {
+  lap = F64(@steps())
+  if @is_closed { min((a - b).floor_mod(lap), (b - a).floor_mod(lap)) } else { (a - b).abs() }
+}
+
 // The step at which each corner begins.
 pub fn Track.corners(self) -> List<Int> {
   is_corner = @stations.map(station => station.bend.terrain() == :corner)

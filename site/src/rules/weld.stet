@@ -1,4 +1,5 @@
 // Joins the parts that are tied together, as if one pen had drawn them all.
+import ./course { Course }
 import ./line { Line }
 
 // The two ends of a piece. The next patch starts at this one's tails.
@@ -8,7 +9,7 @@ pub type End = head | tail
 pub data Knot { patch: Size, mark: Size, end: End }
 
 // A piece or a stitch. It starts at the knot `from` and ends at `to`, or else that end is free.
-pub data Part { points: Line, from: Knot?, to: Knot? } where points.size >= 1
+pub data Part { points: Line, course: Course, from: Knot?, to: Knot? } where points.size >= 1
 
 // Parts in the order that they're drawn in. Each starts at the knot where the one before it ends.
 pub type Thread { pub readonly parts: List<Part> }

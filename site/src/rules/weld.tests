@@ -3,7 +3,7 @@ import ./fixtures { through }
 fn knot(n: Int?) -> Knot? { Knot { patch: try n, mark: 0, end: :head } }
 
 fn part(corners: [(Int, Int)], from: Int?, to: Int?) -> Part {
-  Part { points: through(corners), from: knot(from), to: knot(to) }
+  Part { points: through(corners), course: [], from: knot(from), to: knot(to) }
 }
 
 fn lines_of(parts: [Part]) -> List<Line> { welded(parts).map(thread => thread.line()) }

@@ -1,13 +1,15 @@
 // An apprentice's work on one stroke, which remembers where each part of it came from.
+import ./course { Course }
 import ./lesson { Lesson }
 import ./line { Line }
+import ./passage { Passage }
 import ./patch { Patch }
 import ./plan { Stretch }
 import ./point { Point }
 import ./praise
 import ./ribbon { Ribbon }
 import ./seams
-import ./study { Drawing, Praised }
+import ./study { Drawing }
 import ./track { Track }
 import ./verdict
 import ./weld { Part, Thread }
@@ -18,7 +20,7 @@ pub type Work {
   pub readonly guide: Track,
   pub readonly patches: List<Patch>,
   pub readonly origins: List<Int>,
-  pub readonly praised: List<Praised>,
+  pub readonly praised: List<Passage>,
 }
   // The patches cover the guide from end to end, with no gap or overlap.
   claim @patches.size >= 1 and @patches[0].stretch.at == 0
@@ -163,6 +165,23 @@ pub fn Work.ink(self) -> List<Line> {
   lines + @threads().map(thread => thread.line()) + @blots()
 }
 
+// The course of each line of the ink.
+fn Work.courses(self) -> List<Course> {
+  var found = List<Course>()
+  for k in 0..@running_count() {
+    positions = @patches.flat_map(part => part.lines[k].course)
+    found.push(course.sewn(positions, @guide.is_closed, @guide))
+  }
+
+  for thread in @threads() {
+    positions = thread.parts.flat_map(part => part.course)
+    found.push(course.sewn(positions, thread.from() is not none, @guide))
+  }
+
+  found
+    + @patches.flat_map(it => it.blots.map(laid => List.filled(laid.points.size, F64(laid.step))))
+}
+
 pub spec fn closes(drawn: Line) -> Bool {
   drawn.size >= 2 and identical(drawn[0], drawn[drawn.size - 1])
 }
@@ -197,7 +216,13 @@ pub fn Work.drawing(self) -> Drawing {
   claim identical(result.guide, @guide) and identical(result.ink, @ink())
   claim result.running == @running_count() and identical(result.praised, @praised)
 
-  Drawing { guide: @guide, ink: @ink(), running: @running_count(), praised: @praised }
+  Drawing {
+    guide: @guide,
+    ink: @ink(),
+    running: @running_count(),
+    courses: @courses(),
+    praised: @praised,
+  }
 }
 
 // What a user is promised. If the example is only unbroken lines, then a closed stroke gets just as
