@@ -1,0 +1,159 @@
+// Follows each lone mark down a row, by what tracing shows.
+import ./enlarge { Zeal }
+import ./fixtures {
+  Figure, Style, Tangle, dash, hoop, long_guide, long_wave, tap_at, through, track_of,
+}
+import ./line { Line }
+import ./point { Point }
+import ./reading { Reading }
+import ./row { Apprentice, Row }
+import ./shapes { Shape }
+import ./study { Drawing }
+import ./verdict { Verdict }
+
+fn has_the_ends_of(copied: [Point], mark: [Point]) -> Bool {
+  ends = [copied[0], copied[copied.size - 1]]
+  [mark[0], mark[mark.size - 1]].all(end => ends.any(it => it.distance(end) < 0.01))
+}
+
+// For each frame, its uncut copies of the mark, or of the last frame's copies of it.
+fn whole_copies(row: Row, mark: Line) -> List<List<Line>> {
+  var shown: List<Line> = [mark], found = List<List<Line>>()
+  for pupil in row.apprentices {
+    pieces = pupil.showpiece.patches.flat_map(part => part.marks)
+    shown = pieces
+      .filter(piece => piece.head is none and piece.tail is none)
+      .filter(piece => shown.any(it => has_the_ends_of(piece.origins, it)))
+      .map(piece => piece.points)
+    found.push(shown)
+  }
+
+  found
+}
+
+fn is_in_every_frame(row: Row, mark: Line) -> Bool {
+  whole_copies(row, mark).all(copies => not copies.is_empty())
+}
+
+// A mark beside a guide, between two of its steps.
+fn mark_beside(example: Drawing, from: Int, to: Int, across: F64) -> Line {
+  List.filled_by(to - from + 1, i => {
+    (place, heading) = example.guide.pose(F64(from + i))
+    place.plus(heading.left().times(across))
+  })
+}
+
+// Praise for the ink that's nearest to a step of the guide.
+fn praise_at(example: Drawing, step: Int) -> Verdict {
+  passage = Reading(example, false).passage_near(example.guide.pose(F64(step)).0)
+  Verdict { apprentice: 0, opinion: :praise, passage: passage else panic("there's ink there") }
+}
+
+fn row_on(masters: Drawing, verdicts: [Verdict], strokes: [Line], zeal: Zeal) -> Row {
+  var row = Row(masters, zeal)
+  for i, stroke in strokes {
+    row.take_on(track_of(stroke), verdicts: verdict.given_to(verdicts, i))
+  }
+
+  row
+}
+
+// Those that are at least as long as the Arch have room for three slips of any size.
+type Stroke = plain(Figure) | tangled(Tangle)
+type Strokes = List<Stroke> where 1 <= it.size <= 3
+
+fn twelve_of(strokes: [Stroke], seed: u16) -> List<Line> {
+  List.filled_by(12, i => {
+    drawn = match strokes[i * strokes.size / 12] {
+      :plain(figure) => figure.stroke(seed)
+      :tangled(tangle) => tangle.stroke(seed)
+    }
+
+    if line.length(drawn) < 760.0 { Shape.all[Int(seed) % 5].stroke() } else { drawn }
+  })
+}
+
+// The samples' guide turns its corner at about step 62, and ends at about step 255.
+test "a lone mark is whole in every frame, beside a blot and a praised bit, on any strokes" (
+  style: Style,
+  size: (u8, u8, u8),
+  extras: (u8?, u8?),
+  strokes: Strokes,
+  seed: u16,
+  zeal: Zeal,
+) {
+  set_time_limit(120s)
+  plain = style.example(seed)
+  length = 14 + Int(size.0) * 56 / 255
+  from = 76 + Int(size.1) * (170 - length) / 255
+  across = F64(28 + Int(size.2) / 8) * (if seed % 2 == 0 { 1.0 } else { -1.0 })
+  mark = mark_beside(plain, from, from + length, across)
+  var masters = Drawing { ..plain, ink: plain.ink + [mark] }
+  if extras.0 is some(place) {
+    masters.ink.push(tap_at(mark_beside(plain, 5 + Int(place) * 240 / 255, 250, 25.0)[0]))
+  }
+
+  verdicts: List<Verdict> = match extras.1 {
+    some(place) => [praise_at(masters, 5 + Int(place) * 240 / 255)]
+    none => []
+  }
+
+  row = row_on(masters, verdicts, twelve_of(strokes, seed), zeal)
+  expect is_in_every_frame(row, mark)
+  has_blots = not row.apprentices[0].lesson.ribbon.blots.is_empty()
+  expect row.apprentices.all(pupil => pupil.showpiece.blots().is_empty() != has_blots)
+}
+
+fn on_the_long_guide(marks: List<Line>) -> Drawing {
+  Drawing { guide: track_of(long_guide), ink: [long_wave(70, 570)] + marks }
+}
+
+test "each of two lone marks is in every frame, and no scrap of either" (
+  lengths: (u8, u8),
+  has_blot: Bool,
+  strokes: Strokes,
+  seed: u16,
+  zeal: Zeal,
+) {
+  set_time_limit(120s)
+  marks = [dash(100, 156 + Int(lengths.0) / 2, 180), dash(484 - Int(lengths.1) / 2, 540, 260)]
+  blots: List<Line> = if has_blot { [tap_at(Point(320.0, 190.0))] } else { [] }
+  row = row_on(on_the_long_guide(marks + blots), [], twelve_of(strokes, seed), zeal)
+  (first, second) = (whole_copies(row, marks[0]), whole_copies(row, marks[1]))
+  for i, pupil in row.apprentices {
+    expect not first[i].is_empty() and not second[i].is_empty()
+    expect pupil.showpiece.threads().size == first[i].size + second[i].size
+  }
+}
+
+// Each slip takes 120 of a stroke. By the fourth frame there are several copies of each.
+test "where room is short, it's a praised bit, one blot and one lone mark, and then any more" (
+  is_praised: Bool,
+  is_for_an_heir: Bool,
+  room: u8,
+) {
+  set_time_limit(120s)
+  (mark, places) = (dash(110, 170, 185), 1 + Int(room) % 5)
+  masters = on_the_long_guide(
+    [mark, hoop(500, 180)] + [250.0, 330.0, 410.0].map(x => tap_at(Point(x, 190.0)))
+  )
+  verdicts: List<Verdict> = if is_praised { [praise_at(masters, 107)] } else { [] }
+  short = through([(10, 200), (14 + 120 * places, 200)])
+  before = List.filled(3 * Int(is_for_an_heir), Shape.frame.stroke())
+  row = row_on(masters, verdicts, before + [short], 10)
+  done = row.apprentices[before.size].showpiece
+  expect done.praised.is_empty() != is_praised
+  if places > Int(is_praised) { expect not done.blots().is_empty() }
+  if places > Int(is_praised) + 1 { expect is_in_every_frame(row, mark) }
+}
+
+test "a mark that's drawn on a corner is still saved for corners, by the heirs too" {
+  set_time_limit(120s)
+  cornered = through([(100, 380), (100, 110), (540, 110)])
+  (bent, lone) = (through([(75, 140), (75, 85), (130, 85)]), dash(300, 380, 80))
+  masters = Drawing { guide: track_of(cornered), ink: [cornered, bent, lone] }
+  shapes = [Shape.frame, :frame, :frame, :ring]
+  row = row_on(masters, [], shapes.map(it => it.stroke()), 25)
+  expect whole_copies(row, bent).map(it => not it.is_empty()) == [true, true, true, false]
+  expect is_in_every_frame(row, lone)
+}
