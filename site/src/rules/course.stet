@@ -112,6 +112,9 @@ pub fn reaches(points: [Point], positions: Course, guide: Track) -> List<F64> {
   List.filled_by(points.size, i => guide.pose(positions[i]).0.distance(points[i]))
 }
 
+// It's rounded, or a line that starts on a cut might seem to start just before it.
+pub fn shifted(position: F64, steps: F64) -> F64 { (position + steps).round_to(6) }
+
 // The course of a line that's been sewn together, given its pieces' positions in turn. The count
 // runs on past the start of a ring, and a loop goes on to where it began.
 pub fn sewn(positions: [F64], is_loop: Bool, guide: Track) -> Course {

@@ -1,5 +1,6 @@
 // Makes a ribbon's slips a little longer and taller, and leaves the rest of it as it was.
 import ./blot { Blot }
+import ./heirloom { Heirloom }
 import ./point { mix }
 import ./ribbon { Mark, Ribbon }
 import ./slips { Slip }
@@ -12,7 +13,7 @@ pub const greatest_reach = 78.0
 
 // Returns the new ribbon, and where the slips are on it.
 pub fn enlarged(source: Ribbon, found: [Slip], zeal: Zeal) -> (Ribbon, List<Slip>) {
-  lens = Lens(source.steps.size, found, zeal)
+  lens = Lens(source, found, zeal)
   var steps = List<ribbon.Step>()
   for s, step in source.steps {
     while steps.size < lens.cut(s + 1) { steps.push(step) }
@@ -40,7 +41,9 @@ pub fn enlarged(source: Ribbon, found: [Slip], zeal: Zeal) -> (Ribbon, List<Slip
     }
   })
 
-  (Ribbon { ..source, steps, strands, blots }, moved)
+  heirlooms =
+    source.heirlooms.map(it => Heirloom { ..it, from: lens.moved(it.from), to: lens.moved(it.to) })
+  (Ribbon { ..source, steps, strands, blots, heirlooms }, moved)
 }
 
 fn gain(slip: Slip, zeal: Zeal) -> F64 {
@@ -54,7 +57,8 @@ fn gain_within(room: F64, zeal: Zeal) -> F64 { max(min(1.0 + F64(zeal) / 100.0, 
 // For each cut of the ribbon, how much it's magnified there, and where the cut moves to.
 type Lens { gains: List<F64>, positions: List<F64> }
 
-fn Lens.new(steps: Int, found: [Slip], zeal: Zeal) -> Lens {
+fn Lens.new(source: Ribbon, found: [Slip], zeal: Zeal) -> Lens {
+  steps = source.steps.size
   var gains = List.filled(steps + 1, 1.0)
   for slip in found {
     for cut in slip.from + 1..slip.to {
@@ -71,12 +75,11 @@ fn Lens.new(steps: Int, found: [Slip], zeal: Zeal) -> Lens {
     // A scolded slip keeps to whole steps, so that none of its ink slides into a step that's
     // copied.
     // With praise the last cut does too, or a praised mark might lose the only end that it has.
+    // So does the end of a slip whose heirloom has no margin there, or it would slide out.
     is_whole = found.any(slip => {
-      if slip.standing == :scolded {
-        slip.from == s + 1
-      } else {
-        slip.is_praised() and s + 1 == steps
-      }
+      if slip.standing == :scolded { return slip.from == s + 1 }
+      (slip.is_praised() and s + 1 == steps)
+        or (slip.to == s + 1 and source.heirlooms.any(it => it.body().to == slip.to))
     })
 
     positions.push(if is_whole { position.ceil() } else { position })
@@ -89,12 +92,20 @@ fn Lens.cut(self, before: Int) -> Size {
   @positions[before].round_to(6).to_int_clamped(0, 1_000_000)
 }
 
-fn Lens.enlarge(self, mark: Mark) -> Mark {
-  step = mark.step().clamp(0, @gains.size - 2)
-  share = mark.at - F64(step)
-  scale = mix(@gains[step], @gains[step + 1], share.clamp(0.0, 1.0))
+// The step that a position is in, or the nearest, and how far through that it is.
+fn Lens.split(self, position: F64) -> (Size, F64) {
+  step = position.floor().to_int_clamped(0, @gains.size - 2)
+  (step, position - F64(step))
+}
 
-  // It's rounded just as the cuts are, or a line that ends on the last cut might fall short of it.
-  at = mix(@positions[step], @positions[step + 1], share).round_to(6)
-  Mark { ..mark, at, along: mark.along * scale, across: mark.across * scale }
+// It's rounded just as the cuts are, or a line that ends on the last cut might fall short of it.
+fn Lens.moved(self, position: F64) -> F64 {
+  (step, share) = @split(position)
+  mix(@positions[step], @positions[step + 1], share).round_to(6)
+}
+
+fn Lens.enlarge(self, mark: Mark) -> Mark {
+  (step, share) = @split(mark.at)
+  scale = mix(@gains[step], @gains[step + 1], share.clamp(0.0, 1.0))
+  Mark { ..mark, at: @moved(mark.at), along: mark.along * scale, across: mark.across * scale }
 }

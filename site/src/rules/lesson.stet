@@ -87,9 +87,10 @@ const cost_of_a_lost_mark = 100_000.0
 // A lone blot goes just where he wished for it, unless that would leave a line with no partner.
 const cost_of_a_misplaced_blot = 300_000.0
 
-// The same goes for a praised slip, but he'd far sooner do without one copy than cut it short.
+// The same goes for a praised slip, but he'd far sooner do without one copy of that or of an
+// heirloom than cut it short.
 const cost_of_lost_praise = 400_000.0
-const cost_of_cutting_praise = 10_000_000.0
+const cost_of_cutting_short = 10_000_000.0
 
 // This is more than a tear at every step of the longest stroke.
 const cost_of_disobeying = 1e9
@@ -153,8 +154,8 @@ fn joins_of(source: Ribbon, cuts: [List<Crossing>], found: [Slip]) -> List<List<
 
   steps = source.steps.size
   (grains, rooms) = (texture.grains(source), spacing.rooms(source))
-  is_judged = found.any(slip => slip.standing != :unjudged)
-  slights = List.filled_by(steps + 1, cut => slight(found, cut))
+  is_at_stake = found.any(slip => slip.standing != :unjudged) or not source.heirlooms.is_empty()
+  slights = List.filled_by(steps + 1, cut => slight(source, found, cut))
 
   // Two places are as unlike one way round as the other, so each pair is only compared once.
   unlikenesses =
@@ -166,7 +167,7 @@ fn joins_of(source: Ribbon, cuts: [List<Crossing>], found: [Slip]) -> List<List<
       due = min(before + 1, steps - 1)
       unlike = unlikenesses[max(due, after)][min(due, after)] * cost_of_unlike_ink
       (leaving, arriving) = (cuts[before + 1], cuts[after])
-      if is_judged and leaving.size != arriving.size { return cost_of_the_impossible }
+      if is_at_stake and leaving.size != arriving.size { return cost_of_the_impossible }
       flaw = unlike + roughness(leaving, arriving)
       glare = min(flaw, worst_flaw).powi(2) / glaring_flaw
       uneven = unevenness(rooms[before + 1], rooms[after])
@@ -176,10 +177,12 @@ fn joins_of(source: Ribbon, cuts: [List<Crossing>], found: [Slip]) -> List<List<
   })
 }
 
-// What it costs to start or stop copying at a cut, for the sake of the praised slips.
-fn slight(found: [Slip], cut: Int) -> F64 {
+// What it costs to start or stop copying at a cut, for the sake of the praised slips and the
+// heirlooms.
+fn slight(source: Ribbon, found: [Slip], cut: Int) -> F64 {
   is_inside = found.any(slip => slip.is_praised() and slip.from < cut < slip.to)
-  if is_inside { cost_of_cutting_praise } else { 0.0 }
+    or source.heirlooms.any(it => it.body().from < cut < it.body().to)
+  if is_inside { cost_of_cutting_short } else { 0.0 }
 }
 
 // Chooses a step of the ribbon for each step of a stroke, for a similar bend and smooth joins.
@@ -205,7 +208,8 @@ pub fn Lesson.choose(self, stroke: Track) -> List<Size> {
   wished = wishes.spread(@ribbon, @levers, @favorites, max(count, @fewest_slips), stroke)
 
   // A flourish that the example has at a corner is welcome at every corner, wished for or not.
-  rationed = @favorites.filter(slip => not slip.turns_a_corner(@ribbon))
+  rationed =
+    @favorites.filter(slip => not slip.turns_a_corner(@ribbon) or slip.has_heirloom(@ribbon))
   tolls = List.filled_by(@ribbon.steps.size, s => {
     slip = rationed.first_where(it => it.has(s)) else return 0.0
     cost_of_an_unwished_slip / F64(slip.length())
@@ -233,20 +237,24 @@ pub fn Lesson.choose(self, stroke: Track) -> List<Size> {
 
   // The stroke's ends don't cut a praised slip short either. An heir cuts a ring open there.
   for s in 0..@ribbon.steps.size {
-    misfits[0][s] += slight(@favorites, s)
-    misfits[stroke.steps() - 1][s] += slight(@favorites, s + 1)
+    misfits[0][s] += slight(@ribbon, @favorites, s)
+    misfits[stroke.steps() - 1][s] += slight(@ribbon, @favorites, s + 1)
+  }
+
+  for t in 0..stroke.steps() {
+    if wishes.hem <= t < stroke.steps() - wishes.hem { continue }
+    for body in @ribbon.heirlooms.map(it => it.body()) {
+      for s in body.from..body.to { misfits[t][s] += cost_of_cutting_short }
+    }
   }
 
   var best = @cheapest_that_fits(misfits, stroke.is_closed)
 
-  // Verdicts can leave so few ways to a praised slip or a blot that the shortlist misses them, or
-  // that the joins cost more than the wish is worth. Then he insists, and weighs every join.
-  if @reading.bits.any(bit => bit.standing != :unjudged) {
-    dearest = [
-      @favorites.filter(it => it.is_praised()).map(it => it.span()),
-      @ribbon.lone_blots().map(dab => Span { from: dab.step, to: dab.step + 1 }),
-    ]
-
+  // Verdicts and long marks can leave so few ways to what's due that the shortlist misses them, or
+  // that the joins and bends cost more than the wish is worth. Then he insists, and weighs every
+  // join.
+  if @reading.bits.any(bit => bit.standing != :unjudged) or not @ribbon.heirlooms.is_empty() {
+    dearest = @dearest()
     if dearest.any(spans => is_denied(spans, wished, best)) {
       for spans in dearest { insist(edit misfits, wished, spans) }
       best = @cheapest_that_fits(misfits, stroke.is_closed, shortlist_size: @joins.size)
@@ -270,6 +278,20 @@ pub fn Lesson.choose(self, stroke: Track) -> List<Size> {
   marked = @cheapest_that_fits(misfits, stroke.is_closed)
   if marked.any(step => inked.has(step)) { return marked }
   @cheapest_near(inked, misfits, stroke.is_closed) else marked
+}
+
+// For the praise, the lone blots and each kin of heirlooms, the spans that would do for it.
+fn Lesson.dearest(self) -> List<List<Span>> {
+  var found: List<List<Span>> = [
+    @favorites.filter(it => it.is_praised()).map(it => it.span()),
+    @ribbon.lone_blots().map(dab => Span { from: dab.step, to: dab.step + 1 }),
+  ]
+
+  for kin in Set.of(@ribbon.heirlooms.map(it => it.kin)) {
+    found.push(@ribbon.heirlooms.filter(it => it.kin == kin).map(it => it.body()))
+  }
+
+  found
 }
 
 // Whether he wished for one of these spans, and has no whole copy of any.

@@ -23,37 +23,62 @@ const margin = 2
 // A longer span would leave no room for anything else on most strokes.
 const longest_span = 80
 
-// The spans of the lone marks beside a running line, in order. Marks that overlap share a span.
+// The spans of the lone marks beside a running line, in order. Marks that overlap share a span, but
+// each heirloom has its own, wherever it is and however long.
 pub fn marks(source: Ribbon, is_heir: Bool) -> List<Span> {
-  spans = shared_spans(candidates(source), source.steps.size)
-  if blot.are_a_pattern(spans.size, source.steps.size) { return [] }
+  var spans = shared_spans(candidates(source), source)
+  if blot.are_a_pattern(spans.size, source.steps.size) { spans.clear() }
 
   // On the master's corner a mark may be meant, and the rhythm decides. An heir's teacher may only
   // have had nowhere else to put it.
-  spans.filter(span => {
+  spans.retain(span => {
     span.to - span.from <= longest_span and (is_heir or not source.has_corner(span.from, span.to))
   })
+
+  (spans + heirloom_spans(source)).sorted_by(span => span.from)
 }
 
 // The further spans that an heir has, since the marks in a `praised` stretch don't make one beside
 // them too long to be lone.
 pub fn marks_beside_praise(source: Ribbon, praised: [Span]) -> List<Span> {
-  (steps, strands) = (source.steps.size, candidates(source))
-  spans = shared_spans(strands, steps)
-  if blot.are_a_pattern(spans.size, steps) { return [] }
+  strands = candidates(source)
+  spans = shared_spans(strands, source)
+  if blot.are_a_pattern(spans.size, source.steps.size) { return [] }
   too_long = spans.filter(span => span.to - span.from > longest_span)
-  shared_spans(strands.filter(strand => not body_of(strand).meets_any(praised)), steps)
+  shared_spans(strands.filter(strand => not body_of(strand).meets_any(praised)), source)
     .filter(span => span.to - span.from <= longest_span and span.meets_any(too_long))
 }
 
-fn shared_spans(strands: [Strand], steps: Size) -> List<Span> {
-  var is_beside = List.filled(steps, false)
+// The spans of these marks, apart from the steps that the heirlooms have.
+fn shared_spans(strands: [Strand], source: Ribbon) -> List<Span> {
+  var is_beside = List.filled(source.steps.size, false)
   for strand in strands {
-    span = span_of(strand, steps)
+    span = span_of(strand, source.steps.size)
     is_beside[span.from..span.to].fill(true)
   }
 
-  runs_of(is_beside)
+  for span in heirloom_spans(source) { is_beside[span.from..span.to].fill(false) }
+  runs_of(is_beside).filter(span => strands.any(strand => span.holds(body_of(strand))))
+}
+
+// Each heirloom with its margins, which stop short of the others and of any long mark beside it.
+fn heirloom_spans(source: Ribbon) -> List<Span> {
+  if source.heirlooms.is_empty() { return [] }
+  bodies = source.heirlooms.map(it => it.body())
+  others = candidates(source).map(strand => body_of(strand))
+  var spans = List<Span>()
+  for i, body in bodies {
+    reaches = marks_within(source, body).map(strand => span_of(strand, source.steps.size)) + [body]
+    full = Span {
+      from: reaches.map(it => it.from).min() else body.from,
+      to: reaches.map(it => it.to).max() else body.to,
+    }
+
+    neighbors = bodies[i + 1..] + spans[..] + others.filter(it => not full.holds(it))
+    spans.push(hemmed_in(body, full, neighbors))
+  }
+
+  spans
 }
 
 // The marks that are lone, unless they make a pattern or their span is ruled out.
@@ -72,11 +97,22 @@ fn body_of(strand: [Mark]) -> Span {
   Span { from: strand[0].step(), to: strand[strand.size - 1].step() + 1 }
 }
 
-// The body of each lone mark in a span.
+// The separate marks of any kind that hang from just these steps.
+pub fn marks_within(source: Ribbon, span: Span) -> List<Strand> {
+  source.strands.filter(it => ribbon.lies_within(it, source.steps.size) and span.holds(body_of(it)))
+}
+
+// The lone marks that he finds in a span.
+pub fn marks_in(source: Ribbon, span: Span) -> List<Strand> {
+  candidates(source).filter(strand => span.holds(body_of(strand)))
+}
+
+// The body of each lone mark and heirloom in a span.
 pub fn bodies_in(source: Ribbon, span: Span) -> List<Span> {
   claim every body in result { span.holds(body) }
 
-  candidates(source).map(strand => body_of(strand)).filter(body => span.holds(body))
+  bodies = source.heirlooms.map(it => it.body()) + candidates(source).map(it => body_of(it))
+  bodies.filter(body => span.holds(body))
 }
 
 // A mark's body, with as much of its span on each side as isn't judged. One that's all inside a

@@ -88,6 +88,9 @@ test "a lone mark is whole in every frame, beside a blot and a praised bit, on a
   from = 76 + Int(size.1) * (170 - length) / 255
   across = F64(28 + Int(size.2) / 8) * (if seed % 2 == 0 { 1.0 } else { -1.0 })
   mark = mark_beside(plain, from, from + length, across)
+
+  // Inside a bend, it may be too short to be lone.
+  if line.length(mark) < 52.0 { return }
   var masters = Drawing { ..plain, ink: plain.ink + [mark] }
   if extras.0 is some(place) {
     masters.ink.push(tap_at(mark_beside(plain, 5 + Int(place) * 240 / 255, 250, 25.0)[0]))
@@ -100,6 +103,7 @@ test "a lone mark is whole in every frame, beside a blot and a praised bit, on a
 
   row = row_on(masters, verdicts, twelve_of(strokes, seed), zeal)
   expect is_in_every_frame(row, mark)
+  expect row.apprentices.all(pupil => pupil.showpiece.running_count() >= 1)
   has_blots = not row.apprentices[0].lesson.ribbon.blots.is_empty()
   expect row.apprentices.all(pupil => pupil.showpiece.blots().is_empty() != has_blots)
 }
@@ -152,8 +156,8 @@ test "a mark that's drawn on a corner is still saved for corners, by the heirs t
   cornered = through([(100, 380), (100, 110), (540, 110)])
   (bent, lone) = (through([(75, 140), (75, 85), (130, 85)]), dash(300, 380, 80))
   masters = Drawing { guide: track_of(cornered), ink: [cornered, bent, lone] }
-  shapes = [Shape.frame, :frame, :frame, :ring]
+  shapes = [Shape.frame, :frame, :ring]
   row = row_on(masters, [], shapes.map(it => it.stroke()), 25)
-  expect whole_copies(row, bent).map(it => not it.is_empty()) == [true, true, true, false]
+  expect whole_copies(row, bent).map(it => not it.is_empty()) == [true, true, false]
   expect is_in_every_frame(row, lone)
 }

@@ -148,7 +148,7 @@ fn piece_of(strand: [Mark], stretch: Stretch, onto: Track) -> Piece {
   Piece {
     points: marks.map(mark => mark.hung_on(onto, mark.at + shift)),
     origins: marks.map(mark => mark.origin),
-    course: marks.map(mark => mark.at + shift),
+    course: marks.map(mark => course.shifted(mark.at, shift)),
     head: head?.across,
     tail: tail?.across,
   }

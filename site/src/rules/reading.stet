@@ -1,5 +1,6 @@
 // What an apprentice makes of his example and the master's verdicts on it, before he enlarges any
 // of it.
+import ./heirloom
 import ./lone { Span }
 import ./outline { Outline }
 import ./passage { Passage }
@@ -39,12 +40,13 @@ pub fn Reading.new(example: Drawing, is_heir: Bool, verdicts: [Verdict] = []) ->
   claim result.verdicts == verdicts
 
   guide = example.guide
-  source = study.study(example, is_heir: is_heir, kept_whole: verdicts.map(it => it.passage))
+  var source = study.study(example, is_heir: is_heir, kept_whole: verdicts.map(it => it.passage))
   rulings = standings(example, verdicts).flat_map(((stretch, standing)) => {
     spans_of(stretch, source, guide).map(span => Ruling { span, standing })
   })
 
   found = slips.find(source, is_heir: is_heir, rulings: unchained(rulings, source))
+  if not is_heir { source.heirlooms = heirloom.founded(source) }
   ink = source.ink_by_step()
   var bits = found.map(slip => {
     inside = ink[slip.from..slip.to].flat_map(it => it)

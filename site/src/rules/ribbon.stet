@@ -1,6 +1,7 @@
 // A ribbon is an example's decoration, peeled off its guide and laid out flat. It can be cut
 // between any two steps, and the cuttings laid along another track.
 import ./blot { Blot }
+import ./heirloom { Heirloom }
 import ./point { Point, mix }
 import ./track { Bend, Track }
 
@@ -31,12 +32,13 @@ pub data Ribbon {
   blots: List<Blot> = [],
   is_dotted: Bool = false,
   strays: List<Stray> = [],
+  heirlooms: List<Heirloom> = [],
 }
 
 // The same, with no ink and just one step, which came from no part of the guide.
 pub fn Ribbon.emptied(self) -> Ribbon {
   step = Step { bend: Bend { sharp: 0.0, broad: 0.0 }, origin: -1 }
-  Ribbon { ..self, steps: [step], strands: [], blots: [] }
+  Ribbon { ..self, steps: [step], strands: [], blots: [], heirlooms: [] }
 }
 
 // The blots that are slips. That's all of them, unless they're the pattern.

@@ -1,6 +1,7 @@
 // Finds the oddities in an example: the places where its rhythm breaks, and its lone blots and
 // marks.
 import ./blot { Blot }
+import ./heirloom { Heirloom }
 import ./lone { Span }
 import ./ribbon { Ribbon }
 import ./texture { Grain }
@@ -34,10 +35,17 @@ pub fn Slip.is_praised(self) -> Bool { @standing is :praised | :inherited }
 
 pub fn Slip.turns_a_corner(self, source: Ribbon) -> Bool { source.has_corner(@from, @to) }
 
+pub fn Slip.heirlooms(self, source: Ribbon) -> List<Heirloom> {
+  source.heirlooms.filter(it => @span().holds(it.body()))
+}
+
+pub fn Slip.has_heirloom(self, source: Ribbon) -> Bool { not @heirlooms(source).is_empty() }
+
 // Whether he can only count on placing it at a corner. That goes for one end of a mark that goes
-// round a corner, too. A blot can go anywhere, and so can inherited praise.
+// round a corner, too. A blot can go anywhere, and so can an heirloom and inherited praise.
 pub fn Slip.is_for_corners(self, source: Ribbon) -> Bool {
   @blots == 0
+    and not @has_heirloom(source)
     and @standing != :inherited
     and (@turns_a_corner(source) or lone.splits_a_corner_mark(source, @span()))
 }

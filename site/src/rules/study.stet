@@ -4,6 +4,7 @@ import ./blot { Blot }
 import ./course { Course }
 import ./extent
 import ./fringe
+import ./heirloom { Heirloom }
 import ./line { Line }
 import ./mend
 import ./passage { Passage }
@@ -15,20 +16,22 @@ import ./track { Track }
 // In an apprentice's work, the first `running` lines go from one end of the guide to the other. On
 // a small ring, their shape alone wouldn't tell them from leaves. `courses` says where he hung each
 // line, which no picture shows if its guide goes over itself. `praised` has his copies of what was
-// praised.
+// praised, and `heirlooms` those of the master's lone marks.
 pub data Drawing {
   guide: Track,
   ink: List<Line>,
   running: Size = 0,
   courses: List<Course> = [],
   praised: List<Passage> = [],
+  heirlooms: List<Heirloom> = [],
 } where running <= ink.size
 
-// Whether a mark or a blot with this course has to be read just where it was hung. One that's
-// praised has to stay in its own copy.
+// Whether a mark or a blot with this course has to be read just where it was hung, so that it stays
+// in its praised copy or its heirloom.
 fn Drawing.is_pinned(self, hung: Course) -> Bool {
   (first, last) = (hung[0], hung[hung.size - 1])
   @praised.any(it => F64(it.from) <= first and last < F64(it.to))
+    or @heirlooms.any(it => it.from <= first and last <= it.to)
 }
 
 pub spec fn Drawing.has(self, stroke: Line) -> Bool {
@@ -53,9 +56,9 @@ const widest_leaf = 11
 // So is one that ends about where it began, up to this size. That's a tendril at its full growth.
 const largest_leaf = 125.0
 
-// A small leaf stays this near to the guide, and even a grown one starts this near. Few of those are
-// near enough to a corner's tip to be misplaced, so an heir is lenient with them, as long as the
-// guide has this many steps for each corner.
+// A small leaf stays this near to the guide, and even a grown one starts this near. Few of those
+// are near enough to a corner's tip to be misplaced, so an heir is lenient with them, as long as
+// the guide has this many steps for each corner.
 const leaf_reach = 24.0
 const steps_for_a_corner = 55
 
@@ -98,7 +101,7 @@ fn peeled(example: Drawing, is_heir: Bool) -> Ribbon {
     for edit dab in blots { dab.step = dab.step.clamp(first, last - 1) }
   }
 
-  Ribbon { ..bare, blots, is_dotted }
+  Ribbon { ..bare, blots, is_dotted, heirlooms: heirloom.inherited(example.heirlooms, bare) }
 }
 
 // All the ink but the blots, hung from the guide.

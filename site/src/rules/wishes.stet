@@ -1,7 +1,8 @@
 // An apprentice takes his master's slips for the best part, and makes room for them before he
 // chooses anything else.
 import ./blot { Blot }
-import ./lone
+import ./dues { Due, Offer, Room }
+import ./lone { Span }
 import ./point { Point }
 import ./ribbon { Ribbon }
 import ./slips { Slip }
@@ -12,6 +13,9 @@ const breathing_room = 7
 
 // And he gives each at least this much of a stroke, so that its copies don't echo each other.
 const least_share = slips.farthest_echo + 6
+
+// An heirloom keeps this many steps from each end of a stroke, which his heir may leave off.
+pub const hem = 2
 
 // How much worse a bend he'll put up with, for each step nearer that a slip is to its even place.
 const love_of_symmetry = 12.0
@@ -43,9 +47,14 @@ fn is_keepsake(slip: Slip) -> Bool { has_blot(slip) or slip.has_mark }
 
 fn is_praised(slip: Slip) -> Bool { slip.is_praised() }
 
-// A blot can go anywhere.
+// A blot can go anywhere, and so can an heirloom.
 fn belongs_at_a_corner(slip: Slip, source: Ribbon) -> Bool {
-  slip.turns_a_corner(source) and not has_blot(slip)
+  slip.turns_a_corner(source) and not has_blot(slip) and not slip.has_heirloom(source)
+}
+
+// Inherited praise may only be on a corner because his teacher had nowhere else to put it.
+fn needs_a_corner(slip: Slip, source: Ribbon) -> Bool {
+  belongs_at_a_corner(slip, source) and slip.standing != :inherited
 }
 
 // For each step of the stroke, the step of a slip that he'd like there, if any. The slips take
@@ -75,6 +84,13 @@ pub fn spread(
     }
   }
 
+  // Even shares may have left no turn or no room for something that's due.
+  owed = dues.owed(favorites.map(slip => dues.offer(slip, source)))
+  if layout.pays(owed).has(false) {
+    tight = layout.rationed(source, favorites, owed, stroke)
+    if tight.pays(owed) > layout.pays(owed) { layout = tight }
+  }
+
   // A blot on the example's corner also goes on every corner that's still free.
   for dab in source.lone_blots() {
     if source.steps[dab.step].bend.terrain() != :corner { continue }
@@ -89,9 +105,57 @@ pub fn spread(
   layout.wished
 }
 
-// The wishes so far, and the middles of the blots that they put on the stroke. `levers` is the
-// ribbon's.
-type Layout { wished: List<Int?>, levers: List<F64>, blots: List<Point> = [] }
+// The wishes so far, the slips that they're for, and the middles of the blots that they put on the
+// stroke. `levers` is the ribbon's.
+type Layout {
+  wished: List<Int?>,
+  levers: List<F64>,
+  turns: List<Offer> = [],
+  blots: List<Point> = [],
+}
+
+fn Layout.pays(self, owed: [Due]) -> List<Bool> { owed.map(due => dues.is_paid(due, @turns)) }
+
+fn Layout.widest_gap(self) -> Span? {
+  lone.runs_of(@wished.map(wish => wish is none)).max_by(it => it.to - it.from)
+}
+
+// A fresh layout that pays the dues first, and then keeps as many of these turns as it has room
+// for. Each slip gets a part of the stroke that's long enough for it.
+fn Layout.rationed(self, source: Ribbon, favorites: [Slip], owed: [Due], stroke: Track) -> Layout {
+  steps = stroke.steps()
+  var layout = Layout { wished: List.filled(steps, none), levers: @levers }
+  if favorites.first_where(it => it.is_praised() and needs_a_corner(it, source)) is some(slip) {
+    layout.fit_in(source, slip, stroke, 0, steps, symmetry: 0.0)
+  }
+
+  gap = layout.widest_gap() else return layout
+  room = Room {
+    places: max(steps / least_share, 1) - layout.turns.size,
+    steps: gap.to - gap.from - 2 * hem,
+    blots: blot.most_on(steps),
+  }
+
+  offers = favorites.filter(it => not needs_a_corner(it, source)).map(it => dues.offer(it, source))
+  unpaid = owed.filter(due => not dues.is_paid(due, layout.turns))
+  var turns = dues.turns_for(unpaid, offers, room)
+
+  // Those that have had a turn go last, so that they don't take the place of any that hasn't.
+  for spare in @turns.filter(it => offers.has(it)).sorted_by(it => turns.has(it)) {
+    roomy = Room { ..room, steps: room.steps - (turns.size + 1) * breathing_room }
+    if turns.size < @turns.size and roomy.takes(turns, spare) { turns.push(spare) }
+  }
+
+  slack = room.steps - turns.sum(it => it.slip.length())
+  var from = gap.from + hem
+  for n, turn in turns {
+    to = from + turn.slip.length() + slack * (n + 1) / turns.size - slack * n / turns.size
+    layout.fit_in(source, turn.slip, stroke, from, to)
+    from = to
+  }
+
+  layout
+}
 
 // Shares out `places` turns among favorites of which some are praised. Those are placed first.
 fn Layout.favor(edit self, source: Ribbon, favorites: [Slip], places: Int, stroke: Track) {
@@ -125,7 +189,7 @@ fn Layout.favor(edit self, source: Ribbon, favorites: [Slip], places: Int, strok
     if @fit_in(source, slip, stroke, from, to) { continue }
 
     // Its part is too short for it, or a praised slip has spilled into it.
-    gap = lone.runs_of(@wished.map(wish => wish is none)).max_by(it => it.to - it.from) else break
+    gap = @widest_gap() else break
     @fit_in(source, slip, stroke, gap.from, gap.to)
   }
 }
@@ -144,6 +208,7 @@ fn Layout.fit_in(
   at = @best_place(source, slip, stroke, from, to, symmetry) else return false
   if @wished[at..at + slip.length()].any(wish => wish is not none) { return false }
   for i in 0..slip.length() { @wished[at + i] = slip.from + i }
+  @turns.push(dues.offer(slip, source))
   for dab in source.lone_blots() {
     if not slip.has(dab.step) { continue }
     @blots.push(dab.hung_on(stroke.stations[at + dab.step - slip.from])[0])
@@ -254,8 +319,7 @@ fn in_turn(favorites: [Slip], places: Int) -> List<Slip> {
 }
 
 // Where the slip should start, between two steps of the stroke. It's none if it doesn't fit, or if
-// it belongs at a corner and there isn't one. Inherited praise may only be on a corner because his
-// teacher had nowhere else to put it.
+// it belongs at a corner and there isn't one.
 fn Layout.best_place(
   self,
   source: Ribbon,
@@ -266,7 +330,11 @@ fn Layout.best_place(
   symmetry: F64,
 ) -> Int? {
   var places = List.filled_by(max(to - slip.length() - from + 1, 0), i => from + i)
-  if belongs_at_a_corner(slip, source) and slip.standing != :inherited {
+  if slip.has_heirloom(source) {
+    places.retain(at => hem <= at and at + slip.length() <= stroke.steps() - hem)
+  }
+
+  if needs_a_corner(slip, source) {
     places.retain(
       at => stroke.stations[at..at + slip.length()].any(it => it.bend.terrain() == :corner)
     )

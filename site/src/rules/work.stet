@@ -1,5 +1,6 @@
 // An apprentice's work on one stroke, which remembers where each part of it came from.
 import ./course { Course }
+import ./heirloom { Heirloom }
 import ./lesson { Lesson }
 import ./line { Line }
 import ./passage { Passage }
@@ -15,12 +16,13 @@ import ./verdict
 import ./weld { Part, Thread }
 
 // `origins` has, for each step of the guide, the step of the example's guide that it was copied
-// from. `praised` has his copies of the praised slips.
+// from. `praised` has his copies of the praised slips, and `heirlooms` those of the lone marks.
 pub type Work {
   pub readonly guide: Track,
   pub readonly patches: List<Patch>,
   pub readonly origins: List<Int>,
   pub readonly praised: List<Passage>,
+  pub readonly heirlooms: List<Heirloom>,
 }
   // The patches cover the guide from end to end, with no gap or overlap.
   claim @patches.size >= 1 and @patches[0].stretch.at == 0
@@ -81,7 +83,13 @@ pub fn decorate(learned: Lesson, stroke: Track) -> Work {
   prove every i in 1..patches.size { patches[i].stretch.at == end_of(patches[i - 1]) }
   prove every i in 1..patches.size { patches[i - 1].tails() == patches[i].heads() }
   origins = sources.map(step => learned.ribbon.steps[step].origin)
-  Work { guide: stroke, patches, origins, praised: praise.copies(learned, stretches, stroke) }
+  Work {
+    guide: stroke,
+    patches,
+    origins,
+    praised: praise.copies(learned, stretches, stroke),
+    heirlooms: heirloom.copies(learned.ribbon, stretches),
+  }
 }
 
 // A patch for each stretch, bent to meet its neighbors.
@@ -215,6 +223,7 @@ spec fn Work.has_pen_up_at(self, place: Point) -> Bool {
 pub fn Work.drawing(self) -> Drawing {
   claim identical(result.guide, @guide) and identical(result.ink, @ink())
   claim result.running == @running_count() and identical(result.praised, @praised)
+  claim identical(result.courses, @courses()) and identical(result.heirlooms, @heirlooms)
 
   Drawing {
     guide: @guide,
@@ -222,6 +231,7 @@ pub fn Work.drawing(self) -> Drawing {
     running: @running_count(),
     courses: @courses(),
     praised: @praised,
+    heirlooms: @heirlooms,
   }
 }
 
