@@ -57,7 +57,14 @@ pub fn turns_for(dues: [Due], offers: [Offer], room: Room) -> List<Offer> {
   }
 
   var turns = List<Offer>()
-  for due in dues {
+  for n, due in dues {
+    invariant every turn in turns { dues[..n].any(it => turn.pays.has(it)) }
+    invariant every i, done in dues[..n] {
+      is_paid(done, turns) or any count in 0..=turns.size {
+        is_crowded_out(done, dues[..i], turns[..count], offers, room)
+      }
+    }
+
     if is_paid(due, turns) { continue }
     fitting = offers.filter(it => it.pays.has(due) and room.takes(turns, it))
     if fitting.min_by(it => (-dues.count(other => it.pays.has(other)), it.slip.length()))
