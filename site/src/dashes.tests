@@ -63,3 +63,13 @@ test "a long dash stays whole when the wave near it is praised" {
     expect hands.remark(tab).contains("praised bit")
   }
 }
+
+test "a dash beside a lift of the pen is left out of the wave, which closes" {
+  set_time_limit(120s)
+  (before, after, mark) = (long_wave(70, 300), long_wave(320, 570), dash(300, 420, 185))
+  ink: List<Line> = each([before, after, mark], [before, mark, after])
+  for drawn in frames(open_saved(Workshop { ..Workshop(), guide: long_guide, ink })) {
+    dashes = dashes_beside_one_line(drawn, true)
+    expect not dashes.is_empty() and dashes.all(length => length >= 120.0)
+  }
+}
