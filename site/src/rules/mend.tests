@@ -1,0 +1,50 @@
+import math { tau }
+import ./fixtures { arc, dash, long_guide, long_wave, track_of }
+import ./line { Line }
+import ./point { Point }
+import ./shapes { polar }
+import ./study { Drawing }
+
+// Bends the long guide's 500 into a ring about (300, 220).
+fn wrapped(stroke: [Point]) -> Line {
+  stroke.map(it => Point(300.0, 220.0).plus(polar(300.0 - it.y, tau * (it.x - 70.0) / 500.0)))
+}
+
+fn ends_of(stroke: [Point]) -> Line { [stroke[0], stroke[stroke.size - 1]] }
+
+// The dash starts near where the pen was lifted, or stops near where it came down again.
+test "a line is carried on by the nearest stroke, wherever a dash is and whenever it was drawn" (
+  lift: u8,
+  width: u8,
+  place: (u8, u8),
+  order: u8,
+  is_ahead: Bool,
+  is_round: Bool,
+) {
+  set_time_limit(120s)
+  from = 200 + 2 * (Int(lift) / 3)
+  to = from + 8 + 2 * (Int(width) % 10)
+  (before, after) = (long_wave(70, from), long_wave(to, 570))
+  (x, y) = (Int(place.0) % 41 - 20, 180 + Int(place.1) % 81)
+  mark = if is_ahead { dash(from + x, from + x + 80, y) } else { dash(to + x - 80, to + x, y) }
+  (lifted, resumed) = (before[before.size - 1], after[0])
+  gap = lifted.distance(resumed)
+  rival = if is_ahead { mark[0].distance(lifted) } else { mark[mark.size - 1].distance(resumed) }
+  if gap > 34.0 or rival < gap + 2.0 { return }
+
+  var ink: List<Line> = [before, after]
+  ink.insert(Int(order) % 3, mark)
+  if order >= 128 { ink = ink.map(it => it.reversed()) }
+  example = if is_round {
+    Drawing { guide: track_of(arc(80.0, 1.0)), ink: ink.map(it => wrapped(it)) }
+  } else {
+    Drawing { guide: track_of(long_guide), ink }
+  }
+
+  learned = study.study(example)
+  expect learned.running_count() == 1
+  [kept] = learned.strands.filter(it => ribbon.lies_within(it, learned.steps.size))
+    else panic("there's one mark")
+  drawn = ends_of(if is_round { wrapped(mark) } else { mark })
+  expect ends_of(kept.map(it => it.origin)) == drawn
+}
