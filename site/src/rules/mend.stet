@@ -34,29 +34,63 @@ pub fn carried_on(strokes: [Line], largest: F64) -> List<Line> {
 // narrowest breaks are mended first, so that a long mark nearby doesn't take a line's place. An
 // apprentice never lifts his pen by accident, so a break in his work stays.
 pub fn mended(strands: [Strand], shortest: Int, is_by_hand: Bool) -> List<Strand> {
-  var lines = strands.filter(strand => travel(strand) >= shortest)
-  lines.sort_by(strand => strand[0].at)
-  lines = joined_within(lines, no_break)
-  if is_by_hand {
-    for widest in [widest_break / 3.0, widest_break] { lines = joined_within(lines, widest) }
+  lines = strands.filter(strand => travel(strand) >= shortest).sorted_by(strand => strand[0].at)
+  mends = narrowest_first(breaks_within(lines, if is_by_hand { widest_break } else { no_break }))
+  var joined = List<Strand>()
+  for first in 0..lines.size {
+    if mends.any(it => it.after == first) { continue }
+    var whole = copy lines[first], last = first
+    while mends.first_where(it => it.before == last) is some(next) {
+      last = next.after
+      whole.extend(lines[last])
+    }
+
+    joined.push(ribbon.filled_in(whole))
   }
 
-  lines.map(strand => ribbon.filled_in(strand))
-    + strands.filter(strand => travel(strand) < shortest)
+  joined + strands.filter(strand => travel(strand) < shortest)
 }
 
-fn joined_within(take lines: List<Strand>, widest: F64) -> List<Strand> {
-  var joined = List<Strand>()
-  for strand in take lines {
-    gaps = joined.map(before => break_between(before[before.size - 1], strand[0]))
-    if gaps.min() is some(gap) and gap <= widest and gaps.find(gap) is some(i) {
-      joined[i].extend(strand)
-    } else {
-      joined.push(strand)
+// The way from the end of one line to the start of another that starts after it.
+data Break { before: Size, after: Size, width: F64 }
+
+fn Break.shares_an_end(self, other: Break) -> Bool {
+  @before == other.before or @after == other.after
+}
+
+// The breaks that are no wider than this, from the narrowest up.
+fn breaks_within(lines: [Strand], widest: F64) -> List<Break> {
+  var breaks = List<Break>()
+  for after, resumed in lines {
+    for before, lifted in lines[..after] {
+      width = break_between(lifted[lifted.size - 1], resumed[0])
+      if width <= widest { breaks.push(Break { before, after, width }) }
     }
   }
 
-  joined
+  breaks.sorted_by(it => it.width)
+}
+
+// Of breaks that are in that order, the ones to mend.
+fn narrowest_first(breaks: [Break]) -> List<Break> {
+  // No end is joined twice.
+  claim every later in 0..result.size {
+    every earlier in 0..later { not result[earlier].shares_an_end(result[later]) }
+  }
+
+  // A break is only left open if one of its ends has gone to a break that comes before it.
+  claim every i, gap in breaks {
+    any mend in result {
+      mend.shares_an_end(gap) and any j in 0..=i { identical(breaks[j], mend) }
+    }
+  }
+
+  var mends = List<Break>()
+  for gap in breaks {
+    if not mends.any(it => it.shares_an_end(gap)) { mends.push(gap) }
+  }
+
+  mends
 }
 
 // The end of one line of a braid isn't carried on by the start of the other, however near it is.

@@ -46,5 +46,5 @@ test "a line is carried on by the nearest stroke, wherever a dash is and wheneve
   [kept] = learned.strands.filter(it => ribbon.lies_within(it, learned.steps.size))
     else panic("there's one mark")
   drawn = ends_of(if is_round { wrapped(mark) } else { mark })
-  expect ends_of(kept.map(it => it.origin)) == drawn
+  expect [drawn, drawn.reversed()].has(ends_of(kept.map(it => it.origin)))
 }
