@@ -255,3 +255,27 @@ pub fn Pattern.example(self, seed: u16) -> Drawing {
 
   Drawing { guide: track_of(long_guide), ink: [stem] + marks }
 }
+
+// An arc of radius 140 about the middle of the sheet, which goes clockwise from the top and stops
+// so far `short` of its start. It's `astray` further out by then.
+pub fn nearly_closed(short: F64, astray: F64 = 0.0) -> Line {
+  shapes.traced(share => {
+    sheet.middle.plus(polar(140.0 + astray * share, share * (tau - short / 140.0) - tau / 4.0))
+  })
+}
+
+// A wave that repeats 20 times round that, between two distances from the top.
+pub fn wave_round_it(from: F64, to: F64) -> Line {
+  List.filled_by(441, i => {
+    angle = (from + (to - from) * F64(i) / 440.0) / 140.0
+    sheet.kept_on(sheet.middle.plus(polar(140.0 + 11.0 * (20.0 * angle).sin(), angle - tau / 4.0)))
+  })
+}
+
+pub const once_round = tau * 140.0
+
+// How far the ink gets from a stroke.
+pub fn furthest_from(stroke: [Point], ink: [Point]) -> F64 {
+  places = track_of(stroke).line()
+  ink.map(point => places.map(it => it.distance(point)).min() else 0.0).max() else 0.0
+}
