@@ -56,6 +56,9 @@ pub fn Reading.new(example: Drawing, is_heir: Bool, verdicts: [Verdict] = []) ->
   // New ink can leave a verdict beyond the ends of the ribbon. It's still there to be taken back.
   for given in verdicts {
     if bits.any(bit => bit.passage.meets(given.passage)) { continue }
+
+    // But if the ink has closed the guide, its overshoot is gone, with any verdict that was there.
+    if given.passage.places_on(guide).is_empty() { continue }
     bits.push(bit_for(given.passage, given.standing(), [], guide))
   }
 

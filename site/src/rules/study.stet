@@ -4,6 +4,7 @@ import ./blot { Blot }
 import ./course { Course }
 import ./extent
 import ./fringe
+import ./gap
 import ./heirloom { Heirloom }
 import ./line { Line }
 import ./mend
@@ -25,6 +26,12 @@ pub data Drawing {
   praised: List<Passage> = [],
   heirlooms: List<Heirloom> = [],
 } where running <= ink.size
+
+// The master's example, whose guide is closed if his ink runs across a gap in it.
+pub fn Drawing.by_hand(guide: Track, ink: [Line]) -> Drawing {
+  lines = mend.carried_on(ink.filter(it => not blot.is_blot(it)), largest_leaf)
+  Drawing { guide: gap.closed_under(guide, lines), ink }
+}
 
 // Whether a mark or a blot with this course has to be read just where it was hung, so that it stays
 // in its praised copy or its heirloom.

@@ -79,6 +79,16 @@ pub fn Track.started_at(self, step: Size) -> Track {
   Track { stations: @stations[step..@steps()] + @stations[..step + 1], is_closed: true }
 }
 
+// The ring that follows this track to a station, and then a `bridge` from there to its start. It
+// goes round whichever way this did.
+pub fn Track.closed_by(self, last: Size, bridge: [Point]) -> Track {
+  require 1 <= last <= @steps()
+
+  across = in_steps(bridge)
+  points = @line()[..last] + across[..across.size - 1] + [@stations[0].point]
+  Track { stations: List.filled_by(points.size, i => survey(points, i, true)), is_closed: true }
+}
+
 // The open track from one of its stations to a later one.
 pub fn Track.between(self, first: Size, last: Size) -> Track {
   require first < last <= @steps()

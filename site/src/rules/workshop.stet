@@ -75,11 +75,18 @@ pub fn read(text: Str) -> Workshop? {
   if is_sound { shop } else { none }
 }
 
+// Ink across the guide's gap may have changed its length since a verdict was given.
 fn Workshop.has_a_place_for(self, given: Verdict) -> Bool {
   if given.apprentice >= @handed.size or @ink.is_empty() { return false }
   guide = Track.of(if given.apprentice == 0 { @guide } else { @handed[given.apprentice - 1] })
   steps = guide?.steps() else return false
-  given.passage.from < steps and 1 <= given.passage.to <= steps
+  lies_within(given.passage, steps)
+    or (given.apprentice == 0
+      and lies_within(given.passage, example_of(@guide, @ink)?.guide.steps() else steps))
+}
+
+fn lies_within(stretch: Passage, steps: Int) -> Bool {
+  stretch.from < steps and 1 <= stretch.to <= steps
 }
 
 fn is_on_sheet(points: [Point]) -> Bool { points.all(point => sheet.has(point)) }
@@ -91,7 +98,7 @@ fn is_stroke(points: [Point]) -> Bool {
 // There's nothing to learn from until there's both a guide and some ink.
 pub fn example_of(guide: [Point], ink: [Line]) -> Drawing? {
   if ink.is_empty() { return none }
-  Drawing { guide: try Track.of(guide), ink }
+  Drawing.by_hand(try Track.of(guide), ink)
 }
 
 pub fn Workshop.ink_left(self) -> F64 { most_ink - @ink.sum(stroke => line.length(stroke)) }

@@ -43,8 +43,8 @@ view MastersExample() {
         on.stroke={studio.draw_on_example(value)}
         on.tap={if judging.is_on { judging.pick_at(value) } else { studio.blot(value) }}
       >
-        if studio.guide is some(guide) {
-          <Example guide={guide} ink={studio.ink}/>
+        if studio.guide is some(pencil) {
+          <Example pencil={pencil} guide={studio.example?.guide else pencil} ink={studio.ink}/>
         } else if judging.is_on {
           <Prompt text="Switch off “Show odd bits” to draw" lines={[]}/>
         } else {
@@ -74,6 +74,7 @@ view MastersExample() {
 view Stand(children: view()) {
   if tracing.other_example is some(example) {
     title = "{name_of(tracing.maker)}'s example"
+    pencil = if tracing.maker == 0 { studio.guide else example.guide } else { example.guide }
     <Paper
       id="example"
       class="borrowed"
@@ -82,7 +83,7 @@ view Stand(children: view()) {
       on.tap={tracing.point_at(none)}
     >
       <ExampleColors guide={example.guide}/>
-      <path class="pencil" d={svg.path([example.guide.line()])}/>
+      <path class="pencil" d={svg.path([pencil.line()])}/>
       <path class="ink" d={svg.path(example.ink)}/>
       <TracedSource/>
       <Prompt text={title} lines={example.ink + [example.guide.line()]}/>
@@ -92,10 +93,11 @@ view Stand(children: view()) {
   }
 }
 
-view Example(guide: Track, ink: [Line]) {
+// `pencil` is the guide as it was drawn, before he closed any gap in it.
+view Example(pencil: Track, guide: Track, ink: [Line]) {
   <ExampleColors guide={guide}/>
   <Outlines/>
-  <path class="pencil" d={svg.path([guide.line()])}/>
+  <path class="pencil" d={svg.path([pencil.line()])}/>
   <path class="ink" d={svg.path(ink)}/>
   <TracedSource/>
 }
@@ -120,7 +122,11 @@ view HandedExample(heir: Int) {
         on.tap={judging.pick_at(value)}
       >
         if school.seated is some(pupil) {
-          <Example guide={pupil.example.guide} ink={pupil.example.ink}/>
+          <Example
+            pencil={pupil.example.guide}
+            guide={pupil.example.guide}
+            ink={pupil.example.ink}
+          />
         }
       </Paper>
     </Stand>
