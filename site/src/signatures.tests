@@ -268,3 +268,31 @@ test "signing moves no button, even for the longest name" {
   after = tab.bounding_box("Signed by Perkin")
   expect (after.x, after.width) == (before.x, before.width)
 }
+
+// Whether the example is colored, and then the left oval and the right one.
+fn colored(tab: BrowserTab) -> List<Bool> {
+  ["#example", "#sheet g:nth-child(1 of .stroke)", "#sheet g:nth-child(2 of .stroke)"].map(
+    within => tab.count(css("{within} .band")) > 0
+  )
+}
+
+fn color_advice(tab: BrowserTab) -> Text { tab.texts(css(".uncolored")).join("") }
+
+test "only the strokes that were learned from the example on show are colored" {
+  set_time_limit(120s)
+  tab = set_up()
+  expect color_advice(tab) == ""
+  press(tab, "Color by source")
+  expect colored(tab) == [true, true, false]
+  expect color_advice(tab)
+    == "Giles learned from another example. To see his colors, point at his stroke or seat him."
+
+  (place, sheet) = (ink_on(tab, right)[0][0], tab.bounding_box(css("#sheet")))
+  tab.point_at(css("#sheet"), place.x, place.y)
+  expect tab.is_visible("Giles's example") and colored(tab) == [true, false, true]
+  expect color_advice(tab).starts_with("Pip learned from another example.")
+  expect tab.bounding_box(css("#sheet")) == sheet
+
+  seat(tab, "Giles")
+  expect colored(tab) == [true, true, true] and color_advice(tab) == ""
+}
