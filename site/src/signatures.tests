@@ -296,3 +296,25 @@ test "only the strokes that were learned from the example on show are colored" {
   seat(tab, "Giles")
   expect colored(tab) == [true, true, true] and color_advice(tab) == ""
 }
+
+test "whoever signed, is seated or is traced, a stroke has colors just if its example is on show" {
+  set_time_limit(180s)
+  (names, signatures) = (["Pip", "Odo", "Wat"], [none, some(Size(0)), some(Size(2))])
+  signers = [each(signatures), each(signatures)]
+  var shop = Workshop { ..Workshop(), strokes: [oval(left), oval(right)] }
+  shop.handed.truncate(names.size)
+  for stroke, signer in signers { shop.sign(stroke, signer) }
+  tab = hands.open_saved(shop)
+  examples = [hands.lines_of(tab, "#example .ink"), frame(tab, 0), frame(tab, 1)]
+  press(tab, "Color by source")
+  for seated, name in names {
+    seat(tab, name)
+    for is_traced in [false, true] {
+      if is_traced { tab.type("Trace", "{40 + seated}") } else { tab.focus("Clear") }
+      shown = hands.lines_of(tab, "#example .ink:not(.traced)")
+      due = signers.map(signer => examples[signer else seated] == shown)
+      expect colored(tab) == [true, due[0], due[1]]
+      expect color_advice(tab).is_empty() == due.all(it => it)
+    }
+  }
+}
