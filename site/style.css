@@ -119,6 +119,7 @@ button.ghost:hover:enabled { background: #fffaf0a0 }
 .tracer label { display: flex; gap: 0.5rem; align-items: center; font-size: inherit }
 .tracer input[type="range"] { width: 9rem }
 .tracer p { flex: 1; margin: 0; color: #54493b }
+.tracer .uncolored { flex: 100%; order: 2; color: #54493b; font-size: inherit; text-align: end }
 .tracer b { color: #9c2c12 }
 
 @media (prefers-reduced-motion: no-preference) {

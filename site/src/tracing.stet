@@ -22,6 +22,17 @@ pub live other_example: Drawing? = if @found is not none and @maker != studio.se
   none
 }
 
+// The apprentice whose example is on show. Only his strokes are colored, since the same colors
+// would mean other places on anyone else's.
+pub live exhibitor: Size = if @other_example is none { studio.seated } else { @maker }
+
+// The others who have a stroke on the sheet, while the colors are on.
+pub live uncolored: List<Size> = if @shows_colors and studio.example is not none {
+  List.filled_by(studio.handed.size, i => Size(i)).filter(i => i != @exhibitor and studio.makers.has(i))
+} else {
+  []
+}
+
 // A finger's trace stays until the next touch, and mustn't hide an example that's just been asked
 // for.
 task put_away_other_example {

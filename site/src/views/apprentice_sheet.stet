@@ -5,7 +5,6 @@ import ../rules/line
 import ../rules/point { Point }
 import ../rules/shapes { Shape }
 import ../rules/trace
-import ../rules/track { Track }
 import ../rules/work { Work }
 import ../school
 import ../studio
@@ -50,7 +49,10 @@ pub view ApprenticeSheet() {
           }
           <path class="pencil" d={svg.path([stroke.line()])}/>
           if school.sheet.get(i) is some(some(decorated)) {
-            <Decoration done={decorated.done} example={decorated.maker.example.guide}/>
+            if tracing.shows_colors and studio.makers.get(i) == tracing.exhibitor {
+              <Bands bands={trace.work_bands(decorated.done, decorated.maker.example.guide)}/>
+            }
+            <Decoration done={decorated.done}/>
           }
         </g>
       }
@@ -204,12 +206,9 @@ table remark(slips: Int, is_zealous: Bool) -> Text {
 }
 
 // Each line is a path of its own, so that it can be seen being drawn.
-view Decoration(done: Work, example: Track) {
+view Decoration(done: Work) {
   live paths = done.ink().map(ink => (svg.path([ink]), line.length(ink)))
 
-  if tracing.shows_colors {
-    <Bands bands={trace.work_bands(done, example)}/>
-  }
   for i, (path, length) in @paths key (i, path) {
     is_long = length > 200.0
     delay = if is_long { 0 } else { 900 * i / @paths.size }

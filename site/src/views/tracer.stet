@@ -47,7 +47,20 @@ pub view Tracer() {
       />
       "Color by source"
     </label>
+    if not tracing.uncolored.is_empty() {
+      <small class="uncolored" role="status">{color_advice(tracing.uncolored)}</small>
+    }
   </div>
+}
+
+fn color_advice(apprentices: [Size]) -> Text {
+  names = apprentices.map(it => name_of(it))
+  (others, last) = (names[..names.size - 1], names[names.size - 1])
+  if others.is_empty() {
+    "{last} learned from another example. To see his colors, point at his stroke or seat him."
+  } else {
+    "{others.join(", ")} and {last} learned from other examples. To see one's colors, point at his stroke or seat him."
+  }
 }
 
 fn account(found: Trace, apprentice: Int) -> Text {
