@@ -161,3 +161,24 @@ test "a mark that's drawn on a corner is still saved for corners, by the heirs t
   expect whole_copies(row, bent).map(it => not it.is_empty()) == [true, true, false]
   expect is_in_every_frame(row, lone)
 }
+
+test "a short mark that grows to be lone is kept from then on" (
+  place: u8,
+  is_hoop: Bool,
+  strokes: Strokes,
+  seed: u16,
+  zeal: Zeal,
+) {
+  set_time_limit(120s)
+  plain = Style.ready_made(:zigzag).example(0)
+  from = 76 + Int(place) * 160 / 255
+  short = mark_beside(plain, from, from + 9, if seed % 2 == 0 { 35.0 } else { -35.0 })
+  middle = (short[0].x.to_int_clamped(0, 640), short[0].y.to_int_clamped(0, 440))
+  mark = if is_hoop { hoop(middle.0, middle.1) } else { short }
+  row = row_on(Drawing { ..plain, ink: plain.ink + [mark] }, [], twelve_of(strokes, seed), zeal)
+  var is_lone = false
+  for pupil in row.apprentices {
+    if not marks(pupil.lesson.reading.ribbon, false).is_empty() { is_lone = true }
+    if is_lone { expect not pupil.showpiece.threads().is_empty() }
+  }
+}
