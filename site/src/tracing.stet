@@ -28,7 +28,9 @@ pub live exhibitor: Size = if @other_example is none { studio.seated } else { @m
 
 // The others who have a stroke on the sheet, while the colors are on.
 pub live uncolored: List<Size> = if @shows_colors and studio.example is not none {
-  List.filled_by(studio.handed.size, i => Size(i)).filter(i => i != @exhibitor and studio.makers.has(i))
+  List
+    .filled_by(studio.handed.size, i => Size(i))
+    .filter(i => i != @exhibitor and studio.makers.has(i))
 } else {
   []
 }

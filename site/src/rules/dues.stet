@@ -19,12 +19,18 @@ pub fn offer(slip: Slip, source: Ribbon) -> Offer {
 // All that these offers could pay, with the most pressing first.
 pub fn owed(offers: [Offer]) -> List<Due> {
   payable = Set.of(offers.flat_map(it => it.pays))
-  var heirlooms = List<Due>()
+  var kins = List<Size>()
   for due in payable {
-    if due is :heirloom(_) { heirlooms.push(due) }
+    if due is :heirloom(kin) { kins.push(kin) }
   }
 
-  marks: List<Due> = if heirlooms.is_empty() { [:mark] } else { heirlooms }
+  // The master's own marks are of the earliest kins.
+  marks: List<Due> = if kins.is_empty() {
+    [:mark]
+  } else {
+    kins.sorted().map(kin => Due.heirloom(kin))
+  }
+
   ([Due.praise, :blot] + marks).filter(due => payable.has(due))
 }
 

@@ -1,6 +1,6 @@
-// An heirloom is a mark that was lone on the master's example, or a whole copy of one. Each
-// apprentice points his out to the next, who couldn't always tell one from a flourish on a corner,
-// or two that are side by side from one long one.
+// An heirloom is a mark that an apprentice found to be lone, or a whole copy of one. Each points
+// his out to the next, who couldn't always tell one from a flourish on a corner, or two that are
+// side by side from one long one.
 import ./course
 import ./lone { Span }
 import ./plan { Stretch }
@@ -18,16 +18,22 @@ pub fn Heirloom.moved(self, steps: Int) -> Heirloom {
   Heirloom { ..self, from: course.shifted(@from, F64(steps)), to: course.shifted(@to, F64(steps)) }
 }
 
-// The first of each kin, on the ribbon of the master's example. Marks that share a span are one.
-pub fn founded(source: Ribbon) -> List<Heirloom> {
-  var found = List<Heirloom>()
-  for kin, span in lone.marks(source, false) {
-    places = lone.marks_in(source, span).flat_map(strand => strand.map(mark => mark.at))
-    (some(from), some(to)) = (places.min(), places.max()) else panic("each span has a mark")
-    found.push(Heirloom { from, to, kin })
+// The ribbon's heirlooms, and one more for each span of lone marks that's off the corners. Each of
+// the master's is of a kin of its own. An heir's are only marks that have grown long, and they're
+// taken for copies of one.
+pub fn with_new(source: Ribbon, is_heir: Bool) -> List<Heirloom> {
+  var found = copy source.heirlooms
+  if is_heir and lone.has_many_marks(source) { return found }
+  first_kin = (found.map(it => it.kin).max() else -1) + 1
+  for i, span in lone.marks(source, false) {
+    if source.heirlooms.any(it => it.body().meets(span)) { continue }
+    marks = lone.marks_in(source, span).filter(it => lone.is_long(it) or not is_heir)
+    places = marks.flat_map(strand => strand.map(mark => mark.at))
+    (some(from), some(to)) = (places.min(), places.max()) else continue
+    found.push(Heirloom { from, to, kin: first_kin + (if is_heir { 0 } else { i }) })
   }
 
-  found
+  found.sorted_by(it => it.from)
 }
 
 // Those of a picture's that are on its ribbon, just as they were hung.

@@ -83,13 +83,17 @@ fn heirloom_spans(source: Ribbon) -> List<Span> {
 
 // The marks that are lone, unless they make a pattern or their span is ruled out.
 fn candidates(source: Ribbon) -> List<Strand> {
-  (steps, separate) = (source.steps.size, marks_beside_a_line(source))
-  are_many = blot.are_a_pattern(separate.size, steps)
-  separate.filter(strand => {
+  (steps, are_many) = (source.steps.size, has_many_marks(source))
+  marks_beside_a_line(source).filter(strand => {
     span = span_of(strand, steps)
     is_at_an_end = span.from == 0 or span.to == steps
     is_long(strand) or (is_at_an_end and not are_many)
   })
+}
+
+// Whether separate marks are part of the pattern, as a vine's leaves are.
+pub fn has_many_marks(source: Ribbon) -> Bool {
+  blot.are_a_pattern(marks_beside_a_line(source).size, source.steps.size)
 }
 
 // A mark's body is the steps that it hangs from, with no margins.
@@ -156,7 +160,7 @@ fn ends_of(strand: [Mark]) -> (F64, F64) {
   (places.min() else 0.0, places.max() else 0.0)
 }
 
-fn is_long(strand: [Mark]) -> Bool {
+pub fn is_long(strand: [Mark]) -> Bool {
   (first, last) = ends_of(strand)
   last - first >= shortest_long_mark
 }

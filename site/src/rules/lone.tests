@@ -178,7 +178,8 @@ test "a short mark that grows to be lone is kept from then on" (
   row = row_on(Drawing { ..plain, ink: plain.ink + [mark] }, [], twelve_of(strokes, seed), zeal)
   var is_lone = false
   for pupil in row.apprentices {
-    if not marks(pupil.lesson.reading.ribbon, false).is_empty() { is_lone = true }
+    source = pupil.lesson.reading.ribbon
+    if marks(source, false).any(span => marks_in(source, span).any(is_long)) { is_lone = true }
     if is_lone { expect not pupil.showpiece.threads().is_empty() }
   }
 }

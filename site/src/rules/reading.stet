@@ -46,7 +46,7 @@ pub fn Reading.new(example: Drawing, is_heir: Bool, verdicts: [Verdict] = []) ->
   })
 
   found = slips.find(source, is_heir: is_heir, rulings: unchained(rulings, source))
-  if not is_heir { source.heirlooms = heirloom.founded(source) }
+  source.heirlooms = heirloom.with_new(source, is_heir)
   ink = source.ink_by_step()
   var bits = found.map(slip => {
     inside = ink[slip.from..slip.to].flat_map(it => it)

@@ -17,7 +17,7 @@ import ./track { Track }
 // In an apprentice's work, the first `running` lines go from one end of the guide to the other. On
 // a small ring, their shape alone wouldn't tell them from leaves. `courses` says where he hung each
 // line, which no picture shows if its guide goes over itself. `praised` has his copies of what was
-// praised, and `heirlooms` those of the master's lone marks.
+// praised, and `heirlooms` those of the lone marks.
 pub data Drawing {
   guide: Track,
   ink: List<Line>,
