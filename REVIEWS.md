@@ -1,5 +1,7 @@
 # Reviews
 
+Each review describes the page as it was then. Bugs 1, 2, 4 and 5 have since been fixed, and a lone mark now comes before a second blot. The owner kept the rest as they are, and README.md gives each under Limits.
+
 ## 2027-01-09, of 416c5e1
 
 Each case starts from a fresh page, and was seen in Chromium. Places are (x, y) on the sheet.
