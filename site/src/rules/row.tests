@@ -1,3 +1,4 @@
+import math { tau }
 import random
 import ./fixtures {
   Figure, Pattern, Style, Tangle, arc, blot_scale, dash, is_whole_blot, long_guide, long_wave,
@@ -578,4 +579,26 @@ test "the ready-made examples keep their look on the ready-made shapes" {
     ink = trained(tapped(sample, []), shape.stroke(), 25, 6).flat_map(it => it.showpiece.ink())
     expect ink.sum(it => line.length(it)).is_near(F64(ink_in_six_frames(sample)[i]), 0.5)
   }
+}
+
+// A circle that's drawn three times round, with a radius that wanders between 117 and 123.
+fn wandering_coil(seed: Int) -> Line {
+  var rng = random.new(seed)
+  (pace, phase, points) = (0.5 + 12.0 * rng.float(), 6.3 * rng.float(), 120 + rng.below(700))
+  List.filled_by(points + 1, i => {
+    turns = 3.0 * F64(i) / F64(points)
+    radius = 120.0 + 3.0 * (pace * turns + phase).sin()
+    sheet.kept_on(sheet.middle.plus(shapes.polar(radius, tau * (turns - 0.25))))
+  })
+}
+
+fn keeps_half_of_the_dots(stroke: Line) -> Bool {
+  dots = List.filled_by(16, i => tap_at(Point(F64(95 + 30 * i), 190.0)))
+  row = trained(on_the_long_guide([long_wave(70, 570)] + dots), stroke, 25, 6)
+  row.all(pupil => 2 * pupil.showpiece.blots().size >= row[0].showpiece.blots().size)
+}
+
+test "dots beside a wave don't dwindle down the row either" {
+  set_time_limit(120s)
+  expect keeps_half_of_the_dots(wandering_coil(each(100..120)))
 }
