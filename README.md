@@ -177,7 +177,7 @@ The *generated rows* below have a ready-made example or an unsteady curl or wave
 
 **Handing on never multiplies the ordinary pattern.**
 - Only tested: no frame in a row of twelve has more than twice as many lines as Pip's. That's tried with the Vine and with generated dots, hoops, ticks and thorns, on the generated strokes and on ones that go back and forth, round and round or all over themselves.
-- A late frame may have fewer, since grown slips take up the room. Long dashes that make a pattern may be cut shorter or run together, so their number can drift either way.
+- A late frame may have fewer, since grown slips take up the room. Dots beside a wave are tested to keep half their number in a row of six. Long dashes that make a pattern may be cut shorter or run together, so their number can drift either way.
 - Only tested, by the length of their ink: the ready-made examples look as they always have on the ready-made shapes.
 
 **Closed strokes get decoration that closes too.**

@@ -124,7 +124,11 @@ pub fn Lesson.new(
 
   counted = tally.tally_up(edit source, source.steps.map(it => plain.allows(it.origin)))
   favorites = if zeal > 0 { wishes.favorites_among(found) } else { found }
-  wanted = (found.size * (100 + zeal)).ceil_div(100)
+
+  // Dots are out of step with the line beside them, so every join seems odd. If he made up for each
+  // with a copy of his favorite, those would soon crowd out the dots.
+  is_out_of_step = source.is_dotted and source.running_count() > 0
+  wanted = ((if is_out_of_step { favorites.size } else { found.size }) * (100 + zeal)).ceil_div(100)
   slips_per_step = F64(wanted) / F64(example.guide.steps())
 
   // With no zeal he promises to keep every slip, and a drawn mark would be missed if he didn't.
