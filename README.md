@@ -189,12 +189,12 @@ The *generated rows* below have a ready-made example or an unsteady curl or wave
 
 **A lone blot reaches every frame whose stroke is at least as long as the Ring.**
 - Proved: each lone blot on the ribbon is put in a slip, which is a favorite unless you scold it. When he shares out the turns evenly, at least one such slip gets one, though not each. Beside a praised bit, that takes room for two turns.
-- Proved: the turns have too few blots between them to be taken for dots, unless they're all in one slip. That doesn't count the extra blots that he puts on corners.
+- Proved: the turns have too few blots between them to be taken for dots, unless they're all in one slip. That doesn't count the extra blots that he puts on corners, or the spare turns that he adds after rationing.
 - Only tested: that a tap gets onto the ribbon, that enlarging keeps it in its slip, that the slip finds a place and the search puts the blot there, that he keeps to his allowance, that it grows by the zeal, and what Pip says. That's tried on the ready-made shapes, and on generated stars and figures of eight, and beside generated long marks. He'll leave out long marks to get a blot in. He can still lose one that hangs from the very step where a long mark begins or ends.
 
 **An unscolded lone mark reaches every frame that has room for it, whole.**
 - Proved: each lone mark that's found is wholly inside one slip, which is a favorite unless you scold it. No verdict or praised copy splits the mark, or stops it from being lone. The slip has its margins too, unless they meet a verdict or a praised copy on an heir's example.
-- Proved: when he rations the turns, he goes through what's due in order, and only leaves something out if no slip that has it would fit beside the turns for more pressing things. The turns fit the room that he's given.
+- Proved: when even shares leave something out and he rations the turns, he goes through what's due in order, and only leaves something out if no slip that has it would fit beside the turns for more pressing things. The turns fit the room that he's given.
 - Only tested: finding the marks and the steps that each hangs from, that no second slip has any of one, listing what's due as praise, a blot and then the marks, measuring the room, that he rations when he has to, that the search copies each mark whole, and that the heir is told of it. That's tried by tracing generated marks down rows of twelve, beside blots, praise and a second mark, on strokes of every kind, and beside generated verdicts.
 
 **When Pip leaves out a mark at the end of your line, or saves a slip for corners, he says so.**
