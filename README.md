@@ -94,7 +94,7 @@ These are rare:
 
 ### Room
 
-A stroke has room for one slip in every 120 of its length, which is seven on the Ring, as long as they fit end to end. Where room is short, **a praised bit comes first, then one blot, then one copy of each lone mark,** and only then any more of these. What doesn't fit is dropped whole. Lone blots are rationed at one in every 120 too. But blots that share one slip stay together, however many they are, and an heir may then take them for dots.
+A stroke has room for one slip in every 120 of its length, which is seven on the Ring, as long as they fit end to end. Where room is short, **a praised bit comes first, then one blot, then one copy of each lone mark,** and only then any more of these. So a second lone mark comes before a second copy of anything. What doesn't fit is dropped whole. Lone blots are rationed at one in every 120 too. But blots that share one slip stay together, however many they are, and an heir may then take them for dots.
 
 Pip repeats slips about as often as your example has them, so a short stroke may get only some. But if the example has a lone blot or any separate mark, each of its slips gets a turn where there's room.
 
@@ -103,7 +103,7 @@ Pip repeats slips about as often as your example has them, so a short stroke may
 A lone blot is always a slip, however large the other slips are. Pip counts it and copies it, unless you scold it. On a stroke at least as long as the Ring, every frame then has at least one, and it grows by the zeal until its far side is 78 from the stroke. (The sheet is 640 by 440.) There are three limits:
 
 - **Dots are a pattern.** If there are three or more blots, and at least one for every 100 of the decorated part of the guide, they're a pattern, and none is lone. One is then only a slip if it breaks the rhythm, as widely spaced dots all do. Otherwise they're all lone.
-- **What sits on the example's corner may go only on corners.** A flourish there does, unless that would leave a stroke with no ink at all, and Pip says that he's saving it for corners. A blot there goes on the free corners, and elsewhere too if its turn comes where there's no corner.
+- **What sits on the example's corner may go only on corners.** A flourish there does, unless that would leave a stroke with no ink at all, and Pip says that he's saving it for corners. An heir may still put scraps of a corner's bent mark on a Ring. A blot there goes on the free corners, and elsewhere too if its turn comes where there's no corner.
 - **A blot beyond the ends of your running line is left out,** if it's more than about 20 past them. Pip says so, and takes it in once you've inked on past it. Any line that goes three quarters of the way counts as a running line.
 
 Only a tap makes a blot.
@@ -177,7 +177,7 @@ The *generated rows* below have a ready-made example or an unsteady curl or wave
 
 **Handing on never multiplies the ordinary pattern.**
 - Only tested: no frame in a row of twelve has more than twice as many lines as Pip's. That's tried with the Vine and with generated dots, hoops, ticks and thorns, on the generated strokes and on ones that go back and forth, round and round or all over themselves.
-- A late frame may have fewer, since grown slips take up the room. Dots beside a wave are tested to keep half their number in a row of six. Long dashes that make a pattern may be cut shorter or run together, so their number can drift either way.
+- A late frame may have fewer, since grown slips take up the room. Dots beside a wave are tested to keep half their number in a row of six. Long dashes that make a pattern may be cut shorter or run together, so their number can drift either way, and up to two or three times Pip's. That's a limit on "never multiplies".
 - Only tested, by the length of their ink: the ready-made examples look as they always have on the ready-made shapes.
 
 **Closed strokes get decoration that closes too.**
