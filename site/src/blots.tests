@@ -1,6 +1,6 @@
 // What becomes of a blot that's tapped onto the example.
 import test_tabs { BrowserTab, css, open_tab, wait }
-import ./hands { draw, frame, hand_on, ink_in, lines_of, remark }
+import ./hands { draw, frame, hand_on, ink_in, lines_of, open_fresh, press, remark }
 import ./rules/fixtures { blot_scale, is_whole_blot, through, wave }
 import ./rules/line { Line }
 
@@ -11,6 +11,22 @@ fn tap(tab: BrowserTab, x: Int, y: Int) { draw(tab, "#example", through([(x, y)]
 fn is_one_loop_and_whole_blots(ink: [Line]) -> Bool {
   others = ink.filter(it => not is_whole_blot(it))
   others.size == 1 and others[0].first() == others[0].last() and ink.size > 1
+}
+
+test "a press that slides 4 drops a blot, and one that slides 8 draws a line" {
+  set_time_limit(120s)
+  tab = open_fresh()
+  draw(tab, "#example", through([(160, 260), (164, 260)]))
+  wait(1s)
+  [_, dropped] = lines_of(tab, "#example .ink") else panic("the curls and a blot")
+  expect is_whole_blot(dropped) and remark(tab).contains("Those 2 odd bits")
+
+  press(tab, "Undo")
+  draw(tab, "#example", through([(160, 260), (168, 260)]))
+  wait(1s)
+  [_, drawn] = lines_of(tab, "#example .ink") else panic("the curls and a line")
+  expect line.length(drawn).is_near(8.0, 0.2) and not is_whole_blot(drawn)
+  expect remark(tab).contains("That one odd bit")
 }
 
 test "blots inside a heart stay whole, and its outline stays closed" {

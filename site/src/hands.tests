@@ -104,3 +104,11 @@ pub fn press_by_keyboard(tab: BrowserTab, label: Str, key: Str) {
   tab.press(key)
   wait(1s)
 }
+
+// Presses Draw your own, and draws the guide and then each line of the ink.
+pub fn draw_your_own(tab: BrowserTab, guide: Line, ink: [Line]) {
+  press(tab, "Draw your own")
+  draw(tab, "#example", guide)
+  for stroke in ink { draw(tab, "#example", stroke) }
+  wait(1s)
+}

@@ -1,6 +1,6 @@
 // What becomes of a mark that's drawn beside the example's line, and what Pip says of it.
 import test_tabs { BrowserTab, wait }
-import ./hands { draw, frame, hand_on, ink_in, open_saved, remark }
+import ./hands { draw, draw_your_own, frame, hand_on, ink_in, open_fresh, open_saved, remark }
 import ./rules/fixtures { dash, hoop, is_whole_blot, long_guide, long_wave, through, track_of }
 import ./rules/lesson { Lesson }
 import ./rules/line { Line }
@@ -85,6 +85,14 @@ test "Pip doesn't advise inking on where the pencil line has ended" {
   tab = open_with(long_guide, [long_wave(70, 570), hoop(300, 185), hoop(610, 220)], apprentices: 1)
   expect remark(tab)
     == "{promise} “I'm leaving out the mark that goes off the end of your line. Draw it beside the pencil line, further in, and I'll take it in.”"
+}
+
+test "Pip apologizes just once for marks that go off both ends of the pencil line" {
+  set_time_limit(120s)
+  tab = open_fresh()
+  draw_your_own(tab, long_guide, [long_wave(70, 570), dash(20, 100, 185), dash(540, 620, 185)])
+  expect remark(tab)
+    == "“I'm leaving out 2 marks that go off the ends of your line. Draw them beside the pencil line, further in, and I'll take them in.”"
 }
 
 type Kind = hoop | tick | short_dash | long_dash

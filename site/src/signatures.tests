@@ -3,7 +3,7 @@ import json
 import math { tau }
 import test_tabs { BrowserTab, css, open_blank_tab, wait }
 import ./hands { draw, frame, frames, ink_in, open_fresh, press, press_by_keyboard }
-import ./rules/fixtures { is_whole_blot }
+import ./rules/fixtures { is_whole_blot, through }
 import ./rules/line { Line }
 import ./rules/point { Point }
 import ./rules/workshop { Workshop }
@@ -269,7 +269,7 @@ test "signing moves no button, even for the longest name" {
   expect (after.x, after.width) == (before.x, before.width)
 }
 
-// Whether the example is colored, and then the left oval and the right one.
+// Whether the example is colored, and then the first stroke and the second.
 fn colored(tab: BrowserTab) -> List<Bool> {
   ["#example", "#sheet g:nth-child(1 of .stroke)", "#sheet g:nth-child(2 of .stroke)"].map(
     within => tab.count(css("{within} .band")) > 0
@@ -295,6 +295,26 @@ test "only the strokes that were learned from the example on show are colored" {
 
   seat(tab, "Giles")
   expect colored(tab) == [true, true, true] and color_advice(tab) == ""
+}
+
+test "the page names each signer whose stroke has no colors" {
+  set_time_limit(120s)
+  tab = open_fresh()
+  seat(tab, "Wat")
+  press(tab, "Sign it")
+  draw(tab, "#sheet", through([(100, 400), (540, 400)]))
+  seat(tab, "Giles")
+  press(tab, "Sign it")
+  seat(tab, "Pip")
+  press(tab, "Color by source")
+  expect colored(tab) == [true, false, false]
+  expect color_advice(tab)
+    == "Wat and Giles learned from other examples. To see one's colors, point at his stroke or seat him."
+
+  seat(tab, "Wat")
+  expect colored(tab) == [true, true, false]
+  expect color_advice(tab)
+    == "Giles learned from another example. To see his colors, point at his stroke or seat him."
 }
 
 test "whoever signed, is seated or is traced, a stroke has colors just if its example is on show" {

@@ -1,4 +1,6 @@
 import test_tabs { BrowserTab, css, open_blank_tab, open_tab, wait }
+import ./hands { draw, lines_of, open_fresh, press }
+import ./rules/fixtures { is_whole_blot, through }
 
 with test_tabs
 
@@ -85,4 +87,38 @@ test "undoing the example brings you back to its sheet, and you stay there as yo
   expect tab.texts(css(".desk h2")) == ["Your example", "Pip's sheet"]
   tab.click("Vine")
   expect tab.texts(css(".desk h2")) == ["Your example", "Pip's sheet"]
+}
+
+test "the sheet takes 16 strokes, and a full one can still swap its shape" {
+  set_time_limit(180s)
+  tab = open_fresh()
+  lines = List.filled_by(16, i => through([(100, 40 + 22 * i), (200, 40 + 22 * i)]))
+  for stroke in lines[..15] { draw(tab, "#sheet", stroke) }
+  expect tab.count(css(".toast")) == 0 and tab.count(css("#sheet .stroke")) == 16
+
+  draw(tab, "#sheet", lines[15])
+  expect tab.is_visible("The sheet is full. Clear it to draw more.")
+  expect tab.count(css("#sheet .stroke")) == 16
+
+  press(tab, "Heart")
+  expect tab.count(css("#sheet .stroke")) == 16
+  for _ in 0..2 { press(tab, "Undo") }
+  expect tab.count(css("#sheet .stroke")) == 15
+}
+
+test "a stroke that the inkwell can't finish is dropped whole, and a blot still fits" {
+  set_time_limit(180s)
+  tab = open_fresh()
+  press(tab, "Wipe the ink")
+  for (y, passes) in [(120, 10), (200, 10), (280, 10), (360, 3)] {
+    expect tab.count(css(".toast")) == 0
+    draw(tab, "#example", through(List.filled_by(passes + 1, i => (70 + i % 2 * 500, y + 4 * i))))
+  }
+
+  expect tab.is_visible("The inkwell is dry. Wipe the ink to start again.")
+  expect lines_of(tab, "#example .ink").size == 3
+
+  draw(tab, "#example", through([(320, 60)]))
+  drawn = lines_of(tab, "#example .ink")
+  expect drawn.size == 4 and is_whole_blot(drawn[3])
 }

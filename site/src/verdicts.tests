@@ -1,9 +1,9 @@
 // Seeing the odd bits on an example, and praising and scolding them.
 import test_tabs { BrowserTab, css, open_blank_tab, open_tab, wait }
 import ./hands {
-  draw, frame, frames, ink_in, lines_of, open_fresh, press, press_by_keyboard, remark,
+  draw, draw_your_own, frame, frames, ink_in, lines_of, open_fresh, press, press_by_keyboard, remark,
 }
-import ./rules/fixtures { hoop, is_inside, is_leaf, is_whole_blot, long_guide, through }
+import ./rules/fixtures { hoop, is_inside, is_leaf, is_whole_blot, long_guide, long_wave, through }
 import ./rules/line { Line }
 import ./rules/point { Point }
 import ./rules/shapes { Shape }
@@ -314,4 +314,51 @@ test "a long dash stays whole in every frame, beside a praised wave" {
     expect line.is_loop(ink[0]) and ink.size >= 2
     expect ink[1..].all(dash => not line.is_loop(dash) and line.length(dash) >= 200.0)
   }
+}
+
+test "inherited praise can be scolded but not taken back, and one notice names both heirs" {
+  set_time_limit(120s)
+  tab = open_fresh()
+  for label in ["Show odd bits", "Seat Odo at the desk", "Odd bit 1, unjudged", "Praise"] {
+    press(tab, label)
+  }
+
+  for label in ["Seat Wat at the desk", "Odd bit 1, praised"] { press(tab, label) }
+  expect tab.is_visible("Inherited praise.") and tab.is_disabled("Take back")
+  expect remark(tab) == "“The 2 praised bits are my favorites. They want to be bigger.”"
+
+  press(tab, "Scold")
+  expect remark(tab)
+    == "“The praised bit is my favorite. It wants to be bigger.” “I'm leaving out the one scolded bit.”"
+
+  tab.type("Zeal", "10")
+  wait(1s)
+  expect tab.is_visible("Odo's and Wat's verdicts were cleared. Undo brings them back.")
+}
+
+test "Pip and Odo count the praised bits apart from the others" {
+  set_time_limit(120s)
+  tab = open_fresh()
+  draw_your_own(tab, long_guide, [long_wave(70, 570)])
+  for x in [150, 490] { tap(tab, x, 185) }
+  press(tab, "Show odd bits")
+  judge_at(tab, long_wave(320, 320)[0], "Praise")
+  expect remark(tab)
+    == "“The praised bit is my favorite. I'll be sure to keep it in.” “I'll keep 2 more odd bits too.”"
+
+  press(tab, "Seat Odo at the desk")
+  expect remark(tab)
+    == "“The 4 praised bits are my favorites. They want to be bigger.” “I've noticed 2 more odd bits too.”"
+}
+
+test "the page says when there are no odd bits, and that a blank example takes no ink" {
+  set_time_limit(120s)
+  tab = open_fresh()
+  draw_your_own(tab, long_guide, [long_wave(70, 570)])
+  press(tab, "Show odd bits")
+  expect tab.is_visible("No odd bits. Tap any ink.")
+  expect remark(tab) == "“Not a flaw in it! I'll keep it just so.”"
+
+  press(tab, "Draw your own")
+  expect tab.texts(css("#example text")) == ["Switch off “Show odd bits” to draw"]
 }
