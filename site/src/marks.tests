@@ -1,11 +1,12 @@
 // What becomes of a mark that's drawn beside the example's line, and what Pip says of it.
 import test_tabs { BrowserTab, wait }
 import ./hands { draw, draw_your_own, frame, hand_on, ink_in, open_fresh, open_saved, remark }
-import ./rules/fixtures { dash, hoop, is_whole_blot, long_guide, long_wave, through, track_of }
+import ./rules/fixtures {
+  cornered, dash, hoop, is_whole_blot, long_guide, long_wave, on_the_long_guide, through,
+}
 import ./rules/lesson { Lesson }
 import ./rules/line { Line }
 import ./rules/shapes { Shape }
-import ./rules/study { Drawing }
 import ./rules/workshop { Workshop }
 
 with test_tabs
@@ -133,7 +134,7 @@ test "wherever a mark is, Pip draws it or says that he won't, and his advice wor
   // It's no odd bit, and it makes none of the line odd either.
   said = remark(tab)
   tab.close()
-  plain = Lesson(Drawing { guide: track_of(long_guide), ink: [long_wave(from, to)] })
+  plain = Lesson(on_the_long_guide([long_wave(from, to)]))
   expect said.contains("odd bit") == (plain.odd_bits > 0)
 
   // He only leaves out a mark that goes past an end.
@@ -145,8 +146,6 @@ test "wherever a mark is, Pip draws it or says that he won't, and his advice wor
       and mark.any(it => not 70.0 < it.x < 570.0)
   }
 }
-
-const cornered = through([(100, 380), (100, 110), (540, 110)])
 
 test "Pip says that he's saving a slip on the corner for corners, and counts it apart" {
   set_time_limit(120s)

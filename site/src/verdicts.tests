@@ -1,9 +1,12 @@
 // Seeing the odd bits on an example, and praising and scolding them.
-import test_tabs { BrowserTab, css, open_blank_tab, open_tab, wait }
+import test_tabs { BrowserTab, css, open_blank_tab, wait }
 import ./hands {
-  draw, draw_your_own, frame, frames, ink_in, lines_of, open_fresh, press, press_by_keyboard, remark,
+  draw, draw_your_own, frame, frames, ink_in, lines_of, open_fresh, press, press_by_keyboard,
+  remark,
 }
-import ./rules/fixtures { hoop, is_inside, is_leaf, is_whole_blot, long_guide, long_wave, through }
+import ./rules/fixtures {
+  cornered, hoop, is_inside, is_leaf, is_whole_blot, long_guide, long_wave, through,
+}
 import ./rules/line { Line }
 import ./rules/point { Point }
 import ./rules/shapes { Shape }
@@ -212,7 +215,6 @@ test "a praised hoop on the corner is saved for corners, and his only corner can
   set_time_limit(120s)
   tab = open_fresh()
   press(tab, "Draw your own")
-  cornered = through([(100, 380), (100, 110), (540, 110)])
   for stroke in [cornered, cornered, hoop(72, 82), hoop(320, 75)] { draw(tab, "#example", stroke) }
   for label in ["Show odd bits", "Frame"] { press(tab, label) }
   judge_at(tab, Point(72.0, 82.0), "Praise")

@@ -1,13 +1,16 @@
-// Strokes and examples for the tests to share.
+// Strokes, examples and rows for the tests to share.
 import math { pi, tau }
 import random
+import ./enlarge { Zeal }
 import ./line { Line }
 import ./point { Point }
+import ./row { Apprentice, Row }
 import ./samples { Sample }
 import ./shapes { Shape, polar }
 import ./sheet
 import ./study { Drawing }
 import ./track { Track }
+import ./verdict { Verdict }
 import ./workshop { Workshop }
 
 pub fn through(corners: [(Int, Int)]) -> Line { corners.map(((x, y)) => Point(F64(x), F64(y))) }
@@ -21,6 +24,22 @@ pub fn arc(radius: F64, turns: F64) -> Line {
 }
 
 pub fn track_of(stroke: [Point]) -> Track { Track.of(stroke) else panic("the stroke is too short") }
+
+// A row of so many apprentices. The strokes take turns, and each verdict goes to its apprentice.
+pub fn row_of(
+  masters: Drawing,
+  strokes: [Line],
+  size: Size,
+  zeal: Zeal = 25,
+  verdicts: [Verdict] = [],
+) -> List<Apprentice> {
+  var taught = Row(masters, zeal)
+  for i in 0..size {
+    taught.take_on(track_of(strokes[i % strokes.size]), verdicts: verdict.given_to(verdicts, i))
+  }
+
+  taught.apprentices
+}
 
 // A straight track of 100 steps, from (100, 200) to (500, 200).
 pub fn ruler() -> Track { track_of(through([(100, 200), (500, 200)])) }
@@ -40,7 +59,7 @@ pub fn diamond() -> Line {
   through([(294, 170), (300, 164), (306, 170), (300, 176), (294, 170)])
 }
 
-pub fn waves_with_a_blot() -> Drawing {
+pub fn waves_with_a_diamond() -> Drawing {
   Drawing { guide: ruler(), ink: [wave(100, 500, 10.0), diamond()] }
 }
 
@@ -53,6 +72,18 @@ pub fn long_wave(from: Int, to: Int) -> Line {
     sheet.kept_on(Point(x, 220.0 - 11.0 * (tau * (x - 70.0) / 45.0).sin()))
   })
 }
+
+pub fn on_the_long_guide(ink: List<Line>) -> Drawing {
+  Drawing { guide: track_of(long_guide), ink }
+}
+
+// The same, with the wave all along it.
+pub fn beside_the_long_wave(marks: List<Line>) -> Drawing {
+  on_the_long_guide([long_wave(70, 570)] + marks)
+}
+
+// A guide with one square corner, at (100, 110).
+pub const cornered = through([(100, 380), (100, 110), (540, 110)])
 
 pub fn dash(from: Int, to: Int, y: Int) -> Line {
   through(List.filled_by((to - from) / 2 + 1, i => (from + 2 * i, y)))
@@ -278,4 +309,10 @@ pub const once_round = tau * 140.0
 pub fn furthest_from(stroke: [Point], ink: [Point]) -> F64 {
   places = track_of(stroke).line()
   ink.map(point => places.map(it => it.distance(point)).min() else 0.0).max() else 0.0
+}
+
+pub type Corners = List<(u8, u8)> where it.size <= 6
+
+pub fn scrawl(corners: Corners) -> Line {
+  corners.map(((x, y)) => Point(F64(x) / 2.0, F64(y) / 2.0))
 }

@@ -1,11 +1,9 @@
-import ./fixtures { arc, dash, hoop, long_guide, long_wave, through, track_of }
+import ./fixtures { arc, dash, hoop, long_wave, on_the_long_guide, through, track_of }
 import ./line { Line }
 import ./point { Point }
 import ./study { Drawing }
 
-fn ribbon_of(ink: List<Line>) -> Ribbon {
-  study.study(Drawing { guide: track_of(long_guide), ink })
-}
+fn ribbon_of(ink: List<Line>) -> Ribbon { study.study(on_the_long_guide(ink)) }
 
 test "the ragged ends of running lines are no strays" (first: u8, last: u8) {
   rail = dash(70 + Int(first) / 5, 570 - Int(last) / 5, 180)

@@ -1,12 +1,13 @@
 // Follows each lone mark down a row, by what tracing shows.
 import ./enlarge { Zeal }
 import ./fixtures {
-  Figure, Style, Tangle, dash, hoop, long_guide, long_wave, tap_at, through, track_of,
+  Figure, Style, Tangle, beside_the_long_wave, cornered, dash, hoop, row_of, tap_at, through,
+  track_of,
 }
 import ./line { Line }
 import ./point { Point }
 import ./reading { Reading }
-import ./row { Apprentice, Row }
+import ./row { Apprentice }
 import ./shapes { Shape }
 import ./study { Drawing }
 import ./verdict { Verdict }
@@ -17,9 +18,9 @@ fn has_the_ends_of(copied: [Point], mark: [Point]) -> Bool {
 }
 
 // For each frame, its uncut copies of the mark, or of the last frame's copies of it.
-fn whole_copies(row: Row, mark: Line) -> List<List<Line>> {
+fn whole_copies(row: [Apprentice], mark: Line) -> List<List<Line>> {
   var shown: List<Line> = [mark], found = List<List<Line>>()
-  for pupil in row.apprentices {
+  for pupil in row {
     pieces = pupil.showpiece.patches.flat_map(part => part.marks)
     shown = pieces
       .filter(piece => piece.head is none and piece.tail is none)
@@ -31,7 +32,7 @@ fn whole_copies(row: Row, mark: Line) -> List<List<Line>> {
   found
 }
 
-fn is_in_every_frame(row: Row, mark: Line) -> Bool {
+fn is_in_every_frame(row: [Apprentice], mark: Line) -> Bool {
   whole_copies(row, mark).all(copies => not copies.is_empty())
 }
 
@@ -47,15 +48,6 @@ fn mark_beside(example: Drawing, from: Int, to: Int, across: F64) -> Line {
 fn praise_at(example: Drawing, step: Int) -> Verdict {
   passage = Reading(example, false).passage_near(example.guide.pose(F64(step)).0)
   Verdict { apprentice: 0, opinion: :praise, passage: passage else panic("there's ink there") }
-}
-
-fn row_on(masters: Drawing, verdicts: [Verdict], strokes: [Line], zeal: Zeal) -> Row {
-  var row = Row(masters, zeal)
-  for i, stroke in strokes {
-    row.take_on(track_of(stroke), verdicts: verdict.given_to(verdicts, i))
-  }
-
-  row
 }
 
 // Those that are at least as long as the Arch have room for three slips of any size.
@@ -101,15 +93,11 @@ test "a lone mark is whole in every frame, beside a blot and a praised bit, on a
     none => []
   }
 
-  row = row_on(masters, verdicts, twelve_of(strokes, seed), zeal)
+  row = row_of(masters, twelve_of(strokes, seed), 12, zeal: zeal, verdicts: verdicts)
   expect is_in_every_frame(row, mark)
-  expect row.apprentices.all(pupil => pupil.showpiece.running_count() >= 1)
-  has_blots = not row.apprentices[0].lesson.ribbon.blots.is_empty()
-  expect row.apprentices.all(pupil => pupil.showpiece.blots().is_empty() != has_blots)
-}
-
-fn on_the_long_guide(marks: List<Line>) -> Drawing {
-  Drawing { guide: track_of(long_guide), ink: [long_wave(70, 570)] + marks }
+  expect row.all(pupil => pupil.showpiece.running_count() >= 1)
+  has_blots = not row[0].lesson.ribbon.blots.is_empty()
+  expect row.all(pupil => pupil.showpiece.blots().is_empty() != has_blots)
 }
 
 test "each of two lone marks is in every frame, and no scrap of either" (
@@ -122,9 +110,9 @@ test "each of two lone marks is in every frame, and no scrap of either" (
   set_time_limit(120s)
   marks = [dash(100, 156 + Int(lengths.0) / 2, 180), dash(484 - Int(lengths.1) / 2, 540, 260)]
   blots: List<Line> = if has_blot { [tap_at(Point(320.0, 190.0))] } else { [] }
-  row = row_on(on_the_long_guide(marks + blots), [], twelve_of(strokes, seed), zeal)
+  row = row_of(beside_the_long_wave(marks + blots), twelve_of(strokes, seed), 12, zeal: zeal)
   (first, second) = (whole_copies(row, marks[0]), whole_copies(row, marks[1]))
-  for i, pupil in row.apprentices {
+  for i, pupil in row {
     expect not first[i].is_empty() and not second[i].is_empty()
     expect pupil.showpiece.threads().size == first[i].size + second[i].size
   }
@@ -138,14 +126,14 @@ test "where room is short, it's a praised bit, one blot and one lone mark, and t
 ) {
   set_time_limit(120s)
   (mark, places) = (dash(110, 170, 185), 1 + Int(room) % 5)
-  masters = on_the_long_guide(
+  masters = beside_the_long_wave(
     [mark, hoop(500, 180)] + [250.0, 330.0, 410.0].map(x => tap_at(Point(x, 190.0)))
   )
   verdicts: List<Verdict> = if is_praised { [praise_at(masters, 107)] } else { [] }
   short = through([(10, 200), (14 + 120 * places, 200)])
   before = List.filled(3 * Int(is_for_an_heir), Shape.frame.stroke())
-  row = row_on(masters, verdicts, before + [short], 10)
-  done = row.apprentices[before.size].showpiece
+  row = row_of(masters, before + [short], before.size + 1, zeal: 10, verdicts: verdicts)
+  done = row[before.size].showpiece
   expect done.praised.is_empty() != is_praised
   if places > Int(is_praised) { expect not done.blots().is_empty() }
   if places > Int(is_praised) + 1 { expect is_in_every_frame(row, mark) }
@@ -153,11 +141,10 @@ test "where room is short, it's a praised bit, one blot and one lone mark, and t
 
 test "a mark that's drawn on a corner is still saved for corners, by the heirs too" {
   set_time_limit(120s)
-  cornered = through([(100, 380), (100, 110), (540, 110)])
   (bent, lone) = (through([(75, 140), (75, 85), (130, 85)]), dash(300, 380, 80))
   masters = Drawing { guide: track_of(cornered), ink: [cornered, bent, lone] }
   shapes = [Shape.frame, :frame, :ring]
-  row = row_on(masters, [], shapes.map(it => it.stroke()), 25)
+  row = row_of(masters, shapes.map(it => it.stroke()), 3)
   expect whole_copies(row, bent).map(it => not it.is_empty()) == [true, true, false]
   expect is_in_every_frame(row, lone)
 }
@@ -175,9 +162,9 @@ test "a short mark that grows to be lone is kept from then on" (
   short = mark_beside(plain, from, from + 9, if seed % 2 == 0 { 35.0 } else { -35.0 })
   middle = (short[0].x.to_int_clamped(0, 640), short[0].y.to_int_clamped(0, 440))
   mark = if is_hoop { hoop(middle.0, middle.1) } else { short }
-  row = row_on(Drawing { ..plain, ink: plain.ink + [mark] }, [], twelve_of(strokes, seed), zeal)
+  masters = Drawing { ..plain, ink: plain.ink + [mark] }
   var is_lone = false
-  for pupil in row.apprentices {
+  for pupil in row_of(masters, twelve_of(strokes, seed), 12, zeal: zeal) {
     source = pupil.lesson.reading.ribbon
     if marks(source, false).any(span => marks_in(source, span).any(is_long)) { is_lone = true }
     if is_lone { expect not pupil.showpiece.threads().is_empty() }

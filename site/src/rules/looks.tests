@@ -1,21 +1,15 @@
 // Measures what each apprentice draws against the picture that he was shown. The lengths are in the
 // sheet's units, where the pen is about 2 wide and an ordinary curl about 20.
 import ./enlarge { Zeal }
-import ./fixtures { Figure, Style, middle_of, track_of }
+import ./fixtures { Figure, Style, middle_of, row_of }
 import ./line { Line }
 import ./patch
 import ./point { Point }
-import ./row { Apprentice, Row }
+import ./row { Apprentice }
 import ./shapes { Shape }
 import ./study { Drawing }
 import ./trace
 import ./track { Track }
-
-fn row_of(style: Style, figure: Figure, seed: u16, zeal: Zeal) -> List<Apprentice> {
-  var row = Row(style.example(seed), zeal)
-  for _ in 0..6 { row.take_on(track_of(figure.stroke(seed))) }
-  row.apprentices
-}
 
 // Each line that tracing lights up on his work, with the line that it lights up on his example.
 fn traced_lines(pupil: Apprentice) -> List<(Line, Line)> {
@@ -76,7 +70,7 @@ test "a line has the shape of the ink that it's traced to, for the heirs and at 
   zeal: Zeal,
 ) {
   set_time_limit(120s)
-  for pupil in row_of(style, figure, seed, zeal) {
+  for pupil in row_of(style.example(seed), [figure.stroke(seed)], 6, zeal: zeal) {
     expect keeps_its_shape(pupil)
     pairs = traced_lines(pupil)
     growth = pairs.sum(it => line.length(it.0)) / pairs.sum(it => line.length(it.1))
@@ -85,21 +79,24 @@ test "a line has the shape of the ink that it's traced to, for the heirs and at 
 }
 
 test "the curls keep their shape in every frame of the star" {
-  var row = Row(Style.ready_made(:curls).example(0), 25)
-  for _ in 0..6 { row.take_on(track_of(fixtures.pentacle())) }
-  for pupil in row.apprentices { expect warps(pupil).all(it => it.0 < 6.0) }
+  for pupil in row_of(Style.ready_made(:curls).example(0), [fixtures.pentacle()], 6) {
+    expect warps(pupil).all(it => it.0 < 6.0)
+  }
 }
 
 test "a large curl isn't laid across a star's point" {
   set_time_limit(120s)
-  expect row_of(:curly, :star, each(8, 46, 54), 40).all(pupil => keeps_its_shape(pupil))
+  seed = u16(each(8, 46, 54))
+  expect row_of(Style.curly.example(seed), [Figure.star.stroke(seed)], 6, zeal: 40)
+    .all(pupil => keeps_its_shape(pupil))
 }
 
 test "an heir reads the ink where a ring begins as well as the rest" {
   set_time_limit(120s)
-  expect row_of(:curly, :eight, 52_157, 40).all(pupil => keeps_its_shape(pupil))
-  joins = row_of(:curly, :ready_made(:frame), 55_201, 17).flat_map(pupil => joins_of(pupil))
-  expect joins.all(it => it.pull < 16.0)
+  eights = row_of(Style.curly.example(52_157), [Figure.eight.stroke(52_157)], 6, zeal: 40)
+  expect eights.all(pupil => keeps_its_shape(pupil))
+  frames = row_of(Style.curly.example(55_201), [Shape.frame.stroke()], 6, zeal: 17)
+  expect frames.flat_map(pupil => joins_of(pupil)).all(it => it.pull < 16.0)
 }
 
 fn distance_to(ink: [Line], place: Point) -> F64 {
@@ -121,7 +118,7 @@ test "what tracing lights up on the example is the example's own ink" (
   seed: u16,
 ) {
   set_time_limit(120s)
-  for pupil in row_of(style, figure, seed, 25) {
+  for pupil in row_of(style.example(seed), [figure.stroke(seed)], 6) {
     lit = traced_lines(pupil).flat_map(it => it.1)
     for i in 0..lit.size by 97 { expect distance_to(pupil.example.ink, lit[i]) < 1.5 }
   }
@@ -145,7 +142,8 @@ test "on a stroke with corners, the bends that he copies are far more alike than
 ) {
   set_time_limit(120s)
   figure = if seed % 3 == 0 { Figure.ready_made(:frame) } else { Figure.star }
-  gaps = row_of(style, figure, seed, zeal).flat_map(pupil => bend_gaps(pupil))
+  gaps = row_of(style.example(seed), [figure.stroke(seed)], 6, zeal: zeal)
+    .flat_map(pupil => bend_gaps(pupil))
   (chosen, best, chance) = (gaps.sum(it => it.0), gaps.sum(it => it.1), gaps.sum(it => it.2))
   expect chosen - best < 0.5 * (chance - best)
 }
@@ -214,7 +212,8 @@ test "lines meet at every join, with little bending and seldom a kink" (
   zeal: Zeal,
 ) {
   set_time_limit(120s)
-  joins = row_of(style, figure, seed, zeal).flat_map(pupil => joins_of(pupil))
+  joins = row_of(style.example(seed), [figure.stroke(seed)], 6, zeal: zeal)
+    .flat_map(pupil => joins_of(pupil))
   expect joins.all(it => it.gap < 0.001 and it.pull < 16.0)
   expect joins.sum(it => it.pull) <= 5.0 * F64(joins.size)
 
@@ -229,7 +228,7 @@ test "away from corners, a vine has no bare stem and no leaf on another" (
   zeal: Zeal,
 ) {
   set_time_limit(120s)
-  for pupil in row_of(:ready_made(:vine), :ready_made(shape), 0, zeal) {
+  for pupil in row_of(Style.ready_made(:vine).example(0), [shape.stroke()], 6, zeal: zeal) {
     (vine, corners) = (pupil.showpiece.ink(), corners_of(pupil.showpiece.guide))
     expect fixtures.longest_bare_run(vine, corners) <= 50.0
     expect fixtures.least_leaf_gap(vine, corners) > 7.0
@@ -247,12 +246,11 @@ fn check_spacing(apart: Int, are_dots: Bool, size: u8) {
   })
 
   radius = 90.0 + F64(size) / 3.0
-  var row = Row(Drawing { guide: fixtures.ruler(), ink: fixtures.waves().ink + marks }, 0)
-  for _ in 0..3 { row.take_on(track_of(fixtures.arc(radius, 1.0))) }
+  masters = Drawing { guide: fixtures.ruler(), ink: fixtures.waves().ink + marks }
 
   // The marks and the wave are out of step, so a ring has to stretch or squeeze a gap somewhere.
   var shown: List<F64> = [F64(apart)]
-  for pupil in row.apprentices {
+  for pupil in row_of(masters, [fixtures.arc(radius, 1.0)], 3, zeal: 0) {
     ways = pupil.showpiece.ink()[1..].map(it => middle_of(it).minus(Point(300.0, 220.0)))
     round = ways.sorted_by(it => it.y.atan2(it.x))
     gaps = List.filled_by(

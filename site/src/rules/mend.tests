@@ -1,5 +1,5 @@
 import math { tau }
-import ./fixtures { arc, dash, long_guide, long_wave, track_of }
+import ./fixtures { arc, dash, long_wave, on_the_long_guide, track_of }
 import ./line { Line }
 import ./point { Point }
 import ./shapes { polar }
@@ -38,7 +38,7 @@ test "a line is carried on by the nearest stroke, wherever a dash is and wheneve
   example = if is_round {
     Drawing { guide: track_of(arc(80.0, 1.0)), ink: ink.map(it => wrapped(it)) }
   } else {
-    Drawing { guide: track_of(long_guide), ink }
+    on_the_long_guide(ink)
   }
 
   learned = study.study(example)

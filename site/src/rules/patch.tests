@@ -1,9 +1,9 @@
-import ./fixtures { ruler, through, track_of, waves_with_a_blot }
+import ./fixtures { ruler, through, track_of, waves_with_a_diamond }
 import ./study
 import ./point
 
 test "a stretch is carried to its place, and turned to follow the stroke" {
-  source = study.study(waves_with_a_blot())
+  source = study.study(waves_with_a_diamond())
   from = source.steps.find_where(step => step.origin == 40) else panic("no such step")
   downward = track_of(through([(50, 0), (50, 400)]))
   cutting = cut_out(source, Stretch { at: 10, from, length: 20 }, downward)
@@ -16,13 +16,13 @@ test "a stretch is carried to its place, and turned to follow the stroke" {
     }
   }
 
-  [wave, blot] = cutting.pieces() else panic("there are two pieces")
+  [wave, diamond] = cutting.pieces() else panic("there are two pieces")
   expect wave.head is not none and wave.tail is not none
-  expect blot.head is none and blot.tail is none
+  expect diamond.head is none and diamond.tail is none
 }
 
-test "a stretch beside a blot leaves it behind" {
+test "a stretch beside a diamond leaves it behind" {
   cutting =
-    cut_out(study.study(waves_with_a_blot()), Stretch { at: 0, from: 5, length: 20 }, ruler())
+    cut_out(study.study(waves_with_a_diamond()), Stretch { at: 0, from: 5, length: 20 }, ruler())
   expect cutting.pieces().size == 1
 }

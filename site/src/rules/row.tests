@@ -1,8 +1,9 @@
 import math { tau }
 import random
 import ./fixtures {
-  Figure, Pattern, Style, Tangle, arc, blot_scale, dash, is_whole_blot, long_guide, long_wave,
-  tap_at, through, tiny_stroke, track_of, waves, waves_with_a_blot,
+  Corners, Figure, Pattern, Style, Tangle, arc, beside_the_long_wave, blot_scale, dash,
+  furthest_from, is_whole_blot, row_of, scrawl, tap_at, through, tiny_stroke, track_of, waves,
+  waves_with_a_diamond,
 }
 import ./line { Line }
 import ./point { Point }
@@ -11,59 +12,54 @@ import ./shapes { Shape }
 import ./sheet
 import ./trace
 
-fn trained(masters: Drawing, stroke: Line, zeal: Zeal, count: Int) -> List<Apprentice> {
-  var row = Row(masters, zeal)
-  for _ in 0..count { row.take_on(track_of(stroke)) }
-  row.apprentices
+// The lengths of the diamonds, which are all the lines but the one that goes round the ring.
+fn diamonds(pupil: Apprentice) -> List<F64> {
+  lengths = pupil.showpiece.ink().map(it => line.length(it))
+  expect lengths[0] >= 500.0
+  lengths[1..]
 }
 
-// The lengths of the blots, which are all the lines but the one that goes round the ring.
-fn blots(pupil: Apprentice) -> List<F64> {
-  pupil.showpiece.ink().map(it => line.length(it)).filter(length => length < 500.0)
-}
-
-test "a blot grows by the zeal at each handing on, and there's one more of it" {
-  row = trained(waves_with_a_blot(), arc(127.0, 1.0), 20, 4)
-  expect row.map(pupil => blots(pupil).size) == [2, 3, 4, 5]
+test "a diamond grows by the zeal at each handing on, and there's one more of it" {
+  row = row_of(waves_with_a_diamond(), [arc(127.0, 1.0)], 4, zeal: 20)
+  expect row.map(pupil => diamonds(pupil).size) == [2, 3, 4, 5]
   for i, pupil in row {
-    expect blots(pupil).all(length => length.is_near(33.94 * (1.2).powi(i), 0.5))
+    expect diamonds(pupil).all(length => length.is_near(33.94 * (1.2).powi(i), 0.5))
   }
 }
 
-test "with no zeal, a blot stays as it was" {
-  last = trained(waves_with_a_blot(), arc(127.0, 1.0), 0, 4)[3]
-  expect blots(last).size == 2 and blots(last).all(length => length.is_near(33.94, 0.5))
+test "with no zeal, a diamond stays as it was" {
+  last = row_of(waves_with_a_diamond(), [arc(127.0, 1.0)], 4, zeal: 0)[3]
+  expect diamonds(last).size == 2 and diamonds(last).all(length => length.is_near(33.94, 0.5))
 }
 
 test "the ordinary pattern doesn't grow" {
-  heights = trained(waves_with_a_blot(), arc(127.0, 1.0), 30, 3)[2].lesson.ribbon.strands
+  heights = row_of(waves_with_a_diamond(), [arc(127.0, 1.0)], 3, zeal: 30)[2].lesson.ribbon.strands
     .flat_map(strand => strand.map(mark => mark.across.abs()))
     .sorted_by(it => it)
   expect heights[heights.size / 2] < 10.0
 }
 
 test "a slip stops growing before it leaves the sheet" {
-  last = trained(waves_with_a_blot(), arc(127.0, 1.0), 40, 7)[6]
+  last = row_of(waves_with_a_diamond(), [arc(127.0, 1.0)], 7, zeal: 40)[6]
   farthest =
     last.showpiece.ink().flat_map(it => it).map(it => it.distance(Point(300.0, 220.0))).max()
   expect 70.0 < (farthest else 0.0) - 127.0 < 82.0
 }
 
-test "a blot that one apprentice leaves out is lost to all who come after him" {
-  wide_blot = fixtures.through([(282, 170), (318, 170), (318, 160), (282, 160)])
-  var row = Row(Drawing { ..waves(), ink: waves().ink + [wide_blot] }, 20)
+test "a slip that one apprentice leaves out is lost to all who come after him" {
+  bracket = fixtures.through([(282, 170), (318, 170), (318, 160), (282, 160)])
+  masters = Drawing { ..waves(), ink: waves().ink + [bracket] }
 
   // The slip doesn't fit on the first stroke, though it would on the second.
-  row.take_on(track_of(fixtures.through([(0, 0), (44, 0)])))
-  row.take_on(track_of(arc(127.0, 1.0)))
-  expect row.apprentices.map(pupil => pupil.showpiece.ink().size) == [1, 1]
-  expect work.decorate(row.apprentices[0].lesson, track_of(arc(127.0, 1.0))).ink().size == 3
+  row = row_of(masters, [through([(0, 0), (44, 0)]), arc(127.0, 1.0)], 2, zeal: 20)
+  expect row.map(pupil => pupil.showpiece.ink().size) == [1, 1]
+  expect work.decorate(row[0].lesson, track_of(arc(127.0, 1.0))).ink().size == 3
 }
 
 test "a running line still closes after five handings on" {
   set_time_limit(120s)
   masters = Drawing { guide: track_of(samples.guide()), ink: each(Sample.all).ink() }
-  for pupil in trained(masters, each(Shape.ring, Shape.heart).stroke(), 25, 6) {
+  for pupil in row_of(masters, [each(Shape.ring, Shape.heart).stroke()], 6) {
     long = pupil.showpiece.ink().filter(it => line.length(it) > 600.0)
     expect not long.is_empty() and long.all(it => it.first() == it.last())
   }
@@ -71,28 +67,19 @@ test "a running line still closes after five handings on" {
 
 test "a large double curl is still taken for one slip" {
   masters = Drawing { guide: track_of(samples.guide()), ink: Sample.curls.ink() }
-  expect trained(masters, Shape.ring.stroke(), 25, 6).map(pupil => pupil.lesson.slips.size)
+  expect row_of(masters, [Shape.ring.stroke()], 6).map(pupil => pupil.lesson.slips.size)
     == [1, 1, 2, 3, 4, 5]
-}
-
-// How far the ink strays from the stroke.
-fn reach_of(pupil: Apprentice) -> F64 {
-  guide = pupil.showpiece.guide.line()
-  ink = pupil.showpiece.ink().flat_map(it => it)
-  ink.map(point => guide.map(it => it.distance(point)).min() else 0.0).max() else 0.0
 }
 
 test "every sample's slip is copied, and is larger in each frame than in the last" {
   set_time_limit(120s)
   masters = Drawing { guide: track_of(samples.guide()), ink: each(Sample.all).ink() }
-  reaches = trained(masters, Shape.ring.stroke(), 25, 5).map(pupil => reach_of(pupil))
+  ring = Shape.ring.stroke()
+  reaches = row_of(masters, [ring], 5)
+    .map(pupil => furthest_from(ring, pupil.showpiece.ink().flat_map(it => it)))
   expect 22.0 < reaches[0] < 40.0
   for i in 1..5 { expect 1.1 < reaches[i] / reaches[i - 1] < 1.3 }
 }
-
-type Corners = List<(u8, u8)> where it.size <= 6
-
-fn scrawl(corners: Corners) -> Line { corners.map(((x, y)) => Point(F64(x) / 2.0, F64(y) / 2.0)) }
 
 test "any scrawl can be learned from and handed on" (
   guide: Corners,
@@ -103,7 +90,7 @@ test "any scrawl can be learned from and handed on" (
   set_time_limit(120s)
   masters = Drawing { guide: Track.of(scrawl(guide)) else return, ink: [scrawl(ink), scrawl(more)] }
   if Track.of(scrawl(stroke)) is none { return }
-  for pupil in trained(masters, scrawl(stroke), 40, 3) {
+  for pupil in row_of(masters, [scrawl(stroke)], 3, zeal: 40) {
     for point in pupil.showpiece.ink().flat_map(it => it) {
       expect point.distance(Point(64.0, 64.0)) < 600.0
     }
@@ -127,7 +114,7 @@ fn unsteady_curls(seed: u16) -> Line {
 
 fn closes_three_times(seed: u16, size: u8) -> Bool {
   masters = Drawing { guide: fixtures.ruler(), ink: [unsteady_curls(seed)] }
-  trained(masters, arc(30.0 + F64(size) / 3.0, 1.0), 25, 3).all(pupil => {
+  row_of(masters, [arc(30.0 + F64(size) / 3.0, 1.0)], 3).all(pupil => {
     ink = pupil.showpiece.ink()
     ink.size == 1 and ink[0].first() == ink[0].last()
   })
@@ -151,7 +138,7 @@ test "an unbroken line stays one line down the row, and sheds no loops" (
 ) {
   set_time_limit(120s)
   style = each(Style.ready_made(:curls), :curly, :wavy)
-  for pupil in trained(style.example(seed), figure.stroke(seed), zeal, 6) {
+  for pupil in row_of(style.example(seed), [figure.stroke(seed)], 6, zeal: zeal) {
     expect is_unbroken(pupil)
   }
 }
@@ -166,12 +153,8 @@ test "every running line closes on every closed stroke, all down the longest row
 ) {
   set_time_limit(120s)
   count = if style == :ready_made(:braid) { 2 } else { 1 }
-  var row = Row(style.example(seed), zeal)
-  for i in 0..12 {
-    row.take_on(track_of(figures[i * figures.size / 12].stroke(seed)))
-  }
-
-  for pupil in row.apprentices {
+  strokes = List.filled_by(12, i => figures[i * figures.size / 12].stroke(seed))
+  for pupil in row_of(style.example(seed), strokes, 12, zeal: zeal) {
     (ink, guide) = (pupil.showpiece.ink(), pupil.showpiece.guide)
     expect pupil.showpiece.running_count() == count
     for drawn in ink[..count] {
@@ -182,12 +165,9 @@ test "every running line closes on every closed stroke, all down the longest row
 }
 
 fn survives_a_tiny_stroke(masters: Drawing, tiny: Line) -> Bool {
-  var row = Row(masters, 40)
-  for stroke in [arc(100.0, 1.0), arc(100.0, 1.0), tiny, tiny, tiny, arc(100.0, 1.0)] {
-    row.take_on(track_of(stroke))
-  }
-
-  row.apprentices.all(pupil => is_unbroken(pupil))
+  ring = arc(100.0, 1.0)
+  row_of(masters, [ring, ring, tiny, tiny, tiny, ring], 6, zeal: 40)
+    .all(pupil => is_unbroken(pupil))
 }
 
 test "a line is still a line after it's been drawn on a tiny ring or dash" (seed: u16, size: u8) {
@@ -214,18 +194,15 @@ test "a line that's shrunk to the middle of a tiny ring is still a line" {
 
 test "an heir doesn't take a lone leaf on a tiny stroke for a line" {
   masters = Drawing { guide: fixtures.ruler(), ink: [fixtures.diamond()] }
-  var row = Row(masters, 0)
-  row.take_on(track_of(tiny_stroke(each(true, false), 100)))
-  row.take_on(track_of(arc(100.0, 1.0)))
-  ink = row.apprentices[1].showpiece.ink()
+  row = row_of(masters, [tiny_stroke(each(true, false), 100), arc(100.0, 1.0)], 2, zeal: 0)
+  ink = row[1].showpiece.ink()
   expect ink.size > 1 and ink.all(it => is_diamond(it))
 }
 
 test "a line that's shrunk to a knot on a tiny ring is still a line" {
-  var row = Row(Drawing { guide: fixtures.ruler(), ink: [unsteady_curls(280)] }, 40)
-  for _ in 0..4 { row.take_on(track_of(arc(20.0, 1.0))) }
-  row.take_on(track_of(arc(100.0, 1.0)))
-  expect row.apprentices.all(pupil => is_unbroken(pupil))
+  masters = Drawing { guide: fixtures.ruler(), ink: [unsteady_curls(280)] }
+  strokes = List.filled(4, arc(20.0, 1.0)) + [arc(100.0, 1.0)]
+  expect row_of(masters, strokes, 5, zeal: 40).all(pupil => is_unbroken(pupil))
 }
 
 // A closed round mark that stands on the middle of the ruler.
@@ -235,9 +212,8 @@ fn bead(radius: F64) -> Line {
 }
 
 test "a bead on a small ring isn't unrolled into a line" {
-  var row = Row(Drawing { guide: fixtures.ruler(), ink: [bead(20.0)] }, 0)
-  for radius in [30.0, 100.0] { row.take_on(track_of(arc(radius, 1.0))) }
-  ink = row.apprentices[1].showpiece.ink()
+  masters = Drawing { guide: fixtures.ruler(), ink: [bead(20.0)] }
+  ink = row_of(masters, [arc(30.0, 1.0), arc(100.0, 1.0)], 2, zeal: 0)[1].showpiece.ink()
   expect ink.size > 1 and ink.all(it => line.length(it).is_near(125.7, 2.0))
 }
 
@@ -264,10 +240,9 @@ test "every heir draws just as many running lines as he was shown, on rings of a
 ) {
   set_time_limit(120s)
   ink = if has_line { unsteady_curls(seed) } else { bead(5.0 + F64(sizes.0) / 12.0) }
-  var row = Row(Drawing { guide: fixtures.ruler(), ink: [ink] }, zeal)
-  for _ in 0..11 { row.take_on(track_of(tiny_stroke(true, sizes.1))) }
-  row.take_on(track_of(arc(100.0, 1.0)))
-  for pupil in row.apprentices { expect pupil.showpiece.running_count() == Int(has_line) }
+  strokes = List.filled(11, tiny_stroke(true, sizes.1)) + [arc(100.0, 1.0)]
+  row = row_of(Drawing { guide: fixtures.ruler(), ink: [ink] }, strokes, 12, zeal: zeal)
+  for pupil in row { expect pupil.showpiece.running_count() == Int(has_line) }
 }
 
 test "an heir studies all the marks that he was shown, and no ink between them" (
@@ -289,7 +264,7 @@ test "a ring closes when curls lie across the start of the one it was learned fr
 
 test "a slip that touches the next turn of a spiral isn't taken for part of that turn" {
   masters = Drawing { guide: track_of(samples.guide()), ink: Sample.braid.ink() }
-  last = trained(masters, Shape.spiral.stroke(), 25, 6)[5]
+  last = row_of(masters, [Shape.spiral.stroke()], 6)[5]
   expect last.lesson.ribbon.strands.all(strand => strand.all(mark => mark.along.abs() < 40.0))
 }
 
@@ -339,13 +314,13 @@ test "blots stay whole and lines close, wherever the taps fall" (
 ) {
   set_time_limit(120s)
   masters = tapped(sample, taps.map(it => it.place()))
-  for pupil in trained(masters, shape.stroke(), zeal, 6) { expect keeps_blots_whole(pupil) }
+  for pupil in row_of(masters, [shape.stroke()], 6, zeal: zeal) { expect keeps_blots_whole(pupil) }
 }
 
 test "two blots in the same place stay two blots" {
   set_time_limit(120s)
   masters = tapped(Sample.zigzag, [Point(60.0, 220.0), Point(60.0, 220.0)])
-  for pupil in trained(masters, Shape.ring.stroke(), 25, 2) { expect keeps_blots_whole(pupil) }
+  for pupil in row_of(masters, [Shape.ring.stroke()], 2) { expect keeps_blots_whole(pupil) }
 }
 
 test "a tap at the edge of the sheet drops a whole blot" {
@@ -358,7 +333,7 @@ test "a small mark that's drawn by hand isn't torn inside a corner either" {
   shift = Point(each(0.0, 30.0), 60.0)
   inside = fixtures.diamond().map(point => point.plus(shift))
   masters = Drawing { ..waves(), ink: waves().ink + [inside] }
-  for pupil in trained(masters, each(Shape.frame, Shape.heart).stroke(), 25, 6) {
+  for pupil in row_of(masters, [each(Shape.frame, Shape.heart).stroke()], 6) {
     marks = pupil.showpiece.ink().filter(it => line.length(it) < 600.0)
     expect pupil.showpiece.ink().all(it => it.first() == it.last())
     expect not marks.is_empty() and marks.all(it => is_diamond(it))
@@ -412,14 +387,11 @@ test "Pip copies every lone blot, and each frame has one that's grown by the zea
 ) {
   set_time_limit(120s)
   masters = tapped(sample, taps.map(it => it.place()))
-  var row = Row(masters, zeal)
-  for i in 0..6 {
-    row.take_on(track_of((if i < 3 { shapes.0 } else { shapes.1 }).stroke()))
-  }
-
-  sources = traced_blots(row.apprentices[0]).map(pair => pair.1)
+  strokes = List.filled(3, shapes.0.stroke()) + List.filled(3, shapes.1.stroke())
+  row = row_of(masters, strokes, 6, zeal: zeal)
+  sources = traced_blots(row[0]).map(pair => pair.1)
   expect masters.ink.all(it => sources.has(it) or not is_whole_blot(it))
-  expect hands_blots_down(row.apprentices, zeal)
+  expect hands_blots_down(row, zeal)
 }
 
 test "a blot reaches every frame of a star or a figure of eight too" (
@@ -430,7 +402,7 @@ test "a blot reaches every frame of a star or a figure of eight too" (
 ) {
   set_time_limit(120s)
   stroke = (if seed % 4 == 0 { Figure.eight } else { Figure.star }).stroke(seed)
-  row = trained(tapped(sample, [tap.place()]), stroke, zeal, 6)
+  row = row_of(tapped(sample, [tap.place()]), [stroke], 6, zeal: zeal)
   expect hands_blots_down(row, zeal) and row.all(pupil => keeps_blots_whole(pupil))
 }
 
@@ -442,19 +414,22 @@ test "a blot adds one odd bit, even on top of the example's own slip" {
 
 test "a blot on the example's corner goes on all four of a frame's, and on a ring too" {
   masters = tapped(Sample.curls, [Point(65.0, 95.0)])
-  blots = traced_blots(trained(masters, Shape.frame.stroke(), 25, 1)[0]).map(pair => pair.0[0])
+  blots = traced_blots(row_of(masters, [Shape.frame.stroke()], 1)[0]).map(pair => pair.0[0])
   for corner in Shape.frame.stroke()[1..5] {
     expect blots.count(it => it.distance(corner) < 25.0) == 1
   }
 
-  expect hands_blots_down(trained(masters, Shape.ring.stroke(), 25, 2), 25)
+  expect hands_blots_down(row_of(masters, [Shape.ring.stroke()], 2), 25)
 }
 
 test "blots never become so many that an heir takes them for the pattern" {
   set_time_limit(120s)
   masters =
     tapped(Sample.zigzag, List.filled(each(1, 3), each(Point(60.0, 220.0), Point(65.0, 95.0))))
-  expect hands_blots_down(trained(masters, each(Shape.ring, Shape.frame).stroke(), 20, 12), 20)
+  expect hands_blots_down(
+    row_of(masters, [each(Shape.ring, Shape.frame).stroke()], 12, zeal: 20),
+    20,
+  )
 }
 
 test "blots are the pattern if there are three, and one for every 100 of the line" {
@@ -468,7 +443,7 @@ test "blots are the pattern if there are three, and one for every 100 of the lin
 
 test "a grown tendril stays with its own turn of a spiral" {
   set_time_limit(120s)
-  row = trained(tapped(Sample.vine, []), Shape.spiral.stroke(), 25, 6)
+  row = row_of(tapped(Sample.vine, []), [Shape.spiral.stroke()], 6)
   expect row.map(pupil => pupil.lesson.slips.size) == [1, 1, 2, 3, 4, 5]
 }
 
@@ -487,7 +462,7 @@ fn ruled(rules: [Rule], blot_at: Int) -> Drawing {
 
 test "Pip copies a blot when a long mark runs beside most of the line" {
   rules = [Rule { start: 29, length: 0, height: 0 }, Rule { start: 138, length: 212, height: 0 }]
-  pip = trained(ruled(rules, 110), each(Shape.arch, Shape.ring).stroke(), 25, 1)[0]
+  pip = row_of(ruled(rules, 110), [each(Shape.arch, Shape.ring).stroke()], 1)[0]
   expect not pip.showpiece.blots().is_empty()
 }
 
@@ -497,7 +472,7 @@ test "a blot reaches every frame, whatever long marks lie beside the line" (
   shape: Shape,
 ) {
   set_time_limit(120s)
-  row = trained(ruled(rules, 110 + Int(place) * 3 / 2), shape.stroke(), 25, 3)
+  row = row_of(ruled(rules, 110 + Int(place) * 3 / 2), [shape.stroke()], 3)
 
   // A very long mark is a second running line, and Pip says so if the blot is beyond its ends.
   if row[0].showpiece.running_count() > 1 and row[0].lesson.blots_left_out == 1 { return }
@@ -509,8 +484,6 @@ fn marks_by(pupil: Apprentice) -> List<Line> {
   pupil.showpiece.ink()[pupil.showpiece.running_count()..]
 }
 
-fn on_the_long_guide(ink: List<Line>) -> Drawing { Drawing { guide: track_of(long_guide), ink } }
-
 test "a lone long mark is in every frame, however it grows" (
   length: u8,
   place: u8,
@@ -521,8 +494,8 @@ test "a lone long mark is in every frame, however it grows" (
   set_time_limit(120s)
   long = 52 + Int(length) * 248 / 255
   from = 90 + Int(place) * (460 - long) / 255
-  masters = on_the_long_guide([long_wave(70, 570), dash(from, from + long, 156 + Int(height) / 2)])
-  for pupil in trained(masters, shape.stroke(), zeal, 8) {
+  masters = beside_the_long_wave([dash(from, from + long, 156 + Int(height) / 2)])
+  for pupil in row_of(masters, [shape.stroke()], 8, zeal: zeal) {
     expect pupil.showpiece.running_count() == 1
     expect marks_by(pupil).any(it => not line.is_loop(it))
   }
@@ -560,7 +533,7 @@ test "nor does it on any other stroke" (pattern: Pattern, figure: Figure, seed: 
 test "hoops don't pile up in the points of a star" {
   set_time_limit(120s)
   hoops = List.filled_by(11, i => fixtures.hoop(95 + 45 * i, 255))
-  masters = on_the_long_guide([long_wave(70, 570)] + hoops)
+  masters = beside_the_long_wave(hoops)
   expect keeps_its_number(masters, Figure.star.stroke(136), 5)
 }
 
@@ -576,7 +549,7 @@ test "the ready-made examples keep their look on the ready-made shapes" {
   set_time_limit(120s)
   sample = each(Sample.all)
   for i, shape in Shape.all {
-    ink = trained(tapped(sample, []), shape.stroke(), 25, 6).flat_map(it => it.showpiece.ink())
+    ink = row_of(tapped(sample, []), [shape.stroke()], 6).flat_map(it => it.showpiece.ink())
     expect ink.sum(it => line.length(it)).is_near(F64(ink_in_six_frames(sample)[i]), 0.5)
   }
 }
@@ -594,7 +567,7 @@ fn wandering_coil(seed: Int) -> Line {
 
 fn keeps_half_of_the_dots(stroke: Line) -> Bool {
   dots = List.filled_by(16, i => tap_at(Point(F64(95 + 30 * i), 190.0)))
-  row = trained(on_the_long_guide([long_wave(70, 570)] + dots), stroke, 25, 6)
+  row = row_of(beside_the_long_wave(dots), [stroke], 6)
   row.all(pupil => 2 * pupil.showpiece.blots().size >= row[0].showpiece.blots().size)
 }
 

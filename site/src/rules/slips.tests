@@ -1,4 +1,4 @@
-import ./fixtures { ruler, wave, waves, waves_with_a_blot }
+import ./fixtures { ruler, wave, waves, waves_with_a_diamond }
 import ./study { Drawing }
 
 // The slips of an example on the ruler, as the values of x where each starts and ends.
@@ -14,8 +14,8 @@ test "a steady pattern has no slips" {
   expect slips_in(Drawing { guide: ruler(), ink: [ruler().line()] }).is_empty()
 }
 
-test "a blot is a slip" {
-  [(from, to)] = slips_in(waves_with_a_blot()) else panic("there's one slip")
+test "a diamond is a slip" {
+  [(from, to)] = slips_in(waves_with_a_diamond()) else panic("there's one slip")
   expect 276 <= from <= 294 and 306 <= to <= 324
 }
 
@@ -25,7 +25,7 @@ test "a missed wave is a slip too" {
   expect 240 <= from <= 270 and 290 <= to <= 320
 }
 
-test "a change from one steady pattern to another is no slip, beside a blot" {
+test "a change from one steady pattern to another is no slip, beside a diamond" {
   ink = wave(100, 380, 10.0) + wave(382, 500, 5.0)
   expect slips_in(Drawing { guide: ruler(), ink: [ink, fixtures.diamond()] }).size == 1
 }

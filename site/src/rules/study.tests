@@ -1,4 +1,4 @@
-import ./fixtures { arc, diamond, ruler, through, track_of, wave, waves, waves_with_a_blot }
+import ./fixtures { arc, diamond, ruler, through, track_of, wave, waves, waves_with_a_diamond }
 
 test "a line above the guide is learned as that far to the left" {
   learned = study(Drawing { guide: ruler(), ink: [through([(100, 188), (500, 188)])] })
@@ -27,14 +27,14 @@ test "the undecorated ends of the guide are left off" {
   expect learned.steps.first()?.origin == 26 and learned.steps.last()?.origin == 74
 }
 
-test "a blot hangs from one place" {
-  learned = study(waves_with_a_blot())
-  blot = learned.strands[1]
-  expect blot.all(mark => mark.at == blot[0].at)
-  expect (blot[0].at + F64(learned.steps[0].origin)).is_near(50.0, 0.5)
+test "a diamond hangs from one place" {
+  learned = study(waves_with_a_diamond())
+  strand = learned.strands[1]
+  expect strand.all(mark => mark.at == strand[0].at)
+  expect (strand[0].at + F64(learned.steps[0].origin)).is_near(50.0, 0.5)
 }
 
-test "with only blots, the whole guide is the pattern" {
+test "with only a diamond, the whole guide is the pattern" {
   expect study(Drawing { guide: ruler(), ink: [diamond()] }).steps.size == 100
 }
 

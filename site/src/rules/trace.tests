@@ -1,10 +1,9 @@
-import ./fixtures { Figure, Style, arc, ruler, track_of, waves_with_a_blot }
+import ./fixtures { Figure, Style, arc, row_of, ruler, track_of, waves_with_a_diamond }
 import ./lesson { Lesson }
 import ./point { Point }
-import ./row { Row }
 
 test "every step of a work leads back to the example, even through an enlargement" {
-  example = waves_with_a_blot()
+  example = waves_with_a_diamond()
   done = work.decorate(Lesson(example, zeal: each(0, 40)), track_of(arc(127.0, 1.0)))
   for step in 0..done.guide.steps() {
     found = follow(done, step, example.guide) else panic("step {step} has no source")
@@ -12,11 +11,11 @@ test "every step of a work leads back to the example, even through an enlargemen
   }
 }
 
-test "a blot is traced to the blot" {
-  example = waves_with_a_blot()
+test "a diamond is traced to the diamond" {
+  example = waves_with_a_diamond()
   done = work.decorate(Lesson(example, zeal: 40), track_of(arc(60.0, 1.0)))
-  blot = done.ink().min_by(ink => ink.size) else panic("no ink")
-  spot = track.nearest_spot([done.guide], blot[0].toward(blot[blot.size / 2], 0.5), 60.0)
+  copied = done.ink().min_by(ink => ink.size) else panic("no ink")
+  spot = track.nearest_spot([done.guide], copied[0].toward(copied[copied.size / 2], 0.5), 60.0)
     else panic("far")
   found = follow(done, spot.step, example.guide) else panic("no source")
   expect found.there.point.distance(Point(300.0, 200.0)) <= 8.0
@@ -31,9 +30,7 @@ test "the example's bands divide it evenly" {
 
 test "pointing at any ink lights up that ink" (style: Style, figure: Figure, seed: u16) {
   set_time_limit(120s)
-  var row = Row(style.example(seed), 40)
-  for _ in 0..4 { row.take_on(track_of(figure.stroke(seed))) }
-  pupil = row.apprentices[3]
+  pupil = row_of(style.example(seed), [figure.stroke(seed)], 4, zeal: 40)[3]
   points = pupil.showpiece.ink().flat_map(it => it)
   for i in 0..points.size by 23 {
     spot =

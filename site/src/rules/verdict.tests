@@ -1,7 +1,8 @@
 // What a row of apprentices draws, once the master has praised and scolded.
 import ./enlarge { Zeal }
 import ./fixtures {
-  Figure, Style, arc, dash, hoop, is_inside, long_guide, long_wave, tap_at, through, track_of,
+  Corners, Figure, Style, arc, beside_the_long_wave, cornered, dash, hoop, is_inside, long_wave,
+  on_the_long_guide, row_of, scrawl, tap_at, through, track_of,
 }
 import ./lesson { Lesson }
 import ./line { Line }
@@ -36,7 +37,8 @@ fn with_extras(example: Drawing, extras: [Extra]) -> Drawing {
   Drawing { ..example, ink: example.ink + added }
 }
 
-fn on_the_long_guide(ink: List<Line>) -> Drawing { Drawing { guide: track_of(long_guide), ink } }
+// The master's praise for a stretch of his own example.
+fn praise_for(passage: Passage) -> Verdict { Verdict { apprentice: 0, opinion: :praise, passage } }
 
 // The master's verdict on the odd bit that a place is in.
 fn verdict_at(example: Drawing, opinion: Opinion, x: Int, y: Int) -> Verdict {
@@ -114,7 +116,7 @@ test "scolded ink is never copied, the outlines stay as they were, and lines sti
 }
 
 test "a scolding covers a blot that's added there, but not one that's just beside it" {
-  example = on_the_long_guide([long_wave(70, 570), tap_at(Point(320.0, 190.0))])
+  example = beside_the_long_wave([tap_at(Point(320.0, 190.0))])
   scolding = verdict_at(example, :scolding, 320, 190)
   (x, is_copied) = each((305.0, false), (335.0, false), (290.0, true), (350.0, true))
   more = Drawing { ..example, ink: example.ink + [tap_at(Point(x, 250.0))] }
@@ -122,7 +124,7 @@ test "a scolding covers a blot that's added there, but not one that's just besid
 }
 
 test "a scolding takes in the whole of a lone mark that's drawn across its edge" {
-  example = on_the_long_guide([long_wave(70, 570), tap_at(Point(320.0, 190.0))])
+  example = beside_the_long_wave([tap_at(Point(320.0, 190.0))])
   scolding = verdict_at(example, :scolding, 320, 190)
   more = Drawing { ..example, ink: example.ink + [dash(330, 450, 255)] }
   expect ring_by_pip(more, [scolding]).ink().size == 1
@@ -167,11 +169,9 @@ test "if new ink leaves nothing but what was scolded, he draws nothing, and nor 
     Verdict { apprentice: 0, opinion: :scolding, passage: Passage { from: 0, to: 70 } },
     Verdict { apprentice: 0, opinion: :scolding, passage: Passage { from: 100, to: 115 } },
   ]
-  var row = Row(example, 25)
-  row.take_on(track_of(Shape.ring.stroke()), verdicts: scoldings)
-  row.take_on(track_of(Shape.ring.stroke()))
-  expect row.apprentices.all(pupil => pupil.showpiece.ink().is_empty())
-  expect row.apprentices[0].lesson.reading.bits.map(bit => bit.standing) == [:scolded, :scolded]
+  row = row_of(example, [Shape.ring.stroke()], 2, verdicts: scoldings)
+  expect row.all(pupil => pupil.showpiece.ink().is_empty())
+  expect row[0].lesson.reading.bits.map(bit => bit.standing) == [:scolded, :scolded]
 }
 
 // Whether one stretch of his work has all of a slip that's praised on his ribbon.
@@ -190,12 +190,6 @@ fn cuts_the_praise(pupil: Apprentice) -> Bool {
   pupil.lesson.slips.any(slip => slip.is_praised() and cuts.any(cut => slip.from < cut < slip.to))
 }
 
-fn pip_with(example: Drawing, verdicts: [Verdict], stroke: Line) -> Apprentice {
-  var row = Row(example, 25)
-  row.take_on(track_of(stroke), verdicts: verdicts)
-  row.apprentices[0]
-}
-
 test "a praised bit is copied whole, and so is a lone blot" (
   style: Style,
   extras: Extras,
@@ -207,11 +201,7 @@ test "a praised bit is copied whole, and so is a lone blot" (
   example = with_extras(style.example(seed), extras)
   bits = Reading(example, false).bits
   bit = bits.get(Int(choice) % max(bits.size, 1)) else return
-  pip = pip_with(
-    example,
-    [Verdict { apprentice: 0, opinion: :praise, passage: bit.passage }],
-    shape.stroke(),
-  )
+  pip = row_of(example, [shape.stroke()], 1, verdicts: [praise_for(bit.passage)])[0]
   is_saved = pip.lesson.slips.any(it => it.is_praised() and it.is_for_corners(pip.lesson.ribbon))
   expect copies_the_praise(pip) or is_saved
   expect not cuts_the_praise(pip) and closes_his_lines(pip)
@@ -219,34 +209,30 @@ test "a praised bit is copied whole, and so is a lone blot" (
 }
 
 test "when room is short, a praised bit comes first, then blots, and then lone marks" {
-  example = on_the_long_guide([
-    long_wave(70, 570), dash(110, 170, 185), tap_at(Point(320.0, 190.0)), hoop(480, 180),
-  ])
+  example = beside_the_long_wave([dash(110, 170, 185), tap_at(Point(320.0, 190.0)), hoop(480, 180)])
   (length, blots, marks) = each((130, 0, 1), (260, 1, 1), (390, 1, 2))
-  pip = pip_with(example, [verdict_at(example, :praise, 480, 180)], through([
-    (50, 200),
-    (50 + length, 200),
-  ]))
+  stroke = through([(50, 200), (50 + length, 200)])
+  pip = row_of(example, [stroke], 1, verdicts: [verdict_at(example, :praise, 480, 180)])[0]
   drawn = pip.showpiece.threads().map(it => it.line())
   expect pip.showpiece.blots().size == blots and drawn.size == marks
   expect drawn.count(it => fixtures.is_leaf(it)) == 1
 }
 
 test "a praised bit that's saved for corners doesn't take a blot's turn where there's no corner" {
-  cornered = through([(100, 380), (100, 110), (540, 110)])
   example = Drawing {
     guide: track_of(cornered),
     ink: [cornered, hoop(72, 82), tap_at(Point(320.0, 80.0))],
   }
 
-  pip = pip_with(example, [verdict_at(example, :praise, 72, 82)], through([(50, 200), (200, 200)]))
+  stroke = through([(50, 200), (200, 200)])
+  pip = row_of(example, [stroke], 1, verdicts: [verdict_at(example, :praise, 72, 82)])[0]
   expect pip.showpiece.blots().size == 1 and pip.showpiece.threads().is_empty()
 }
 
 test "a very long praised bit leaves a blot its place on the Ring" {
-  example = on_the_long_guide([long_wave(70, 570), tap_at(Point(555.0, 190.0))])
-  praise = Verdict { apprentice: 0, opinion: :praise, passage: Passage { from: 1, to: 115 } }
-  pip = pip_with(example, [praise], Shape.ring.stroke())
+  example = beside_the_long_wave([tap_at(Point(555.0, 190.0))])
+  praise = praise_for(Passage { from: 1, to: 115 })
+  pip = row_of(example, [Shape.ring.stroke()], 1, verdicts: [praise])[0]
   expect copies_the_praise(pip) and not pip.showpiece.blots().is_empty()
 }
 
@@ -294,28 +280,24 @@ fn widest_hoop(pupil: Apprentice) -> F64 {
 test "a praised hoop grows by the zeal beside a more striking slip, even from the line's very end" {
   set_time_limit(120s)
   x = each(70, 200, 570)
-  example = on_the_long_guide([long_wave(70, 570), hoop(x, 195), tap_at(Point(380.0, 290.0))])
-  var row = Row(example, 20)
-  row.take_on(track_of(Shape.ring.stroke()), verdicts: [verdict_at(example, :praise, x, 195)])
-  for _ in 1..4 { row.take_on(track_of(Shape.ring.stroke())) }
-  for i, pupil in row.apprentices { expect widest_hoop(pupil).is_near(30.0 * (1.2).powi(i), 1.5) }
+  example = beside_the_long_wave([hoop(x, 195), tap_at(Point(380.0, 290.0))])
+  verdicts = [verdict_at(example, :praise, x, 195)]
+  row = row_of(example, [Shape.ring.stroke()], 4, zeal: 20, verdicts: verdicts)
+  for i, pupil in row { expect widest_hoop(pupil).is_near(30.0 * (1.2).powi(i), 1.5) }
 }
 
 test "an heir keeps a praised bit from a corner, on a stroke that has none" {
-  cornered = through([(100, 380), (100, 110), (540, 110)])
   example = Drawing { guide: track_of(cornered), ink: [cornered, hoop(72, 82)] }
-  var row = Row(example, 25)
-  row.take_on(track_of(Shape.frame.stroke()), verdicts: [verdict_at(example, :praise, 72, 82)])
-  for shape in [Shape.frame, Shape.ring] { row.take_on(track_of(shape.stroke())) }
-  expect row.apprentices.map(pupil => pupil.showpiece.threads().size) == [4, 4, 1]
+  strokes = [Shape.frame, :frame, :ring].map(it => it.stroke())
+  row = row_of(example, strokes, 3, verdicts: [verdict_at(example, :praise, 72, 82)])
+  expect row.map(pupil => pupil.showpiece.threads().size) == [4, 4, 1]
 }
 
 test "a new praise replaces what an heir inherited, and a scolding outweighs it" {
   set_time_limit(120s)
-  example = on_the_long_guide([long_wave(70, 570), hoop(200, 185), tap_at(Point(380.0, 190.0))])
-  var row = Row(example, 25)
-  row.take_on(track_of(Shape.ring.stroke()), verdicts: [verdict_at(example, :praise, 200, 185)])
-  picture = next_example(example, row)
+  example = beside_the_long_wave([hoop(200, 185), tap_at(Point(380.0, 190.0))])
+  verdicts = [verdict_at(example, :praise, 200, 185)]
+  picture = row_of(example, [Shape.ring.stroke()], 1, verdicts: verdicts)[0].showpiece.drawing()
   bits = Reading(picture, true).bits
   expect bits.map(bit => bit.standing) == [:inherited, :unjudged, :inherited, :inherited]
 
@@ -329,22 +311,17 @@ test "a new praise replaces what an heir inherited, and a scolding outweighs it"
 
 test "a praised hoop stays praised where it's nearer to another part of the stroke" {
   set_time_limit(120s)
-  example = on_the_long_guide([long_wave(70, 570), hoop(300, 165)])
-  var row = Row(example, 25)
-  stroke = track_of(each(Shape.spiral.stroke(), Figure.eight.stroke(7), Figure.star.stroke(7)))
-  row.take_on(stroke, verdicts: [verdict_at(example, :praise, 300, 165)])
-  for _ in 1..6 { row.take_on(stroke) }
-  for pupil in row.apprentices[1..] {
+  example = beside_the_long_wave([hoop(300, 165)])
+  stroke = each(Shape.spiral.stroke(), Figure.eight.stroke(7), Figure.star.stroke(7))
+  row = row_of(example, [stroke], 6, verdicts: [verdict_at(example, :praise, 300, 165)])
+  for pupil in row[1..] {
     praised = pupil.lesson.reading.bits.filter(bit => bit.standing == :inherited)
     expect praised.all(bit => pupil.example.ink[1..].any(ink => ink.all(it => bit.outline.has(it))))
     expect copies_the_praise(pupil)
   }
 }
 
-type Corners = List<(u8, u8)> where it.size <= 6
 type Anywhere = List<(Opinion, u8, u8)> where it.size <= 3
-
-fn scrawl(corners: Corners) -> Line { corners.map(((x, y)) => Point(F64(x) / 2.0, F64(y) / 2.0)) }
 
 // Ink that's added later can leave a verdict anywhere on the guide, over any ink or none.
 test "any verdicts on any scrawl can be learned from and handed on" (
@@ -410,27 +387,11 @@ test "praise is handed down among long marks, and never grows too long for the R
   plain = Reading(example, false)
   ink = plain.ribbon.ink_by_step().flat_map(it => it)
   tapped = plain.passage_near(ink[Int(choice) * ink.size / 256]) else panic("he copies it")
-  var row = Row(example, zeal)
-  for i in 0..8 {
-    verdicts = [Verdict { apprentice: 0, opinion: :praise, passage: tapped }]
-    row.take_on(track_of(shapes[i % shapes.size].stroke()), verdicts: given_to(verdicts, i))
-  }
-
-  for pupil in row.apprentices {
+  strokes = shapes.map(it => it.stroke())
+  for pupil in row_of(example, strokes, 8, zeal: zeal, verdicts: [praise_for(tapped)]) {
     expect copies_the_praise(pupil)
     expect pupil.lesson.slips.all(slip => slip.length() < 176)
   }
-}
-
-// A row in which Pip was praised for a stretch of the long guide. The shapes take turns.
-fn praised_row(ink: List<Line>, praised: Passage, zeal: Zeal, shapes: [Shape], size: Int) -> Row {
-  var row = Row(on_the_long_guide(ink), zeal)
-  verdicts = [Verdict { apprentice: 0, opinion: :praise, passage: praised }]
-  for i in 0..size {
-    row.take_on(track_of(shapes[i % shapes.size].stroke()), verdicts: given_to(verdicts, i))
-  }
-
-  row
 }
 
 // The steps of each long mark, and the odd bits that have any of them.
@@ -458,8 +419,9 @@ test "a lone mark that meets a praised copy stays whole in one odd bit, and is i
     (dash(185, 279, 178), 99, 5, [Shape.spiral, :heart]),
   )
 
-  row = praised_row([long_wave(70, 570), mark], Passage { from, to: from + 10 }, zeal, shapes, 12)
-  for pupil in row.apprentices {
+  (masters, strokes) = (beside_the_long_wave([mark]), shapes.map(it => it.stroke()))
+  praise = praise_for(Passage { from, to: from + 10 })
+  for pupil in row_of(masters, strokes, 12, zeal: zeal, verdicts: [praise]) {
     expect slips_by_mark(pupil.lesson.reading)
       .all(((own, around)) => is_in_one_odd_bit(own, around))
     expect copies_the_praise(pupil) and not pupil.showpiece.threads().is_empty()
@@ -468,8 +430,9 @@ test "a lone mark that meets a praised copy stays whole in one odd bit, and is i
 
 test "a lone mark stays lone beside a praised mark, however long the two are" {
   ink = [long_wave(70, 570), dash(85, 211, 185), dash(358, 554, 260)]
-  row = praised_row(ink, Passage { from: 70, to: 123 }, 15, [Shape.heart], 2)
-  plain = row.apprentices[1].lesson.reading
+  praise = praise_for(Passage { from: 70, to: 123 })
+  row = row_of(on_the_long_guide(ink), [Shape.heart.stroke()], 2, zeal: 15, verdicts: [praise])
+  plain = row[1].lesson.reading
   expect plain.slips.map(slip => slip.standing) == [:inherited, :unjudged, :inherited]
   expect plain.slips[0].to == plain.slips[1].from and plain.slips[1].has_mark
 }
@@ -482,10 +445,7 @@ test "no verdict on an heir's example splits a lone mark, or is split by it" (
   set_time_limit(120s)
   long = 60 + Int(length) * 220 / 255
   from = 90 + Int(place) * (460 - long) / 255
-  picture = Drawing {
-    ..on_the_long_guide([long_wave(70, 570), dash(from, from + long, 185)]),
-    running: 1,
-  }
+  picture = Drawing { ..beside_the_long_wave([dash(from, from + long, 185)]), running: 1 }
 
   verdicts = stretches.map(((opinion, start, size)) => {
     first = Int(start) % 100
@@ -521,7 +481,8 @@ test "lone marks don't make a praised bit so long that it or a blot is lost" {
 
   var ink = Dashing.beside.ink()
   if has_blot { ink.push(tap_at(Point(485.0, 255.0))) }
-  for pupil in praised_row(ink, praised, zeal, shapes, 12).apprentices {
+  (masters, strokes) = (on_the_long_guide(ink), shapes.map(it => it.stroke()))
+  for pupil in row_of(masters, strokes, 12, zeal: zeal, verdicts: [praise_for(praised)]) {
     expect copies_the_praise(pupil) and pupil.showpiece.blots().is_empty() != has_blot
     expect pupil.lesson.slips.all(slip => slip.length() < 176)
   }
@@ -530,8 +491,10 @@ test "lone marks don't make a praised bit so long that it or a blot is lost" {
 test "scolding any bit on an heir's example changes no outline, among long marks and praise" {
   set_time_limit(120s)
   (dashing, from) = each((Dashing.beside, 1), (Dashing.beside, 49), (Dashing.second_line, 1))
-  row = praised_row(dashing.ink(), Passage { from, to: from + 43 }, 20, [Shape.spiral, :ring], 3)
-  for pupil in row.apprentices[1..] {
+  strokes = [Shape.spiral, :ring].map(it => it.stroke())
+  praise = praise_for(Passage { from, to: from + 43 })
+  row = row_of(on_the_long_guide(dashing.ink()), strokes, 3, zeal: 20, verdicts: [praise])
+  for pupil in row[1..] {
     stretches = pupil.lesson.reading.bits.map(bit => bit.passage)
     for stretch in stretches {
       scolding = Verdict { apprentice: 1, opinion: :scolding, passage: stretch }

@@ -88,10 +88,10 @@ test "all the ink is a copy of ink in the example" {
 }
 
 test "a slip is copied whole, about as often as the example has it" {
-  (radius, blots) = each((40.0, 1), (64.0, 1), (127.0, 2), (191.0, 3))
-  ink = copy_of(fixtures.waves_with_a_blot(), track_of(arc(radius, 1.0))).ink()
-  expect ink.size == 1 + blots
-  expect ink.count(it => line.length(it).is_near(33.9, 0.5)) == blots
+  (radius, copies) = each((40.0, 1), (64.0, 1), (127.0, 2), (191.0, 3))
+  ink = copy_of(fixtures.waves_with_a_diamond(), track_of(arc(radius, 1.0))).ink()
+  expect ink.size == 1 + copies
+  expect ink.count(it => line.length(it).is_near(33.9, 0.5)) == copies
 }
 
 test "a flourish at the example's corner goes on every corner, and not on a ring" {
