@@ -1,6 +1,5 @@
-import json
 import test_tabs { BrowserTab, css, open_tab, wait }
-import ./hands { draw, ink_in, is_near, lines_of, start_drawing, teach_a_rail }
+import ./hands { draw, ink_in, is_near, lines_of, open_saved, start_drawing, tap, teach_a_rail }
 import ./rules/fixtures { through }
 import ./rules/point { Point }
 import ./rules/shapes { Shape }
@@ -20,7 +19,7 @@ test "your own example is a pencil line, then ink, and a tap drops a blot" {
   expect is_near(guide[0], 100, 200) and is_near(guide[guide.size - 1], 500, 200)
 
   draw(tab, "#example", through([(100, 190), (300, 150), (500, 190)]))
-  draw(tab, "#example", through([(400, 100)]))
+  tap(tab, 400, 100)
   [peak, blot] = lines_of(tab, "#example .ink") else panic("two strokes of ink")
   expect is_near(peak[1], 300, 150) and is_near(blot[0], 400, 100)
 
@@ -32,7 +31,7 @@ test "a tap or a flick on a blank example gets advice, and draws nothing" {
   set_time_limit(120s)
   tab = open_tab("/")
   tab.click("Draw your own")
-  draw(tab, "#example", through([(100, 100)]))
+  tap(tab, 100, 100)
   expect tab.is_visible("Draw a plain line first, by dragging across the sheet.")
   draw(tab, "#example", through([(100, 100), (120, 100)]))
   expect tab.is_visible("That line is too short to decorate. Try a longer one.")
@@ -178,9 +177,6 @@ test "no words lie over the ink, on any shape and however far from it the ink is
     handed: Workshop().handed[..1],
   }
 
-  tab = test_tabs.open_blank_tab()
-  tab.store(:local, "workshop", json.encode(shop))
-  tab.visit("/")
-  wait(1s)
+  tab = open_saved(shop)
   expect not ink_in(tab, "#sheet").is_empty() and not words_cover_ink(tab)
 }

@@ -1,12 +1,11 @@
 // What becomes of a blot that's tapped onto the example.
 import test_tabs { BrowserTab, css, open_tab, wait }
-import ./hands { draw, frame, hand_on, ink_in, lines_of, open_fresh, press, remark }
-import ./rules/fixtures { blot_scale, is_whole_blot, through, wave }
+import ./hands { draw, frame, hand_on, ink_in, lines_of, open_fresh, press, remark, tap }
+import ./rules/fixtures { through, wave }
 import ./rules/line { Line }
+import ./rules/measures { blot_scale, blots_in, is_whole_blot }
 
 with test_tabs
-
-fn tap(tab: BrowserTab, x: Int, y: Int) { draw(tab, "#example", through([(x, y)])) }
 
 fn is_one_loop_and_whole_blots(ink: [Line]) -> Bool {
   others = ink.filter(it => not is_whole_blot(it))
@@ -69,8 +68,6 @@ test "each of Hob's blots is traced to a whole blot in Wat's picture" {
 
   expect unlit.is_empty()
 }
-
-fn blots_in(ink: [Line]) -> List<Line> { ink.filter(it => is_whole_blot(it)) }
 
 test "a blot on the pencil line is counted and copied, beside the larger double curl" {
   set_time_limit(120s)

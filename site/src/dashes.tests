@@ -1,8 +1,9 @@
 // A dash that Pip promises to keep is in every frame.
-import test_tabs { BrowserTab, css }
+import test_tabs { BrowserTab }
 import ./hands { draw, frames, open_fresh, open_saved, press }
-import ./rules/fixtures { dash, is_whole_blot, long_guide, long_wave, through }
+import ./rules/fixtures { dash, long_guide, long_wave, through }
 import ./rules/line { Line }
+import ./rules/measures { is_whole_blot }
 import ./rules/workshop { Workshop }
 
 with test_tabs

@@ -1,8 +1,9 @@
 // An example whose guide doesn't quite close.
 import test_tabs
 import ./hands { frames, open_saved }
-import ./rules/fixtures { furthest_from, nearly_closed, once_round, wave_round_it }
+import ./rules/fixtures { nearly_closed, once_round, wave_round_it }
 import ./rules/line
+import ./rules/measures { furthest_from }
 import ./rules/shapes { Shape }
 import ./rules/workshop { Workshop }
 

@@ -17,6 +17,8 @@ pub fn draw(tab: BrowserTab, sheet: Str, stroke: [Point]) {
   tab.pointer_up()
 }
 
+pub fn tap(tab: BrowserTab, x: Int, y: Int) { draw(tab, "#example", through([(x, y)])) }
+
 // The lines of the one path that matches. A closed one ends with its first point.
 pub fn lines_of(tab: BrowserTab, path: Str) -> List<Line> {
   text = tab.attribute(css(path), "d") else panic("that isn't a path")
@@ -60,6 +62,9 @@ pub fn hand_on(tab: BrowserTab, shape: Str) {
 }
 
 pub fn remark(tab: BrowserTab) -> Text { tab.texts(css(".remark")).join("") }
+
+// What the page says of the stretch that's being traced.
+pub fn caption(tab: BrowserTab) -> Text { tab.texts(css(".tracer p")).join("") }
 
 // Opens the page, and draws an example whose ink is a level line 15 above its guide.
 pub fn teach_a_rail() -> BrowserTab {

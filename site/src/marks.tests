@@ -1,11 +1,10 @@
 // What becomes of a mark that's drawn beside the example's line, and what Pip says of it.
 import test_tabs { BrowserTab, wait }
-import ./hands { draw, draw_your_own, frame, hand_on, ink_in, open_fresh, open_saved, remark }
-import ./rules/fixtures {
-  cornered, dash, hoop, is_whole_blot, long_guide, long_wave, on_the_long_guide, through,
-}
+import ./hands { draw, draw_your_own, frame, hand_on, ink_in, open_fresh, open_saved, remark, tap }
+import ./rules/fixtures { cornered, dash, hoop, long_guide, long_wave, on_the_long_guide, through }
 import ./rules/lesson { Lesson }
 import ./rules/line { Line }
+import ./rules/measures { is_whole_blot }
 import ./rules/shapes { Shape }
 import ./rules/workshop { Workshop }
 
@@ -68,7 +67,7 @@ test "a hoop that's level with the line's end is kept, as Pip promises" {
 test "Pip accounts for both a hoop and a blot that he leaves out, and his advice works" {
   set_time_limit(120s)
   tab = open_with(long_guide, [long_wave(70, 420), hoop(500, 220)])
-  draw(tab, "#example", through([(550, 220)]))
+  tap(tab, 550, 220)
   wait(1s)
   expect remark(tab)
     == "“I'm leaving out the mark and the blot beyond the ends of your line. Ink on past them, and I'll take them in.”"

@@ -2,9 +2,12 @@
 import json
 import math { tau }
 import test_tabs { BrowserTab, css, open_blank_tab, wait }
-import ./hands { draw, frame, frames, ink_in, open_fresh, press, press_by_keyboard }
-import ./rules/fixtures { is_whole_blot, through }
+import ./hands {
+  caption, draw, frame, frames, ink_in, lines_of, open_fresh, open_saved, press, press_by_keyboard,
+}
+import ./rules/fixtures { through }
 import ./rules/line { Line }
+import ./rules/measures { furthest_from, is_whole_blot }
 import ./rules/point { Point }
 import ./rules/workshop { Workshop }
 import ./svg
@@ -12,9 +15,9 @@ import ./svg
 with test_tabs
 
 // It's 160 wide and 220 tall, and goes clockwise from the top.
-fn oval(x: F64, points: Int = 60) -> Line {
-  List.filled_by(points + 1, i => {
-    angle = tau * F64(i) / F64(points)
+fn oval(x: F64) -> Line {
+  List.filled_by(61, i => {
+    angle = tau * F64(i) / 60.0
     Point(x + 80.0 * angle.sin(), 220.0 - 110.0 * angle.cos())
   })
 }
@@ -26,16 +29,15 @@ fn ink_on(tab: BrowserTab, x: F64) -> List<Line> {
   ink_in(tab, "#sheet g:nth-child({if x == left { 1 } else { 2 }} of .stroke)")
 }
 
-// How far the ink gets from its oval. It has to be one closed line.
-fn reach(tab: BrowserTab, x: F64) -> F64 {
+// Whether the ink on an oval gets about this far from it. It has to be one closed line.
+fn reaches(tab: BrowserTab, x: F64, distance: F64) -> Bool {
   [ink] = ink_on(tab, x) else panic("one line")
   expect line.is_loop(ink)
-  stroke = oval(x, points: 300)
-  ink.map(point => stroke.map(it => it.distance(point)).min() else 0.0).max() else 0.0
+  furthest_from(oval(x), ink).is_near(distance, 3.0)
 }
 
 fn reaches_are(tab: BrowserTab, on_the_left: F64, on_the_right: F64) -> Bool {
-  reach(tab, left).is_near(on_the_left, 3.0) and reach(tab, right).is_near(on_the_right, 3.0)
+  reaches(tab, left, on_the_left) and reaches(tab, right, on_the_right)
 }
 
 fn seat(tab: BrowserTab, name: Str) { press(tab, "Seat {name} at the desk") }
@@ -152,7 +154,7 @@ test "a signed stroke is handed on as it stands, by its signer" {
   tab = set_up()
   (signed, row) = (ink_on(tab, right), frames(tab))
   press(tab, "Hand it on")
-  expect tab.is_visible("Col's sheet") and hands.lines_of(tab, "#example .ink") == signed
+  expect tab.is_visible("Col's sheet") and lines_of(tab, "#example .ink") == signed
   expect frames(tab) == row[..5] + [signed] and ink_on(tab, right) == signed
 }
 
@@ -203,8 +205,6 @@ test "on a phone, a finger picks a stroke and signs it" {
   expect tab.is_visible("Sign it")
 }
 
-fn caption(tab: BrowserTab) -> Text { tab.texts(css(".tracer p")).join("") }
-
 // All that shows where the traced stretch came from.
 fn trace_shown(tab: BrowserTab) -> (Text, List<List<Line>>, List<Text?>) {
   paths = ["#sheet .traced", "#example .traced", "#example .ink:not(.traced)"]
@@ -212,7 +212,7 @@ fn trace_shown(tab: BrowserTab) -> (Text, List<List<Line>>, List<Text?>) {
     tab.attribute(css("#frame-{i} .marker"), "cx")
   })
 
-  (caption(tab), paths.map(path => hands.lines_of(tab, path)), markers)
+  (caption(tab), paths.map(path => lines_of(tab, path)), markers)
 }
 
 test "a signed stroke is traced just as it would be with its signer seated" {
@@ -221,7 +221,7 @@ test "a signed stroke is traced just as it would be with its signer seated" {
     each(("Giles", "Pip", "a bend in Ned's work"), ("Pip", "Wat", "a straight in your example"))
   tab = open_with_ovals(open_blank_tab())
   seat(tab, other)
-  own_example = hands.lines_of(tab, "#example .ink")
+  own_example = lines_of(tab, "#example .ink")
   seat(tab, signer)
   press(tab, "Sign it")
   tab.type("Trace", "40")
@@ -230,19 +230,18 @@ test "a signed stroke is traced just as it would be with its signer seated" {
   expect tab.count(css(".borrowed")) == 0
 
   seat(tab, other)
-  expect hands.lines_of(tab, "#example .ink") == own_example
+  expect lines_of(tab, "#example .ink") == own_example
   tab.type("Trace", "40")
   expect trace_shown(tab) == seated and tab.is_visible("{signer}'s example")
   tab.focus("Clear")
-  expect hands.lines_of(tab, "#example .ink") == own_example
+  expect lines_of(tab, "#example .ink") == own_example
 }
 
 test "a signer's example moves nothing on a phone, takes no ink, and is easily put away" {
   set_time_limit(120s)
   tab = open_on_a_phone()
   for label in ["Seat Giles at the desk", "Sign it", "Seat Pip at the desk"] { tab.tap(label) }
-  (own_example, size) =
-    (hands.lines_of(tab, "#example .ink"), tab.bounding_box(css(".desks")).height)
+  (own_example, size) = (lines_of(tab, "#example .ink"), tab.bounding_box(css(".desks")).height)
   for target in [css("#example"), css(".odd-bits-switch input"), css("li:nth-child(2) .frame")] {
     touch(tab, right)
     expect tab.is_visible("Giles's example") and not tab.overflows_horizontally(css("html"))
@@ -252,15 +251,12 @@ test "a signer's example moves nothing on a phone, takes no ink, and is easily p
   }
 
   tab.tap("Seat Pip at the desk")
-  expect hands.lines_of(tab, "#example .ink") == own_example
+  expect lines_of(tab, "#example .ink") == own_example
 }
 
 test "signing moves no button, even for the longest name" {
   set_time_limit(120s)
-  shop = Workshop { ..Workshop(), handed: List.filled(8, oval(left)) }
-  tab = open_blank_tab()
-  tab.store(:local, "workshop", json.encode(shop))
-  tab.visit("/")
+  tab = open_saved(Workshop { ..Workshop(), handed: List.filled(8, oval(left)) })
   tab.resize(each(360, 1100), 740)
   seat(tab, "Perkin")
   before = tab.bounding_box("Sign it")
@@ -324,14 +320,14 @@ test "whoever signed, is seated or is traced, a stroke has colors just if its ex
   var shop = Workshop { ..Workshop(), strokes: [oval(left), oval(right)] }
   shop.handed.truncate(names.size)
   for stroke, signer in signers { shop.sign(stroke, signer) }
-  tab = hands.open_saved(shop)
-  examples = [hands.lines_of(tab, "#example .ink"), frame(tab, 0), frame(tab, 1)]
+  tab = open_saved(shop)
+  examples = [lines_of(tab, "#example .ink"), frame(tab, 0), frame(tab, 1)]
   press(tab, "Color by source")
   for seated, name in names {
     seat(tab, name)
     for is_traced in [false, true] {
       if is_traced { tab.type("Trace", "{40 + seated}") } else { tab.focus("Clear") }
-      shown = hands.lines_of(tab, "#example .ink:not(.traced)")
+      shown = lines_of(tab, "#example .ink:not(.traced)")
       due = signers.map(signer => examples[signer else seated] == shown)
       expect colored(tab) == [true, due[0], due[1]]
       expect color_advice(tab).is_empty() == due.all(it => it)

@@ -1,6 +1,7 @@
 import test_tabs { BrowserTab, css, open_blank_tab, open_tab, wait }
-import ./hands { draw, lines_of, open_fresh, press }
-import ./rules/fixtures { is_whole_blot, through }
+import ./hands { draw, lines_of, open_fresh, press, tap }
+import ./rules/fixtures { through }
+import ./rules/measures { is_whole_blot }
 
 with test_tabs
 
@@ -118,7 +119,7 @@ test "a stroke that the inkwell can't finish is dropped whole, and a blot still 
   expect tab.is_visible("The inkwell is dry. Wipe the ink to start again.")
   expect lines_of(tab, "#example .ink").size == 3
 
-  draw(tab, "#example", through([(320, 60)]))
+  tap(tab, 320, 60)
   drawn = lines_of(tab, "#example .ink")
   expect drawn.size == 4 and is_whole_blot(drawn[3])
 }

@@ -2,8 +2,9 @@
 import math { tau }
 import test_tabs { wait }
 import ./hands { draw, frames, open_fresh, open_saved, press }
-import ./rules/fixtures { is_whole_blot, long_guide, long_wave, tap_at, through }
+import ./rules/fixtures { long_guide, long_wave, tap_at, through }
 import ./rules/line
+import ./rules/measures { is_whole_blot }
 import ./rules/point { Point }
 import ./rules/shapes { polar }
 import ./rules/sheet

@@ -2,21 +2,15 @@
 import test_tabs { BrowserTab, css, open_blank_tab, wait }
 import ./hands {
   draw, draw_your_own, frame, frames, ink_in, lines_of, open_fresh, press, press_by_keyboard,
-  remark,
+  remark, tap,
 }
-import ./rules/fixtures {
-  cornered, hoop, is_inside, is_leaf, is_whole_blot, long_guide, long_wave, through,
-}
+import ./rules/fixtures { cornered, hoop, long_guide, long_wave, through }
 import ./rules/line { Line }
+import ./rules/measures { furthest_from, is_inside, is_leaf, is_whole_blot, middle_of }
 import ./rules/point { Point }
 import ./rules/shapes { Shape }
 
 with test_tabs
-
-fn tap(tab: BrowserTab, x: Int, y: Int) {
-  draw(tab, "#example", through([(x, y)]))
-  wait(1s)
-}
 
 // The outlines on the example, in the order of their numbers.
 fn outlines(tab: BrowserTab) -> List<Line> {
@@ -46,6 +40,7 @@ test "the switch outlines the odd bits, and meanwhile the example takes no ink" 
 
   draw(tab, "#example", through([(100, 300), (300, 250), (500, 300)]))
   tap(tab, 300, 380)
+  wait(1s)
   expect lines_of(tab, "#example .ink") == ink and frames(tab) == before
   expect tab.is_disabled("Undo")
 
@@ -76,6 +71,7 @@ const double_curl = Point(205.0, 95.0)
 fn open_with_a_blot() -> BrowserTab {
   tab = open_fresh()
   tap(tab, 160, 260)
+  wait(1s)
   press(tab, "Show odd bits")
   tab
 }
@@ -84,26 +80,21 @@ fn has_blot(ink: [Line]) -> Bool { ink.any(it => is_whole_blot(it)) }
 
 const ring = line.resampled(Shape.ring.stroke(), 600)
 
-// How far the running line strays from the Ring.
-fn reach(ink: [Line]) -> F64 {
-  ink[0].map(point => ring.map(it => it.distance(point)).min() else 0.0).max() else 0.0
-}
-
 fn expect_a_growing_double_curl_and_a_blot(tab: BrowserTab) {
   all = frames(tab)
   for ink in all {
     expect line.is_loop(ink[0]) and ink.size > 1 and ink[1..].all(it => is_whole_blot(it))
-    expect reach(ink) > 25.0
   }
 
-  expect reach(all[0]).is_near(27.0, 1.5) and reach(all[5]) >= 65.0
+  reaches = all.map(ink => furthest_from(Shape.ring.stroke(), ink[0]))
+  expect reaches.all(it => it > 25.0) and reaches[0].is_near(27.0, 1.5) and reaches[5] >= 65.0
 }
 
 test "a praised double curl reaches every frame beside a blot, and its copies show as praised" {
   set_time_limit(120s)
   tab = open_with_a_blot()
   expect number_at(tab, 160, 260) == 1 and number_at(tab, 205, 95) == 2
-  expect reach(frame(tab, 1)) < 20.0 and tab.is_disabled("Praise")
+  expect furthest_from(Shape.ring.stroke(), frame(tab, 1)[0]) < 20.0 and tab.is_disabled("Praise")
   press(tab, "Odd bit 2, unjudged")
   press(tab, "Praise")
   expect remark(tab)
@@ -140,7 +131,8 @@ test "scolded bits are left out, keep their outlines, and come back when that's 
   expect remark(tab)
     == "“That one odd bit is my favorite. I'll be sure to keep it in.” “I'm leaving out the one scolded bit.”"
   expect has_blot(lines_of(tab, "#example .ink"))
-  expect frames(tab).all(ink => not has_blot(ink) and reach(ink) > 25.0)
+  expect frames(tab)
+    .all(ink => not has_blot(ink) and furthest_from(Shape.ring.stroke(), ink[0]) > 25.0)
 
   judge_at(tab, double_curl, "Scold")
   expect remark(tab) == "“I'm leaving out the 2 scolded bits.”"
@@ -203,6 +195,7 @@ test "scolding the only ink is refused, and takes no step" {
   press(tab, "Draw your own")
   draw(tab, "#example", long_guide)
   tap(tab, 320, 190)
+  wait(1s)
   press(tab, "Show odd bits")
   judge_at(tab, Point(320.0, 190.0), "Scold")
   expect tab.has_text(css(".toast"), "That would leave him too little to decorate with.")
@@ -242,6 +235,7 @@ test "a keyboard can praise, and the verdict outlasts new ink and a reload, unti
   expect tab.is_focused("Praise")
   press_by_keyboard(tab, "Show odd bits", "space")
   tap(tab, 160, 260)
+  wait(1s)
   tab.reload()
   wait(1s)
   expect_a_growing_double_curl_and_a_blot(tab)
@@ -261,9 +255,10 @@ test "an ordinary leaf can be praised and grows, until another praise replaces i
   tab = open_fresh()
   for label in ["Vine", "Show odd bits"] { press(tab, label) }
   place = Point(69.0, 279.0)
-  leaf = lines_of(tab, "#example .ink")[1..].min_by(it => fixtures.middle_of(it).distance(place))
+  leaf = lines_of(tab, "#example .ink")[1..].min_by(it => middle_of(it).distance(place))
     else panic("no leaf")
   tap(tab, 69, 279)
+  wait(1s)
   expect outlines(tab).size == 1 and tab.is_disabled("Scold")
   press(tab, "Praise")
   expect standings(tab) == ["praised", "unjudged"] and number_at(tab, 205, 90) == 2
@@ -272,7 +267,7 @@ test "an ordinary leaf can be praised and grows, until another praise replaces i
   expect frame(tab, 5)[1..].any(it => {
     is_leaf(it)
       and line.length(it) >= 2.0 * line.length(leaf)
-      and not is_inside(fixtures.middle_of(it), ring)
+      and not is_inside(middle_of(it), ring)
   })
 
   // It's only an odd bit while it's praised.
@@ -343,6 +338,7 @@ test "Pip and Odo count the praised bits apart from the others" {
   tab = open_fresh()
   draw_your_own(tab, long_guide, [long_wave(70, 570)])
   for x in [150, 490] { tap(tab, x, 185) }
+  wait(1s)
   press(tab, "Show odd bits")
   judge_at(tab, long_wave(320, 320)[0], "Praise")
   expect remark(tab)

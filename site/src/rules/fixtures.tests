@@ -104,65 +104,6 @@ pub fn tap_at(place: Point) -> Line {
   shop.ink[shop.ink.size - 1]
 }
 
-const fresh_blot = tap_at(Point(300.0, 200.0))
-
-// How many times larger a line is than a fresh blot.
-pub fn blot_scale(ink: [Point]) -> F64 { line.length(ink) / line.length(fresh_blot) }
-
-// Whether a line is a fresh blot that's only been moved, turned and enlarged. Then all the
-// distances within it have grown alike.
-pub fn is_whole_blot(ink: [Point]) -> Bool {
-  scale = blot_scale(ink)
-  if scale < 0.9 { return false }
-  (here, there) = (line.resampled(ink, 20), line.resampled(fresh_blot, 20))
-  for i in 0..=20 {
-    for j in 0..i {
-      if not (here[i].distance(here[j]) / scale).is_near(there[i].distance(there[j]), 0.8) {
-        return false
-      }
-    }
-  }
-
-  true
-}
-
-pub fn middle_of(points: [Point]) -> Point {
-  Point(points.sum(it => it.x), points.sum(it => it.y)).times(1.0 / F64(points.size))
-}
-
-// The longest run of a vine's stem that has no other ink within 12 of it, and no corner within 50.
-pub fn longest_bare_run(vine: [Line], corners: [Point]) -> F64 {
-  (stem, growth) = (line.resampled(vine[0], 400)[..400], vine[1..].flat_map(it => it))
-  is_bare = stem.map(place => {
-    growth.all(it => it.distance(place) > 12.0) and corners.all(it => it.distance(place) > 50.0)
-  })
-
-  var run = 0, longest = 0
-  for bare in if line.is_loop(vine[0]) { is_bare + is_bare } else { is_bare } {
-    run = if bare { run + 1 } else { 0 }
-    longest = max(longest, run)
-  }
-
-  F64(longest) * line.length(vine[0]) / 400.0
-}
-
-// A leaf ends where it began, and a tendril doesn't.
-pub fn is_leaf(ink: [Point]) -> Bool { ink[0].distance(ink[ink.size - 1]) < 2.0 }
-
-// The least distance between the middles of two of a vine's leaves, that have no corner within 50.
-pub fn least_leaf_gap(vine: [Line], corners: [Point]) -> F64 {
-  middles = vine[1..]
-    .filter(it => is_leaf(it))
-    .map(it => middle_of(it))
-    .filter(middle => corners.all(it => it.distance(middle) > 50.0))
-  var least = F64.infinity()
-  for i, middle in middles {
-    for other in middles[..i] { least = min(least, middle.distance(other)) }
-  }
-
-  least
-}
-
 // The star that the double curls once turned to scratches on.
 pub fn pentacle() -> Line {
   through([
@@ -225,18 +166,6 @@ pub fn Style.example(self, seed: u16) -> Drawing {
   }
 
   Drawing { guide, ink: [ink] }
-}
-
-// Whether a place is inside a closed line, by how often a ray from it crosses the line.
-pub fn is_inside(place: Point, ring: [Point]) -> Bool {
-  var crossings = 0
-  for i in 1..ring.size {
-    (a, b) = (ring[i - 1], ring[i])
-    if (a.y > place.y) == (b.y > place.y) { continue }
-    if a.toward(b, (place.y - a.y) / (b.y - a.y)).x > place.x { crossings += 1 }
-  }
-
-  crossings % 2 == 1
 }
 
 // A stroke that goes over itself, or close by. A seed decides its size, how many passes it makes
@@ -304,12 +233,6 @@ pub fn wave_round_it(from: F64, to: F64) -> Line {
 }
 
 pub const once_round = tau * 140.0
-
-// How far the ink gets from a stroke.
-pub fn furthest_from(stroke: [Point], ink: [Point]) -> F64 {
-  places = track_of(stroke).line()
-  ink.map(point => places.map(it => it.distance(point)).min() else 0.0).max() else 0.0
-}
 
 pub type Corners = List<(u8, u8)> where it.size <= 6
 

@@ -1,9 +1,8 @@
 import json
-import ./fixtures {
-  furthest_from, hoop, nearly_closed, once_round, tap_at, track_of, wave_round_it,
-}
+import ./fixtures { hoop, nearly_closed, once_round, tap_at, track_of, wave_round_it }
 import ./lesson { Lesson }
 import ./line
+import ./measures { furthest_from }
 import ./passage { Passage }
 import ./reading { Reading }
 import ./shapes { Shape }

@@ -1,23 +1,15 @@
 // Measures what each apprentice draws against the picture that he was shown. The lengths are in the
 // sheet's units, where the pen is about 2 wide and an ordinary curl about 20.
 import ./enlarge { Zeal }
-import ./fixtures { Figure, Style, middle_of, row_of }
+import ./fixtures { Figure, Style, row_of }
 import ./line { Line }
+import ./measures { least_leaf_gap, longest_bare_run, middle_of, traced_lines }
 import ./patch
 import ./point { Point }
 import ./row { Apprentice }
 import ./shapes { Shape }
 import ./study { Drawing }
-import ./trace
 import ./track { Track }
-
-// Each line that tracing lights up on his work, with the line that it lights up on his example.
-fn traced_lines(pupil: Apprentice) -> List<(Line, Line)> {
-  pupil.showpiece.patches.flat_map(part => {
-    found = trace.follow(pupil.showpiece, part.stretch.at, pupil.example.guide) else panic("lost")
-    List.filled_by(found.copied.size, i => (found.copied[i], found.source[i]))
-  })
-}
 
 // How far a copy's points typically are from its source's, once that's been moved, turned and
 // enlarged to fit as well as it can.
@@ -230,8 +222,8 @@ test "away from corners, a vine has no bare stem and no leaf on another" (
   set_time_limit(120s)
   for pupil in row_of(Style.ready_made(:vine).example(0), [shape.stroke()], 6, zeal: zeal) {
     (vine, corners) = (pupil.showpiece.ink(), corners_of(pupil.showpiece.guide))
-    expect fixtures.longest_bare_run(vine, corners) <= 50.0
-    expect fixtures.least_leaf_gap(vine, corners) > 7.0
+    expect longest_bare_run(vine, corners) <= 50.0
+    expect least_leaf_gap(vine, corners) > 7.0
   }
 }
 

@@ -1,4 +1,5 @@
-import ./fixtures { arc, is_inside, tap_at, track_of, waves }
+import ./fixtures { arc, tap_at, track_of, waves }
+import ./measures { is_inside }
 import ./point { Point }
 
 fn with_blots(example: Drawing, places: [Point]) -> Drawing {

@@ -1,11 +1,11 @@
 import math { tau }
 import random
 import ./fixtures {
-  Corners, Figure, Pattern, Style, Tangle, arc, beside_the_long_wave, blot_scale, dash,
-  furthest_from, is_whole_blot, row_of, scrawl, tap_at, through, tiny_stroke, track_of, waves,
-  waves_with_a_diamond,
+  Corners, Figure, Pattern, Style, Tangle, arc, beside_the_long_wave, dash, row_of, scrawl, tap_at,
+  through, tiny_stroke, track_of, waves, waves_with_a_diamond,
 }
 import ./line { Line }
+import ./measures { blot_scale, furthest_from, is_whole_blot, traced_lines }
 import ./point { Point }
 import ./samples { Sample }
 import ./shapes { Shape }
@@ -348,15 +348,7 @@ fn is_diamond(ink: Line) -> Bool {
 
 // Each blot that he drew, with the blot in his example that it's traced to.
 fn traced_blots(pupil: Apprentice) -> List<(Line, Line)> {
-  var pairs = List<(Line, Line)>()
-  for part in pupil.showpiece.patches {
-    found = trace.follow(pupil.showpiece, part.stretch.at, pupil.example.guide) else continue
-    for i, ink in found.copied {
-      if is_whole_blot(ink) { pairs.push((ink, found.source[i])) }
-    }
-  }
-
-  pairs
+  traced_lines(pupil).filter(it => is_whole_blot(it.0))
 }
 
 // A blot grows by the zeal, but only until its far side is 78 from the guide.

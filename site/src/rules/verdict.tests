@@ -1,12 +1,13 @@
 // What a row of apprentices draws, once the master has praised and scolded.
 import ./enlarge { Zeal }
 import ./fixtures {
-  Corners, Figure, Style, arc, beside_the_long_wave, cornered, dash, hoop, is_inside, long_wave,
+  Corners, Figure, Style, arc, beside_the_long_wave, cornered, dash, hoop, long_wave,
   on_the_long_guide, row_of, scrawl, tap_at, through, track_of,
 }
 import ./lesson { Lesson }
 import ./line { Line }
 import ./lone { Span }
+import ./measures { is_inside, is_leaf, traced_lines }
 import ./point { Point }
 import ./ribbon
 import ./reading { Bit, Reading }
@@ -14,7 +15,6 @@ import ./row { Apprentice, Row }
 import ./shapes { Shape }
 import ./slips { Slip }
 import ./study { Drawing }
-import ./trace
 import ./track { Track }
 import ./work { Work }
 
@@ -50,19 +50,11 @@ fn ring_by_pip(example: Drawing, verdicts: [Verdict]) -> Work {
   work.decorate(Lesson(example, verdicts: verdicts), track_of(Shape.ring.stroke()))
 }
 
-// All the ink that tracing lights up on his example.
-fn sources_of(pupil: Apprentice) -> Line {
-  pupil.showpiece.patches.flat_map(part => {
-    found = trace.follow(pupil.showpiece, part.stretch.at, pupil.example.guide) else panic("lost")
-    found.source.flat_map(it => it)
-  })
-}
-
 // He copied nothing inside a scolded outline, unless another outline has it too.
 fn heeds_his_scoldings(pupil: Apprentice) -> Bool {
   bits = pupil.lesson.reading.bits
   scolded = bits.filter(bit => bit.standing == :scolded).map(bit => bit.outline.line())
-  sources_of(pupil).all(point => {
+  traced_lines(pupil).flat_map(it => it.1).all(point => {
     not scolded.any(it => is_inside(point, it))
       or bits.any(bit => bit.standing != :scolded and bit.outline.has(point, slack: 4.0))
   })
@@ -215,7 +207,7 @@ test "when room is short, a praised bit comes first, then blots, and then lone m
   pip = row_of(example, [stroke], 1, verdicts: [verdict_at(example, :praise, 480, 180)])[0]
   drawn = pip.showpiece.threads().map(it => it.line())
   expect pip.showpiece.blots().size == blots and drawn.size == marks
-  expect drawn.count(it => fixtures.is_leaf(it)) == 1
+  expect drawn.count(it => is_leaf(it)) == 1
 }
 
 test "a praised bit that's saved for corners doesn't take a blot's turn where there's no corner" {

@@ -1,16 +1,18 @@
-import json
-import test_tabs { BrowserTab, css, open_blank_tab, open_tab, wait }
-import ../hands { draw, frame, hand_on, ink_in, lines_of, remark, teach_a_rail }
-import ../rules/fixtures { is_leaf, least_leaf_gap, longest_bare_run, pentacle, through }
+import test_tabs { BrowserTab, css, open_tab, wait }
+import ../hands { draw, frame, hand_on, ink_in, lines_of, open_saved, remark, tap, teach_a_rail }
+import ../rules/fixtures { pentacle, through }
 import ../rules/line { Line }
+import ../rules/measures { is_leaf, is_whole_blot, least_leaf_gap, longest_bare_run }
 import ../rules/samples { Sample }
 import ../rules/shapes { Shape }
 import ../rules/workshop { Workshop }
 
 with test_tabs
 
-fn blots(ink: [Line]) -> List<F64> {
-  ink.map(it => line.length(it)).filter(length => length < 600.0)
+// Expects all but the zigzag to be whole blots, and returns their lengths.
+fn blot_lengths(ink: [Line]) -> List<F64> {
+  expect line.length(ink[0]) >= 600.0 and ink[1..].all(it => is_whole_blot(it))
+  ink[1..].map(it => line.length(it))
 }
 
 fn open_zigzag() -> BrowserTab {
@@ -23,10 +25,10 @@ fn open_zigzag() -> BrowserTab {
 test "along the row, one small blot becomes many large ones" {
   set_time_limit(120s)
   tab = open_zigzag()
-  expect List.filled_by(6, i => blots(frame(tab, i)).size) == [1, 2, 3, 4, 5, 7]
-  first = blots(frame(tab, 0))[0]
-  expect blots(frame(tab, 1)).all(length => (length / first).is_near(1.25, 0.03))
-  expect blots(frame(tab, 5)).all(length => length / first > 2.5)
+  expect List.filled_by(6, i => blot_lengths(frame(tab, i)).size) == [1, 2, 3, 4, 5, 7]
+  first = blot_lengths(frame(tab, 0))[0]
+  expect blot_lengths(frame(tab, 1)).all(length => (length / first).is_near(1.25, 0.03))
+  expect blot_lengths(frame(tab, 5)).all(length => length / first > 2.5)
 }
 
 test "with no zeal, the last frame has the same blot as the first" {
@@ -35,8 +37,8 @@ test "with no zeal, the last frame has the same blot as the first" {
   tab.type("Zeal", "0")
   wait(1s)
   expect tab.is_visible("slips grow 0%")
-  [last] = blots(frame(tab, 5)) else panic("one blot")
-  expect last.is_near(blots(frame(tab, 0))[0], 2.0)
+  [last] = blot_lengths(frame(tab, 5)) else panic("one blot")
+  expect last.is_near(blot_lengths(frame(tab, 0))[0], 2.0)
 }
 
 test "a seated apprentice's example is the frame before his, and his sheet matches his own frame" {
@@ -193,7 +195,7 @@ fn shows_all_its_ink(tab: BrowserTab, apprentice: Int) -> Bool {
 test "a blot that's far from the line is inside every frame" {
   set_time_limit(120s)
   tab = teach_a_rail()
-  draw(tab, "#example", through([(300, 60)]))
+  tap(tab, 300, 60)
   wait(1s)
   for apprentice in 0..6 {
     expect frame(tab, apprentice).size > 1 and shows_all_its_ink(tab, apprentice)
@@ -210,9 +212,6 @@ test "a frame shows all of its ink, however far from the line that was drawn" {
     handed: List.filled(2, each(Shape.all).stroke()),
   }
 
-  tab = open_blank_tab()
-  tab.store(:local, "workshop", json.encode(shop))
-  tab.visit("/")
-  wait(1s)
+  tab = open_saved(shop)
   expect shows_all_its_ink(tab, 0) and shows_all_its_ink(tab, 1)
 }

@@ -1,5 +1,5 @@
 import test_tabs { BrowserTab, css, open_tab, wait }
-import ../hands { draw, ink_in, is_near, lines_of }
+import ../hands { caption, ink_in, is_near, lines_of }
 import ../rules/point { Point }
 
 with test_tabs
@@ -9,8 +9,6 @@ fn marker(tab: BrowserTab, within: Str) -> Point {
     (tab.attribute(css("{within} .marker"), "cx"), tab.attribute(css("{within} .marker"), "cy"))
   Point((x else "").to_float() else panic("no x"), (y else "").to_float() else panic("no y"))
 }
-
-fn caption(tab: BrowserTab) -> Text { tab.texts(css(".tracer p")).join("") }
 
 // The corners of the ready-made frame are 215 across and 130 down from the middle of the sheet.
 fn is_at_a_corner(point: Point) -> Bool {

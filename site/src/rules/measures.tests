@@ -1,0 +1,93 @@
+// The tests' own measures of what was drawn, which are kept apart from the rules that they check.
+import ./fixtures { tap_at, track_of }
+import ./line { Line }
+import ./point { Point }
+import ./row { Apprentice }
+import ./trace
+
+const fresh_blot = tap_at(Point(300.0, 200.0))
+
+// How many times larger a line is than a fresh blot.
+pub fn blot_scale(ink: [Point]) -> F64 { line.length(ink) / line.length(fresh_blot) }
+
+// Whether a line is a fresh blot that's only been moved, turned and enlarged. Then all the
+// distances within it have grown alike.
+pub fn is_whole_blot(ink: [Point]) -> Bool {
+  scale = blot_scale(ink)
+  if scale < 0.9 { return false }
+  (here, there) = (line.resampled(ink, 20), line.resampled(fresh_blot, 20))
+  for i in 0..=20 {
+    for j in 0..i {
+      if not (here[i].distance(here[j]) / scale).is_near(there[i].distance(there[j]), 0.8) {
+        return false
+      }
+    }
+  }
+
+  true
+}
+
+pub fn blots_in(ink: [Line]) -> List<Line> { ink.filter(it => is_whole_blot(it)) }
+
+pub fn middle_of(points: [Point]) -> Point {
+  Point(points.sum(it => it.x), points.sum(it => it.y)).times(1.0 / F64(points.size))
+}
+
+// How far the ink gets from a stroke.
+pub fn furthest_from(stroke: [Point], ink: [Point]) -> F64 {
+  places = track_of(stroke).line()
+  ink.map(point => places.map(it => it.distance(point)).min() else 0.0).max() else 0.0
+}
+
+// Whether a place is inside a closed line, by how often a ray from it crosses the line.
+pub fn is_inside(place: Point, ring: [Point]) -> Bool {
+  var crossings = 0
+  for i in 1..ring.size {
+    (a, b) = (ring[i - 1], ring[i])
+    if (a.y > place.y) == (b.y > place.y) { continue }
+    if a.toward(b, (place.y - a.y) / (b.y - a.y)).x > place.x { crossings += 1 }
+  }
+
+  crossings % 2 == 1
+}
+
+// The longest run of a vine's stem that has no other ink within 12 of it, and no corner within 50.
+pub fn longest_bare_run(vine: [Line], corners: [Point]) -> F64 {
+  (stem, growth) = (line.resampled(vine[0], 400)[..400], vine[1..].flat_map(it => it))
+  is_bare = stem.map(place => {
+    growth.all(it => it.distance(place) > 12.0) and corners.all(it => it.distance(place) > 50.0)
+  })
+
+  var run = 0, longest = 0
+  for bare in if line.is_loop(vine[0]) { is_bare + is_bare } else { is_bare } {
+    run = if bare { run + 1 } else { 0 }
+    longest = max(longest, run)
+  }
+
+  F64(longest) * line.length(vine[0]) / 400.0
+}
+
+// A leaf ends where it began, and a tendril doesn't.
+pub fn is_leaf(ink: [Point]) -> Bool { ink[0].distance(ink[ink.size - 1]) < 2.0 }
+
+// The least distance between the middles of two of a vine's leaves, that have no corner within 50.
+pub fn least_leaf_gap(vine: [Line], corners: [Point]) -> F64 {
+  middles = vine[1..]
+    .filter(it => is_leaf(it))
+    .map(it => middle_of(it))
+    .filter(middle => corners.all(it => it.distance(middle) > 50.0))
+  var least = F64.infinity()
+  for i, middle in middles {
+    for other in middles[..i] { least = min(least, middle.distance(other)) }
+  }
+
+  least
+}
+
+// Each line that tracing lights up on his work, with the line that it lights up on his example.
+pub fn traced_lines(pupil: Apprentice) -> List<(Line, Line)> {
+  pupil.showpiece.patches.flat_map(part => {
+    found = trace.follow(pupil.showpiece, part.stretch.at, pupil.example.guide) else panic("lost")
+    List.filled_by(found.copied.size, i => (found.copied[i], found.source[i]))
+  })
+}
