@@ -42,7 +42,7 @@ pub data Room { places: Int, steps: Int, blots: Int }
 pub fn Room.takes(self, turns: [Offer], next: Offer) -> Bool {
   blots = turns.sum(it => it.slip.blots)
   turns.size < @places
-    and turns.sum(it => it.slip.length()) + next.slip.length() <= @steps
+    and turns.sum(it => it.slip.span.length()) + next.slip.span.length() <= @steps
     and (blots == 0 or next.slip.blots == 0 or blots + next.slip.blots <= @blots)
 }
 
@@ -52,7 +52,7 @@ pub fn is_paid(due: Due, turns: [Offer]) -> Bool { turns.any(it => it.pays.has(d
 pub fn turns_for(dues: [Due], offers: [Offer], room: Room) -> List<Offer> {
   // They fit, and have too few blots between them to be taken for dots, unless they're in one slip.
   claim result.is_empty()
-    or (result.size <= room.places and result.sum(it => it.slip.length()) <= room.steps)
+    or (result.size <= room.places and result.sum(it => it.slip.span.length()) <= room.steps)
   claim result.count(it => it.slip.blots > 0) <= 1 or result.sum(it => it.slip.blots) <= room.blots
 
   // A due only goes unpaid if no offer of it would fit beside the turns for more pressing ones.
@@ -73,7 +73,7 @@ pub fn turns_for(dues: [Due], offers: [Offer], room: Room) -> List<Offer> {
 
     if is_paid(due, turns) { continue }
     fitting = offers.filter(it => it.pays.has(due) and room.takes(turns, it))
-    if fitting.min_by(it => (-dues.count(other => it.pays.has(other)), it.slip.length()))
+    if fitting.min_by(it => (-dues.count(other => it.pays.has(other)), it.slip.span.length()))
         is some(best) {
       turns.push(best)
     }

@@ -4,6 +4,7 @@ import ./heirloom { Heirloom }
 import ./point { mix }
 import ./ribbon { Mark, Ribbon }
 import ./slips { Slip }
+import ./span { Span }
 
 // How much an apprentice exaggerates what he's handed, in percent.
 pub type Zeal = Int where 0 <= it <= 40
@@ -33,12 +34,8 @@ pub fn enlarged(source: Ribbon, found: [Slip], zeal: Zeal) -> (Ribbon, List<Slip
   })
 
   moved = found.map(slip => {
-    Slip {
-      ..slip,
-      from: lens.cut(slip.from),
-      to: lens.cut(slip.to),
-      reach: slip.reach * gain(slip, zeal),
-    }
+    span = Span { from: lens.cut(slip.span.from), to: lens.cut(slip.span.to) }
+    Slip { ..slip, span, reach: slip.reach * gain(slip, zeal) }
   })
 
   heirlooms =
@@ -48,7 +45,8 @@ pub fn enlarged(source: Ribbon, found: [Slip], zeal: Zeal) -> (Ribbon, List<Slip
 
 fn gain(slip: Slip, zeal: Zeal) -> F64 {
   if slip.standing == :scolded { return 1.0 }
-  room = min(greatest_reach / max(slip.reach, 1.0), F64(slips.longest_slip) / F64(slip.length()))
+  room =
+    min(greatest_reach / max(slip.reach, 1.0), F64(slips.longest_slip) / F64(slip.span.length()))
   gain_within(room, zeal)
 }
 
@@ -61,9 +59,9 @@ fn Lens.new(source: Ribbon, found: [Slip], zeal: Zeal) -> Lens {
   steps = source.steps.size
   var gains = List.filled(steps + 1, 1.0)
   for slip in found {
-    for cut in slip.from + 1..slip.to {
+    for cut in slip.span.from + 1..slip.span.to {
       // It tapers at the edges, so that the line into the slip has no kink.
-      share = min(F64(min(cut - slip.from, slip.to - cut)) / 2.0, 1.0)
+      share = min(F64(min(cut - slip.span.from, slip.span.to - cut)) / 2.0, 1.0)
       gains[cut] = mix(1.0, gain(slip, zeal), share)
     }
   }
@@ -77,9 +75,9 @@ fn Lens.new(source: Ribbon, found: [Slip], zeal: Zeal) -> Lens {
     // With praise the last cut does too, or a praised mark might lose the only end that it has.
     // So does the end of a slip whose heirloom has no margin there, or it would slide out.
     is_whole = found.any(slip => {
-      if slip.standing == :scolded { return slip.from == s + 1 }
+      if slip.standing == :scolded { return slip.span.from == s + 1 }
       (slip.is_praised() and s + 1 == steps)
-        or (slip.to == s + 1 and source.heirlooms.any(it => it.body().to == slip.to))
+        or (slip.span.to == s + 1 and source.heirlooms.any(it => it.body().to == slip.span.to))
     })
 
     positions.push(if is_whole { position.ceil() } else { position })

@@ -62,7 +62,7 @@ pub fn opening(whole: Ribbon, avoided: [Passage]) -> Size {
   has_gap = fewest == 0 and counts.any(count => count > 0)
   found: List<slips.Slip> = if has_gap { [] } else { slips.find(whole) }
   is_quiet = List.filled_by(steps, s => {
-    counts[s] == fewest and not found.any(it => it.has(s)) and not avoided.any(it => it.has(s))
+    counts[s] == fewest and not found.any(it => it.span.has(s)) and not avoided.any(it => it.has(s))
   })
 
   if is_quiet.all(it => it) { return 0 }

@@ -2,9 +2,10 @@
 // his out to the next, who couldn't always tell one from a flourish on a corner, or two that are
 // side by side from one long one.
 import ./course
-import ./lone { Span }
+import ./lone
 import ./plan { Stretch }
 import ./ribbon { Ribbon }
+import ./span { Span }
 
 // It hangs between these two positions on a guide or a ribbon. Copies of one mark are of one `kin`.
 pub data Heirloom { from: F64, to: F64, kin: Size }

@@ -1,13 +1,13 @@
 // What an apprentice has learned from his example, and how he weighs one stretch against another.
 import ./blot
 import ./enlarge { Zeal }
-import ./lone { Span }
 import ./plan
 import ./reading { Reading }
 import ./ribbon { Crossing, Ribbon }
 import ./search
 import ./slips { Slip }
 import ./spacing { Room }
+import ./span { Span }
 import ./study { Drawing }
 import ./tally { Tally }
 import ./texture
@@ -184,8 +184,8 @@ fn joins_of(source: Ribbon, cuts: [List<Crossing>], found: [Slip]) -> List<List<
 // What it costs to start or stop copying at a cut, for the sake of the praised slips and the
 // heirlooms.
 fn slight(source: Ribbon, found: [Slip], cut: Int) -> F64 {
-  is_inside = found.any(slip => slip.is_praised() and slip.from < cut < slip.to)
-    or source.heirlooms.any(it => it.body().from < cut < it.body().to)
+  is_inside = found.any(slip => slip.is_praised() and slip.span.is_split_by(cut))
+    or source.heirlooms.any(it => it.body().is_split_by(cut))
   if is_inside { cost_of_cutting_short } else { 0.0 }
 }
 
@@ -215,8 +215,8 @@ pub fn Lesson.choose(self, stroke: Track) -> List<Size> {
   rationed =
     @favorites.filter(slip => not slip.turns_a_corner(@ribbon) or slip.has_heirloom(@ribbon))
   tolls = List.filled_by(@ribbon.steps.size, s => {
-    slip = rationed.first_where(it => it.has(s)) else return 0.0
-    cost_of_an_unwished_slip / F64(slip.length())
+    slip = rationed.first_where(it => it.span.has(s)) else return 0.0
+    cost_of_an_unwished_slip / F64(slip.span.length())
   })
 
   var stakes = List.filled(@ribbon.steps.size, 0.0)
@@ -225,11 +225,13 @@ pub fn Lesson.choose(self, stroke: Track) -> List<Size> {
   // What it costs not to get each step where he wished for it.
   var losses = stakes.map(stake => cost_per_step_of_a_lost_wish + stake)
   for head in @ribbon.strands.map(strand => strand[0].step()) {
-    if not rationed.any(it => it.has_mark and it.has(head)) { continue }
+    if not rationed.any(it => it.has_mark and it.span.has(head)) { continue }
     losses[head] = max(losses[head], cost_of_a_lost_mark)
   }
 
-  for slip in @favorites.filter(it => it.is_praised()) { losses[slip.from] += cost_of_lost_praise }
+  for slip in @favorites.filter(it => it.is_praised()) {
+    losses[slip.span.from] += cost_of_lost_praise
+  }
 
   var misfits = List.filled_by(stroke.steps(), t => {
     bend = stroke.stations[t].bend
@@ -287,7 +289,7 @@ pub fn Lesson.choose(self, stroke: Track) -> List<Size> {
 // For the praise, the lone blots and each kin of heirlooms, the spans that would do for it.
 fn Lesson.dearest(self) -> List<List<Span>> {
   var found: List<List<Span>> = [
-    @favorites.filter(it => it.is_praised()).map(it => it.span()),
+    @favorites.filter(it => it.is_praised()).map(it => it.span),
     @ribbon.lone_blots().map(dab => Span { from: dab.step, to: dab.step + 1 }),
   ]
 

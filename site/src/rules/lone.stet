@@ -3,16 +3,8 @@
 // end of the ribbon is partly out of sight.
 import ./blot
 import ./ribbon { Mark, Ribbon, Strand }
+import ./span { Span }
 import ./track
-
-// The steps of a ribbon from `from` up to, but not including, `to`.
-pub data Span { from: Size, to: Size } where from < to
-
-pub fn Span.meets(self, other: Span) -> Bool { @from < other.to and other.from < @to }
-
-pub fn Span.meets_any(self, others: [Span]) -> Bool { others.any(it => it.meets(self)) }
-
-pub fn Span.holds(self, other: Span) -> Bool { @from <= other.from and other.to <= @to }
 
 // A long mark lies beside at least this many steps.
 const shortest_long_mark = 12.0
@@ -32,7 +24,7 @@ pub fn marks(source: Ribbon, is_heir: Bool) -> List<Span> {
   // On the master's corner a mark may be meant, and the rhythm decides. An heir's teacher may only
   // have had nowhere else to put it.
   spans.retain(span => {
-    span.to - span.from <= longest_span and (is_heir or not source.has_corner(span.from, span.to))
+    span.length() <= longest_span and (is_heir or not source.has_corner(span))
   })
 
   (spans + heirloom_spans(source)).sorted_by(span => span.from)
@@ -44,9 +36,9 @@ pub fn marks_beside_praise(source: Ribbon, praised: [Span]) -> List<Span> {
   strands = candidates(source)
   spans = shared_spans(strands, source)
   if blot.are_a_pattern(spans.size, source.steps.size) { return [] }
-  too_long = spans.filter(span => span.to - span.from > longest_span)
+  too_long = spans.filter(span => span.length() > longest_span)
   shared_spans(strands.filter(strand => not body_of(strand).meets_any(praised)), source)
-    .filter(span => span.to - span.from <= longest_span and span.meets_any(too_long))
+    .filter(span => span.length() <= longest_span and span.meets_any(too_long))
 }
 
 // The spans of these marks, apart from the steps that the heirlooms have.
@@ -58,7 +50,7 @@ fn shared_spans(strands: [Strand], source: Ribbon) -> List<Span> {
   }
 
   for span in heirloom_spans(source) { is_beside[span.from..span.to].fill(false) }
-  runs_of(is_beside).filter(span => strands.any(strand => span.holds(body_of(strand))))
+  Span.runs_in(is_beside).filter(span => strands.any(strand => span.holds(body_of(strand))))
 }
 
 // Each heirloom with its margins, which stop short of the others and of any long mark beside it.
@@ -126,8 +118,8 @@ pub fn hemmed_in(body: Span, span: Span, judged: [Span]) -> Span {
 
   if judged.any(it => it.holds(body)) { return body }
   var from = body.from, to = body.to
-  while from > span.from and not judged.any(it => it.from < from <= it.to) { from -= 1 }
-  while to < span.to and not judged.any(it => it.from <= to < it.to) { to += 1 }
+  while from > span.from and not judged.any(it => it.has(from - 1)) { from -= 1 }
+  while to < span.to and not judged.any(it => it.has(to)) { to += 1 }
   Span { from, to }
 }
 
@@ -135,8 +127,8 @@ pub fn hemmed_in(body: Span, span: Span, judged: [Span]) -> Span {
 pub fn splits_a_corner_mark(source: Ribbon, part: Span) -> Bool {
   marks_beside_a_line(source).any(strand => {
     span = span_of(strand, source.steps.size)
-    is_whole = part.from <= strand[0].step() and strand[strand.size - 1].step() < part.to
-    is_long(strand) and source.has_corner(span.from, span.to) and span.meets(part) and not is_whole
+    is_whole = part.holds(body_of(strand))
+    is_long(strand) and source.has_corner(span) and span.meets(part) and not is_whole
   })
 }
 
@@ -171,16 +163,4 @@ fn span_of(strand: [Mark], steps: Size) -> Span {
     from: (first - F64(margin)).floor().to_int_clamped(0, steps),
     to: (last + F64(margin)).ceil().to_int_clamped(0, steps),
   }
-}
-
-// The spans in which every step is true.
-pub fn runs_of(steps: [Bool]) -> List<Span> {
-  var spans = List<Span>(), from: Size = 0
-  for to in 0..=steps.size {
-    if to < steps.size and steps[to] { continue }
-    if from < to { spans.push(Span { from, to }) }
-    from = to + 1
-  }
-
-  spans
 }

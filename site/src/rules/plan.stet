@@ -1,5 +1,5 @@
 // A plan says which stretch of the example goes on each part of a stroke.
-import ./lone { Span }
+import ./span { Span }
 
 // `length` steps of the ribbon, starting at step `from`, laid on the stroke from step `at`.
 pub data Stretch { at: Size, from: Size, length: Size } where length >= 1

@@ -16,8 +16,8 @@ pub fn copies(learned: Lesson, stretches: [Stretch], stroke: Track) -> List<Pass
   var found = List<Passage>()
   for stretch in stretches {
     for slip in praised {
-      if not stretch.holds(slip.span()) { continue }
-      var from: Int = slip.from, to: Int = slip.to
+      if not stretch.holds(slip.span) { continue }
+      var from: Int = slip.span.from, to: Int = slip.span.to
       for step in ends_within(slip, learned.ribbon) {
         (from, to) = (min(from, step - leeway), max(to, step + 1 + leeway))
       }
@@ -32,10 +32,10 @@ pub fn copies(learned: Lesson, stretches: [Stretch], stroke: Track) -> List<Pass
 
 // The steps at which the slip's separate marks and blots begin and end.
 fn ends_within(slip: Slip, source: Ribbon) -> List<Int> {
-  var steps: List<Int> = source.blots.map(dab => Int(dab.step)).filter(step => slip.has(step))
+  var steps: List<Int> = source.blots.map(dab => Int(dab.step)).filter(step => slip.span.has(step))
   for strand in source.strands {
     (head, tail) = (strand[0].step(), strand[strand.size - 1].step())
-    if slip.has(head) and slip.has(tail) { steps.extend([head, tail]) }
+    if slip.span.has(head) and slip.span.has(tail) { steps.extend([head, tail]) }
   }
 
   steps

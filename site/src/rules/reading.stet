@@ -1,12 +1,12 @@
 // What an apprentice makes of his example and the master's verdicts on it, before he enlarges any
 // of it.
 import ./heirloom
-import ./lone { Span }
 import ./outline { Outline }
 import ./passage { Passage }
 import ./point { Point }
 import ./ribbon { Ribbon }
 import ./slips { Ruling, Slip }
+import ./span { Span }
 import ./study { Drawing }
 import ./track { Track }
 import ./verdict { Standing, Verdict }
@@ -49,8 +49,8 @@ pub fn Reading.new(example: Drawing, is_heir: Bool, verdicts: [Verdict] = []) ->
   source.heirlooms = heirloom.with_new(source, is_heir)
   ink = source.ink_by_step()
   var bits = found.map(slip => {
-    inside = ink[slip.from..slip.to].flat_map(it => it)
-    bit_for(passage_of(slip.span(), source, guide), slip.standing, inside, guide)
+    inside = ink[slip.span.from..slip.span.to].flat_map(it => it)
+    bit_for(passage_of(slip.span, source, guide), slip.standing, inside, guide)
   })
 
   // New ink can leave a verdict beyond the ends of the ribbon. It's still there to be taken back.
@@ -79,11 +79,11 @@ fn standings(example: Drawing, verdicts: [Verdict]) -> List<(Passage, Standing)>
 fn unchained(rulings: [Ruling], source: Ribbon) -> List<Ruling> {
   copies = rulings.filter(it => it.standing == :inherited)
   if copies.size < 2 { return rulings }
-  chains =
-    slips.find(source, is_heir: true, rulings: copies).filter(it => it.length() > longest_chain)
+  chains = slips.find(source, is_heir: true, rulings: copies)
+    .filter(it => it.span.length() > longest_chain)
   rulings.filter(ruling => {
-    chain = chains.first_where(it => it.span().holds(ruling.span)) else return true
-    ruling.standing != :inherited or copies.first_where(it => chain.span().holds(it.span)) == ruling
+    chain = chains.first_where(it => it.span.holds(ruling.span)) else return true
+    ruling.standing != :inherited or copies.first_where(it => chain.span.holds(it.span)) == ruling
   })
 }
 
@@ -98,8 +98,8 @@ pub fn Reading.allows(self, step: Int) -> Bool {
 pub fn Reading.is_starved(self) -> Bool {
   if @verdicts.all(it => it.opinion != :scolding) { return false }
   inked = @ribbon.inked_steps()
-  not lone.runs_of(@ribbon.steps.map(step => @allows(step.origin))).any(run => {
-    run.to - run.from >= fewest_steps_left and inked.any(step => run.from <= step < run.to)
+  not Span.runs_in(@ribbon.steps.map(step => @allows(step.origin))).any(run => {
+    run.length() >= fewest_steps_left and inked.any(step => run.has(step))
   })
 }
 
@@ -114,15 +114,15 @@ pub fn Reading.passage_near(self, place: Point) -> Passage? {
   }
 
   tapped = try nearest
-  if @slips.first_where(slip => slip.has(tapped)) is some(slip) {
-    return passage_of(slip.span(), @ribbon, @guide)
+  if @slips.first_where(slip => slip.span.has(tapped)) is some(slip) {
+    return passage_of(slip.span, @ribbon, @guide)
   }
 
   is_ordinary = List.filled_by(@ribbon.steps.size, step => {
-    @allows(@ribbon.steps[step].origin) and not @slips.any(slip => slip.has(step))
+    @allows(@ribbon.steps[step].origin) and not @slips.any(slip => slip.span.has(step))
   })
 
-  run = try lone.runs_of(is_ordinary).first_where(it => it.from <= tapped < it.to)
+  run = try Span.runs_in(is_ordinary).first_where(it => it.has(tapped))
   from = max(min(tapped - steps_for_a_tap / 2, run.to - steps_for_a_tap), run.from)
   passage_of(Span { from, to: min(from + steps_for_a_tap, run.to) }, @ribbon, @guide)
 }
@@ -138,7 +138,10 @@ pub fn Reading.ordinary_bit(self, stretch: Passage) -> Bit? {
 fn shunned_steps(found: [Slip], bits: [Bit], ink: [List<Point>]) -> List<Int> {
   scolded = bits.filter(bit => bit.standing == :scolded)
   List.filled_by(ink.size, step => step).filter(step => {
-    if found.first_where(slip => slip.has(step)) is some(slip) { return slip.standing == :scolded }
+    if found.first_where(slip => slip.span.has(step)) is some(slip) {
+      return slip.standing == :scolded
+    }
+
     scolded.any(bit => ink[step].any(point => bit.outline.has(point, slack: track.step_length)))
   })
 }
@@ -151,7 +154,7 @@ fn bit_for(stretch: Passage, standing: Standing, ink: [Point], guide: Track) -> 
 fn passage_of(span: Span, source: Ribbon, guide: Track) -> Passage {
   var from: Int = span.from, to: Int = span.to
   for dab in source.blots {
-    if span.from <= dab.step < span.to {
+    if span.has(dab.step) {
       (from, to) = (min(from, dab.beside), max(to, dab.beside + 1))
     }
   }
@@ -170,5 +173,5 @@ fn spans_of(stretch: Passage, source: Ribbon, guide: Track) -> List<Span> {
     is_covered[min(nearest, dab.step)..max(nearest, dab.step) + 1].fill(true)
   }
 
-  lone.runs_of(is_covered)
+  Span.runs_in(is_covered)
 }

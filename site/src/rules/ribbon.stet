@@ -3,6 +3,7 @@
 import ./blot { Blot }
 import ./heirloom { Heirloom }
 import ./point { Point, mix }
+import ./span { Span }
 import ./track { Bend, Track }
 
 // One point of ink. It hangs from the guide at `at`, which is counted in steps, and lies `along`
@@ -46,9 +47,9 @@ pub fn Ribbon.lone_blots(self) -> [Blot] {
   if @is_dotted { @blots[..0] } else { @blots[..] }
 }
 
-// Whether the guide had a corner at any step from `from` up to, but not including, `to`.
-pub fn Ribbon.has_corner(self, from: Size, to: Size) -> Bool {
-  @steps[from..to].any(step => step.bend.terrain() == :corner)
+// Whether the guide had a corner at any of these steps.
+pub fn Ribbon.has_corner(self, span: Span) -> Bool {
+  @steps[span.from..span.to].any(step => step.bend.terrain() == :corner)
 }
 
 // The steps that any ink hangs from.

@@ -2,41 +2,34 @@
 // marks.
 import ./blot { Blot }
 import ./heirloom { Heirloom }
-import ./lone { Span }
+import ./lone
 import ./ribbon { Ribbon }
+import ./span { Span }
 import ./texture { Grain }
 import ./track { Bend }
 import ./verdict { Standing }
 
-// The steps of a ribbon from `from` up to, but not including, `to`. `reach` is how far its ink
-// strays from the guide, and `oddness` is 1 for the oddest slip and less for the others. It's 0 for
-// one that's only there for its `blots`, which counts the lone blots in it, for a lone mark or for
-// a verdict.
+// `reach` is how far its ink strays from the guide, and `oddness` is 1 for the oddest slip and less
+// for the others. It's 0 for one that's only there for its `blots`, which counts the lone blots in
+// it, for a lone mark or for a verdict.
 pub data Slip {
-  from: Size,
-  to: Size,
+  span: Span,
   reach: F64,
   oddness: F64,
   blots: Size = 0,
   has_mark: Bool = false,
   standing: Standing = :unjudged,
-} where from < to
+}
 
 // A verdict, as it falls on the ribbon.
 pub data Ruling { span: Span, standing: Standing }
 
-pub fn Slip.length(self) -> Int { @to - @from }
-
-pub fn Slip.has(self, step: Int) -> Bool { @from <= step < @to }
-
-pub fn Slip.span(self) -> Span { Span { from: @from, to: @to } }
-
 pub fn Slip.is_praised(self) -> Bool { @standing is :praised | :inherited }
 
-pub fn Slip.turns_a_corner(self, source: Ribbon) -> Bool { source.has_corner(@from, @to) }
+pub fn Slip.turns_a_corner(self, source: Ribbon) -> Bool { source.has_corner(@span) }
 
 pub fn Slip.heirlooms(self, source: Ribbon) -> List<Heirloom> {
-  source.heirlooms.filter(it => @span().holds(it.body()))
+  source.heirlooms.filter(it => @span.holds(it.body()))
 }
 
 pub fn Slip.has_heirloom(self, source: Ribbon) -> Bool { not @heirlooms(source).is_empty() }
@@ -47,7 +40,7 @@ pub fn Slip.is_for_corners(self, source: Ribbon) -> Bool {
   @blots == 0
     and not @has_heirloom(source)
     and @standing != :inherited
-    and (@turns_a_corner(source) or lone.splits_a_corner_mark(source, @span()))
+    and (@turns_a_corner(source) or lone.splits_a_corner_mark(source, @span))
 }
 
 // A place is ordinary if something like it comes again between these many steps away. So a slip
@@ -133,21 +126,17 @@ fn lone_marks(source: Ribbon, is_heir: Bool, rulings: [Ruling]) -> List<Span> {
 }
 
 spec fn has_slip_for(found: [Slip], step: Int) -> Bool {
-  any slip in found { slip.has(step) and slip.blots > 0 }
+  any slip in found { slip.span.has(step) and slip.blots > 0 }
 }
 
 spec fn has_slip_round(found: [Slip], span: Span) -> Bool {
-  any slip in found {
-    slip.has_mark and slip.from <= span.from and span.to <= slip.to
-  }
+  any slip in found { slip.has_mark and slip.span.holds(span) }
 }
 
 // One slip has all of its span, and stands as it says, unless another ruling outweighs it.
 spec fn is_obeyed(found: [Slip], ruling: Ruling) -> Bool {
   ruling.standing == :unjudged or any slip in found {
-    slip.from <= ruling.span.from
-      and ruling.span.to <= slip.to
-      and Int(slip.standing) >= Int(ruling.standing)
+    slip.span.holds(ruling.span) and Int(slip.standing) >= Int(ruling.standing)
   }
 }
 
@@ -155,24 +144,24 @@ spec fn is_obeyed(found: [Slip], ruling: Ruling) -> Bool {
 fn with_marks(breaks: [Slip], spans: [Span], taken: [Span], grains: [Grain]) -> List<Slip> {
   claim every span in spans { has_slip_round(result, span) }
 
-  var found = breaks.filter(slip => not spans.any(span => slip.span().meets(span)))
+  var found = breaks.filter(slip => not spans.any(span => slip.span.meets(span)))
   for span in spans {
-    met = breaks.filter(slip => slip.span().meets(span))
+    met = breaks.filter(slip => slip.span.meets(span))
 
     // It takes in the breaks that it shares with no other span, nor with one that's `taken`, if
     // that leaves it room to grow.
     own = met.filter(slip => {
-      spans.count(other => slip.span().meets(other)) == 1 and not slip.span().meets_any(taken)
+      spans.count(other => slip.span.meets(other)) == 1 and not slip.span.meets_any(taken)
     })
 
-    start = min(span.from, own.first()?.from else span.from)
-    end = max(span.to, own.last()?.to else span.to)
-    (from, to) = if end - start < longest_slip { (start, end) } else { (span.from, span.to) }
+    start = min(span.from, own.first()?.span.from else span.from)
+    end = max(span.to, own.last()?.span.to else span.to)
+    widened = if end - start < longest_slip { Span { from: start, to: end } } else { span }
     oddness = met.map(slip => slip.oddness).max() else 0.0
-    found.push(Slip { from, to, reach: reach_of(grains[from..to]), oddness, has_mark: true })
+    found.push(Slip { span: widened, reach: reach_of(widened, grains), oddness, has_mark: true })
   }
 
-  found.sorted_by(slip => slip.from)
+  found.sorted_by(slip => slip.span.from)
 }
 
 // Makes one slip of a ruling's span and the slips that it meets. A break in the rhythm may be ink
@@ -196,33 +185,32 @@ fn overrule(
   }
 
   var from = ruling.span.from, to = ruling.span.to, standing = ruling.standing
-  met = found.filter(slip => slip.span().meets(ruling.span))
+  met = found.filter(slip => slip.span.meets(ruling.span))
   for i, slip in met {
     invariant from <= ruling.span.from
       and ruling.span.to <= to
       and Int(standing) >= Int(ruling.standing)
     invariant every taken in met[..i] {
       if taken.has_mark or taken.standing != :unjudged {
-        from <= taken.from and taken.to <= to and Int(standing) >= Int(taken.standing)
+        from <= taken.span.from and taken.span.to <= to and Int(standing) >= Int(taken.standing)
       }
     }
 
     if is_heir and not slip.has_mark and slip.standing == :unjudged { continue }
-    (from, to) = (min(from, slip.from), max(to, slip.to))
+    (from, to) = (min(from, slip.span.from), max(to, slip.span.to))
     if Int(slip.standing) > Int(standing) { standing = slip.standing }
   }
 
-  found.retain(slip => not slip.span().meets(ruling.span))
+  found.retain(slip => not slip.span.meets(ruling.span))
   found.push(Slip {
-    from,
-    to,
-    reach: reach_of(grains[from..to]),
+    span: Span { from, to },
+    reach: reach_of(Span { from, to }, grains),
     oddness: met.map(slip => slip.oddness).max() else 0.0,
     has_mark: is_a_mark or met.any(slip => slip.has_mark),
     standing,
   })
 
-  found.sort_by(slip => slip.from)
+  found.sort_by(slip => slip.span.from)
 }
 
 // Puts each of a span's marks in a slip on an heir's example, with what's left of its margins. It
@@ -259,13 +247,16 @@ fn take_in(edit found: List<Slip>, dab: Blot, grains: [Grain]) {
     if has_slip_round(old found, span) { has_slip_round(found, span) }
   }
 
-  i = found.find_where(slip => slip.to > dab.step) else found.size
-  if i == found.size or found[i].from > dab.step {
+  i = found.find_where(slip => slip.span.to > dab.step) else found.size
+  if i == found.size or found[i].span.from > dab.step {
     radius = (dab.width() / 2.0 / track.step_length).ceil()
     half = radius.to_int_clamped(0, longest_slip / 2 - blot_margin) + blot_margin
-    from = max(dab.step - half, found.get(i - 1)?.to else 0)
-    to = min(dab.step + half, found.get(i)?.from else grains.size)
-    found.insert(i, Slip { from, to, reach: reach_of(grains[from..to]), oddness: 0.0 })
+    span = Span {
+      from: max(dab.step - half, found.get(i - 1)?.span.to else 0),
+      to: min(dab.step + half, found.get(i)?.span.from else grains.size),
+    }
+
+    found.insert(i, Slip { span, reach: reach_of(span, grains), oddness: 0.0 })
   }
 
   slip = found[i]
@@ -281,7 +272,9 @@ pub fn odd_bits(found: [Slip], is_heir: Bool) -> Int {
   )
 }
 
-fn reach_of(grains: [Grain]) -> F64 { grains.map(it => it.reach()).max() else 0.0 }
+fn reach_of(span: Span, grains: [Grain]) -> F64 {
+  grains[span.from..span.to].map(it => it.reach()).max() else 0.0
+}
 
 fn breaks_in_rhythm(source: Ribbon, grains: [Grain]) -> List<Slip> {
   odd = List.filled_by(grains.size, step => oddness_at(grains, step, source.steps[step].bend))
@@ -295,9 +288,9 @@ fn breaks_in_rhythm(source: Ribbon, grains: [Grain]) -> List<Slip> {
     if to < levels.size and levels[to] >= edge_level { continue }
     if levels[from..to].any(level => level >= peak_level) {
       if found.last() is some(last)
-          and to - last.from <= longest_slip
-          and goes_on(last, grains[last.to..from]) {
-        from = last.from
+          and to - last.span.from <= longest_slip
+          and goes_on(last, grains[last.span.to..from]) {
+        from = last.span.from
         _ = found.pop()
       }
 
@@ -314,13 +307,13 @@ fn breaks_in_rhythm(source: Ribbon, grains: [Grain]) -> List<Slip> {
 fn slip_within(start: Size, end: Size, levels: [F64], grains: [Grain]) -> Slip {
   oddness = levels[start..end].max() else 0.0
   peak = start + (levels[start..end].find(oddness) else 0)
-  (from, to) = if end - start <= longest_slip {
-    (start, end)
+  span = if end - start <= longest_slip {
+    Span { from: start, to: end }
   } else {
-    (max(start, peak - 7), min(end, peak + 8))
+    Span { from: max(start, peak - 7), to: min(end, peak + 8) }
   }
 
-  Slip { from, to, reach: reach_of(grains[from..to]), oddness }
+  Slip { span, reach: reach_of(span, grains), oddness }
 }
 
 // The two halves of a large slip can echo each other, which leaves a lull in its middle. It's

@@ -5,7 +5,7 @@ import ./study { Drawing }
 fn slips_in(example: Drawing) -> List<(Int, Int)> {
   source = study.study(example)
   find(source).map(slip => {
-    (100 + 4 * source.steps[slip.from].origin, 104 + 4 * source.steps[slip.to - 1].origin)
+    (100 + 4 * source.steps[slip.span.from].origin, 104 + 4 * source.steps[slip.span.to - 1].origin)
   })
 }
 

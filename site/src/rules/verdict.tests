@@ -6,7 +6,6 @@ import ./fixtures {
 }
 import ./lesson { Lesson }
 import ./line { Line }
-import ./lone { Span }
 import ./measures { is_inside, is_leaf, traced_lines }
 import ./point { Point }
 import ./ribbon
@@ -14,6 +13,7 @@ import ./reading { Bit, Reading }
 import ./row { Apprentice, Row }
 import ./shapes { Shape }
 import ./slips { Slip }
+import ./span { Span }
 import ./study { Drawing }
 import ./track { Track }
 import ./work { Work }
@@ -170,7 +170,8 @@ test "if new ink leaves nothing but what was scolded, he draws nothing, and nor 
 fn copies_the_praise(pupil: Apprentice) -> Bool {
   pupil.lesson.slips.any(
     slip => slip.is_praised() and pupil.showpiece.patches.any(part => {
-      part.stretch.from <= slip.from and slip.to <= part.stretch.from + part.stretch.length
+      part.stretch.from <= slip.span.from
+        and slip.span.to <= part.stretch.from + part.stretch.length
     })
   )
 }
@@ -179,7 +180,9 @@ fn copies_the_praise(pupil: Apprentice) -> Bool {
 fn cuts_the_praise(pupil: Apprentice) -> Bool {
   cuts =
     pupil.showpiece.patches.flat_map(it => [it.stretch.from, it.stretch.from + it.stretch.length])
-  pupil.lesson.slips.any(slip => slip.is_praised() and cuts.any(cut => slip.from < cut < slip.to))
+  pupil.lesson.slips.any(
+    slip => slip.is_praised() and cuts.any(cut => slip.span.from < cut < slip.span.to)
+  )
 }
 
 test "a praised bit is copied whole, and so is a lone blot" (
@@ -382,7 +385,7 @@ test "praise is handed down among long marks, and never grows too long for the R
   strokes = shapes.map(it => it.stroke())
   for pupil in row_of(example, strokes, 8, zeal: zeal, verdicts: [praise_for(tapped)]) {
     expect copies_the_praise(pupil)
-    expect pupil.lesson.slips.all(slip => slip.length() < 176)
+    expect pupil.lesson.slips.all(slip => slip.span.length() < 176)
   }
 }
 
@@ -392,11 +395,11 @@ fn slips_by_mark(plain: Reading) -> List<(Span, List<Slip>)> {
     .filter(strand => ribbon.lies_within(strand, plain.ribbon.steps.size))
     .map(strand => Span { from: strand[0].step(), to: strand[strand.size - 1].step() + 1 })
     .filter(mark => 12 <= mark.to - mark.from <= 72)
-    .map(mark => (mark, plain.slips.filter(slip => slip.span().meets(mark))))
+    .map(mark => (mark, plain.slips.filter(slip => slip.span.meets(mark))))
 }
 
 fn is_in_one_odd_bit(mark: Span, around: [Slip]) -> Bool {
-  around.size == 1 and around[0].from <= mark.from and mark.to <= around[0].to
+  around.size == 1 and around[0].span.from <= mark.from and mark.to <= around[0].span.to
 }
 
 test "a lone mark that meets a praised copy stays whole in one odd bit, and is in every frame" {
@@ -426,7 +429,7 @@ test "a lone mark stays lone beside a praised mark, however long the two are" {
   row = row_of(on_the_long_guide(ink), [Shape.heart.stroke()], 2, zeal: 15, verdicts: [praise])
   plain = row[1].lesson.reading
   expect plain.slips.map(slip => slip.standing) == [:inherited, :unjudged, :inherited]
-  expect plain.slips[0].to == plain.slips[1].from and plain.slips[1].has_mark
+  expect plain.slips[0].span.to == plain.slips[1].span.from and plain.slips[1].has_mark
 }
 
 test "no verdict on an heir's example splits a lone mark, or is split by it" (
@@ -476,7 +479,7 @@ test "lone marks don't make a praised bit so long that it or a blot is lost" {
   (masters, strokes) = (on_the_long_guide(ink), shapes.map(it => it.stroke()))
   for pupil in row_of(masters, strokes, 12, zeal: zeal, verdicts: [praise_for(praised)]) {
     expect copies_the_praise(pupil) and pupil.showpiece.blots().is_empty() != has_blot
-    expect pupil.lesson.slips.all(slip => slip.length() < 176)
+    expect pupil.lesson.slips.all(slip => slip.span.length() < 176)
   }
 }
 

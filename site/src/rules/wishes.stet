@@ -2,10 +2,10 @@
 // chooses anything else.
 import ./blot { Blot }
 import ./dues { Due, Offer, Room }
-import ./lone { Span }
 import ./point { Point }
 import ./ribbon { Ribbon }
 import ./slips { Slip }
+import ./span { Span }
 import ./track { Track }
 
 // He leaves at least this many ordinary steps between two slips.
@@ -68,7 +68,7 @@ pub fn spread(
 ) -> List<Int?> {
   steps = stroke.steps()
   var layout = Layout { wished: List.filled(steps, none), levers }
-  longest = favorites.map(slip => slip.length()).max() else return layout.wished
+  longest = favorites.map(slip => slip.span.length()).max() else return layout.wished
   room = max(steps / max(longest + breathing_room, least_share), 1)
 
   if favorites.any(is_praised) {
@@ -94,10 +94,10 @@ pub fn spread(
   // A blot on the example's corner also goes on every corner that's still free.
   for dab in source.lone_blots() {
     if source.steps[dab.step].bend.terrain() != :corner { continue }
-    slip = favorites.first_where(it => it.has(dab.step)) else continue
+    slip = favorites.first_where(it => it.span.has(dab.step)) else continue
     for corner in stroke.corners() {
       if layout.blots.size + slip.blots > blot.most_on(steps) { break }
-      (from, to) = (corner - slip.length(), corner + slip.length() + breathing_room)
+      (from, to) = (corner - slip.span.length(), corner + slip.span.length() + breathing_room)
       layout.fit_in(source, slip, stroke, max(from, 0), min(to, steps))
     }
   }
@@ -117,7 +117,7 @@ type Layout {
 fn Layout.pays(self, owed: [Due]) -> List<Bool> { owed.map(due => dues.is_paid(due, @turns)) }
 
 fn Layout.widest_gap(self) -> Span? {
-  lone.runs_of(@wished.map(wish => wish is none)).max_by(it => it.to - it.from)
+  Span.runs_in(@wished.map(wish => wish is none)).max_by(it => it.length())
 }
 
 // A fresh layout that pays the dues first, and then keeps as many of these turns as it has room
@@ -132,7 +132,7 @@ fn Layout.rationed(self, source: Ribbon, favorites: [Slip], owed: [Due], stroke:
   gap = layout.widest_gap() else return layout
   room = Room {
     places: max(steps / least_share, 1) - layout.turns.size,
-    steps: gap.to - gap.from - 2 * hem,
+    steps: gap.length() - 2 * hem,
     blots: blot.most_on(steps),
   }
 
@@ -146,10 +146,10 @@ fn Layout.rationed(self, source: Ribbon, favorites: [Slip], owed: [Due], stroke:
     if turns.size < @turns.size and roomy.takes(turns, spare) { turns.push(spare) }
   }
 
-  slack = room.steps - turns.sum(it => it.slip.length())
+  slack = room.steps - turns.sum(it => it.slip.span.length())
   var from = gap.from + hem
   for n, turn in turns {
-    to = from + turn.slip.length() + slack * (n + 1) / turns.size - slack * n / turns.size
+    to = from + turn.slip.span.length() + slack * (n + 1) / turns.size - slack * n / turns.size
     layout.fit_in(source, turn.slip, stroke, from, to)
     from = to
   }
@@ -206,12 +206,12 @@ fn Layout.fit_in(
   symmetry: F64 = love_of_symmetry,
 ) -> ignorable Bool {
   at = @best_place(source, slip, stroke, from, to, symmetry) else return false
-  if @wished[at..at + slip.length()].any(wish => wish is not none) { return false }
-  for i in 0..slip.length() { @wished[at + i] = slip.from + i }
+  if @wished[at..at + slip.span.length()].any(wish => wish is not none) { return false }
+  for i in 0..slip.span.length() { @wished[at + i] = slip.span.from + i }
   @turns.push(dues.offer(slip, source))
   for dab in source.lone_blots() {
-    if not slip.has(dab.step) { continue }
-    @blots.push(dab.hung_on(stroke.stations[at + dab.step - slip.from])[0])
+    if not slip.span.has(dab.step) { continue }
+    @blots.push(dab.hung_on(stroke.stations[at + dab.step - slip.span.from])[0])
   }
 
   true
@@ -329,28 +329,28 @@ fn Layout.best_place(
   to: Int,
   symmetry: F64,
 ) -> Int? {
-  var places = List.filled_by(max(to - slip.length() - from + 1, 0), i => from + i)
+  var places = List.filled_by(max(to - slip.span.length() - from + 1, 0), i => from + i)
   if slip.has_heirloom(source) {
-    places.retain(at => hem <= at and at + slip.length() <= stroke.steps() - hem)
+    places.retain(at => hem <= at and at + slip.span.length() <= stroke.steps() - hem)
   }
 
   if needs_a_corner(slip, source) {
     places.retain(
-      at => stroke.stations[at..at + slip.length()].any(it => it.bend.terrain() == :corner)
+      at => stroke.stations[at..at + slip.span.length()].any(it => it.bend.terrain() == :corner)
     )
   }
 
   places.min_by(at => {
-    var cost = F64((2 * at + slip.length() - from - to).abs()) / 2.0 * symmetry
-    for i in 0..slip.length() {
-      (own, wanted) = (source.steps[slip.from + i].bend, stroke.stations[at + i].bend)
+    var cost = F64((2 * at + slip.span.length() - from - to).abs()) / 2.0 * symmetry
+    for i in 0..slip.span.length() {
+      (own, wanted) = (source.steps[slip.span.from + i].bend, stroke.stations[at + i].bend)
       cost += own.difference(wanted)
-        + own.drag(wanted, @levers[slip.from + i]).powi(2) * love_of_shape
+        + own.drag(wanted, @levers[slip.span.from + i]).powi(2) * love_of_shape
     }
 
     for dab in source.lone_blots() {
-      if not slip.has(dab.step) { continue }
-      cost += @crowding(dab, stroke, at + dab.step - slip.from) * love_of_elbow_room
+      if not slip.span.has(dab.step) { continue }
+      cost += @crowding(dab, stroke, at + dab.step - slip.span.from) * love_of_elbow_room
     }
 
     cost
