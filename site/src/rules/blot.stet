@@ -2,6 +2,7 @@
 // carried, turned and enlarged.
 import math { tau }
 import ./line { Line }
+import ./pattern
 import ./point { Point }
 import ./shapes { polar }
 import ./track { Station }
@@ -71,14 +72,10 @@ pub fn Blot.width(self) -> F64 {
   high.x - low.x
 }
 
-// Blots are a dotted pattern, and not slips, if there are at least three, and at least one for
-// every 25 steps. It goes by their number, since that's the same however a picture is read.
-pub fn are_a_pattern(blots: Size, steps: Size) -> Bool { blots >= 3 and blots * 25 >= steps }
-
 // How many lone blots an apprentice allows himself on a stroke.
 pub fn most_on(steps: Size) -> Size {
   // The next apprentice will still take them for slips.
-  claim every blots in 0..=result { not are_a_pattern(blots, steps) }
+  claim every blots in 0..=result { not pattern.is_formed_by(blots, steps) }
 
   steps / 30
 }

@@ -2,7 +2,7 @@
 import ./blot { Blot }
 import ./heirloom { Heirloom }
 import ./point { mix }
-import ./ribbon { Mark, Ribbon }
+import ./ribbon { InkPoint, Ribbon }
 import ./slips { Slip }
 import ./span { Span }
 
@@ -20,7 +20,7 @@ pub fn enlarged(source: Ribbon, found: [Slip], zeal: Zeal) -> (Ribbon, List<Slip
     while steps.size < lens.cut(s + 1) { steps.push(step) }
   }
 
-  strands = source.strands.map(strand => ribbon.filled_in(strand.map(mark => lens.enlarge(mark))))
+  strands = source.strands.map(strand => ribbon.filled_in(strand.map(point => lens.enlarge(point))))
   blots = source.blots.map(dab => {
     // A lone blot grows until it's at the limit itself, whatever shares its slip.
     scale = if source.is_dotted {
@@ -102,8 +102,13 @@ fn Lens.moved(self, position: F64) -> F64 {
   mix(@positions[step], @positions[step + 1], share).round_to(6)
 }
 
-fn Lens.enlarge(self, mark: Mark) -> Mark {
-  (step, share) = @split(mark.at)
+fn Lens.enlarge(self, point: InkPoint) -> InkPoint {
+  (step, share) = @split(point.at)
   scale = mix(@gains[step], @gains[step + 1], share.clamp(0.0, 1.0))
-  Mark { ..mark, at: @moved(mark.at), along: mark.along * scale, across: mark.across * scale }
+  InkPoint {
+    ..point,
+    at: @moved(point.at),
+    along: point.along * scale,
+    across: point.across * scale,
+  }
 }

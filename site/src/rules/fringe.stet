@@ -2,7 +2,7 @@
 // no step to start or to stop in, so it could never be copied.
 import ./extent
 import ./line
-import ./ribbon { Mark, Ribbon, Strand, Stray }
+import ./ribbon { InkPoint, Ribbon, Strand, Stray }
 import ./track { Track }
 
 // A mark that's about level with an end is moved onto the ribbon, by this many steps at most.
@@ -29,7 +29,7 @@ pub fn tidied(source: Ribbon, guide: Track, is_heir: Bool) -> Ribbon {
   for strand in source.strands {
     shift = if is_line(strand, source, lines) { 0.0 } else { nudge(strand, 0, steps) }
     if is_heir or shift.abs() <= longest_nudge {
-      strands.push(strand.map(mark => Mark { ..mark, at: mark.at + shift }))
+      strands.push(strand.map(point => InkPoint { ..point, at: point.at + shift }))
     } else {
       dropped.push(strand)
     }
@@ -62,7 +62,7 @@ fn one_for_each_mark(strands: [Strand]) -> List<Strand> {
 
 // A line along all of an open guide goes through its cuts from 1 to the last. `first` is the
 // guide's cut at which the ribbon starts.
-fn stray_for(strand: [Mark], guide: Track, first: Int) -> Stray {
+fn stray_for(strand: [InkPoint], guide: Track, first: Int) -> Stray {
   if guide.is_closed or nudge(strand, 1 - first, guide.steps() - first).abs() <= longest_nudge {
     :past_the_line
   } else {
@@ -72,8 +72,8 @@ fn stray_for(strand: [Mark], guide: Track, first: Int) -> Stray {
 
 // How many steps a mark has to move, for its middle and every place that it hangs from to be
 // between two cuts.
-fn nudge(strand: [Mark], from: Int, to: Int) -> F64 {
-  (low, high) = line.bounds(strand.map(mark => mark.flat()))
+fn nudge(strand: [InkPoint], from: Int, to: Int) -> F64 {
+  (low, high) = line.bounds(strand.map(point => point.flat()))
   middle = low.toward(high, 0.5).x / track.step_length
   (head, tail) = (min(strand[0].at, middle), max(strand[strand.size - 1].at, middle))
   if head < F64(from) { F64(from) + 0.001 - head } else { min(F64(to) - 0.001 - tail, 0.0) }
@@ -81,7 +81,7 @@ fn nudge(strand: [Mark], from: Int, to: Int) -> F64 {
 
 // A line may run off the ribbon, even if it has a wide gap further on. If there are usually so many
 // `lines`, they're the longest of the strands that go through an end.
-fn is_line(strand: [Mark], source: Ribbon, lines: Int) -> Bool {
+fn is_line(strand: [InkPoint], source: Ribbon, lines: Int) -> Bool {
   steps = source.steps.size
   ribbon.is_running(strand, steps) or [0, steps].any(cut => {
     ribbon.crosses(strand, cut)
@@ -91,6 +91,6 @@ fn is_line(strand: [Mark], source: Ribbon, lines: Int) -> Bool {
   })
 }
 
-fn steps_along(strand: [Mark], steps: Size) -> Int {
+fn steps_along(strand: [InkPoint], steps: Size) -> Int {
   min(strand[strand.size - 1].step(), steps) - max(strand[0].step(), -1)
 }

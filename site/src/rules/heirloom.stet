@@ -28,8 +28,8 @@ pub fn with_new(source: Ribbon, is_heir: Bool) -> List<Heirloom> {
   first_kin = (found.map(it => it.kin).max() else -1) + 1
   for i, span in lone.marks(source, false) {
     if source.heirlooms.any(it => it.body().meets(span)) { continue }
-    marks = lone.marks_in(source, span).filter(it => lone.is_long(it) or not is_heir)
-    places = marks.flat_map(strand => strand.map(mark => mark.at))
+    marks = lone.candidates_within(source, span).filter(it => lone.is_long(it) or not is_heir)
+    places = marks.flat_map(strand => strand.map(point => point.at))
     (some(from), some(to)) = (places.min(), places.max()) else continue
     found.push(Heirloom { from, to, kin: first_kin + (if is_heir { 0 } else { i }) })
   }

@@ -6,7 +6,7 @@ import ./reading { Reading }
 import ./ribbon { Crossing, Ribbon }
 import ./search
 import ./slips { Slip }
-import ./spacing { Room }
+import ./spacing { Spacing }
 import ./span { Span }
 import ./study { Drawing }
 import ./tally { Tally }
@@ -157,7 +157,7 @@ fn joins_of(source: Ribbon, cuts: [List<Crossing>], found: [Slip]) -> List<List<
   claim result.size == source.steps.size
 
   steps = source.steps.size
-  (grains, rooms) = (texture.grains(source), spacing.rooms(source))
+  (grains, spacings) = (texture.grains(source), spacing.at_each_cut(source))
   is_at_stake = found.any(slip => slip.standing != :unjudged) or not source.heirlooms.is_empty()
   slights = List.filled_by(steps + 1, cut => slight(source, found, cut))
 
@@ -174,7 +174,7 @@ fn joins_of(source: Ribbon, cuts: [List<Crossing>], found: [Slip]) -> List<List<
       if is_at_stake and leaving.size != arriving.size { return cost_of_the_impossible }
       flaw = unlike + roughness(leaving, arriving)
       glare = min(flaw, worst_flaw).powi(2) / glaring_flaw
-      uneven = unevenness(rooms[before + 1], rooms[after])
+      uneven = unevenness(spacings[before + 1], spacings[after])
       slighting = slights[before + 1] + slights[after]
       cost_of_cutting + stutter + flaw + glare + tearing(leaving, arriving) + uneven + slighting
     })
@@ -402,7 +402,7 @@ fn tearing(leaving: [Crossing], arriving: [Crossing]) -> F64 {
 }
 
 // It's charged by the step, so that many small joins in one gap cost as much as one large one.
-fn unevenness(leaving: Room, arriving: Room) -> F64 {
+fn unevenness(leaving: Spacing, arriving: Spacing) -> F64 {
   (shift, gap) = (leaving.behind - arriving.behind, leaving.behind + arriving.ahead)
   rate = if shift > 0.0 {
     cost_of_spreading * gap * gap / max(arriving.behind + arriving.ahead, 1.0)

@@ -1,8 +1,8 @@
 // Finds the drawn marks that are slips whatever the rhythm says. One part of a long mark echoes
 // another, so only its ends would seem odd, and it would be wished for in halves. A mark at an
 // end of the ribbon is partly out of sight.
-import ./blot
-import ./ribbon { Mark, Ribbon, Strand }
+import ./pattern
+import ./ribbon { InkPoint, Ribbon, Strand }
 import ./span { Span }
 import ./track
 
@@ -19,7 +19,7 @@ const longest_span = 80
 // each heirloom has its own, wherever it is and however long.
 pub fn marks(source: Ribbon, is_heir: Bool) -> List<Span> {
   var spans = shared_spans(candidates(source), source)
-  if blot.are_a_pattern(spans.size, source.steps.size) { spans.clear() }
+  if pattern.is_formed_by(spans.size, source.steps.size) { spans.clear() }
 
   // On the master's corner a mark may be meant, and the rhythm decides. An heir's teacher may only
   // have had nowhere else to put it.
@@ -35,7 +35,7 @@ pub fn marks(source: Ribbon, is_heir: Bool) -> List<Span> {
 pub fn marks_beside_praise(source: Ribbon, praised: [Span]) -> List<Span> {
   strands = candidates(source)
   spans = shared_spans(strands, source)
-  if blot.are_a_pattern(spans.size, source.steps.size) { return [] }
+  if pattern.is_formed_by(spans.size, source.steps.size) { return [] }
   too_long = spans.filter(span => span.length() > longest_span)
   shared_spans(strands.filter(strand => not body_of(strand).meets_any(praised)), source)
     .filter(span => span.length() <= longest_span and span.meets_any(too_long))
@@ -85,11 +85,11 @@ fn candidates(source: Ribbon) -> List<Strand> {
 
 // Whether separate marks are part of the pattern, as a vine's leaves are.
 pub fn has_many_marks(source: Ribbon) -> Bool {
-  blot.are_a_pattern(marks_beside_a_line(source).size, source.steps.size)
+  pattern.is_formed_by(marks_beside_a_line(source).size, source.steps.size)
 }
 
 // A mark's body is the steps that it hangs from, with no margins.
-fn body_of(strand: [Mark]) -> Span {
+fn body_of(strand: [InkPoint]) -> Span {
   Span { from: strand[0].step(), to: strand[strand.size - 1].step() + 1 }
 }
 
@@ -98,8 +98,8 @@ pub fn marks_within(source: Ribbon, span: Span) -> List<Strand> {
   source.strands.filter(it => ribbon.lies_within(it, source.steps.size) and span.holds(body_of(it)))
 }
 
-// The lone marks that he finds in a span.
-pub fn marks_in(source: Ribbon, span: Span) -> List<Strand> {
+// Those of them that could be lone.
+pub fn candidates_within(source: Ribbon, span: Span) -> List<Strand> {
   candidates(source).filter(strand => span.holds(body_of(strand)))
 }
 
@@ -147,17 +147,17 @@ fn has_a_broken_line(source: Ribbon) -> Bool {
 
 // How far back and how far on a strand goes, in steps. That's by its ink and by where it hangs
 // from.
-fn ends_of(strand: [Mark]) -> (F64, F64) {
-  places = strand.flat_map(mark => [mark.at, mark.flat().x / track.step_length])
+fn ends_of(strand: [InkPoint]) -> (F64, F64) {
+  places = strand.flat_map(point => [point.at, point.flat().x / track.step_length])
   (places.min() else 0.0, places.max() else 0.0)
 }
 
-pub fn is_long(strand: [Mark]) -> Bool {
+pub fn is_long(strand: [InkPoint]) -> Bool {
   (first, last) = ends_of(strand)
   last - first >= shortest_long_mark
 }
 
-fn span_of(strand: [Mark], steps: Size) -> Span {
+fn span_of(strand: [InkPoint], steps: Size) -> Span {
   (first, last) = ends_of(strand)
   Span {
     from: (first - F64(margin)).floor().to_int_clamped(0, steps),

@@ -166,7 +166,10 @@ test "a short mark that grows to be lone is kept from then on" (
   var is_lone = false
   for pupil in row_of(masters, twelve_of(strokes, seed), 12, zeal: zeal) {
     source = pupil.lesson.reading.ribbon
-    if marks(source, false).any(span => marks_in(source, span).any(is_long)) { is_lone = true }
+    if marks(source, false).any(span => candidates_within(source, span).any(is_long)) {
+      is_lone = true
+    }
+
     if is_lone { expect not pupil.showpiece.threads().is_empty() }
   }
 }

@@ -1,7 +1,7 @@
 // A hand is lifted now and then in the middle of a long line. An apprentice reads the line as
 // unbroken, or else none of his rings would close.
 import ./line { Line }
-import ./ribbon { Mark, Strand }
+import ./ribbon { InkPoint, Strand }
 import ./track
 
 // The pen has to come down again within this distance of where it was lifted.
@@ -94,20 +94,20 @@ fn narrowest_first(breaks: [Break]) -> List<Break> {
 }
 
 // The end of one line of a braid isn't carried on by the start of the other, however near it is.
-fn break_between(lifted: Mark, resumed: Mark) -> F64 {
+fn break_between(lifted: InkPoint, resumed: InkPoint) -> F64 {
   max(lifted.flat().distance(resumed.flat()), (lifted.at - resumed.at) * track.step_length)
 }
 
 // A hand that goes round a ring may run on past its start. This leaves off what's drawn twice.
-pub fn without_overshoot(strand: [Mark], lap: Int) -> Strand {
+pub fn without_overshoot(strand: [InkPoint], lap: Int) -> Strand {
   laps = travel(strand) / lap
   if laps < 1 or travel(strand) % lap > lap / 2 { return strand }
-  start = Mark { ..strand[0], at: strand[0].at + F64(laps * lap) }
-  gaps = strand.map(mark => break_between(mark, start))
+  start = InkPoint { ..strand[0], at: strand[0].at + F64(laps * lap) }
+  gaps = strand.map(point => break_between(point, start))
   strand[..(gaps.find(gaps.min() else 0.0) else strand.size - 1) + 1]
 }
 
 // How many steps ahead of its start a strand ends.
-fn travel(strand: [Mark]) -> Int {
+fn travel(strand: [InkPoint]) -> Int {
   (strand.last()?.step() else 0) - (strand.first()?.step() else 0)
 }

@@ -3,7 +3,7 @@ import ./course { Course }
 import ./line { Line }
 import ./plan { Stretch }
 import ./point { Point }
-import ./ribbon { Mark, Ribbon, Strand }
+import ./ribbon { InkPoint, Ribbon, Strand }
 import ./track { Track }
 
 // What's left of a strand between two cuts. `origins` has each point's place in the example, and
@@ -104,14 +104,14 @@ proof fn no_crossing_is_missed(source: Ribbon, stretch: Stretch, cut: Int) {
 }
 
 // It's snipped just where its strand goes through the cuts. Between them, it has a point for each
-// of the strand's marks in the stretch, which is traced to that mark.
-pub spec fn is_piece_of(piece: Piece, strand: [Mark], stretch: Stretch) -> Bool {
-  inside = strand.filter(mark => stretch.from <= mark.step() < stretch.from + stretch.length)
+// of the strand's in the stretch, which is traced to that one.
+pub spec fn is_piece_of(piece: Piece, strand: [InkPoint], stretch: Stretch) -> Bool {
+  inside = strand.filter(point => stretch.from <= point.step() < stretch.from + stretch.length)
   first = Int(piece.head is not none)
   (piece.head is not none) == ribbon.crosses(strand, stretch.from)
     and (piece.tail is not none) == ribbon.crosses(strand, stretch.from + stretch.length)
     and piece.points.size == piece.origins.size == first + inside.size + Int(piece.tail is not none)
-    and every i, mark in inside { identical(piece.origins[first + i], mark.origin) }
+    and every i, point in inside { identical(piece.origins[first + i], point.origin) }
 }
 
 fn marks_in(source: Ribbon, stretch: Stretch) -> List<Strand> {
@@ -120,10 +120,10 @@ fn marks_in(source: Ribbon, stretch: Stretch) -> List<Strand> {
   })
 }
 
-fn comes_into(strand: [Mark], stretch: Stretch) -> Bool {
+fn comes_into(strand: [InkPoint], stretch: Stretch) -> Bool {
   // No ink in the stretch is left behind.
   claim if ribbon.goes_forward(strand) {
-    result or every mark in strand { not is_within(mark.step(), stretch) }
+    result or every point in strand { not is_within(point.step(), stretch) }
   }
 
   ribbon.crosses(strand, stretch.from) or (strand.size > 0 and is_within(strand[0].step(), stretch))
@@ -135,20 +135,20 @@ fn pieces_of(strands: [Strand], stretch: Stretch, onto: Track) -> List<Piece> {
   strands.map(strand => piece_of(strand, stretch, onto))
 }
 
-fn piece_of(strand: [Mark], stretch: Stretch, onto: Track) -> Piece {
+fn piece_of(strand: [InkPoint], stretch: Stretch, onto: Track) -> Piece {
   claim is_piece_of(result, strand, stretch)
 
-  head = ribbon.mark_at(strand, stretch.from)
-  tail = ribbon.mark_at(strand, stretch.from + stretch.length)
-  var marks = strand.filter(mark => is_within(mark.step(), stretch))
-  if head is some(mark) { marks.insert(0, mark) }
-  if tail is some(mark) { marks.push(mark) }
+  head = ribbon.point_at(strand, stretch.from)
+  tail = ribbon.point_at(strand, stretch.from + stretch.length)
+  var inside = strand.filter(point => is_within(point.step(), stretch))
+  if head is some(point) { inside.insert(0, point) }
+  if tail is some(point) { inside.push(point) }
 
   shift = F64(stretch.at) - F64(stretch.from)
   Piece {
-    points: marks.map(mark => mark.hung_on(onto, mark.at + shift)),
-    origins: marks.map(mark => mark.origin),
-    course: marks.map(mark => course.shifted(mark.at, shift)),
+    points: inside.map(point => point.hung_on(onto, point.at + shift)),
+    origins: inside.map(point => point.origin),
+    course: inside.map(point => course.shifted(point.at, shift)),
     head: head?.across,
     tail: tail?.across,
   }

@@ -8,13 +8,13 @@ import ./track { Bend, Track }
 
 // One point of ink. It hangs from the guide at `at`, which is counted in steps, and lies `along`
 // further ahead and `across` to the left. `origin` is where it was in the example.
-pub data Mark { at: F64, along: F64, across: F64, origin: Point }
+pub data InkPoint { at: F64, along: F64, across: F64, origin: Point }
 
 // What the pen drew without being lifted.
-pub type Strand = List<Mark>
+pub type Strand = List<InkPoint>
 
 // The strand never comes back to a cut that it's passed, so no join can pinch a loop off it.
-pub spec fn goes_forward(strand: [Mark]) -> Bool {
+pub spec fn goes_forward(strand: [InkPoint]) -> Bool {
   every later in 0..strand.size {
     every earlier in 0..later { strand[earlier].step() <= strand[later].step() }
   }
@@ -57,8 +57,8 @@ pub fn Ribbon.inked_steps(self) -> List<Size> {
   var is_inked = List.filled(@steps.size, false)
   for dab in @blots { is_inked[dab.step] = true }
   for strand in @strands {
-    for mark in strand {
-      if 0 <= mark.step() < @steps.size { is_inked[mark.step()] = true }
+    for point in strand {
+      if 0 <= point.step() < @steps.size { is_inked[point.step()] = true }
     }
   }
 
@@ -70,31 +70,31 @@ pub fn Ribbon.ink_by_step(self) -> List<List<Point>> {
   var ink = List.filled(@steps.size, List<Point>())
   for dab in @blots { ink[dab.step].extend(dab.origins) }
   for strand in @strands {
-    for mark in strand {
-      if 0 <= mark.step() < @steps.size { ink[mark.step()].push(mark.origin) }
+    for point in strand {
+      if 0 <= point.step() < @steps.size { ink[point.step()].push(point.origin) }
     }
   }
 
   ink
 }
 
-// Marks are at most this far apart, so that a strand can follow a bend.
+// Points are at most this far apart, so that a strand can follow a bend.
 const widest_gap = 4.0
 
-// Where the mark goes if it's hung from `position` on a track.
-pub fn Mark.hung_on(self, onto: Track, position: F64) -> Point {
+// Where the point goes if it's hung from `position` on a track.
+pub fn InkPoint.hung_on(self, onto: Track, position: F64) -> Point {
   (place, heading) = onto.pose(position)
   place.plus(heading.times(@along)).plus(heading.left().times(@across))
 }
 
-// Where the mark is while the ribbon lies flat.
-pub fn Mark.flat(self) -> Point { Point(@at * track.step_length + @along, @across) }
+// Where the point is while the ribbon lies flat.
+pub fn InkPoint.flat(self) -> Point { Point(@at * track.step_length + @along, @across) }
 
-// The step that the mark hangs from.
-pub fn Mark.step(self) -> Int { @at.floor().to_int_clamped(-1_000_000, 1_000_000) }
+// The step that the point hangs from.
+pub fn InkPoint.step(self) -> Int { @at.floor().to_int_clamped(-1_000_000, 1_000_000) }
 
-fn Mark.toward(self, other: Mark, share: F64) -> Mark {
-  Mark {
+fn InkPoint.toward(self, other: InkPoint, share: F64) -> InkPoint {
+  InkPoint {
     at: mix(@at, other.at, share),
     along: mix(@along, other.along, share),
     across: mix(@across, other.across, share),
@@ -102,27 +102,27 @@ fn Mark.toward(self, other: Mark, share: F64) -> Mark {
   }
 }
 
-// Adds marks until the strand has one in every step that it passes, so that no cutting misses it.
-pub fn filled_in(strand: [Mark]) -> Strand {
+// Adds points until the strand has one in every step that it passes, so no cutting misses it.
+pub fn filled_in(strand: [InkPoint]) -> Strand {
   claim goes_forward(result)
 
   var filled: Strand = []
-  for i, mark in strand {
+  for i, point in strand {
     if i > 0 {
       before = strand[i - 1]
-      gaps = max((mark.at - before.at).abs(), mark.flat().distance(before.flat()) / widest_gap)
+      gaps = max((point.at - before.at).abs(), point.flat().distance(before.flat()) / widest_gap)
       parts = gaps.floor().to_int_clamped(0, 1000) + 1
-      for part in 1..parts { filled.push(before.toward(mark, F64(part) / F64(parts))) }
+      for part in 1..parts { filled.push(before.toward(point, F64(part) / F64(parts))) }
     }
 
-    filled.push(mark)
+    filled.push(point)
   }
 
   hold_forward(edit filled)
   filled
 }
 
-// A mark that hangs from an earlier step than the one before it is hung with that one instead. It
+// A point that hangs from an earlier step than the one before it is hung with that one instead. It
 // stays where it was on the flat ribbon.
 fn hold_forward(edit strand: Strand) {
   claim goes_forward(strand)
@@ -130,28 +130,28 @@ fn hold_forward(edit strand: Strand) {
   for i in 1..strand.size {
     invariant goes_forward(strand[..min(i, strand.size)])
 
-    (before, mark) = (strand[i - 1], strand[i])
-    if mark.step() < before.step() {
-      along = mark.along - (before.at - mark.at) * track.step_length
-      strand[i] = Mark { ..mark, at: before.at, along }
+    (before, point) = (strand[i - 1], strand[i])
+    if point.step() < before.step() {
+      along = point.along - (before.at - point.at) * track.step_length
+      strand[i] = InkPoint { ..point, at: before.at, along }
     }
   }
 }
 
 // Whether the strand starts before the cut, and ends after it.
-pub fn crosses(strand: [Mark], cut: Int) -> Bool {
+pub fn crosses(strand: [InkPoint], cut: Int) -> Bool {
   strand.size > 0 and strand[0].step() < cut <= strand[strand.size - 1].step()
 }
 
 // A running line has neither of its ends on the ribbon. Any other strand is a separate mark.
-pub fn is_running(strand: [Mark], steps: Size) -> Bool {
+pub fn is_running(strand: [InkPoint], steps: Size) -> Bool {
   claim result == every cut in 0..=steps { crosses(strand, cut) }
 
   crosses(strand, 0) and crosses(strand, steps)
 }
 
 // Whether both of the strand's ends are on the ribbon.
-pub fn lies_within(strand: [Mark], steps: Size) -> Bool {
+pub fn lies_within(strand: [InkPoint], steps: Size) -> Bool {
   strand.size > 0 and 0 <= strand[0].step() and strand[strand.size - 1].step() < steps
 }
 
@@ -171,15 +171,15 @@ pub fn Ribbon.marks_through(self, cut: Int) -> Size {
 }
 
 // The very place where the strand goes through the cut.
-pub fn mark_at(strand: [Mark], cut: Int) -> Mark? {
+pub fn point_at(strand: [InkPoint], cut: Int) -> InkPoint? {
   claim (result is not none) == crosses(strand, cut)
 
   if not crosses(strand, cut) { return none }
-  i = strand.partition_point(mark => mark.step() < cut)
+  i = strand.partition_point(point => point.step() < cut)
   between(strand[i - 1], strand[i], cut)
 }
 
-fn between(before: Mark, after: Mark, cut: Int) -> Mark {
+fn between(before: InkPoint, after: InkPoint, cut: Int) -> InkPoint {
   before.toward(after, (F64(cut) - before.at) / (after.at - before.at))
 }
 

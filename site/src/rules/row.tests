@@ -34,7 +34,7 @@ test "with no zeal, a diamond stays as it was" {
 
 test "the ordinary pattern doesn't grow" {
   heights = row_of(waves_with_a_diamond(), [arc(127.0, 1.0)], 3, zeal: 30)[2].lesson.ribbon.strands
-    .flat_map(strand => strand.map(mark => mark.across.abs()))
+    .flat_map(strand => strand.map(point => point.across.abs()))
     .sorted_by(it => it)
   expect heights[heights.size / 2] < 10.0
 }
@@ -254,7 +254,7 @@ test "an heir studies all the marks that he was shown, and no ink between them" 
   ink = starts.map(x => through([(x, 188), (x + long, 188)]))
   studied = Lesson(Drawing { guide: fixtures.ruler(), ink }, is_heir: true).ribbon
   expect studied.strands.size == ink.size
-  expect studied.strands.all(it => it.all(mark => 0 <= mark.step() < studied.steps.size))
+  expect studied.strands.all(it => it.all(point => 0 <= point.step() < studied.steps.size))
 }
 
 test "a ring closes when curls lie across the start of the one it was learned from" {
@@ -265,7 +265,7 @@ test "a ring closes when curls lie across the start of the one it was learned fr
 test "a slip that touches the next turn of a spiral isn't taken for part of that turn" {
   masters = Drawing { guide: track_of(samples.guide()), ink: Sample.braid.ink() }
   last = row_of(masters, [Shape.spiral.stroke()], 6)[5]
-  expect last.lesson.ribbon.strands.all(strand => strand.all(mark => mark.along.abs() < 40.0))
+  expect last.lesson.ribbon.strands.all(strand => strand.all(point => point.along.abs() < 40.0))
 }
 
 // A tap beside the samples' guide: how far along it is, and how far to the left.

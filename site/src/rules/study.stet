@@ -9,8 +9,9 @@ import ./heirloom { Heirloom }
 import ./line { Line }
 import ./mend
 import ./passage { Passage }
+import ./pattern
 import ./point { Point, mix }
-import ./ribbon { Mark, Ribbon, Step, Strand }
+import ./ribbon { InkPoint, Ribbon, Step, Strand }
 import ./track { Track }
 
 // A plain line, and the ink that was drawn over it. This is all that an apprentice is ever shown.
@@ -46,7 +47,7 @@ pub spec fn Drawing.has(self, stroke: Line) -> Bool {
 }
 
 // The ink is read at about this many points at most, however much of it there is.
-const most_marks = 5000.0
+const most_points = 5000.0
 const finest_spacing = 1.5
 
 // A point's place on the guide may be this many steps from the last point's. Any further, and the
@@ -102,7 +103,8 @@ fn peeled(example: Drawing, is_heir: Bool) -> Ribbon {
 
   bare = fringe.tidied(cropped(strands, guide, part), guide, is_heir)
   var blots = blots_beside(bare, example, is_heir)
-  is_dotted = blot.are_a_pattern(blots.size, if is_heir { guide.steps() } else { bare.steps.size })
+  is_dotted =
+    pattern.is_formed_by(blots.size, if is_heir { guide.steps() } else { bare.steps.size })
   if not is_dotted and not blots.is_empty() {
     (first, last) = untangled_part(bare)
     for edit dab in blots { dab.step = dab.step.clamp(first, last - 1) }
@@ -121,7 +123,7 @@ fn strands_of(example: Drawing, is_heir: Bool) -> List<Strand> {
     others = mend.carried_on(others.map(it => it.0), largest_leaf).map(stroke => (stroke, none))
   }
 
-  spacing = max(finest_spacing, (running + others).sum(it => line.length(it.0)) / most_marks)
+  spacing = max(finest_spacing, (running + others).sum(it => line.length(it.0)) / most_points)
   is_roomy = guide.corners().size * steps_for_a_corner <= guide.steps()
   has_leaves = is_roomy and has_small_leaves(others, guide)
   var strands = List<Strand>()
@@ -162,7 +164,7 @@ fn has_small_leaves(marks: [(Line, Course?)], guide: Track) -> Bool {
 fn blots_beside(bare: Ribbon, example: Drawing, is_heir: Bool) -> List<Blot> {
   claim every dab in result { example.has(dab.origins) }
 
-  are_dots = blot.are_a_pattern(example.ink.count(it => blot.is_blot(it)), example.guide.steps())
+  are_dots = pattern.is_formed_by(example.ink.count(it => blot.is_blot(it)), example.guide.steps())
   var blots = List<Blot>()
   for i, stroke in example.ink {
     if not blot.is_blot(stroke) { continue }
@@ -239,13 +241,13 @@ fn on_the_same_lap(station: Int, near: Int, lap: Int) -> Int {
 }
 
 // Unrolls a ring, by repeating a strand once for each lap in which it comes near the ribbon.
-fn laps(strand: [Mark], lap: Int) -> List<Strand> {
-  steps = strand.map(mark => mark.step())
+fn laps(strand: [InkPoint], lap: Int) -> List<Strand> {
+  steps = strand.map(point => point.step())
   first = (-widest_leaf - (steps.max() else 0)).ceil_div(lap)
   last = (lap + widest_leaf - (steps.min() else 0)).floor_div(lap)
-  List.filled_by(last - first + 1, i => strand.map(mark => Mark {
-    ..mark,
-    at: mark.at + F64((first + i) * lap),
+  List.filled_by(last - first + 1, i => strand.map(point => InkPoint {
+    ..point,
+    at: point.at + F64((first + i) * lap),
   }))
 }
 
@@ -254,14 +256,19 @@ fn hang(points: [Point], positions: [F64], guide: Track) -> Strand {
     at = positions[i]
     (place, heading) = guide.pose(at)
     offset = points[i].minus(place)
-    Mark { at, along: offset.dot(heading), across: offset.dot(heading.left()), origin: points[i] }
+    InkPoint {
+      at,
+      along: offset.dot(heading),
+      across: offset.dot(heading.left()),
+      origin: points[i],
+    }
   })
 }
 
 // Parts a strand wherever it turns back, and has each part run the same way as the guide.
-fn legs(strand: [Mark]) -> List<Strand> {
+fn legs(strand: [InkPoint]) -> List<Strand> {
   var found = List<Strand>(), from = 0
-  for to in course.turns(strand.map(mark => mark.at)) + [strand.size - 1] {
+  for to in course.turns(strand.map(point => point.at)) + [strand.size - 1] {
     leg = strand[from..to + 1]
     found.push(if strand[to].at < strand[from].at { leg.reversed() } else { leg })
     from = to
@@ -324,7 +331,7 @@ fn cropped(take strands: List<Strand>, guide: Track, part: (Int, Int)) -> Ribbon
   }
 
   for edit strand in strands {
-    for edit mark in strand { mark.at = min(mark.at, furthest) - F64(first) }
+    for edit point in strand { point.at = min(point.at, furthest) - F64(first) }
   }
 
   steps = List.filled_by(last - first, i => {

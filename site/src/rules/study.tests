@@ -3,15 +3,15 @@ import ./fixtures { arc, diamond, ruler, through, track_of, wave, waves, waves_w
 test "a line above the guide is learned as that far to the left" {
   learned = study(Drawing { guide: ruler(), ink: [through([(100, 188), (500, 188)])] })
   expect learned.strands.size == 1
-  expect learned.strands[0].all(mark => mark.across.is_near(12.0, 0.001))
+  expect learned.strands[0].all(point => point.across.is_near(12.0, 0.001))
 }
 
 test "marks that are hung back on their own guide land where they were drawn" {
   guide = track_of(arc(120.0, 0.6))
   learned = study(Drawing { guide, ink: [arc(140.0, each(0.6, 0.3)), diamond()] })
   first = F64(learned.steps[0].origin)
-  for mark in learned.strands.flat_map(strand => strand) {
-    expect mark.hung_on(guide, first + mark.at).distance(mark.origin) < 0.2
+  for point in learned.strands.flat_map(strand => strand) {
+    expect point.hung_on(guide, first + point.at).distance(point.origin) < 0.2
   }
 }
 
@@ -30,7 +30,7 @@ test "the undecorated ends of the guide are left off" {
 test "a diamond hangs from one place" {
   learned = study(waves_with_a_diamond())
   strand = learned.strands[1]
-  expect strand.all(mark => mark.at == strand[0].at)
+  expect strand.all(point => point.at == strand[0].at)
   expect (strand[0].at + F64(learned.steps[0].origin)).is_near(50.0, 0.5)
 }
 
@@ -43,7 +43,7 @@ test "ink that goes round a ring is unrolled into one line" {
   learned = study(Drawing { guide: track_of(arc(100.0, 1.0)), ink: [ink[60..] + ink[1..61]] })
   expect learned.strands.size == 1 and learned.steps.size >= 150
   expect ribbon.crossings(learned.strands, learned.steps.size).all(cut => cut.size == 1)
-  expect learned.strands.all(strand => strand.all(mark => mark.across.is_near(20.0, 2.0)))
+  expect learned.strands.all(strand => strand.all(point => point.across.is_near(20.0, 2.0)))
 }
 
 test "a long mark that starts beside a closed line's own start isn't taken for more of that line" {

@@ -1,5 +1,5 @@
 import ./point { Point }
-import ./ribbon { Mark, Step }
+import ./ribbon { InkPoint, Step }
 import ./track { Bend }
 
 // A ribbon of three steps, with a strand from the middle of one step to that of another.
@@ -7,7 +7,7 @@ fn ribbon_with(spans: [(Int, Int)]) -> Ribbon {
   steps = List.filled_by(3, origin => Step { bend: Bend { sharp: 0.0, broad: 0.0 }, origin })
   strands = spans.map(((from, to)) => {
     List.filled_by(to - from + 1, i => {
-      Mark { at: F64(from + i) + 0.5, along: 0.0, across: 0.0, origin: Point(0.0, 0.0) }
+      InkPoint { at: F64(from + i) + 0.5, along: 0.0, across: 0.0, origin: Point(0.0, 0.0) }
     })
   })
 

@@ -13,7 +13,7 @@ fn Grain.difference(self, other: Grain) -> F64 {
 
 pub fn grains(source: Ribbon) -> List<Grain> {
   var found: List<Grain?> = List.filled(source.steps.size, none)
-  lines = source.strands.map(strand => strand.map(mark => mark.flat()))
+  lines = source.strands.map(strand => strand.map(point => point.flat()))
   for points in lines + source.blots.map(dab => dab.flat()) {
     for i in 1..points.size {
       (from, to) = (points[i - 1], points[i])
