@@ -22,7 +22,7 @@ pub data Slip {
 }
 
 // A verdict, as it falls on the ribbon.
-pub data Ruling { span: Span, standing: Standing }
+pub data Ruling { span: Span, standing: Standing } where standing != :unjudged
 
 pub fn Slip.is_praised(self) -> Bool { @standing is :praised | :inherited }
 
@@ -135,9 +135,19 @@ spec fn has_slip_round(found: [Slip], span: Span) -> Bool {
 
 // One slip has all of its span, and stands as it says, unless another ruling outweighs it.
 spec fn is_obeyed(found: [Slip], ruling: Ruling) -> Bool {
-  ruling.standing == :unjudged or any slip in found {
+  any slip in found {
     slip.span.holds(ruling.span) and Int(slip.standing) >= Int(ruling.standing)
   }
+}
+
+// The rulings that were obeyed before still are, and each lone mark that had a slip still has one.
+spec fn loses_nothing(found: [Slip], before: [Slip]) -> Bool {
+  (every ruling: Ruling {
+    if is_obeyed(before, ruling) { is_obeyed(found, ruling) }
+  })
+    and every span: Span {
+      if has_slip_round(before, span) { has_slip_round(found, span) }
+    }
 }
 
 // Gives each span a slip, in place of the breaks in the rhythm that it meets.
@@ -164,87 +174,69 @@ fn with_marks(breaks: [Slip], spans: [Span], taken: [Span], grains: [Grain]) -> 
   found.sorted_by(slip => slip.span.from)
 }
 
-// Makes one slip of a ruling's span and the slips that it meets. A break in the rhythm may be ink
-// that the master has added there since. In an heir's example it can't be, so it adds no length.
-// The span may be a lone mark's, in place of a verdict's.
-fn overrule(
-  edit found: List<Slip>,
-  ruling: Ruling,
-  grains: [Grain],
-  is_heir: Bool,
-  is_a_mark: Bool = false,
-) {
+// Gives a ruling one slip, which stands as it says unless a weightier ruling is there already.
+fn overrule(edit found: List<Slip>, ruling: Ruling, grains: [Grain], is_heir: Bool) {
   claim is_obeyed(found, ruling)
-  claim if is_a_mark { has_slip_round(found, ruling.span) }
-  claim every other: Ruling {
-    if is_obeyed(old found, other) { is_obeyed(found, other) }
-  }
+  claim loses_nothing(found, old found)
 
-  claim every span: Span {
-    if has_slip_round(old found, span) { has_slip_round(found, span) }
-  }
-
-  var from = ruling.span.from, to = ruling.span.to, standing = ruling.standing
-  met = found.filter(slip => slip.span.meets(ruling.span))
-  for i, slip in met {
-    invariant from <= ruling.span.from
-      and ruling.span.to <= to
-      and Int(standing) >= Int(ruling.standing)
-    invariant every taken in met[..i] {
-      if taken.has_mark or taken.standing != :unjudged {
-        from <= taken.span.from and taken.span.to <= to and Int(standing) >= Int(taken.standing)
-      }
-    }
-
-    if is_heir and not slip.has_mark and slip.standing == :unjudged { continue }
-    (from, to) = (min(from, slip.span.from), max(to, slip.span.to))
-    if Int(slip.standing) > Int(standing) { standing = slip.standing }
-  }
-
-  found.retain(slip => not slip.span.meets(ruling.span))
-  found.push(Slip {
-    span: Span { from, to },
-    reach: reach_of(Span { from, to }, grains),
-    oddness: met.map(slip => slip.oddness).max() else 0.0,
-    has_mark: is_a_mark or met.any(slip => slip.has_mark),
-    standing,
-  })
-
-  found.sort_by(slip => slip.span.from)
+  i = gather(edit found, ruling.span, grains, is_heir)
+  found[i].standing = found[i].standing.or_weightier(ruling.standing)
 }
 
 // Puts each of a span's marks in a slip on an heir's example, with what's left of its margins. It
 // only shares a judged slip if its body runs into that.
 fn squeeze_in(edit found: List<Slip>, bodies: [Span], span: Span, judged: [Span], grains: [Grain]) {
   claim every body in bodies { has_slip_round(found, body) }
-  claim every ruling: Ruling {
-    if is_obeyed(old found, ruling) { is_obeyed(found, ruling) }
-  }
-
-  claim every other: Span {
-    if has_slip_round(old found, other) { has_slip_round(found, other) }
-  }
+  claim loses_nothing(found, old found)
 
   for body in bodies {
-    kept = Ruling { span: lone.hemmed_in(body, span, judged), standing: :unjudged }
-    overrule(edit found, kept, grains, true, is_a_mark: true)
+    i = gather(edit found, lone.hemmed_in(body, span, judged), grains, true)
+    found[i].has_mark = true
   }
+}
+
+// Makes one slip of a span and the slips that it meets, and returns its place in the list. A break
+// in the rhythm may be ink that the master has added there since. In an heir's example it can't be,
+// so it adds no length.
+fn gather(edit found: List<Slip>, span: Span, grains: [Grain], is_heir: Bool) -> Size {
+  claim result < found.size and found[result].span.holds(span)
+  claim loses_nothing(found, old found)
+
+  var whole = span, standing = Standing.unjudged
+  met = found.filter(slip => slip.span.meets(span))
+  for i, slip in met {
+    invariant whole.holds(span)
+    invariant every taken in met[..i] {
+      if taken.has_mark or taken.standing != :unjudged {
+        whole.holds(taken.span) and Int(standing) >= Int(taken.standing)
+      }
+    }
+
+    if is_heir and not slip.has_mark and slip.standing == :unjudged { continue }
+    whole = Span { from: min(whole.from, slip.span.from), to: max(whole.to, slip.span.to) }
+    standing = standing.or_weightier(slip.standing)
+  }
+
+  found.retain(slip => not slip.span.meets(span))
+  place = found.find_where(slip => slip.span.from > whole.from) else found.size
+  found.insert(place, Slip {
+    span: whole,
+    reach: reach_of(whole, grains),
+    oddness: met.map(slip => slip.oddness).max() else 0.0,
+    has_mark: met.any(slip => slip.has_mark),
+    standing,
+  })
+
+  place
 }
 
 // Adds a blot to the slip that it lies in, or else gives it a slip between its neighbors.
 fn take_in(edit found: List<Slip>, dab: Blot, grains: [Grain]) {
   require dab.step < grains.size
-  claim every ruling: Ruling {
-    if is_obeyed(old found, ruling) { is_obeyed(found, ruling) }
-  }
-
+  claim loses_nothing(found, old found)
   claim has_slip_for(found, dab.step)
   claim every step: Int {
     if has_slip_for(old found, step) { has_slip_for(found, step) }
-  }
-
-  claim every span: Span {
-    if has_slip_round(old found, span) { has_slip_round(found, span) }
   }
 
   i = found.find_where(slip => slip.span.to > dab.step) else found.size

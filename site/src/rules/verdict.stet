@@ -27,6 +27,10 @@ pub fn is_scolded(verdicts: [Verdict], step: Int) -> Bool {
 // stretch, the later of these goes for both.
 pub type Standing = unjudged | inherited | praised | scolded
 
+pub fn Standing.or_weightier(self, other: Standing) -> Standing {
+  if Int(other) > Int(self) { other } else { self }
+}
+
 pub fn Verdict.standing(self) -> Standing {
   if @opinion == :praise { :praised } else { :scolded }
 }
