@@ -12,7 +12,7 @@ pub fn offer(slip: Slip, source: Ribbon) -> Offer {
   var pays = slip.heirlooms(source).map(it => Due.heirloom(it.kin))
   if slip.is_praised() { pays.push(:praise) }
   if slip.blots > 0 { pays.push(:blot) }
-  if slip.has_mark and not slip.turns_a_corner(source) { pays.push(:mark) }
+  if slip.has_mark and not source.has_corner(slip.span) { pays.push(:mark) }
   Offer { slip, pays }
 }
 

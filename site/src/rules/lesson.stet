@@ -1,5 +1,6 @@
 // What an apprentice has learned from his example, and how he weighs one stretch against another.
 import ./blot
+import ./corners
 import ./enlarge { Zeal }
 import ./plan
 import ./reading { Reading }
@@ -144,7 +145,10 @@ pub fn Lesson.new(
     ribbon: source,
     slips: found,
     odd_bits: slips.odd_bits(unjudged, is_heir),
-    corner_bits: slips.odd_bits(unjudged.filter(slip => slip.is_for_corners(source)), is_heir),
+    corner_bits: slips.odd_bits(
+      unjudged.filter(slip => corners.needs_a_warning(slip, source)),
+      is_heir,
+    ),
     blots_left_out: example.ink.count(stroke => blot.is_blot(stroke)) - enlarged.blots.size,
     favorites,
     slips_per_step,
@@ -213,7 +217,7 @@ pub fn Lesson.choose(self, stroke: Track) -> List<Size> {
 
   // A flourish that the example has at a corner is welcome at every corner, wished for or not.
   rationed =
-    @favorites.filter(slip => not slip.turns_a_corner(@ribbon) or slip.has_heirloom(@ribbon))
+    @favorites.filter(slip => not @ribbon.has_corner(slip.span) or slip.has_heirloom(@ribbon))
   tolls = List.filled_by(@ribbon.steps.size, s => {
     slip = rationed.first_where(it => it.span.has(s)) else return 0.0
     cost_of_an_unwished_slip / F64(slip.span.length())

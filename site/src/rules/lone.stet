@@ -127,8 +127,10 @@ pub fn hemmed_in(body: Span, span: Span, judged: [Span]) -> Span {
 pub fn splits_a_corner_mark(source: Ribbon, part: Span) -> Bool {
   marks_beside_a_line(source).any(strand => {
     span = span_of(strand, source.steps.size)
-    is_whole = part.holds(body_of(strand))
-    is_long(strand) and source.has_corner(span) and span.meets(part) and not is_whole
+    is_long(strand)
+      and source.has_corner(span)
+      and span.meets(part)
+      and not part.holds(body_of(strand))
   })
 }
 

@@ -26,22 +26,11 @@ pub data Ruling { span: Span, standing: Standing } where standing != :unjudged
 
 pub fn Slip.is_praised(self) -> Bool { @standing is :praised | :inherited }
 
-pub fn Slip.turns_a_corner(self, source: Ribbon) -> Bool { source.has_corner(@span) }
-
 pub fn Slip.heirlooms(self, source: Ribbon) -> List<Heirloom> {
   source.heirlooms.filter(it => @span.holds(it.body()))
 }
 
 pub fn Slip.has_heirloom(self, source: Ribbon) -> Bool { not @heirlooms(source).is_empty() }
-
-// Whether he can only count on placing it at a corner. That goes for one end of a mark that goes
-// round a corner, too. A blot can go anywhere, and so can an heirloom and inherited praise.
-pub fn Slip.is_for_corners(self, source: Ribbon) -> Bool {
-  @blots == 0
-    and not @has_heirloom(source)
-    and @standing != :inherited
-    and (@turns_a_corner(source) or lone.splits_a_corner_mark(source, @span))
-}
 
 // A place is ordinary if something like it comes again between these many steps away. So a slip
 // stays odd even when it's been copied all round a frame, as long as the copies keep their

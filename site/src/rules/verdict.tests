@@ -1,4 +1,5 @@
 // What a row of apprentices draws, once the master has praised and scolded.
+import ./corners
 import ./enlarge { Zeal }
 import ./fixtures {
   Corners, Figure, Style, arc, beside_the_long_wave, cornered, dash, hoop, long_wave,
@@ -197,7 +198,8 @@ test "a praised bit is copied whole, and so is a lone blot" (
   bits = Reading(example, false).bits
   bit = bits.get(Int(choice) % max(bits.size, 1)) else return
   pip = row_of(example, [shape.stroke()], 1, verdicts: [praise_for(bit.passage)])[0]
-  is_saved = pip.lesson.slips.any(it => it.is_praised() and it.is_for_corners(pip.lesson.ribbon))
+  is_saved =
+    pip.lesson.slips.any(it => it.is_praised() and corners.needs_a_warning(it, pip.lesson.ribbon))
   expect copies_the_praise(pip) or is_saved
   expect not cuts_the_praise(pip) and closes_his_lines(pip)
   expect pip.showpiece.blots().is_empty() == pip.lesson.ribbon.blots.is_empty()
@@ -260,7 +262,7 @@ test "a praised bit and a lone blot both reach every later frame" (
   }
 
   first = row.apprentices[judged].lesson
-  if first.slips.any(it => it.is_praised() and it.is_for_corners(first.ribbon)) { return }
+  if first.slips.any(it => it.is_praised() and corners.needs_a_warning(it, first.ribbon)) { return }
   for pupil in row.apprentices[judged..] {
     expect copies_the_praise(pupil) and not cuts_the_praise(pupil) and closes_his_lines(pupil)
     expect pupil.showpiece.blots().is_empty() == row.apprentices[0].lesson.ribbon.blots.is_empty()

@@ -1,6 +1,7 @@
 // An apprentice takes his master's slips for the best part, and makes room for them before he
 // chooses anything else.
 import ./blot { Blot }
+import ./corners
 import ./dues { Due, Offer, Room }
 import ./point { Point }
 import ./ribbon { Ribbon }
@@ -46,16 +47,6 @@ fn has_blot(slip: Slip) -> Bool { slip.blots > 0 }
 fn is_keepsake(slip: Slip) -> Bool { has_blot(slip) or slip.has_mark }
 
 fn is_praised(slip: Slip) -> Bool { slip.is_praised() }
-
-// A blot can go anywhere, and so can an heirloom.
-fn belongs_at_a_corner(slip: Slip, source: Ribbon) -> Bool {
-  slip.turns_a_corner(source) and not has_blot(slip) and not slip.has_heirloom(source)
-}
-
-// Inherited praise may only be on a corner because his teacher had nowhere else to put it.
-fn needs_a_corner(slip: Slip, source: Ribbon) -> Bool {
-  belongs_at_a_corner(slip, source) and slip.standing != :inherited
-}
 
 // For each step of the stroke, the step of a slip that he'd like there, if any. The slips take
 // turns, and are spread evenly, about `count` in all.
@@ -125,7 +116,8 @@ fn Layout.widest_gap(self) -> Span? {
 fn Layout.rationed(self, source: Ribbon, favorites: [Slip], owed: [Due], stroke: Track) -> Layout {
   steps = stroke.steps()
   var layout = Layout { wished: List.filled(steps, none), levers: @levers }
-  if favorites.first_where(it => it.is_praised() and needs_a_corner(it, source)) is some(slip) {
+  if favorites.first_where(it => it.is_praised() and corners.placing(it, source) == :corners_only)
+      is some(slip) {
     layout.fit_in(source, slip, stroke, 0, steps, symmetry: 0.0)
   }
 
@@ -136,7 +128,9 @@ fn Layout.rationed(self, source: Ribbon, favorites: [Slip], owed: [Due], stroke:
     blots: blot.most_on(steps),
   }
 
-  offers = favorites.filter(it => not needs_a_corner(it, source)).map(it => dues.offer(it, source))
+  offers = favorites
+    .filter(it => corners.placing(it, source) != :corners_only)
+    .map(it => dues.offer(it, source))
   unpaid = owed.filter(due => not dues.is_paid(due, layout.turns))
   var turns = dues.turns_for(unpaid, offers, room)
 
@@ -161,7 +155,7 @@ fn Layout.rationed(self, source: Ribbon, favorites: [Slip], owed: [Due], stroke:
 fn Layout.favor(edit self, source: Ribbon, favorites: [Slip], places: Int, stroke: Track) {
   steps = stroke.steps()
   (praised, others) = (favorites.filter(is_praised), favorites.filter(it => not is_praised(it)))
-  var movable = praised.filter(slip => not belongs_at_a_corner(slip, source))
+  var movable = praised.filter(slip => corners.placing(slip, source) == :anywhere)
 
   // A lone mark mustn't lose its turn just because it's joined a praised copy on a corner.
   if not movable.is_empty() and not movable.any(slip => slip.has_mark) {
@@ -334,7 +328,7 @@ fn Layout.best_place(
     places.retain(at => hem <= at and at + slip.span.length() <= stroke.steps() - hem)
   }
 
-  if needs_a_corner(slip, source) {
+  if corners.placing(slip, source) == :corners_only {
     places.retain(
       at => stroke.stations[at..at + slip.span.length()].any(it => it.bend.terrain() == :corner)
     )

@@ -1,5 +1,6 @@
 // The right-hand sheet, where an apprentice decorates whatever is drawn.
 import icons { Icon }
+import ../rules/corners
 import ../rules/lesson { Lesson }
 import ../rules/line
 import ../rules/point { Point }
@@ -132,7 +133,7 @@ fn remarks(learned: Lesson, is_zealous: Bool) -> Text {
 fn favor(learned: Lesson, is_zealous: Bool) -> List<Text> {
   praised = learned.slips.filter(slip => slip.is_praised())
   if praised.is_empty() { return [] }
-  if praised.all(slip => slip.is_for_corners(learned.ribbon)) {
+  if praised.all(slip => corners.needs_a_warning(slip, learned.ribbon)) {
     return ["“I'm saving the praised bit for corners.”"]
   }
 
