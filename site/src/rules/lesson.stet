@@ -2,6 +2,7 @@
 import ./blot
 import ./corners
 import ./enlarge { Zeal }
+import ./layout
 import ./plan
 import ./reading { Reading }
 import ./ribbon { Crossing, Ribbon }
@@ -252,7 +253,7 @@ pub fn Lesson.choose(self, stroke: Track) -> List<Size> {
   }
 
   for t in 0..stroke.steps() {
-    if wishes.hem <= t < stroke.steps() - wishes.hem { continue }
+    if layout.hem <= t < stroke.steps() - layout.hem { continue }
     for body in @ribbon.heirlooms.map(it => it.body()) {
       for s in body.from..body.to { misfits[t][s] += cost_of_cutting_short }
     }

@@ -1,12 +1,11 @@
 // An apprentice takes his master's slips for the best part, and makes room for them before he
 // chooses anything else.
-import ./blot { Blot }
+import ./blot
 import ./corners
 import ./dues { Due, Offer, Room }
-import ./point { Point }
+import ./layout { Layout, hem }
 import ./ribbon { Ribbon }
 import ./slips { Slip }
-import ./span { Span }
 import ./track { Track }
 
 // He leaves at least this many ordinary steps between two slips.
@@ -14,19 +13,6 @@ const breathing_room = 7
 
 // And he gives each at least this much of a stroke, so that its copies don't echo each other.
 const least_share = slips.farthest_echo + 6
-
-// An heirloom keeps this many steps from each end of a stroke, which his heir may leave off.
-pub const hem = 2
-
-// How much worse a bend he'll put up with, for each step nearer that a slip is to its even place.
-const love_of_symmetry = 12.0
-
-// And how much worse, for each unit that a blot gets further from another blot, or from a part of
-// the stroke that isn't its own.
-const love_of_elbow_room = 40.0
-
-// And how much worse, rather than have the slip's ink dragged out of shape.
-const love_of_shape = 10.0
 
 // A zealous apprentice only has eyes for the slips that are nearly as striking as the most
 // striking. That's how a row of them settles on one style. But he never gives up a lone blot or
@@ -58,27 +44,27 @@ pub fn spread(
   stroke: Track,
 ) -> List<Int?> {
   steps = stroke.steps()
-  var layout = Layout { wished: List.filled(steps, none), levers }
+  var layout = Layout(source, levers, stroke)
   longest = favorites.map(slip => slip.span.length()).max() else return layout.wished
   room = max(steps / max(longest + breathing_room, least_share), 1)
 
   if favorites.any(is_praised) {
     // A long praised slip doesn't take all the room, if it leaves plenty for another.
     places = if steps >= longest + 2 * least_share { max(room, 2) } else { room }
-    layout.favor(source, favorites, min(max(count, favorites.size), places), stroke)
+    favor(edit layout, favorites, min(max(count, favorites.size), places))
   } else {
     // He's promised to keep each lone blot and mark, so no favorite has to give up its turn to one.
     wanted = if favorites.any(is_keepsake) { max(count, favorites.size) } else { count }
     turns = helpings(favorites, min(wanted, room), blot.most_on(steps))
     for n, slip in turns {
-      layout.fit_in(source, slip, stroke, steps * n / turns.size, steps * (n + 1) / turns.size)
+      layout.fit_in(slip, steps * n / turns.size, steps * (n + 1) / turns.size)
     }
   }
 
   // Even shares may have left no turn or no room for something that's due.
   owed = dues.owed(favorites.map(slip => dues.offer(slip, source)))
   if layout.pays(owed).has(false) {
-    tight = layout.rationed(source, favorites, owed, stroke)
+    tight = rationed(Layout(source, levers, stroke), favorites, owed, layout.turns)
     if tight.pays(owed) > layout.pays(owed) { layout = tight }
   }
 
@@ -89,36 +75,25 @@ pub fn spread(
     for corner in stroke.corners() {
       if layout.blots.size + slip.blots > blot.most_on(steps) { break }
       (from, to) = (corner - slip.span.length(), corner + slip.span.length() + breathing_room)
-      layout.fit_in(source, slip, stroke, max(from, 0), min(to, steps))
+      layout.fit_in(slip, max(from, 0), min(to, steps))
     }
   }
 
   layout.wished
 }
 
-// The wishes so far, the slips that they're for, and the middles of the blots that they put on the
-// stroke. `levers` is the ribbon's.
-type Layout {
-  wished: List<Int?>,
-  levers: List<F64>,
-  turns: List<Offer> = [],
-  blots: List<Point> = [],
-}
-
-fn Layout.pays(self, owed: [Due]) -> List<Bool> { owed.map(due => dues.is_paid(due, @turns)) }
-
-fn Layout.widest_gap(self) -> Span? {
-  Span.runs_in(@wished.map(wish => wish is none)).max_by(it => it.length())
-}
-
 // A fresh layout that pays the dues first, and then keeps as many of these turns as it has room
 // for. Each slip gets a part of the stroke that's long enough for it.
-fn Layout.rationed(self, source: Ribbon, favorites: [Slip], owed: [Due], stroke: Track) -> Layout {
-  steps = stroke.steps()
-  var layout = Layout { wished: List.filled(steps, none), levers: @levers }
+fn rationed(
+  take layout: Layout,
+  favorites: [Slip],
+  owed: [Due],
+  take spares: List<Offer>,
+) -> Layout {
+  (source, steps) = (layout.source, layout.stroke.steps())
   if favorites.first_where(it => it.is_praised() and corners.placing(it, source) == :corners_only)
       is some(slip) {
-    layout.fit_in(source, slip, stroke, 0, steps, symmetry: 0.0)
+    layout.fit_by_bend(slip)
   }
 
   gap = layout.widest_gap() else return layout
@@ -135,16 +110,16 @@ fn Layout.rationed(self, source: Ribbon, favorites: [Slip], owed: [Due], stroke:
   var turns = dues.turns_for(unpaid, offers, room)
 
   // Those that have had a turn go last, so that they don't take the place of any that hasn't.
-  for spare in @turns.filter(it => offers.has(it)).sorted_by(it => turns.has(it)) {
+  for spare in spares.filter(it => offers.has(it)).sorted_by(it => turns.has(it)) {
     roomy = Room { ..room, steps: room.steps - (turns.size + 1) * breathing_room }
-    if turns.size < @turns.size and roomy.takes(turns, spare) { turns.push(spare) }
+    if turns.size < spares.size and roomy.takes(turns, spare) { turns.push(spare) }
   }
 
   slack = room.steps - turns.sum(it => it.slip.span.length())
   var from = gap.from + hem
   for n, turn in turns {
     to = from + turn.slip.span.length() + slack * (n + 1) / turns.size - slack * n / turns.size
-    layout.fit_in(source, turn.slip, stroke, from, to)
+    layout.fit_in(turn.slip, from, to)
     from = to
   }
 
@@ -152,8 +127,8 @@ fn Layout.rationed(self, source: Ribbon, favorites: [Slip], owed: [Due], stroke:
 }
 
 // Shares out `places` turns among favorites of which some are praised. Those are placed first.
-fn Layout.favor(edit self, source: Ribbon, favorites: [Slip], places: Int, stroke: Track) {
-  steps = stroke.steps()
+fn favor(edit layout: Layout, favorites: [Slip], places: Int) {
+  (source, steps) = (layout.source, layout.stroke.steps())
   (praised, others) = (favorites.filter(is_praised), favorites.filter(it => not is_praised(it)))
   var movable = praised.filter(slip => corners.placing(slip, source) == :anywhere)
 
@@ -166,7 +141,7 @@ fn Layout.favor(edit self, source: Ribbon, favorites: [Slip], places: Int, strok
     praised_helpings(movable, others, places, blot.most_on(steps))
   } else {
     // It takes the corner that suits it best, and the search is welcome to put it on the rest.
-    is_placed = @fit_in(source, praised[0], stroke, 0, steps, symmetry: 0.0)
+    is_placed = layout.fit_by_bend(praised[0])
     left = min(places - Int(is_placed), max(places - praised.size, others.size))
     if left == 0 or others.is_empty() { return }
     helpings(others, left, blot.most_on(steps))
@@ -180,45 +155,12 @@ fn Layout.favor(edit self, source: Ribbon, favorites: [Slip], places: Int, strok
   for n in List.filled_by(turns.size, n => n).sorted_by(n => n >= own or not has_blot(turns[n])) {
     slip = turns[n]
     (from, to) = (steps * parts[n] / turns.size, steps * (parts[n] + 1) / turns.size)
-    if @fit_in(source, slip, stroke, from, to) { continue }
+    if layout.fit_in(slip, from, to) { continue }
 
     // Its part is too short for it, or a praised slip has spilled into it.
-    gap = @widest_gap() else break
-    @fit_in(source, slip, stroke, gap.from, gap.to)
+    gap = layout.widest_gap() else break
+    layout.fit_in(slip, gap.from, gap.to)
   }
-}
-
-// Puts the slip in its best place between two steps of the stroke, unless that's taken. Returns
-// whether it did.
-fn Layout.fit_in(
-  edit self,
-  source: Ribbon,
-  slip: Slip,
-  stroke: Track,
-  from: Int,
-  to: Int,
-  symmetry: F64 = love_of_symmetry,
-) -> ignorable Bool {
-  at = @best_place(source, slip, stroke, from, to, symmetry) else return false
-  if @wished[at..at + slip.span.length()].any(wish => wish is not none) { return false }
-  for i in 0..slip.span.length() { @wished[at + i] = slip.span.from + i }
-  @turns.push(dues.offer(slip, source))
-  for dab in source.lone_blots() {
-    if not slip.span.has(dab.step) { continue }
-    @blots.push(dab.hung_on(stroke.stations[at + dab.step - slip.span.from])[0])
-  }
-
-  true
-}
-
-// How far a blot at this step would intrude on the other blots, and on the rest of the stroke.
-fn Layout.crowding(self, dab: Blot, stroke: Track, step: Int) -> F64 {
-  middle = dab.hung_on(stroke.stations[step])[0]
-  (own, nearest) = (stroke.stations[step], stroke.stations[stroke.nearest_step(middle)])
-  berth = dab.width() + blot.radius
-  own.point.distance(middle)
-    - nearest.point.distance(middle)
-    + @blots.sum(other => max(berth - other.distance(middle), 0.0))
 }
 
 // The slips for as many of `count` places as can be filled without too many blots.
@@ -310,43 +252,4 @@ fn in_turn(favorites: [Slip], places: Int) -> List<Slip> {
   }
 
   turns
-}
-
-// Where the slip should start, between two steps of the stroke. It's none if it doesn't fit, or if
-// it belongs at a corner and there isn't one.
-fn Layout.best_place(
-  self,
-  source: Ribbon,
-  slip: Slip,
-  stroke: Track,
-  from: Int,
-  to: Int,
-  symmetry: F64,
-) -> Int? {
-  var places = List.filled_by(max(to - slip.span.length() - from + 1, 0), i => from + i)
-  if slip.has_heirloom(source) {
-    places.retain(at => hem <= at and at + slip.span.length() <= stroke.steps() - hem)
-  }
-
-  if corners.placing(slip, source) == :corners_only {
-    places.retain(
-      at => stroke.stations[at..at + slip.span.length()].any(it => it.bend.terrain() == :corner)
-    )
-  }
-
-  places.min_by(at => {
-    var cost = F64((2 * at + slip.span.length() - from - to).abs()) / 2.0 * symmetry
-    for i in 0..slip.span.length() {
-      (own, wanted) = (source.steps[slip.span.from + i].bend, stroke.stations[at + i].bend)
-      cost += own.difference(wanted)
-        + own.drag(wanted, @levers[slip.span.from + i]).powi(2) * love_of_shape
-    }
-
-    for dab in source.lone_blots() {
-      if not slip.span.has(dab.step) { continue }
-      cost += @crowding(dab, stroke, at + dab.step - slip.span.from) * love_of_elbow_room
-    }
-
-    cost
-  })
 }
