@@ -13,7 +13,7 @@ pub fn placing(slip: Slip, source: Ribbon) -> Placing {
 // A blot can go anywhere, and so can an heirloom. Inherited praise may only be on a corner because
 // his teacher had nowhere else to put it.
 fn placing_from_a_corner(slip: Slip, source: Ribbon) -> Placing {
-  if slip.blots > 0 or slip.has_heirloom(source) { return :anywhere }
+  if slip.has_blot() or slip.has_heirloom(source) { return :anywhere }
   if slip.standing == :inherited { :corners_first } else { :corners_only }
 }
 

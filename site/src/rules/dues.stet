@@ -1,9 +1,30 @@
-// What an apprentice has to have on every stroke that has room for it, before any more of anything.
+// Who gets a turn, where a stroke hasn't room for everything: a praised bit, then one blot, then
+// one copy of each lone mark, and only then any more. Each of those copies is a due.
 import ./ribbon { Ribbon }
 import ./slips { Slip }
+import ./span { Span }
 
 // A `mark` is any that he finds to be lone, off the corners. It's only due if he has no heirloom.
 pub type Due = praise | blot | heirloom(kin: Size) | mark
+
+// This is the order, with the most pressing first. Shares, rations and the search all go by it.
+pub table rank(due: Due) -> Int {
+  :praise               => 0
+  :blot                 => 1
+  :heirloom(_) or :mark => 2
+}
+
+// A slip that's only a break in the rhythm comes after them all.
+pub const unranked = 3
+
+// Every due that there can be on a ribbon, in order. The master's own marks are of the earliest
+// kins.
+pub fn all_on(source: Ribbon) -> List<Due> {
+  kins = Set.of(source.heirlooms.map(it => it.kin).sorted())
+  var found: List<Due> = [:praise, :blot, :mark]
+  for kin in kins { found.push(:heirloom(kin)) }
+  found.sorted_by(due => rank(due))
+}
 
 // A slip, and the dues that a copy of it would pay.
 pub data Offer { slip: Slip, pays: List<Due> }
@@ -11,84 +32,28 @@ pub data Offer { slip: Slip, pays: List<Due> }
 pub fn offer(slip: Slip, source: Ribbon) -> Offer {
   var pays = slip.heirlooms(source).map(it => Due.heirloom(it.kin))
   if slip.is_praised() { pays.push(:praise) }
-  if slip.blots > 0 { pays.push(:blot) }
+  if slip.has_blot() { pays.push(:blot) }
   if slip.has_mark and not source.has_corner(slip.span) { pays.push(:mark) }
   Offer { slip, pays }
 }
 
-// All that these offers could pay, with the most pressing first.
-pub fn owed(offers: [Offer]) -> List<Due> {
-  payable = Set.of(offers.flat_map(it => it.pays))
-  var kins = List<Size>()
-  for due in payable {
-    if due is :heirloom(kin) { kins.push(kin) }
-  }
-
-  // The master's own marks are of the earliest kins.
-  marks: List<Due> = if kins.is_empty() {
-    [:mark]
-  } else {
-    kins.sorted().map(kin => Due.heirloom(kin))
-  }
-
-  ([Due.praise, :blot] + marks).filter(due => payable.has(due))
-}
-
-// How much of a stroke is free: how many more slips it has places for, how many steps they can
-// take up, and how many lone blots it may have.
-pub data Room { places: Int, steps: Int, blots: Int }
-
-// Whether it can take another turn beside these. Blots that share one slip may be any number.
-pub fn Room.takes(self, turns: [Offer], next: Offer) -> Bool {
-  blots = turns.sum(it => it.slip.blots)
-  turns.size < @places
-    and turns.sum(it => it.slip.span.length()) + next.slip.span.length() <= @steps
-    and (blots == 0 or next.slip.blots == 0 or blots + next.slip.blots <= @blots)
-}
-
 pub fn is_paid(due: Due, turns: [Offer]) -> Bool { turns.any(it => it.pays.has(due)) }
 
-// A turn for each due in order, unless it's paid already or there's no room left for it.
-pub fn turns_for(dues: [Due], offers: [Offer], room: Room) -> List<Offer> {
-  // They fit, and have too few blots between them to be taken for dots, unless they're in one slip.
-  claim result.is_empty()
-    or (result.size <= room.places and result.sum(it => it.slip.span.length()) <= room.steps)
-  claim result.count(it => it.slip.blots > 0) <= 1 or result.sum(it => it.slip.blots) <= room.blots
-
-  // A due only goes unpaid if no offer of it would fit beside the turns for more pressing ones.
-  claim every i, due in dues {
-    is_paid(due, result) or any count in 0..=result.size {
-      is_crowded_out(due, dues[..i], result[..count], offers, room)
-    }
-  }
-
-  var turns = List<Offer>()
-  for n, due in dues {
-    invariant every turn in turns { dues[..n].any(it => turn.pays.has(it)) }
-    invariant every i, done in dues[..n] {
-      is_paid(done, turns) or any count in 0..=turns.size {
-        is_crowded_out(done, dues[..i], turns[..count], offers, room)
-      }
-    }
-
-    if is_paid(due, turns) { continue }
-    fitting = offers.filter(it => it.pays.has(due) and room.takes(turns, it))
-    if fitting.min_by(it => (-dues.count(other => it.pays.has(other)), it.slip.span.length()))
-        is some(best) {
-      turns.push(best)
-    }
-  }
-
-  turns
+// The dues that his favorites could pay, in order.
+pub fn owed(favorites: [Slip], source: Ribbon) -> List<Due> {
+  offers = favorites.map(slip => offer(slip, source))
+  payable = all_on(source).filter(due => is_paid(due, offers))
+  has_heirloom = payable.any(due => due is :heirloom(_))
+  payable.filter(due => due != :mark or not has_heirloom)
 }
 
-spec fn is_crowded_out(
-  due: Due,
-  earlier: [Due],
-  turns: [Offer],
-  offers: [Offer],
-  room: Room,
-) -> Bool {
-  (every turn in turns { earlier.any(it => turn.pays.has(it)) })
-    and every it in offers { not it.pays.has(due) or not room.takes(turns, it) }
+// The steps that the search has to copy whole for a due, of which any one span will do. It doesn't
+// insist on a mark that's no heirloom.
+pub fn Due.spans(self, favorites: [Slip], source: Ribbon) -> List<Span> {
+  match self {
+    :praise => favorites.filter(it => it.is_praised()).map(it => it.span)
+    :blot => source.lone_blots().map(dab => Span { from: dab.step, to: dab.step + 1 })
+    :heirloom(kin) => source.heirlooms.filter(it => it.kin == kin).map(it => it.body())
+    :mark => []
+  }
 }

@@ -3,14 +3,16 @@ import math { pi, tau }
 import random
 import ./enlarge { Zeal }
 import ./line { Line }
+import ./passage { Passage }
 import ./point { Point }
+import ./reading { Reading }
 import ./row { Apprentice, Row }
 import ./samples { Sample }
 import ./shapes { Shape, polar }
 import ./sheet
 import ./study { Drawing }
 import ./track { Track }
-import ./verdict { Verdict }
+import ./verdict { Opinion, Verdict }
 import ./workshop { Workshop }
 
 pub fn through(corners: [(Int, Int)]) -> Line { corners.map(((x, y)) => Point(F64(x), F64(y))) }
@@ -238,4 +240,21 @@ pub type Corners = List<(u8, u8)> where it.size <= 6
 
 pub fn scrawl(corners: Corners) -> Line {
   corners.map(((x, y)) => Point(F64(x) / 2.0, F64(y) / 2.0))
+}
+
+// The master's praise for a stretch of his own example.
+pub fn praise_for(passage: Passage) -> Verdict {
+  Verdict { apprentice: 0, opinion: :praise, passage }
+}
+
+// The master's verdict on the odd bit that a place is in.
+pub fn verdict_at(example: Drawing, opinion: Opinion, x: Int, y: Int) -> Verdict {
+  bit = Reading(example, false).bits.first_where(it => it.outline.has(Point(F64(x), F64(y))))
+  Verdict { apprentice: 0, opinion, passage: bit?.passage else panic("there's no odd bit there") }
+}
+
+// Praise for the ink that's nearest to a step of the guide.
+pub fn praise_at(example: Drawing, step: Int) -> Verdict {
+  passage = Reading(example, false).passage_near(example.guide.pose(F64(step)).0)
+  Verdict { apprentice: 0, opinion: :praise, passage: passage else panic("there's ink there") }
 }

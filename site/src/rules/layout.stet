@@ -8,6 +8,12 @@ import ./slips { Slip }
 import ./span { Span }
 import ./track { Track }
 
+// He leaves at least this many ordinary steps between two slips.
+pub const breathing_room = 7
+
+// And he gives each at least this much of a stroke, so that its copies don't echo each other.
+pub const least_share = slips.farthest_echo + 6
+
 // An heirloom keeps this many steps from each end of a stroke, which his heir may leave off.
 pub const hem = 2
 

@@ -1,6 +1,7 @@
 // What an apprentice has learned from his example, and how he weighs one stretch against another.
 import ./blot
 import ./corners
+import ./dues
 import ./enlarge { Zeal }
 import ./layout
 import ./plan
@@ -265,7 +266,7 @@ pub fn Lesson.choose(self, stroke: Track) -> List<Size> {
   // that the joins and bends cost more than the wish is worth. Then he insists, and weighs every
   // join.
   if @reading.bits.any(bit => bit.standing != :unjudged) or not @ribbon.heirlooms.is_empty() {
-    dearest = @dearest()
+    dearest = dues.all_on(@ribbon).map(due => due.spans(@favorites, @ribbon))
     if dearest.any(spans => is_denied(spans, wished, best)) {
       for spans in dearest { insist(edit misfits, wished, spans) }
       best = @cheapest_that_fits(misfits, stroke.is_closed, shortlist_size: @joins.size)
@@ -289,20 +290,6 @@ pub fn Lesson.choose(self, stroke: Track) -> List<Size> {
   marked = @cheapest_that_fits(misfits, stroke.is_closed)
   if marked.any(step => inked.has(step)) { return marked }
   @cheapest_near(inked, misfits, stroke.is_closed) else marked
-}
-
-// For the praise, the lone blots and each kin of heirlooms, the spans that would do for it.
-fn Lesson.dearest(self) -> List<List<Span>> {
-  var found: List<List<Span>> = [
-    @favorites.filter(it => it.is_praised()).map(it => it.span),
-    @ribbon.lone_blots().map(dab => Span { from: dab.step, to: dab.step + 1 }),
-  ]
-
-  for kin in Set.of(@ribbon.heirlooms.map(it => it.kin)) {
-    found.push(@ribbon.heirlooms.filter(it => it.kin == kin).map(it => it.body()))
-  }
-
-  found
 }
 
 // Whether he wished for one of these spans, and has no whole copy of any.

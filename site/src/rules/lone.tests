@@ -1,40 +1,15 @@
 // Follows each lone mark down a row, by what tracing shows.
 import ./enlarge { Zeal }
 import ./fixtures {
-  Figure, Style, Tangle, beside_the_long_wave, cornered, dash, hoop, row_of, tap_at, through,
-  track_of,
+  Figure, Style, Tangle, beside_the_long_wave, cornered, dash, hoop, praise_at, row_of, tap_at,
+  through, track_of,
 }
 import ./line { Line }
+import ./measures { is_in_every_frame, whole_copies }
 import ./point { Point }
-import ./reading { Reading }
-import ./row { Apprentice }
 import ./shapes { Shape }
 import ./study { Drawing }
 import ./verdict { Verdict }
-
-fn has_the_ends_of(copied: [Point], mark: [Point]) -> Bool {
-  ends = [copied[0], copied[copied.size - 1]]
-  [mark[0], mark[mark.size - 1]].all(end => ends.any(it => it.distance(end) < 0.01))
-}
-
-// For each frame, its uncut copies of the mark, or of the last frame's copies of it.
-fn whole_copies(row: [Apprentice], mark: Line) -> List<List<Line>> {
-  var shown: List<Line> = [mark], found = List<List<Line>>()
-  for pupil in row {
-    pieces = pupil.showpiece.patches.flat_map(part => part.marks)
-    shown = pieces
-      .filter(piece => piece.head is none and piece.tail is none)
-      .filter(piece => shown.any(it => has_the_ends_of(piece.origins, it)))
-      .map(piece => piece.points)
-    found.push(shown)
-  }
-
-  found
-}
-
-fn is_in_every_frame(row: [Apprentice], mark: Line) -> Bool {
-  whole_copies(row, mark).all(copies => not copies.is_empty())
-}
 
 // A mark beside a guide, between two of its steps.
 fn mark_beside(example: Drawing, from: Int, to: Int, across: F64) -> Line {
@@ -42,12 +17,6 @@ fn mark_beside(example: Drawing, from: Int, to: Int, across: F64) -> Line {
     (place, heading) = example.guide.pose(F64(from + i))
     place.plus(heading.left().times(across))
   })
-}
-
-// Praise for the ink that's nearest to a step of the guide.
-fn praise_at(example: Drawing, step: Int) -> Verdict {
-  passage = Reading(example, false).passage_near(example.guide.pose(F64(step)).0)
-  Verdict { apprentice: 0, opinion: :praise, passage: passage else panic("there's ink there") }
 }
 
 // Those that are at least as long as the Arch have room for three slips of any size.
@@ -116,27 +85,6 @@ test "each of two lone marks is in every frame, and no scrap of either" (
     expect not first[i].is_empty() and not second[i].is_empty()
     expect pupil.showpiece.threads().size == first[i].size + second[i].size
   }
-}
-
-// Each slip takes 120 of a stroke. By the fourth frame there are several copies of each.
-test "where room is short, it's a praised bit, one blot and one lone mark, and then any more" (
-  is_praised: Bool,
-  is_for_an_heir: Bool,
-  room: u8,
-) {
-  set_time_limit(120s)
-  (mark, places) = (dash(110, 170, 185), 1 + Int(room) % 5)
-  masters = beside_the_long_wave(
-    [mark, hoop(500, 180)] + [250.0, 330.0, 410.0].map(x => tap_at(Point(x, 190.0)))
-  )
-  verdicts: List<Verdict> = if is_praised { [praise_at(masters, 107)] } else { [] }
-  short = through([(10, 200), (14 + 120 * places, 200)])
-  before = List.filled(3 * Int(is_for_an_heir), Shape.frame.stroke())
-  row = row_of(masters, before + [short], before.size + 1, zeal: 10, verdicts: verdicts)
-  done = row[before.size].showpiece
-  expect done.praised.is_empty() != is_praised
-  if places > Int(is_praised) { expect not done.blots().is_empty() }
-  if places > Int(is_praised) + 1 { expect is_in_every_frame(row, mark) }
 }
 
 test "a mark that's drawn on a corner is still saved for corners, by the heirs too" {

@@ -91,3 +91,37 @@ pub fn traced_lines(pupil: Apprentice) -> List<(Line, Line)> {
     List.filled_by(found.copied.size, i => (found.copied[i], found.source[i]))
   })
 }
+
+fn has_the_ends_of(copied: [Point], mark: [Point]) -> Bool {
+  ends = [copied[0], copied[copied.size - 1]]
+  [mark[0], mark[mark.size - 1]].all(end => ends.any(it => it.distance(end) < 0.01))
+}
+
+// For each frame, its uncut copies of the mark, or of the last frame's copies of it.
+pub fn whole_copies(row: [Apprentice], mark: Line) -> List<List<Line>> {
+  var shown: List<Line> = [mark], found = List<List<Line>>()
+  for pupil in row {
+    pieces = pupil.showpiece.patches.flat_map(part => part.marks)
+    shown = pieces
+      .filter(piece => piece.head is none and piece.tail is none)
+      .filter(piece => shown.any(it => has_the_ends_of(piece.origins, it)))
+      .map(piece => piece.points)
+    found.push(shown)
+  }
+
+  found
+}
+
+pub fn is_in_every_frame(row: [Apprentice], mark: Line) -> Bool {
+  whole_copies(row, mark).all(copies => not copies.is_empty())
+}
+
+// Whether one stretch of his work has all of a slip that's praised on his ribbon.
+pub fn copies_the_praise(pupil: Apprentice) -> Bool {
+  pupil.lesson.slips.any(
+    slip => slip.is_praised() and pupil.showpiece.patches.any(part => {
+      part.stretch.from <= slip.span.from
+        and slip.span.to <= part.stretch.from + part.stretch.length
+    })
+  )
+}

@@ -26,6 +26,11 @@ pub data Ruling { span: Span, standing: Standing } where standing != :unjudged
 
 pub fn Slip.is_praised(self) -> Bool { @standing is :praised | :inherited }
 
+pub fn Slip.has_blot(self) -> Bool { @blots > 0 }
+
+// No apprentice gives up a lone blot or a lone mark.
+pub fn Slip.is_keepsake(self) -> Bool { @has_blot() or @has_mark }
+
 pub fn Slip.heirlooms(self, source: Ribbon) -> List<Heirloom> {
   source.heirlooms.filter(it => @span.holds(it.body()))
 }

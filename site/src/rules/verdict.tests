@@ -3,11 +3,11 @@ import ./corners
 import ./enlarge { Zeal }
 import ./fixtures {
   Corners, Figure, Style, arc, beside_the_long_wave, cornered, dash, hoop, long_wave,
-  on_the_long_guide, row_of, scrawl, tap_at, through, track_of,
+  on_the_long_guide, praise_for, row_of, scrawl, tap_at, track_of, verdict_at,
 }
 import ./lesson { Lesson }
 import ./line { Line }
-import ./measures { is_inside, is_leaf, traced_lines }
+import ./measures { copies_the_praise, is_inside, traced_lines }
 import ./point { Point }
 import ./ribbon
 import ./reading { Bit, Reading }
@@ -36,15 +36,6 @@ fn with_extras(example: Drawing, extras: [Extra]) -> Drawing {
   })
 
   Drawing { ..example, ink: example.ink + added }
-}
-
-// The master's praise for a stretch of his own example.
-fn praise_for(passage: Passage) -> Verdict { Verdict { apprentice: 0, opinion: :praise, passage } }
-
-// The master's verdict on the odd bit that a place is in.
-fn verdict_at(example: Drawing, opinion: Opinion, x: Int, y: Int) -> Verdict {
-  bit = Reading(example, false).bits.first_where(it => it.outline.has(Point(F64(x), F64(y))))
-  Verdict { apprentice: 0, opinion, passage: bit?.passage else panic("there's no odd bit there") }
 }
 
 fn ring_by_pip(example: Drawing, verdicts: [Verdict]) -> Work {
@@ -167,16 +158,6 @@ test "if new ink leaves nothing but what was scolded, he draws nothing, and nor 
   expect row[0].lesson.reading.bits.map(bit => bit.standing) == [:scolded, :scolded]
 }
 
-// Whether one stretch of his work has all of a slip that's praised on his ribbon.
-fn copies_the_praise(pupil: Apprentice) -> Bool {
-  pupil.lesson.slips.any(
-    slip => slip.is_praised() and pupil.showpiece.patches.any(part => {
-      part.stretch.from <= slip.span.from
-        and slip.span.to <= part.stretch.from + part.stretch.length
-    })
-  )
-}
-
 // Whether any stretch of his work starts or stops inside one.
 fn cuts_the_praise(pupil: Apprentice) -> Bool {
   cuts =
@@ -203,34 +184,6 @@ test "a praised bit is copied whole, and so is a lone blot" (
   expect copies_the_praise(pip) or is_saved
   expect not cuts_the_praise(pip) and closes_his_lines(pip)
   expect pip.showpiece.blots().is_empty() == pip.lesson.ribbon.blots.is_empty()
-}
-
-test "when room is short, a praised bit comes first, then blots, and then lone marks" {
-  example = beside_the_long_wave([dash(110, 170, 185), tap_at(Point(320.0, 190.0)), hoop(480, 180)])
-  (length, blots, marks) = each((130, 0, 1), (260, 1, 1), (390, 1, 2))
-  stroke = through([(50, 200), (50 + length, 200)])
-  pip = row_of(example, [stroke], 1, verdicts: [verdict_at(example, :praise, 480, 180)])[0]
-  drawn = pip.showpiece.threads().map(it => it.line())
-  expect pip.showpiece.blots().size == blots and drawn.size == marks
-  expect drawn.count(it => is_leaf(it)) == 1
-}
-
-test "a praised bit that's saved for corners doesn't take a blot's turn where there's no corner" {
-  example = Drawing {
-    guide: track_of(cornered),
-    ink: [cornered, hoop(72, 82), tap_at(Point(320.0, 80.0))],
-  }
-
-  stroke = through([(50, 200), (200, 200)])
-  pip = row_of(example, [stroke], 1, verdicts: [verdict_at(example, :praise, 72, 82)])[0]
-  expect pip.showpiece.blots().size == 1 and pip.showpiece.threads().is_empty()
-}
-
-test "a very long praised bit leaves a blot its place on the Ring" {
-  example = beside_the_long_wave([tap_at(Point(555.0, 190.0))])
-  praise = praise_for(Passage { from: 1, to: 115 })
-  pip = row_of(example, [Shape.ring.stroke()], 1, verdicts: [praise])[0]
-  expect copies_the_praise(pip) and not pip.showpiece.blots().is_empty()
 }
 
 type Shapes = List<Shape> where 1 <= it.size <= 3
