@@ -1,16 +1,14 @@
-// What an apprentice has learned from his example, and how he weighs one stretch against another.
+// What an apprentice has learned from his example, and how he chooses from it for a stroke.
 import ./blot
+import ./choice { Choice }
 import ./corners
 import ./dues
 import ./enlarge { Zeal }
 import ./joins
 import ./misfits
-import ./plan
 import ./reading { Reading }
 import ./ribbon { Ribbon }
-import ./search
 import ./slips { Slip }
-import ./span { Span }
 import ./study { Drawing }
 import ./tally { Tally }
 import ./track { Track }
@@ -40,12 +38,6 @@ pub type Lesson {
   claim every s, step in @ribbon.steps {
     not (@tally.may_copy[s] and verdict.is_scolded(@reading.verdicts, step.origin))
   }
-
-// This is more than a tear at every step of the longest stroke.
-const cost_of_disobeying = 1e9
-
-// He'll put up with any bend rather than leave a stroke with no ink at all.
-const cost_of_a_bare_stroke = 300_000.0
 
 // Zeal makes the slips both larger and more frequent.
 pub fn Lesson.new(
@@ -123,99 +115,18 @@ pub fn Lesson.choose(self, stroke: Track) -> List<Size> {
   count = (@slips_per_step * F64(stroke.steps())).round().to_int_clamped(1, 1000)
   wished = wishes.spread(@ribbon, @levers, @favorites, max(count, @fewest_slips), stroke)
 
-  var costs = misfits.costs(@ribbon, @levers, @favorites, wished, stroke)
-  var best = @cheapest_that_fits(costs, stroke.is_closed)
+  costs = misfits.costs(@ribbon, @levers, @favorites, wished, stroke)
+  var choice = Choice(@joins, @tally, costs, stroke.is_closed)
 
-  // Verdicts and long marks can leave so few ways to what's due that the shortlist misses them, or
-  // that the joins and bends cost more than the wish is worth. Then he insists, and weighs every
-  // join.
+  // Verdicts and heirlooms can leave so few ways to what's due that the search misses them.
   if @reading.bits.any(bit => bit.standing != :unjudged) or not @ribbon.heirlooms.is_empty() {
-    dearest = dues.all_on(@ribbon).map(due => due.spans(@favorites, @ribbon))
-    if dearest.any(spans => is_denied(spans, wished, best)) {
-      for spans in dearest { insist(edit costs, wished, spans) }
-      best = @cheapest_that_fits(costs, stroke.is_closed, shortlist_size: @joins.size)
-    }
+    choice.rescue_dues(dues.all_on(@ribbon).map(due => due.spans(@favorites, @ribbon)), wished)
   }
 
-  // A long mark can lead the search away from every blot.
-  blot_steps = @ribbon.lone_blots().map(dab => dab.step)
-  if not best.any(step => blot_steps.has(step)) {
-    if @cheapest_near(blot_steps.filter(step => wished.has(step)), costs, stroke.is_closed)
-        is some(steps) {
-      return steps
-    }
+  // A long mark can lead it away from every blot, and the example's empty parts from all the ink.
+  if not choice.rescue_a_blot(@ribbon.lone_blots().map(dab => dab.step), wished) {
+    choice.rescue_some_ink(@ribbon.inked_steps())
   }
 
-  inked = @ribbon.inked_steps().filter(step => @tally.may_copy[step])
-  if best.any(step => inked.has(step)) { return best }
-
-  // The example's empty parts suit the stroke best, so he makes room for a mark in its middle.
-  for s in 0..@ribbon.steps.size {
-    if not inked.has(s) { costs[stroke.steps() / 2][s] += cost_of_a_bare_stroke }
-  }
-
-  marked = @cheapest_that_fits(costs, stroke.is_closed)
-  if marked.any(step => inked.has(step)) { return marked }
-  @cheapest_near(inked, costs, stroke.is_closed) else marked
-}
-
-// Whether he wished for one of these spans, and has no whole copy of any.
-fn is_denied(spans: [Span], wished: [Int?], chosen: [Size]) -> Bool {
-  stretches = plan.stretches_of(chosen)
-  spans.any(span => wished.has(span.from))
-    and not spans.any(span => stretches.any(it => it.holds(span)))
-}
-
-// Has the search grant the first wish for any of these spans, however rough that makes the rest.
-fn insist(edit misfits: List<List<F64>>, wished: [Int?], spans: [Span]) {
-  claim misfits.size == old misfits.size
-
-  t = wished.find_where(wish => spans.any(span => wish == span.from)) else return
-  for s in 0..misfits[t].size {
-    if wished[t] != s { misfits[t][s] += cost_of_disobeying }
-  }
-}
-
-// Keeps to the steps that as many marks go through as one of the `wanted`, so that it can always be
-// reached. It's none if a mark begins or ends in each of those.
-fn Lesson.cheapest_near(self, wanted: [Size], misfits: [List<F64>], is_ring: Bool) -> List<Size>? {
-  require misfits.size >= 1
-  claim if result is some(steps) {
-    steps.size == misfits.size
-      and (every step in steps { step < @ribbon.steps.size and @tally.may_copy[step] })
-      and @tally.fits(steps, is_ring)
-  }
-
-  for step in wanted {
-    alike = @tally.steps_with(@tally.counts[step])
-    if alike.has(step) {
-      return search.cheapest_among(alike, misfits, @joins, is_ring)
-    }
-  }
-
-  none
-}
-
-fn Lesson.cheapest_that_fits(
-  self,
-  misfits: [List<F64>],
-  is_ring: Bool,
-  shortlist_size: Size = search.usual_shortlist,
-) -> List<Size> {
-  require misfits.size >= 1
-  claim result.size == misfits.size
-  claim every step in result { step < @ribbon.steps.size and @tally.may_copy[step] }
-  claim @tally.fits(result, is_ring)
-
-  best = if @tally.may_copy.has(false) {
-    allowed = List.filled_by(@joins.size, step => Size(step)).filter(step => @tally.may_copy[step])
-    search.cheapest_among(allowed, misfits, @joins, is_ring, shortlist_size: shortlist_size)
-  } else {
-    search.cheapest(misfits, @joins, is_ring, shortlist_size: shortlist_size)
-  }
-
-  if @tally.fits(best, is_ring) { return best }
-
-  // The search can stray where there's no way back. Among the plain steps it can't.
-  search.cheapest_among(@tally.plain_steps, misfits, @joins, is_ring)
+  choice.steps
 }
