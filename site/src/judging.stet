@@ -1,10 +1,10 @@
 // The odd bits that are on show on the seated apprentice's example, and the one that's picked.
+import ./rules/drawing { Drawing }
 import ./rules/line
 import ./rules/outline
 import ./rules/passage { Passage }
 import ./rules/point { Point }
 import ./rules/reading { Bit }
-import ./rules/study { Drawing }
 import ./rules/verdict { Opinion, Verdict }
 import ./school
 import ./studio
@@ -29,7 +29,7 @@ live pupil = if school.seated?.example == @example { school.seated } else { none
 pub live bits: List<Bit> = @pupil?.lesson.reading.bits else []
 
 // Where each one's number goes.
-pub live tags = outline.tag_places(@bits.map(bit => bit.outline), @example?.ink else [])
+pub live tags = outline.tag_places(@bits.map(bit => bit.outline), @example?.ink() else [])
 
 pub live picked: Size? = match @picked_stretch {
   some(stretch) => @bits.find_where(bit => bit.passage.meets(stretch))

@@ -2,13 +2,13 @@
 import storage
 import extra/undo
 import widgets/toasts
+import ./rules/drawing { Drawing }
 import ./rules/enlarge { Zeal }
 import ./rules/line { Line }
 import ./rules/passage { Passage }
 import ./rules/point { Point }
 import ./rules/samples { Sample }
 import ./rules/shapes { Shape }
-import ./rules/study { Drawing }
 import ./rules/track { Track }
 import ./rules/verdict { Verdict }
 import ./rules/workshop { Refusal, Workshop }

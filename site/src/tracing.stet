@@ -1,7 +1,7 @@
 // Which part of the decoration is being traced, and where it leads.
 import ./judging
+import ./rules/drawing { Drawing }
 import ./rules/point { Point }
-import ./rules/study { Drawing }
 import ./rules/trace
 import ./rules/track { Spot }
 import ./school

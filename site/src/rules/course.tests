@@ -1,4 +1,4 @@
-import ./fixtures { Figure, Style, arc, ruler, track_of, wave }
+import ./fixtures { Style, arc, ruler, track_of, wave }
 
 fn only_goes_forward(positions: [F64]) -> Bool { positions == positions.sorted_by(it => it) }
 
@@ -9,9 +9,10 @@ test "a level line hangs from the places beneath it" {
 
 test "a curl never takes the course backward, whichever end it was drawn from" (seed: u16) {
   example = Style.curly.example(seed)
-  expect only_goes_forward(of(example.ink[0], example.guide))
-  expect onward(example.ink[0], example.guide) == of(example.ink[0], example.guide)
-  expect only_goes_forward(of(example.ink[0].reversed(), example.guide).reversed())
+  [curls] = example.ink() else panic("one line")
+  expect only_goes_forward(of(curls, example.guide))
+  expect onward(curls, example.guide) == of(curls, example.guide)
+  expect only_goes_forward(of(curls.reversed(), example.guide).reversed())
 }
 
 test "a line that's drawn out and back goes out and back" {

@@ -1,4 +1,5 @@
 // Who gets a turn where room is short.
+import ./drawing { Drawing }
 import ./fixtures {
   beside_the_long_wave, cornered, dash, hoop, praise_at, praise_for, row_of, tap_at, through,
   track_of, verdict_at,
@@ -8,7 +9,6 @@ import ./measures { copies_the_praise, is_in_every_frame, is_leaf }
 import ./passage { Passage }
 import ./point { Point }
 import ./shapes { Shape }
-import ./study { Drawing }
 import ./verdict { Verdict }
 
 test "what's due is praise, a blot, and then each lone mark in the order along the guide" {
@@ -31,10 +31,7 @@ test "when room is short, a praised bit comes first, then one blot, and then a l
 }
 
 test "a praised bit that's saved for corners doesn't take a blot's turn where there's no corner" {
-  example = Drawing {
-    guide: track_of(cornered),
-    ink: [cornered, hoop(72, 82), tap_at(Point(320.0, 80.0))],
-  }
+  example = Drawing(track_of(cornered), [cornered, hoop(72, 82), tap_at(Point(320.0, 80.0))])
 
   stroke = through([(50, 200), (200, 200)])
   pip = row_of(example, [stroke], 1, verdicts: [verdict_at(example, :praise, 72, 82)])[0]

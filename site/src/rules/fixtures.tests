@@ -1,6 +1,7 @@
 // Strokes, examples and rows for the tests to share.
 import math { pi, tau }
 import random
+import ./drawing { Drawing }
 import ./enlarge { Zeal }
 import ./line { Line }
 import ./passage { Passage }
@@ -10,7 +11,6 @@ import ./row { Apprentice, Row }
 import ./samples { Sample }
 import ./shapes { Shape, polar }
 import ./sheet
-import ./study { Drawing }
 import ./track { Track }
 import ./verdict { Opinion, Verdict }
 import ./workshop { Workshop }
@@ -43,6 +43,10 @@ pub fn row_of(
   taught.apprentices
 }
 
+pub fn with_ink(example: Drawing, more: List<Line>) -> Drawing {
+  Drawing(example.guide, example.ink() + more)
+}
+
 // A straight track of 100 steps, from (100, 200) to (500, 200).
 pub fn ruler() -> Track { track_of(through([(100, 200), (500, 200)])) }
 
@@ -54,16 +58,14 @@ pub fn wave(from: Int, to: Int, height: F64) -> Line {
   })
 }
 
-pub fn waves() -> Drawing { Drawing { guide: ruler(), ink: [wave(100, 500, 10.0)] } }
+pub fn waves() -> Drawing { Drawing(ruler(), [wave(100, 500, 10.0)]) }
 
 // A diamond, 12 units wide, whose middle is 30 above the ruler at x = 300.
 pub fn diamond() -> Line {
   through([(294, 170), (300, 164), (306, 170), (300, 176), (294, 170)])
 }
 
-pub fn waves_with_a_diamond() -> Drawing {
-  Drawing { guide: ruler(), ink: [wave(100, 500, 10.0), diamond()] }
-}
+pub fn waves_with_a_diamond() -> Drawing { Drawing(ruler(), [wave(100, 500, 10.0), diamond()]) }
 
 // A guide across most of the sheet, and a wave along part of it, which repeats every 45 units.
 pub const long_guide = through([(70, 220), (570, 220)])
@@ -75,9 +77,7 @@ pub fn long_wave(from: Int, to: Int) -> Line {
   })
 }
 
-pub fn on_the_long_guide(ink: List<Line>) -> Drawing {
-  Drawing { guide: track_of(long_guide), ink }
-}
+pub fn on_the_long_guide(ink: List<Line>) -> Drawing { Drawing(track_of(long_guide), ink) }
 
 // The same, with the wave all along it.
 pub fn beside_the_long_wave(marks: List<Line>) -> Drawing {
@@ -153,7 +153,7 @@ pub type Style = ready_made(Sample) | curly | wavy
 
 pub fn Style.example(self, seed: u16) -> Drawing {
   guide = track_of(samples.guide())
-  if self is :ready_made(sample) { return Drawing { guide, ink: sample.ink() } }
+  if self is :ready_made(sample) { return Drawing(guide, sample.ink()) }
 
   var rng = random.new(seed), ink: Line = [], position = 0.0, angle = 0.0
   (usual_size, pace) = (4.0 + 12.0 * rng.float(), 0.25 + 0.4 * rng.float())
@@ -167,7 +167,7 @@ pub fn Style.example(self, seed: u16) -> Drawing {
     angle += 0.35
   }
 
-  Drawing { guide, ink: [ink] }
+  Drawing(guide, [ink])
 }
 
 // A stroke that goes over itself, or close by. A seed decides its size, how many passes it makes
@@ -215,7 +215,7 @@ pub fn Pattern.example(self, seed: u16) -> Drawing {
     }
   })
 
-  Drawing { guide: track_of(long_guide), ink: [stem] + marks }
+  Drawing(track_of(long_guide), [stem] + marks)
 }
 
 // An arc of radius 140 about the middle of the sheet, which goes clockwise from the top and stops

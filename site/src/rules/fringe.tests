@@ -1,7 +1,8 @@
+import ./drawing { Drawing }
 import ./fixtures { arc, dash, hoop, long_wave, on_the_long_guide, through, track_of }
 import ./line { Line }
 import ./point { Point }
-import ./study { Drawing }
+import ./study
 
 fn ribbon_of(ink: List<Line>) -> Ribbon { study.study(on_the_long_guide(ink)) }
 
@@ -47,11 +48,11 @@ test "a mark in the gap of a closed guide's line is one stray, wherever the penc
   middle = arc(130.0, 1.0)[88 + Int(place) % 25]
   mark = hoop_at(middle)
   guide = track_of(round[from..] + round[1..from + 1])
-  expect study.study(Drawing { guide, ink: [arc(108.0, 0.66), mark] }).strays == [:past_the_line]
+  expect study.study(Drawing(guide, [arc(108.0, 0.66), mark])).strays == [:past_the_line]
 }
 
 test "nothing is a stray if the line goes right round" (place: u8) {
   mark = hoop_at(arc(130.0, 1.0)[Int(place) % 120])
-  learned = study.study(Drawing { guide: track_of(arc(100.0, 1.0)), ink: [arc(108.0, 1.0), mark] })
+  learned = study.study(Drawing(track_of(arc(100.0, 1.0)), [arc(108.0, 1.0), mark]))
   expect learned.strays.is_empty() and learned.strands.size > 1
 }

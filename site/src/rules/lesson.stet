@@ -2,6 +2,7 @@
 import ./blot
 import ./choice { Choice }
 import ./corners
+import ./drawing { Drawing }
 import ./dues
 import ./enlarge { Zeal }
 import ./joins
@@ -9,7 +10,6 @@ import ./misfits
 import ./reading { Reading }
 import ./ribbon { Ribbon }
 import ./slips { Slip }
-import ./study { Drawing }
 import ./tally { Tally }
 import ./track { Track }
 import ./verdict { Verdict }
@@ -86,7 +86,7 @@ pub fn Lesson.new(
       unjudged.filter(slip => corners.needs_a_warning(slip, source)),
       is_heir,
     ),
-    blots_left_out: example.ink.count(stroke => blot.is_blot(stroke)) - enlarged.blots.size,
+    blots_left_out: example.lines.count(it => blot.is_blot(it.points)) - enlarged.blots.size,
     favorites,
     slips_per_step,
     fewest_slips,

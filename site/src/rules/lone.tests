@@ -1,14 +1,14 @@
 // Follows each lone mark down a row, by what tracing shows.
+import ./drawing { Drawing }
 import ./enlarge { Zeal }
 import ./fixtures {
   Figure, Style, Tangle, beside_the_long_wave, cornered, dash, hoop, praise_at, row_of, tap_at,
-  through, track_of,
+  through, track_of, with_ink,
 }
 import ./line { Line }
 import ./measures { is_in_every_frame, whole_copies }
 import ./point { Point }
 import ./shapes { Shape }
-import ./study { Drawing }
 import ./verdict { Verdict }
 
 // A mark beside a guide, between two of its steps.
@@ -52,9 +52,10 @@ test "a lone mark is whole in every frame, beside a blot and a praised bit, on a
 
   // Inside a bend, it may be too short to be lone.
   if line.length(mark) < 52.0 { return }
-  var masters = Drawing { ..plain, ink: plain.ink + [mark] }
+  var masters = with_ink(plain, [mark])
   if extras.0 is some(place) {
-    masters.ink.push(tap_at(mark_beside(plain, 5 + Int(place) * 240 / 255, 250, 25.0)[0]))
+    masters =
+      with_ink(masters, [tap_at(mark_beside(plain, 5 + Int(place) * 240 / 255, 250, 25.0)[0])])
   }
 
   verdicts: List<Verdict> = match extras.1 {
@@ -90,7 +91,7 @@ test "each of two lone marks is in every frame, and no scrap of either" (
 test "a mark that's drawn on a corner is still saved for corners, by the heirs too" {
   set_time_limit(120s)
   (bent, lone) = (through([(75, 140), (75, 85), (130, 85)]), dash(300, 380, 80))
-  masters = Drawing { guide: track_of(cornered), ink: [cornered, bent, lone] }
+  masters = Drawing(track_of(cornered), [cornered, bent, lone])
   shapes = [Shape.frame, :frame, :ring]
   row = row_of(masters, shapes.map(it => it.stroke()), 3)
   expect whole_copies(row, bent).map(it => not it.is_empty()) == [true, true, false]
@@ -110,7 +111,7 @@ test "a short mark that grows to be lone is kept from then on" (
   short = mark_beside(plain, from, from + 9, if seed % 2 == 0 { 35.0 } else { -35.0 })
   middle = (short[0].x.to_int_clamped(0, 640), short[0].y.to_int_clamped(0, 440))
   mark = if is_hoop { hoop(middle.0, middle.1) } else { short }
-  masters = Drawing { ..plain, ink: plain.ink + [mark] }
+  masters = with_ink(plain, [mark])
   var is_lone = false
   for pupil in row_of(masters, twelve_of(strokes, seed), 12, zeal: zeal) {
     source = pupil.lesson.reading.ribbon

@@ -1,14 +1,13 @@
 // Measures what each apprentice draws against the picture that he was shown. The lengths are in the
 // sheet's units, where the pen is about 2 wide and an ordinary curl about 20.
 import ./enlarge { Zeal }
-import ./fixtures { Figure, Style, row_of }
+import ./fixtures { Figure, Style, row_of, with_ink }
 import ./line { Line }
 import ./measures { least_leaf_gap, longest_bare_run, middle_of, traced_lines }
 import ./patch
 import ./point { Point }
 import ./row { Apprentice }
 import ./shapes { Shape }
-import ./study { Drawing }
 import ./track { Track }
 
 // How far a copy's points typically are from its source's, once that's been moved, turned and
@@ -112,7 +111,8 @@ test "what tracing lights up on the example is the example's own ink" (
   set_time_limit(120s)
   for pupil in row_of(style.example(seed), [figure.stroke(seed)], 6) {
     lit = traced_lines(pupil).flat_map(it => it.1)
-    for i in 0..lit.size by 97 { expect distance_to(pupil.example.ink, lit[i]) < 1.5 }
+    shown = pupil.example.ink()
+    for i in 0..lit.size by 97 { expect distance_to(shown, lit[i]) < 1.5 }
   }
 }
 
@@ -146,7 +146,7 @@ data Join { pull: F64, gap: F64, kink: F64, is_cornered: Bool }
 
 fn joins_of(pupil: Apprentice) -> List<Join> {
   (done, example) = (pupil.showpiece, pupil.example)
-  ink = done.ink()
+  (ink, shown) = (done.ink(), example.ink())
   unbent = done.patches.map(part => patch.cut_out(pupil.lesson.ribbon, part.stretch, done.guide))
   var found = List<Join>()
   for i in Int(not done.guide.is_closed)..done.patches.size {
@@ -158,10 +158,7 @@ fn joins_of(pupil: Apprentice) -> List<Join> {
     for k, arriving in done.patches[i].lines {
       leaving = done.patches[before].lines[k]
       last = leaving.points.size - 1
-      own = max(
-        turn_at(example.ink, leaving.origins[last]),
-        turn_at(example.ink, arriving.origins[0]),
-      )
+      own = max(turn_at(shown, leaving.origins[last]), turn_at(shown, arriving.origins[0]))
       found.push(Join {
         pull: unbent[before].lines[k].points[last].distance(unbent[i].lines[k].points[0]),
         gap: leaving.points[last].distance(arriving.points[0]),
@@ -238,7 +235,7 @@ fn check_spacing(apart: Int, are_dots: Bool, size: u8) {
   })
 
   radius = 90.0 + F64(size) / 3.0
-  masters = Drawing { guide: fixtures.ruler(), ink: fixtures.waves().ink + marks }
+  masters = with_ink(fixtures.waves(), marks)
 
   // The marks and the wave are out of step, so a ring has to stretch or squeeze a gap somewhere.
   var shown: List<F64> = [F64(apart)]

@@ -1,9 +1,10 @@
 import math { tau }
+import ./drawing { Drawing }
 import ./fixtures { arc, dash, long_wave, on_the_long_guide, track_of }
 import ./line { Line }
 import ./point { Point }
 import ./shapes { polar }
-import ./study { Drawing }
+import ./study
 
 // Bends the long guide's 500 into a ring about (300, 220).
 fn wrapped(stroke: [Point]) -> Line {
@@ -36,7 +37,7 @@ test "a line is carried on by the nearest stroke, wherever a dash is and wheneve
   ink.insert(Int(order) % 3, mark)
   if order >= 128 { ink = ink.map(it => it.reversed()) }
   example = if is_round {
-    Drawing { guide: track_of(arc(80.0, 1.0)), ink: ink.map(it => wrapped(it)) }
+    Drawing(track_of(arc(80.0, 1.0)), ink.map(it => wrapped(it)))
   } else {
     on_the_long_guide(ink)
   }

@@ -1,5 +1,6 @@
 // What an apprentice makes of his example and the master's verdicts on it, before he enlarges any
 // of it.
+import ./drawing { Drawing }
 import ./heirloom
 import ./outline { Outline }
 import ./passage { Passage }
@@ -7,7 +8,7 @@ import ./point { Point }
 import ./ribbon { Ribbon }
 import ./slips { Ruling, Slip }
 import ./span { Span }
-import ./study { Drawing }
+import ./study
 import ./track { Track }
 import ./verdict { Standing, Verdict }
 

@@ -1,9 +1,9 @@
-import ./fixtures { arc, tap_at, track_of, waves }
+import ./fixtures { arc, ruler, tap_at, track_of, waves, with_ink }
 import ./measures { is_inside }
 import ./point { Point }
 
 fn with_blots(example: Drawing, places: [Point]) -> Drawing {
-  Drawing { ..example, ink: example.ink + places.map(it => tap_at(it)) }
+  with_ink(example, places.map(it => tap_at(it)))
 }
 
 // For each outline in turn, which of these places are inside it.
@@ -18,7 +18,7 @@ test "the bits are in order along the guide, and blots on one stretch share an o
 }
 
 test "on a ring they're numbered from where the pencil went down, wherever he cuts it open" {
-  ring = Drawing { guide: track_of(arc(120.0, 1.0)), ink: [arc(130.0, 1.0)] }
+  ring = Drawing(track_of(arc(120.0, 1.0)), [arc(130.0, 1.0)])
   places = [arc(150.0, 1.0)[each(10, 30)], arc(150.0, 1.0)[each(50, 100)]]
   expect places_in(Reading(with_blots(ring, places), false).bits, places)
     == [[places[0]], [places[1]]]
@@ -27,9 +27,9 @@ test "on a ring they're numbered from where the pencil went down, wherever he cu
 test "a tag is on the sheet, and covers no ink" {
   example = with_blots(waves(), [Point(each(100.0, 300.0), each(7.0, 170.0, 205.0, 433.0))])
   outlines = Reading(example, false).bits.map(bit => bit.outline)
-  [tag] = outline.tag_places(outlines, example.ink) else panic("one tag")
+  [tag] = outline.tag_places(outlines, example.ink()) else panic("one tag")
   expect 14.0 <= tag.y <= 426.0
-  expect example.ink.flat_map(it => it).all(point => point.distance(tag) > 14.0)
+  expect example.ink().flat_map(it => it).all(point => point.distance(tag) > 14.0)
 }
 
 test "a tap on ordinary ink picks 40 of the guide, clear of the odd bits and the ribbon's ends" {
@@ -40,8 +40,7 @@ test "a tap on ordinary ink picks 40 of the guide, clear of the odd bits and the
 }
 
 test "a tap picks nothing on bare paper, or on ink that he leaves out" {
-  example =
-    with_blots(Drawing { ..waves(), ink: [fixtures.wave(100, 300, 10.0)] }, [Point(450.0, 180.0)])
+  example = with_blots(Drawing(ruler(), [fixtures.wave(100, 300, 10.0)]), [Point(450.0, 180.0)])
   expect Reading(example, false).passage_near(each(Point(200.0, 240.0), Point(450.0, 180.0)))
     is none
 }

@@ -1,7 +1,7 @@
 // A row of apprentices, each of whom is handed one piece of work by the one before.
+import ./drawing { Drawing }
 import ./enlarge { Zeal }
 import ./lesson { Lesson }
-import ./study { Drawing }
 import ./track { Track }
 import ./verdict { Verdict }
 import ./work { Work }

@@ -2,7 +2,7 @@ import math { tau }
 import random
 import ./fixtures {
   Corners, Figure, Pattern, Style, Tangle, arc, beside_the_long_wave, dash, row_of, scrawl, tap_at,
-  through, tiny_stroke, track_of, waves, waves_with_a_diamond,
+  through, tiny_stroke, track_of, waves, waves_with_a_diamond, with_ink,
 }
 import ./line { Line }
 import ./measures { blot_scale, furthest_from, is_whole_blot, traced_lines }
@@ -48,7 +48,7 @@ test "a slip stops growing before it leaves the sheet" {
 
 test "a slip that one apprentice leaves out is lost to all who come after him" {
   bracket = fixtures.through([(282, 170), (318, 170), (318, 160), (282, 160)])
-  masters = Drawing { ..waves(), ink: waves().ink + [bracket] }
+  masters = with_ink(waves(), [bracket])
 
   // The slip doesn't fit on the first stroke, though it would on the second.
   row = row_of(masters, [through([(0, 0), (44, 0)]), arc(127.0, 1.0)], 2, zeal: 20)
@@ -58,7 +58,7 @@ test "a slip that one apprentice leaves out is lost to all who come after him" {
 
 test "a running line still closes after five handings on" {
   set_time_limit(120s)
-  masters = Drawing { guide: track_of(samples.guide()), ink: each(Sample.all).ink() }
+  masters = Drawing(track_of(samples.guide()), each(Sample.all).ink())
   for pupil in row_of(masters, [each(Shape.ring, Shape.heart).stroke()], 6) {
     long = pupil.showpiece.ink().filter(it => line.length(it) > 600.0)
     expect not long.is_empty() and long.all(it => it.first() == it.last())
@@ -66,14 +66,14 @@ test "a running line still closes after five handings on" {
 }
 
 test "a large double curl is still taken for one slip" {
-  masters = Drawing { guide: track_of(samples.guide()), ink: Sample.curls.ink() }
+  masters = Drawing(track_of(samples.guide()), Sample.curls.ink())
   expect row_of(masters, [Shape.ring.stroke()], 6).map(pupil => pupil.lesson.slips.size)
     == [1, 1, 2, 3, 4, 5]
 }
 
 test "every sample's slip is copied, and is larger in each frame than in the last" {
   set_time_limit(120s)
-  masters = Drawing { guide: track_of(samples.guide()), ink: each(Sample.all).ink() }
+  masters = Drawing(track_of(samples.guide()), each(Sample.all).ink())
   ring = Shape.ring.stroke()
   reaches = row_of(masters, [ring], 5)
     .map(pupil => furthest_from(ring, pupil.showpiece.ink().flat_map(it => it)))
@@ -88,7 +88,7 @@ test "any scrawl can be learned from and handed on" (
   stroke: Corners,
 ) {
   set_time_limit(120s)
-  masters = Drawing { guide: Track.of(scrawl(guide)) else return, ink: [scrawl(ink), scrawl(more)] }
+  masters = Drawing(Track.of(scrawl(guide)) else return, [scrawl(ink), scrawl(more)])
   if Track.of(scrawl(stroke)) is none { return }
   for pupil in row_of(masters, [scrawl(stroke)], 3, zeal: 40) {
     for point in pupil.showpiece.ink().flat_map(it => it) {
@@ -113,7 +113,7 @@ fn unsteady_curls(seed: u16) -> Line {
 }
 
 fn closes_three_times(seed: u16, size: u8) -> Bool {
-  masters = Drawing { guide: fixtures.ruler(), ink: [unsteady_curls(seed)] }
+  masters = Drawing(fixtures.ruler(), [unsteady_curls(seed)])
   row_of(masters, [arc(30.0 + F64(size) / 3.0, 1.0)], 3).all(pupil => {
     ink = pupil.showpiece.ink()
     ink.size == 1 and ink[0].first() == ink[0].last()
@@ -172,35 +172,35 @@ fn survives_a_tiny_stroke(masters: Drawing, tiny: Line) -> Bool {
 
 test "a line is still a line after it's been drawn on a tiny ring or dash" (seed: u16, size: u8) {
   set_time_limit(120s)
-  masters = Drawing { guide: fixtures.ruler(), ink: [unsteady_curls(seed)] }
+  masters = Drawing(fixtures.ruler(), [unsteady_curls(seed)])
   expect survives_a_tiny_stroke(masters, tiny_stroke(each(true, false), size))
 }
 
 test "a line closes on the very smallest rings, and is still a line after" (seed: u16, size: u8) {
   set_time_limit(120s)
-  masters = Drawing { guide: fixtures.ruler(), ink: [unsteady_curls(seed)] }
+  masters = Drawing(fixtures.ruler(), [unsteady_curls(seed)])
   expect survives_a_tiny_stroke(masters, arc(6.5 + F64(size) / 19.0, 1.0))
 }
 
 test "an heir doesn't take large curls on a tiny ring for a line that goes round twice" {
-  masters = Drawing { guide: fixtures.ruler(), ink: [unsteady_curls(25)] }
+  masters = Drawing(fixtures.ruler(), [unsteady_curls(25)])
   expect survives_a_tiny_stroke(masters, tiny_stroke(true, 0))
 }
 
 test "a line that's shrunk to the middle of a tiny ring is still a line" {
-  masters = Drawing { guide: fixtures.ruler(), ink: [unsteady_curls(21)] }
+  masters = Drawing(fixtures.ruler(), [unsteady_curls(21)])
   expect survives_a_tiny_stroke(masters, tiny_stroke(true, 1))
 }
 
 test "an heir doesn't take a lone leaf on a tiny stroke for a line" {
-  masters = Drawing { guide: fixtures.ruler(), ink: [fixtures.diamond()] }
+  masters = Drawing(fixtures.ruler(), [fixtures.diamond()])
   row = row_of(masters, [tiny_stroke(each(true, false), 100), arc(100.0, 1.0)], 2, zeal: 0)
   ink = row[1].showpiece.ink()
   expect ink.size > 1 and ink.all(it => is_diamond(it))
 }
 
 test "a line that's shrunk to a knot on a tiny ring is still a line" {
-  masters = Drawing { guide: fixtures.ruler(), ink: [unsteady_curls(280)] }
+  masters = Drawing(fixtures.ruler(), [unsteady_curls(280)])
   strokes = List.filled(4, arc(20.0, 1.0)) + [arc(100.0, 1.0)]
   expect row_of(masters, strokes, 5, zeal: 40).all(pupil => is_unbroken(pupil))
 }
@@ -212,14 +212,14 @@ fn bead(radius: F64) -> Line {
 }
 
 test "a bead on a small ring isn't unrolled into a line" {
-  masters = Drawing { guide: fixtures.ruler(), ink: [bead(20.0)] }
+  masters = Drawing(fixtures.ruler(), [bead(20.0)])
   ink = row_of(masters, [arc(30.0, 1.0), arc(100.0, 1.0)], 2, zeal: 0)[1].showpiece.ink()
   expect ink.size > 1 and ink.all(it => line.length(it).is_near(125.7, 2.0))
 }
 
 // What an heir draws on a ring, if the one before him left these marks on the ruler.
 fn inherited(marks: List<Line>) -> List<Line> {
-  learned = Lesson(Drawing { guide: fixtures.ruler(), ink: marks }, is_heir: true)
+  learned = Lesson(Drawing(fixtures.ruler(), marks), is_heir: true)
   work.decorate(learned, track_of(arc(127.0, 1.0))).ink()
 }
 
@@ -241,7 +241,7 @@ test "every heir draws just as many running lines as he was shown, on rings of a
   set_time_limit(120s)
   ink = if has_line { unsteady_curls(seed) } else { bead(5.0 + F64(sizes.0) / 12.0) }
   strokes = List.filled(11, tiny_stroke(true, sizes.1)) + [arc(100.0, 1.0)]
-  row = row_of(Drawing { guide: fixtures.ruler(), ink: [ink] }, strokes, 12, zeal: zeal)
+  row = row_of(Drawing(fixtures.ruler(), [ink]), strokes, 12, zeal: zeal)
   for pupil in row { expect pupil.showpiece.running_count() == Int(has_line) }
 }
 
@@ -252,7 +252,7 @@ test "an heir studies all the marks that he was shown, and no ink between them" 
   (long, pitch) = (10 + Int(length) / 2, 14 + Int(length) / 2 + Int(gap))
   starts = List.filled_by((380 - long) / pitch + 1, i => 110 + pitch * i)
   ink = starts.map(x => through([(x, 188), (x + long, 188)]))
-  studied = Lesson(Drawing { guide: fixtures.ruler(), ink }, is_heir: true).ribbon
+  studied = Lesson(Drawing(fixtures.ruler(), ink), is_heir: true).ribbon
   expect studied.strands.size == ink.size
   expect studied.strands.all(it => it.all(point => 0 <= point.step() < studied.steps.size))
 }
@@ -263,7 +263,7 @@ test "a ring closes when curls lie across the start of the one it was learned fr
 }
 
 test "a slip that touches the next turn of a spiral isn't taken for part of that turn" {
-  masters = Drawing { guide: track_of(samples.guide()), ink: Sample.braid.ink() }
+  masters = Drawing(track_of(samples.guide()), Sample.braid.ink())
   last = row_of(masters, [Shape.spiral.stroke()], 6)[5]
   expect last.lesson.ribbon.strands.all(strand => strand.all(point => point.along.abs() < 40.0))
 }
@@ -280,14 +280,14 @@ fn Tap.place(self) -> Point {
 }
 
 fn tapped(sample: Sample, places: [Point]) -> Drawing {
-  Drawing { guide: track_of(samples.guide()), ink: sample.ink() + places.map(it => tap_at(it)) }
+  Drawing(track_of(samples.guide()), sample.ink() + places.map(it => tap_at(it)))
 }
 
 // Every line that came from a blot is a whole blot, which is traced to a whole blot in the picture
 // before. On a closed stroke, the running lines are loops.
 fn keeps_blots_whole(pupil: Apprentice) -> Bool {
   (ink, guide) = (pupil.showpiece.ink(), pupil.showpiece.guide)
-  given = pupil.example.ink.filter(it => is_whole_blot(it)).flat_map(it => it)
+  given = pupil.example.ink().filter(it => is_whole_blot(it)).flat_map(it => it)
   var copies = 0
   for part in pupil.showpiece.patches {
     found = trace.follow(pupil.showpiece, part.stretch.at, pupil.example.guide) else return false
@@ -332,7 +332,7 @@ test "a small mark that's drawn by hand isn't torn inside a corner either" {
   set_time_limit(120s)
   shift = Point(each(0.0, 30.0), 60.0)
   inside = fixtures.diamond().map(point => point.plus(shift))
-  masters = Drawing { ..waves(), ink: waves().ink + [inside] }
+  masters = with_ink(waves(), [inside])
   for pupil in row_of(masters, [each(Shape.frame, Shape.heart).stroke()], 6) {
     marks = pupil.showpiece.ink().filter(it => line.length(it) < 600.0)
     expect pupil.showpiece.ink().all(it => it.first() == it.last())
@@ -382,7 +382,7 @@ test "Pip copies every lone blot, and each frame has one that's grown by the zea
   strokes = List.filled(3, shapes.0.stroke()) + List.filled(3, shapes.1.stroke())
   row = row_of(masters, strokes, 6, zeal: zeal)
   sources = traced_blots(row[0]).map(pair => pair.1)
-  expect masters.ink.all(it => sources.has(it) or not is_whole_blot(it))
+  expect masters.ink().all(it => sources.has(it) or not is_whole_blot(it))
   expect hands_blots_down(row, zeal)
 }
 
@@ -429,8 +429,7 @@ test "blots are the pattern if there are three, and one for every 100 of the lin
     each((400, 3, false), (400, 4, true), (120, 2, false), (120, 3, true))
   guide = track_of(fixtures.through([(100, 200), (100 + length, 200)]))
   ink = List.filled_by(count, i => tap_at(Point(F64(110 + i * length / count), 180.0)))
-  expect Lesson(Drawing { guide, ink }).ribbon.lone_blots().size
-    == if is_dotted { 0 } else { count }
+  expect Lesson(Drawing(guide, ink)).ribbon.lone_blots().size == if is_dotted { 0 } else { count }
 }
 
 test "a grown tendril stays with its own turn of a spiral" {
@@ -449,7 +448,7 @@ fn ruled(rules: [Rule], blot_at: Int) -> Drawing {
     through([(from, y), (min(from + 50 + Int(rule.length), 500), y)])
   })
 
-  Drawing { ..waves(), ink: waves().ink + marks + [tap_at(Point(F64(blot_at), 175.0))] }
+  with_ink(waves(), marks + [tap_at(Point(F64(blot_at), 175.0))])
 }
 
 test "Pip copies a blot when a long mark runs beside most of the line" {

@@ -1,8 +1,8 @@
+import ./drawing { Drawing }
 import ./fixtures { track_of }
 import ./lesson { Lesson }
 import ./shapes { Shape }
 import ./sheet
-import ./study { Drawing }
 import ./work
 
 test "every sample and shape fits on the sheet" {
@@ -13,18 +13,18 @@ test "every sample and shape fits on the sheet" {
 }
 
 test "every sample's running lines close on every closed shape" {
-  example = Drawing { guide: track_of(guide()), ink: each(Sample.all).ink() }
+  example = Drawing(track_of(guide()), each(Sample.all).ink())
   learned = Lesson(example)
   for shape in [Shape.ring, Shape.frame, Shape.heart] {
     ink = work.decorate(learned, track_of(shape.stroke())).ink()
     long = ink.filter(stroke => line.length(stroke) > 400.0)
-    expect long.size == example.ink.count(stroke => line.length(stroke) > 400.0)
+    expect long.size == example.ink().count(stroke => line.length(stroke) > 400.0)
     expect long.all(stroke => stroke.first() == stroke.last())
   }
 }
 
 test "every sample's corner goes on all four corners of the frame, and its bends on the ring" {
-  example = Drawing { guide: track_of(guide()), ink: each(Sample.all).ink() }
+  example = Drawing(track_of(guide()), each(Sample.all).ink())
   framed = work.decorate(Lesson(example), track_of(Shape.frame.stroke()))
   for step, origin in framed.origins {
     if framed.guide.stations[step].bend.sharp > 70.0 {

@@ -1,5 +1,6 @@
+import ./drawing { Drawing }
 import ./fixtures { ruler, wave, waves, waves_with_a_diamond }
-import ./study { Drawing }
+import ./study
 
 // The slips of an example on the ruler, as the values of x where each starts and ends.
 fn slips_in(example: Drawing) -> List<(Int, Int)> {
@@ -11,7 +12,7 @@ fn slips_in(example: Drawing) -> List<(Int, Int)> {
 
 test "a steady pattern has no slips" {
   expect slips_in(waves()).is_empty()
-  expect slips_in(Drawing { guide: ruler(), ink: [ruler().line()] }).is_empty()
+  expect slips_in(Drawing(ruler(), [ruler().line()])).is_empty()
 }
 
 test "a diamond is a slip" {
@@ -21,11 +22,11 @@ test "a diamond is a slip" {
 
 test "a missed wave is a slip too" {
   ink = wave(100, 260, 10.0) + wave(262, 298, 0.0) + wave(300, 500, 10.0)
-  [(from, to)] = slips_in(Drawing { guide: ruler(), ink: [ink] }) else panic("there's one slip")
+  [(from, to)] = slips_in(Drawing(ruler(), [ink])) else panic("there's one slip")
   expect 240 <= from <= 270 and 290 <= to <= 320
 }
 
 test "a change from one steady pattern to another is no slip, beside a diamond" {
   ink = wave(100, 380, 10.0) + wave(382, 500, 5.0)
-  expect slips_in(Drawing { guide: ruler(), ink: [ink, fixtures.diamond()] }).size == 1
+  expect slips_in(Drawing(ruler(), [ink, fixtures.diamond()])).size == 1
 }

@@ -2,10 +2,11 @@
 // belongs to, and how it sits there.
 import ./blot { Blot }
 import ./course { Course }
+import ./drawing { Drawing }
 import ./extent
 import ./fringe
 import ./gap
-import ./heirloom { Heirloom }
+import ./heirloom
 import ./line { Line }
 import ./mend
 import ./passage { Passage }
@@ -14,36 +15,18 @@ import ./point { Point, mix }
 import ./ribbon { InkPoint, Ribbon, Step, Strand }
 import ./track { Track }
 
-// A plain line, and the ink that was drawn over it. This is all that an apprentice is ever shown.
-// In an apprentice's work, the first `running` lines go from one end of the guide to the other. On
-// a small ring, their shape alone wouldn't tell them from leaves. `courses` says where he hung each
-// line, which no picture shows if its guide goes over itself. `praised` has his copies of what was
-// praised, and `heirlooms` those of the lone marks.
-pub data Drawing {
-  guide: Track,
-  ink: List<Line>,
-  running: Size = 0,
-  courses: List<Course> = [],
-  praised: List<Passage> = [],
-  heirlooms: List<Heirloom> = [],
-} where running <= ink.size
-
 // The master's example, whose guide is closed if his ink runs across a gap in it.
-pub fn Drawing.by_hand(guide: Track, ink: [Line]) -> Drawing {
+pub fn by_hand(guide: Track, ink: [Line]) -> Drawing {
   lines = mend.carried_on(ink.filter(it => not blot.is_blot(it)), largest_leaf)
-  Drawing { guide: gap.closed_under(guide, lines), ink }
+  Drawing(gap.closed_under(guide, lines), ink)
 }
 
 // Whether a mark or a blot with this course has to be read just where it was hung, so that it stays
 // in its praised copy or its heirloom.
-fn Drawing.is_pinned(self, hung: Course) -> Bool {
+fn is_pinned(example: Drawing, hung: Course) -> Bool {
   (first, last) = (hung[0], hung[hung.size - 1])
-  @praised.any(it => F64(it.from) <= first and last < F64(it.to))
-    or @heirlooms.any(it => it.from <= first and last <= it.to)
-}
-
-pub spec fn Drawing.has(self, stroke: Line) -> Bool {
-  any drawn in @ink { identical(drawn, stroke) }
+  example.praised.any(it => F64(it.from) <= first and last < F64(it.to))
+    or example.heirlooms.any(it => it.from <= first and last <= it.to)
 }
 
 // The ink is read at about this many points at most, however much of it there is.
@@ -116,7 +99,7 @@ fn peeled(example: Drawing, is_heir: Bool) -> Ribbon {
 // All the ink but the blots, hung from the guide.
 fn strands_of(example: Drawing, is_heir: Bool) -> List<Strand> {
   guide = example.guide
-  lines = List.filled_by(example.ink.size, i => (example.ink[i], example.courses.get(i)))
+  lines = example.lines.map(it => (it.points, it.course))
   running = lines[..example.running]
   var others = lines[example.running..].filter(it => not blot.is_blot(it.0))
   if not is_heir {
@@ -131,7 +114,7 @@ fn strands_of(example: Drawing, is_heir: Bool) -> List<Strand> {
     (points, hung) = evened(stroke, given, spacing)
     positions = match hung {
       none => positions_of(points, guide, is_heir)
-      some(told) if example.is_pinned(told) => told
+      some(told) if is_pinned(example, told) => told
       some(told) => {
         is_leaf = has_leaves and course.reaches(points, told, guide).any(it => it <= leaf_reach)
         course.corrected(positions_of(points, guide, is_heir), told, guide, is_lenient: is_leaf)
@@ -164,12 +147,14 @@ fn has_small_leaves(marks: [(Line, Course?)], guide: Track) -> Bool {
 fn blots_beside(bare: Ribbon, example: Drawing, is_heir: Bool) -> List<Blot> {
   claim every dab in result { example.has(dab.origins) }
 
-  are_dots = pattern.is_formed_by(example.ink.count(it => blot.is_blot(it)), example.guide.steps())
+  are_dots =
+    pattern.is_formed_by(example.lines.count(it => blot.is_blot(it.points)), example.guide.steps())
   var blots = List<Blot>()
-  for i, stroke in example.ink {
+  for drawn in example.lines {
+    stroke = drawn.points
     if not blot.is_blot(stroke) { continue }
-    nearest: Int = match example.courses.get(i) {
-      some(hung) if are_dots or example.is_pinned(hung) =>
+    nearest: Int = match drawn.course {
+      some(hung) if are_dots or is_pinned(example, hung) =>
         hung[0].to_int() else panic("it's on the guide")
       else => example.guide.nearest_step(stroke[0])
     }

@@ -1,14 +1,14 @@
-import ./fixtures { arc, diamond, ruler, through, track_of, wave, waves, waves_with_a_diamond }
+import ./fixtures { arc, diamond, ruler, through, track_of, wave, waves_with_a_diamond }
 
 test "a line above the guide is learned as that far to the left" {
-  learned = study(Drawing { guide: ruler(), ink: [through([(100, 188), (500, 188)])] })
+  learned = study(Drawing(ruler(), [through([(100, 188), (500, 188)])]))
   expect learned.strands.size == 1
   expect learned.strands[0].all(point => point.across.is_near(12.0, 0.001))
 }
 
 test "marks that are hung back on their own guide land where they were drawn" {
   guide = track_of(arc(120.0, 0.6))
-  learned = study(Drawing { guide, ink: [arc(140.0, each(0.6, 0.3)), diamond()] })
+  learned = study(Drawing(guide, [arc(140.0, each(0.6, 0.3)), diamond()]))
   first = F64(learned.steps[0].origin)
   for point in learned.strands.flat_map(strand => strand) {
     expect point.hung_on(guide, first + point.at).distance(point.origin) < 0.2
@@ -17,13 +17,13 @@ test "marks that are hung back on their own guide land where they were drawn" {
 
 test "a wave crosses every cut once, whichever end it was drawn from" {
   ink = if each(true, false) { wave(100, 500, 10.0) } else { wave(100, 500, 10.0).reversed() }
-  learned = study(Drawing { ..waves(), ink: [ink] })
+  learned = study(Drawing(ruler(), [ink]))
   expect learned.steps.size >= 98
   expect ribbon.crossings(learned.strands, learned.steps.size).all(cut => cut.size == 1)
 }
 
 test "the undecorated ends of the guide are left off" {
-  learned = study(Drawing { guide: ruler(), ink: [wave(200, 400, 10.0)] })
+  learned = study(Drawing(ruler(), [wave(200, 400, 10.0)]))
   expect learned.steps.first()?.origin == 26 and learned.steps.last()?.origin == 74
 }
 
@@ -35,12 +35,12 @@ test "a diamond hangs from one place" {
 }
 
 test "with only a diamond, the whole guide is the pattern" {
-  expect study(Drawing { guide: ruler(), ink: [diamond()] }).steps.size == 100
+  expect study(Drawing(ruler(), [diamond()])).steps.size == 100
 }
 
 test "ink that goes round a ring is unrolled into one line" {
   ink = arc(120.0, 1.0)
-  learned = study(Drawing { guide: track_of(arc(100.0, 1.0)), ink: [ink[60..] + ink[1..61]] })
+  learned = study(Drawing(track_of(arc(100.0, 1.0)), [ink[60..] + ink[1..61]]))
   expect learned.strands.size == 1 and learned.steps.size >= 150
   expect ribbon.crossings(learned.strands, learned.steps.size).all(cut => cut.size == 1)
   expect learned.strands.all(strand => strand.all(point => point.across.is_near(20.0, 2.0)))
@@ -49,7 +49,7 @@ test "ink that goes round a ring is unrolled into one line" {
 test "a long mark that starts beside a closed line's own start isn't taken for more of that line" {
   round = arc(104.0, 1.0)[..120] + [arc(104.0, 1.0)[0]]
   mark = arc(116.0, 1.0)[118..] + arc(116.0, 1.0)[1..15]
-  learned = study(Drawing { guide: track_of(arc(100.0, 1.0)), ink: [round, mark] })
+  learned = study(Drawing(track_of(arc(100.0, 1.0)), [round, mark]))
   [running] = learned.running_lines() else panic("one running line")
   expect running.all(it => it.across.is_near(4.0, 1.0))
 }

@@ -1,9 +1,10 @@
 // What a row of apprentices draws, once the master has praised and scolded.
 import ./corners
+import ./drawing { Drawing }
 import ./enlarge { Zeal }
 import ./fixtures {
   Corners, Figure, Style, arc, beside_the_long_wave, cornered, dash, hoop, long_wave,
-  on_the_long_guide, praise_for, row_of, scrawl, tap_at, track_of, verdict_at,
+  on_the_long_guide, praise_for, row_of, scrawl, tap_at, track_of, verdict_at, with_ink,
 }
 import ./lesson { Lesson }
 import ./line { Line }
@@ -15,7 +16,6 @@ import ./row { Apprentice, Row }
 import ./shapes { Shape }
 import ./slips { Slip }
 import ./span { Span }
-import ./study { Drawing }
 import ./track { Track }
 import ./work { Work }
 
@@ -35,7 +35,7 @@ fn with_extras(example: Drawing, extras: [Extra]) -> Drawing {
     }
   })
 
-  Drawing { ..example, ink: example.ink + added }
+  with_ink(example, added)
 }
 
 fn ring_by_pip(example: Drawing, verdicts: [Verdict]) -> Work {
@@ -103,14 +103,14 @@ test "a scolding covers a blot that's added there, but not one that's just besid
   example = beside_the_long_wave([tap_at(Point(320.0, 190.0))])
   scolding = verdict_at(example, :scolding, 320, 190)
   (x, is_copied) = each((305.0, false), (335.0, false), (290.0, true), (350.0, true))
-  more = Drawing { ..example, ink: example.ink + [tap_at(Point(x, 250.0))] }
+  more = with_ink(example, [tap_at(Point(x, 250.0))])
   expect ring_by_pip(more, [scolding]).blots().is_empty() != is_copied
 }
 
 test "a scolding takes in the whole of a lone mark that's drawn across its edge" {
   example = beside_the_long_wave([tap_at(Point(320.0, 190.0))])
   scolding = verdict_at(example, :scolding, 320, 190)
-  more = Drawing { ..example, ink: example.ink + [dash(330, 450, 255)] }
+  more = with_ink(example, [dash(330, 450, 255)])
   expect ring_by_pip(more, [scolding]).ink().size == 1
   [bit] = Reading(more, false, verdicts: [scolding]).bits else panic("one outline")
   expect dash(330, 450, 255).all(point => bit.outline.has(point))
@@ -119,13 +119,13 @@ test "a scolding takes in the whole of a lone mark that's drawn across its edge"
 test "a scolded blot just past the line's end stays scolded when the line is inked on" {
   example = on_the_long_guide([long_wave(70, 430), tap_at(Point(442.0, 190.0))])
   scolding = verdict_at(example, :scolding, 442, 190)
-  more = Drawing { ..example, ink: example.ink + [long_wave(430, 570)] }
+  more = with_ink(example, [long_wave(430, 570)])
   expect ring_by_pip(more, [scolding]).blots().is_empty()
 }
 
 test "a verdict on a ring keeps its one outline, wherever new ink would have had it cut open" {
   round = arc(150.0, 1.0)
-  example = Drawing { guide: track_of(arc(120.0, 1.0)), ink: [arc(130.0, 1.0), tap_at(round[0])] }
+  example = Drawing(track_of(arc(120.0, 1.0)), [arc(130.0, 1.0), tap_at(round[0])])
   scolding = Verdict { apprentice: 0, opinion: :scolding, passage: Passage(example.guide, 85, 105) }
   bits = Reading(example, false, verdicts: [scolding]).bits
   expect bits.filter(bit => bit.standing == :scolded).map(bit => bit.passage) == [scolding.passage]
@@ -237,7 +237,7 @@ test "a praised hoop grows by the zeal beside a more striking slip, even from th
 }
 
 test "an heir keeps a praised bit from a corner, on a stroke that has none" {
-  example = Drawing { guide: track_of(cornered), ink: [cornered, hoop(72, 82)] }
+  example = Drawing(track_of(cornered), [cornered, hoop(72, 82)])
   strokes = [Shape.frame, :frame, :ring].map(it => it.stroke())
   row = row_of(example, strokes, 3, verdicts: [verdict_at(example, :praise, 72, 82)])
   expect row.map(pupil => pupil.showpiece.threads().size) == [4, 4, 1]
@@ -266,7 +266,9 @@ test "a praised hoop stays praised where it's nearer to another part of the stro
   row = row_of(example, [stroke], 6, verdicts: [verdict_at(example, :praise, 300, 165)])
   for pupil in row[1..] {
     praised = pupil.lesson.reading.bits.filter(bit => bit.standing == :inherited)
-    expect praised.all(bit => pupil.example.ink[1..].any(ink => ink.all(it => bit.outline.has(it))))
+    expect praised.all(
+      bit => pupil.example.ink()[1..].any(ink => ink.all(it => bit.outline.has(it)))
+    )
     expect copies_the_praise(pupil)
   }
 }
@@ -293,8 +295,7 @@ test "any verdicts on any scrawl can be learned from and handed on" (
     Verdict { apprentice: 0, opinion, passage: Passage(under, from, to) }
   })
 
-  var row =
-    Row(with_extras(Drawing { guide: under, ink: [scrawl(ink.0), scrawl(ink.1)] }, extras), 40)
+  var row = Row(with_extras(Drawing(under, [scrawl(ink.0), scrawl(ink.1)]), extras), 40)
   onto = Track.of(scrawl(stroke)) else track_of(arc(60.0, 1.0))
   row.take_on(onto, verdicts: verdicts)
   for _ in 0..2 { row.take_on(onto) }

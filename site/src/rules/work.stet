@@ -1,16 +1,16 @@
 // An apprentice's work on one stroke, which remembers where each part of it came from.
-import ./course { Course }
+import ./course
+import ./drawing { Drawing, InkLine }
 import ./heirloom { Heirloom }
 import ./lesson { Lesson }
 import ./line { Line }
 import ./passage { Passage }
-import ./patch { Patch }
+import ./patch { LaidBlot, Patch }
 import ./plan { Stretch }
 import ./point { Point }
 import ./praise
 import ./ribbon { Ribbon }
 import ./seams
-import ./study { Drawing }
 import ./track { Track }
 import ./verdict
 import ./weld { Part, Thread }
@@ -140,9 +140,9 @@ pub fn Work.threads(self) -> List<Thread> {
   weld.welded(seams.sew(@patches, @guide.is_closed))
 }
 
-pub fn Work.blots(self) -> List<Line> {
-  @patches.flat_map(part => part.blots.map(laid => laid.points))
-}
+fn Work.laid_blots(self) -> List<LaidBlot> { @patches.flat_map(part => part.blots) }
+
+pub fn Work.blots(self) -> List<Line> { @laid_blots().map(laid => laid.points) }
 
 // The decoration as whole lines, with no sign of the seams.
 pub fn Work.ink(self) -> List<Line> {
@@ -173,21 +173,28 @@ pub fn Work.ink(self) -> List<Line> {
   lines + @threads().map(thread => thread.line()) + @blots()
 }
 
-// The course of each line of the ink.
-fn Work.courses(self) -> List<Course> {
-  var found = List<Course>()
-  for k in 0..@running_count() {
+// The same lines, each with its course.
+fn Work.hung_ink(self) -> List<InkLine> {
+  claim identical(result.map(it => it.points), @ink())
+
+  running = List.filled_by(@running_count(), k => {
     positions = @patches.flat_map(part => part.lines[k].course)
-    found.push(course.sewn(positions, @guide.is_closed, @guide))
-  }
+    InkLine { points: @running_line(k), course: course.sewn(positions, @guide.is_closed, @guide) }
+  })
 
-  for thread in @threads() {
+  marks = @threads().map(thread => {
     positions = thread.parts.flat_map(part => part.course)
-    found.push(course.sewn(positions, thread.from() is not none, @guide))
-  }
+    InkLine {
+      points: thread.line(),
+      course: course.sewn(positions, thread.from() is not none, @guide),
+    }
+  })
 
-  found
-    + @patches.flat_map(it => it.blots.map(laid => List.filled(laid.points.size, F64(laid.step))))
+  blots = @laid_blots().map(laid => {
+    InkLine { points: laid.points, course: List.filled(laid.points.size, F64(laid.step)) }
+  })
+
+  running + marks + blots
 }
 
 pub spec fn closes(drawn: Line) -> Bool {
@@ -221,15 +228,14 @@ spec fn Work.has_pen_up_at(self, place: Point) -> Bool {
 
 // The finished picture, with nothing about the example that it came from.
 pub fn Work.drawing(self) -> Drawing {
-  claim identical(result.guide, @guide) and identical(result.ink, @ink())
+  claim identical(result.guide, @guide) and identical(result.ink(), @ink())
   claim result.running == @running_count() and identical(result.praised, @praised)
-  claim identical(result.courses, @courses()) and identical(result.heirlooms, @heirlooms)
+  claim identical(result.lines, @hung_ink()) and identical(result.heirlooms, @heirlooms)
 
   Drawing {
     guide: @guide,
-    ink: @ink(),
+    lines: @hung_ink(),
     running: @running_count(),
-    courses: @courses(),
     praised: @praised,
     heirlooms: @heirlooms,
   }

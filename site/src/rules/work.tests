@@ -12,10 +12,7 @@ fn longest_segment(ink: Line) -> F64 {
 }
 
 test "a short example covers a long stroke with one smooth wave, in the same rhythm" {
-  example = Drawing {
-    guide: track_of(through([(100, 200), (260, 200)])),
-    ink: [wave(100, 260, 10.0)],
-  }
+  example = Drawing(track_of(through([(100, 200), (260, 200)])), [wave(100, 260, 10.0)])
 
   [ink] = copy_of(example, track_of(through([(0, 50), (600, 50)]))).ink() else panic("one line")
   expect longest_segment(ink) < 4.5
@@ -36,10 +33,7 @@ test "a ring of any size gets one closed loop, with no jump in it" (size: u8) {
 }
 
 test "two running lines make two loops" {
-  example = Drawing {
-    guide: ruler(),
-    ink: [wave(100, 500, 6.0), through([(480, 180), (120, 180)])],
-  }
+  example = Drawing(ruler(), [wave(100, 500, 6.0), through([(480, 180), (120, 180)])])
 
   ink = copy_of(example, track_of(arc(90.0, 1.0))).ink()
   expect ink.size == 2 and ink.all(it => is_loop(it))
@@ -52,7 +46,7 @@ test "an open stroke's decoration stays open" {
 
 test "corners are copied from the corner, and the straights between them from straights" {
   guide = track_of(through([(0, 50), (300, 50), (300, 350)]))
-  example = Drawing { guide, ink: [through([(0, 40), (310, 40), (310, 350)])] }
+  example = Drawing(guide, [through([(0, 40), (310, 40), (310, 350)])])
   square =
     track_of(through([(200, 100), (300, 100), (300, 300), (100, 300), (100, 100), (200, 100)]))
   done = copy_of(example, square)
@@ -68,7 +62,7 @@ test "a bend to the left is copied from a bend to the left" {
   hill = arc(80.0, 0.5).map(point => Point(380.0 - point.y, 520.0 - point.x))
   valley = hill.map(point => Point(point.x - 160.0, 440.0 - point.y))
   guide = track_of(hill + valley)
-  example = Drawing { guide, ink: [guide.line()] }
+  example = Drawing(guide, [guide.line()])
   stroke = track_of(each(hill, valley))
   done = copy_of(example, stroke)
   expect guide.stations[done.origins[30]].bend.difference(stroke.stations[30].bend) < 5.0
@@ -76,10 +70,11 @@ test "a bend to the left is copied from a bend to the left" {
 
 test "all the ink is a copy of ink in the example" {
   example = waves()
+  [shown] = example.ink() else panic("one line")
   for part in copy_of(example, track_of(arc(130.0, 1.0))).patches {
     for piece in part.pieces() {
       for i, origin in piece.origins {
-        expect example.ink[0].any(point => point.distance(origin) < 2.0)
+        expect shown.any(point => point.distance(origin) < 2.0)
         height = piece.points[i].distance(Point(300.0, 220.0)) - 130.0
         expect height.is_near(200.0 - origin.y, 3.0)
       }
@@ -97,7 +92,7 @@ test "a slip is copied whole, about as often as the example has it" {
 test "a flourish at the example's corner goes on every corner, and not on a ring" {
   guide = track_of(through([(0, 50), (300, 50), (300, 350)]))
   flourish = through([(312, 38), (330, 30), (320, 20), (312, 38)])
-  example = Drawing { guide, ink: [through([(0, 44), (306, 44), (306, 350)]), flourish] }
+  example = Drawing(guide, [through([(0, 44), (306, 44), (306, 350)]), flourish])
   square = through([(200, 100), (300, 100), (300, 300), (100, 300), (100, 100), (200, 100)])
   expect copy_of(example, track_of(square)).ink().size == 5
   expect copy_of(example, track_of(arc(130.0, 1.0))).ink().size == 1
@@ -106,8 +101,7 @@ test "a flourish at the example's corner goes on every corner, and not on a ring
 test "a ring closes even if the pen was lifted in the middle of the example" {
   second = wave(each(290, 300, 316), 500, 10.0)
   ink = [wave(100, 300, 10.0), if each(true, false) { second } else { second.reversed() }]
-  [round] =
-    copy_of(Drawing { guide: ruler(), ink }, track_of(arc(130.0, 1.0))).ink() else panic("one line")
+  [round] = copy_of(Drawing(ruler(), ink), track_of(arc(130.0, 1.0))).ink() else panic("one line")
   expect is_loop(round)
 }
 
@@ -122,7 +116,7 @@ fn braid(half: Int) -> Drawing {
     )
   })
 
-  Drawing { guide: ruler(), ink: strands }
+  Drawing(ruler(), strands)
 }
 
 test "a braid that ends just where its strands cross still closes for the next apprentice" {
@@ -139,7 +133,7 @@ test "each strand of a braid runs from end to end, wherever it's cut" (extra: u8
 
 test "a line that goes out and back without a lift makes two loops" {
   back = wave(each(100, 110), 498, -10.0).reversed()
-  example = Drawing { guide: ruler(), ink: [wave(100, 500, 10.0) + back] }
+  example = Drawing(ruler(), [wave(100, 500, 10.0) + back])
   ink = copy_of(example, track_of(arc(130.0, 1.0))).ink()
   expect ink.all(it => is_loop(it))
   expect (ink.sum(it => line.length(it)) / line.length(wave(0, 816, 10.0))).is_near(2.0, 0.1)
@@ -148,7 +142,7 @@ test "a line that goes out and back without a lift makes two loops" {
 test "a line that doubles back part of the way still makes one loop" (back: u8, size: u8) {
   (turn, height) = (180 + Int(back), 4 + Int(size) % 30)
   hook = through([(turn, 200 - height), (170, 200 - height), (170, 200 + height), (turn, 200)])
-  example = Drawing { guide: ruler(), ink: [wave(100, turn, 8.0) + hook + wave(turn, 500, 8.0)] }
+  example = Drawing(ruler(), [wave(100, turn, 8.0) + hook + wave(turn, 500, 8.0)])
   [ink] = copy_of(example, track_of(arc(40.0 + F64(size) / 2.0, 1.0))).ink() else panic("scraps")
   expect is_loop(ink)
 }
@@ -160,14 +154,14 @@ test "a line that runs on past its start, round a closed guide, still makes one 
     Point(300.0, 220.0).plus(polar(100.0 + 9.0 * (15.3 * angle).sin(), angle + 1.0))
   })
 
-  example = Drawing { guide: track_of(arc(100.0, 1.0)), ink: [ink] }
+  example = Drawing(track_of(arc(100.0, 1.0)), [ink])
   [round] = copy_of(example, track_of(arc(150.0, 1.0))).ink() else panic("one line")
   expect is_loop(round)
 }
 
 test "a large closed shape beside the line is copied whole" {
   oval = arc(1.0, 1.0).map(it => Point(300.0 + (it.x - 300.0) * 90.0, 170.0 + (it.y - 220.0) * 9.0))
-  example = Drawing { guide: ruler(), ink: [wave(100, 500, 6.0), oval[..120] + [oval[0]]] }
+  example = Drawing(ruler(), [wave(100, 500, 6.0), oval[..120] + [oval[0]]])
   ink = copy_of(example, track_of(through([(0, 50), (600, 50)]))).ink()
   ovals = ink.filter(it => is_loop(it))
   expect ink.size == ovals.size + 1 and not ovals.is_empty()
@@ -185,7 +179,7 @@ fn Dash.ink(self) -> Line {
 
 // Whether each end of each line was an end in the example too.
 fn ends_only_where_the_pen_did(done: Work, example: Drawing) -> Bool {
-  lifts = example.ink.flat_map(it => [it[0], it[it.size - 1]])
+  lifts = example.ink().flat_map(it => [it[0], it[it.size - 1]])
   var allowed: Line = []
   for piece in done.patches.flat_map(part => part.pieces()) {
     for i in [0, piece.points.size - 1] {
@@ -202,8 +196,8 @@ test "on a ring, long marks end only where the pen was lifted, and a line among 
   size: u8,
 ) {
   set_time_limit(120s)
-  lines: List<Line> = if has_line { waves().ink } else { [] }
-  example = Drawing { guide: ruler(), ink: lines + dashes.map(it => it.ink()) }
+  lines: List<Line> = if has_line { waves().ink() } else { [] }
+  example = Drawing(ruler(), lines + dashes.map(it => it.ink()))
   done = copy_of(example, track_of(arc(22.0 + F64(size) / 2.0, 1.0)))
   expect ends_only_where_the_pen_did(done, example)
   if has_line { expect is_loop(done.ink()[0]) }
@@ -213,8 +207,8 @@ test "a ring closes even if more and more lines join the example, and none leave
   (spacing, count, length) = each((60, 6, 400), (4, 12, 44))
   ink = List.filled_by(count, i => through([(100 + spacing * i, 200 - 3 * i), (520, 200 - 3 * i)]))
   guide = track_of(through([(100, 200), (100 + length, 200)]))
-  done = copy_of(Drawing { guide, ink }, track_of(arc(100.0, 1.0)))
-  expect not done.ink().is_empty() and ends_only_where_the_pen_did(done, Drawing { guide, ink })
+  done = copy_of(Drawing(guide, ink), track_of(arc(100.0, 1.0)))
+  expect not done.ink().is_empty() and ends_only_where_the_pen_did(done, Drawing(guide, ink))
 }
 
 test "a circle that's smaller than a coin gets decoration that closes" {
@@ -225,26 +219,26 @@ test "a circle that's smaller than a coin gets decoration that closes" {
 test "two long marks that are far apart are copied as marks" {
   marks = [through([(110, 180), (200, 180)]), through([(390, 225), (490, 225)])]
   stroke = track_of(each(Shape.heart, Shape.ring).stroke())
-  ink = copy_of(Drawing { guide: ruler(), ink: marks }, stroke).ink()
+  ink = copy_of(Drawing(ruler(), marks), stroke).ink()
   expect not ink.is_empty() and ink.all(it => not is_loop(it))
 }
 
 test "a ring closes when a long mark starts before the example's line does" {
   ink = [wave(each(120, 130, 140), 490, 10.0), through([(100, 155), (200, 155)])]
-  drawn = copy_of(Drawing { guide: ruler(), ink }, track_of(Shape.ring.stroke())).ink()
+  drawn = copy_of(Drawing(ruler(), ink), track_of(Shape.ring.stroke())).ink()
   expect drawn.any(it => is_loop(it) and line.length(it) > 900.0)
 }
 
 test "an example of long marks never leaves a stroke bare" (dashes: Dashes, shape: Shape) {
   set_time_limit(120s)
   if dashes.is_empty() { return }
-  example = Drawing { guide: ruler(), ink: dashes.map(it => it.ink()) }
+  example = Drawing(ruler(), dashes.map(it => it.ink()))
   expect not copy_of(example, track_of(shape.stroke())).ink().is_empty()
 }
 
 test "a stroke isn't left bare by a line that's single before its gap and double after it" {
   after = through([(325, 185), (403, 185)])
-  example = Drawing { guide: ruler(), ink: [after, after, through([(100, 216), (248, 216)])] }
+  example = Drawing(ruler(), [after, after, through([(100, 216), (248, 216)])])
   expect not copy_of(example, track_of(Shape.heart.stroke())).ink().is_empty()
 }
 
@@ -256,7 +250,7 @@ test "a line along most of the guide closes on a ring, whatever marks lie beside
   marks =
     dashes.map(dash => dash.ink().map(point => Point(point.x, 130.0 + F64(dash.height) / 16.0)))
   ink = [wave(100 + Int(ends.0) / 6, 500 - Int(ends.1) / 6, 10.0)] + marks
-  done = copy_of(Drawing { guide: ruler(), ink }, track_of(arc(130.0, 1.0)))
+  done = copy_of(Drawing(ruler(), ink), track_of(arc(130.0, 1.0)))
   expect done.patches.all(part => part.lines.any(it => it.origins.all(point => point.y > 180.0)))
 }
 
@@ -269,14 +263,14 @@ fn wave_round(from: F64, to: F64) -> Line {
 }
 
 test "a ring closes when the example's line passes over the start of its closed guide" {
-  example = Drawing { guide: track_of(arc(100.0, 1.0)), ink: [wave_round(-0.25, 0.25)] }
+  example = Drawing(track_of(arc(100.0, 1.0)), [wave_round(-0.25, 0.25)])
   [ink] = copy_of(example, track_of(arc(150.0, 1.0))).ink() else panic("scraps")
   expect is_loop(ink)
 }
 
 test "a mark at the start of a closed guide is one odd bit" {
   mark = through([(285, 100), (300, 75), (315, 100), (300, 108), (285, 100)])
-  example = Drawing { guide: track_of(arc(100.0, 1.0)), ink: [wave_round(0.5, 1.5), mark] }
+  example = Drawing(track_of(arc(100.0, 1.0)), [wave_round(0.5, 1.5), mark])
   expect Lesson(example).odd_bits == 1
 }
 
@@ -287,7 +281,7 @@ test "it doesn't matter where on a closed guide the pencil went down" (start: u8
   guide = track_of(round[from..] + round[1..from + 1])
   inked = if share < 192 { 0.4 + F64(share) / 400.0 } else { 1.0 }
   mark = fixtures.diamond().map(point => point.plus(Point(0.0, -78.0)))
-  learned = Lesson(Drawing { guide, ink: [wave_round(-inked / 2.0, inked / 2.0), mark] })
+  learned = Lesson(Drawing(guide, [wave_round(-inked / 2.0, inked / 2.0), mark]))
   expect learned.odd_bits == 1
 
   done = decorate(learned, track_of(arc(150.0, 1.0)))
@@ -302,8 +296,7 @@ test "it doesn't matter where on a closed guide the pencil went down" (start: u8
 
 test "a ring closes even if the pen was lifted twice, close together" {
   ink = [wave(100, 280, 10.0), wave(280, 320, 10.0), wave(320, 500, 10.0)]
-  [round] =
-    copy_of(Drawing { guide: ruler(), ink }, track_of(arc(130.0, 1.0))).ink() else panic("scraps")
+  [round] = copy_of(Drawing(ruler(), ink), track_of(arc(130.0, 1.0))).ink() else panic("scraps")
   expect is_loop(round)
 }
 
@@ -316,7 +309,7 @@ test "a line closes on a ring however often the pen was lifted from it" (
 ) {
   set_time_limit(120s)
   whole = each(Style.curly, :wavy).example(seed)
-  var rest = if seed % 2 == 0 { copy whole.ink[0] } else { whole.ink[0].reversed() }
+  var rest = if seed % 2 == 0 { whole.ink()[0] } else { whole.ink()[0].reversed() }
   var ink = List<Line>()
   for lift in lifts {
     drawn = 6 + Int(lift.after) / 4
@@ -326,7 +319,7 @@ test "a line closes on a ring however often the pen was lifted from it" (
     rest[0] = rest[0].plus(Point(F64(lift.miss.0), F64(lift.miss.1)).times(1.0 / 32.0))
   }
 
-  example = Drawing { guide: whole.guide, ink: ink + [rest] }
+  example = Drawing(whole.guide, ink + [rest])
   [round] = copy_of(example, track_of(arc(130.0, 1.0))).ink() else panic("scraps")
   expect is_loop(round)
 }
@@ -336,5 +329,5 @@ test "ticks that are drawn side by side aren't joined up" (gap: u8) {
     (110 + i * (3 + Int(gap) % 4), 180),
     (110 + i * (3 + Int(gap) % 4), 195),
   ]))
-  expect Lesson(Drawing { guide: ruler(), ink }).ribbon.strands.size == 60
+  expect Lesson(Drawing(ruler(), ink)).ribbon.strands.size == 60
 }

@@ -1,6 +1,7 @@
 // Everything that the master has drawn and decided. The apprentices' work all follows from this.
 import json { Json }
 import ./blot
+import ./drawing { Drawing }
 import ./enlarge { Zeal }
 import ./line { Line }
 import ./passage { Passage }
@@ -9,7 +10,7 @@ import ./reading { Reading }
 import ./samples { Sample }
 import ./shapes { Shape }
 import ./sheet
-import ./study { Drawing }
+import ./study
 import ./track { Track }
 import ./verdict { Verdict }
 
@@ -98,7 +99,7 @@ fn is_stroke(points: [Point]) -> Bool {
 // There's nothing to learn from until there's both a guide and some ink.
 pub fn example_of(guide: [Point], ink: [Line]) -> Drawing? {
   if ink.is_empty() { return none }
-  Drawing.by_hand(try Track.of(guide), ink)
+  study.by_hand(try Track.of(guide), ink)
 }
 
 pub fn Workshop.ink_left(self) -> F64 { most_ink - @ink.sum(stroke => line.length(stroke)) }

@@ -84,9 +84,9 @@ view Stand(children: view()) {
     >
       <ExampleColors guide={example.guide}/>
       <path class="pencil" d={svg.path([pencil.line()])}/>
-      <path class="ink" d={svg.path(example.ink)}/>
+      <path class="ink" d={svg.path(example.ink())}/>
       <TracedSource/>
-      <Prompt text={title} lines={example.ink + [example.guide.line()]}/>
+      <Prompt text={title} lines={example.ink() + [example.guide.line()]}/>
     </Paper>
   } else {
     children()
@@ -125,7 +125,7 @@ view HandedExample(heir: Int) {
           <Example
             pencil={pupil.example.guide}
             guide={pupil.example.guide}
-            ink={pupil.example.ink}
+            ink={pupil.example.ink()}
           />
         }
       </Paper>
