@@ -8,9 +8,8 @@ import ./track { Track }
 // A mark that's about level with an end is moved onto the ribbon, by this many steps at most.
 const longest_nudge = 2.0
 
-// Moves each such mark onto the ribbon, or else leaves it out. An heir leaves out none, since his
-// teacher put them there on purpose.
-pub fn tidied(source: Ribbon, guide: Track, is_heir: Bool) -> Ribbon {
+// Moves each such mark of the master's onto the ribbon, or else leaves it out.
+pub fn tidied(source: Ribbon, guide: Track) -> Ribbon {
   require source.strays.is_empty()
 
   // He owns up just if he's left out some ink. Round a ring, that may only be a second lap of it.
@@ -19,17 +18,15 @@ pub fn tidied(source: Ribbon, guide: Track, is_heir: Bool) -> Ribbon {
     result.strands.size == source.strands.size
   }
 
-  claim if is_heir { result.strands.size == source.strands.size }
-
   steps = source.steps.size
   if steps == guide.steps() { return source }
 
   (first, lines) = (source.steps[0].origin, extent.usual_lines(source.strands, steps))
   var strands = List<Strand>(), dropped = List<Strand>()
   for strand in source.strands {
-    shift = if is_line(strand, source, lines) { 0.0 } else { nudge(strand, 0, steps) }
-    if is_heir or shift.abs() <= longest_nudge {
-      strands.push(strand.map(point => InkPoint { ..point, at: point.at + shift }))
+    shift = shift_for(strand, source, lines)
+    if shift.abs() <= longest_nudge {
+      strands.push(shifted(strand, shift))
     } else {
       dropped.push(strand)
     }
@@ -41,6 +38,25 @@ pub fn tidied(source: Ribbon, guide: Track, is_heir: Bool) -> Ribbon {
 
   strays = one_for_each_mark(dropped).map(strand => stray_for(strand, guide, first))
   Ribbon { ..source, strands, strays }
+}
+
+// An heir moves every such mark onto the ribbon, however far, since his teacher put it there on
+// purpose.
+pub fn moved_in(source: Ribbon, guide: Track) -> Ribbon {
+  claim result.strands.size == source.strands.size and result.strays == source.strays
+
+  if source.steps.size == guide.steps() { return source }
+  lines = extent.usual_lines(source.strands, source.steps.size)
+  Ribbon { ..source, strands: source.strands.map(it => shifted(it, shift_for(it, source, lines))) }
+}
+
+// How many steps a strand has to move to be on the ribbon. A line stays where it is.
+fn shift_for(strand: [InkPoint], source: Ribbon, lines: Int) -> F64 {
+  if is_line(strand, source, lines) { 0.0 } else { nudge(strand, 0, source.steps.size) }
+}
+
+fn shifted(strand: [InkPoint], shift: F64) -> Strand {
+  strand.map(point => InkPoint { ..point, at: point.at + shift })
 }
 
 // A mark that goes out and back is two strands, which meet where it turned.

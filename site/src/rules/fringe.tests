@@ -1,10 +1,10 @@
 import ./drawing { Drawing }
 import ./fixtures { arc, dash, hoop, long_wave, on_the_long_guide, through, track_of }
 import ./line { Line }
+import ./masters_ink
 import ./point { Point }
-import ./study
 
-fn ribbon_of(ink: List<Line>) -> Ribbon { study.study(on_the_long_guide(ink)) }
+fn ribbon_of(ink: List<Line>) -> Ribbon { masters_ink.study(on_the_long_guide(ink)) }
 
 test "the ragged ends of running lines are no strays" (first: u8, last: u8) {
   rail = dash(70 + Int(first) / 5, 570 - Int(last) / 5, 180)
@@ -48,11 +48,11 @@ test "a mark in the gap of a closed guide's line is one stray, wherever the penc
   middle = arc(130.0, 1.0)[88 + Int(place) % 25]
   mark = hoop_at(middle)
   guide = track_of(round[from..] + round[1..from + 1])
-  expect study.study(Drawing(guide, [arc(108.0, 0.66), mark])).strays == [:past_the_line]
+  expect masters_ink.study(Drawing(guide, [arc(108.0, 0.66), mark])).strays == [:past_the_line]
 }
 
 test "nothing is a stray if the line goes right round" (place: u8) {
   mark = hoop_at(arc(130.0, 1.0)[Int(place) % 120])
-  learned = study.study(Drawing(track_of(arc(100.0, 1.0)), [arc(108.0, 1.0), mark]))
+  learned = masters_ink.study(Drawing(track_of(arc(100.0, 1.0)), [arc(108.0, 1.0), mark]))
   expect learned.strays.is_empty() and learned.strands.size > 1
 }

@@ -5,10 +5,10 @@ import ./ribbon { InkPoint, Strand }
 import ./track
 
 // The pen has to come down again within this distance of where it was lifted.
-const widest_break = 36.0
+pub const widest_lift = 36.0
 
 // Where one lap of a closed line meets the next, there's no more of a break than this.
-const no_break = 0.5
+pub const no_break = 0.5
 
 // A short stroke could be a leaf, so it's only part of a line if the two all but touch.
 const widest_touch = 6.0
@@ -30,12 +30,12 @@ pub fn carried_on(strokes: [Line], largest: F64) -> List<Line> {
   joined
 }
 
-// Joins each strand that travels at least `shortest` steps to the one that carries on from it. The
-// narrowest breaks are mended first, so that a long mark nearby doesn't take a line's place. An
-// apprentice never lifts his pen by accident, so a break in his work stays.
-pub fn mended(strands: [Strand], shortest: Int, is_by_hand: Bool) -> List<Strand> {
+// Joins each strand that travels at least `shortest` steps to the one that carries on from it,
+// across a break no wider than `widest`. The narrowest breaks are mended first, so that a long mark
+// nearby doesn't take a line's place.
+pub fn mended(strands: [Strand], shortest: Int, widest: F64) -> List<Strand> {
   lines = strands.filter(strand => travel(strand) >= shortest).sorted_by(strand => strand[0].at)
-  mends = narrowest_first(breaks_within(lines, if is_by_hand { widest_break } else { no_break }))
+  mends = narrowest_first(breaks_within(lines, widest))
   var joined = List<Strand>()
   for first in 0..lines.size {
     if mends.any(it => it.after == first) { continue }

@@ -2,9 +2,9 @@ import math { tau }
 import ./drawing { Drawing }
 import ./fixtures { arc, dash, long_wave, on_the_long_guide, track_of }
 import ./line { Line }
+import ./masters_ink
 import ./point { Point }
 import ./shapes { polar }
-import ./study
 
 // Bends the long guide's 500 into a ring about (300, 220).
 fn wrapped(stroke: [Point]) -> Line {
@@ -42,7 +42,7 @@ test "a line is carried on by the nearest stroke, wherever a dash is and wheneve
     on_the_long_guide(ink)
   }
 
-  learned = study.study(example)
+  learned = masters_ink.study(example)
   expect learned.running_count() == 1
   [kept] = learned.strands.filter(it => ribbon.lies_within(it, learned.steps.size))
     else panic("there's one mark")

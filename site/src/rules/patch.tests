@@ -1,9 +1,9 @@
 import ./fixtures { ruler, through, track_of, waves_with_a_diamond }
-import ./study
+import ./masters_ink
 import ./point
 
 test "a stretch is carried to its place, and turned to follow the stroke" {
-  source = study.study(waves_with_a_diamond())
+  source = masters_ink.study(waves_with_a_diamond())
   from = source.steps.find_where(step => step.origin == 40) else panic("no such step")
   downward = track_of(through([(50, 0), (50, 400)]))
   cutting = cut_out(source, Stretch { at: 10, from, length: 20 }, downward)
@@ -22,7 +22,10 @@ test "a stretch is carried to its place, and turned to follow the stroke" {
 }
 
 test "a stretch beside a diamond leaves it behind" {
-  cutting =
-    cut_out(study.study(waves_with_a_diamond()), Stretch { at: 0, from: 5, length: 20 }, ruler())
+  cutting = cut_out(
+    masters_ink.study(waves_with_a_diamond()),
+    Stretch { at: 0, from: 5, length: 20 },
+    ruler(),
+  )
   expect cutting.pieces().size == 1
 }

@@ -2,13 +2,14 @@
 // of it.
 import ./drawing { Drawing }
 import ./heirloom
+import ./masters_ink
 import ./outline { Outline }
 import ./passage { Passage }
 import ./point { Point }
 import ./ribbon { Ribbon }
 import ./slips { Ruling, Slip }
 import ./span { Span }
-import ./study
+import ./teachers_ink
 import ./track { Track }
 import ./verdict { Standing, Verdict }
 
@@ -36,12 +37,18 @@ const longest_chain = 175
 const reach_of_a_tap = 16.0
 const steps_for_a_tap = 10
 
+// An heir is an apprentice whose example is the work of another.
 pub fn Reading.new(example: Drawing, is_heir: Bool, verdicts: [Verdict] = []) -> Reading {
   claim every dab in result.ribbon.blots { example.has(dab.origins) }
   claim result.verdicts == verdicts
 
   guide = example.guide
-  var source = study.study(example, is_heir: is_heir, kept_whole: verdicts.map(it => it.passage))
+  var source = if is_heir {
+    teachers_ink.study(example)
+  } else {
+    masters_ink.study(example, kept_whole: verdicts.map(it => it.passage))
+  }
+
   rulings = standings(example, verdicts).flat_map(((stretch, standing)) => {
     spans_of(stretch, source, guide).map(span => Ruling { span, standing })
   })

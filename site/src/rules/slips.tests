@@ -1,10 +1,10 @@
 import ./drawing { Drawing }
 import ./fixtures { ruler, wave, waves, waves_with_a_diamond }
-import ./study
+import ./masters_ink
 
 // The slips of an example on the ruler, as the values of x where each starts and ends.
 fn slips_in(example: Drawing) -> List<(Int, Int)> {
-  source = study.study(example)
+  source = masters_ink.study(example)
   find(source).map(slip => {
     (100 + 4 * source.steps[slip.span.from].origin, 104 + 4 * source.steps[slip.span.to - 1].origin)
   })

@@ -121,7 +121,8 @@ fn braid(half: Int) -> Drawing {
 
 test "a braid that ends just where its strands cross still closes for the next apprentice" {
   handed = copy_of(braid(16), track_of(through([(0, 50), (108, 50)]))).drawing()
-  expect copy_of(handed, track_of(arc(130.0, 1.0))).ink().all(it => is_loop(it))
+  learned = Lesson(handed, is_heir: each(true, false))
+  expect decorate(learned, track_of(arc(130.0, 1.0))).ink().all(it => is_loop(it))
 }
 
 test "each strand of a braid runs from end to end, wherever it's cut" (extra: u8) {

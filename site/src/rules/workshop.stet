@@ -4,13 +4,13 @@ import ./blot
 import ./drawing { Drawing }
 import ./enlarge { Zeal }
 import ./line { Line }
+import ./masters_ink
 import ./passage { Passage }
 import ./point { Point }
 import ./reading { Reading }
 import ./samples { Sample }
 import ./shapes { Shape }
 import ./sheet
-import ./study
 import ./track { Track }
 import ./verdict { Verdict }
 
@@ -99,7 +99,7 @@ fn is_stroke(points: [Point]) -> Bool {
 // There's nothing to learn from until there's both a guide and some ink.
 pub fn example_of(guide: [Point], ink: [Line]) -> Drawing? {
   if ink.is_empty() { return none }
-  study.by_hand(try Track.of(guide), ink)
+  masters_ink.drawing(try Track.of(guide), ink)
 }
 
 pub fn Workshop.ink_left(self) -> F64 { most_ink - @ink.sum(stroke => line.length(stroke)) }
