@@ -1,9 +1,8 @@
 // The left-hand sheet, which has the example that the seated apprentice learns from.
 import icons { Icon }
 import ../judging
-import ../rules/line { Line }
+import ../rules/drawing { Drawing }
 import ../rules/samples { Sample }
-import ../rules/track { Track }
 import ../school
 import ../studio
 import ../svg
@@ -43,8 +42,8 @@ view MastersExample() {
         on.stroke={studio.draw_on_example(value)}
         on.tap={if judging.is_on { judging.pick_at(value) } else { studio.blot(value) }}
       >
-        if studio.guide is some(pencil) {
-          <Example pencil={pencil} guide={studio.example?.guide else pencil} ink={studio.ink}/>
+        if studio.guide is not none {
+          <Example learner={0} example={studio.example}/>
         } else if judging.is_on {
           <Prompt text="Switch off “Show odd bits” to draw" lines={[]}/>
         } else {
@@ -74,7 +73,6 @@ view MastersExample() {
 view Stand(children: view()) {
   if tracing.other_example is some(example) {
     title = "{name_of(tracing.maker)}'s example"
-    pencil = if tracing.maker == 0 { studio.guide else example.guide } else { example.guide }
     <Paper
       id="example"
       class="borrowed"
@@ -82,10 +80,7 @@ view Stand(children: view()) {
       tool={:finger}
       on.tap={tracing.point_at(none)}
     >
-      <ExampleColors guide={example.guide}/>
-      <path class="pencil" d={svg.path([pencil.line()])}/>
-      <path class="ink" d={svg.path(example.ink())}/>
-      <TracedSource/>
+      <Example learner={tracing.maker} example={example}/>
       <Prompt text={title} lines={example.ink() + [example.guide.line()]}/>
     </Paper>
   } else {
@@ -93,12 +88,16 @@ view Stand(children: view()) {
   }
 }
 
-// `pencil` is the guide as it was drawn, before he closed any gap in it.
-view Example(pencil: Track, guide: Track, ink: [Line]) {
-  <ExampleColors guide={guide}/>
-  <Outlines/>
+// One apprentice's example. Pip's has your pencil line as you drew it, even before there's any ink,
+// and even if he reads it as closed. Only the seated apprentice's can be judged.
+view Example(learner: Int, example: Drawing?) {
+  yours = if learner == 0 { studio.guide } else { none }
+  pencil = yours else example?.guide else return
+
+  <ExampleColors guide={example?.guide else pencil}/>
+  if learner == studio.seated { <Outlines/> }
   <path class="pencil" d={svg.path([pencil.line()])}/>
-  <path class="ink" d={svg.path(ink)}/>
+  <path class="ink" d={svg.path(example?.ink() else [])}/>
   <TracedSource/>
 }
 
@@ -121,13 +120,7 @@ view HandedExample(heir: Int) {
         tool={if judging.is_on { :finger } else { none }}
         on.tap={judging.pick_at(value)}
       >
-        if school.seated is some(pupil) {
-          <Example
-            pencil={pupil.example.guide}
-            guide={pupil.example.guide}
-            ink={pupil.example.ink()}
-          />
-        }
+        <Example learner={heir} example={school.seated?.example}/>
       </Paper>
     </Stand>
     <footer>
