@@ -3,6 +3,7 @@ import math { pi, tau }
 import random
 import ./drawing { Drawing }
 import ./enlarge { Zeal }
+import ./lesson { Lesson }
 import ./line { Line }
 import ./passage { Passage }
 import ./point { Point }
@@ -13,6 +14,7 @@ import ./shapes { Shape, polar }
 import ./sheet
 import ./track { Track }
 import ./verdict { Opinion, Verdict }
+import ./work { Work }
 import ./workshop { Workshop }
 
 pub fn through(corners: [(Int, Int)]) -> Line { corners.map(((x, y)) => Point(F64(x), F64(y))) }
@@ -257,4 +259,62 @@ pub fn verdict_at(example: Drawing, opinion: Opinion, x: Int, y: Int) -> Verdict
 pub fn praise_at(example: Drawing, step: Int) -> Verdict {
   passage = Reading(example, false).passage_near(example.guide.pose(F64(step)).0)
   Verdict { apprentice: 0, opinion: :praise, passage: passage else panic("there's ink there") }
+}
+
+// Curls of uneven size and spacing, from one end of the ruler to the other.
+pub fn unsteady_curls(seed: u16) -> Line {
+  var rng = random.new(seed), curls: Line = [], x = 100.0, angle = 0.0
+  (usual_size, pace) = (4.0 + 22.0 * rng.float(), 1.0 + 3.0 * rng.float())
+  var size = usual_size
+  while x < 500.0 {
+    curls.push(Point(x + size * angle.sin(), 200.0 + size * angle.cos()))
+    size += (usual_size - size) * 0.05 + rng.normal() * 0.8
+    x += pace * (0.5 + rng.float())
+    angle += 0.35
+  }
+
+  curls
+}
+
+pub fn tapped(sample: Sample, places: [Point]) -> Drawing {
+  Drawing(track_of(samples.guide()), sample.ink() + places.map(it => tap_at(it)))
+}
+
+// What the first apprentice draws.
+pub fn copy_of(example: Drawing, stroke: Track) -> Work { work.decorate(Lesson(example), stroke) }
+
+// How far to the left of a guide a tap or a hoop is.
+pub type Across = Int where -40 <= it <= 40
+
+// Verdicts on any stretches: where each starts, and how long it is.
+pub type Anywhere = List<(Opinion, u8, u8)> where it.size <= 3
+
+// A second line with a gap, a line with a gap, and dashes beside a line or by themselves.
+pub type Dashing = second_line | gap | beside | alone
+
+pub fn Dashing.ink(self) -> List<Line> {
+  match self {
+    :second_line => [long_wave(70, 570), dash(70, 250, 180), dash(300, 570, 180)]
+    :gap => [long_wave(70, 270), long_wave(360, 570)]
+    :beside => [long_wave(70, 570)] + List.filled_by(5, i => dash(80 + 100 * i, 135 + 100 * i, 185))
+    :alone => List.filled_by(4, i => dash(80 + 120 * i, 150 + 120 * i, 200))
+  }
+}
+
+// A level dash that starts so far along the ruler, and is so long and so high.
+pub data Dash { start: u8, length: u8, height: u8 }
+
+pub type Dashes = List<Dash> where it.size <= 8
+
+pub fn Dash.ink(self) -> Line {
+  (from, y) = (100 + Int(@start) * 3 / 2, 160 + Int(@height) / 3)
+  through([(from, y), (min(from + 20 + Int(@length), 500), y)])
+}
+
+// A wavy line round the ring of radius 100, from one share of the way round to another.
+pub fn wave_round(from: F64, to: F64) -> Line {
+  List.filled_by(400, i => {
+    angle = tau * (from + (to - from) * F64(i) / 399.0)
+    Point(300.0, 220.0).plus(polar(100.0 + 8.0 * (15.0 * angle).sin(), angle - tau / 4.0))
+  })
 }

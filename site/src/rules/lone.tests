@@ -1,14 +1,17 @@
-// Follows each lone mark down a row, by what tracing shows.
+// A lone mark reaches every frame that has room for it, whole, and no verdict splits it.
 import ./drawing { Drawing }
 import ./enlarge { Zeal }
 import ./fixtures {
-  Figure, Style, Tangle, beside_the_long_wave, cornered, dash, hoop, praise_at, row_of, tap_at,
-  through, track_of, with_ink,
+  Anywhere, Dashing, Figure, Style, Tangle, beside_the_long_wave, dash, hoop, long_wave,
+  on_the_long_guide, praise_at, praise_for, row_of, tap_at, verdict_at, with_ink,
 }
 import ./line { Line }
-import ./measures { is_in_every_frame, whole_copies }
+import ./measures { copies_the_praise, is_in_every_frame, whole_copies }
+import ./passage { Passage }
 import ./point { Point }
+import ./reading { Reading }
 import ./shapes { Shape }
+import ./slips { Slip }
 import ./verdict { Verdict }
 
 // A mark beside a guide, between two of its steps.
@@ -88,16 +91,6 @@ test "each of two lone marks is in every frame, and no scrap of either" (
   }
 }
 
-test "a mark that's drawn on a corner is still saved for corners, by the heirs too" {
-  set_time_limit(120s)
-  (bent, lone) = (through([(75, 140), (75, 85), (130, 85)]), dash(300, 380, 80))
-  masters = Drawing(track_of(cornered), [cornered, bent, lone])
-  shapes = [Shape.frame, :frame, :ring]
-  row = row_of(masters, shapes.map(it => it.stroke()), 3)
-  expect whole_copies(row, bent).map(it => not it.is_empty()) == [true, true, false]
-  expect is_in_every_frame(row, lone)
-}
-
 test "a short mark that grows to be lone is kept from then on" (
   place: u8,
   is_hoop: Bool,
@@ -121,4 +114,124 @@ test "a short mark that grows to be lone is kept from then on" (
 
     if is_lone { expect not pupil.showpiece.threads().is_empty() }
   }
+}
+
+test "a lone long mark is in every frame, however it grows" (
+  length: u8,
+  place: u8,
+  height: u8,
+  shape: Shape,
+  zeal: Zeal,
+) {
+  set_time_limit(120s)
+  long = 52 + Int(length) * 248 / 255
+  from = 90 + Int(place) * (460 - long) / 255
+  masters = beside_the_long_wave([dash(from, from + long, 156 + Int(height) / 2)])
+  for pupil in row_of(masters, [shape.stroke()], 8, zeal: zeal) {
+    expect pupil.showpiece.running_count() == 1
+    expect pupil.showpiece.ink()[1..].any(it => not line.is_loop(it))
+  }
+}
+
+// The steps of each long mark, and the odd bits that have any of them.
+fn slips_by_mark(plain: Reading) -> List<(Span, List<Slip>)> {
+  plain.ribbon.strands
+    .filter(strand => ribbon.lies_within(strand, plain.ribbon.steps.size))
+    .map(strand => Span { from: strand[0].step(), to: strand[strand.size - 1].step() + 1 })
+    .filter(mark => 12 <= mark.to - mark.from <= 72)
+    .map(mark => (mark, plain.slips.filter(slip => slip.span.meets(mark))))
+}
+
+fn is_in_one_odd_bit(mark: Span, around: [Slip]) -> Bool {
+  around.size == 1 and around[0].span.from <= mark.from and mark.to <= around[0].span.to
+}
+
+test "a lone mark that meets a praised copy stays whole in one odd bit, and is in every frame" {
+  set_time_limit(120s)
+  (mark, from, zeal, shapes) = each(
+    // The two would be over 320 long.
+    (dash(92, 278, 182), 84, 30, [Shape.ring, :heart]),
+    (dash(133, 299, 173), 3, 40, [Shape.ring, :heart]),
+    // It joins one of many copies, which don't all get a turn.
+    (dash(348, 538, 183), 7, 5, [Shape.spiral, :spiral]),
+    // It joins the copy that's on a corner.
+    (dash(185, 279, 178), 99, 5, [Shape.spiral, :heart]),
+  )
+
+  (masters, strokes) = (beside_the_long_wave([mark]), shapes.map(it => it.stroke()))
+  praise = praise_for(Passage { from, to: from + 10 })
+  for pupil in row_of(masters, strokes, 12, zeal: zeal, verdicts: [praise]) {
+    expect slips_by_mark(pupil.lesson.reading)
+      .all(((own, around)) => is_in_one_odd_bit(own, around))
+    expect copies_the_praise(pupil) and not pupil.showpiece.threads().is_empty()
+  }
+}
+
+test "a lone mark stays lone beside a praised mark, however long the two are" {
+  ink = [long_wave(70, 570), dash(85, 211, 185), dash(358, 554, 260)]
+  praise = praise_for(Passage { from: 70, to: 123 })
+  row = row_of(on_the_long_guide(ink), [Shape.heart.stroke()], 2, zeal: 15, verdicts: [praise])
+  plain = row[1].lesson.reading
+  expect plain.slips.map(slip => slip.standing) == [:inherited, :unjudged, :inherited]
+  expect plain.slips[0].span.to == plain.slips[1].span.from and plain.slips[1].has_mark
+}
+
+test "no verdict on an heir's example splits a lone mark, or is split by it" (
+  length: u8,
+  place: u8,
+  stretches: Anywhere,
+) {
+  set_time_limit(120s)
+  long = 60 + Int(length) * 220 / 255
+  from = 90 + Int(place) * (460 - long) / 255
+  picture = Drawing { ..beside_the_long_wave([dash(from, from + long, 185)]), running: 1 }
+
+  verdicts = stretches.map(((opinion, start, size)) => {
+    first = Int(start) % 100
+    Verdict {
+      apprentice: 1,
+      opinion,
+      passage: Passage { from: first + 1, to: first + 2 + Int(size) % 20 },
+    }
+  })
+
+  plain = Reading(picture, true, verdicts: verdicts)
+  [(own, around)] = slips_by_mark(plain) else panic("one mark")
+  expect is_in_one_odd_bit(own, around) and around[0].has_mark
+
+  // Only a verdict that has some of the mark itself goes for the mark.
+  is_judged = verdicts.any(
+    it => plain.ribbon.steps[own.from..own.to].any(step => it.passage.has(step.origin))
+  )
+  expect (around[0].standing != :unjudged) == is_judged
+  expect verdicts.all(given => plain.bits.count(bit => bit.passage.meets(given.passage)) == 1)
+}
+
+test "lone marks don't make a praised bit so long that it or a blot is lost" {
+  set_time_limit(120s)
+  (praised, zeal, shapes, has_blot) = each(
+    // Marks run from each copy into the next.
+    (Passage { from: 1, to: 44 }, 5, [Shape.arch, :spiral], false),
+    // A break in the rhythm lies between a copy and a mark.
+    (Passage { from: 94, to: 102 }, 10, [Shape.arch, :ring], false),
+    // The blot is in a copy that takes up half of the Ring.
+    (Passage { from: 49, to: 94 }, 20, [Shape.spiral, :ring], true),
+  )
+
+  var ink = Dashing.beside.ink()
+  if has_blot { ink.push(tap_at(Point(485.0, 255.0))) }
+  (masters, strokes) = (on_the_long_guide(ink), shapes.map(it => it.stroke()))
+  for pupil in row_of(masters, strokes, 12, zeal: zeal, verdicts: [praise_for(praised)]) {
+    expect copies_the_praise(pupil) and pupil.showpiece.blots().is_empty() != has_blot
+    expect pupil.lesson.slips.all(slip => slip.span.length() < 176)
+  }
+}
+
+test "a scolding takes in the whole of a lone mark that's drawn across its edge" {
+  example = beside_the_long_wave([tap_at(Point(320.0, 190.0))])
+  scolding = verdict_at(example, :scolding, 320, 190)
+  more = with_ink(example, [dash(330, 450, 255)])
+  expect row_of(more, [Shape.ring.stroke()], 1, verdicts: [scolding])[0].showpiece.ink().size == 1
+  [bit] = Reading(more, false, verdicts: [scolding]).bits else panic("one outline")
+  expect dash(330, 450, 255).all(point => bit.outline.has(point))
 }

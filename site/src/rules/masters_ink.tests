@@ -1,4 +1,7 @@
-import ./fixtures { arc, diamond, ruler, through, track_of, wave, waves_with_a_diamond }
+import ./fixtures { arc, diamond, ruler, through, track_of, wave, wave_round, waves_with_a_diamond }
+import ./lesson { Lesson }
+import ./point { Point }
+import ./work
 
 test "a line above the guide is learned as that far to the left" {
   learned = study(Drawing(ruler(), [through([(100, 188), (500, 188)])]))
@@ -52,4 +55,30 @@ test "a long mark that starts beside a closed line's own start isn't taken for m
   learned = study(Drawing(track_of(arc(100.0, 1.0)), [round, mark]))
   [running] = learned.running_lines() else panic("one running line")
   expect running.all(it => it.across.is_near(4.0, 1.0))
+}
+
+test "a mark at the start of a closed guide is one odd bit" {
+  mark = through([(285, 100), (300, 75), (315, 100), (300, 108), (285, 100)])
+  example = Drawing(track_of(arc(100.0, 1.0)), [wave_round(0.5, 1.5), mark])
+  expect Lesson(example).odd_bits == 1
+}
+
+test "it doesn't matter where on a closed guide the pencil went down" (start: u8, share: u8) {
+  set_time_limit(120s)
+  round = arc(100.0, 1.0)
+  from = Int(start) % 120
+  guide = track_of(round[from..] + round[1..from + 1])
+  inked = if share < 192 { 0.4 + F64(share) / 400.0 } else { 1.0 }
+  mark = fixtures.diamond().map(point => point.plus(Point(0.0, -78.0)))
+  learned = Lesson(Drawing(guide, [wave_round(-inked / 2.0, inked / 2.0), mark]))
+  expect learned.odd_bits == 1
+
+  done = work.decorate(learned, track_of(arc(150.0, 1.0)))
+  expect done.running_count() == 1 and done.ink().size > 1
+
+  // Each stretch is still traced to the right part of the guide.
+  for part in done.patches {
+    expect guide.stations[done.origins[part.stretch.at]].point.distance(part.lines[0].origins[0])
+      < 12.0
+  }
 }

@@ -125,3 +125,15 @@ pub fn copies_the_praise(pupil: Apprentice) -> Bool {
     })
   )
 }
+
+pub fn is_diamond(ink: Line) -> Bool {
+  corners = line.resampled(ink, 4)
+  diagonal = line.length(ink) / 4.0 * (2.0).sqrt()
+  [0, 1].all(i => corners[i].distance(corners[i + 2]).is_near(diagonal, 1.0))
+}
+
+pub fn is_loop(ink: Line) -> Bool { ink.size > 2 and ink.first() == ink.last() }
+
+pub fn longest_segment(ink: Line) -> F64 {
+  List.filled_by(ink.size - 1, i => ink[i].distance(ink[i + 1])).max() else 0.0
+}

@@ -1,5 +1,5 @@
 import ./drawing { Drawing }
-import ./fixtures { track_of }
+import ./fixtures { row_of, track_of }
 import ./lesson { Lesson }
 import ./shapes { Shape }
 import ./sheet
@@ -35,4 +35,22 @@ test "every sample's corner goes on all four corners of the frame, and its bends
   ring = work.decorate(Lesson(example), track_of(Shape.ring.stroke()))
   bends = ring.origins.count(origin => example.guide.stations[origin].bend.broad > 5.0)
   expect bends * 4 > ring.origins.size * 3
+}
+
+// These were measured on a page that its owner liked. Almost any change to a frame would move one.
+table ink_in_six_frames(sample: Sample) -> List<Int> {
+  :curls  => [15655, 21726, 15615, 13215, 18398]
+  :zigzag => [13430, 17884, 13388, 11353, 14825]
+  :vine   => [18236, 24694, 18542, 15118, 20664]
+  :braid  => [16365, 22612, 16355, 13379, 19944]
+}
+
+test "the ready-made examples keep their look on the ready-made shapes" {
+  set_time_limit(120s)
+  sample = each(Sample.all)
+  for i, shape in Shape.all {
+    ink = row_of(Drawing(track_of(guide()), sample.ink()), [shape.stroke()], 6)
+      .flat_map(it => it.showpiece.ink())
+    expect ink.sum(it => line.length(it)).is_near(F64(ink_in_six_frames(sample)[i]), 0.5)
+  }
 }

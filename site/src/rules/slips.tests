@@ -1,6 +1,8 @@
 import ./drawing { Drawing }
-import ./fixtures { ruler, wave, waves, waves_with_a_diamond }
+import ./fixtures { row_of, ruler, track_of, wave, waves, waves_with_a_diamond }
 import ./masters_ink
+import ./samples { Sample }
+import ./shapes { Shape }
 
 // The slips of an example on the ruler, as the values of x where each starts and ends.
 fn slips_in(example: Drawing) -> List<(Int, Int)> {
@@ -29,4 +31,10 @@ test "a missed wave is a slip too" {
 test "a change from one steady pattern to another is no slip, beside a diamond" {
   ink = wave(100, 380, 10.0) + wave(382, 500, 5.0)
   expect slips_in(Drawing(ruler(), [ink, fixtures.diamond()])).size == 1
+}
+
+test "a large double curl is still taken for one slip" {
+  masters = Drawing(track_of(samples.guide()), Sample.curls.ink())
+  expect row_of(masters, [Shape.ring.stroke()], 6).map(pupil => pupil.lesson.slips.size)
+    == [1, 1, 2, 3, 4, 5]
 }

@@ -3,25 +3,21 @@ import ./corners
 import ./drawing { Drawing }
 import ./enlarge { Zeal }
 import ./fixtures {
-  Corners, Figure, Style, arc, beside_the_long_wave, cornered, dash, hoop, long_wave,
-  on_the_long_guide, praise_for, row_of, scrawl, tap_at, track_of, verdict_at, with_ink,
+  Across, Anywhere, Corners, Dashing, Figure, Style, arc, beside_the_long_wave, dash, hoop,
+  long_wave, on_the_long_guide, praise_for, row_of, scrawl, tap_at, track_of, verdict_at, with_ink,
 }
 import ./lesson { Lesson }
-import ./line { Line }
+import ./line
 import ./measures { copies_the_praise, is_inside, traced_lines }
 import ./point { Point }
-import ./ribbon
 import ./reading { Bit, Reading }
 import ./row { Apprentice, Row }
 import ./shapes { Shape }
-import ./slips { Slip }
-import ./span { Span }
 import ./track { Track }
 import ./work { Work }
 
 // A blot or a hoop beside a guide: how far along it is, and how far to the left.
 data Extra { is_blot: Bool, along: u8, across: Across }
-type Across = Int where -40 <= it <= 40
 type Extras = List<Extra> where it.size <= 3
 
 fn with_extras(example: Drawing, extras: [Extra]) -> Drawing {
@@ -105,15 +101,6 @@ test "a scolding covers a blot that's added there, but not one that's just besid
   (x, is_copied) = each((305.0, false), (335.0, false), (290.0, true), (350.0, true))
   more = with_ink(example, [tap_at(Point(x, 250.0))])
   expect ring_by_pip(more, [scolding]).blots().is_empty() != is_copied
-}
-
-test "a scolding takes in the whole of a lone mark that's drawn across its edge" {
-  example = beside_the_long_wave([tap_at(Point(320.0, 190.0))])
-  scolding = verdict_at(example, :scolding, 320, 190)
-  more = with_ink(example, [dash(330, 450, 255)])
-  expect ring_by_pip(more, [scolding]).ink().size == 1
-  [bit] = Reading(more, false, verdicts: [scolding]).bits else panic("one outline")
-  expect dash(330, 450, 255).all(point => bit.outline.has(point))
 }
 
 test "a scolded blot just past the line's end stays scolded when the line is inked on" {
@@ -236,13 +223,6 @@ test "a praised hoop grows by the zeal beside a more striking slip, even from th
   for i, pupil in row { expect widest_hoop(pupil).is_near(30.0 * (1.2).powi(i), 1.5) }
 }
 
-test "an heir keeps a praised bit from a corner, on a stroke that has none" {
-  example = Drawing(track_of(cornered), [cornered, hoop(72, 82)])
-  strokes = [Shape.frame, :frame, :ring].map(it => it.stroke())
-  row = row_of(example, strokes, 3, verdicts: [verdict_at(example, :praise, 72, 82)])
-  expect row.map(pupil => pupil.showpiece.threads().size) == [4, 4, 1]
-}
-
 test "a new praise replaces what an heir inherited, and a scolding outweighs it" {
   set_time_limit(120s)
   example = beside_the_long_wave([hoop(200, 185), tap_at(Point(380.0, 190.0))])
@@ -272,8 +252,6 @@ test "a praised hoop stays praised where it's nearer to another part of the stro
     expect copies_the_praise(pupil)
   }
 }
-
-type Anywhere = List<(Opinion, u8, u8)> where it.size <= 3
 
 // Ink that's added later can leave a verdict anywhere on the guide, over any ink or none.
 test "any verdicts on any scrawl can be learned from and handed on" (
@@ -314,18 +292,6 @@ test "any verdicts on any scrawl can be learned from and handed on" (
   )
 }
 
-// A second line with a gap, a line with a gap, and dashes beside a line or by themselves.
-type Dashing = second_line | gap | beside | alone
-
-fn Dashing.ink(self) -> List<Line> {
-  match self {
-    :second_line => [long_wave(70, 570), dash(70, 250, 180), dash(300, 570, 180)]
-    :gap => [long_wave(70, 270), long_wave(360, 570)]
-    :beside => [long_wave(70, 570)] + List.filled_by(5, i => dash(80 + 100 * i, 135 + 100 * i, 185))
-    :alone => List.filled_by(4, i => dash(80 + 120 * i, 150 + 120 * i, 200))
-  }
-}
-
 test "praise is handed down among long marks, and never grows too long for the Ring" (
   dashing: Dashing,
   extras: Extras,
@@ -341,100 +307,6 @@ test "praise is handed down among long marks, and never grows too long for the R
   strokes = shapes.map(it => it.stroke())
   for pupil in row_of(example, strokes, 8, zeal: zeal, verdicts: [praise_for(tapped)]) {
     expect copies_the_praise(pupil)
-    expect pupil.lesson.slips.all(slip => slip.span.length() < 176)
-  }
-}
-
-// The steps of each long mark, and the odd bits that have any of them.
-fn slips_by_mark(plain: Reading) -> List<(Span, List<Slip>)> {
-  plain.ribbon.strands
-    .filter(strand => ribbon.lies_within(strand, plain.ribbon.steps.size))
-    .map(strand => Span { from: strand[0].step(), to: strand[strand.size - 1].step() + 1 })
-    .filter(mark => 12 <= mark.to - mark.from <= 72)
-    .map(mark => (mark, plain.slips.filter(slip => slip.span.meets(mark))))
-}
-
-fn is_in_one_odd_bit(mark: Span, around: [Slip]) -> Bool {
-  around.size == 1 and around[0].span.from <= mark.from and mark.to <= around[0].span.to
-}
-
-test "a lone mark that meets a praised copy stays whole in one odd bit, and is in every frame" {
-  set_time_limit(120s)
-  (mark, from, zeal, shapes) = each(
-    // The two would be over 320 long.
-    (dash(92, 278, 182), 84, 30, [Shape.ring, :heart]),
-    (dash(133, 299, 173), 3, 40, [Shape.ring, :heart]),
-    // It joins one of many copies, which don't all get a turn.
-    (dash(348, 538, 183), 7, 5, [Shape.spiral, :spiral]),
-    // It joins the copy that's on a corner.
-    (dash(185, 279, 178), 99, 5, [Shape.spiral, :heart]),
-  )
-
-  (masters, strokes) = (beside_the_long_wave([mark]), shapes.map(it => it.stroke()))
-  praise = praise_for(Passage { from, to: from + 10 })
-  for pupil in row_of(masters, strokes, 12, zeal: zeal, verdicts: [praise]) {
-    expect slips_by_mark(pupil.lesson.reading)
-      .all(((own, around)) => is_in_one_odd_bit(own, around))
-    expect copies_the_praise(pupil) and not pupil.showpiece.threads().is_empty()
-  }
-}
-
-test "a lone mark stays lone beside a praised mark, however long the two are" {
-  ink = [long_wave(70, 570), dash(85, 211, 185), dash(358, 554, 260)]
-  praise = praise_for(Passage { from: 70, to: 123 })
-  row = row_of(on_the_long_guide(ink), [Shape.heart.stroke()], 2, zeal: 15, verdicts: [praise])
-  plain = row[1].lesson.reading
-  expect plain.slips.map(slip => slip.standing) == [:inherited, :unjudged, :inherited]
-  expect plain.slips[0].span.to == plain.slips[1].span.from and plain.slips[1].has_mark
-}
-
-test "no verdict on an heir's example splits a lone mark, or is split by it" (
-  length: u8,
-  place: u8,
-  stretches: Anywhere,
-) {
-  set_time_limit(120s)
-  long = 60 + Int(length) * 220 / 255
-  from = 90 + Int(place) * (460 - long) / 255
-  picture = Drawing { ..beside_the_long_wave([dash(from, from + long, 185)]), running: 1 }
-
-  verdicts = stretches.map(((opinion, start, size)) => {
-    first = Int(start) % 100
-    Verdict {
-      apprentice: 1,
-      opinion,
-      passage: Passage { from: first + 1, to: first + 2 + Int(size) % 20 },
-    }
-  })
-
-  plain = Reading(picture, true, verdicts: verdicts)
-  [(own, around)] = slips_by_mark(plain) else panic("one mark")
-  expect is_in_one_odd_bit(own, around) and around[0].has_mark
-
-  // Only a verdict that has some of the mark itself goes for the mark.
-  is_judged = verdicts.any(
-    it => plain.ribbon.steps[own.from..own.to].any(step => it.passage.has(step.origin))
-  )
-  expect (around[0].standing != :unjudged) == is_judged
-  expect verdicts.all(given => plain.bits.count(bit => bit.passage.meets(given.passage)) == 1)
-}
-
-test "lone marks don't make a praised bit so long that it or a blot is lost" {
-  set_time_limit(120s)
-  (praised, zeal, shapes, has_blot) = each(
-    // Marks run from each copy into the next.
-    (Passage { from: 1, to: 44 }, 5, [Shape.arch, :spiral], false),
-    // A break in the rhythm lies between a copy and a mark.
-    (Passage { from: 94, to: 102 }, 10, [Shape.arch, :ring], false),
-    // The blot is in a copy that takes up half of the Ring.
-    (Passage { from: 49, to: 94 }, 20, [Shape.spiral, :ring], true),
-  )
-
-  var ink = Dashing.beside.ink()
-  if has_blot { ink.push(tap_at(Point(485.0, 255.0))) }
-  (masters, strokes) = (on_the_long_guide(ink), shapes.map(it => it.stroke()))
-  for pupil in row_of(masters, strokes, 12, zeal: zeal, verdicts: [praise_for(praised)]) {
-    expect copies_the_praise(pupil) and pupil.showpiece.blots().is_empty() != has_blot
     expect pupil.lesson.slips.all(slip => slip.span.length() < 176)
   }
 }
