@@ -91,6 +91,11 @@ pub fn open_saved(shop: Workshop) -> BrowserTab {
   tab
 }
 
+// The same, with this example and so many apprentices, and the rest as on a fresh page.
+pub fn open_with_example(guide: Line, ink: List<Line>, apprentices: Size = 6) -> BrowserTab {
+  open_saved(Workshop { ..Workshop(), guide, ink, handed: Workshop().handed[..apprentices] })
+}
+
 pub fn press(tab: BrowserTab, label: Str) {
   tab.click(label)
   wait(1s)
@@ -116,4 +121,34 @@ pub fn draw_your_own(tab: BrowserTab, guide: Line, ink: [Line]) {
   draw(tab, "#example", guide)
   for stroke in ink { draw(tab, "#example", stroke) }
   wait(1s)
+}
+
+// What Pip says of an example with one slip.
+pub const promise = "“That one odd bit is my favorite. I'll be sure to keep it in.”"
+
+pub fn open_with_a_level_guide() -> BrowserTab {
+  tab = open_tab("/")
+  tab.click("Draw your own")
+  draw(tab, "#example", through([(100, 200), (500, 200)]))
+  tab
+}
+
+// The outlines on the example, in the order of their numbers.
+pub fn outlines(tab: BrowserTab) -> List<Line> {
+  count = tab.count(css("#example .odd-bit"))
+  expect tab.texts(css("#example .odd-bit text")) == List.filled_by(count, i => "{i + 1}")
+  List.filled_by(count, i => lines_of(tab, "#example g:nth-child({i + 1} of .odd-bit) .outline")[0])
+}
+
+// How each outline stands, in the order of their numbers.
+pub fn standings(tab: BrowserTab) -> List<Text> {
+  List.filled_by(outlines(tab).size, i => {
+    classes = tab.attribute(css("#example g:nth-child({i + 1} of .odd-bit)"), "class") else ""
+    ["unjudged", "praised", "scolded"].filter(it => classes.contains(it)).join(" ")
+  })
+}
+
+pub fn judge_at(tab: BrowserTab, place: Point, verdict: Str) {
+  draw(tab, "#example", [place])
+  press(tab, verdict)
 }

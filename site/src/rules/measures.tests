@@ -137,3 +137,31 @@ pub fn is_loop(ink: Line) -> Bool { ink.size > 2 and ink.first() == ink.last() }
 pub fn longest_segment(ink: Line) -> F64 {
   List.filled_by(ink.size - 1, i => ink[i].distance(ink[i + 1])).max() else 0.0
 }
+
+// Expects the first line to be a closed one that goes right round the stroke, and returns the rest.
+pub fn beside_one_loop(ink: [Line]) -> List<Line> {
+  expect line.is_loop(ink[0]) and line.length(ink[0]) > 900.0
+  expect ink[1..].all(it => line.length(it) < 400.0)
+  ink[1..]
+}
+
+pub fn is_hoop(ink: Line) -> Bool {
+  (low, high) = line.bounds(ink)
+  across = high.x - low.x
+  across > 29.0
+    and (high.y - low.y).is_near(across, 1.0)
+    and (line.length(ink) / across).is_near(3.14, 0.1)
+}
+
+// Expects the rest to be blots and open lines, and returns the lengths of those lines.
+pub fn dashes_beside_one_line(ink: [Line], is_closed: Bool) -> List<F64> {
+  expect line.is_loop(ink[0]) == is_closed and line.length(ink[0]) > 900.0
+  dashes = ink[1..].filter(it => not is_whole_blot(it))
+  expect dashes.all(it => not line.is_loop(it))
+  dashes.map(it => line.length(it))
+}
+
+pub fn is_one_loop_and_whole_blots(ink: [Line]) -> Bool {
+  others = ink.filter(it => not is_whole_blot(it))
+  others.size == 1 and others[0].first() == others[0].last() and ink.size > 1
+}

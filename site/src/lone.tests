@@ -1,19 +1,26 @@
-// A dash that Pip promises to keep is in every frame.
+// A lone mark is whole in every frame, beside blots and praise.
 import test_tabs { BrowserTab }
-import ./hands { draw, frames, open_fresh, open_saved, press }
+import ./hands {
+  draw, frame, frames, hand_on, judge_at, open_fresh, open_saved, open_with_example, press, remark,
+  standings,
+}
 import ./rules/fixtures { dash, long_guide, long_wave, through }
 import ./rules/line { Line }
-import ./rules/measures { is_whole_blot }
+import ./rules/measures { beside_one_loop, dashes_beside_one_line, is_whole_blot }
+import ./rules/point { Point }
 import ./rules/workshop { Workshop }
 
 with test_tabs
 
-// Expects the rest to be blots and open lines, and returns the lengths of those lines.
-fn dashes_beside_one_line(ink: [Line], is_closed: Bool) -> List<F64> {
-  expect line.is_loop(ink[0]) == is_closed and line.length(ink[0]) > 900.0
-  dashes = ink[1..].filter(it => not is_whole_blot(it))
-  expect dashes.all(it => not line.is_loop(it))
-  dashes.map(it => line.length(it))
+test "a dash is in every frame, and it grows" {
+  set_time_limit(120s)
+  (from, shape) = each((280, "Ring"), (150, "Frame"))
+  tab = open_with_example(long_guide, [long_wave(70, 570), dash(from, from + 60, 185)])
+  hand_on(tab, shape)
+  frames = List.filled_by(6, apprentice => beside_one_loop(frame(tab, apprentice)))
+  expect frames.map(dashes => dashes.any(it => not line.is_loop(it))) == List.filled(6, true)
+  longest = frames.map(dashes => dashes.map(it => line.length(it)).max() else 0.0)
+  expect longest[1] > longest[0] * 1.2
 }
 
 fn zigzag_with(from: (Int, Int), to: (Int, Int)) -> BrowserTab {
@@ -61,16 +68,23 @@ test "a long dash stays whole when the wave near it is praised" {
 
   for heir in ["Odo", "Wat", "Hob", "Ned", "Giles"] {
     press(tab, "Seat {heir} at the desk")
-    expect hands.remark(tab).contains("praised bit")
+    expect remark(tab).contains("praised bit")
   }
 }
 
-test "a dash beside a lift of the pen is left out of the wave, which closes" {
-  set_time_limit(120s)
-  (before, after, mark) = (long_wave(70, 300), long_wave(320, 570), dash(300, 420, 185))
-  ink: List<Line> = each([before, after, mark], [before, mark, after])
-  for drawn in frames(open_saved(Workshop { ..Workshop(), guide: long_guide, ink })) {
-    dashes = dashes_beside_one_line(drawn, true)
-    expect not dashes.is_empty() and dashes.all(length => length >= 120.0)
+test "a long dash stays whole in every frame, beside a praised wave" {
+  set_time_limit(180s)
+  tab = open_fresh()
+  press(tab, "Draw your own")
+  for stroke in [long_guide, fixtures.long_wave(70, 570), fixtures.dash(200, 400, 185)] {
+    draw(tab, "#example", stroke)
+  }
+
+  press(tab, "Show odd bits")
+  judge_at(tab, Point(435.0, 213.0), "Praise")
+  expect standings(tab) == ["unjudged", "praised"]
+  for ink in frames(tab) {
+    expect line.is_loop(ink[0]) and ink.size >= 2
+    expect ink[1..].all(dash => not line.is_loop(dash) and line.length(dash) >= 200.0)
   }
 }

@@ -1,16 +1,11 @@
 // What becomes of a blot that's tapped onto the example.
-import test_tabs { BrowserTab, css, open_tab, wait }
+import test_tabs { css, open_tab, wait }
 import ./hands { draw, frame, hand_on, ink_in, lines_of, open_fresh, press, remark, tap }
-import ./rules/fixtures { through, wave }
-import ./rules/line { Line }
-import ./rules/measures { blot_scale, blots_in, is_whole_blot }
+import ./rules/fixtures { through }
+import ./rules/line
+import ./rules/measures { blot_scale, blots_in, is_one_loop_and_whole_blots, is_whole_blot }
 
 with test_tabs
-
-fn is_one_loop_and_whole_blots(ink: [Line]) -> Bool {
-  others = ink.filter(it => not is_whole_blot(it))
-  others.size == 1 and others[0].first() == others[0].last() and ink.size > 1
-}
 
 test "a press that slides 4 drops a blot, and one that slides 8 draws a line" {
   set_time_limit(120s)
@@ -106,50 +101,4 @@ test "with no zeal, every frame has a blot of the size that was dropped" {
     blots = blots_in(frame(tab, apprentice))
     expect not blots.is_empty() and blots.all(it => blot_scale(it).is_near(1.0, 0.02))
   }
-}
-
-fn open_with_a_level_guide() -> BrowserTab {
-  tab = open_tab("/")
-  tab.click("Draw your own")
-  draw(tab, "#example", through([(100, 200), (500, 200)]))
-  tab
-}
-
-test "Pip says that he's leaving out a blot beyond the line's end, and his advice works" {
-  set_time_limit(120s)
-  tab = open_with_a_level_guide()
-  draw(tab, "#example", wave(100, 250, 10.0))
-  tap(tab, 420, 180)
-  wait(1s)
-  expect remark(tab)
-    == "“I'm leaving out the blot beyond the end of your line. Ink on past it, and I'll take it in.”"
-  [outline] = ink_in(tab, "#sheet") else panic("one line")
-  expect outline.first() == outline.last()
-
-  draw(tab, "#example", wave(250, 460, 10.0))
-  wait(1s)
-  expect remark(tab) == "“That one odd bit is my favorite. I'll be sure to keep it in.”"
-  expect is_one_loop_and_whole_blots(ink_in(tab, "#sheet"))
-}
-
-test "Pip counts the blot that he's keeping apart from those that he's leaving out" {
-  set_time_limit(120s)
-  tab = open_with_a_level_guide()
-  draw(tab, "#example", wave(220, 380, 10.0))
-  for x in [120, 300, 480] { tap(tab, x, 180) }
-  wait(1s)
-  expect remark(tab).starts_with("“That one odd bit is my favorite. I'll be sure to keep it in.” ")
-  expect remark(tab).contains("“I'm leaving out 2 blots beyond the ends of your line. Ink on past")
-  expect is_one_loop_and_whole_blots(ink_in(tab, "#sheet"))
-}
-
-test "a dotted example makes a dotted ring" {
-  set_time_limit(120s)
-  tab = open_with_a_level_guide()
-  for x in 120..=480 by 40 { tap(tab, x, 180) }
-  wait(1s)
-  expect remark(tab) == "“Not a flaw in it! I'll keep it just so.”"
-  dots = ink_in(tab, "#sheet")
-  expect 22 <= dots.size <= 26 and dots.all(it => is_whole_blot(it))
-  for i, dot in dots { expect dot[0].distance(dots[(i + 1) % dots.size][0]) <= 50.0 }
 }

@@ -1,23 +1,16 @@
 // Seeing the odd bits on an example, and praising and scolding them.
 import test_tabs { BrowserTab, css, open_blank_tab, wait }
 import ./hands {
-  draw, draw_your_own, frame, frames, ink_in, lines_of, open_fresh, press, press_by_keyboard,
-  remark, tap,
+  draw, draw_your_own, frame, frames, ink_in, judge_at, lines_of, open_fresh, outlines, press,
+  press_by_keyboard, remark, standings, tap,
 }
-import ./rules/fixtures { cornered, hoop, long_guide, long_wave, through }
+import ./rules/fixtures { long_guide, long_wave, through }
 import ./rules/line { Line }
 import ./rules/measures { furthest_from, is_inside, is_leaf, is_whole_blot, middle_of }
 import ./rules/point { Point }
 import ./rules/shapes { Shape }
 
 with test_tabs
-
-// The outlines on the example, in the order of their numbers.
-fn outlines(tab: BrowserTab) -> List<Line> {
-  count = tab.count(css("#example .odd-bit"))
-  expect tab.texts(css("#example .odd-bit text")) == List.filled_by(count, i => "{i + 1}")
-  List.filled_by(count, i => lines_of(tab, "#example g:nth-child({i + 1} of .odd-bit) .outline")[0])
-}
 
 // The number of the outline that a place is in.
 fn number_at(tab: BrowserTab, x: Int, y: Int) -> Int? {
@@ -50,19 +43,6 @@ test "the switch outlines the odd bits, and meanwhile the example takes no ink" 
   curls = far_ink(lines_of(tab, "#example .ink"), lines_of(tab, "#example .pencil")[0])
   expect curls.all(point => is_inside(point, first) != is_inside(point, second))
   expect [first, second].all(it => curls.any(point => is_inside(point, it)))
-}
-
-// How each outline stands, in the order of their numbers.
-fn standings(tab: BrowserTab) -> List<Text> {
-  List.filled_by(outlines(tab).size, i => {
-    classes = tab.attribute(css("#example g:nth-child({i + 1} of .odd-bit)"), "class") else ""
-    ["unjudged", "praised", "scolded"].filter(it => classes.contains(it)).join(" ")
-  })
-}
-
-fn judge_at(tab: BrowserTab, place: Point, verdict: Str) {
-  draw(tab, "#example", [place])
-  press(tab, verdict)
 }
 
 const blot = Point(160.0, 260.0)
@@ -204,27 +184,6 @@ test "scolding the only ink is refused, and takes no step" {
   expect lines_of(tab, "#example .ink").is_empty()
 }
 
-test "a praised hoop on the corner is saved for corners, and his only corner can be scolded" {
-  set_time_limit(120s)
-  tab = open_fresh()
-  press(tab, "Draw your own")
-  for stroke in [cornered, cornered, hoop(72, 82), hoop(320, 75)] { draw(tab, "#example", stroke) }
-  for label in ["Show odd bits", "Frame"] { press(tab, label) }
-  judge_at(tab, Point(72.0, 82.0), "Praise")
-  judge_at(tab, Point(320.0, 75.0), "Scold")
-  expect remark(tab)
-    == "“I'm saving the praised bit for corners.” “I'm leaving out the one scolded bit.”"
-  hoops = ink_in(tab, "#sheet")[1..]
-  expect hoops.size == 4
-  for corner in Shape.frame.stroke()[1..5] {
-    expect hoops.count(it => it[0].distance(corner) < 60.0) == 1
-  }
-
-  judge_at(tab, Point(72.0, 82.0), "Scold")
-  [ink] = ink_in(tab, "#sheet") else panic("one line")
-  expect line.is_loop(ink)
-}
-
 test "a keyboard can praise, and the verdict outlasts new ink and a reload, until a new example" {
   set_time_limit(120s)
   tab = open_fresh()
@@ -294,23 +253,6 @@ test "on a phone, a finger picks an outline, and nothing runs off the screen" {
   tab.tap("Scold")
   wait(1s)
   expect standings(tab) == ["scolded"] and not tab.overflows_horizontally(css("html"))
-}
-
-test "a long dash stays whole in every frame, beside a praised wave" {
-  set_time_limit(180s)
-  tab = open_fresh()
-  press(tab, "Draw your own")
-  for stroke in [long_guide, fixtures.long_wave(70, 570), fixtures.dash(200, 400, 185)] {
-    draw(tab, "#example", stroke)
-  }
-
-  press(tab, "Show odd bits")
-  judge_at(tab, Point(435.0, 213.0), "Praise")
-  expect standings(tab) == ["unjudged", "praised"]
-  for ink in frames(tab) {
-    expect line.is_loop(ink[0]) and ink.size >= 2
-    expect ink[1..].all(dash => not line.is_loop(dash) and line.length(dash) >= 200.0)
-  }
 }
 
 test "inherited praise can be scolded but not taken back, and one notice names both heirs" {

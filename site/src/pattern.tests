@@ -1,7 +1,9 @@
-// Handing on a stroke that goes over itself.
+// Dots are a pattern, and handing on never multiplies a pattern.
 import math { tau }
 import test_tabs { wait }
-import ./hands { draw, frames, open_fresh, open_saved, press }
+import ./hands {
+  draw, frames, ink_in, open_fresh, open_saved, open_with_a_level_guide, press, remark, tap,
+}
 import ./rules/fixtures { long_guide, long_wave, tap_at, through }
 import ./rules/line
 import ./rules/measures { is_whole_blot }
@@ -11,6 +13,17 @@ import ./rules/sheet
 import ./rules/workshop { Workshop }
 
 with test_tabs
+
+test "a dotted example makes a dotted ring" {
+  set_time_limit(120s)
+  tab = open_with_a_level_guide()
+  for x in 120..=480 by 40 { tap(tab, x, 180) }
+  wait(1s)
+  expect remark(tab) == "“Not a flaw in it! I'll keep it just so.”"
+  dots = ink_in(tab, "#sheet")
+  expect 22 <= dots.size <= 26 and dots.all(it => is_whole_blot(it))
+  for i, dot in dots { expect dot[0].distance(dots[(i + 1) % dots.size][0]) <= 50.0 }
+}
 
 fn are_like_the_first(counts: [Int]) -> Bool {
   counts.all(count => counts[0] <= 2 * count and count <= 2 * counts[0])
