@@ -62,7 +62,11 @@ fn strands_of(strokes: [Line], guide: Track) -> List<Strand> {
   spacing = peeling.spacing_for(strokes.sum(it => line.length(it)))
   strands = strokes.flat_map(stroke => {
     points = peeling.evened(InkLine { points: stroke }, spacing).points
-    peeling.strands_of(points, peeling.by_eye(points, guide, () => course.of(points, guide)), guide)
+    peeling.hung_strands(
+      points,
+      peeling.by_eye(points, guide, () => course.of(points, guide)),
+      guide,
+    )
   })
 
   mend.mended(strands, widest_leaf + 1, mend.widest_lift)

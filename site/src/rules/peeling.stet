@@ -113,7 +113,7 @@ fn on_the_same_lap(station: Int, near: Int, lap: Int) -> Int {
 
 // The strands of a line that hangs from these positions. There's one for each time that it turns
 // back, and on a ring, for each lap.
-pub fn strands_of(points: [Point], positions: Course, guide: Track) -> List<Strand> {
+pub fn hung_strands(points: [Point], positions: Course, guide: Track) -> List<Strand> {
   var strands = List<Strand>()
   for leg in legs(hang(points, positions, guide)) {
     strand = ribbon.filled_in(leg)

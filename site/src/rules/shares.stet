@@ -19,7 +19,7 @@ pub fn lay_out(edit layout: Layout, favorites: [Slip], count: Int) {
   } else {
     // He's promised to keep each lone blot and mark, so no favorite has to give up its turn to one.
     wanted = if favorites.any(Slip.is_keepsake) { max(count, favorites.size) } else { count }
-    turns = turns_for([], favorites, min(wanted, room), blot.most_on(steps))
+    turns = helpings([], favorites, min(wanted, room), blot.most_on(steps))
     for n, slip in turns {
       layout.fit_in(slip, steps * n / turns.size, steps * (n + 1) / turns.size)
     }
@@ -37,7 +37,7 @@ fn turns_beside_praise(edit layout: Layout, favorites: [Slip], places: Int) -> L
     // It takes the corner that suits it best, and the search is welcome to put it on the rest.
     is_placed = layout.fit_by_bend(praised[0])
     left = min(places - Int(is_placed), max(places - praised.size, others.size))
-    return if left == 0 or others.is_empty() { [] } else { turns_for([], others, left, most_blots) }
+    return if left == 0 or others.is_empty() { [] } else { helpings([], others, left, most_blots) }
   }
 
   // A lone mark mustn't lose its turn just because it's joined a praised copy on a corner.
@@ -45,7 +45,7 @@ fn turns_beside_praise(edit layout: Layout, favorites: [Slip], places: Int) -> L
     movable.append(praised.filter(slip => slip.has_mark and slip.standing == :inherited))
   }
 
-  turns_for(movable, others, places, most_blots)
+  helpings(movable, others, places, most_blots)
 }
 
 // The praised turns have evenly spaced parts of the stroke, and the others have those between.
@@ -66,7 +66,7 @@ fn place_praise_first(edit layout: Layout, turns: [Slip]) {
 
 // The slips for as many of `count` places as can be filled without too many blots. The praised
 // ones' turns come first in the list.
-fn turns_for(praised: [Slip], others: [Slip], count: Int, most_blots: Int) -> List<Slip> {
+fn helpings(praised: [Slip], others: [Slip], count: Int, most_blots: Int) -> List<Slip> {
   require count >= 1 and praised.size + others.size >= 1
   claim result.size >= 1
     and if praised.size >= 1 and praised.all(Slip.is_praised) { result[0].is_praised() }

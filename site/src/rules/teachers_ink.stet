@@ -50,7 +50,7 @@ fn strands_of(example: Drawing) -> List<Strand> {
   spares_leaves = is_roomy(guide) and has_small_leaves(marks, guide)
   separate = marks.flat_map(it => {
     drawn = peeling.evened(it, spacing)
-    peeling.strands_of(drawn.points, course_of_a_mark(drawn, example, spares_leaves), guide)
+    peeling.hung_strands(drawn.points, course_of_a_mark(drawn, example, spares_leaves), guide)
   })
 
   lines + mend.mended(separate, widest_leaf + 1, mend.no_break)
