@@ -2,7 +2,7 @@
 // wishes.
 import ./joins
 import ./layout { hem }
-import ./ribbon { Ribbon }
+import ./ribbon { Ribbon, Step }
 import ./slips { Slip }
 import ./track { Bend, Track }
 
@@ -39,10 +39,7 @@ pub fn costs(
 
   prices = prices_of(source, favorites)
   var rows = List.filled_by(stroke.steps(), t => {
-    bend = stroke.stations[t].bend
-    List.filled_by(source.steps.size, s => {
-      wrong_bend(source.steps[s].bend, bend, levers[s]) + disappointment(s, wished[t], prices)
-    })
+    row_for(stroke.stations[t].bend, wished[t], source.steps, levers, prices)
   })
 
   // The stroke's ends don't cut a praised slip short, any more than a join does. An heir cuts a
@@ -61,6 +58,19 @@ pub fn costs(
   }
 
   rows
+}
+
+// What each step of the ribbon costs at a place on the stroke that has this bend and this wish.
+fn row_for(bend: Bend, wish: Int?, steps: [Step], levers: [F64], prices: [Price]) -> List<F64> {
+  wanted = wish else return List.filled_by(steps.size, s => {
+    wrong_bend(steps[s].bend, bend, levers[s]) + (prices[s].if_unwished + prices[s].if_misplaced)
+  })
+
+  if_missed = prices[wanted].if_missed
+  List.filled_by(steps.size, s => {
+    disappointment = if s == wanted { 0.0 } else { if_missed + prices[s].if_misplaced }
+    wrong_bend(steps[s].bend, bend, levers[s]) + disappointment
+  })
 }
 
 fn wrong_bend(source: Bend, wanted: Bend, lever: F64) -> F64 {
@@ -105,12 +115,4 @@ fn prices_of(source: Ribbon, favorites: [Slip]) -> List<Price> {
   }
 
   prices
-}
-
-fn disappointment(step: Int, wish: Int?, prices: [Price]) -> F64 {
-  match wish {
-    some(wanted) if step == wanted => 0.0
-    some(wanted) => prices[wanted].if_missed + prices[step].if_misplaced
-    none => prices[step].if_unwished + prices[step].if_misplaced
-  }
 }
