@@ -1,5 +1,7 @@
 import test_tabs { BrowserTab, css, open_tab, wait }
-import ../hands { draw, frame, hand_on, ink_in, lines_of, open_saved, remark, tap, teach_a_rail }
+import ../hands {
+  draw, frame, hand_on, ink_in, lines_of, open_saved, press, remark, tap, teach_a_rail,
+}
 import ../rules/fixtures { pentacle, through }
 import ../rules/line { Line }
 import ../rules/measures { is_leaf, is_whole_blot, least_leaf_gap, longest_bare_run }
@@ -22,6 +24,7 @@ fn open_zigzag() -> BrowserTab {
   tab
 }
 
+// This is README.md's first try.
 test "along the row, one small blot becomes many large ones" {
   set_time_limit(120s)
   tab = open_zigzag()
@@ -29,6 +32,9 @@ test "along the row, one small blot becomes many large ones" {
   first = blot_lengths(frame(tab, 0))[0]
   expect blot_lengths(frame(tab, 1)).all(length => (length / first).is_near(1.25, 0.03))
   expect blot_lengths(frame(tab, 5)).all(length => length / first > 2.5)
+
+  press(tab, "Seat Giles at the desk")
+  expect remark(tab) == "“Those 5 odd bits must be the point. They want to be bigger.”"
 }
 
 test "with no zeal, the last frame has the same blot as the first" {
