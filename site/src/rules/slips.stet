@@ -101,7 +101,14 @@ pub fn find(source: Ribbon, is_heir: Bool = false, rulings: [Ruling] = []) -> Li
     every body in lone.bodies_in(source, span) { has_slip_round(found, body) }
   }
 
-  for dab in source.lone_blots() { take_in(edit found, dab, grains) }
+  for dab in source.lone_blots() {
+    invariant every span in marks {
+      every body in lone.bodies_in(source, span) { has_slip_round(found, body) }
+    }
+
+    take_in(edit found, dab, grains)
+  }
+
   found
 }
 
