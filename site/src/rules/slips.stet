@@ -86,6 +86,7 @@ pub fn find(source: Ribbon, is_heir: Bool = false, rulings: [Ruling] = []) -> Li
   var found = with_marks(breaks_in_rhythm(source, grains), clear, judged + crowded, grains)
   for ruling in rulings { overrule(edit found, ruling, grains, is_heir) }
   for i, span in crowded {
+    // The marks that have been squeezed in keep their slips.
     invariant every done in crowded[..i] {
       every body in lone.bodies_in(source, done) { has_slip_round(found, body) }
     }
@@ -94,14 +95,15 @@ pub fn find(source: Ribbon, is_heir: Bool = false, rulings: [Ruling] = []) -> Li
   }
 
   // Each mark is one or the other.
+  prove every span in marks { clear.has(span) or crowded.has(span) }
   prove every span in clear { has_slip_round(found, span) }
   prove every span in crowded { is_heir and rulings.any(it => it.span.meets(span)) }
-  prove every span in marks { clear.has(span) or crowded.has(span) }
   prove every span in clear {
     every body in lone.bodies_in(source, span) { has_slip_round(found, body) }
   }
 
   for dab in source.lone_blots() {
+    // Taking in a blot splits no mark.
     invariant every span in marks {
       every body in lone.bodies_in(source, span) { has_slip_round(found, body) }
     }

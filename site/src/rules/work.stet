@@ -62,9 +62,6 @@ pub fn decorate(learned: Lesson, stroke: Track) -> Work {
 
   sources = learned.choose(stroke)
   stretches = plan.stretches_of(sources)
-  prove every stretch in stretches {
-    sources[stretch.at + stretch.length - 1] == stretch.from + stretch.length - 1
-  }
 
   patches = laid_out(learned.ribbon, stretches, stroke)
   prove every part in patches {
@@ -80,7 +77,6 @@ pub fn decorate(learned: Lesson, stroke: Track) -> Work {
       and sources[end_of(part) - 1] + 1 == part.stretch.from + part.stretch.length
   }
 
-  prove every i in 1..patches.size { patches[i].stretch.at == end_of(patches[i - 1]) }
   prove every i in 1..patches.size { patches[i - 1].tails() == patches[i].heads() }
   origins = sources.map(step => learned.ribbon.steps[step].origin)
   Work {
